@@ -1,0 +1,141 @@
+// Dates and times as staff and old systems write them. Each reader takes what it can from the start
+// of a text, and returns it with the text that's left.
+import time { Date, TimeOfDay }
+import unicode
+
+// Whether 03/04/2026 is in April or in March.
+pub type DateOrder = day_first | month_first
+
+const digits = ascii_set("0123456789")
+const date_separators = ascii_set("/-.")
+const gap_marks = ascii_set(",/-.")
+const weekdays = ["monday", "tuesday", "wednesday", "thursday", "friday", "saturday", "sunday"]
+
+pub fn skip_spaces(text: Str) -> Str { unicode.split_prefix_where(text, c => c.is_space()).1 }
+
+// Skips what's beside the name of a month or a day. A dash after a space isn't part of a date, or
+// "3 Mar - 20 tiles" would be in 2020.
+fn skip_gap(text: Str) -> Str { skip_spaces(text.trim_start_chars(gap_marks)) }
+
+fn split_letters(text: Str) -> (Str, Str) {
+  unicode.split_prefix_where(text, c => unicode.is_letter(c))
+}
+
+// Reads a whole run of digits, which has to have one of the given widths.
+fn read_number(text: Str, widths: [Int]) -> (Int, Str)? {
+  width = text.bytes.skip(0, digits)
+  if not widths.has(width) { return none }
+  (try text[..width].to_int(), text[width..])
+}
+
+// Reads the ":15" of 10:15, or the ".15" of 10.15.
+fn read_sixtieths(text: Str) -> (Int, Str)? {
+  read_number(try (text.strip_prefix(":") else text.strip_prefix(".")), [2])
+}
+
+fn read_year(text: Str) -> (Int, Str)? {
+  if read_number(text, [4]) is some(found) { return found }
+  (year, rest) = try read_number(text, [2])
+  if read_sixtieths(rest) is not none { return none }  // "3 Mar 10:15" isn't in 2010.
+  (if year < 69 { 2000 + year } else { 1900 + year }, rest)
+}
+
+fn read_day(text: Str) -> (Int, Str)? {
+  (day, rest) = try read_number(text, [1, 2])
+  (suffix, after_suffix) = split_letters(rest)
+  (day, if suffix.lower_ascii() is "st" | "nd" | "rd" | "th" { after_suffix } else { rest })
+}
+
+fn abbreviates(word: Str, name: Str) -> Bool {
+  word.size >= 3 and name.first_bytes(word.size).equals_no_case_ascii(word)
+}
+
+pub fn is_weekday(word: Str) -> Bool { weekdays.any(name => abbreviates(word, name)) }
+
+fn read_month_name(text: Str) -> (Int, Str)? {
+  (word, rest) = split_letters(text)
+  (1 + try time.month_names.find_where(name => abbreviates(word, name)), rest)
+}
+
+// 2026-03-14
+fn read_year_first(text: Str) -> (Date, Str)? {
+  (year, after_year) = try read_number(text, [4])
+  separator = try leading_separator(after_year)
+  (month, after_month) = try read_number(after_year[1..], [1, 2])
+  (day, rest) = try read_number(try after_month.strip_prefix(separator), [1, 2])
+  (try Date.of(year, month, day), rest)
+}
+
+// 14/03/2026 or 3-14-26
+fn read_year_last(text: Str, order: DateOrder) -> (Date, Str)? {
+  (first, after_first) = try read_number(text, [1, 2])
+  separator = try leading_separator(after_first)
+  (second, after_second) = try read_number(after_first[1..], [1, 2])
+  (year, rest) = try read_year(try after_second.strip_prefix(separator))
+  match order {
+    :day_first => (try Date.of(year, second, first), rest)
+    :month_first => (try Date.of(year, first, second), rest)
+  }
+}
+
+fn leading_separator(text: Str) -> Str? {
+  if date_separators.has(try text.get(0)) { text[..1] } else { none }
+}
+
+// 14th March 2026 or 14-Mar-26
+fn read_day_then_name(text: Str) -> (Date, Str)? {
+  (day, after_day) = try read_day(text)
+  (month, after_month) = try read_month_name(skip_gap(after_day))
+  (year, rest) = try read_year(skip_gap(after_month))
+  (try Date.of(year, month, day), rest)
+}
+
+// Mar 14, 2026
+fn read_name_then_day(text: Str) -> (Date, Str)? {
+  (month, after_month) = try read_month_name(text)
+  (day, after_day) = try read_day(skip_gap(after_month))
+  (year, rest) = try read_year(skip_gap(after_day))
+  (try Date.of(year, month, day), rest)
+}
+
+// Reads a date, and the name of a weekday if one comes before it.
+pub fn read_date(text: Str, order: DateOrder) -> (Date, Str)? {
+  (word, after_word) = split_letters(text)
+  rest = if is_weekday(word) { skip_gap(after_word) } else { text }
+  read_year_last(rest, order)
+    else read_year_first(rest)
+    else read_day_then_name(rest)
+    else read_name_then_day(rest)
+}
+
+// Whether a text starts like a date, even one that has no year or isn't in the calendar.
+pub fn resembles_date(text: Str) -> Bool {
+  if read_date(text, :day_first) is not none { return true }
+  (_, rest) = (read_day(text) else read_number(text, [4])) else return false
+  if read_month_name(skip_gap(rest)) is not none { return true }
+  separator = leading_separator(rest) else return false
+  (_, after_second) = read_number(rest[1..], [1, 2]) else return false
+  separator == "/" or after_second.starts_with(separator)
+}
+
+// Reads the time that follows a date, as in " 14:05", "T14:05:30" or ", at 2pm".
+pub fn read_time(text: Str) -> (TimeOfDay, Str)? {
+  start = skip_spaces(text.trim_prefix(",").trim_prefix("T")).trim_prefix("at ")
+  (hour, after_hour) = try read_number(start, [1, 2])
+  (minute, after_minute) = read_sixtieths(after_hour) else (0, after_hour)
+  (second, rest) = read_sixtieths(after_minute) else (0, after_minute)
+  (word, after_word) = split_letters(skip_spaces(rest))
+  if 1 <= hour <= 12 and word.lower_ascii() is "am" | "pm" {
+    noon = if word.equals_no_case_ascii("pm") { 12 } else { 0 }
+    return (try TimeOfDay.of(hour % 12 + noon, minute, second), after_word)
+  }
+
+  if after_minute.size == after_hour.size { return none }
+  (try TimeOfDay.of(hour, minute, second), rest)
+}
+
+// Reads a cell that holds a date. Days are counted whole, so any time and zone after it are unused.
+pub fn parse_cell(cell: Str, order: DateOrder) -> Date? {
+  (date, rest) = try read_date(unicode.trim(cell), order)
+  if rest.is_empty() or read_time(rest) is not none { date } else { none }
+}
