@@ -1,0 +1,161 @@
+// The stamp at the head of a note, such as "14/03/2026 09:30 JS:". This module only knows what a
+// stamp looks like. Whether one starts an entry depends on what's above it, which blocks decides.
+import time { Date, TimeOfDay }
+import unicode
+import ./dates { DateOrder, skip_spaces }
+
+pub data When { date: Date, time: TimeOfDay? }
+
+// How unlike part of a sentence a stamp is.
+pub table Form | strength: Int {
+  loose        | 0  // 14/03/2026 Called tenant
+  separated    | 1  // 14/03/2026 - called tenant
+  signed       | 2  // 14/03/2026 JS: called tenant
+}
+
+pub data Stamp {
+  when: When,
+  author: Text,
+  form: Form,
+  when_size: Size,  // bytes up to the end of the date and time
+  size: Size,       // bytes up to the note's own words
+}
+
+const max_name_words = 3
+const ornaments = ascii_set("*-=#~_")
+const margin = ascii_set("> \t")
+
+// These look like initials or a name, but after a date they more often describe an appointment.
+const appointment_words = ["am", "pm", "morning", "afternoon", "evening", "tbc", "tbd", "eta"]
+
+fn describes_appointment(name: Str) -> Bool {
+  name.words().any(word => {
+    dates.is_weekday(word) or appointment_words.any(known => word.equals_no_case_ascii(known))
+  })
+}
+
+fn is_initials(word: Str) -> Bool {
+  2 <= word.char_count() <= 3 and word.char_list().all(c => unicode.is_upper(c))
+}
+
+fn split_name_word(text: Str) -> (Str, Str) {
+  (run, _) = unicode.split_prefix_where(text, c => {
+    unicode.is_letter(c) or c.is_digit() or c is '.' | '-' | '_' | '@' | '\'' | '’'
+  })
+
+  word = run.trim_end_chars("-")
+  (word, text[word.size..])
+}
+
+fn starts_with_capital(text: Str) -> Bool {
+  text.bytes.decode_char(0) is some((c, _)) and unicode.is_upper(c)
+}
+
+// Splits off a few capitalized words, such as "JS", "J. Smith" or "(Jo Smith)".
+fn split_name(text: Str) -> (Str, Str) {
+  start = text.trim_prefix("(").trim_prefix("[")
+  var rest = start
+  for _ in 0..max_name_words {
+    if starts_with_capital(skip_spaces(rest)) { rest = split_name_word(skip_spaces(rest)).1 }
+  }
+
+  name = start[..start.size - rest.size].trim()
+  if name.is_empty() { return ("", text) }
+  (name, if text.starts_with("(") { rest.trim_prefix(")") } else { rest })
+}
+
+// Skips the punctuation that ends a stamp, or returns none if there isn't any.
+fn skip_separator(text: Str) -> Str? {
+  (marks, rest) = unicode.split_prefix_where(text, c => {
+    c.is_space() or c is ':' | '|' | ']' | '-' | '–' | '—' | '*' | '=' | '~'
+  })
+
+  if unicode.trim(marks).is_empty() { none } else { rest }
+}
+
+data Signature { author: Str, form: Form, rest: Str }
+
+// Reads what comes between a stamp's date or time and the note's own words.
+fn read_signature(text: Str, has_time: Bool) -> Signature? {
+  after_separator = skip_separator(text)
+  start = after_separator else skip_spaces(text)
+  (name, after_name) = split_name(start.trim_prefix(", ").trim_prefix("by "))
+  is_author = not name.is_empty() and not describes_appointment(name)
+  if not name.is_empty() and skip_separator(after_name) is some(rest) {
+    return Signature { author: name, form: if is_author { :signed } else { :separated }, rest }
+  }
+
+  // A system's own stamp has a time, and may have a login for a name or a line to itself.
+  (word, after_word) = split_name_word(start)
+  if has_time and word.get(0) is some('a'..='z') and after_word.strip_prefix(":") is some(rest) {
+    return Signature { author: word, form: :signed, rest }
+  }
+
+  if has_time and is_author and skip_spaces(after_name).is_empty() {
+    return Signature { author: name, form: :signed, rest: after_name }
+  }
+
+  if after_separator is not none or (has_time and start.is_empty()) {
+    return Signature { author: "", form: :separated, rest: start }
+  }
+
+  read_loose_signature(start)
+}
+
+// With no punctuation after a date, only a capital letter suggests that it isn't in a sentence.
+fn read_loose_signature(text: Str) -> Signature? {
+  (word, rest) = split_name_word(text.trim_prefix("("))
+  if describes_appointment(word) { return none }
+  if is_initials(word) {
+    return Signature { author: word, form: :loose, rest: rest.trim_prefix(")") }
+  }
+
+  if not text.is_empty() and not starts_with_capital(word) { return none }
+  Signature { author: "", form: :loose, rest: text }
+}
+
+// Whether this is the second half of "14/03/2026 - 16/03/2026" or "14/03/2026 09:00 - 12:00".
+fn continues_range(text: Str, when: When, order: DateOrder) -> Bool {
+  after_space = skip_spaces(text)
+  end = (after_space.strip_prefix("-") else after_space.strip_prefix("–")) else return false
+  if dates.read_date(skip_spaces(end), order) is some((date, _)) { return date > when.date }
+  when.time is not none and dates.read_time(end) is not none
+}
+
+pub fn read_when(text: Str, order: DateOrder) -> (When, Str)? {
+  (date, after_date) = try dates.read_date(text, order)
+  (time_of_day, rest) =
+    dates.read_time(after_date) else return (When { date, time: none }, after_date)
+  (When { date, time: time_of_day }, rest)
+}
+
+// Skips a line's indent, and the > marks of a quotation.
+pub fn skip_margin(line: Str) -> Str { skip_spaces(skip_spaces(line).trim_start_chars(margin)) }
+
+// Skips the opening of "[14/03/2026]" or "*** 14/03/2026 ***". One dash or star is a list's bullet.
+fn skip_frame(text: Str) -> Str? {
+  width = text.bytes.skip(0, ornaments)
+  skip_spaces(if width >= 2 { text[width..] } else { try text.strip_prefix("[") })
+}
+
+// Reads the stamp that a line starts with.
+pub fn read(line: Str, order: DateOrder) -> Stamp? {
+  start = skip_margin(line)
+  framed = skip_frame(start)
+  (when, after_when) = try read_when(framed else start, order)
+  if continues_range(after_when, when, order) { return none }
+  signature = try read_signature(after_when, when.time is not none)
+  Stamp {
+    when,
+    author: signature.author,
+    form: if framed is none { signature.form } else { :signed },
+    when_size: line.size - after_when.size,
+    size: line.size - signature.rest.size,
+  }
+}
+
+// Whether a line starts with something that its writer may have meant as a stamp.
+pub fn resembles_stamp(line: Str) -> Bool {
+  start = skip_margin(line)
+  dates.resembles_date(skip_frame(start) else start)
+}
