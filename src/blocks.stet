@@ -1,0 +1,121 @@
+// Cuts a notes cell wherever a stamp or a quotation begins, and tells a stamp from a date that a
+// wrapped sentence has left at the start of a line.
+import unicode
+import ./dates { DateOrder }
+import ./stamps { Form, Stamp }
+
+// A run of whole lines, from one byte offset in the cell to another.
+pub data Block { start: Size, end: Size, stamp: Stamp?, is_quoted: Bool }
+
+// How the text above a line ends.
+type Ending =
+  | paragraph    // with a blank line, or there's nothing above
+  | sentence     // with a full stop
+  | unclear      // with no punctuation, as many notes do
+  | may_lead_in  // with a colon, a comma or a word that a date often follows
+  | leads_in     // with a word that can't end a sentence
+
+const lead_in_words = [
+  "on", "for", "by", "from", "to", "until", "till", "since", "of", "the", "at", "and", "or",
+  "between", "dated", "is", "was", "be", "see", "per", "re",
+]
+
+// The pairs are how repair notes do end with a lead-in word, as in "heating back on".
+const possible_lead_ins = [
+  "before", "after", "due", "booked", "expected", "eta", "w/c", "around", "approx", "approx.",
+  "e.g.", "i.e.", "back on", "turned on", "switched on", "now on", "coming on", "is on",
+  "spoken to", "attended to", "sent for", "paid for", "looked at", "stopped by", "popped by",
+]
+
+// Some old databases export a line break as a vertical tab.
+pub const line_breaks = ascii_set("\n\r\u{b}")
+
+fn ending_of(line: Str) -> Ending {
+  (before, last_word) = unicode.split_suffix_where(unicode.trim(line), c => not c.is_space())
+  (_, previous) = unicode.split_suffix_where(unicode.trim(before), c => not c.is_space())
+  last = last_word.trim_prefix("(").lower_ascii()
+  last_two = "{previous.lower_ascii()} {last}"
+  if possible_lead_ins.has(last) or possible_lead_ins.has(last_two) { return :may_lead_in }
+  if dates.is_weekday(last) { return :may_lead_in }
+  if lead_in_words.has(last) { return :leads_in }
+  if last.size >= 3 and last.bytes.all(b => b is '-' | '=' | '_' | '*') { return :paragraph }
+  match last.bytes.last_where(b => b is not '"' | '\'' | ')') {
+    some('.' | '!' | '?') => :sentence
+    some(':' | ',') => :may_lead_in
+    else => :unclear
+  }
+}
+
+// A blank line isn't enough to end a lead-in, since pasted text is often double spaced.
+table after_blank_line(above: Ending) -> Ending {
+  :leads_in or :may_lead_in           => :may_lead_in
+  :paragraph or :sentence or :unclear => :paragraph
+}
+
+// `habit` is the weakest form of stamp that the cell has used so far. Where everyone has signed
+// their notes, an unsigned date is likelier to be part of one.
+fn starts_block(form: Form, above: Ending, habit: Form?) -> Bool {
+  match above {
+    :paragraph => true
+    :sentence => form != :loose or (habit else :loose) == :loose
+    :unclear => form.strength >= (habit else :separated).strength
+    :may_lead_in => form == :signed
+    :leads_in => false
+  }
+}
+
+pub spec fn starts_line(cell: Str, at: Int) -> Bool {
+  at == 0 or cell.get(at - 1) is some('\n' | '\r' | '\u{b}')
+}
+
+// Returns the offset just past the line that begins at `start`, and its line break.
+fn end_of_line(cell: Str, start: Size) -> Size {
+  claim result == cell.size or starts_line(cell, result)
+
+  for at in start..cell.size {
+    is_half_of_crlf = cell[at] == '\r' and cell.get(at + 1) == '\n'
+    if line_breaks.has(cell[at]) and not is_half_of_crlf { return at + 1 }
+  }
+
+  cell.size
+}
+
+// Blank lines between two blocks are in neither.
+pub fn split(cell: Str, order: DateOrder) -> List<Block> {
+  // Nothing in the middle of a line starts a block, however like a stamp it looks.
+  claim every block in result { starts_line(cell, block.start) }
+
+  var blocks = List<Block>(), above = Ending.paragraph, habit: Form? = none, end: Size = 0
+  while end < cell.size {
+    start = end
+    end = end_of_line(cell, start)
+    line = cell[start..end]
+    is_quoted = dates.skip_spaces(line).starts_with(">")
+    stamp = stamp_below(above, line, habit, order)
+    if not is_quoted
+        and stamp is some(found)
+        and found.form.strength <= (habit else :signed).strength {
+      habit = found.form
+    }
+
+    above = if stamps.skip_margin(line).is_empty() {
+      after_blank_line(above)
+    } else {
+      ending_of(line)
+    }
+
+    if unicode.trim(line).is_empty() { continue }
+    if stamp is none and blocks.last()?.is_quoted == is_quoted {
+      blocks[blocks.size - 1].end = end
+    } else {
+      blocks.push(Block { start, end, stamp, is_quoted })
+    }
+  }
+
+  blocks
+}
+
+fn stamp_below(above: Ending, line: Str, habit: Form?, order: DateOrder) -> Stamp? {
+  stamp = try stamps.read(line.trim_end(), order)
+  if starts_block(stamp.form, above, habit) { stamp } else { none }
+}

@@ -1,0 +1,57 @@
+fn texts(cell: Str) -> List<Str> {
+  split(cell, :day_first).map(block => unicode.trim(cell[block.start..block.end]))
+}
+
+test "stamped notes are cut apart, with or without full stops" {
+  style = each(" JS: rang", " 09:30 Jo Smith - rang", " - rang", " Rang")
+  first = "12/03/2026{style} tenant" + each("", ".")
+  second = "13/03/2026{style} plumber"
+  expect texts(first + each("\n", "\r\n", "\r", "\u{b}", "\n\n") + second)
+    == [first[..], second[..]]
+}
+
+test "a date never starts a block, wherever its sentence is wrapped" {
+  sentence = each(
+    "plumber booked for 14/03/2026 between 9 and 12",
+    "plumber booked for 14/03/2026 10:00 Acme Plumbing - tenant aware",
+    "plumber booked for Saturday 14/03/2026 - tenant aware",
+    "plumber will attend 14/03/2026 PM - tenant aware",
+    "plumber will attend 14/03/2026 09:00 - 12:00",
+    "plumber will attend 14/03/2026 (TBC) to fix it",
+    "her tenancy ends 14 March 2026",
+    "booked. 14/03/2026 Bob will attend",
+    "booked. 14/03/2026 is the earliest slot",
+    "parts in approx. 14/03/2026 - maybe later",
+    "as in the note dated 10/03/2026 09:00 AB: rang her",
+    "she is free: 14/03/2026 - morning, 15/03/2026 - afternoon",
+  )
+  line_break = each("\n", "\r\n")
+  for at in 0..sentence.size {
+    if sentence[at] != ' ' { continue }
+    cell = "12/03/2026 JS: {sentence[..at]}{line_break}{sentence[at + 1..]}"
+    expect texts(cell) == [cell[..]]
+  }
+}
+
+test "a lead-in holds on to a date where nobody signs their notes" {
+  ending = each("booked for", "booked for\n", "options:", "parts due", "coming Friday")
+  expect texts("12/03/2026 - {ending}\n14/03/2026 - tenant aware").size == 1
+}
+
+test "a signed stamp can follow what might have been a lead-in" {
+  ending = each("heating back on", "tenant spoken to", "see below:", "will ring Friday")
+  expect texts("12/03/2026 JS: {ending}\n13/03/2026 AB: rang").size == 2
+}
+
+test "a quotation is cut from the text around it, and at its own stamps" {
+  lines = [
+    "15/03/2026 AB: chased",
+    "> 12/03/2026 JS: rang\n> twice",
+    "> 13/03/2026 JS: rang",
+    "no luck",
+  ]
+  expect texts(lines.join("\n")) == lines
+}
+
+expect texts(" \n\n").is_empty()
+expect texts("\nTap drips\n12/03/2026 - rang") == ["Tap drips", "12/03/2026 - rang"]
