@@ -2,8 +2,9 @@
 import unicode
 
 pub data Word {
-  key: Text,  // without case or apostrophes
-  end: Size,  // the byte offset just past it
+  key: Text,    // without case or apostrophes
+  start: Size,  // its byte offset
+  end: Size,    // the byte offset just past it
   starts_clause: Bool,
 }
 
@@ -28,6 +29,7 @@ pub fn split(text: Str) -> List<Word> {
     (word, after) = unicode.split_prefix_where(from_word, c => is_word_char(c) or is_apostrophe(c))
     words.push(Word {
       key: key_of(word),
+      start: text.size - from_word.size,
       end: text.size - after.size,
       starts_clause: ends_clause(gap),
     })

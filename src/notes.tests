@@ -1,0 +1,64 @@
+fn described(cell: Str, part: Part) -> Text {
+  label = match part.kind {
+    :stamped(_) | :undated => "{part.entry}"
+    :pasted(some(original)) => "{part.entry} copies {original}"
+    :pasted(none) => "{part.entry} quotes"
+  }
+
+  "{label}: {part.spans.map(span => cell[span.start..span.end].trim()).join(" + ")}"
+}
+
+fn unpacked(lines: [Str]) -> List<Text> {
+  cell = lines.join("\n")
+  unpack(cell, :day_first).map(part => described(cell, part))
+}
+
+const first = "10/03/2026 JS: awaiting parts"
+const second = "15/03/2026 AB: chased"
+const third = "20/03/2026 CD: chased again"
+
+expect unpacked([]).is_empty()
+expect unpacked([" "]) == ["0: "]
+
+test "entries come out oldest first" {
+  expect unpacked(["Tap drips", third, first, second])
+    == ["0: Tap drips", "1: {first}", "2: {second}", "3: {third}"]
+}
+
+test "a paste is a copy, even if it's wrapped again or cut short" {
+  paste = each(first, "10 Mar 2026 JS - Awaiting\n  parts.", "10/03/2026 JS: awaiting")
+  expected = ["1: {first}", "2: {second}", "2 copies 1: {paste}"]
+  expect unpacked([first, second, paste]) == expected
+  expect unpacked([second, paste, first]) == expected
+}
+
+test "the lines beneath a copy belong to whoever pasted it" {
+  paste = each(first, "> 10/03/2026 JS: awaiting\n> parts")
+  expected = ["1: {first}", "2: {second} + They came", "2 copies 1: {paste}"]
+  expect unpacked([first, second, paste, "They came"]) == expected
+  expect unpacked([second, paste, "They came", first]) == expected
+}
+
+test "lines beneath a copy aren't given to an entry that's older than the copy" {
+  expect unpacked([second, first, "> {second}", "They came"])
+    == ["0: They came", "0 copies 2: > {second}", "1: {first}", "2: {second}"]
+}
+
+test "a note on both sides of the oldest one was written below, and pasted above" {
+  expect unpacked([second, first, second, "They came"])
+    == ["0 copies 2: {second}", "1: {first}", "2: {second}\nThey came"]
+}
+
+test "a quotation is a copy, even with no original" {
+  expect unpacked([second, "> {first}"]) == ["1: {second}", "1 quotes: > {first}"]
+}
+
+test "a note that only resembles another is an entry" {
+  similar = each(
+    "11/03/2026 JS: awaiting parts",
+    "10/03/2026 AB: awaiting parts",
+    "10/03/2026 JS: awaiting parts again",
+    "10/03/2026 JS: awaiting tenant",
+  )
+  expect unpacked([first, similar]) == ["1: {first}", "2: {similar}"]
+}
