@@ -26,15 +26,18 @@ fn after_when(block: Block, stamp: Stamp) -> Span {
 
 type Unpacker {
   blocks: List<Block>,
-  finder: Finder,  // which knows each original by the position of its block
+  order: DateOrder,
+  finder: Finder,
   entry_by_block: Map<Size, Size> = Map(),
   parts: List<Part>,  // first the entries, each at its own number, and then the copies
   cuts: List<Cut> = [],
+  pasted_into: Map<Size, List<Size>> = Map(),  // the entries that each one has copies of, so far
 }
 
 fn Unpacker.new(cell: Str, order: DateOrder) -> Unpacker {
   Unpacker {
     blocks: blocks.split(cell, order),
+    order,
     finder: Finder(cell),
     parts: [Part { entry: undated_entry, kind: :undated }],
   }
@@ -60,6 +63,9 @@ fn Unpacker.find_entries(edit self) {
     @entry_by_block[originals[index].block] = @parts.size
     @parts.push(Part { entry: @parts.size, kind: :stamped(originals[index].stamp) })
   }
+
+  // Entries had no numbers until now, so the finder knew them by their blocks.
+  @finder.renumber(@entry_by_block)
 }
 
 // Finds the copy that a block starts with.
@@ -89,24 +95,57 @@ fn Unpacker.hosted_blocks(self) -> List<(Size, Size)> {
 }
 
 fn Unpacker.mark_copy(edit self, host: Size, start: Size, found: Match?) {
-  original = found.map(each => @entry_by_block[each.original])
   @cuts.push(Cut { start, owner: @parts.size })
-  @parts.push(Part { entry: host, kind: :pasted(original) })
+  @parts.push(Part { entry: host, kind: :pasted(found?.original) })
+  if found is some(each) { @pasted_into.get_or_insert(host, []).push(each.original) }
+}
+
+// Gives text to its entry, apart from any notes that are pasted into its sentences.
+fn Unpacker.mark_own_text(edit self, host: Size, span: Span) {
+  var rest = span
+  while @finder.find_in_sentence(rest, @order) is some((start, found)) {
+    @cuts.push(Cut { start: rest.start, owner: host })
+    @mark_copy(host, start, found)
+    rest.start = found.end
+  }
+
+  if rest.start < rest.end { @cuts.push(Cut { start: rest.start, owner: host }) }
+}
+
+// Text beneath a copy is the host's, unless it came along with an entry that the host pasted.
+fn Unpacker.mark_continuation(edit self, host: Size, span: Span) {
+  var rest = span
+  while @pasted_into.get(host) is some(pasted)
+      and @finder.find_continuation(pasted, rest) is some(found) {
+    @mark_copy(host, rest.start, found)
+    rest.start = found.end
+  }
+
+  @finder.remember_continuation(host, rest)
+  @mark_own_text(host, rest)
 }
 
 fn Unpacker.mark_block(edit self, host: Size, index: Size) {
   block = @blocks[index]
   found = @copy_at(index)
-  if found is not none or block.is_quoted { @mark_copy(host, block.start, found) }
+  if block.is_quoted { return @mark_copy(host, block.start, found) }
+  if @entry_by_block.has(index) and block.stamp is some(stamp) {
+    @cuts.push(Cut { start: block.start, owner: host })
+    return @mark_own_text(host, after_when(block, stamp))
+  }
+
+  if found is not none { @mark_copy(host, block.start, found) }
   start = found?.end else block.start
-  if not block.is_quoted and start < block.end { @cuts.push(Cut { start, owner: host }) }
+  if start < block.end { @mark_continuation(host, Span { start, end: block.end }) }
 }
 
 // Returns the parts, with no spans yet, and the cuts between them from top to bottom.
 fn plan(cell: Str, order: DateOrder) -> (List<Part>, List<Cut>) {
   var unpacker = Unpacker(cell, order)
   unpacker.find_entries()
-  for (host, index) in unpacker.hosted_blocks() { unpacker.mark_block(host, index) }
+
+  // Older entries go first, so that their continuations are known before the copies of those.
+  for (host, index) in unpacker.hosted_blocks().sorted() { unpacker.mark_block(host, index) }
   if unpacker.blocks.is_empty() { unpacker.cuts.push(Cut { start: 0, owner: undated_entry }) }
   (take unpacker.parts, unpacker.cuts.sorted_by(cut => cut.start))
 }

@@ -62,3 +62,32 @@ test "a note that only resembles another is an entry" {
   )
   expect unpacked([first, similar]) == ["1: {first}", "2: {similar}"]
 }
+
+test "a note that's pasted into a sentence is a copy" {
+  expect unpacked([first, "{second} re \"{first}\" today"])
+    == ["1: {first}", "2: {second} re \" + \" today", "2 copies 1: {first}"]
+  expect unpacked([first, "15/03/2026 AB: {first}"])
+    == ["1: {first}", "2: 15/03/2026 AB:", "2 copies 1: {first}"]
+  expect unpacked(["{second}, see", first, first])
+    == ["1: {first}", "2: {second}, see", "2 copies 1: {first}"]
+}
+
+test "a sentence that repeats a note's date and words isn't a copy" {
+  lines = ["10/03/2026 - awaiting parts", "15/03/2026 - since 10/03/2026 awaiting parts"]
+  expect unpacked(lines) == ["1: {lines[0]}", "2: {lines[1]}"]
+}
+
+test "when an entry is pasted with the copy in it, its continuation is a copy too" {
+  nested = "{second}\n{first}\nThey came"
+  expected = [
+    "1: {first}",
+    "2: {second} + They came",
+    "2 copies 1: {first}",
+    "3: {third} + Fitted",
+    "3 copies 2: {second}",
+    "3 copies 1: {first}",
+    "3 copies 2: They came",
+  ]
+  expect unpacked([first, nested, third, nested, "Fitted"]) == expected
+  expect unpacked([third, nested, "Fitted", nested, first]) == expected
+}
