@@ -10,7 +10,7 @@ import ./stamps { Stamp }
 pub const undated_entry: Size = 0
 
 pub type Kind =
-  | stamped(Stamp)
+  | stamped(stamp: Stamp, start: Size)  // `start` is the offset of the stamp's line.
   | undated
   | pasted(original: Size?)  // The original of a quotation may not be in the cell.
 
@@ -60,8 +60,12 @@ fn Unpacker.find_entries(edit self) {
   }
 
   for index in sequence.time_order(originals.map(original => original.stamp.when)) {
-    @entry_by_block[originals[index].block] = @parts.size
-    @parts.push(Part { entry: @parts.size, kind: :stamped(originals[index].stamp) })
+    original = originals[index]
+    @entry_by_block[original.block] = @parts.size
+    @parts.push(Part {
+      entry: @parts.size,
+      kind: :stamped(original.stamp, @blocks[original.block].start),
+    })
   }
 
   // Entries had no numbers until now, so the finder knew them by their blocks.
@@ -82,7 +86,7 @@ fn Unpacker.hosted_blocks(self) -> List<(Size, Size)> {
   for index, block in @blocks {
     host = @entry_by_block.get(index) else host
     if block.stamp is some(stamp)
-        and @parts[host].kind is :stamped(host_stamp)
+        and @parts[host].kind is :stamped(host_stamp, _)
         and sequence.is_earlier(host_stamp.when, stamp.when)
         and @copy_at(index) is not none {
       host = undated_entry

@@ -1,6 +1,6 @@
 fn described(cell: Str, part: Part) -> Text {
   label = match part.kind {
-    :stamped(_) | :undated => "{part.entry}"
+    :stamped(_, _) | :undated => "{part.entry}"
     :pasted(some(original)) => "{part.entry} copies {original}"
     :pasted(none) => "{part.entry} quotes"
   }

@@ -9,7 +9,7 @@ pub data Turn { day: DayNumber, party: Party }
 pub data Period { party: Party, days: Int }
 
 // Until a note says otherwise, it's the office's move.
-const first_party = Party.office
+pub const first_party = Party.office
 
 // The last turn on or before a day says who that day is charged to.
 spec fn charged_on(day: Int, turns: [Turn]) -> Party {

@@ -1,0 +1,116 @@
+// One job's history: what each note says, when the job was open, and who it was waiting on.
+import time { Date }
+import unicode
+import ./dates { DateOrder }
+import ./notes { Part }
+import ./phrases { Phrase, Phrases, Status }
+import ./stamps { Stamp }
+import ./waiting { Account, Party, Turn }
+
+// A row of the export, with its cells as they were written.
+pub data Job { row: Size, id: Text, opened: Text, closed: Text, notes: Text }
+
+// A job that's still open is counted up to `as_of`.
+pub data Settings { phrases: Phrases, order: DateOrder, as_of: Date }
+
+// `note` is the part's text on one line, without an entry's stamp.
+pub data Event { part: Part, note: Text, phrase: Phrase? }
+
+// The account has a period for each entry, at that entry's number.
+pub data TimeOpen { opened: Date, ended: Date, is_closed: Bool, account: Account }
+
+pub table Problem       | message: Str {
+  unreadable_opening    | "its opening date can't be read"
+  unreadable_closing    | "its closing date can't be read"
+  no_opening            | "it has no opening date, and no stamped entry"
+  closed_before_opening | "it closed before it opened"
+  opened_after_as_of    | "it opened after the --as-of date"
+}
+
+pub type Days = counted(TimeOpen) | not_counted(Problem)
+pub data History { events: List<Event>, days: Days }
+
+pub fn Event.stamp(self) -> Stamp? {
+  if @part.kind is :stamped(stamp, _) { stamp } else { none }
+}
+
+fn pieces(cell: Str, part: Part, from: Size = 0) -> List<Str> {
+  part.spans.filter(span => span.end > from).map(span => cell[max(span.start, from)..span.end])
+}
+
+fn on_one_line(texts: [Str]) -> Text { texts.flat_map(text => unicode.words(text)).join(" ") }
+
+fn event_for(cell: Str, part: Part, phrases: Phrases) -> Event {
+  :stamped(stamp, start) = part.kind
+    else return Event { part, note: on_one_line(pieces(cell, part)), phrase: none }
+
+  // The search takes in the author, since "14/03/2026 No Access - left card" seems to have one. The
+  // full stops keep a phrase from being made of words on either side of a copy.
+  Event {
+    part,
+    note: on_one_line(pieces(cell, part, start + stamp.size)),
+    phrase: phrases.last_in(pieces(cell, part, start + stamp.when_size).join(".")),
+  }
+}
+
+// A job that's called finished while it's still open is the office's to close.
+table party_for(status: Status) -> Party {
+  :tenant            => :tenant
+  :contractor        => :contractor
+  :office or :closed => :office
+}
+
+fn turns_of(events: [Event]) -> List<Turn> {
+  var turns = List<Turn>(), party = waiting.first_party
+  for event in events {
+    stamp = event.stamp() else continue
+    if event.phrase is some(phrase) { party = party_for(phrase.status) }
+    turns.push(Turn { day: stamp.when.date.day_number(), party })
+  }
+
+  turns
+}
+
+// The day on which the notes called the job finished, unless a later one has it waiting again.
+fn closing_in_notes(events: [Event]) -> Date? {
+  var closed: Date? = none
+  for event in events {
+    phrase = event.phrase else continue
+    closed = if phrase.status == :closed { closed else event.stamp()?.when.date } else { none }
+  }
+
+  closed
+}
+
+fn date_in(cell: Str, order: DateOrder, problem: Problem) -> Date? {
+  if unicode.trim(cell).is_empty() { return none }
+  dates.parse_cell(cell, order) else fail problem
+}
+
+fn time_open(job: Job, events: [Event], settings: Settings) -> TimeOpen {
+  // The days that a job waited on each party add up to the days between its two dates.
+  claim if succeeds {
+    result.account.totals.tenant + result.account.totals.office + result.account.totals.contractor
+      == time.days_between(result.opened, result.ended)
+  }
+
+  first_entry = events.filter_map(event => event.stamp()?.when.date).first()
+  opened = date_in(job.opened, settings.order, :unreadable_opening)
+    else first_entry
+    else fail Problem.no_opening
+  closed = date_in(job.closed, settings.order, :unreadable_closing) else closing_in_notes(events)
+  ended = closed else settings.as_of
+  if ended < opened {
+    fail if closed is none { Problem.opened_after_as_of } else { Problem.closed_before_opening }
+  }
+
+  account = waiting.account(opened.day_number(), ended.day_number(), turns_of(events))
+  TimeOpen { opened, ended, is_closed: closed is not none, account }
+}
+
+pub fn of(job: Job, settings: Settings) -> History {
+  parts = notes.unpack(job.notes, settings.order)
+  events = parts.map(part => event_for(job.notes, part, settings.phrases))
+  days = Days.counted(time_open(job, events, settings)) catch problem { Days.not_counted(problem) }
+  History { events, days }
+}

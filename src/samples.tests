@@ -1,0 +1,23 @@
+// Helpers that the tests of several modules share.
+import time { Date }
+import ./history { Job, Settings }
+import ./phrases { Phrase, Phrases, Status }
+
+pub table phrase_for(status: Status) -> Str {
+  :tenant     => "no access"
+  :office     => "quote received"
+  :contractor => "awaiting parts"
+  :closed     => "job done"
+}
+
+pub fn march(day: Int) -> Date { Date.of(2026, 3, day) else panic("March has that day") }
+
+pub fn settings() -> Settings {
+  var table = Phrases()
+  for status in Status.all { table.add(Phrase { text: phrase_for(status), status }) }
+  Settings { phrases: table, order: :day_first, as_of: march(31) }
+}
+
+pub fn job(lines: [Str], opened: Str = "01/03/2026", closed: Str = "") -> Job {
+  Job { row: 2, id: "R1", opened, closed, notes: lines.join("\n") }
+}
