@@ -2,7 +2,7 @@
 // and the same words after them.
 import ./dates { DateOrder }
 import ./spans { Span }
-import ./stamps { When }
+import ./stamps { Stamp, When }
 import ./words { Word }
 import ./blocks
 
@@ -16,12 +16,14 @@ type Place = own_lines | in_sentence
 
 pub type Finder {
   cell: Str,
+  order: DateOrder,
   words: List<Word>,
   by_when: Map<When, List<Original>> = Map(),
-  continuations: Map<Size, List<Original>> = Map(),
 }
 
-pub fn Finder.new(cell: Str) -> Finder { Finder { cell, words: words.split(cell) } }
+pub fn Finder.new(cell: Str, order: DateOrder) -> Finder {
+  Finder { cell, order, words: words.split(cell) }
+}
 
 fn Finder.passage(self, span: Span) -> Passage {
   first = @words.partition_point(word => word.start < span.start)
@@ -47,19 +49,33 @@ fn Finder.line_after(self, index: Size) -> Size? {
   end + 1 + try @cell[end..next.start].bytes.find_last_where(b => blocks.line_breaks.has(b))
 }
 
+fn Finder.shared_word_count(self, one: Passage, other: Passage) -> Size {
+  shortest = min(one.count, other.count)
+  for index in 0..shortest {
+    if @words[one.first + index].key != @words[other.first + index].key { return index }
+  }
+
+  shortest
+}
+
+// Reads the stamp at `start`, if some note has its date and time.
+fn Finder.known_stamp(self, start: Size, end: Size) -> Stamp? {
+  stamp = try stamps.read(@cell[start..end], @order)
+  if @by_when.has(stamp.when) { stamp } else { none }
+}
+
 // A paste may stop short of its original, or have someone's new words after it. One that starts a
 // line has to end one, since "JS: rang tenant again" isn't a copy of that day's "JS: rang tenant".
 fn Finder.compare(self, original: Original, span: Span, place: Place) -> Match? {
   passage = @passage(span)
-  count = min(original.passage.count, passage.count)
+  count = @shared_word_count(original.passage, passage)
   if count == 0 { return none }
-  for index in 0..count {
-    if @words[original.passage.first + index].key != @words[passage.first + index].key {
-      return none
-    }
-  }
-
   if count == passage.count { return Match { original: original.id, end: span.end } }
+
+  // It has to have all of the original's own words, but may leave out what was pasted after those.
+  is_whole = count == original.passage.count
+    or @known_stamp(@words[original.passage.first + count].start, @cell.size) is not none
+  if not is_whole { return none }
   last = passage.first + count - 1
   end = match place {
     :own_lines => try @line_after(last)
@@ -78,28 +94,19 @@ pub fn Finder.find(self, when: When, span: Span) -> Match? {
   @longest_match(try @by_when.get(when), span, :own_lines)
 }
 
-// A continuation is the unstamped text with which an entry goes on beneath a copy.
-pub fn Finder.remember_continuation(edit self, id: Size, span: Span) {
-  passage = @passage(span)
-  @continuations.get_or_insert(id, []).push(Original { id, passage })
-}
-
-// Finds the continuation that this text is a copy of, among those of the given notes.
-pub fn Finder.find_continuation(self, ids: [Size], span: Span) -> Match? {
-  ids
-    .filter_map(id => @longest_match(try @continuations.get(id), span, :own_lines))
-    .max_by(found => found.end)
+// Whether this text is a copy of another in the cell, or begins with one.
+pub fn Finder.compare_spans(self, id: Size, original: Span, span: Span) -> Match? {
+  @compare(Original { id, passage: @passage(original) }, span, :own_lines)
 }
 
 // Finds the first note that's pasted into a sentence with its stamp, and where it starts.
-pub fn Finder.find_in_sentence(self, span: Span, order: DateOrder) -> (Size, Match)? {
+pub fn Finder.find_in_sentence(self, span: Span) -> (Size, Match)? {
   passage = @passage(span)
   for word in @words[passage.first..][..passage.count] {
-    stamp = stamps.read(@cell[word.start..span.end], order) else continue
-    originals = @by_when.get(stamp.when) else continue
+    stamp = @known_stamp(word.start, span.end) else continue
     after_when = Span { start: word.start + stamp.when_size, end: span.end }
-    if @longest_match(originals, after_when, :in_sentence) is some(found) {
-      return (word.start, found)
+    if @longest_match(@by_when[stamp.when], after_when, :in_sentence) is some(found) {
+      return (span.start + stamps.trim_frame(@cell[span.start..word.start]).size, found)
     }
   }
 

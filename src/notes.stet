@@ -24,21 +24,24 @@ fn after_when(block: Block, stamp: Stamp) -> Span {
   Span { start: block.start + stamp.when_size, end: block.end }
 }
 
+// The unstamped text with which an entry goes on beneath a copy, `depth` blocks below its stamp.
+type Continuation { entry: Size, stamp_block: Size, depth: Size, span: Span }
+
 type Unpacker {
   blocks: List<Block>,
-  order: DateOrder,
   finder: Finder,
   entry_by_block: Map<Size, Size> = Map(),
+  leading_copies: List<Match?> = [],  // the copy that each block starts with
   parts: List<Part>,  // first the entries, each at its own number, and then the copies
   cuts: List<Cut> = [],
-  pasted_into: Map<Size, List<Size>> = Map(),  // the entries that each one has copies of, so far
+  continuations_by_entry: Map<Size, List<Continuation>> = Map(),
+  expected_by_block: Map<Size, List<Continuation>> = Map(),  // those of pasted entries
 }
 
 fn Unpacker.new(cell: Str, order: DateOrder) -> Unpacker {
   Unpacker {
     blocks: blocks.split(cell, order),
-    order,
-    finder: Finder(cell),
+    finder: Finder(cell, order),
     parts: [Part { entry: undated_entry, kind: :undated }],
   }
 }
@@ -72,11 +75,14 @@ fn Unpacker.find_entries(edit self) {
   @finder.renumber(@entry_by_block)
 }
 
-// Finds the copy that a block starts with.
-fn Unpacker.copy_at(self, index: Size) -> Match? {
+fn Unpacker.leading_copy(self, index: Size) -> Match? {
   if @entry_by_block.has(index) { return none }
   stamp = try @blocks[index].stamp
   @finder.find(stamp.when, after_when(@blocks[index], stamp))
+}
+
+fn Unpacker.find_leading_copies(edit self) {
+  @leading_copies = List.filled_by(@blocks.size, index => @leading_copy(index))
 }
 
 // Pairs each block with the entry that it's in, which is the nearest one above it. Nobody can have
@@ -88,7 +94,7 @@ fn Unpacker.hosted_blocks(self) -> List<(Size, Size)> {
     if block.stamp is some(stamp)
         and @parts[host].kind is :stamped(host_stamp, _)
         and sequence.is_earlier(host_stamp.when, stamp.when)
-        and @copy_at(index) is not none {
+        and @leading_copies[index] is not none {
       host = undated_entry
     }
 
@@ -101,13 +107,12 @@ fn Unpacker.hosted_blocks(self) -> List<(Size, Size)> {
 fn Unpacker.mark_copy(edit self, host: Size, start: Size, found: Match?) {
   @cuts.push(Cut { start, owner: @parts.size })
   @parts.push(Part { entry: host, kind: :pasted(found?.original) })
-  if found is some(each) { @pasted_into.get_or_insert(host, []).push(each.original) }
 }
 
 // Gives text to its entry, apart from any notes that are pasted into its sentences.
 fn Unpacker.mark_own_text(edit self, host: Size, span: Span) {
   var rest = span
-  while @finder.find_in_sentence(rest, @order) is some((start, found)) {
+  while @finder.find_in_sentence(rest) is some((start, found)) {
     @cuts.push(Cut { start: rest.start, owner: host })
     @mark_copy(host, start, found)
     rest.start = found.end
@@ -117,36 +122,66 @@ fn Unpacker.mark_own_text(edit self, host: Size, span: Span) {
 }
 
 // Text beneath a copy is the host's, unless it came along with an entry that the host pasted.
-fn Unpacker.mark_continuation(edit self, host: Size, span: Span) {
-  var rest = span
-  while @pasted_into.get(host) is some(pasted)
-      and @finder.find_continuation(pasted, rest) is some(found) {
+fn Unpacker.mark_continuation(edit self, host: Size, index: Size, start: Size) {
+  var rest = Span { start, end: @blocks[index].end }
+  for expected in (@expected_by_block.swap_remove(index) else []).reversed() {
+    found = @finder.compare_spans(expected.entry, expected.span, rest) else continue
     @mark_copy(host, rest.start, found)
     rest.start = found.end
   }
 
-  @finder.remember_continuation(host, rest)
+  if rest.start == rest.end { return }
   @mark_own_text(host, rest)
+  :stamped(_, stamp_start) = @parts[host].kind else return
+  stamp_block = @blocks.partition_point(block => block.start < stamp_start)
+  @continuations_by_entry.get_or_insert(host, [])
+    .push(Continuation { entry: host, stamp_block, depth: index - stamp_block, span: rest })
+}
+
+// A pasted entry's continuation is expected if the same copies lead up to it as in the original.
+fn Unpacker.expect_continuations(edit self, index: Size, pasted_entry: Size) {
+  continuations = @continuations_by_entry.get(pasted_entry) else return
+  for continuation in continuations {
+    if @copies_below(index, continuation.depth)
+        == @copies_below(continuation.stamp_block, continuation.depth) {
+      @expected_by_block.get_or_insert(index + continuation.depth, []).push(continuation)
+    }
+  }
+}
+
+// The originals of the next blocks, as far as the next entry.
+fn Unpacker.copies_below(self, index: Size, count: Size) -> List<Size?> {
+  var originals = List<Size?>()
+  for below in index + 1..min(index + 1 + count, @blocks.size) {
+    if @entry_by_block.has(below) { break }
+    originals.push(@leading_copies[below]?.original)
+  }
+
+  originals
 }
 
 fn Unpacker.mark_block(edit self, host: Size, index: Size) {
   block = @blocks[index]
-  found = @copy_at(index)
+  found = @leading_copies[index]
   if block.is_quoted { return @mark_copy(host, block.start, found) }
   if @entry_by_block.has(index) and block.stamp is some(stamp) {
     @cuts.push(Cut { start: block.start, owner: host })
     return @mark_own_text(host, after_when(block, stamp))
   }
 
-  if found is not none { @mark_copy(host, block.start, found) }
-  start = found?.end else block.start
-  if start < block.end { @mark_continuation(host, Span { start, end: block.end }) }
+  if found is some(pasted) {
+    @mark_copy(host, block.start, pasted)
+    @expect_continuations(index, pasted.original)
+  }
+
+  @mark_continuation(host, index, found?.end else block.start)
 }
 
 // Returns the parts, with no spans yet, and the cuts between them from top to bottom.
 fn plan(cell: Str, order: DateOrder) -> (List<Part>, List<Cut>) {
   var unpacker = Unpacker(cell, order)
   unpacker.find_entries()
+  unpacker.find_leading_copies()
 
   // Older entries go first, so that their continuations are known before the copies of those.
   for (host, index) in unpacker.hosted_blocks().sorted() { unpacker.mark_block(host, index) }

@@ -91,3 +91,25 @@ test "when an entry is pasted with the copy in it, its continuation is a copy to
   expect unpacked([first, nested, third, nested, "Fitted"]) == expected
   expect unpacked([third, nested, "Fitted", nested, first]) == expected
 }
+
+test "a note that's pasted into a sentence takes its frame with it" {
+  framed = each("*** 10/03/2026 JS *** rang", "[10/03/2026] rang")
+  expect unpacked([framed, "{second} {framed}"])
+    == ["1: {framed}", "2: {second}", "2 copies 1: {framed}"]
+}
+
+test "where either of two notes could be the original, the cell is taken to have grown one way" {
+  expect unpacked([third, first, second, first, "They came"])
+    == ["1: {first}\nThey came", "2: {second}", "3: {third}", "3 copies 1: {first}"]
+}
+
+test "a paste may leave out what its original had pasted" {
+  expect unpacked([first, "{second} {first}", third, second, "They came"]).last_items(2)
+    == ["3: {third} + They came", "3 copies 2: {second}"]
+}
+
+test "an entry may end in the same words as one that it pastes" {
+  nested = "{second}\n{first}\nNo reply"
+  paste = each(second, nested, "> {nested.replace("\n", "\n> ")}")
+  expect unpacked([first, nested, third, paste, "No reply"]).has("3: {third} + No reply")
+}

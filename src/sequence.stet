@@ -10,34 +10,37 @@ pub fn is_earlier(first: When, second: When) -> Bool {
   first_time.ms_since_midnight() < second_time.ms_since_midnight()
 }
 
-fn sort_key(when: When) -> (Date, Int) {
+type SortKey = (Date, Int)
+
+fn sort_key(when: When) -> SortKey {
   (
     when.date,
     when.time.map(time_of_day => Int(time_of_day.ms_since_midnight())) else Int.max_value(),
   )
 }
 
-// Finds the note that the cell grew from. Several may have the oldest stamp. If one is at the very
-// top, the cell grew downward from it. Otherwise, since a copy is pasted beneath a newer note, it's
-// the lowest of those with the least new note above them.
-fn find_first_written(whens: [When]) -> Size? {
-  oldest = try whens.min_by(when => sort_key(when))
-  var newer_above: When? = none, candidates = List<(Size, When)>()
-  for index, when in whens {
-    if is_earlier(oldest, when) {
-      newer_above = when
-    } else {
-      candidates.push((index, newer_above else return index))
+// Lists the notes that the cell may have grown from, likeliest first. They have the oldest stamp.
+// A copy is pasted beneath a newer note, so the likeliest is at the very top, or else is the lowest
+// of those with the least new note above them.
+fn possible_firsts(whens: [When]) -> List<Size> {
+  oldest = whens.min_by(when => sort_key(when)) else return []
+  var run_ends = List<(SortKey, Size)>()
+  for index in 1..whens.size {
+    if is_earlier(oldest, whens[index]) { continue }
+    if is_earlier(oldest, whens[index - 1]) {
+      run_ends.push((sort_key(whens[index - 1]), index))
+    } else if not run_ends.is_empty() {
+      run_ends[run_ends.size - 1].1 = index
     }
   }
 
-  candidates.reversed().min_by(((_, above)) => sort_key(above))?.0
+  var firsts = run_ends.sorted_by(((above, index)) => (above, -index)).map(run_end => run_end.1)
+  if not is_earlier(oldest, whens[0]) { firsts.insert(0, 0) }
+  firsts
 }
 
-// Takes a cell's stamps from top to bottom, and returns their positions in the order in which they
-// were most likely written. An original comes before its copies.
-pub fn writing_order(whens: [When]) -> List<Size> {
-  first = find_first_written(whens) else return []
+// Goes outward from one note, taking the older of the next ones above and below.
+fn outward_from(first: Size, whens: [When]) -> List<Size> {
   var order: List<Size> = [first], top = first, bottom = first + 1
   while top > 0 or bottom < whens.size {
     if bottom == whens.size or (top > 0 and is_earlier(whens[top - 1], whens[bottom])) {
@@ -50,6 +53,46 @@ pub fn writing_order(whens: [When]) -> List<Size> {
   }
 
   order
+}
+
+// Counts what's unlikely about an order: a stamp that first appears after a newer one, and one
+// that's repeated with no newer note above it to have pasted it.
+fn oddities(order: [Size], whens: [When]) -> Int {
+  var first_seen = Map<When, Size>(), newest = whens[order[0]], count = 0
+  for index in order {
+    when = whens[index]
+    if first_seen.has(when) { continue }
+    first_seen[when] = index
+    if is_earlier(when, newest) { count += 1 } else { newest = when }
+  }
+
+  var host: When? = none
+  for index, when in whens {
+    if first_seen[when] == index {
+      host = when
+    } else if not (host is some(above) and not is_earlier(above, when)) {
+      count += 1
+    }
+  }
+
+  count
+}
+
+// Takes a cell's stamps from top to bottom, and returns their positions in the order in which they
+// were most likely written. An original comes before its copies.
+pub fn writing_order(whens: [When]) -> List<Size> {
+  var best = List<Size>(), fewest = Int.max_value()
+  for first in possible_firsts(whens) {
+    order = outward_from(first, whens)
+    count = oddities(order, whens)
+    if count == 0 { return order }
+    if count < fewest {
+      best = order
+      fewest = count
+    }
+  }
+
+  best
 }
 
 // Takes stamps in writing order, and returns their positions by date and time. A note with no time

@@ -21,6 +21,8 @@ test "an original comes before its copy" {
   expect written([1, 2, 1]) == [0, 1, 2]
   expect written([3, 1, 2, 1]) == [3, 2, 1, 0]
   expect written([2, 1, 3, 1]) == [1, 0, 2, 3]
+  expect written([2, 1, 3, 2, 1]) == [1, 0, 2, 3, 4]
+  expect written([5, 1, 2, 3, 2, 4, 1]) == [1, 2, 3, 4, 5, 6, 0]
   expect written([3, 2, 1, 2]) == [2, 3, 1, 0]
 }
 

@@ -138,6 +138,11 @@ fn skip_frame(text: Str) -> Str? {
   skip_spaces(if width >= 2 { text[width..] } else { try text.strip_prefix("[") })
 }
 
+// Drops the opening of a frame from the end of the text before a date.
+pub fn trim_frame(before: Str) -> Str {
+  before.trim_end_chars(" ").trim_end_chars(ornaments).trim_suffix("[")
+}
+
 // Reads the stamp that a line starts with.
 pub fn read(line: Str, order: DateOrder) -> Stamp? {
   start = skip_margin(line)
