@@ -7,11 +7,11 @@ import ./words { Word }
 import ./blocks
 
 // `original` is the id that the note was remembered by, and `end` is where the copy stops.
-pub data Match { original: Size, end: Size }
+pub data Match { original: Size, end: Size, is_cut_short: Bool = false }
 
 // A run of the cell's words, by their positions in its list of words.
 type Passage { first: Size, count: Size }
-type Original { id: Size, passage: Passage }
+type Original { id: Size, passage: Passage, signature_words: Size = 0 }
 type Place = own_lines | in_sentence
 
 pub type Finder {
@@ -31,9 +31,10 @@ fn Finder.passage(self, span: Span) -> Passage {
 }
 
 // `span` is the note's text after its date and time, here and below.
-pub fn Finder.remember(edit self, id: Size, when: When, span: Span) {
+pub fn Finder.remember(edit self, id: Size, stamp: Stamp, span: Span) {
   passage = @passage(span)
-  @by_when.get_or_insert(when, []).push(Original { id, passage })
+  signature_words = words.split(@cell[span.start..][..stamp.size - stamp.when_size]).size
+  @by_when.get_or_insert(stamp.when, []).push(Original { id, passage, signature_words })
 }
 
 pub fn Finder.renumber(edit self, new_ids: Map<Size, Size>) {
@@ -70,12 +71,15 @@ fn Finder.compare(self, original: Original, span: Span, place: Place) -> Match? 
   passage = @passage(span)
   count = @shared_word_count(original.passage, passage)
   if count == 0 { return none }
-  if count == passage.count { return Match { original: original.id, end: span.end } }
 
-  // It has to have all of the original's own words, but may leave out what was pasted after those.
+  // A whole copy has the original's own words, but may leave out what was pasted after those.
   is_whole = count == original.passage.count
     or @known_stamp(@words[original.passage.first + count].start, @cell.size) is not none
-  if not is_whole { return none }
+  if count == passage.count {
+    return Match { original: original.id, end: span.end, is_cut_short: not is_whole }
+  }
+
+  if not is_whole or count <= original.signature_words { return none }
   last = passage.first + count - 1
   end = match place {
     :own_lines => try @line_after(last)

@@ -34,7 +34,8 @@ pub fn Event.stamp(self) -> Stamp? {
   if @part.kind is :stamped(stamp, _) { stamp } else { none }
 }
 
-fn pieces(cell: Str, part: Part, from: Size = 0) -> List<Str> {
+// The text of each of a part's spans, leaving out whatever is before the offset `from`.
+pub fn pieces(cell: Str, part: Part, from: Size = 0) -> List<Str> {
   part.spans.filter(span => span.end > from).map(span => cell[max(span.start, from)..span.end])
 }
 

@@ -15,7 +15,7 @@ pub type Kind =
   | pasted(original: Size?)  // The original of a quotation may not be in the cell.
 
 // An entry's own text, or one copy that's in that entry.
-pub data Part { entry: Size, kind: Kind, spans: List<Span> = [] }
+pub data Part { entry: Size, kind: Kind, spans: List<Span> = [], is_cut_short: Bool = false }
 
 // A block that starts with a stamp and isn't quoted. `text` is what follows its date and time.
 type Candidate { block: Size, stamp: Stamp, text: Span }
@@ -57,7 +57,7 @@ fn Unpacker.find_entries(edit self) {
   for index in sequence.writing_order(candidates.map(candidate => candidate.stamp.when)) {
     candidate = candidates[index]
     if @finder.find(candidate.stamp.when, candidate.text) is none {
-      @finder.remember(candidate.block, candidate.stamp.when, candidate.text)
+      @finder.remember(candidate.block, candidate.stamp, candidate.text)
       originals.push(candidate)
     }
   }
@@ -106,7 +106,11 @@ fn Unpacker.hosted_blocks(self) -> List<(Size, Size)> {
 
 fn Unpacker.mark_copy(edit self, host: Size, start: Size, found: Match?) {
   @cuts.push(Cut { start, owner: @parts.size })
-  @parts.push(Part { entry: host, kind: :pasted(found?.original) })
+  @parts.push(Part {
+    entry: host,
+    kind: :pasted(found?.original),
+    is_cut_short: found?.is_cut_short == true,
+  })
 }
 
 // Gives text to its entry, apart from any notes that are pasted into its sentences.

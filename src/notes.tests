@@ -113,3 +113,8 @@ test "an entry may end in the same words as one that it pastes" {
   paste = each(second, nested, "> {nested.replace("\n", "\n> ")}")
   expect unpacked([first, nested, third, paste, "No reply"]).has("3: {third} + No reply")
 }
+
+test "a stamp alone doesn't make a note a copy" {
+  later = "15/03/2026 AB:\nThey came"
+  expect unpacked([first, "15/03/2026 AB:", first, later]).last() == "3: {later}"
+}

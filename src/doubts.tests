@@ -1,0 +1,30 @@
+import ./samples
+
+fn doubts_in(lines: [Str]) -> List<Doubt> {
+  job = samples.job(lines)
+  about(job.notes, history.of(job, samples.settings()), :day_first).flat_map(doubts => doubts)
+}
+
+const parts = "10/03/2026 JS: awaiting parts"
+const access = "10/03/2026 AB: no access"
+const chased = "15/03/2026 AB: chased, due on 20/03/2026"
+
+expect doubts_in([" "]).is_empty()
+expect doubts_in([parts, access, chased, parts]).is_empty()
+expect doubts_in(["Tap drips", parts]) == [:no_stamp]
+expect doubts_in([chased, "> {parts}"]) == [:no_original]
+expect doubts_in([parts, "from Leeds", chased, parts]) == [:cut_short]
+expect doubts_in([parts, chased, "{parts} - they came"]) == [:repeated_stamp]
+expect doubts_in([parts, access]) == [:guessed_order]
+expect doubts_in(["10/03/2025 JS: rang", "10/03/2062 JS: rang"]) == [:before_opening, :after_end]
+
+test "a stamp that wasn't taken as one is pointed out" {
+  missed = each(
+    "\n31/02/2026 AB: rang",
+    "\n12/03 AB: rang",
+    "\n12/03/2026 rang",
+    " 12/03/2026 AB: rang",
+    " for\n12/03/2026 AB: rang",
+  )
+  expect doubts_in([parts + missed]) == [:possible_stamp]
+}
