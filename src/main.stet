@@ -5,6 +5,7 @@ import io
 import system
 import time { Date }
 import zone
+import ./date_order
 import ./dates { DateOrder }
 import ./doubts { Doubt }
 import ./event_table
@@ -15,15 +16,15 @@ import ./phrases { Phrases }
 // Breaks the notes in a maintenance export into dated events, and counts the days that each job
 // waited on the tenant, the office or the contractor.
 data Options {
-  export: cli.File,                    // a CSV file with a row for each job
-  phrases: cli.File,                   // a CSV file with the columns phrase and waiting_on
-  out: cli.File?,                      // save the table instead of printing it
-  as_of: Date?,                        // count open jobs up to this day, and not up to today
-  date_order: DateOrder = :day_first,  // how to read 03/04/2026
-  job_column: Text = "job",            // the column of job references
-  notes_column: Text = "notes",        // the column of notes
-  opened_column: Text?,                // the column of opening dates, if it isn't "opened"
-  closed_column: Text?,                // the column of closing dates, if it isn't "closed"
+  export: cli.File,              // a CSV file with a row for each job
+  phrases: cli.File,             // a CSV file with the columns phrase and waiting_on
+  out: cli.File?,                // save the table instead of printing it
+  as_of: Date?,                  // count open jobs up to this day, and not up to today
+  date_order: DateOrder?,        // how to read 03/04/2026, if the export doesn't show
+  job_column: Text = "job",      // the column of job references
+  notes_column: Text = "notes",  // the column of notes
+  opened_column: Text?,          // the column of opening dates, if it isn't "opened"
+  closed_column: Text?,          // the column of closing dates, if it isn't "closed"
 }
 
 Options is cli.Cli {
@@ -130,7 +131,11 @@ fn run(options: Options) -> u8 {
     closed: options.closed_column,
   })
 
-  settings = Settings { phrases, order: options.date_order, as_of: options.as_of else today() }
+  order = (options.date_order else date_order.infer(jobs)) catch unclear {
+    fail Failure.bad_input("{options.export.text()}: {unclear.message}, so give --date-order")
+  }
+
+  settings = Settings { phrases, order, as_of: options.as_of else today() }
   table = tabulate(jobs, settings, event_table.rows)
   write(table.text, options) catch io.Error(e) {
     fail Failure.write_failed("the table wasn't written: {e.unquoted()}")

@@ -99,3 +99,13 @@ test "two runs that save to one file act as if one ran after the other" with sce
     )
   )
 }
+
+test "the order of day and month is never guessed" with scenarios {
+  with_tool(() => {
+    write_file("export.csv", "job,opened,closed,notes\nR1,03/02/2026,,\n")
+    expect run_command(usual)
+      == refusal("export.csv: its dates could be day-first or month-first, so give --date-order")
+    expect run_command("{usual} --date-order day-first").stdout.contains("2026-02-03")
+    expect run_command("{usual} --date-order month-first").stdout.contains("2026-03-02")
+  })
+}

@@ -159,8 +159,11 @@ pub fn read(line: Str, order: DateOrder) -> Stamp? {
   }
 }
 
-// Whether a line starts with something that its writer may have meant as a stamp.
-pub fn resembles_stamp(line: Str) -> Bool {
+// Skips to where a line's date would be, if it had a stamp.
+pub fn skip_to_date(line: Str) -> Str {
   start = skip_margin(line)
-  dates.resembles_date(skip_frame(start) else start)
+  skip_frame(start) else start
 }
+
+// Whether a line starts with something that its writer may have meant as a stamp.
+pub fn resembles_stamp(line: Str) -> Bool { dates.resembles_date(skip_to_date(line)) }

@@ -1,0 +1,36 @@
+// Works out whether an export puts the day or the month first. A wrong guess would move most dates
+// without any sign, so there's no default.
+import ./blocks
+import ./dates { DateOrder }
+import ./history { Job }
+import ./stamps
+
+type Evidence { day_first: Bool = false, month_first: Bool = false, order_matters: Bool = false }
+
+fn Evidence.weigh(edit self, text: Str) {
+  match (dates.read_date(text, :day_first)?.0, dates.read_date(text, :month_first)?.0) {
+    (some(one), some(other)) => if one != other { @order_matters = true }
+    (some(_), none) => @day_first = true
+    (none, some(_)) => @month_first = true
+    (none, none) => {}
+  }
+}
+
+pub table Unclear | message: Str {
+  either          | "its dates could be day-first or month-first"
+  both            | "some of its dates are day-first and some are month-first"
+}
+
+pub fn infer(jobs: [Job]) -> DateOrder {
+  var evidence = Evidence {}
+  for job in jobs {
+    for cell in [job.opened[..], job.closed[..], job.notes[..]] {
+      for line in cell.split_in(blocks.line_breaks) { evidence.weigh(stamps.skip_to_date(line)) }
+    }
+  }
+
+  if evidence.day_first and evidence.month_first { fail Unclear.both }
+  if evidence.month_first { return :month_first }
+  if evidence.order_matters and not evidence.day_first { fail Unclear.either }
+  :day_first
+}
