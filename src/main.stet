@@ -12,6 +12,7 @@ import ./event_table
 import ./history { History, Job, Settings }
 import ./inputs
 import ./phrases { Phrases }
+import ./summary
 
 // Breaks the notes in a maintenance export into dated events, and counts the days that each job
 // waited on the tenant, the office or the contractor.
@@ -19,6 +20,7 @@ data Options {
   export: cli.File,              // a CSV file with a row for each job
   phrases: cli.File,             // a CSV file with the columns phrase and waiting_on
   out: cli.File?,                // save the table instead of printing it
+  summary: Bool,                 // write one row for each job, instead of its events
   as_of: Date?,                  // count open jobs up to this day, and not up to today
   date_order: DateOrder?,        // how to read 03/04/2026, if the export doesn't show
   job_column: Text = "job",      // the column of job references
@@ -136,7 +138,12 @@ fn run(options: Options) -> u8 {
   }
 
   settings = Settings { phrases, order, as_of: options.as_of else today() }
-  table = tabulate(jobs, settings, event_table.rows)
+  table = if options.summary {
+    tabulate<summary.Row>(jobs, settings, (job, story, found) => [summary.row(job, story, found)])
+  } else {
+    tabulate(jobs, settings, event_table.rows)
+  }
+
   write(table.text, options) catch io.Error(e) {
     fail Failure.write_failed("the table wasn't written: {e.unquoted()}")
   }

@@ -109,3 +109,13 @@ test "the order of day and month is never guessed" with scenarios {
     expect run_command("{usual} --date-order month-first").stdout.contains("2026-03-02")
   })
 }
+
+test "the summary has a row for each job" with scenarios {
+  with_tool(() => {
+    expect run_command("{usual} --summary").stdout.lines() == [
+      "job,export_row,opened,closed,waiting_on,days_open,tenant_days,office_days,contractor_days,check",
+      "R-101,2,2026-03-02,2026-03-20,,18,7,2,9,a date in this text may be a stamp",
+      "R-102,3,2026-03-10,,contractor,21,0,8,13,",
+    ]
+  })
+}
