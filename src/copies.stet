@@ -9,8 +9,8 @@ import ./blocks
 // `original` is the id that the note was remembered by, and `end` is where the copy stops.
 pub data Match { original: Size, end: Size, is_cut_short: Bool = false }
 
-// A run of the cell's words, by their positions in its list of words.
-type Passage { first: Size, count: Size }
+// A run of the cell's words, by their positions in its list of words. `end` is a byte offset.
+type Passage { first: Size, count: Size, end: Size }
 type Original { id: Size, passage: Passage, signature_words: Size = 0 }
 type Place = own_lines | in_sentence
 
@@ -27,7 +27,8 @@ pub fn Finder.new(cell: Str, order: DateOrder) -> Finder {
 
 fn Finder.passage(self, span: Span) -> Passage {
   first = @words.partition_point(word => word.start < span.start)
-  Passage { first, count: @words[first..].partition_point(word => word.start < span.end) }
+  count = @words[first..].partition_point(word => word.start < span.end)
+  Passage { first, count, end: span.end }
 }
 
 // `span` is the note's text after its date and time, here and below.
@@ -67,8 +68,7 @@ fn Finder.known_stamp(self, start: Size, end: Size) -> Stamp? {
 
 // A paste may stop short of its original, or have someone's new words after it. One that starts a
 // line has to end one, since "JS: rang tenant again" isn't a copy of that day's "JS: rang tenant".
-fn Finder.compare(self, original: Original, span: Span, place: Place) -> Match? {
-  passage = @passage(span)
+fn Finder.compare(self, original: Original, passage: Passage, place: Place) -> Match? {
   count = @shared_word_count(original.passage, passage)
   if count == 0 { return none }
 
@@ -76,7 +76,7 @@ fn Finder.compare(self, original: Original, span: Span, place: Place) -> Match? 
   is_whole = count == original.passage.count
     or @known_stamp(@words[original.passage.first + count].start, @cell.size) is not none
   if count == passage.count {
-    return Match { original: original.id, end: span.end, is_cut_short: not is_whole }
+    return Match { original: original.id, end: passage.end, is_cut_short: not is_whole }
   }
 
   if not is_whole or count <= original.signature_words { return none }
@@ -90,7 +90,8 @@ fn Finder.compare(self, original: Original, span: Span, place: Place) -> Match? 
 }
 
 fn Finder.longest_match(self, originals: [Original], span: Span, place: Place) -> Match? {
-  originals.filter_map(original => @compare(original, span, place)).max_by(found => found.end)
+  passage = @passage(span)
+  originals.filter_map(original => @compare(original, passage, place)).max_by(found => found.end)
 }
 
 // Finds the note that this text is a copy of, or begins with a copy of.
@@ -100,7 +101,7 @@ pub fn Finder.find(self, when: When, span: Span) -> Match? {
 
 // Whether this text is a copy of another in the cell, or begins with one.
 pub fn Finder.compare_spans(self, id: Size, original: Span, span: Span) -> Match? {
-  @compare(Original { id, passage: @passage(original) }, span, :own_lines)
+  @compare(Original { id, passage: @passage(original) }, @passage(span), :own_lines)
 }
 
 // Finds the first note that's pasted into a sentence with its stamp, and where it starts.

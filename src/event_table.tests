@@ -9,6 +9,7 @@ table Scrap       | text: Str {
   initials        | " JS: "
   dash            | " - "
   whole_note      | "\n10/03/2026 Zoë: awaiting parts"
+  early_close     | "\n20/02/2026 JS: job done."
   tenant          | "no access"
   done            | "job done."
   lead_in         | " for"

@@ -1,0 +1,29 @@
+#!/bin/sh
+# Runs the built program on a large export, and on one very long notes cell.
+set -eu
+
+printf 'phrase,waiting_on\nno access,tenant\nawaiting parts,contractor\n' > phrases.csv
+
+awk 'BEGIN {
+  print "job,opened,closed,notes"
+  for (job = 1; job <= 50000; job++) {
+    print job ",01/03/2026,31/03/2026,\"21/03/2026 AB: no access"
+    print "04/03/2026 JS: awaiting parts\n04/03/2026 JS: awaiting parts\""
+  }
+}' > many.csv
+"$PROGRAM" many.csv phrases.csv --summary > summary.csv
+test "$(grep -c ',30,10,3,17,$' summary.csv)" = 50000
+
+# A note for each minute of 28 days, newest first, each with a paste of the oldest.
+awk 'BEGIN {
+  printf "job,opened,closed,notes\n1,01/03/2026,31/03/2026,\""
+  for (minute = 28 * 1440 - 1; minute >= 0; minute--) {
+    printf "%d/03/2026 %d:%02d AB: no access\n", 3 + minute / 1440, minute / 60 % 24, minute % 60
+    print "02/03/2026 JS: awaiting parts"
+  }
+  print "02/03/2026 JS: awaiting parts\""
+}' > long.csv
+"$PROGRAM" long.csv phrases.csv > events.csv
+test "$(grep -c '^1,2,entry,' events.csv)" = 40321
+test "$(grep -c '^1,2,copy,' events.csv)" = 40320
+tail -n 1 events.csv | grep -q ',30,28,1,1$'
