@@ -23,6 +23,8 @@ const lead_in_words = [
 // The pairs are how repair notes do end with a lead-in word, as in "heating back on".
 const possible_lead_ins = [
   "before", "after", "due", "booked", "expected", "eta", "w/c", "around", "approx", "approx.",
+  "attend", "attending", "come", "coming", "return", "returning", "arrive", "arrives", "arriving",
+  "visit", "visiting", "scheduled", "rebooked", "appointment", "appt", "starts", "ends", "expires",
   "e.g.", "i.e.", "back on", "turned on", "switched on", "now on", "coming on", "is on",
   "spoken to", "attended to", "sent for", "paid for", "looked at", "stopped by", "popped by",
 ]
@@ -58,7 +60,7 @@ fn starts_block(form: Form, above: Ending, habit: Form?) -> Bool {
   match above {
     :paragraph => true
     :sentence => form != :loose or (habit else :loose) == :loose
-    :unclear => form.strength >= (habit else :separated).strength
+    :unclear => form is :named | :signed or form.strength >= (habit else :separated).strength
     :may_lead_in => form == :signed
     :leads_in => false
   }

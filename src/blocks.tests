@@ -16,6 +16,7 @@ test "a date never starts a block, wherever its sentence is wrapped" {
     "plumber booked for 14/03/2026 10:00 Acme Plumbing - tenant aware",
     "plumber booked for Saturday 14/03/2026 - tenant aware",
     "plumber will attend 14/03/2026 PM - tenant aware",
+    "plumber will attend 14/03/2026 Acme Ltd - tenant aware",
     "plumber will attend 14/03/2026 09:00 - 12:00",
     "plumber will attend 14/03/2026 (TBC) to fix it",
     "her tenancy ends 14 March 2026",
@@ -34,7 +35,8 @@ test "a date never starts a block, wherever its sentence is wrapped" {
 }
 
 test "a lead-in holds on to a date where nobody signs their notes" {
-  ending = each("booked for", "booked for\n", "options:", "parts due", "coming Friday")
+  ending =
+    each("booked for", "booked for\n", "options:", "parts due", "will attend", "coming Friday")
   expect texts("12/03/2026 - {ending}\n14/03/2026 - tenant aware").size == 1
 }
 

@@ -10,7 +10,8 @@ pub data When { date: Date, time: TimeOfDay? }
 pub table Form | strength: Int {
   loose        | 0  // 14/03/2026 Called tenant
   separated    | 1  // 14/03/2026 - called tenant
-  signed       | 2  // 14/03/2026 JS: called tenant
+  named        | 2  // 14/03/2026 Jo Smith - called tenant
+  signed       | 3  // 14/03/2026 JS: called tenant
 }
 
 pub data Stamp {
@@ -82,7 +83,13 @@ fn read_signature(text: Str, has_time: Bool) -> Signature? {
   (name, after_name) = split_name(start.trim_prefix(", ").trim_prefix("by "))
   is_author = not name.is_empty() and not describes_appointment(name)
   if not name.is_empty() and skip_separator(after_name) is some(rest) {
-    return Signature { author: name, form: if is_author { :signed } else { :separated }, rest }
+    // Bookings are often written as "14/03/2026 Acme Plumbing - tenant aware".
+    may_be_booking = after_separator is none
+      and not has_time
+      and not is_initials(name)
+      and not skip_spaces(after_name).starts_with(":")
+    form: Form = if not is_author { :separated } else if may_be_booking { :named } else { :signed }
+    return Signature { author: name, form, rest }
   }
 
   // A system's own stamp has a time, and may have a login for a name or a line to itself.
