@@ -57,9 +57,10 @@ table after_blank_line(above: Ending) -> Ending {
 // `habit` is the weakest form of stamp that the cell has used so far. Where everyone has signed
 // their notes, an unsigned date is likelier to be part of one.
 fn starts_block(form: Form, above: Ending, habit: Form?) -> Bool {
+  is_habitual = form.strength >= (habit else form).strength
   match above {
-    :paragraph => true
-    :sentence => form != :loose or (habit else :loose) == :loose
+    :paragraph => is_habitual or form != :bare
+    :sentence => is_habitual or form is not :bare | :loose
     :unclear => form is :named | :signed or form.strength >= (habit else :separated).strength
     :may_lead_in => form == :signed
     :leads_in => false

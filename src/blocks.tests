@@ -3,7 +3,7 @@ fn texts(cell: Str) -> List<Str> {
 }
 
 test "stamped notes are cut apart, with or without full stops" {
-  style = each(" JS: rang", " 09:30 Jo Smith - rang", " - rang", " Rang")
+  style = each(" JS: rang", " 09:30 Jo Smith - rang", " - rang", " Rang", " rang", " 09:30 rang")
   first = "12/03/2026{style} tenant" + each("", ".")
   second = "13/03/2026{style} plumber"
   expect texts(first + each("\n", "\r\n", "\r", "\u{b}", "\n\n") + second)
@@ -57,3 +57,4 @@ test "a quotation is cut from the text around it, and at its own stamps" {
 
 expect texts(" \n\n").is_empty()
 expect texts("\nTap drips\n12/03/2026 - rang") == ["Tap drips", "12/03/2026 - rang"]
+expect texts("12/03/2026 JS: booked.\n\n14/03/2026 seems likeliest").size == 1

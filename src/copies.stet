@@ -60,9 +60,10 @@ fn Finder.shared_word_count(self, one: Passage, other: Passage) -> Size {
   shortest
 }
 
-// Reads the stamp at `start`, if some note has its date and time.
+// Reads the stamp at `start`, if some note has its date and time. A bare date is only a mention.
 fn Finder.known_stamp(self, start: Size, end: Size) -> Stamp? {
   stamp = try stamps.read(@cell[start..end], @order)
+  if stamp.form == :bare and stamp.when.time is none { return none }
   if @by_when.has(stamp.when) { stamp } else { none }
 }
 

@@ -8,6 +8,7 @@ pub data When { date: Date, time: TimeOfDay? }
 
 // How unlike part of a sentence a stamp is.
 pub table Form | strength: Int {
+  bare         | 0  // 14/03/2026 called tenant
   loose        | 0  // 14/03/2026 Called tenant
   separated    | 1  // 14/03/2026 - called tenant
   named        | 2  // 14/03/2026 Jo Smith - called tenant
@@ -28,6 +29,13 @@ const margin = ascii_set("> \t")
 
 // These look like initials or a name, but after a date they more often describe an appointment.
 const appointment_words = ["am", "pm", "morning", "afternoon", "evening", "tbc", "tbd", "eta"]
+
+// A date that's followed by one of these is part of a sentence.
+const sentence_words = [
+  "is", "isn't", "was", "wasn't", "will", "would", "should", "could", "has", "suits", "works",
+  "and", "or", "but", "so", "as", "if", "when", "which", "because", "to", "at", "in", "on", "for",
+  "from", "with", "between", "until", "before", "after", "onwards",
+]
 
 fn describes_appointment(name: Str) -> Bool {
   name.words().any(word => {
@@ -109,7 +117,7 @@ fn read_signature(text: Str, has_time: Bool) -> Signature? {
   read_loose_signature(start)
 }
 
-// With no punctuation after a date, only a capital letter suggests that it isn't in a sentence.
+// With no punctuation after a date, only the next word says whether it's in a sentence.
 fn read_loose_signature(text: Str) -> Signature? {
   (word, rest) = split_name_word(text.trim_prefix("("))
   if describes_appointment(word) { return none }
@@ -117,8 +125,12 @@ fn read_loose_signature(text: Str) -> Signature? {
     return Signature { author: word, form: :loose, rest: rest.trim_prefix(")") }
   }
 
-  if not text.is_empty() and not starts_with_capital(word) { return none }
-  Signature { author: "", form: :loose, rest: text }
+  if text.is_empty() or starts_with_capital(word) {
+    return Signature { author: "", form: :loose, rest: text }
+  }
+
+  if text.get(0) is not some('a'..='z') or sentence_words.has(word) { return none }
+  Signature { author: "", form: :bare, rest: text }
 }
 
 // Whether this is the second half of "14/03/2026 - 16/03/2026" or "14/03/2026 09:00 - 12:00".

@@ -29,6 +29,7 @@ expect described("14/03/2026: Rang tenant") == "separated//Rang tenant"
 expect described("14/03/2026 PM - tenant home") == "separated/PM/tenant home"
 expect described("14/03/2026 JS rang") == "loose/JS/rang"
 expect described("14/03/2026 Rang tenant") == "loose//Rang tenant"
+expect described("14/03/2026 09:30 rang") == "bare//rang"
 expect described("14/03/2026") == "loose//"
 
 test "a sentence that starts with a date has no stamp" {
