@@ -22,7 +22,9 @@ pub type Finder {
 }
 
 pub fn Finder.new(cell: Str, order: DateOrder) -> Finder {
-  Finder { cell, order, words: words.split(cell) }
+  // Without its last word, "On 10/03/2026 JS wrote:" has the stamp of the note that it introduces.
+  compared = words.split(cell).filter(word => not cell[word.start..].starts_with("wrote:"))
+  Finder { cell, order, words: compared }
 }
 
 fn Finder.passage(self, span: Span) -> Passage {

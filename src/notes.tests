@@ -118,3 +118,8 @@ test "a stamp alone doesn't make a note a copy" {
   later = "15/03/2026 AB:\nThey came"
   expect unpacked([first, "15/03/2026 AB:", first, later]).last() == "3: {later}"
 }
+
+test "a paste that's introduced as in an email is a copy" {
+  paste = "10/03/2026 JS wrote:\nawaiting parts"
+  expect unpacked([first, second, "On {paste}"]).last() == "2 copies 1: {paste}"
+}
