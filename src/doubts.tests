@@ -22,6 +22,7 @@ test "a stamp that wasn't taken as one is pointed out" {
   missed = each(
     "\n31/02/2026 AB: rang",
     "\n12/03 AB: rang",
+    "\nAB 12/03/2026: rang",
     "\n12/03/2026 rang",
     " 12/03/2026 AB: rang",
     " for\n12/03/2026 AB: rang",

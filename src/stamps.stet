@@ -185,4 +185,8 @@ pub fn skip_to_date(line: Str) -> Str {
 }
 
 // Whether a line starts with something that its writer may have meant as a stamp.
-pub fn resembles_stamp(line: Str) -> Bool { dates.resembles_date(skip_to_date(line)) }
+pub fn resembles_stamp(line: Str) -> Bool {
+  start = skip_to_date(line)
+  (word, rest) = split_name_word(start)
+  dates.resembles_date(start) or (is_initials(word) and dates.resembles_date(skip_spaces(rest)))
+}
