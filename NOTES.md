@@ -1,7 +1,12 @@
 # Notes
 
 ## Open questions
-- SPEC.md gives no sample export, so the shapes of stamps, the column names and the layout of the phrase table are guesses.
+SPEC.md has no sample export, so try a real one and read its `check` column.
+- Do stamps always start a line, with the date first and a year? Others don't start an entry. Their text and phrases go to the entry above, and the common kinds are pointed out.
+- Rule 1 can't always be decided. If a wrapped line looks just like the cell's real stamps, and the line above doesn't lead into it, it starts an entry. Is there one stamp format that could be required instead?
+- Do staff paste notes without their stamp or a `>`? Such a paste can't be told from new words, so it counts as new, despite rule 4.
+- If a note is pasted at the bottom with new words beneath, and a later note is added at the top, the paste can read as the original. Those words then get the older date, and the true original is marked "shorter than its original". Does that happen often?
+- Should the days before the first status phrase be the office's, and should weekends count? Both are assumed.
 
 ## Rules that must always hold
 1. A date mentioned inside a sentence never starts a new entry.
@@ -10,3 +15,19 @@
 4. Pasting an old note back in never changes who a job is waiting on.
 5. Each day is charged to whoever the notes last said the job was waiting on, whether they were added at the top or the bottom.
 6. My export and my phrase table are never overwritten.
+
+## Other rules
+- A date isn't a stamp if the line above ends in a word such as "for", "on" or "until". After a colon, a comma or a word such as "due", it needs a clear author or brackets.
+- Where a cell's stamps have authors, a date with none doesn't interrupt an unfinished sentence.
+- A two-digit year is from 1969 to 2068.
+- A copy has its original's date, time and words, whatever its case, punctuation and wrapping, and may stop short. A paste that was edited is another entry, at the old date.
+- Lines that start with `>` are always a copy. Other lines beneath a copy belong to the entry that pasted it.
+- On one day, entries go by time, and then outward from the cell's oldest note. If nothing shows which way the cell grew, the lower one is later.
+- Phrases match whole words in any case. Of two that end at the same word, the longer counts. One straight after "no", "not", "no longer" or the like is ignored, as is any in entry 0.
+- The opening day counts and the closing day doesn't. A day goes wholly to the party of its last phrase.
+- Entries from before the opening or after the end add no days. The earlier ones still say who the job starts out waiting on.
+- With no opening date, a job opens at its first entry. With no closing date, it closes at a `closed` phrase, unless a later phrase has it waiting again. Days that it's still open after such a phrase are the office's.
+- `--as-of` doesn't shorten a job that has closed.
+- Each row is its own job, even if its reference is repeated. Blank rows are skipped, and a row with the wrong number of cells stops the run.
+- Cells may be separated by commas, semicolons, tabs or bars. A file that isn't UTF-8 is read as Windows-1252, with a warning, but UTF-16 is refused.
+- Text that a spreadsheet would run as a formula is written with a `'` before it.
