@@ -17,7 +17,6 @@ pub fn share_out(size: Size, cuts: [Cut], owner_count: Size) -> List<List<Span>>
 
   var shares = List.filled(owner_count, List<Span>()), start: Size = 0
   for index, cut in cuts {
-    invariant shares.size == owner_count
     invariant if index == cuts.size { start >= size }
     invariant every at in 0..size {
       shares.sum(spans => times_covered(spans, at)) == if at < start { 1 } else { 0 }

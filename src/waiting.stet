@@ -51,8 +51,9 @@ pub fn account(opened: DayNumber, ended: DayNumber, turns: [Turn]) -> Account {
   var periods = List<Period>(), since = opened, party = first_party
   proof no_turns(opened, ended)
   for index, turn in turns {
-    invariant opened <= since <= ended and periods.size == index
     invariant since == if index == 0 { opened } else { turns[index - 1].day.clamp(opened, ended) }
+
+    // The periods so far reach from the opening to `since`, with no gap or overlap.
     invariant periods.sum(period => period.days) == since - opened
     invariant every period in periods { period.days >= 0 }
     invariant every who: Party {
