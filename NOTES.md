@@ -21,6 +21,7 @@ SPEC.md has no sample export, so try a real one and read its `check` column.
 - Where a cell's stamps have authors, a date with none doesn't interrupt an unfinished sentence.
 - A two-digit year is from 1969 to 2068.
 - A copy has its original's date, time and words, whatever its case, punctuation and wrapping, and may stop short. A paste that was edited is another entry, at the old date.
+- A paste in a sentence ends where its words stop matching, but leaves a new phrase whole. With no author or brackets, its date has to be no later than the entry's, and if it stops short after one word and new words follow, that word has to be a phrase.
 - Lines that start with `>` are always a copy. Other lines beneath a copy belong to the entry that pasted it.
 - On one day, entries go by time, and then outward from the cell's oldest note. If nothing shows which way the cell grew, the lower one is later.
 - Phrases match whole words in any case. Of two that end at the same word, the longer counts. One straight after "no", "not", "no longer" or the like is ignored, as is any in entry 0.

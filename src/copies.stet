@@ -1,6 +1,8 @@
 // Recognizes a note that has been pasted back into its cell: it has the original's date and time,
 // and the same words after them.
 import ./dates { DateOrder }
+import ./phrases { Phrases }
+import ./sequence
 import ./spans { Span }
 import ./stamps { Stamp, When }
 import ./words { Word }
@@ -11,20 +13,21 @@ pub data Match { original: Size, end: Size, is_cut_short: Bool = false }
 
 // A run of the cell's words, by their positions in its list of words. `end` is a byte offset.
 type Passage { first: Size, count: Size, end: Size }
-type Original { id: Size, passage: Passage, signature_words: Size = 0 }
+type Original { id: Size, passage: Passage, signature_words: Size = 0, is_signed: Bool = false }
 type Place = own_lines | in_sentence
 
 pub type Finder {
   cell: Str,
   order: DateOrder,
+  phrases: read Phrases,
   words: List<Word>,
   by_when: Map<When, List<Original>> = Map(),
 }
 
-pub fn Finder.new(cell: Str, order: DateOrder) -> Finder {
+pub fn Finder.new(cell: Str, order: DateOrder, phrases: Phrases) -> Finder {
   // Without its last word, "On 10/03/2026 JS wrote:" has the stamp of the note that it introduces.
   compared = words.split(cell).filter(word => not cell[word.start..].starts_with("wrote:"))
-  Finder { cell, order, words: compared }
+  Finder { cell, order, phrases, words: compared }
 }
 
 fn Finder.passage(self, span: Span) -> Passage {
@@ -37,7 +40,8 @@ fn Finder.passage(self, span: Span) -> Passage {
 pub fn Finder.remember(edit self, id: Size, stamp: Stamp, span: Span) {
   passage = @passage(span)
   signature_words = words.split(@cell[span.start..][..stamp.size - stamp.when_size]).size
-  @by_when.get_or_insert(stamp.when, []).push(Original { id, passage, signature_words })
+  @by_when.get_or_insert(stamp.when, [])
+    .push(Original { id, passage, signature_words, is_signed: stamp.form == :signed })
 }
 
 pub fn Finder.renumber(edit self, new_ids: Map<Size, Size>) {
@@ -69,27 +73,42 @@ fn Finder.known_stamp(self, start: Size, end: Size) -> Stamp? {
   if @by_when.has(stamp.when) { stamp } else { none }
 }
 
+// How many of the words that a passage shares with an original were pasted, if the two then differ.
+// The new words may begin as the original went on, as "awaiting quote" does for "awaiting parts".
+fn Finder.pasted_word_count(self, original: Original, passage: Passage, shared: Size) -> Size {
+  text = @words[passage.first..][..passage.count]
+  count = @phrases.cut_before(text, shared)
+
+  // One word after an unsigned date is likely to be chance, but a phrase mustn't count twice.
+  may_be_chance = not original.is_signed
+    and count == original.signature_words + 1
+    and @phrases.last_in(text[count - 1].key) is none
+  if may_be_chance { 0 } else { count }
+}
+
 // A paste may stop short of its original, or have someone's new words after it. One that starts a
 // line has to end one, since "JS: rang tenant again" isn't a copy of that day's "JS: rang tenant".
 fn Finder.compare(self, original: Original, passage: Passage, place: Place) -> Match? {
-  count = @shared_word_count(original.passage, passage)
-  if count == 0 { return none }
+  shared = @shared_word_count(original.passage, passage)
+  if shared == 0 { return none }
 
   // A whole copy has the original's own words, but may leave out what was pasted after those.
-  is_whole = count == original.passage.count
-    or @known_stamp(@words[original.passage.first + count].start, @cell.size) is not none
-  if count == passage.count {
+  is_whole = shared == original.passage.count
+    or @known_stamp(@words[original.passage.first + shared].start, @cell.size) is not none
+  if shared == passage.count {
     return Match { original: original.id, end: passage.end, is_cut_short: not is_whole }
   }
 
-  if not is_whole or count <= original.signature_words { return none }
+  if not is_whole and place == :own_lines { return none }
+  count = if is_whole { shared } else { @pasted_word_count(original, passage, shared) }
+  if count <= original.signature_words { return none }
   last = passage.first + count - 1
   end = match place {
     :own_lines => try @line_after(last)
     :in_sentence => @line_after(last) else @words[last].end
   }
 
-  Match { original: original.id, end }
+  Match { original: original.id, end, is_cut_short: not is_whole }
 }
 
 fn Finder.longest_match(self, originals: [Original], span: Span, place: Place) -> Match? {
@@ -107,11 +126,14 @@ pub fn Finder.compare_spans(self, id: Size, original: Span, span: Span) -> Match
   @compare(Original { id, passage: @passage(original) }, @passage(span), :own_lines)
 }
 
-// Finds the first note that's pasted into a sentence with its stamp, and where it starts.
-pub fn Finder.find_in_sentence(self, span: Span) -> (Size, Match)? {
+// Finds the first note that's pasted into a sentence with its stamp, and where it starts. `written`
+// is when the sentence was, since an unsigned date from after that is a booking.
+pub fn Finder.find_in_sentence(self, span: Span, written: When?) -> (Size, Match)? {
   passage = @passage(span)
   for word in @words[passage.first..][..passage.count] {
     stamp = @known_stamp(word.start, span.end) else continue
+    is_later = written is some(when) and sequence.is_earlier(when, stamp.when)
+    if is_later and stamp.form != :signed { continue }
     after_when = Span { start: word.start + stamp.when_size, end: span.end }
     if @longest_match(@by_when[stamp.when], after_when, :in_sentence) is some(found) {
       return (span.start + stamps.trim_frame(@cell[span.start..word.start]).size, found)

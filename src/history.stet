@@ -30,9 +30,7 @@ pub table Problem       | message: Str {
 pub type Days = counted(TimeOpen) | not_counted(Problem)
 pub data History { events: List<Event>, days: Days }
 
-pub fn Event.stamp(self) -> Stamp? {
-  if @part.kind is :stamped(stamp, _) { stamp } else { none }
-}
+pub fn Event.stamp(self) -> Stamp? { @part.stamp() }
 
 // The text of each of a part's spans, leaving out whatever is before the offset `from`.
 pub fn pieces(cell: Str, part: Part, from: Size = 0) -> List<Str> {
@@ -110,7 +108,7 @@ fn time_open(job: Job, events: [Event], settings: Settings) -> TimeOpen {
 }
 
 pub fn of(job: Job, settings: Settings) -> History {
-  parts = notes.unpack(job.notes, settings.order)
+  parts = notes.unpack(job.notes, settings.order, settings.phrases)
   events = parts.map(part => event_for(job.notes, part, settings.phrases))
   days = Days.counted(time_open(job, events, settings)) catch problem { Days.not_counted(problem) }
   History { events, days }

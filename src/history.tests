@@ -34,6 +34,23 @@ test "a job whose dates make no sense isn't counted" {
   expect outcome(job([], opened: "01/04/2026")) == "opened_after_as_of"
 }
 
+test "a paste that stops short inside a sentence doesn't bring its phrase back" {
+  cell = [
+    "02/03/2026 JS: Boiler dead. Awaiting parts. Acme told.",
+    "05/03/2026 AB: no access",
+    "08/03/2026 CD: as noted 02/03/2026 JS: Boiler dead. Awaiting parts. Will chase",
+  ]
+  expect outcome(job(cell)) == "1-31 open: 26 1 3"
+}
+
+test "nor does one that stops after a phrase of one word, with no author" {
+  var settings = samples.settings()
+  settings.phrases.add(Phrase { text: "booked", status: :contractor })
+  cell = ["02/03/2026 - booked for Friday.", "08/03/2026 - re 02/03/2026 - booked so will chase"]
+  expect of(job(cell), settings).events.map(event => event.phrase?.status)
+    == [some(Status.contractor), none, none]
+}
+
 // The model below plays the staff. It writes a cell note by note, so it knows the true history
 // without reading anything.
 type Paste = nothing | plain | quoted | wrapped | in_sentence | whole_addition | whole_cell

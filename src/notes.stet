@@ -2,6 +2,7 @@
 import ./blocks { Block }
 import ./copies { Finder, Match }
 import ./dates { DateOrder }
+import ./phrases { Phrases }
 import ./sequence
 import ./spans { Cut, Span, times_covered }
 import ./stamps { Stamp }
@@ -16,6 +17,10 @@ pub type Kind =
 
 // An entry's own text, or one copy that's in that entry.
 pub data Part { entry: Size, kind: Kind, spans: List<Span> = [], is_cut_short: Bool = false }
+
+pub fn Part.stamp(self) -> Stamp? {
+  if @kind is :stamped(stamp, _) { stamp } else { none }
+}
 
 // A block that starts with a stamp and isn't quoted. `text` is what follows its date and time.
 type Candidate { block: Size, stamp: Stamp, text: Span }
@@ -38,10 +43,10 @@ type Unpacker {
   expected_by_block: Map<Size, List<Continuation>> = Map(),  // those of pasted entries
 }
 
-fn Unpacker.new(cell: Str, order: DateOrder) -> Unpacker {
+fn Unpacker.new(cell: Str, order: DateOrder, phrases: Phrases) -> Unpacker {
   Unpacker {
     blocks: blocks.split(cell, order),
-    finder: Finder(cell, order),
+    finder: Finder(cell, order, phrases),
     parts: [Part { entry: undated_entry, kind: :undated }],
   }
 }
@@ -116,7 +121,7 @@ fn Unpacker.mark_copy(edit self, host: Size, start: Size, found: Match?) {
 // Gives text to its entry, apart from any notes that are pasted into its sentences.
 fn Unpacker.mark_own_text(edit self, host: Size, span: Span) {
   var rest = span
-  while @finder.find_in_sentence(rest) is some((start, found)) {
+  while @finder.find_in_sentence(rest, @parts[host].stamp()?.when) is some((start, found)) {
     @cuts.push(Cut { start: rest.start, owner: host })
     @mark_copy(host, start, found)
     rest.start = found.end
@@ -182,8 +187,8 @@ fn Unpacker.mark_block(edit self, host: Size, index: Size) {
 }
 
 // Returns the parts, with no spans yet, and the cuts between them from top to bottom.
-fn plan(cell: Str, order: DateOrder) -> (List<Part>, List<Cut>) {
-  var unpacker = Unpacker(cell, order)
+fn plan(cell: Str, order: DateOrder, phrases: Phrases) -> (List<Part>, List<Cut>) {
+  var unpacker = Unpacker(cell, order, phrases)
   unpacker.find_entries()
   unpacker.find_leading_copies()
 
@@ -193,12 +198,13 @@ fn plan(cell: Str, order: DateOrder) -> (List<Part>, List<Cut>) {
   (take unpacker.parts, unpacker.cuts.sorted_by(cut => cut.start))
 }
 
-// Returns each entry in order, followed by the copies in it.
-pub fn unpack(cell: Str, order: DateOrder) -> List<Part> {
+// Returns each entry in order, followed by the copies in it. The phrases only help to tell where a
+// paste that stops short ends.
+pub fn unpack(cell: Str, order: DateOrder, phrases: Phrases) -> List<Part> {
   // Every byte of the cell is in exactly one entry or marked copy.
   claim every at in 0..cell.size { result.sum(part => times_covered(part.spans, at)) == 1 }
 
-  (planned, cuts) = plan(cell, order)
+  (planned, cuts) = plan(cell, order, phrases)
   shares = spans.share_out(cell.size, cuts, planned.size)
   var parts = List<Part>()
   for index, share in shares {

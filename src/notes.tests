@@ -1,3 +1,5 @@
+import ./samples
+
 fn described(cell: Str, part: Part) -> Text {
   label = match part.kind {
     :stamped(_, _) | :undated => "{part.entry}"
@@ -10,7 +12,7 @@ fn described(cell: Str, part: Part) -> Text {
 
 fn unpacked(lines: [Str]) -> List<Text> {
   cell = lines.join("\n")
-  unpack(cell, :day_first).map(part => described(cell, part))
+  unpack(cell, :day_first, samples.settings().phrases).map(part => described(cell, part))
 }
 
 const first = "10/03/2026 JS: awaiting parts"
@@ -122,4 +124,28 @@ test "a stamp alone doesn't make a note a copy" {
 test "a paste that's introduced as in an email is a copy" {
   paste = "10/03/2026 JS wrote:\nawaiting parts"
   expect unpacked([first, second, "On {paste}"]).last() == "2 copies 1: {paste}"
+}
+
+test "a paste may stop short inside a sentence" {
+  original = "10/03/2026 JS: Boiler dead. Awaiting parts from Acme"
+  paste = each("10/03/2026 JS: Boiler", "10/03/2026 JS: Boiler dead. Awaiting parts")
+  rest = each(". Will chase", " so will chase")
+  expect unpacked([original, "{second} {paste}{rest}"])
+    == ["1: {original}", "2: {second} + {rest.trim()}", "2 copies 1: {paste}"]
+}
+
+test "a paste that stops short doesn't take the start of a new phrase" {
+  paste = "10/03/2026 JS: Boiler dead"
+  (went_on, new) =
+    each(("Awaiting quote", "Awaiting parts"), ("Not yet seen", "Not yet been awaiting parts"))
+  expect unpacked(["{paste}. {went_on}", "{second} {paste}. {new}"]).last_items(2)
+    == ["2: {second} + . {new}", "2 copies 1: {paste}"]
+}
+
+test "a mention of a note's date isn't a paste, though the same words follow it" {
+  lines = each(
+    ["10/03/2026 - tenant rang", "15/03/2026 - visited 10/03/2026 - tenant out"],
+    ["02/03/2026 - will ring 10/03/2026 - awaiting parts", "10/03/2026 - awaiting parts still"],
+  )
+  expect unpacked(lines) == ["1: {lines[0]}", "2: {lines[1]}"]
 }

@@ -6,7 +6,7 @@ pub data Phrase { text: Text, status: Status }
 pub type Refusal = no_words | contradicts(Phrase)
 
 type Pattern { keys: List<Text>, starts_clause: List<Bool>, phrase: Phrase }
-pub type Phrases { by_last_word: Map<Text, List<Pattern>> }
+pub type Phrases { by_last_word: Map<Text, List<Pattern>>, most_words: Size = 0 }
 
 pub fn Phrases.new() -> Phrases { Phrases { by_last_word: Map() } }
 
@@ -22,6 +22,7 @@ pub fn Phrases.add(edit self, phrase: Phrase) {
 
   starts_clause = words.split(phrase.text).map(word => word.starts_clause)
   patterns.push(Pattern { keys, starts_clause, phrase })
+  @most_words = max(@most_words, keys.size)
 }
 
 // A phrase runs across a full stop or a comma only where it has one itself.
@@ -38,26 +39,44 @@ fn Pattern.ends(self, note: [Word]) -> Bool {
 const negations = ["no", "not", "never", "isnt", "arent", "wasnt", "hasnt", "havent"]
 const negation_fillers = ["longer", "yet", "been"]
 
-// Whether the words from `start` on follow "not", "no longer", "hasn't been" or the like.
-fn is_negated(note: [Word], start: Size) -> Bool {
+// Finds the "not", "no longer", "hasn't been" or the like that the words from `start` on follow.
+fn negation_of(note: [Word], start: Size) -> Size? {
   for index in reverse 0..start {
-    if note[index + 1].starts_clause { return false }
-    if not negation_fillers.has(note[index].key) { return negations.has(note[index].key) }
+    if note[index + 1].starts_clause { return none }
+    if negations.has(note[index].key) { return index }
+    if not negation_fillers.has(note[index].key) { return none }
   }
 
-  false
+  none
+}
+
+// Returns the longest phrase that these words end with, and the position of its first word.
+fn Phrases.at_end_of(self, note: [Word]) -> (Phrase, Size)? {
+  patterns = try @by_last_word.get((try note.last()).key)
+  matches = patterns.filter(pattern => pattern.ends(note))
+  longest = try matches.max_by(pattern => pattern.keys.size)
+  (longest.phrase, note.size - longest.keys.size)
 }
 
 // Returns the last phrase in a note, since notes tell what happened and then what's next. Of those
 // that end at the same word, the longest counts.
 pub fn Phrases.last_in(self, text: Str) -> Phrase? {
   note = words.split(text)
-  for index, word in reverse note {
-    patterns = @by_last_word.get(word.key) else continue
-    matches = patterns.filter(pattern => pattern.ends(note[..index + 1]))
-    longest = matches.max_by(pattern => pattern.keys.size) else continue
-    if not is_negated(note, index + 1 - longest.keys.size) { return longest.phrase }
+  for index in reverse 0..note.size {
+    (phrase, start) = @at_end_of(note[..index + 1]) else continue
+    if negation_of(note, start) is none { return phrase }
   }
 
   none
+}
+
+// Moves a cut between two words back, if it would split a phrase or part one from its "not".
+pub fn Phrases.cut_before(self, note: [Word], cut: Size) -> Size {
+  var earliest = cut
+  for index in cut..min(cut + negation_fillers.size + @most_words, note.size) {
+    (_, start) = @at_end_of(note[..index + 1]) else continue
+    earliest = min(earliest, negation_of(note, start) else start)
+  }
+
+  earliest
 }
