@@ -45,6 +45,12 @@ test "a signed stamp can follow what might have been a lead-in" {
   expect texts("12/03/2026 JS: {ending}\n13/03/2026 AB: rang").size == 2
 }
 
+// The first is one wrapped sentence and the second is two notes, but nothing in them says so.
+test "a booking with a time and a name reads as a stamp, below a line that may have ended" {
+  line = each("14/03/2026 10:00 Acme Plumbing - tenant aware", "14/03/2026 10:00 Jo Smith - done")
+  expect texts("12/03/2026 09:00 Jo Smith - booked for Saturday\n{line}").size == 2
+}
+
 test "a quotation is cut from the text around it, and at its own stamps" {
   lines = [
     "15/03/2026 AB: chased",

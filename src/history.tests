@@ -1,4 +1,5 @@
 import ./samples { job }
+import ./staff
 
 fn outcome(sample: Job) -> Text {
   match of(sample, samples.settings()).days {
@@ -51,107 +52,29 @@ test "nor does one that stops after a phrase of one word, with no author" {
     == [some(Status.contractor), none, none]
 }
 
-// The model below plays the staff. It writes a cell note by note, so it knows the true history
-// without reading anything.
-type Paste = nothing | plain | quoted | wrapped | in_sentence | whole_addition | whole_cell
-type Style = initials | dashed | framed | own_line
-type Gap = Int where 0 <= it <= 3
-
-data Step {
-  days_later: Gap,
-  style: Style,
-  party: Party?,
-  paste: Paste,
-  source: u8,
-  writes_beneath_paste: Bool,
-  at_top: Bool,
-}
-
-data Written { date: Date, party: Party?, head: Text, addition: Text, note: Text }
-
-table wording(party: Party?) -> Str {
-  some(:tenant)     => "no access"
-  some(:office)     => "quote received"
-  some(:contractor) => "awaiting parts"
-  none              => "chased"
-}
-
-fn stamp_text(style: Style, date: Date, clock: Str) -> Text {
-  match style {
-    :initials => "{date.day}/{date.month}/{date.year}{clock} JS: "
-    :dashed => "{date}{clock} - Jo Smith - "
-    :framed => "[{date.day}.{date.month}.{date.year}{clock}] "
-    :own_line => "*** {date}{clock} Al Bell ***\n"
-  }
-}
-
-fn paste_text(paste: Paste, source: Written, cell: Str) -> Text {
-  match paste {
-    :nothing => ""
-    :plain => "\n{source.head}"
-    :quoted => "\n{source.addition}".replace("\n", "\n> ")
-    :wrapped => "\n{source.head.replace("visit ", "visit\n  ")}"
-    :in_sentence => " {source.head}"
-    :whole_addition => "\n{source.addition}"
-    :whole_cell => "\n{cell}"
-  }
-}
-
-// If a note is pasted at the bottom and a later one is added at the top, the cell reads just as if
-// the paste were the original. Words beneath an unquoted paste could then be the original's own,
-// and no program could tell. notes.tests has that case.
-fn is_ambiguous(step: Step, steps: [Step]) -> Bool {
-  first_paste =
-    steps.find_where(each => not each.at_top and each.paste != :nothing) else return false
-  step.paste is not :quoted | :in_sentence and steps[first_paste..].any(each => each.at_top)
-}
-
-// Pasting the whole cell doubles it, so the list of steps is short.
-type Steps = List<Step> where it.size <= 8
-
-test "pastes and the end that's written at change nothing" (steps: Steps, has_times: Bool) {
-  var cell = "", written = List<Written>(), date = samples.march(2)
-  for index, step in steps {
-    // With no times, only a change of day can order notes from opposite ends.
-    date = date.plus_days(if has_times { step.days_later } else { max(step.days_later, 1) })
-      else panic("it's still March")
-    clock = if has_times { " {10 + index}:00" } else { "" }
-    opening = "visit {index} is booked for\n28/03/2026 - she knows"
-    var head = stamp_text(step.style, date, clock) + opening, beneath = ""
-    if step.writes_beneath_paste and not is_ambiguous(step, steps) {
-      beneath = "\n{wording(step.party)}"
-    } else {
-      head += "\n{wording(step.party)}"
-    }
-
-    paste = if written.is_empty() {
-      ""
-    } else {
-      paste_text(step.paste, written[step.source % written.size], cell)
-    }
-
-    if paste.is_empty() { head += replace(edit beneath, "") }
-    addition = head + paste + beneath
-    cell = if step.at_top { "{addition}\n{cell}" } else { "{cell}\n{addition}" }
-    note = "{opening} {wording(step.party)}".replace("\n", " ")
-    written.push(Written { date, party: step.party, head, addition, note })
-  }
-
-  history = of(job([cell]), samples.settings())
+fn expect_true_history(script: staff.Script) {
+  (sample, written) = staff.write(script)
+  history = of(sample, Settings { ..samples.settings(), as_of: samples.march(script.as_of) })
   entries = history.events.filter(event => event.part.kind is not :pasted(_))
-  expect entries.map(event => (event.stamp()?.when.date, event.note))
-    == written.map(each => (some(each.date), each.note))
+  expect entries.map(event => (event.stamp()?.when.date, event.note, event.phrase?.status))
+    == written.map(note => (some(note.date), note.words, note.status))
 
-  var charged = List<Party>()
-  for day in 1..31 {
-    said = written.filter(each => each.date <= samples.march(day)).filter_map(each => each.party)
-    charged.push(said.last() else :office)
+  truth = staff.truth(script, written) else {
+    expect history.days is :not_counted(_)
+    return
   }
 
   :counted(open) = history.days else panic("the job's dates are sound")
+  expect (open.opened, open.ended, open.is_closed)
+    == (samples.march(truth.opened), samples.march(truth.ended), truth.is_closed)
   expect open.account.totals == waiting.Totals {
-    tenant: charged.count(party => party == :tenant),
-    office: charged.count(party => party == :office),
-    contractor: charged.count(party => party == :contractor),
+    tenant: truth.waits.count(party => party == :tenant),
+    office: truth.waits.count(party => party == :office),
+    contractor: truth.waits.count(party => party == :contractor),
   }
+}
+
+test "pastes and the end that's written at change nothing" (script: staff.Script) {
+  expect_true_history(script)
+  expect_true_history(staff.Script { ..script, opened: 1, closed: none, as_of: 31 })
 }
