@@ -78,3 +78,5 @@ test "pastes and the end that's written at change nothing" (script: staff.Script
   expect_true_history(script)
   expect_true_history(staff.Script { ..script, opened: 1, closed: none, as_of: 31 })
 }
+
+test "nor do they in long, busy cells" (seed: u64) { expect_true_history(staff.even_script(seed)) }

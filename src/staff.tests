@@ -1,8 +1,10 @@
 // A model of the staff. It writes a cell note by note, so it knows the job's true history without
 // reading anything.
+import random
 import time { Date }
 import ./history { Job }
 import ./phrases { Status }
+import ./readings { Mark }
 import ./samples
 
 type Paste = nothing | plain | quoted | wrapped | in_sentence | whole_addition | whole_cell
@@ -55,6 +57,37 @@ pub data Script {
   as_of: Day,
 }
 
+fn one_of<T: Copy>(edit rng: random.Rng, choices: [T]) -> T { choices[rng.below(choices.size)] }
+
+// Generated values lean toward small ones. Here every choice is as likely as any other.
+pub fn even_script(seed: u64) -> Script {
+  var rng = random.new(seed), steps = List<Step>()
+  for _ in 0..2 + rng.below(7) {
+    steps.push(Step {
+      days_later: rng.below(4),
+      style: one_of(edit rng, Style.all),
+      mention: one_of(edit rng, Mention.all),
+      mentioned_day: 1 + rng.below(31),
+      wrap: u8(rng.below(256)),
+      status: Status.all.get(rng.below(Status.all.size + 1)),
+      says_status_first: rng.below(2) == 0,
+      paste: one_of(edit rng, Paste.all),
+      source: u8(rng.below(256)),
+      writes_beneath_paste: rng.below(2) == 0,
+      at_top: rng.below(2) == 0,
+    })
+  }
+
+  Script {
+    steps,
+    has_times: rng.below(2) == 0,
+    line_break: one_of(edit rng, LineBreak.all),
+    opened: Day.of(rng.below(8)),
+    closed: Day.of(rng.below(93)),
+    as_of: 1 + rng.below(31),
+  }
+}
+
 pub data Note { date: Date, status: Status?, words: Text }
 
 // `head` is a note as far as its paste, and `addition` is all that it added to the cell.
@@ -101,13 +134,40 @@ fn paste_text(paste: Paste, source: Written, cell: Str) -> Text {
   }
 }
 
-// If a note is pasted at the bottom and a later one is added at the top, the cell reads just as if
-// the paste were the original. Words beneath an unquoted paste could then be the original's own,
-// and no program could tell. notes.tests has that case.
-fn is_ambiguous(step: Step, steps: [Step]) -> Bool {
-  first_paste =
-    steps.find_where(each => not each.at_top and each.paste != :nothing) else return false
-  step.paste is not :quoted | :in_sentence and steps[first_paste..].any(each => each.at_top)
+// Lays out the cell that the steps make, and returns it with the position of the first note.
+fn layout(steps: [Step]) -> (List<Mark>, Size) {
+  var cell = List<Mark>(), additions = List<List<Mark>>(), first: Size = 0
+  for index, step in steps {
+    var addition: List<Mark> = [:stamp(index)]
+    if index > 0 {
+      match step.paste {
+        :nothing | :quoted | :in_sentence => {}
+        :plain | :wrapped => addition.push(:stamp(step.source % index))
+        :whole_addition => addition.extend(additions[step.source % index])
+        :whole_cell => addition.extend(cell)
+      }
+    }
+
+    if step.writes_beneath_paste and addition.size > 1 { addition.push(:words_beneath(index)) }
+    if step.at_top and index > 0 { first += addition.size }
+    cell = if step.at_top { addition + cell } else { cell + addition }
+    additions.push(addition)
+  }
+
+  (cell, first)
+}
+
+// Undoes only what would make the cell read just as well with other words in its entries.
+fn without_ambiguity(take steps: List<Step>) -> List<Step> {
+  (marks, first) = layout(steps)
+  var clear = steps
+  for rival in readings.rivals(marks, first) {
+    for index, edit step in clear {
+      if readings.moves_words(rival, index, marks) { step.writes_beneath_paste = false }
+    }
+  }
+
+  clear
 }
 
 fn date_cell(day: Day?) -> Text {
@@ -117,7 +177,7 @@ fn date_cell(day: Day?) -> Text {
 // Returns the job as the export has it, and its notes in the order in which they were written.
 pub fn write(script: Script) -> (Job, List<Note>) {
   var cell = "", written = List<Written>(), day = 2
-  steps = in_one_manner(script.steps)
+  steps = without_ambiguity(in_one_manner(script.steps))
   for index, step in steps {
     // With no times, only a change of day can order notes from opposite ends.
     day += if script.has_times { step.days_later } else { max(step.days_later, 1) }
@@ -131,7 +191,7 @@ pub fn write(script: Script) -> (Job, List<Note>) {
     }
 
     var own = sentence(step, index), beneath = ""
-    if step.writes_beneath_paste and not paste.is_empty() and not is_ambiguous(step, steps) {
+    if step.writes_beneath_paste and not paste.is_empty() {
       beneath = "\n{said}"
     } else {
       own = if step.says_status_first { "{said}. {own}" } else { "{own}\n{said}" }
