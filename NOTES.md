@@ -6,6 +6,7 @@ SPEC.md has no sample export, so try a real one and read its `check` column.
 - Rule 1 can't always be decided. If a wrapped line looks just like the cell's real stamps, and the line above doesn't lead into it, it starts an entry. Is there one stamp format that could be required instead?
 - Do staff paste notes without their stamp or a `>`? Such a paste can't be told from new words, so it counts as new, despite rule 4.
 - If a note is pasted at the bottom with new words beneath, and a later note is added at the top, the paste can read as the original. Those words then get the older date, and the true original is marked "shorter than its original". Does that happen often?
+- Do staff paste the start of an untimed note, and write beneath it, straight on top of that note's day? That reads as a second note of that day, and so does a paste at the start of a line that's edited within a line. Either can change who's waited on, despite rule 4.
 - Should the days before the first status phrase be the office's, and should weekends count? Both are assumed.
 
 ## Rules that must always hold
@@ -21,7 +22,8 @@ SPEC.md has no sample export, so try a real one and read its `check` column.
 - Where a cell's stamps have authors, a date with none doesn't interrupt an unfinished sentence.
 - A two-digit year is from 1969 to 2068.
 - A copy has its original's date, time and words, whatever its case, punctuation and wrapping, and may stop short. A paste that was edited is another entry, at the old date.
-- A paste in a sentence ends where its words stop matching, but leaves a new phrase whole. With no author or brackets, its date has to be no later than the entry's, and if it stops short after one word and new words follow, that word has to be a phrase.
+- A paste in a sentence ends where its words stop matching, but leaves a new phrase whole. With no author or brackets, its date has to be no later than the entry's. If it has no time either, and new words follow its first one, that word has to be a phrase.
+- Lines that match the start of a note, with other lines beneath them, are a copy if a newer note is above them, and they have a time or are out of date order. Otherwise they're another entry.
 - Lines that start with `>` are always a copy. Other lines beneath a copy belong to the entry that pasted it.
 - On one day, entries go by time, and then outward from the cell's oldest note. If nothing shows which way the cell grew, the lower one is later.
 - Phrases match whole words in any case. Of two that end at the same word, the longer counts. One straight after "no", "not", "no longer" or the like is ignored, as is any in entry 0.

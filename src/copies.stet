@@ -13,8 +13,11 @@ pub data Match { original: Size, end: Size, is_cut_short: Bool = false }
 
 // A run of the cell's words, by their positions in its list of words. `end` is a byte offset.
 type Passage { first: Size, count: Size, end: Size }
-type Original { id: Size, passage: Passage, signature_words: Size = 0, is_signed: Bool = false }
-type Place = own_lines | in_sentence
+type Original { id: Size, passage: Passage, signature_words: Size = 0, is_date_alone: Bool = false }
+
+// Lines that begin as a note does and then differ are a paste that stops short, with new lines
+// beneath it, unless they're where a second note with that stamp could be.
+pub type Place = own_lines | where_a_note_could_be | in_sentence
 
 pub type Finder {
   cell: Str,
@@ -40,8 +43,9 @@ fn Finder.passage(self, span: Span) -> Passage {
 pub fn Finder.remember(edit self, id: Size, stamp: Stamp, span: Span) {
   passage = @passage(span)
   signature_words = words.split(@cell[span.start..][..stamp.size - stamp.when_size]).size
+  is_date_alone = stamp.form != :signed and stamp.when.time is none
   @by_when.get_or_insert(stamp.when, [])
-    .push(Original { id, passage, signature_words, is_signed: stamp.form == :signed })
+    .push(Original { id, passage, signature_words, is_date_alone })
 }
 
 pub fn Finder.renumber(edit self, new_ids: Map<Size, Size>) {
@@ -75,12 +79,19 @@ fn Finder.known_stamp(self, start: Size, end: Size) -> Stamp? {
 
 // How many of the words that a passage shares with an original were pasted, if the two then differ.
 // The new words may begin as the original went on, as "awaiting quote" does for "awaiting parts".
-fn Finder.pasted_word_count(self, original: Original, passage: Passage, shared: Size) -> Size {
+fn Finder.pasted_word_count(
+  self,
+  original: Original,
+  passage: Passage,
+  shared: Size,
+  place: Place,
+) -> Size {
   text = @words[passage.first..][..passage.count]
   count = @phrases.cut_before(text, shared)
 
-  // One word after an unsigned date is likely to be chance, but a phrase mustn't count twice.
-  may_be_chance = not original.is_signed
+  // In a sentence, one word after a date is likely to be chance, but a phrase mustn't count twice.
+  may_be_chance = place == :in_sentence
+    and original.is_date_alone
     and count == original.signature_words + 1
     and @phrases.last_in(text[count - 1].key) is none
   if may_be_chance { 0 } else { count }
@@ -99,12 +110,12 @@ fn Finder.compare(self, original: Original, passage: Passage, place: Place) -> M
     return Match { original: original.id, end: passage.end, is_cut_short: not is_whole }
   }
 
-  if not is_whole and place == :own_lines { return none }
-  count = if is_whole { shared } else { @pasted_word_count(original, passage, shared) }
+  if not is_whole and place == :where_a_note_could_be { return none }
+  count = if is_whole { shared } else { @pasted_word_count(original, passage, shared, place) }
   if count <= original.signature_words { return none }
   last = passage.first + count - 1
   end = match place {
-    :own_lines => try @line_after(last)
+    :own_lines | :where_a_note_could_be => try @line_after(last)
     :in_sentence => @line_after(last) else @words[last].end
   }
 
@@ -117,13 +128,13 @@ fn Finder.longest_match(self, originals: [Original], span: Span, place: Place) -
 }
 
 // Finds the note that this text is a copy of, or begins with a copy of.
-pub fn Finder.find(self, when: When, span: Span) -> Match? {
-  @longest_match(try @by_when.get(when), span, :own_lines)
+pub fn Finder.find(self, when: When, span: Span, place: Place) -> Match? {
+  @longest_match(try @by_when.get(when), span, place)
 }
 
 // Whether this text is a copy of another in the cell, or begins with one.
 pub fn Finder.compare_spans(self, id: Size, original: Span, span: Span) -> Match? {
-  @compare(Original { id, passage: @passage(original) }, @passage(span), :own_lines)
+  @compare(Original { id, passage: @passage(original) }, @passage(span), :where_a_note_could_be)
 }
 
 // Finds the first note that's pasted into a sentence with its stamp, and where it starts. `written`

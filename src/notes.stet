@@ -1,6 +1,6 @@
 // Unpacks a notes cell into its entries, oldest first, and the copies that were pasted into them.
 import ./blocks { Block }
-import ./copies { Finder, Match }
+import ./copies { Finder, Match, Place }
 import ./dates { DateOrder }
 import ./phrases { Phrases }
 import ./sequence
@@ -59,9 +59,22 @@ fn Unpacker.find_entries(edit self) {
     }
   }
 
-  for index in sequence.writing_order(candidates.map(candidate => candidate.stamp.when)) {
+  whens = candidates.map(candidate => candidate.stamp.when)
+  order = sequence.writing_order(whens)
+  is_below_newer = sequence.follow_newer(whens)
+  is_after_newer = sequence.follow_newer(order.map(index => whens[index]))
+  for turn, index in order {
     candidate = candidates[index]
-    if @finder.find(candidate.stamp.when, candidate.text) is none {
+
+    // One person may begin two notes alike in a day, but seldom in one minute.
+    is_out_of_place = is_after_newer[turn] or candidate.stamp.when.time is not none
+    place: Place = if is_below_newer[index] and is_out_of_place {
+      :own_lines
+    } else {
+      :where_a_note_could_be
+    }
+
+    if @finder.find(candidate.stamp.when, candidate.text, place) is none {
       @finder.remember(candidate.block, candidate.stamp, candidate.text)
       originals.push(candidate)
     }
@@ -83,7 +96,7 @@ fn Unpacker.find_entries(edit self) {
 fn Unpacker.leading_copy(self, index: Size) -> Match? {
   if @entry_by_block.has(index) { return none }
   stamp = try @blocks[index].stamp
-  @finder.find(stamp.when, after_when(@blocks[index], stamp))
+  @finder.find(stamp.when, after_when(@blocks[index], stamp), :own_lines)
 }
 
 fn Unpacker.find_leading_copies(edit self) {

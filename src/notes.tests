@@ -149,3 +149,17 @@ test "a mention of a note's date isn't a paste, though the same words follow it"
   )
   expect unpacked(lines) == ["1: {lines[0]}", "2: {lines[1]}"]
 }
+
+test "the lines beneath a paste that stops short belong to whoever pasted it" {
+  original = "{first} from Acme"
+  expected = ["1: {original}", "2: {second}", "3: {third} + They came", "3 copies 1: {first}"]
+  expect unpacked([original, second, third, first, "They came"]) == expected
+  expect unpacked([third, first, "They came", second, original]) == expected
+}
+
+test "two notes of one day may have the same first line" {
+  (one, other) = ("10/03/2026 JS: rang\nno reply", "10/03/2026 JS: rang\nshe is in")
+  expected = ["1: {one}", "2: {other}", "3: {second}"]
+  expect unpacked([one, other, second]) == expected
+  expect unpacked([second, other, one]) == expected
+}

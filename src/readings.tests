@@ -4,6 +4,7 @@
 // Notes are numbered in the order in which they were written.
 pub type Mark =
   | stamp(note: Size)          // at the start of a line, on an original or a paste
+  | stops_short(note: Size)    // after the stamp of a paste that this note cut short
   | words_beneath(note: Size)  // what a note says beneath its paste
 
 fn is_older(mark: Mark, note: Size) -> Bool { mark is not :stamp(other) or other < note }
@@ -55,6 +56,25 @@ pub fn moves_words(originals: [Size], note: Size, marks: [Mark]) -> Bool {
   for at, mark in marks {
     host = originals.filter(original => original < at).max() else continue
     if mark == :words_beneath(note) and is_older(marks[host], note) { return true }
+  }
+
+  false
+}
+
+// Whether a reading takes the paste that a note cut short for the original.
+pub fn shortens_note(originals: [Size], note: Size, marks: [Mark]) -> Bool {
+  originals.any(at => marks.get(at + 1) == :stops_short(note))
+}
+
+// With no times, a short paste and this note's words beneath it may be just where a second note of
+// the paste's day would be, with nothing newer between it and the first. notes.tests has that case.
+pub fn could_be_second_note(note: Size, marks: [Mark], first: Size, days: [Int]) -> Bool {
+  for words_at, words in marks {
+    if words != :words_beneath(note) { continue }
+    at = marks[..words_at].find_last_where(mark => mark is :stamp(_)) else panic("it has a paste")
+    (:stamp(source), :stops_short(_)) = (marks[at], marks[at + 1]) else continue
+    between = marks[min(at, first)..max(at, first)]
+    if not between.any(mark => mark is :stamp(other) and days[other] > days[source]) { return true }
   }
 
   false

@@ -95,6 +95,17 @@ pub fn writing_order(whens: [When]) -> List<Size> {
   best
 }
 
+// Whether each stamp comes after a newer one in this list.
+pub fn follow_newer(whens: [When]) -> List<Bool> {
+  var newest = whens.first() else return [], follows = List<Bool>()
+  for when in whens {
+    follows.push(is_earlier(when, newest))
+    if is_earlier(newest, when) { newest = when }
+  }
+
+  follows
+}
+
 // Takes stamps in writing order, and returns their positions by date and time. A note with no time
 // stays after the ones that were written before it on the same day.
 pub fn time_order(whens: [When]) -> List<Size> {

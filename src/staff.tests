@@ -41,6 +41,7 @@ data Step {
   says_status_first: Bool,
   paste: Paste,
   source: u8,
+  kept_words: u8?,  // if the paste stops short
   writes_beneath_paste: Bool,
   at_top: Bool,
 }
@@ -57,11 +58,14 @@ pub data Script {
   as_of: Day,
 }
 
+fn indexes(size: Size) -> List<Size> { List.filled_by(size, at => at) }
+
 fn one_of<T: Copy>(edit rng: random.Rng, choices: [T]) -> T { choices[rng.below(choices.size)] }
 
 // Generated values lean toward small ones. Here every choice is as likely as any other.
 pub fn even_script(seed: u64) -> Script {
   var rng = random.new(seed), steps = List<Step>()
+  has_short_pastes = rng.below(2) == 0
   for _ in 0..2 + rng.below(7) {
     steps.push(Step {
       days_later: rng.below(4),
@@ -73,6 +77,7 @@ pub fn even_script(seed: u64) -> Script {
       says_status_first: rng.below(2) == 0,
       paste: one_of(edit rng, Paste.all),
       source: u8(rng.below(256)),
+      kept_words: if has_short_pastes { u8.of(rng.below(512)) } else { none },
       writes_beneath_paste: rng.below(2) == 0,
       at_top: rng.below(2) == 0,
     })
@@ -90,8 +95,8 @@ pub fn even_script(seed: u64) -> Script {
 
 pub data Note { date: Date, status: Status?, words: Text }
 
-// `head` is a note as far as its paste, and `addition` is all that it added to the cell.
-data Written { note: Note, head: Text, addition: Text }
+// `own` is a note's words as far as its paste, and `addition` is all that it added to the cell.
+data Written { note: Note, stamp: Text, own: Text, addition: Text }
 
 fn stamp_text(style: Style, date: Date, clock: Str) -> Text {
   match style {
@@ -117,21 +122,56 @@ fn in_one_manner(steps: [Step]) -> List<Step> {
 fn sentence(step: Step, index: Size) -> Text {
   before = "visit {index} {step.mention.before}"
   text = "{before} {step.mentioned_day}/03/2026 {step.mention.after}"
-  spaces = List.filled_by(text.size, at => at).filter(at => text[at] == ' ')
+  spaces = indexes(text.size).filter(at => text[at] == ' ')
   at = if step.wrap % 2 == 0 { before.size } else { spaces[step.wrap / 2 % spaces.size] }
   "{text[..at]}\n{text[at + 1..]}"
 }
 
-fn paste_text(paste: Paste, source: Written, cell: Str) -> Text {
-  match paste {
+// Stops after any word. Unless new words follow, it adds a full stop, since a last "for" would lead
+// into the next note's stamp.
+fn cut_short(text: Str, kept_words: u8, step: Step, has_times: Bool) -> Text {
+  ends = indexes(text.size - 1).filter(
+    at => (text[at].is_letter() or text[at].is_digit()) and text[at + 1] is ' ' | '\n' | '.'
+  )
+  goes_on = step.paste == :in_sentence and step.writes_beneath_paste
+
+  // In a sentence, an unsigned date and one word are taken for a mention. notes.tests has that
+  // case.
+  fewest = if goes_on and step.style == :unsigned and not has_times { 1 } else { 0 }
+  text[..ends[max(kept_words % ends.size, fewest)] + 1] + if goes_on { "" } else { "." }
+}
+
+fn paste_text(step: Step, source: Written, cell: Str, has_times: Bool) -> Text {
+  short = step.kept_words.map(kept => source.stamp + cut_short(source.own, kept, step, has_times))
+  head = short else source.stamp + source.own
+  match step.paste {
     :nothing => ""
-    :plain => "\n{source.head}"
-    :quoted => "\n{source.addition}".replace("\n", "\n> ")
-    :wrapped => "\n{source.head.replace("visit ", "visit\n  ")}"
-    :in_sentence => " {source.head}"
+    :plain => "\n{head}"
+    :quoted => "\n{short else source.addition}".replace("\n", "\n> ")
+    :wrapped => "\n{head.replace("visit ", "visit\n  ")}"
+    :in_sentence => " {head}"
     :whole_addition => "\n{source.addition}"
     :whole_cell => "\n{cell}"
   }
+}
+
+// Straight after a paste that stops short, the words that its original went on with would be part
+// of it, so the new ones begin differently. A paste of an earlier paste may end in the same way.
+fn after_paste(step: Step, so_far: [Step]) -> Str {
+  if step.paste == :in_sentence and step.kept_words is not none { return " now " }
+  if so_far.any(each => each.kept_words is not none) { "\nnow " } else { "\n" }
+}
+
+// With no times, only a change of day can order notes from opposite ends.
+fn days_written(steps: [Step], has_times: Bool) -> List<Int> {
+  var days = List<Int>()
+  for step in steps {
+    days.push(
+      (days.last() else 2) + if has_times { step.days_later } else { max(step.days_later, 1) }
+    )
+  }
+
+  days
 }
 
 // Lays out the cell that the steps make, and returns it with the position of the first note.
@@ -142,7 +182,10 @@ fn layout(steps: [Step]) -> (List<Mark>, Size) {
     if index > 0 {
       match step.paste {
         :nothing | :quoted | :in_sentence => {}
-        :plain | :wrapped => addition.push(:stamp(step.source % index))
+        :plain | :wrapped => {
+          addition.push(:stamp(step.source % index))
+          if step.kept_words is not none { addition.push(:stops_short(index)) }
+        }
         :whole_addition => addition.extend(additions[step.source % index])
         :whole_cell => addition.extend(cell)
       }
@@ -158,12 +201,19 @@ fn layout(steps: [Step]) -> (List<Mark>, Size) {
 }
 
 // Undoes only what would make the cell read just as well with other words in its entries.
-fn without_ambiguity(take steps: List<Step>) -> List<Step> {
+fn without_ambiguity(steps: [Step], days: [Int], has_times: Bool) -> List<Step> {
   (marks, first) = layout(steps)
-  var clear = steps
+  var clear = copy steps
   for rival in readings.rivals(marks, first) {
     for index, edit step in clear {
       if readings.moves_words(rival, index, marks) { step.writes_beneath_paste = false }
+      if readings.shortens_note(rival, index, marks) { step.kept_words = none }
+    }
+  }
+
+  for index, edit step in clear {
+    if not has_times and readings.could_be_second_note(index, marks, first, days) {
+      step.writes_beneath_paste = false
     }
   }
 
@@ -176,32 +226,31 @@ fn date_cell(day: Day?) -> Text {
 
 // Returns the job as the export has it, and its notes in the order in which they were written.
 pub fn write(script: Script) -> (Job, List<Note>) {
-  var cell = "", written = List<Written>(), day = 2
-  steps = without_ambiguity(in_one_manner(script.steps))
+  var cell = "", written = List<Written>()
+  days = days_written(script.steps, script.has_times)
+  steps = without_ambiguity(in_one_manner(script.steps), days, script.has_times)
   for index, step in steps {
-    // With no times, only a change of day can order notes from opposite ends.
-    day += if script.has_times { step.days_later } else { max(step.days_later, 1) }
-    date = samples.march(day)
+    date = samples.march(days[index])
     clock = if script.has_times { " {10 + index}:00" } else { "" }
     said = if step.status is some(status) { samples.phrase_for(status) } else { "chased" }
     paste = if written.is_empty() {
       ""
     } else {
-      paste_text(step.paste, written[step.source % written.size], cell)
+      paste_text(step, written[step.source % written.size], cell, script.has_times)
     }
 
     var own = sentence(step, index), beneath = ""
     if step.writes_beneath_paste and not paste.is_empty() {
-      beneath = "\n{said}"
+      beneath = after_paste(step, steps[..index + 1]) + said
     } else {
       own = if step.says_status_first { "{said}. {own}" } else { "{own}\n{said}" }
     }
 
-    head = stamp_text(step.style, date, clock) + own
-    addition = head + paste + beneath
+    stamp = stamp_text(step.style, date, clock)
+    addition = stamp + own + paste + beneath
     cell = if step.at_top { "{addition}\n{cell}" } else { "{cell}\n{addition}" }
     note = Note { date, status: step.status, words: (own + beneath).replace("\n", " ") }
-    written.push(Written { note, head, addition })
+    written.push(Written { note, stamp, own, addition })
   }
 
   exported = cell.replace("\n", script.line_break.text)
