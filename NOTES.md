@@ -25,7 +25,7 @@ SPEC.md has no sample export, so try a real one and read its `check` column.
 - A paste in a sentence ends where its words stop matching, but leaves a new phrase whole. With no author or brackets, its date has to be no later than the entry's. If it has no time either, and new words follow its first one, that word has to be a phrase.
 - Lines that match the start of a note, with other lines beneath them, are a copy if a newer note is above them, and they have a time or are out of date order. Otherwise they're another entry.
 - Lines that start with `>` are always a copy. Other lines beneath a copy belong to the entry that pasted it.
-- On one day, entries go by time, and then outward from the cell's oldest note. If nothing shows which way the cell grew, the lower one is later.
+- On one day, entries go by time, and then outward from the cell's oldest note, those below it first. If nothing shows which way the cell grew, the lower one is later.
 - Phrases match whole words in any case. Of two that end at the same word, the longer counts. One straight after "no", "not", "no longer" or the like is ignored, as is any in entry 0.
 - The opening day counts and the closing day doesn't. A day goes wholly to the party of its last phrase.
 - Entries from before the opening or after the end add no days. The earlier ones still say who the job starts out waiting on.

@@ -48,6 +48,8 @@ pub fn Finder.remember(edit self, id: Size, stamp: Stamp, span: Span) {
     .push(Original { id, passage, signature_words, is_date_alone })
 }
 
+pub fn Finder.forget_all(edit self) { @by_when.clear() }
+
 pub fn Finder.renumber(edit self, new_ids: Map<Size, Size>) {
   for _, edit originals in @by_when {
     for edit original in originals { original.id = new_ids[original.id] }
@@ -88,10 +90,12 @@ fn Finder.pasted_word_count(
 ) -> Size {
   text = @words[passage.first..][..passage.count]
   count = @phrases.cut_before(text, shared)
+  if place != :in_sentence {
+    return if count == shared { count } else { 0 }
+  }
 
   // In a sentence, one word after a date is likely to be chance, but a phrase mustn't count twice.
-  may_be_chance = place == :in_sentence
-    and original.is_date_alone
+  may_be_chance = original.is_date_alone
     and count == original.signature_words + 1
     and @phrases.last_in(text[count - 1].key) is none
   if may_be_chance { 0 } else { count }

@@ -51,18 +51,13 @@ fn Unpacker.new(cell: Str, order: DateOrder, phrases: Phrases) -> Unpacker {
   }
 }
 
-fn Unpacker.find_entries(edit self) {
-  var candidates = List<Candidate>(), originals = List<Candidate>()
-  for index, block in @blocks {
-    if not block.is_quoted and block.stamp is some(stamp) {
-      candidates.push(Candidate { block: index, stamp, text: after_when(block, stamp) })
-    }
-  }
-
-  whens = candidates.map(candidate => candidate.stamp.when)
-  order = sequence.writing_order(whens)
-  is_below_newer = sequence.follow_newer(whens)
-  is_after_newer = sequence.follow_newer(order.map(index => whens[index]))
+// Goes through the candidates in one order, and returns those that aren't copies of earlier ones.
+// The finder is left knowing just those.
+fn Unpacker.originals_in(edit self, order: [Size], candidates: [Candidate]) -> List<Size> {
+  is_below_newer = sequence.follow_newer(candidates.map(candidate => candidate.stamp.when))
+  is_after_newer = sequence.follow_newer(order.map(index => candidates[index].stamp.when))
+  @finder.forget_all()
+  var originals = List<Size>()
   for turn, index in order {
     candidate = candidates[index]
 
@@ -76,10 +71,24 @@ fn Unpacker.find_entries(edit self) {
 
     if @finder.find(candidate.stamp.when, candidate.text, place) is none {
       @finder.remember(candidate.block, candidate.stamp, candidate.text)
-      originals.push(candidate)
+      originals.push(index)
     }
   }
 
+  originals
+}
+
+fn Unpacker.find_entries(edit self) {
+  var candidates = List<Candidate>()
+  for index, block in @blocks {
+    if not block.is_quoted and block.stamp is some(stamp) {
+      candidates.push(Candidate { block: index, stamp, text: after_when(block, stamp) })
+    }
+  }
+
+  whens = candidates.map(candidate => candidate.stamp.when)
+  order = sequence.writing_order(whens, tried => @originals_in(tried, candidates))
+  originals = @originals_in(order, candidates).map(index => candidates[index])
   for index in sequence.time_order(originals.map(original => original.stamp.when)) {
     original = originals[index]
     @entry_by_block[original.block] = @parts.size

@@ -163,3 +163,25 @@ test "two notes of one day may have the same first line" {
   expect unpacked([one, other, second]) == expected
   expect unpacked([second, other, one]) == expected
 }
+
+test "two untimed notes of one day aren't taken for a note and its copy" {
+  again = "15/03/2026 AB: no reply"
+  expect unpacked([again, first, "They came", second, first, first]) == [
+    "1: {first}",
+    "2: {second}",
+    "2 copies 1: {first}",
+    "3: {again} + They came",
+    "3 copies 1: {first}",
+  ]
+}
+
+test "a paste that stops in mid-line isn't taken for the original" {
+  expect unpacked([third, "{first} from Acme", second, first])
+    == ["1: {first} from Acme", "2: {second}", "2 copies 1: {first}", "3: {third}"]
+}
+
+test "a paste whose phrase was edited is another entry" {
+  (original, edited) =
+    ("10/03/2026 JS: rang\nawaiting quote", "10/03/2026 JS: rang\nawaiting parts")
+  expect unpacked([original, second, edited]) == ["1: {original}", "2: {edited}", "3: {second}"]
+}

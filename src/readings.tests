@@ -7,63 +7,68 @@ pub type Mark =
   | stops_short(note: Size)    // after the stamp of a paste that this note cut short
   | words_beneath(note: Size)  // what a note says beneath its paste
 
-fn is_older(mark: Mark, note: Size) -> Bool { mark is not :stamp(other) or other < note }
+// Where each note's original is, in the order in which the notes would have been written.
+pub type Reading = List<Size>
 
-// Where each original would be, if the first were at `first`. Each later note was added at the top
-// or the bottom, and has only older ones pasted beneath it. Returns none if they can't have been.
-fn reading_from(first: Size, marks: [Mark]) -> List<Size>? {
-  var originals: List<Size> = [first], top = first
-  loop {
-    note = originals.size
-    bottom = originals.max() else first
-    above = marks[..top].find_last_where(mark => not is_older(mark, note))
-    below = marks[bottom..].find_where(mark => not is_older(mark, note)).map(at => bottom + at)
-    if above is none and below is none { break }
-    if below is some(at) and marks[at] == :stamp(note) and may_follow(at, bottom, marks) {
-      originals.push(at)
-    } else if above is some(at) and marks[at] == :stamp(note) {
-      originals.push(at)
-      top = at
-    } else {
-      return none
+fn note_at(at: Size, marks: [Mark]) -> Size {
+  :stamp(note) = marks[at] else panic("an original has a stamp")
+  note
+}
+
+fn is_among(mark: Mark, notes: [Size]) -> Bool { mark is not :stamp(note) or notes.has(note) }
+
+// Every way to finish a reading. Each note is added at the top or the bottom, in the order of
+// `times`, and has only earlier ones pasted beneath it.
+fn finish(reading: [Size], marks: [Mark], times: [Int]) -> List<Reading> {
+  written = reading.map(at => note_at(at, marks))
+  (top, bottom) = (reading.min() else 0, reading.max() else 0)
+  above = marks[..top].find_last_where(mark => not is_among(mark, written))
+  before_bottom = written[..reading.find(bottom) else 0]
+  below = marks[bottom + 1..].find_where(mark => not is_among(mark, before_bottom))
+  if written.size == times.size {
+    return if top == 0 and below is none { [copy reading] } else { [] }
+  }
+
+  var readings = List<Reading>()
+  for next in [above, below.map(offset => bottom + 1 + offset)] {
+    at = next else continue
+    note = note_at(at, marks)
+    if not written.has(note) and times.count(time => time < times[note]) <= written.size {
+      readings.append(finish(reading + [at], marks, times))
     }
   }
 
-  if top == 0 and may_follow(marks.size, originals.max() else first, marks) {
-    originals
-  } else {
-    none
-  }
-}
-
-// Whether all that's between the lowest original and `at` could have been pasted beneath it.
-fn may_follow(at: Size, lowest: Size, marks: [Mark]) -> Bool {
-  :stamp(host) = marks[lowest] else panic("an original has a stamp")
-  marks[lowest + 1..at].all(mark => is_older(mark, host))
+  readings
 }
 
 // If the first note is pasted at the bottom and a later one is added at the top, the cell may read
 // just as if the paste were the original. These are such readings. notes.tests has one of them.
-pub fn rivals(marks: [Mark], true_first: Size) -> List<List<Size>> {
+pub fn rivals(marks: [Mark], true_first: Size, times: [Int]) -> List<Reading> {
   List
     .filled_by(marks.size, at => at)
-    .filter(at => at > true_first and marks[at] == :stamp(0))
-    .filter_map(at => reading_from(at, marks))
+    .filter(at => at > true_first and marks[at] is :stamp(note) and times[note] == times[0])
+    .flat_map(at => finish([at], marks, times))
+}
+
+// Whether a reading has the notes of some day in another order.
+pub fn reorders(reading: [Size], marks: [Mark]) -> Bool {
+  not reading.map(at => note_at(at, marks)).is_sorted()
 }
 
 // Whether a reading gives the words beneath a note's paste to an older note.
-pub fn moves_words(originals: [Size], note: Size, marks: [Mark]) -> Bool {
+pub fn moves_words(reading: [Size], note: Size, marks: [Mark]) -> Bool {
   for at, mark in marks {
-    host = originals.filter(original => original < at).max() else continue
-    if mark == :words_beneath(note) and is_older(marks[host], note) { return true }
+    host = reading.filter(original => original < at).max() else continue
+    if mark == :words_beneath(note) and note_at(host, marks) < note { return true }
   }
 
   false
 }
 
-// Whether a reading takes the paste that a note cut short for the original.
-pub fn shortens_note(originals: [Size], note: Size, marks: [Mark]) -> Bool {
-  originals.any(at => marks.get(at + 1) == :stops_short(note))
+// Whether a reading takes the paste that a note cut short for the original. If it stops at the end
+// of a line, the true original then reads as a paste of it with new lines beneath.
+pub fn shortens_note(reading: [Size], note: Size, marks: [Mark]) -> Bool {
+  reading.any(at => marks.get(at + 1) == :stops_short(note))
 }
 
 // With no times, a short paste and this note's words beneath it may be just where a second note of
@@ -80,8 +85,9 @@ pub fn could_be_second_note(note: Size, marks: [Mark], first: Size, days: [Int])
   false
 }
 
-fn rivals_of(notes: [Size], true_first: Size) -> List<List<Size>> {
-  rivals(notes.map(note => Mark.stamp(note)), true_first)
+fn rivals_of(notes: [Size], true_first: Size) -> List<Reading> {
+  times = List.filled_by((notes.max() else 0) + 1, note => Int(note))
+  rivals(notes.map(note => Mark.stamp(note)), true_first, times)
 }
 
 test "a paste is a rival only if the whole cell could have grown from it" {
@@ -91,4 +97,9 @@ test "a paste is a rival only if the whole cell could have grown from it" {
   expect rivals_of([1, 0, 2, 0], 1).is_empty()
   expect rivals_of([3, 0, 1, 2, 1], 1).is_empty()
   expect rivals_of([3, 0, 1, 2, 0], 1).is_empty()
+}
+
+test "notes of one day may have been written in either order" {
+  marks = [3, 0, 1, 2, 0].map(note => Mark.stamp(note))
+  expect rivals(marks, 1, [1, 2, 2, 3]) == [[4, 3, 2, 0]]
 }

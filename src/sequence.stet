@@ -55,20 +55,16 @@ fn outward_from(first: Size, whens: [When]) -> List<Size> {
   order
 }
 
-// Counts what's unlikely about an order: a stamp that first appears after a newer one, and one
-// that's repeated with no newer note above it to have pasted it.
-fn oddities(order: [Size], whens: [When]) -> Int {
-  var first_seen = Map<When, Size>(), newest = whens[order[0]], count = 0
-  for index in order {
-    when = whens[index]
-    if first_seen.has(when) { continue }
-    first_seen[when] = index
-    if is_earlier(when, newest) { count += 1 } else { newest = when }
-  }
+// Counts what's unlikely about an order: an original that's written after a newer one, and a copy
+// with no newer note above it to have pasted it. `originals` are positions, in that order.
+fn oddities(originals: [Size], whens: [When]) -> Int {
+  var is_original = List.filled(whens.size, false)
+  for index in originals { is_original[index] = true }
+  var count: Int = follow_newer(originals.map(index => whens[index])).count(is_late => is_late)
 
   var host: When? = none
   for index, when in whens {
-    if first_seen[when] == index {
+    if is_original[index] {
       host = when
     } else if not (host is some(above) and not is_earlier(above, when)) {
       count += 1
@@ -79,12 +75,15 @@ fn oddities(order: [Size], whens: [When]) -> Int {
 }
 
 // Takes a cell's stamps from top to bottom, and returns their positions in the order in which they
-// were most likely written. An original comes before its copies.
-pub fn writing_order(whens: [When]) -> List<Size> {
+// were most likely written. An original comes before its copies. Two notes may have one stamp, so
+// `originals_in` says which positions would be originals, if they were written in a given order.
+pub fn writing_order(whens: [When], originals_in: fn([Size]) -> List<Size>) -> List<Size> {
+  firsts = possible_firsts(whens)
+  if firsts is [only] { return outward_from(only, whens) }
   var best = List<Size>(), fewest = Int.max_value()
-  for first in possible_firsts(whens) {
+  for first in firsts {
     order = outward_from(first, whens)
-    count = oddities(order, whens)
+    count = oddities(originals_in(order), whens)
     if count == 0 { return order }
     if count < fewest {
       best = order

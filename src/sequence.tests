@@ -7,7 +7,15 @@ fn on(day: Int, hour: Int? = none) -> When {
   }
 }
 
-fn written(days: [Int]) -> List<Size> { writing_order(days.map(day => on(day))) }
+// Takes every repeat of a stamp for a copy.
+fn order_by_stamps(whens: [When]) -> List<Size> {
+  writing_order(whens, order => {
+    var seen = Set<When>()
+    order.filter(index => seen.add(whens[index]))
+  })
+}
+
+fn written(days: [Int]) -> List<Size> { order_by_stamps(days.map(day => on(day))) }
 
 expect written([]).is_empty()
 
@@ -36,7 +44,7 @@ type Hour = Int where 8 <= it <= 10
 test "both orders have every note once, and time never runs backward" (drawn: List<(Day, Hour?)>) {
   whens = drawn.map(((day, hour)) => on(day, hour))
   positions: List<Size> = List.filled_by(whens.size, index => index)
-  expect writing_order(whens).sorted() == positions
+  expect order_by_stamps(whens).sorted() == positions
   order = time_order(whens)
   expect order.sorted() == positions
   for at, index in order {

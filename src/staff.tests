@@ -42,6 +42,7 @@ data Step {
   paste: Paste,
   source: u8,
   kept_words: u8?,  // if the paste stops short
+  stops_in_mid_line: Bool,
   writes_beneath_paste: Bool,
   at_top: Bool,
 }
@@ -78,6 +79,7 @@ pub fn even_script(seed: u64) -> Script {
       paste: one_of(edit rng, Paste.all),
       source: u8(rng.below(256)),
       kept_words: if has_short_pastes { u8.of(rng.below(512)) } else { none },
+      stops_in_mid_line: false,
       writes_beneath_paste: rng.below(2) == 0,
       at_top: rng.below(2) == 0,
     })
@@ -118,20 +120,26 @@ fn in_one_manner(steps: [Step]) -> List<Step> {
   })
 }
 
-// The sentence is wrapped just before its date, or at any other space.
+// The sentence is wrapped just before its date, or at any space after its number. Two notes with
+// one stamp and one first line could be a note and a short paste of it.
 fn sentence(step: Step, index: Size) -> Text {
   before = "visit {index} {step.mention.before}"
   text = "{before} {step.mentioned_day}/03/2026 {step.mention.after}"
-  spaces = indexes(text.size).filter(at => text[at] == ' ')
+  spaces = indexes(text.size).filter(at => text[at] == ' ' and at > "visit".size)
   at = if step.wrap % 2 == 0 { before.size } else { spaces[step.wrap / 2 % spaces.size] }
   "{text[..at]}\n{text[at + 1..]}"
 }
+
+const punctuation = ascii_set(" .-")
 
 // Stops after any word. Unless new words follow, it adds a full stop, since a last "for" would lead
 // into the next note's stamp.
 fn cut_short(text: Str, kept_words: u8, step: Step, has_times: Bool) -> Text {
   ends = indexes(text.size - 1).filter(
-    at => (text[at].is_letter() or text[at].is_digit()) and text[at + 1] is ' ' | '\n' | '.'
+    at => (text[at].is_letter() or text[at].is_digit())
+      and text[at + 1] is ' ' | '\n' | '.'
+      and not (step.stops_in_mid_line
+        and text[at + 1..].trim_start_chars(punctuation).starts_with("\n"))
   )
   goes_on = step.paste == :in_sentence and step.writes_beneath_paste
 
@@ -162,16 +170,36 @@ fn after_paste(step: Step, so_far: [Step]) -> Str {
   if so_far.any(each => each.kept_words is not none) { "\nnow " } else { "\n" }
 }
 
-// With no times, only a change of day can order notes from opposite ends.
-fn days_written(steps: [Step], has_times: Bool) -> List<Int> {
+// With no times, only their places can order the notes of one day, so they have to be at one end.
+// On the first day, it takes a later note at the top to show that the cell was growing upward.
+fn may_share_day(index: Size, steps: [Step], is_first_day: Bool) -> Bool {
+  step = steps[index]
+  if index > 1 and step.at_top != steps[index - 1].at_top { return false }
+  not (is_first_day and step.at_top)
+    or steps[index + 1..].any(later => later.at_top and later.days_later > 0)
+}
+
+fn days_of(steps: [Step], is_shared: fn(Size, Bool) -> Bool) -> List<Int> {
   var days = List<Int>()
-  for step in steps {
-    days.push(
-      (days.last() else 2) + if has_times { step.days_later } else { max(step.days_later, 1) }
-    )
+  for index, step in steps {
+    is_first_day = days.first() == days.last()
+    least = if index == 0 or is_shared(index, is_first_day) { 0 } else { 1 }
+    days.push((days.last() else 2) + max(step.days_later, least))
   }
 
   days
+}
+
+// A note waits for the next day if nothing would show its order within the day.
+fn days_written(steps: [Step], has_times: Bool) -> List<Int> {
+  days = days_of(steps, (index, is_first) => has_times or may_share_day(index, steps, is_first))
+  (marks, first) = layout(steps)
+  if has_times
+      or not readings.rivals(marks, first, days).any(rival => readings.reorders(rival, marks)) {
+    return days
+  }
+
+  days_of(steps, (_, _) => false)
 }
 
 // Lays out the cell that the steps make, and returns it with the position of the first note.
@@ -204,10 +232,11 @@ fn layout(steps: [Step]) -> (List<Mark>, Size) {
 fn without_ambiguity(steps: [Step], days: [Int], has_times: Bool) -> List<Step> {
   (marks, first) = layout(steps)
   var clear = copy steps
-  for rival in readings.rivals(marks, first) {
+  times = if has_times { List.filled_by(steps.size, index => Int(index)) } else { copy days }
+  for rival in readings.rivals(marks, first, times) {
     for index, edit step in clear {
       if readings.moves_words(rival, index, marks) { step.writes_beneath_paste = false }
-      if readings.shortens_note(rival, index, marks) { step.kept_words = none }
+      if readings.shortens_note(rival, index, marks) { step.stops_in_mid_line = true }
     }
   }
 
