@@ -55,14 +55,16 @@ fn outward_from(first: Size, whens: [When]) -> List<Size> {
   order
 }
 
+fn late_count(order: [Size], whens: [When]) -> Int {
+  follow_newer(order.map(index => whens[index])).count(is_late => is_late)
+}
+
 // Counts what's unlikely about an order: an original that's written after a newer one, and a copy
 // with no newer note above it to have pasted it. `originals` are positions, in that order.
 fn oddities(originals: [Size], whens: [When]) -> Int {
   var is_original = List.filled(whens.size, false)
   for index in originals { is_original[index] = true }
-  var count: Int = follow_newer(originals.map(index => whens[index])).count(is_late => is_late)
-
-  var host: When? = none
+  var count = late_count(originals, whens), host: When? = none
   for index, when in whens {
     if is_original[index] {
       host = when
@@ -83,6 +85,14 @@ pub fn writing_order(whens: [When], originals_in: fn([Size]) -> List<Size>) -> L
   var best = List<Size>(), fewest = Int.max_value()
   for first in firsts {
     order = outward_from(first, whens)
+
+    // Finding copies is slow. The first use of each stamp is an original whatever its words are.
+    var seen = Set<When>()
+    if not best.is_empty()
+        and late_count(order.filter(index => seen.add(whens[index])), whens) >= fewest {
+      continue
+    }
+
     count = oddities(originals_in(order), whens)
     if count == 0 { return order }
     if count < fewest {
