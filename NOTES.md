@@ -23,6 +23,7 @@ SPEC.md has no sample export, so try a real one and read its `check` column.
 - A two-digit year is from 1969 to 2068.
 - A copy has its original's date, time and words, whatever its case, punctuation and wrapping, and may stop short. A paste that was edited is another entry, at the old date.
 - A paste in a sentence ends where its words stop matching, but leaves a new phrase whole. With no author or brackets, its date has to be no later than the entry's. If it has no time either, and new words follow its first one, that word has to be a phrase.
+- In a sentence, a date that runs straight into lower-case words is a paste only if the original was written that way.
 - Lines that match the start of a note, with other lines beneath them, are a copy if a newer note is above them, and they have a time or are out of date order. Otherwise they're another entry.
 - Lines that start with `>` are always a copy. Other lines beneath a copy belong to the entry that pasted it.
 - On one day, entries go by time, and then outward from the cell's oldest note, those below it first. If nothing shows which way the cell grew, the lower one is later.

@@ -13,7 +13,14 @@ pub data Match { original: Size, end: Size, is_cut_short: Bool = false }
 
 // A run of the cell's words, by their positions in its list of words. `end` is a byte offset.
 type Passage { first: Size, count: Size, end: Size }
-type Original { id: Size, passage: Passage, signature_words: Size = 0, is_date_alone: Bool = false }
+
+type Original {
+  id: Size,
+  passage: Passage,
+  signature_words: Size = 0,
+  is_date_alone: Bool = false,
+  is_bare: Bool = false,
+}
 
 // Lines that begin as a note does and then differ are a paste that stops short, with new lines
 // beneath it, unless they're where a second note with that stamp could be.
@@ -45,7 +52,7 @@ pub fn Finder.remember(edit self, id: Size, stamp: Stamp, span: Span) {
   signature_words = words.split(@cell[span.start..][..stamp.size - stamp.when_size]).size
   is_date_alone = stamp.form != :signed and stamp.when.time is none
   @by_when.get_or_insert(stamp.when, [])
-    .push(Original { id, passage, signature_words, is_date_alone })
+    .push(Original { id, passage, signature_words, is_date_alone, is_bare: stamp.form == :bare })
 }
 
 pub fn Finder.forget_all(edit self) { @by_when.clear() }
@@ -72,11 +79,13 @@ fn Finder.shared_word_count(self, one: Passage, other: Passage) -> Size {
   shortest
 }
 
-// Reads the stamp at `start`, if some note has its date and time. A bare date is only a mention.
+// Reads the stamp at `start`, if some note has its date and time. A bare date is only a mention,
+// unless that's all the stamp that the note has.
 fn Finder.known_stamp(self, start: Size, end: Size) -> Stamp? {
   stamp = try stamps.read(@cell[start..end], @order)
-  if stamp.form == :bare and stamp.when.time is none { return none }
-  if @by_when.has(stamp.when) { stamp } else { none }
+  originals = try @by_when.get(stamp.when)
+  is_bare = stamp.form == :bare and stamp.when.time is none
+  if is_bare and not originals.any(original => original.is_bare) { none } else { stamp }
 }
 
 // How many of the words that a passage shares with an original were pasted, if the two then differ.

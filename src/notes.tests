@@ -185,3 +185,9 @@ test "a paste whose phrase was edited is another entry" {
     ("10/03/2026 JS: rang\nawaiting quote", "10/03/2026 JS: rang\nawaiting parts")
   expect unpacked([original, second, edited]) == ["1: {original}", "2: {edited}", "3: {second}"]
 }
+
+test "a note whose stamp is a bare date can be pasted into a sentence" {
+  original = "10/03/2026 awaiting parts"
+  expect unpacked([original, "15/03/2026 chased, as noted {original}"])
+    == ["1: {original}", "2: 15/03/2026 chased, as noted", "2 copies 1: {original}"]
+}
