@@ -1,24 +1,4 @@
-import ./samples
-
-// Scraps of notes, to be run together in any order.
-table Scrap       | text: Str {
-  early           | "20/02/2026"
-  middle          | "10/03/2026"
-  late            | "[15 Mar 2026 9am]"
-  future          | "9999-12-31"
-  initials        | " JS: "
-  dash            | " - "
-  whole_note      | "\n10/03/2026 Zoë: awaiting parts"
-  early_close     | "\n20/02/2026 JS: job done."
-  tenant          | "no access"
-  done            | "job done."
-  lead_in         | " for"
-  quote           | "> "
-  wide            | "£🔧\u{a0}"
-  space           | " "
-  line_feed       | "\n"
-  carriage_return | "\r"
-}
+import ./samples { Scrap }
 
 test "the table accounts for every character and every day" (scraps: List<Scrap>, noise: Text) {
   job = samples.job([scraps.map(scrap => scrap.text).join("") + noise])

@@ -21,3 +21,23 @@ pub fn settings() -> Settings {
 pub fn job(lines: [Str], opened: Str = "01/03/2026", closed: Str = "") -> Job {
   Job { row: 2, id: "R1", opened, closed, notes: lines.join("\n") }
 }
+
+// Scraps of notes, to be run together in any order.
+pub table Scrap   | text: Str {
+  early           | "20/02/2026"
+  middle          | "10/03/2026"
+  late            | "[15 Mar 2026 9am]"
+  future          | "9999-12-31"
+  initials        | " JS: "
+  dash            | " - "
+  whole_note      | "\n10/03/2026 Zoë: awaiting parts"
+  early_close     | "\n20/02/2026 JS: job done."
+  tenant          | "no access"
+  done            | "job done."
+  lead_in         | " for"
+  quote           | "> "
+  wide            | "£🔧\u{a0}"
+  space           | " "
+  line_feed       | "\n"
+  carriage_return | "\r"
+}

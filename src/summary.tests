@@ -1,4 +1,6 @@
-import ./samples
+import ./event_table
+import ./samples { Scrap }
+import ./staff
 
 fn summarized(job: Job) -> Row {
   story = history.of(job, samples.settings())
@@ -17,3 +19,68 @@ test "notes from after the --as-of date don't say who a job is waiting on" {
 
 expect summarized(samples.job([], opened: "soon"))
   == Row { job: "R1", export_row: 2, check: "its opening date can't be read" }
+
+// Works out a job's summary from nothing but its rows of the event table.
+fn read_off(table: [event_table.Row]) -> Row {
+  ending = table[table.size - 1]
+  checks = table.flat_map(each => each.check.split_text("; ").map(check => "{check}"))
+  found = Doubt.all.filter(doubt => checks.has("{doubt.message}")).map(doubt => doubt.message)
+  if ending.kind == "not counted" {
+    check = ([ending.check[..]] + found).join("; ")
+    return Row { job: ending.job, export_row: ending.export_row, check }
+  }
+
+  // An entry from before the opening comes after that row, and says who the job starts out with.
+  latest = table.last_where(each => {
+    not each.waiting_on.is_empty()
+      and (each.date, ending.date) is (some(date), some(end))
+      and date <= end
+  })
+
+  Row {
+    job: ending.job,
+    export_row: ending.export_row,
+    opened: table[0].date,
+    closed: if ending.kind == "closed" { ending.date } else { none },
+    waiting_on: if ending.kind == "closed" { "" } else { latest?.waiting_on else "nobody" },
+    days_open: table.filter_map(each => each.days).sum(),
+    tenant_days: days_waiting_on("tenant", table),
+    office_days: days_waiting_on("office", table),
+    contractor_days: days_waiting_on("contractor", table),
+    check: found.join("; "),
+  }
+}
+
+fn days_waiting_on(party: Str, table: [event_table.Row]) -> Int {
+  table.filter(each => each.waiting_on == party).filter_map(each => each.days).sum()
+}
+
+fn checked_summary(job: Job, as_of: Date) -> Row {
+  story = history.of(job, history.Settings { ..samples.settings(), as_of })
+  found = doubts.about(job.notes, story, :day_first)
+  summary = row(job, story, found)
+  expect summary == read_off(event_table.rows(job, story, found))
+  summary
+}
+
+test "the summary agrees with the event table" (scraps: List<Scrap>, has_opening: Bool) {
+  cell = scraps.map(scrap => scrap.text).join("")
+  job = samples.job([cell], opened: if has_opening { "01/03/2026" } else { "" })
+  _ = checked_summary(job, samples.march(each(1, 10, 31)))
+}
+
+test "the summary agrees with the event table and with what the staff wrote" (seed: u64) {
+  script = staff.even_script(seed)
+  (job, written) = staff.write(script)
+  summary = checked_summary(job, samples.march(script.as_of))
+  truth = staff.truth(script, written) else {
+    expect summary.days_open is none
+    return
+  }
+
+  expect summary.waiting_on == if truth.is_closed { "" } else { truth.last_wait.name }
+  expect summary.days_open == truth.ended - truth.opened
+  expect summary.tenant_days == truth.waits.count(party => party == :tenant)
+  expect summary.office_days == truth.waits.count(party => party == :office)
+  expect summary.contractor_days == truth.waits.count(party => party == :contractor)
+}
