@@ -22,11 +22,36 @@ pub fn Part.stamp(self) -> Stamp? {
   if @kind is :stamped(stamp, _) { stamp } else { none }
 }
 
+// A stamped entry starts where one of the cell's blocks does, has its stamp, and isn't quoted.
+spec fn starts_block(part: Part, cut: [Block]) -> Bool {
+  :stamped(stamp, start) = part.kind else return true
+  any block in cut {
+    block.start == start and block.stamp == stamp and not block.is_quoted
+  }
+}
+
 // A block that starts with a stamp and isn't quoted. `text` is what follows its date and time.
 type Candidate { block: Size, stamp: Stamp, text: Span }
 
 fn after_when(block: Block, stamp: Stamp) -> Span {
   Span { start: block.start + stamp.when_size, end: block.end }
+}
+
+spec fn is_block_of(candidate: Candidate, cut: [Block]) -> Bool {
+  cut.get(candidate.block) is some(block) and block.stamp == candidate.stamp and not block.is_quoted
+}
+
+fn candidates_among(cut: [Block]) -> List<Candidate> {
+  claim every candidate in result { is_block_of(candidate, cut) }
+
+  var candidates = List<Candidate>()
+  for index, block in cut {
+    if not block.is_quoted and block.stamp is some(stamp) {
+      candidates.push(Candidate { block: index, stamp, text: after_when(block, stamp) })
+    }
+  }
+
+  candidates
 }
 
 // The unstamped text with which an entry goes on beneath a copy, `depth` blocks below its stamp.
@@ -42,6 +67,7 @@ type Unpacker {
   continuations_by_entry: Map<Size, List<Continuation>> = Map(),
   expected_by_block: Map<Size, List<Continuation>> = Map(),  // those of pasted entries
 }
+  claim every part in @parts { starts_block(part, @blocks) }
 
 fn Unpacker.new(cell: Str, order: DateOrder, phrases: Phrases) -> Unpacker {
   Unpacker {
@@ -79,18 +105,15 @@ fn Unpacker.originals_in(edit self, order: [Size], candidates: [Candidate]) -> L
 }
 
 fn Unpacker.find_entries(edit self) {
-  var candidates = List<Candidate>()
-  for index, block in @blocks {
-    if not block.is_quoted and block.stamp is some(stamp) {
-      candidates.push(Candidate { block: index, stamp, text: after_when(block, stamp) })
-    }
-  }
-
+  candidates = candidates_among(@blocks)
   whens = candidates.map(candidate => candidate.stamp.when)
   order = sequence.writing_order(whens, tried => @originals_in(tried, candidates))
-  originals = @originals_in(order, candidates).map(index => candidates[index])
-  for index in sequence.time_order(originals.map(original => original.stamp.when)) {
-    original = originals[index]
+  originals = @originals_in(order, candidates)
+  for index in sequence.time_order(originals.map(original => whens[original])) {
+    invariant every part in @parts { starts_block(part, @blocks) }
+    invariant every candidate in candidates { is_block_of(candidate, @blocks) }
+
+    original = candidates[originals[index]]
     @entry_by_block[original.block] = @parts.size
     @parts.push(Part {
       entry: @parts.size,
@@ -210,6 +233,8 @@ fn Unpacker.mark_block(edit self, host: Size, index: Size) {
 
 // Returns the parts, with no spans yet, and the cuts between them from top to bottom.
 fn plan(cell: Str, order: DateOrder, phrases: Phrases) -> (List<Part>, List<Cut>) {
+  claim every part in result.0 { starts_block(part, blocks.split(cell, order)) }
+
   var unpacker = Unpacker(cell, order, phrases)
   unpacker.find_entries()
   unpacker.find_leading_copies()
@@ -225,6 +250,12 @@ fn plan(cell: Str, order: DateOrder, phrases: Phrases) -> (List<Part>, List<Cut>
 pub fn unpack(cell: Str, order: DateOrder, phrases: Phrases) -> List<Part> {
   // Every byte of the cell is in exactly one entry or marked copy.
   claim every at in 0..cell.size { result.sum(part => times_covered(part.spans, at)) == 1 }
+
+  // An entry starts only where the cell was cut at a stamp, so never in the middle of a line.
+  claim every part in result { starts_block(part, blocks.split(cell, order)) }
+  claim every part in result {
+    if part.kind is :stamped(_, start) { blocks.starts_line(cell, start) }
+  }
 
   (planned, cuts) = plan(cell, order, phrases)
   shares = spans.share_out(cell.size, cuts, planned.size)

@@ -1,4 +1,5 @@
-import ./samples
+import unicode
+import ./samples { Scrap }
 
 fn described(cell: Str, part: Part) -> Text {
   label = match part.kind {
@@ -190,4 +191,17 @@ test "a note whose stamp is a bare date can be pasted into a sentence" {
   original = "10/03/2026 awaiting parts"
   expect unpacked([original, "15/03/2026 chased, as noted {original}"])
     == ["1: {original}", "2: 15/03/2026 chased, as noted", "2 copies 1: {original}"]
+}
+
+test "an entry's text begins with its stamp" (scraps: List<Scrap>) {
+  cell = scraps.map(scrap => scrap.text).join("")
+  for part in unpack(cell, :day_first, samples.settings().phrases) {
+    :stamped(stamp, start) = part.kind else continue
+    first_span = part.spans[0]
+    expect first_span.start == start
+      or (first_span.start == 0 and unicode.trim(cell[..start]).is_empty())
+    expect first_span.end >= start + stamp.when_size
+    line = cell[start..].split_in(blocks.line_breaks).first() else ""
+    expect stamps.read(line.trim_end(), :day_first) == stamp
+  }
 }
