@@ -40,6 +40,8 @@ pub fn pieces(cell: Str, part: Part, from: Size = 0) -> List<Str> {
 fn on_one_line(texts: [Str]) -> Text { texts.flat_map(text => unicode.words(text)).join(" ") }
 
 fn event_for(cell: Str, part: Part, phrases: Phrases) -> Event {
+  claim result.part == part
+
   :stamped(stamp, start) = part.kind
     else return Event { part, note: on_one_line(pieces(cell, part)), phrase: none }
 
@@ -59,9 +61,27 @@ table party_for(status: Status) -> Party {
   :office or :closed => :office
 }
 
+spec fn in_date_order(events: [Event]) -> Bool {
+  every later in 0..events.size {
+    every earlier in 0..later {
+      notes.in_date_order(events[earlier].part, events[later].part)
+    }
+  }
+}
+
 fn turns_of(events: [Event]) -> List<Turn> {
+  proved require in_date_order(events)
+  claim every index in 1..result.size { result[index - 1].day <= result[index].day }
+
   var turns = List<Turn>(), party = waiting.first_party
-  for event in events {
+  for index, event in events {
+    invariant every at in 1..turns.size { turns[at - 1].day <= turns[at].day }
+    invariant every later in index..events.size {
+      if turns.last() is some(turn) and events[later].part.kind is :stamped(stamp, _) {
+        turn.day <= stamp.when.date.day_number()
+      }
+    }
+
     stamp = event.stamp() else continue
     if event.phrase is some(phrase) { party = party_for(phrase.status) }
     turns.push(Turn { day: stamp.when.date.day_number(), party })
@@ -87,6 +107,8 @@ fn date_in(cell: Str, order: DateOrder, problem: Problem) -> Date? {
 }
 
 fn time_open(job: Job, events: [Event], settings: Settings) -> TimeOpen {
+  proved require in_date_order(events)
+
   // The days that a job waited on each party add up to the days between its two dates.
   claim if succeeds {
     result.account.totals.tenant + result.account.totals.office + result.account.totals.contractor

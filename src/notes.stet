@@ -30,6 +30,20 @@ spec fn starts_block(part: Part, cut: [Block]) -> Bool {
   }
 }
 
+// If both are stamped entries, the first isn't from a later day.
+pub spec fn in_date_order(first: Part, second: Part) -> Bool {
+  (:stamped(earlier, _), :stamped(later, _)) = (first.kind, second.kind) else return true
+  earlier.when.date.day_number() <= later.when.date.day_number()
+}
+
+spec fn numbered_by_date(parts: [Part]) -> Bool {
+  every first in parts {
+    every second in parts {
+      if first.entry <= second.entry { in_date_order(first, second) }
+    }
+  }
+}
+
 // A block that starts with a stamp and isn't quoted. `text` is what follows its date and time.
 type Candidate { block: Size, stamp: Stamp, text: Span }
 
@@ -68,6 +82,7 @@ type Unpacker {
   expected_by_block: Map<Size, List<Continuation>> = Map(),  // those of pasted entries
 }
   claim every part in @parts { starts_block(part, @blocks) }
+  claim numbered_by_date(@parts)
 
 fn Unpacker.new(cell: Str, order: DateOrder, phrases: Phrases) -> Unpacker {
   Unpacker {
@@ -105,11 +120,24 @@ fn Unpacker.originals_in(edit self, order: [Size], candidates: [Candidate]) -> L
 }
 
 fn Unpacker.find_entries(edit self) {
+  proved require every part in @parts { part.kind is :undated }
+
   candidates = candidates_among(@blocks)
   whens = candidates.map(candidate => candidate.stamp.when)
   order = sequence.writing_order(whens, tried => @originals_in(tried, candidates))
   originals = @originals_in(order, candidates)
-  for index in sequence.time_order(originals.map(original => whens[original])) {
+  original_whens = originals.map(original => whens[original])
+  by_time = sequence.time_order(original_whens)
+  for turn, index in by_time {
+    invariant numbered_by_date(@parts)
+    invariant every part in @parts {
+      if part.kind is :stamped(stamp, _) {
+        part.entry < @parts.size and every later in turn..by_time.size {
+          stamp.when.date.day_number() <= original_whens[by_time[later]].date.day_number()
+        }
+      }
+    }
+
     invariant every part in @parts { starts_block(part, @blocks) }
     invariant every candidate in candidates { is_block_of(candidate, @blocks) }
 
@@ -234,6 +262,7 @@ fn Unpacker.mark_block(edit self, host: Size, index: Size) {
 // Returns the parts, with no spans yet, and the cuts between them from top to bottom.
 fn plan(cell: Str, order: DateOrder, phrases: Phrases) -> (List<Part>, List<Cut>) {
   claim every part in result.0 { starts_block(part, blocks.split(cell, order)) }
+  claim numbered_by_date(result.0)
 
   var unpacker = Unpacker(cell, order, phrases)
   unpacker.find_entries()
@@ -257,6 +286,11 @@ pub fn unpack(cell: Str, order: DateOrder, phrases: Phrases) -> List<Part> {
     if part.kind is :stamped(_, start) { blocks.starts_line(cell, start) }
   }
 
+  // The entries are in date order, wherever they were in the cell.
+  claim every later in 0..result.size {
+    every earlier in 0..later { in_date_order(result[earlier], result[later]) }
+  }
+
   (planned, cuts) = plan(cell, order, phrases)
   shares = spans.share_out(cell.size, cuts, planned.size)
   var parts = List<Part>()
@@ -266,9 +300,19 @@ pub fn unpack(cell: Str, order: DateOrder, phrases: Phrases) -> List<Part> {
         == shares[..index].sum(done => times_covered(done, at))
     }
 
+    invariant every part in parts {
+      any source in planned { source.entry == part.entry and source.kind == part.kind }
+    }
+
     if not share.is_empty() { parts.push(Part { ..planned[index], spans: share }) }
   }
 
+  prove numbered_by_date(parts)
   parts.sort_by(part => part.entry)
+  prove numbered_by_date(parts)
+  prove every later in 0..parts.size {
+    every earlier in 0..later { parts[earlier].entry <= parts[later].entry }
+  }
+
   parts
 }

@@ -1,6 +1,6 @@
 // Works out the order of notes that were added at either end of a cell. Such a cell grows outward
 // from its first note, so a note's distance from that one says more than a date alone can.
-import time { Date }
+import time { Date, DayNumber }
 import ./stamps { When }
 
 // Whether the stamps themselves show that one note is older than another.
@@ -118,12 +118,23 @@ pub fn follow_newer(whens: [When]) -> List<Bool> {
 // Takes stamps in writing order, and returns their positions by date and time. A note with no time
 // stays after the ones that were written before it on the same day.
 pub fn time_order(whens: [When]) -> List<Size> {
-  var latest_ms = Map<Date, Int>(), keys = List<(Date, Int, Size)>()
+  claim every index in result { index < whens.size }
+  claim every later in 0..result.size {
+    every earlier in 0..later {
+      whens[result[earlier]].date.day_number() <= whens[result[later]].date.day_number()
+    }
+  }
+
+  var latest_ms = Map<Date, Int>(), keys = List<(DayNumber, Int, Size)>()
   for index, when in whens {
+    invariant every key in keys {
+      key.2 < whens.size and key.0 == whens[key.2].date.day_number()
+    }
+
     edit latest = latest_ms.get_or_insert(when.date, 0)
     ms: Int = if when.time is some(time_of_day) { time_of_day.ms_since_midnight() } else { latest }
     latest = max(latest, ms)
-    keys.push((when.date, ms, index))
+    keys.push((when.date.day_number(), ms, index))
   }
 
   keys.sorted().map(key => key.2)

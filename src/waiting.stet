@@ -34,8 +34,8 @@ pub data Totals { tenant: Int, office: Int, contractor: Int }
 pub data Account { periods: List<Period>, totals: Totals }
 
 pub fn account(opened: DayNumber, ended: DayNumber, turns: [Turn]) -> Account {
-  require opened <= ended
-  require every index in 1..turns.size { turns[index - 1].day <= turns[index].day }
+  proved require opened <= ended
+  proved require every index in 1..turns.size { turns[index - 1].day <= turns[index].day }
 
   // The waiting periods add up to the whole time open, and none is negative.
   claim result.periods.size == turns.size + 1
