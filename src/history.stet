@@ -41,6 +41,7 @@ fn on_one_line(texts: [Str]) -> Text { texts.flat_map(text => unicode.words(text
 
 fn event_for(cell: Str, part: Part, phrases: Phrases) -> Event {
   claim result.part == part
+  claim if part.kind is not :stamped(_, _) { result.phrase is none }
 
   :stamped(stamp, start) = part.kind
     else return Event { part, note: on_one_line(pieces(cell, part)), phrase: none }
@@ -69,12 +70,59 @@ spec fn in_date_order(events: [Event]) -> Bool {
   }
 }
 
+// Who the latest entry with a phrase, on or before a day, says that the job is waiting on. Copies
+// and unstamped text have no say.
+spec fn last_said(day: Int, events: [Event]) -> Party {
+  last = events.last() else return :office
+  if last.part.kind is :stamped(stamp, _)
+      and stamp.when.date.day_number() <= day
+      and last.phrase is some(phrase) {
+    return match phrase.status {
+      :tenant => :tenant
+      :contractor => :contractor
+      :office | :closed => :office
+    }
+  }
+
+  last_said(day, events[..events.size - 1])
+}
+
+spec fn days_said(party: Party, from: Int, to: Int, events: [Event]) -> Int {
+  decreases max(to - from, 0)
+
+  if to <= from { return 0 }
+  days_said(party, from, to - 1, events) + if last_said(to - 1, events) == party { 1 } else { 0 }
+}
+
+spec fn charges_as_said(open: TimeOpen, events: [Event]) -> Bool {
+  (from, to) = (open.opened.day_number(), open.ended.day_number())
+  open.account.totals.tenant == days_said(:tenant, from, to, events)
+    and open.account.totals.office == days_said(:office, from, to, events)
+    and open.account.totals.contractor == days_said(:contractor, from, to, events)
+}
+
+proof fn same_days(from: Int, to: Int, turns: [Turn], events: [Event]) {
+  decreases max(to - from, 0)
+  require every day: Int { waiting.charged_on(day, turns) == last_said(day, events) }
+  claim every party: Party {
+    waiting.days_charged(party, from, to, turns) == days_said(party, from, to, events)
+  }
+
+  if from < to { same_days(from, to - 1, turns, events) }
+}
+
 fn turns_of(events: [Event]) -> List<Turn> {
   proved require in_date_order(events)
   claim every index in 1..result.size { result[index - 1].day <= result[index].day }
+  claim every day: Int { waiting.charged_on(day, result) == last_said(day, events) }
 
   var turns = List<Turn>(), party = waiting.first_party
   for index, event in events {
+    invariant every day: Int {
+      waiting.charged_on(day, turns) == last_said(day, events[..index])
+    }
+
+    invariant party == (turns.last()?.party else :office)
     invariant every at in 1..turns.size { turns[at - 1].day <= turns[at].day }
     invariant every later in index..events.size {
       if turns.last() is some(turn) and events[later].part.kind is :stamped(stamp, _) {
@@ -109,6 +157,8 @@ fn date_in(cell: Str, order: DateOrder, problem: Problem) -> Date? {
 fn time_open(job: Job, events: [Event], settings: Settings) -> TimeOpen {
   proved require in_date_order(events)
 
+  claim if succeeds { charges_as_said(result, events) }
+
   // The days that a job waited on each party add up to the days between its two dates.
   claim if succeeds {
     result.account.totals.tenant + result.account.totals.office + result.account.totals.contractor
@@ -125,11 +175,31 @@ fn time_open(job: Job, events: [Event], settings: Settings) -> TimeOpen {
     fail if closed is none { Problem.opened_after_as_of } else { Problem.closed_before_opening }
   }
 
-  account = waiting.account(opened.day_number(), ended.day_number(), turns_of(events))
+  turns = turns_of(events)
+  proof same_days(opened.day_number(), ended.day_number(), turns, events)
+  account = waiting.account(opened.day_number(), ended.day_number(), turns)
   TimeOpen { opened, ended, is_closed: closed is not none, account }
 }
 
 pub fn of(job: Job, settings: Settings) -> History {
+  // The events are the cell's entries and copies, and only a stamped entry has a phrase.
+  claim result.events.map(event => event.part)
+    == notes.unpack(job.notes, settings.order, settings.phrases)
+  claim every event in result.events {
+    if event.phrase is not none { event.part.kind is :stamped(_, _) }
+  }
+
+  // Each day goes to whoever the entries last said, whatever the copies among them say.
+  claim if result.days is :counted(open) { charges_as_said(open, result.events) }
+
+  // The periods and the totals each add up to the days between the job's two dates.
+  claim if result.days is :counted(open) {
+    days_open = time.days_between(open.opened, open.ended)
+    totals = open.account.totals
+    open.account.periods.sum(period => period.days) == days_open
+      and totals.tenant + totals.office + totals.contractor == days_open
+  }
+
   parts = notes.unpack(job.notes, settings.order, settings.phrases)
   events = parts.map(part => event_for(job.notes, part, settings.phrases))
   days = Days.counted(time_open(job, events, settings)) catch problem { Days.not_counted(problem) }

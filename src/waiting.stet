@@ -12,12 +12,12 @@ pub data Period { party: Party, days: Int }
 pub const first_party = Party.office
 
 // The last turn on or before a day says who that day is charged to.
-spec fn charged_on(day: Int, turns: [Turn]) -> Party {
+pub spec fn charged_on(day: Int, turns: [Turn]) -> Party {
   last = turns.last() else return :office
   if last.day <= day { last.party } else { charged_on(day, turns[..turns.size - 1]) }
 }
 
-spec fn days_charged(party: Party, from: Int, to: Int, turns: [Turn]) -> Int {
+pub spec fn days_charged(party: Party, from: Int, to: Int, turns: [Turn]) -> Int {
   decreases max(to - from, 0)
 
   if to <= from { return 0 }
