@@ -41,6 +41,18 @@ Options is cli.Cli {
   closed_column as "--closed-column NAME"
 }
 
+// Neither input is ever overwritten: a file is saved only once it's known to be neither of those
+// that the command line names, and there's no other way to change one.
+claim before io.save_or_print(saved, _) {
+  any cli.read<Options>(_, _, _, _, _) returned options {
+    saved is some(out)
+      and io.is_same_file(out, options.export.path()) returned false
+      and io.is_same_file(out, options.phrases.path()) returned false
+  }
+}
+
+claim never uses files except [files.read, io.save_or_print]
+
 type Failure = bad_input(Text) | write_failed(Text)
 
 // Excel needs this at the start of a file, or it shows £ and é wrongly.
@@ -104,11 +116,6 @@ fn tabulate<Row: csv.Csv>(
 }
 
 fn save(out: Path, text: Str, export: Path, phrases: Path) {
-  // Neither input is ever overwritten.
-  claim before io.save_or_print(_, _) {
-    io.is_same_file(out, export) returned false and io.is_same_file(out, phrases) returned false
-  }
-
   if io.is_same_file(out, export) or io.is_same_file(out, phrases) {
     fail Failure.bad_input("--out is one of the inputs")
   }
