@@ -140,6 +140,16 @@ fn turns_of(events: [Event]) -> List<Turn> {
 
 // The day on which the notes called the job finished, unless a later one has it waiting again.
 fn closing_in_notes(events: [Event]) -> Date? {
+  // Only an entry that says so closes a job, and on its own date.
+  claim if result is some(date) {
+    any event in events {
+      event.part.kind is :stamped(stamp, _)
+        and stamp.when.date == date
+        and event.phrase is some(phrase)
+        and phrase.status == :closed
+    }
+  }
+
   var closed: Date? = none
   for event in events {
     phrase = event.phrase else continue

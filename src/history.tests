@@ -80,3 +80,10 @@ test "pastes and the end that's written at change nothing" (script: staff.Script
 }
 
 test "nor do they in long, busy cells" (seed: u64) { expect_true_history(staff.even_script(seed)) }
+
+test "a pasted note neither closes a job nor opens it again" {
+  paste = each("\n", "\n> ", " see ")
+  reopened = "12/03/2026 AB: no access"
+  expect outcome(job([parts, done, "15/03/2026 CD: paid{paste}{parts}"])) == "1-10 closed: 0 2 7"
+  expect outcome(job([done, reopened, "15/03/2026 CD: rang{paste}{done}"])) == "1-31 open: 19 11 0"
+}
