@@ -119,3 +119,25 @@ test "the summary has a row for each job" with scenarios {
     ]
   })
 }
+
+test "a phrase table that can't be used stops the run" with scenarios {
+  with_tool(() => {
+    write_file("phrases.csv", "phrase,waiting_on\nbooked,plumber\n")
+    expect run_command(usual)
+      == refusal("phrases.csv: row 2: \"plumber\" isn't tenant, office, contractor or closed")
+  })
+}
+
+test "an old Windows export is read with warnings, and a stamp keeps its seconds" with scenarios {
+  with_tool(() => {
+    note = concat(["\"2026-03-02 09:05:07 JS: quoted\r\n", [0xa3], "40\""])
+    write_file("export.csv", concat(["job,closed,notes\r\nR1,,", note, "\r\n"]))
+    outcome = run_command(usual)
+    expect outcome.stderr.lines() == [
+      "repair-notes: export.csv: it isn't UTF-8, so it was read as Windows-1252",
+      "repair-notes: export.csv: no column is called \"opened\", so that date comes from the notes; see --opened-column",
+    ]
+    expect outcome.stdout.lines()[2]
+      == "R1,2,entry,1,2026-03-02,09:05:07,JS,office,29,,,1..35,quoted £40,,,,,"
+  })
+}
