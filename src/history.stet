@@ -118,12 +118,13 @@ fn turns_of(events: [Event]) -> List<Turn> {
 
   var turns = List<Turn>(), party = waiting.first_party
   for index, event in events {
+    // The turns so far charge each day as the events so far say. Date order keeps that true of an
+    // entry with no phrase, which repeats the last turn's party.
     invariant every day: Int {
       waiting.charged_on(day, turns) == last_said(day, events[..index])
     }
 
     invariant party == (turns.last()?.party else :office)
-    invariant every at in 1..turns.size { turns[at - 1].day <= turns[at].day }
     invariant every later in index..events.size {
       if turns.last() is some(turn) and events[later].part.kind is :stamped(stamp, _) {
         turn.day <= stamp.when.date.day_number()

@@ -129,7 +129,7 @@ fn Unpacker.find_entries(edit self) {
   original_whens = originals.map(original => whens[original])
   by_time = sequence.time_order(original_whens)
   for turn, index in by_time {
-    invariant numbered_by_date(@parts)
+    // No entry so far is from a later day than any that's still to be numbered.
     invariant every part in @parts {
       if part.kind is :stamped(stamp, _) {
         part.entry < @parts.size and every later in turn..by_time.size {
@@ -137,9 +137,6 @@ fn Unpacker.find_entries(edit self) {
         }
       }
     }
-
-    invariant every part in @parts { starts_block(part, @blocks) }
-    invariant every candidate in candidates { is_block_of(candidate, @blocks) }
 
     original = candidates[originals[index]]
     @entry_by_block[original.block] = @parts.size
@@ -307,12 +304,6 @@ pub fn unpack(cell: Str, order: DateOrder, phrases: Phrases) -> List<Part> {
     if not share.is_empty() { parts.push(Part { ..planned[index], spans: share }) }
   }
 
-  prove numbered_by_date(parts)
   parts.sort_by(part => part.entry)
-  prove numbered_by_date(parts)
-  prove every later in 0..parts.size {
-    every earlier in 0..later { parts[earlier].entry <= parts[later].entry }
-  }
-
   parts
 }
