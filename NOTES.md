@@ -21,8 +21,8 @@ SPEC.md has no sample export, so try a real one and read its `check` column.
 - A date isn't a stamp if the line above ends in a word such as "for", "on" or "until". After a colon, a comma or a word such as "due", it needs a clear author or brackets.
 - Where a cell's stamps have authors, a date with none doesn't interrupt an unfinished sentence.
 - A two-digit year is from 1969 to 2068.
-- A copy has its original's date, time and words, whatever its case, punctuation and wrapping, and may stop short. A paste that was edited is another entry, at the old date.
-- A paste in a sentence ends where its words stop matching, but leaves a new phrase whole. With no author or brackets, its date has to be no later than the entry's. If it has no time either, and new words follow its first one, that word has to be a phrase.
+- A copy has its original's date, time and words, whatever its case, punctuation and wrapping, and may stop short. A paste that starts a line and was edited within a line is another entry, at the old date.
+- A paste in a sentence ends where its words stop matching, but leaves a new phrase whole. The rest counts as new words, even if it's an edited paste going on. With no author or brackets, its date has to be no later than the entry's. If it has no time either, and new words follow its first one, that word has to be a phrase.
 - In a sentence, a date that runs straight into lower-case words is a paste only if the original was written that way.
 - Lines that match the start of a note, with other lines beneath them, are a copy if a newer note is above them, and they have a time or are out of date order. Otherwise they're another entry.
 - Lines that start with `>` are always a copy. Other lines beneath a copy belong to the entry that pasted it.
