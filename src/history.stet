@@ -203,11 +203,12 @@ pub fn of(job: Job, settings: Settings) -> History {
   // Each day goes to whoever the entries last said, whatever the copies among them say.
   claim if result.days is :counted(open) { charges_as_said(open, result.events) }
 
-  // The periods and the totals each add up to the days between the job's two dates.
+  // No period is negative. They and the totals each add up to the days between the job's two dates.
   claim if result.days is :counted(open) {
     days_open = time.days_between(open.opened, open.ended)
     totals = open.account.totals
-    open.account.periods.sum(period => period.days) == days_open
+    open.account.periods.all(period => period.days >= 0)
+      and open.account.periods.sum(period => period.days) == days_open
       and totals.tenant + totals.office + totals.contractor == days_open
   }
 

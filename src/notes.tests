@@ -205,3 +205,9 @@ test "an entry's text begins with its stamp" (scraps: List<Scrap>) {
     expect stamps.read(line.trim_end(), :day_first) == stamp
   }
 }
+
+test "where nothing shows the order of a day's notes, it's always guessed the same way" {
+  (upper, lower) = ("15/03/2026 AB: rang", "15/03/2026 CD: wrote")
+  expect unpacked([upper, lower]) == ["1: {upper}", "2: {lower}"]
+  expect unpacked([upper, first, lower]) == ["1: {first}", "2: {lower}", "3: {upper}"]
+}

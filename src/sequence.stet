@@ -118,6 +118,7 @@ pub fn follow_newer(whens: [When]) -> List<Bool> {
 // Takes stamps in writing order, and returns their positions by date and time. A note with no time
 // stays after the ones that were written before it on the same day.
 pub fn time_order(whens: [When]) -> List<Size> {
+  claim result.size == whens.size
   claim every index in result { index < whens.size }
   claim every later in 0..result.size {
     every earlier in 0..later {
