@@ -15,3 +15,35 @@ test "a part number in a wrapped sentence doesn't make an export month-first" {
   cell = ["03/02/2026 JS: awaiting parts, model", "10-24-36 valve", "05/02/2026 AB: no access"]
   expect infer([job(cell, opened: "01/02/2026")]) fails :either
 }
+
+table Written      | text: Str {
+  either_way       | "03/02/2026"
+  only_day_first   | "25/02/2026"
+  only_month_first | "02/25/2026"
+  with_month_name  | "4 Feb 2026"
+}
+
+// Ways for a date to start a line of a note without being its stamp.
+table Aside | before: Str      | after: Str {
+  led_into  | "it ships on\n"  | " - they say"
+  wrapped   | "needs model\n"  | " valve"
+  sentence  | "ordered.\n"     | " is the earliest"
+  quoted    | "they wrote\n> " | " Acme: shipped"
+}
+
+data Note { stamp: Written, aside: Aside, mentioned: Written }
+
+test "the order is the one that the stamps show, whatever the notes say" (notes: List<Note>) {
+  jobs = notes.map(note => {
+    words = "{note.aside.before}{note.mentioned.text}{note.aside.after}"
+    job(["2026-02-01 JS: rang", "{note.stamp.text} AB: {words}"], opened: "")
+  })
+
+  shown = notes.map(note => note.stamp)
+  match (shown.has(:only_day_first), shown.has(:only_month_first), shown.has(:either_way)) {
+    (true, true, _) => expect infer(jobs) fails :both
+    (false, true, _) => expect infer(jobs) == :month_first
+    (false, false, true) => expect infer(jobs) fails :either
+    else => expect infer(jobs) == :day_first
+  }
+}
