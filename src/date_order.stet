@@ -1,5 +1,6 @@
 // Works out whether an export puts the day or the month first. A wrong guess would move most dates
 // without any sign, so there's no default.
+import unicode
 import ./blocks
 import ./dates { DateOrder }
 import ./history { Job }
@@ -16,6 +17,15 @@ fn Evidence.weigh(edit self, text: Str) {
   }
 }
 
+// Only stamps count, since a note may hold a part number or somebody else's date.
+fn Evidence.weigh_stamps(edit self, cell: Str, order: DateOrder) {
+  for block in blocks.split(cell, order) {
+    if block.stamp is not none and not block.is_quoted {
+      @weigh(stamps.skip_to_date(cell[block.start..block.end]))
+    }
+  }
+}
+
 pub table Unclear | message: Str {
   either          | "its dates could be day-first or month-first"
   both            | "some of its dates are day-first and some are month-first"
@@ -24,9 +34,9 @@ pub table Unclear | message: Str {
 pub fn infer(jobs: [Job]) -> DateOrder {
   var evidence = Evidence {}
   for job in jobs {
-    for cell in [job.opened[..], job.closed[..], job.notes[..]] {
-      for line in cell.split_in(blocks.line_breaks) { evidence.weigh(stamps.skip_to_date(line)) }
-    }
+    evidence.weigh(unicode.trim(job.opened))
+    evidence.weigh(unicode.trim(job.closed))
+    for order in DateOrder.all { evidence.weigh_stamps(job.notes, order) }
   }
 
   if evidence.day_first and evidence.month_first { fail Unclear.both }
