@@ -87,3 +87,10 @@ test "a pasted note neither closes a job nor opens it again" {
   expect outcome(job([parts, done, "15/03/2026 CD: paid{paste}{parts}"])) == "1-10 closed: 0 2 7"
   expect outcome(job([done, reopened, "15/03/2026 CD: rang{paste}{done}"])) == "1-31 open: 19 11 0"
 }
+
+test "a note that says the job couldn't be done doesn't close it" {
+  var settings = samples.settings()
+  settings.phrases.add(Phrase { text: "completed", status: :closed })
+  story = of(job([parts, "05/03/2026 AB: could not be completed"]), settings)
+  expect story.days is :counted(open) and not open.is_closed
+}

@@ -39,3 +39,9 @@ test "a phrase has words, and one meaning" {
   expect phrases.add(Phrase { text: "QUOTE!", status: :tenant }) fails :contradicts(_)
   expect phrases.add(Phrase { text: " - ", status: :tenant }) fails :no_words
 }
+
+test "a shorter phrase inside a negated one doesn't count" {
+  var phrases = sample()
+  phrases.add(Phrase { text: "awaiting quote approval", status: :office })
+  expect phrases.last_in("no longer awaiting quote approval") is none
+}
