@@ -45,3 +45,46 @@ test "a shorter phrase inside a negated one doesn't count" {
   phrases.add(Phrase { text: "awaiting quote approval", status: :office })
   expect phrases.last_in("no longer awaiting quote approval") is none
 }
+
+table Verb | affirmed: Str | shortened: Str {
+  is_now   | "is"          | "isn't"
+  are_now  | "are"         | "aren't"
+  was      | "was"         | "wasn't"
+  were     | "were"        | "weren't"
+  has      | "has"         | "hasn't"
+  have     | "have"        | "haven't"
+  had      | "had"         | "hadn't"
+  does     | "does"        | "doesn't"
+  do       | "do"          | "don't"
+  did      | "did"         | "didn't"
+  can      | "can"         | "can’t"
+  could    | "could"       | "couldn't"
+  will     | "will"        | "won't"
+  would    | "would"       | "wouldn't"
+  should   | "should"      | "shouldn't"
+}
+
+type Filler = be | been | being | yet | fully
+type Fillers = List<Filler> where it.size <= 3
+type Term = awaiting | quote | approval
+type Terms = List<Term> where 1 <= it.size <= 3
+
+// With so few words, the table's phrases often lie inside one another.
+test "a phrase that's denied has no say" (
+  verb: Verb,
+  fillers: Fillers,
+  said: Terms,
+  others: List<Terms>,
+) {
+  var phrases = Phrases()
+  phrases.add(Phrase { text: "no access", status: :tenant })
+  for terms in others + [said] {
+    phrases.add(Phrase { text: terms.map(term => term.name).join(" "), status: :office })
+  }
+
+  rest = (fillers.map(filler => filler.name) + said.map(term => term.name)).join(" ")
+  expect phrases.last_in("no access. It {verb.affirmed} {rest}")?.status == :office
+  for denial in ["{verb.affirmed} not", "{verb.shortened}", "cannot", "is no longer", "never"] {
+    expect phrases.last_in("no access. It {denial} {rest}")?.status == :tenant
+  }
+}
