@@ -36,8 +36,12 @@ fn Pattern.ends(self, note: [Word]) -> Bool {
   true
 }
 
-const negations = ["no", "not", "never", "isnt", "arent", "wasnt", "hasnt", "havent"]
-const negation_fillers = ["longer", "yet", "been"]
+const negations = [
+  "no", "not", "never", "cannot", "isnt", "arent", "wasnt", "werent", "hasnt", "havent", "hadnt",
+  "doesnt", "dont", "didnt", "cant", "couldnt", "wont", "wouldnt", "shouldnt",
+]
+
+const negation_fillers = ["longer", "yet", "be", "been", "being", "fully"]
 
 // Finds the "not", "no longer", "hasn't been" or the like that the words from `start` on follow.
 fn negation_of(note: [Word], start: Size) -> Size? {
@@ -62,9 +66,12 @@ fn Phrases.at_end_of(self, note: [Word]) -> (Phrase, Size)? {
 // that end at the same word, the longest counts.
 pub fn Phrases.last_in(self, text: Str) -> Phrase? {
   note = words.split(text)
+  var negated_from = note.size
   for index in reverse 0..note.size {
     (phrase, start) = @at_end_of(note[..index + 1]) else continue
+    if start >= negated_from { continue }  // It's inside a longer phrase that was negated.
     if negation_of(note, start) is none { return phrase }
+    negated_from = start
   }
 
   none
