@@ -94,3 +94,13 @@ test "a note that says the job couldn't be done doesn't close it" {
   story = of(job([parts, "05/03/2026 AB: could not be completed"]), settings)
   expect story.days is :counted(open) and not open.is_closed
 }
+
+test "a no that answers something else doesn't cancel the next phrase" {
+  note = each(
+    "Tenant in? No\nAwaiting parts",
+    "asked, she said no – awaiting parts",
+    "asked, she said no -\nawaiting parts",
+    "urgent or not: awaiting parts",
+  )
+  expect outcome(job(["03/03/2026 JS: {note}"])) == "1-31 open: 0 2 28"
+}
