@@ -88,3 +88,26 @@ test "a phrase that's denied has no say" (
     expect phrases.last_in("no access. It {denial} {rest}")?.status == :tenant
   }
 }
+
+table Space | text: Str {
+  plain     | " "
+  wrapped   | "\n"
+  indented  | "\r\n  "
+  unbroken  | "\u{a0}"
+}
+
+test "a negation reaches over wrapping, and not over punctuation" (before: Space, after: Space) {
+  negation = each("no", "not", "can't")
+  mark = each(".", ",", ";", "!", "?", ":", "-", "–", "—", "(", ")", "[", "]", "|")
+  expect status_of("{negation}{before.text}{mark}{after.text}awaiting parts") == :contractor
+  expect status_of("{negation}{before.text}{after.text}awaiting parts") is none
+}
+
+test "a capital on a new line starts afresh, unless it follows a not" (space: Space) {
+  is_new_line = space.text.has('\n')
+  expect (status_of("{each("no", "No", "can't")}{space.text}Completed") is none) != is_new_line
+  expect status_of("{each("Job Not", "Hasn't Been")}{space.text}Completed") is none
+  expect status_of("NO LONGER{space.text}AWAITING PARTS, WASN'T{space.text}COMPLETED") is none
+}
+
+expect status_of(each("not (yet) completed", "not-completed", "not \"completed\"")) is none
