@@ -28,6 +28,7 @@ SPEC.md has no sample export, so try a real one and read its `check` column.
 - Lines that start with `>` are always a copy. Other lines beneath a copy belong to the entry that pasted it.
 - On one day, entries go by time, and then outward from the cell's oldest note, those below it first. If nothing shows which way the cell grew, the lower one is later.
 - Phrases match whole words in any case. Of two that end at the same word, the longer counts. One straight after "no", "not", "no longer", "can't be" or the like is ignored, with any shorter one inside it. So is any in entry 0.
+- A "no" or the like doesn't reach a phrase across punctuation. Only "not" reaches one that starts the next line with a capital, as "Awaiting parts" does.
 - The opening day counts and the closing day doesn't. A day goes wholly to the party of its last phrase.
 - Entries from before the opening or after the end add no days. The earlier ones still say who the job starts out waiting on.
 - With no opening date, a job opens at its first entry. With no closing date, it closes at a `closed` phrase, unless a later phrase has it waiting again. Days that it's still open after such a phrase are the office's.

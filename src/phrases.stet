@@ -1,5 +1,5 @@
 // The table of status phrases, and which of them a note says.
-import ./words { Word }
+import ./words { Gap, Word }
 
 pub type Status = tenant | office | contractor | closed
 pub data Phrase { text: Text, status: Status }
@@ -20,7 +20,7 @@ pub fn Phrases.add(edit self, phrase: Phrase) {
     }
   }
 
-  starts_clause = words.split(phrase.text).map(word => word.starts_clause)
+  starts_clause = words.split(phrase.text).map(word => word.gap == :clause)
   patterns.push(Pattern { keys, starts_clause, phrase })
   @most_words = max(@most_words, keys.size)
 }
@@ -30,7 +30,7 @@ fn Pattern.ends(self, note: [Word]) -> Bool {
   if @keys.size > note.size { return false }
   for index, word in note.last_items(@keys.size) {
     if word.key != @keys[index] { return false }
-    if index > 0 and word.starts_clause and not @starts_clause[index] { return false }
+    if index > 0 and word.gap == :clause and not @starts_clause[index] { return false }
   }
 
   true
@@ -43,10 +43,16 @@ const negations = [
 
 const negation_fillers = ["longer", "yet", "be", "been", "being", "fully"]
 
+// Whether a negation is about what came before it, as in "asked, she said no (awaiting parts)".
+fn is_an_answer(key: Str, gap_after: Gap) -> Bool {
+  negations.has(key) and (gap_after == :pause or (gap_after == :fresh_line and key != "not"))
+}
+
 // Finds the "not", "no longer", "hasn't been" or the like that the words from `start` on follow.
 fn negation_of(note: [Word], start: Size) -> Size? {
   for index in reverse 0..start {
-    if note[index + 1].starts_clause { return none }
+    gap = note[index + 1].gap
+    if gap == :clause or (index + 1 == start and is_an_answer(note[index].key, gap)) { return none }
     if negations.has(note[index].key) { return index }
     if not negation_fillers.has(note[index].key) { return none }
   }

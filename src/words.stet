@@ -1,11 +1,19 @@
 // Text as a list of words, so that case, punctuation and wrapping make no difference to a match.
 import unicode
+import ./blocks
+
+// What parts a word from the one before it.
+pub type Gap =
+  | space       // or anything else that a sentence reads straight through
+  | fresh_line  // a line break, and then a word with a capital, such as "Awaiting"
+  | pause       // a colon, a bracket or a dash
+  | clause      // a full stop, a comma or the like
 
 pub data Word {
   key: Text,    // without case or apostrophes
   start: Size,  // its byte offset
   end: Size,    // the byte offset just past it
-  starts_clause: Bool,
+  gap: Gap,
 }
 
 fn is_word_char(c: Char) -> Bool { unicode.is_letter(c) or unicode.is_digit(c) }
@@ -17,8 +25,22 @@ fn key_of(word: Str) -> Text {
   unicode.fold_full(word.replace("'", "").replace("’", ""))
 }
 
-fn ends_clause(gap: Str) -> Bool {
-  gap.bytes.any(b => b is '.' | ',' | ';' | '!' | '?') or gap.contains(" - ")
+fn is_capitalized(word: Str) -> Bool {
+  word.get(0) is some('A'..='Z') and word.get(1) is some('a'..='z')
+}
+
+fn gap_before(word: Str, gap: Str) -> Gap {
+  if gap is " " | "-" { return :space }
+  if gap.bytes.any(b => b is '.' | ',' | ';' | '!' | '?') or gap.contains(" - ") { return :clause }
+  if gap.char_list().any(c => c is ':' | '(' | ')' | '[' | ']' | '|' | '-' | '–' | '—') {
+    return :pause
+  }
+
+  if gap.find_in(blocks.line_breaks) is not none and is_capitalized(word) {
+    :fresh_line
+  } else {
+    :space
+  }
 }
 
 pub fn split(text: Str) -> List<Word> {
@@ -31,7 +53,7 @@ pub fn split(text: Str) -> List<Word> {
       key: key_of(word),
       start: text.size - from_word.size,
       end: text.size - after.size,
-      starts_clause: ends_clause(gap),
+      gap: gap_before(word, gap),
     })
 
     rest = after
@@ -42,5 +64,5 @@ pub fn keys(text: Str) -> List<Text> { split(text).map(word => word.key) }
 
 expect keys("> Tenant’s  CAFÉ\r\nisn't re-let.") == ["tenants", "café", "isnt", "re", "let"]
 
-expect split("no, not yet").map(word => (word.end, word.starts_clause))
-  == [(2, false), (7, true), (11, false)]
+expect split("no, not yet").map(word => (word.end, word.gap))
+  == [(2, Gap.space), (7, Gap.clause), (11, Gap.space)]
