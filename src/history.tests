@@ -104,3 +104,13 @@ test "a no that answers something else doesn't cancel the next phrase" {
   )
   expect outcome(job(["03/03/2026 JS: {note}"])) == "1-31 open: 0 2 28"
 }
+
+test "a note at 2:30 p.m. comes after one at 9:30 a.m." {
+  cell = ["05/03/2026 9:30 a.m. AB: no access", "05/03/2026 2:30 p.m. AB: awaiting parts"]
+  expect outcome(job(cell)) == "1-31 open: 0 4 26"
+}
+
+test "a time isn't taken for the year that a date lacks" {
+  yearless = each("5 Mar 0930 AB: chased", "5 Mar 11AM AB: chased")
+  expect outcome(job([parts, yearless], opened: "")) == "3-31 open: 0 0 28"
+}
