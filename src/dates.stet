@@ -40,6 +40,13 @@ fn read_year(text: Str) -> (Int, Str)? {
   (if year < 69 { 2000 + year } else { 1900 + year }, rest)
 }
 
+// A date with a month's name often has no year, and the time in "3 Mar 0930" or "3 Mar 11am" isn't
+// one.
+fn read_year_after_name(text: Str) -> (Int, Str)? {
+  (year, rest) = try read_year(text)
+  if 1969 <= year <= 2068 and read_time(text) is none { (year, rest) } else { none }
+}
+
 fn read_day(text: Str) -> (Int, Str)? {
   (day, rest) = try read_number(text, [1, 2])
   (suffix, after_suffix) = split_letters(rest)
@@ -86,7 +93,7 @@ fn leading_separator(text: Str) -> Str? {
 fn read_day_then_name(text: Str) -> (Date, Str)? {
   (day, after_day) = try read_day(text)
   (month, after_month) = try read_month_name(skip_gap(after_day))
-  (year, rest) = try read_year(skip_gap(after_month))
+  (year, rest) = try read_year_after_name(skip_gap(after_month))
   (try Date.of(year, month, day), rest)
 }
 
@@ -94,7 +101,7 @@ fn read_day_then_name(text: Str) -> (Date, Str)? {
 fn read_name_then_day(text: Str) -> (Date, Str)? {
   (month, after_month) = try read_month_name(text)
   (day, after_day) = try read_day(skip_gap(after_month))
-  (year, rest) = try read_year(skip_gap(after_day))
+  (year, rest) = try read_year_after_name(skip_gap(after_day))
   (try Date.of(year, month, day), rest)
 }
 
@@ -118,16 +125,27 @@ pub fn resembles_date(text: Str) -> Bool {
   separator == "/" or after_second.starts_with(separator)
 }
 
+// Reads "am" or "P.M.", as the hour at which that half of the day starts.
+fn read_half_day(text: Str) -> (Int, Str)? {
+  (word, rest) = split_letters(text)
+  if word.equals_no_case_ascii("am") { return (0, rest) }
+  if word.equals_no_case_ascii("pm") { return (12, rest) }
+  (second, after_second) = split_letters(try rest.strip_prefix("."))
+  match "{word}.{second}".lower_ascii() {
+    "a.m" => (0, after_second.trim_prefix("."))
+    "p.m" => (12, after_second.trim_prefix("."))
+    else => none
+  }
+}
+
 // Reads the time that follows a date, as in " 14:05", "T14:05:30" or ", at 2pm".
 pub fn read_time(text: Str) -> (TimeOfDay, Str)? {
   start = skip_spaces(text.trim_prefix(",").trim_prefix("T")).trim_prefix("at ")
   (hour, after_hour) = try read_number(start, [1, 2])
   (minute, after_minute) = read_sixtieths(after_hour) else (0, after_hour)
   (second, rest) = read_sixtieths(after_minute) else (0, after_minute)
-  (word, after_word) = split_letters(skip_spaces(rest))
-  if 1 <= hour <= 12 and word.lower_ascii() is "am" | "pm" {
-    noon = if word.equals_no_case_ascii("pm") { 12 } else { 0 }
-    return (try TimeOfDay.of(hour % 12 + noon, minute, second), after_word)
+  if 1 <= hour <= 12 and read_half_day(skip_spaces(rest)) is some((first_hour, after_half)) {
+    return (try TimeOfDay.of(first_hour + hour % 12, minute, second), after_half)
   }
 
   if after_minute.size == after_hour.size { return none }
