@@ -114,3 +114,8 @@ test "a time isn't taken for the year that a date lacks" {
   yearless = each("5 Mar 0930 AB: chased", "5 Mar 11AM AB: chased")
   expect outcome(job([parts, yearless], opened: "")) == "3-31 open: 0 0 28"
 }
+
+test "a note that begins with a heading doesn't swallow the unsigned ones beneath it" {
+  cell = ["06/03/2026 - Update: chased", "05/03/2026 - no access", "02/03/2026 - awaiting parts"]
+  expect outcome(job(cell)) == "1-31 open: 26 1 3"
+}
