@@ -64,3 +64,35 @@ test "a quotation is cut from the text around it, and at its own stamps" {
 expect texts(" \n\n").is_empty()
 expect texts("\nTap drips\n12/03/2026 - rang") == ["Tap drips", "12/03/2026 - rang"]
 expect texts("12/03/2026 JS: booked.\n\n14/03/2026 seems likeliest").size == 1
+
+table Opening | text: Str {
+  small       | "rang tenant"
+  capital     | "Rang tenant"
+  colon       | "Update: rang tenant"
+  dash        | "Chased - no reply"
+}
+
+type Openings = List<Opening> where it.size <= 20
+
+// With as many headings as plain notes, the headings might be names, and the rest wrapped lines.
+test "unsigned notes are cut apart, wherever a few with headings are" (openings: Openings) {
+  headings = openings.count(opening => opening is :colon | :dash)
+  all = openings + List.filled(max(2 * headings + 1 - openings.size, 0), Opening.small)
+  stamp = each("12/03/2026 - ", "12/03/2026 09:30 - ", "12 Mar 2026: ")
+  lines = List.filled_by(all.size, index => "{stamp}{all[index].text} {index}")
+  pastes = List.filled(3, lines[0])
+  for cell in [lines, lines.reversed(), lines + pastes] {
+    expect texts(cell.join("\n")) == cell.map(line => line[..])
+  }
+}
+
+test "a name after a dash still holds on to the dates in its note" {
+  cell = each(
+    "12/03/2026 - Jo - it should be here\n14/03/2026 - will chase",
+    "12/03/2026 - Jo - offered:\n14/03/2026 - morning\n15/03/2026 - noon\n16/03/2026 - morning",
+    "12/03/2026 - JS - she can do\n14/03/2026 - morning\n15/03/2026 - noon",
+    "12/03/2026 - Jo Smith - she can do\n14/03/2026 - morning\n15/03/2026 - noon",
+    "12/03/2026 Jo: she can do\n14/03/2026 - morning\n15/03/2026 - noon",
+  )
+  expect texts(cell) == [cell]
+}
