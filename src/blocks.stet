@@ -67,6 +67,38 @@ fn starts_block(form: Form, above: Ending, habit: Form?) -> Bool {
   }
 }
 
+// Whether a cell's only authors may be headings, and more of its notes have none. A line that's
+// pasted counts once, and a list of dates beneath a colon doesn't count.
+fn is_mostly_unsigned(cell: Str, order: DateOrder) -> Bool {
+  var headed = Set<Text>(), unsigned = Set<Text>(), is_in_list = false
+  for each_line in cell.split_in(line_breaks) {
+    line = unicode.trim(each_line)
+    if line.starts_with(">") { continue }
+    if stamps.read(line, order) is some(stamp) {
+      if stamp.may_be_heading {
+        headed.add(line)
+        is_in_list = false
+      } else if stamp.form is :named | :signed {
+        return false
+      } else if stamp.form == :separated and not is_in_list {
+        unsigned.add(line)
+      }
+    }
+
+    if line.ends_with(":") { is_in_list = true }
+  }
+
+  unsigned.size > headed.size
+}
+
+fn habit_after(stamp: Stamp, habit: Form?, cell: Str, order: DateOrder) -> Form {
+  if habit is some(so_far) {
+    return if so_far.strength < stamp.form.strength { so_far } else { stamp.form }
+  }
+
+  if stamp.may_be_heading and is_mostly_unsigned(cell, order) { :separated } else { stamp.form }
+}
+
 pub spec fn starts_line(cell: Str, at: Int) -> Bool {
   at == 0 or cell.get(at - 1) is some('\n' | '\r' | '\u{b}')
 }
@@ -95,11 +127,7 @@ pub fn split(cell: Str, order: DateOrder) -> List<Block> {
     line = cell[start..end]
     is_quoted = dates.skip_spaces(line).starts_with(">")
     stamp = stamp_below(above, line, habit, order)
-    if not is_quoted
-        and stamp is some(found)
-        and found.form.strength <= (habit else :signed).strength {
-      habit = found.form
-    }
+    if not is_quoted and stamp is some(found) { habit = habit_after(found, habit, cell, order) }
 
     above = if stamps.skip_margin(line).is_empty() {
       after_blank_line(above)

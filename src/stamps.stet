@@ -19,6 +19,8 @@ pub data Stamp {
   when: When,
   author: Text,
   form: Form,
+  // Its author may be the note's first word, as in "14/03/2026 - Update: rang".
+  may_be_heading: Bool,
   when_size: Size,  // bytes up to the end of the date and time
   size: Size,       // bytes up to the note's own words
 }
@@ -82,7 +84,7 @@ fn skip_separator(text: Str) -> Str? {
   if unicode.trim(marks).is_empty() { none } else { rest }
 }
 
-data Signature { author: Str, form: Form, rest: Str }
+data Signature { author: Str, form: Form, rest: Str, may_be_heading: Bool = false }
 
 // Reads what comes between a stamp's date or time and the note's own words.
 fn read_signature(text: Str, has_time: Bool) -> Signature? {
@@ -97,7 +99,8 @@ fn read_signature(text: Str, has_time: Bool) -> Signature? {
       and not is_initials(name)
       and not skip_spaces(after_name).starts_with(":")
     form: Form = if not is_author { :separated } else if may_be_booking { :named } else { :signed }
-    return Signature { author: name, form, rest }
+    may_be_heading = after_separator is not none and not is_initials(name) and not name.has(' ')
+    return Signature { author: name, form, rest, may_be_heading }
   }
 
   // A system's own stamp has a time, and may have a login for a name or a line to itself.
@@ -173,6 +176,7 @@ pub fn read(line: Str, order: DateOrder) -> Stamp? {
     when,
     author: signature.author,
     form: if framed is none { signature.form } else { :signed },
+    may_be_heading: framed is none and signature.may_be_heading,
     when_size: line.size - after_when.size,
     size: line.size - signature.rest.size,
   }
