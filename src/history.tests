@@ -119,3 +119,13 @@ test "a note that begins with a heading doesn't swallow the unsigned ones beneat
   cell = ["06/03/2026 - Update: chased", "05/03/2026 - no access", "02/03/2026 - awaiting parts"]
   expect outcome(job(cell)) == "1-31 open: 26 1 3"
 }
+
+test "a quotation that stops at a word such as from doesn't swallow the next note" {
+  cell = [
+    "{parts} from Acme",
+    "05/03/2026 AB: chased",
+    "> {parts} from",
+    "12/03/2026 JS: no access",
+  ]
+  expect outcome(job(cell)) == "1-31 open: 19 2 9"
+}

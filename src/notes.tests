@@ -211,3 +211,7 @@ test "where nothing shows the order of a day's notes, it's always guessed the sa
   expect unpacked([upper, lower]) == ["1: {upper}", "2: {lower}"]
   expect unpacked([upper, first, lower]) == ["1: {first}", "2: {lower}", "3: {upper}"]
 }
+
+test "a quotation that's introduced by a word such as see is matched to its original" {
+  expect unpacked([first, "{second}, see", "> {first}"]).last() == "2 copies 1: > {first}"
+}
