@@ -96,3 +96,18 @@ test "a name after a dash still holds on to the dates in its note" {
   )
   expect texts(cell) == [cell]
 }
+
+test "whatever word comes last, a signed note and a quotation don't run into each other" {
+  for last in lead_in_words[..] + possible_lead_ins + ["rang", "rang.", "rang:"] {
+    (own, quoted) = ("15/03/2026 AB: chased {last}", "> 12/03/2026 JS: rang {last}")
+    lines = [own[..], quoted[..], "16/03/2026 JS: no access"]
+    cell = lines.join(each("\n", "\n\n"))
+    expect texts(cell) == lines
+    expect split(cell, :day_first).all(block => block.stamp is not none)
+  }
+}
+
+test "a quoted sentence holds on to its date, even if the date's line has lost its mark" {
+  cell = "15/03/2026 - chased\n> booked for\n{each("> ", "")}19/03/2026 - morning"
+  expect split(cell, :day_first).count(block => block.stamp is not none) == 1
+}
