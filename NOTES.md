@@ -18,7 +18,7 @@ SPEC.md has no sample export, so try a real one and read its `check` column.
 6. My export and my phrase table are never overwritten.
 
 ## Other rules
-- A date isn't a stamp if the line above ends in a word such as "for", "on" or "until". After a colon, a comma or a word such as "due", it needs a clear author or brackets.
+- A date isn't a stamp if the line above ends in a word such as "for", "on" or "until". If that line is quoted, or ends in a colon, a comma or a word such as "due", the date needs a clear author or brackets.
 - Where the stamps above it all have authors, a date with none doesn't interrupt an unfinished sentence. One word after a dash, as in "14/03/2026 - Update: rang", doesn't count as an author for this, if most of the cell's notes have none.
 - A two-digit year is from 1969 to 2068, and so is any year after a month's name. So "5 Mar 0930" has none, but "5 Mar 2015" does.
 - A copy has its original's date, time and words, whatever its case, punctuation and wrapping, and may stop short. A paste that starts a line and was edited within a line is another entry, at the old date.

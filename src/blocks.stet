@@ -54,6 +54,13 @@ table after_blank_line(above: Ending) -> Ending {
   :paragraph or :sentence or :unclear => :paragraph
 }
 
+// A quotation starts afresh. Its sentence can run on beneath it, but only by losing its mark.
+table across_margin(above: Ending, was_quoted: Bool, is_quoted: Bool) -> Ending {
+  _         | false | true  => :paragraph
+  :leads_in | true  | false => :may_lead_in
+  _         | _     | _     => above
+}
+
 // `habit` is the weakest form of stamp that the cell has used so far. Where everyone has signed
 // their notes, an unsigned date is likelier to be part of one.
 fn starts_block(form: Form, above: Ending, habit: Form?) -> Bool {
@@ -126,7 +133,8 @@ pub fn split(cell: Str, order: DateOrder) -> List<Block> {
     end = end_of_line(cell, start)
     line = cell[start..end]
     is_quoted = dates.skip_spaces(line).starts_with(">")
-    stamp = stamp_below(above, line, habit, order)
+    was_quoted = blocks.last()?.is_quoted == true
+    stamp = stamp_below(across_margin(above, was_quoted, is_quoted), line, habit, order)
     if not is_quoted and stamp is some(found) { habit = habit_after(found, habit, cell, order) }
 
     above = if stamps.skip_margin(line).is_empty() {

@@ -98,10 +98,11 @@ test "a name after a dash still holds on to the dates in its note" {
 }
 
 test "whatever word comes last, a signed note and a quotation don't run into each other" {
+  line_break = each("\n", "\n\n")
   for last in lead_in_words[..] + possible_lead_ins + ["rang", "rang.", "rang:"] {
     (own, quoted) = ("15/03/2026 AB: chased {last}", "> 12/03/2026 JS: rang {last}")
     lines = [own[..], quoted[..], "16/03/2026 JS: no access"]
-    cell = lines.join(each("\n", "\n\n"))
+    cell = lines.join(line_break)
     expect texts(cell) == lines
     expect split(cell, :day_first).all(block => block.stamp is not none)
   }
