@@ -129,3 +129,20 @@ test "a quotation that stops at a word such as from doesn't swallow the next not
   ]
   expect outcome(job(cell)) == "1-31 open: 19 2 9"
 }
+
+test "pastes that are run together on one line are all copies" {
+  access = "03/03/2026 AB: no access"
+  expect outcome(job([parts, access, "09/03/2026 CD: history", "{parts} {access}"]))
+    == "1-31 open: 28 2 0"
+}
+
+test "a paste that's introduced as in an email, with a comma, is a copy" {
+  cell = [
+    parts,
+    "05/03/2026 AB: no access",
+    "09/03/2026 CD: chased",
+    "On 03/03/2026, JS wrote:",
+    "awaiting parts",
+  ]
+  expect outcome(job(cell)) == "1-31 open: 26 2 2"
+}
