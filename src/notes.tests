@@ -1,4 +1,5 @@
 import unicode
+import ./history
 import ./samples { Scrap }
 
 fn described(cell: Str, part: Part) -> Text {
@@ -214,4 +215,46 @@ test "where nothing shows the order of a day's notes, it's always guessed the sa
 
 test "a quotation that's introduced by a word such as see is matched to its original" {
   expect unpacked([first, "{second}, see", "> {first}"]).last() == "2 copies 1: > {first}"
+}
+
+type Layout = own_lines | one_line | in_sentence | email | email_with_comma | quoted_email
+type Source = Int where 0 <= it <= 2
+type Sources = List<Source> where 1 <= it.size <= 4
+
+data Original { when: Text, author: Text, words: Text }
+
+fn Original.line(self) -> Text { "{@when} {@author}: {@words}" }
+
+fn laid_out(layout: Layout, pasted: [Original]) -> Text {
+  match layout {
+    :own_lines => pasted.map(note => "\n{note.line()}").join("")
+    :one_line => "\n" + pasted.map(note => note.line()).join(" ")
+    :in_sentence => pasted.map(note => " {note.line()}").join("")
+    :email => pasted.map(note => "\nOn {note.when} {note.author} wrote:\n{note.words}").join("")
+    :email_with_comma =>
+      pasted.map(note => "\nOn {note.when}, {note.author} wrote:\n{note.words}").join("")
+    :quoted_email =>
+      pasted.map(note => "\nOn {note.when}, {note.author} wrote:\n> {note.words}").join("")
+  }
+}
+
+test "however unedited notes are pasted, they add no entry and no phrase" (
+  layout: Layout,
+  sources: Sources,
+  has_times: Bool,
+  grows_upward: Bool,
+) {
+  author = each("JS", "Jo Smith")
+  said = ["awaiting parts", "no access", "quote received"]
+  originals = List.filled_by(3, index => {
+    clock = if has_times { " 1{index}:00" } else { "" }
+    Original { when: "1{(index + 1) / 2}/03/2026{clock}", author, words: said[index] }
+  })
+
+  paste = laid_out(layout, sources.map(source => originals[source]))
+  lines = originals.map(note => note.line()) + ["20/03/2026 CD: chased{paste}"]
+  job = samples.job(if grows_upward { lines.reversed() } else { lines })
+  entries =
+    history.of(job, samples.settings()).events.filter(event => event.part.kind is not :pasted(_))
+  expect entries.map(event => "{event.phrase?.text else "-"}").join(", ") == "{said.join(", ")}, -"
 }
