@@ -111,7 +111,8 @@ fn Finder.pasted_word_count(
 }
 
 // A paste may stop short of its original, or have someone's new words after it. One that starts a
-// line has to end one, since "JS: rang tenant again" isn't a copy of that day's "JS: rang tenant".
+// line has to end one, or run into another paste, since "JS: rang tenant again" isn't a copy of
+// that day's "JS: rang tenant".
 fn Finder.compare(self, original: Original, passage: Passage, place: Place) -> Match? {
   shared = @shared_word_count(original.passage, passage)
   if shared == 0 { return none }
@@ -127,12 +128,14 @@ fn Finder.compare(self, original: Original, passage: Passage, place: Place) -> M
   count = if is_whole { shared } else { @pasted_word_count(original, passage, shared, place) }
   if count <= original.signature_words { return none }
   last = passage.first + count - 1
-  end = match place {
-    :own_lines | :where_a_note_could_be => try @line_after(last)
-    :in_sentence => @line_after(last) else @words[last].end
+  line_end = @line_after(last)
+  if line_end is none
+      and place != :in_sentence
+      and @paste_at(@words[last + 1].start, passage.end, none) is none {
+    return none
   }
 
-  Match { original: original.id, end, is_cut_short: not is_whole }
+  Match { original: original.id, end: line_end else @words[last].end, is_cut_short: not is_whole }
 }
 
 fn Finder.longest_match(self, originals: [Original], span: Span, place: Place) -> Match? {
@@ -150,18 +153,21 @@ pub fn Finder.compare_spans(self, id: Size, original: Span, span: Span) -> Match
   @compare(Original { id, passage: @passage(original) }, @passage(span), :where_a_note_could_be)
 }
 
-// Finds the first note that's pasted into a sentence with its stamp, and where it starts. `written`
-// is when the sentence was, since an unsigned date from after that is a booking.
+// Finds the note that's pasted at `start`, in a sentence. `written` is when the sentence was, since
+// an unsigned date from after that is a booking.
+fn Finder.paste_at(self, start: Size, end: Size, written: When?) -> Match? {
+  stamp = try @known_stamp(start, end)
+  is_later = written is some(when) and sequence.is_earlier(when, stamp.when)
+  if is_later and stamp.form != :signed { return none }
+  @find(stamp.when, Span { start: start + stamp.when_size, end }, :in_sentence)
+}
+
+// Finds the first note that's pasted into a sentence with its stamp, and where it starts.
 pub fn Finder.find_in_sentence(self, span: Span, written: When?) -> (Size, Match)? {
   passage = @passage(span)
   for word in @words[passage.first..][..passage.count] {
-    stamp = @known_stamp(word.start, span.end) else continue
-    is_later = written is some(when) and sequence.is_earlier(when, stamp.when)
-    if is_later and stamp.form != :signed { continue }
-    after_when = Span { start: word.start + stamp.when_size, end: span.end }
-    if @longest_match(@by_when[stamp.when], after_when, :in_sentence) is some(found) {
-      return (span.start + stamps.trim_frame(@cell[span.start..word.start]).size, found)
-    }
+    found = @paste_at(word.start, span.end, written) else continue
+    return (span.start + stamps.trim_frame(@cell[span.start..word.start]).size, found)
   }
 
   none

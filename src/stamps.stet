@@ -117,7 +117,10 @@ fn read_signature(text: Str, has_time: Bool) -> Signature? {
     return Signature { author: "", form: :separated, rest: start }
   }
 
-  read_loose_signature(start)
+  // An email introduces a paste with "On 14/03/2026, JS wrote:".
+  read_loose_signature(
+    if after_name.starts_with(" wrote:") { start.trim_prefix(", ") } else { start }
+  )
 }
 
 // With no punctuation after a date, only the next word says whether it's in a sentence.
