@@ -84,3 +84,11 @@ test "the summary agrees with the event table and with what the staff wrote" (se
   expect summary.office_days == truth.waits.count(party => party == :office)
   expect summary.contractor_days == truth.waits.count(party => party == :contractor)
 }
+
+test "a closing date that's still to come is pointed out" {
+  job = each(
+    samples.job(["02/03/2026 JS: awaiting parts", "05/03/2062 AB: job done"]),
+    samples.job(["02/03/2026 JS: awaiting parts"], closed: "31/12/9999"),
+  )
+  expect summarized(job).check == "it closed after the --as-of date"
+}
