@@ -92,3 +92,11 @@ test "a closing date that's still to come is pointed out" {
   )
   expect summarized(job).check == "it closed after the --as-of date"
 }
+
+test "days past the --as-of date are counted only with a warning" (seed: u64) {
+  script = staff.even_script(seed)
+  (job, written) = staff.write(script)
+  summary = checked_summary(job, samples.march(script.as_of))
+  truth = staff.truth(script, written) else return
+  expect summary.check.contains("--as-of") == (truth.ended > script.as_of)
+}
