@@ -32,7 +32,7 @@ SPEC.md has no sample export, so try a real one and read its `check` column.
 - The opening day counts and the closing day doesn't. A day goes wholly to the party of its last phrase.
 - Entries from before the opening or after the end add no days. The earlier ones still say who the job starts out waiting on.
 - With no opening date, a job opens at its first entry. With no closing date, it closes at a `closed` phrase, unless a later phrase has it waiting again. Days that it's still open after such a phrase are the office's.
-- `--as-of` doesn't shorten a job that has closed.
+- `--as-of` doesn't shorten a job that has closed, but a later closing date is pointed out.
 - Each row is its own job, even if its reference is repeated. Blank rows are skipped, and a row with the wrong number of cells stops the run.
 - Cells may be separated by commas, semicolons, tabs or bars. A file that isn't UTF-8 is read as Windows-1252, with a warning, but UTF-16 is refused.
 - Text that a spreadsheet would run as a formula is written with a `'` before it.

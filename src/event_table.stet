@@ -63,6 +63,7 @@ fn Row.show_event(edit self, event: Event, days: Days) {
 }
 
 fn Row.show_ending(edit self, days: Days) {
+  @check = days.check() else ""
   match days {
     :counted(open) => {
       @kind = if open.is_closed { "closed" } else { "still open" }
@@ -72,10 +73,7 @@ fn Row.show_ending(edit self, days: Days) {
       @office_days = open.account.totals.office
       @contractor_days = open.account.totals.contractor
     }
-    :not_counted(problem) => {
-      @kind = "not counted"
-      @check = problem.message
-    }
+    :not_counted(_) => @kind = "not counted"
   }
 }
 

@@ -17,7 +17,13 @@ pub data Settings { phrases: Phrases, order: DateOrder, as_of: Date }
 pub data Event { part: Part, note: Text, phrase: Phrase? }
 
 // The account has a period for each entry, at that entry's number.
-pub data TimeOpen { opened: Date, ended: Date, is_closed: Bool, account: Account }
+pub data TimeOpen {
+  opened: Date,
+  ended: Date,
+  is_closed: Bool,
+  is_past_as_of: Bool,
+  account: Account,
+}
 
 pub table Problem       | message: Str {
   unreadable_opening    | "its opening date can't be read"
@@ -29,6 +35,14 @@ pub table Problem       | message: Str {
 
 pub type Days = counted(TimeOpen) | not_counted(Problem)
 pub data History { events: List<Event>, days: Days }
+
+// What a person should look at in the job's own dates.
+pub fn Days.check(self) -> Str? {
+  match self {
+    :counted(open) => if open.is_past_as_of { "it closed after the --as-of date" } else { none }
+    :not_counted(problem) => problem.message
+  }
+}
 
 pub fn Event.stamp(self) -> Stamp? { @part.stamp() }
 
@@ -189,7 +203,13 @@ fn time_open(job: Job, events: [Event], settings: Settings) -> TimeOpen {
   turns = turns_of(events)
   proof same_days(opened.day_number(), ended.day_number(), turns, events)
   account = waiting.account(opened.day_number(), ended.day_number(), turns)
-  TimeOpen { opened, ended, is_closed: closed is not none, account }
+  TimeOpen {
+    opened,
+    ended,
+    is_closed: closed is not none,
+    is_past_as_of: ended > settings.as_of,
+    account,
+  }
 }
 
 pub fn of(job: Job, settings: Settings) -> History {

@@ -23,23 +23,20 @@ pub fn row(job: Job, story: History, doubts: [List<Doubt>]) -> Row {
   var summary = Row { job: job.id, export_row: job.row }
   var checks =
     Doubt.all.filter(doubt => doubts.any(found => found.has(doubt))).map(doubt => doubt.message)
-  match story.days {
-    :counted(open) => {
-      summary.opened = open.opened
-      summary.days_open = time.days_between(open.opened, open.ended)
-      summary.tenant_days = open.account.totals.tenant
-      summary.office_days = open.account.totals.office
-      summary.contractor_days = open.account.totals.contractor
-      if open.is_closed {
-        summary.closed = open.ended
-      } else {
-        entries_so_far = story.events.count(
-          event => event.stamp() is some(stamp) and stamp.when.date <= open.ended
-        )
-        summary.waiting_on = open.account.periods[entries_so_far].party.name
-      }
+  if story.days.check() is some(check) { checks.insert(0, check) }
+  if story.days is :counted(open) {
+    summary.opened = open.opened
+    summary.days_open = time.days_between(open.opened, open.ended)
+    summary.tenant_days = open.account.totals.tenant
+    summary.office_days = open.account.totals.office
+    summary.contractor_days = open.account.totals.contractor
+    if open.is_closed {
+      summary.closed = open.ended
+    } else {
+      entries_so_far =
+        story.events.count(event => event.stamp() is some(stamp) and stamp.when.date <= open.ended)
+      summary.waiting_on = open.account.periods[entries_so_far].party.name
     }
-    :not_counted(problem) => checks.insert(0, problem.message)
   }
 
   summary.check = checks.join("; ")

@@ -25,8 +25,8 @@ fn read_off(table: [event_table.Row]) -> Row {
   ending = table[table.size - 1]
   checks = table.flat_map(each => each.check.split_text("; ").map(check => "{check}"))
   found = Doubt.all.filter(doubt => checks.has("{doubt.message}")).map(doubt => doubt.message)
+  check = ([ending.check[..]] + found).filter(each => not each.is_empty()).join("; ")
   if ending.kind == "not counted" {
-    check = ([ending.check[..]] + found).join("; ")
     return Row { job: ending.job, export_row: ending.export_row, check }
   }
 
@@ -47,7 +47,7 @@ fn read_off(table: [event_table.Row]) -> Row {
     tenant_days: days_waiting_on("tenant", table),
     office_days: days_waiting_on("office", table),
     contractor_days: days_waiting_on("contractor", table),
-    check: found.join("; "),
+    check,
   }
 }
 
