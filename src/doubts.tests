@@ -29,3 +29,9 @@ test "a stamp that wasn't taken as one is pointed out" {
   )
   expect doubts_in([parts + missed]) == [:possible_stamp]
 }
+
+test "a missed stamp that starts with a name, a bullet or a month is pointed out" {
+  missed =
+    each("Al Bell 12/03/2026 - no access", "- 12/03/2026 - no access", "Mar 12 AB: no access")
+  expect doubts_in([parts, missed]) == [:possible_stamp]
+}
