@@ -35,3 +35,27 @@ test "a missed stamp that starts with a name, a bullet or a month is pointed out
     each("Al Bell 12/03/2026 - no access", "- 12/03/2026 - no access", "Mar 12 AB: no access")
   expect doubts_in([parts, missed]) == [:possible_stamp]
 }
+
+test "a line that's headed by a date is an entry, or else is pointed out" {
+  for before in ["", "- ", "* ", "• ", "(", "AB ", "AB - ", "Al Bell ", "Al Bell: ", "09:30 "] {
+    for date in ["12/03/2026", "12 Mar 2026", "12/03", "12 Mar", "Mar 12", "Thu 12/3"] {
+      for after in [" - ", ": ", " AB: ", " 09:30 - ", ") "] {
+        job = samples.job([parts, "{before}{date}{after}no access"])
+        is_entry = history.of(job, samples.settings()).events.size == 2
+        expect is_entry or doubts_in([job.notes]) == [:possible_stamp]
+      }
+    }
+  }
+}
+
+test "ordinary lines aren't taken for stamps" {
+  line = each(
+    "Booked 14/03/2026",
+    "Due 14 March at the latest",
+    "- 2 taps",
+    "May need 2 visits",
+    "Flat 12: keys at office",
+    "(see 10/03/2026)",
+  )
+  expect doubts_in([parts, line]).is_empty()
+}
