@@ -105,25 +105,37 @@ fn read_name_then_day(text: Str) -> (Date, Str)? {
   (try Date.of(year, month, day), rest)
 }
 
+fn skip_weekday(text: Str) -> Str {
+  (word, after_word) = split_letters(text)
+  if is_weekday(word) { skip_gap(after_word) } else { text }
+}
+
 // Reads a date, and the name of a weekday if one comes before it.
 pub fn read_date(text: Str, order: DateOrder) -> (Date, Str)? {
-  (word, after_word) = split_letters(text)
-  rest = if is_weekday(word) { skip_gap(after_word) } else { text }
+  rest = skip_weekday(text)
   read_year_last(rest, order)
     else read_year_first(rest)
     else read_day_then_name(rest)
     else read_name_then_day(rest)
 }
 
-// Whether a text starts like a date, even one that has no year or isn't in the calendar.
-pub fn resembles_date(text: Str) -> Bool {
-  if read_date(text, :day_first) is not none { return true }
-  (_, rest) = (read_day(text) else read_number(text, [4])) else return false
-  if read_month_name(skip_gap(rest)) is not none { return true }
-  separator = leading_separator(rest) else return false
-  (_, after_second) = read_number(rest[1..], [1, 2]) else return false
-  separator == "/" or after_second.starts_with(separator)
+// Skips what looks like a date, even one that has no year or isn't in the calendar.
+pub fn skip_rough_date(text: Str) -> Str? {
+  if (read_date(text, :day_first) else read_date(text, :month_first)) is some((_, rest)) {
+    return rest
+  }
+
+  start = skip_weekday(text)
+  if read_month_name(start) is some((_, rest)) { return read_day(skip_gap(rest))?.1 }
+  (_, after_first) = try (read_day(start) else read_number(start, [4]))
+  if read_month_name(skip_gap(after_first)) is some((_, rest)) { return rest }
+  separator = try leading_separator(after_first)
+  (_, rest) = try read_number(after_first[1..], [1, 2])
+  if rest.strip_prefix(separator) is some(last) { return last.trim_start_chars(digits) }
+  if separator == "/" { rest } else { none }
 }
+
+pub fn resembles_date(text: Str) -> Bool { skip_rough_date(text) is not none }
 
 // Reads "am" or "P.M.", as the hour at which that half of the day starts.
 fn read_half_day(text: Str) -> (Int, Str)? {

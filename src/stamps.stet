@@ -191,9 +191,36 @@ pub fn skip_to_date(line: Str) -> Str {
   skip_frame(start) else start
 }
 
+fn skip_marks(text: Str) -> Str {
+  unicode.split_prefix_where(text, c => not unicode.is_letter(c) and not c.is_digit()).1
+}
+
+// Whether a text starts with something like a date, which is set off from the words after it.
+fn has_date_set_off(text: Str) -> Bool {
+  after_date = dates.skip_rough_date(text) else return false
+  rest = dates.read_time(after_date)?.1 else after_date
+  rest.starts_with(") ") or read_signature(rest, false)?.form is some(:separated | :named | :signed)
+}
+
 // Whether a line starts with something that its writer may have meant as a stamp.
 pub fn resembles_stamp(line: Str) -> Bool {
   start = skip_to_date(line)
-  (word, rest) = split_name_word(start)
-  dates.resembles_date(start) or (is_initials(word) and dates.resembles_date(skip_spaces(rest)))
+  (word, after_word) = split_name_word(start)
+  if dates.resembles_date(start) { return true }
+  if is_initials(word) and dates.resembles_date(skip_spaces(after_word)) { return true }
+
+  // A bullet, a time or a name may come first.
+  var rest = skip_marks(start)
+  for _ in 0..=max_name_words {
+    if has_date_set_off(rest) { return true }
+    after = if starts_with_capital(rest) {
+      some(split_name_word(rest).1)
+    } else {
+      dates.read_time(rest)?.1
+    }
+
+    rest = skip_marks(after else return false)
+  }
+
+  false
 }
