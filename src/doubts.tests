@@ -59,3 +59,11 @@ test "ordinary lines aren't taken for stamps" {
   )
   expect doubts_in([parts, line]).is_empty()
 }
+
+test "a wrapped booking that's read as an entry is pointed out" {
+  lines = each(
+    ["{parts}, plumber says he can do", "14/03/2026 Acme Plumbing - tenant aware"],
+    ["{parts}, booked for Saturday", "14/03/2026 10:00 Acme Plumbing - tenant aware"],
+  )
+  expect doubts_in(lines).map(doubt => doubt.message) == ["may be part of the sentence above"]
+}
