@@ -67,3 +67,27 @@ test "a wrapped booking that's read as an entry is pointed out" {
   )
   expect doubts_in(lines).map(doubt => doubt.message) == ["may be part of the sentence above"]
 }
+
+test "wherever a booking is wrapped, it's one entry or there's something to check" {
+  lead_in = each("booked for", "booked for Saturday", "booked for:", "will attend", "he can do")
+  booking =
+    each("Acme Plumbing - tenant aware", "Acme - tenant aware", "- morning", "Bob will ring")
+
+  // With a time and a name, and no word that leads into it, it's just like the notes in the next
+  // test.
+  clock = if lead_in == "he can do" { "" } else { each("", " 10:00") }
+  sentence = "plumber {lead_in} 14/03/2026{clock} {booking}"
+  for at in 0..sentence.size {
+    if sentence[at] != ' ' { continue }
+    job = samples.job(["{parts}, {sentence[..at]}", sentence[at + 1..]])
+    expect history.of(job, samples.settings()).events.size == 1
+      or not doubts_in([job.notes]).is_empty()
+  }
+}
+
+test "a note isn't doubted for following one with no full stop" {
+  author = each("AB:", "Al Bell:", "10:00 Al Bell -")
+  expect doubts_in([parts, "12/03/2026 {author} rang"]).is_empty()
+  expect doubts_in(["10/03/2026 JS: plumber booked", "12/03/2026 AB: rang"]).is_empty()
+  expect doubts_in(["10/03/2026 Jo Smith - rang", "12/03/2026 Al Bell - rang"]).is_empty()
+}
