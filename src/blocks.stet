@@ -5,7 +5,13 @@ import ./dates { DateOrder }
 import ./stamps { Form, Stamp }
 
 // A run of whole lines, from one byte offset in the cell to another.
-pub data Block { start: Size, end: Size, stamp: Stamp?, is_quoted: Bool }
+pub data Block {
+  start: Size,
+  end: Size,
+  stamp: Stamp?,
+  is_quoted: Bool,
+  may_be_mention: Bool,  // Its stamp could instead be the rest of the sentence above.
+}
 
 // How the text above a line ends.
 type Ending =
@@ -74,6 +80,15 @@ fn starts_block(form: Form, above: Ending, habit: Form?) -> Bool {
   }
 }
 
+// A booking with a firm, such as "14/03/2026 10:00 Acme Plumbing - ...", looks like a signed note.
+fn resembles_booking(stamp: Stamp, above: Ending, habit: Form?) -> Bool {
+  match above {
+    :may_lead_in => not stamp.author.is_empty() and not stamps.is_initials(stamp.author)
+    :unclear => stamp.form == :named and habit == :signed
+    :paragraph | :sentence | :leads_in => false
+  }
+}
+
 // Whether a cell's only authors may be headings, and more of its notes have none. A line that's
 // pasted counts once, and a list of dates beneath a colon doesn't count.
 fn is_mostly_unsigned(cell: Str, order: DateOrder) -> Bool {
@@ -134,7 +149,9 @@ pub fn split(cell: Str, order: DateOrder) -> List<Block> {
     line = cell[start..end]
     is_quoted = dates.skip_spaces(line).starts_with(">")
     was_quoted = blocks.last()?.is_quoted == true
-    stamp = stamp_below(across_margin(above, was_quoted, is_quoted), line, habit, order)
+    above = across_margin(above, was_quoted, is_quoted)
+    stamp = stamp_below(above, line, habit, order)
+    may_be_mention = stamp is some(found) and resembles_booking(found, above, habit)
     if not is_quoted and stamp is some(found) { habit = habit_after(found, habit, cell, order) }
 
     above = if stamps.skip_margin(line).is_empty() {
@@ -147,7 +164,7 @@ pub fn split(cell: Str, order: DateOrder) -> List<Block> {
     if stamp is none and blocks.last()?.is_quoted == is_quoted {
       blocks[blocks.size - 1].end = end
     } else {
-      blocks.push(Block { start, end, stamp, is_quoted })
+      blocks.push(Block { start, end, stamp, is_quoted, may_be_mention })
     }
   }
 

@@ -7,15 +7,16 @@ import ./sequence
 import ./stamps
 import ./words
 
-pub table Doubt  | message: Str {
-  no_stamp       | "no stamp covers this text"
-  possible_stamp | "a date in this text may be a stamp"
-  no_original    | "not matched to an entry"
-  cut_short      | "shorter than its original"
-  repeated_stamp | "may be an edited copy"
-  guessed_order  | "its order within the day is a guess"
-  before_opening | "dated before the job opened"
-  after_end      | "dated after the last day counted"
+pub table Doubt    | message: Str {
+  no_stamp         | "no stamp covers this text"
+  possible_stamp   | "a date in this text may be a stamp"
+  possible_mention | "may be part of the sentence above"
+  no_original      | "not matched to an entry"
+  cut_short        | "shorter than its original"
+  repeated_stamp   | "may be an edited copy"
+  guessed_order    | "its order within the day is a guess"
+  before_opening   | "dated before the job opened"
+  after_end        | "dated after the last day counted"
 }
 
 fn has_possible_stamp(cell: Str, event: Event, order: DateOrder) -> Bool {
@@ -58,9 +59,13 @@ pub fn about(cell: Str, job: History, order: DateOrder) -> List<List<Doubt>> {
   var all = job.events.map(event => about_text(cell, event, order))
   var seen = Set<(stamps.When, Text, Text)>(), last_status: (stamps.When, phrases.Status)? = none
   is_order_clear = has_one_direction(job.events)
+  mentions = Set.of(
+    blocks.split(cell, order).filter(block => block.may_be_mention).map(block => block.start)
+  )
   for index, event in job.events {
-    stamp = event.stamp() else continue
+    :stamped(stamp, start) = event.part.kind else continue
     edit doubts = all[index]
+    if mentions.has(start) { doubts.push(:possible_mention) }
     if not seen.add(fingerprint(stamp, event.note)) { doubts.push(:repeated_stamp) }
     if event.phrase is some(phrase) {
       if not is_order_clear

@@ -45,7 +45,7 @@ fn describes_appointment(name: Str) -> Bool {
   })
 }
 
-fn is_initials(word: Str) -> Bool {
+pub fn is_initials(word: Str) -> Bool {
   2 <= word.char_count() <= 3 and word.char_list().all(c => unicode.is_upper(c))
 }
 
