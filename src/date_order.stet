@@ -18,8 +18,13 @@ fn Evidence.weigh(edit self, text: Str) {
 }
 
 // Only stamps count, since a note may hold a part number or somebody else's date.
-fn Evidence.weigh_stamps(edit self, cell: Str, order: DateOrder) {
-  for block in blocks.split(cell, order) {
+fn Evidence.weigh_stamps(edit self, cell: Str) {
+  // Finding them is slow, and after the first few jobs a cell seldom has anything new to show.
+  var at_most = copy self
+  for line in cell.split_in(blocks.line_breaks) { at_most.weigh(stamps.skip_to_date(line)) }
+  if at_most == self { return }
+
+  for block in DateOrder.all.flat_map(order => blocks.split(cell, order)) {
     if block.stamp is not none and not block.is_quoted {
       @weigh(stamps.skip_to_date(cell[block.start..block.end]))
     }
@@ -36,7 +41,7 @@ pub fn infer(jobs: [Job]) -> DateOrder {
   for job in jobs {
     evidence.weigh(unicode.trim(job.opened))
     evidence.weigh(unicode.trim(job.closed))
-    for order in DateOrder.all { evidence.weigh_stamps(job.notes, order) }
+    evidence.weigh_stamps(job.notes)
   }
 
   if evidence.day_first and evidence.month_first { fail Unclear.both }
