@@ -2,9 +2,14 @@
 
 ## Open questions
 SPEC.md has no sample export, so try a real one and read its `check` column.
-- Do stamps always start a line, with the date first and a year? Others don't start an entry. Their text and phrases go to the entry above, and the common kinds are pointed out.
-- Rule 1 can't always be decided. If a wrapped line looks just like the cell's real stamps, and the line above doesn't lead into it, it starts an entry. Is there one stamp format that could be required instead?
-- Do staff paste notes without their stamp or a `>`? Such a paste can't be told from new words, so it counts as new, despite rule 4.
+- Do notes often end with no full stop, in a word such as "on", "to" or "see"? After "message passed on", the next note isn't an entry, however clearly it's signed, since rule 1 says never. Its phrase counts from the date above, with a check. Where nobody signs, "booked" or "due" does the same. Should a date with initials and a colon win instead?
+- Do stamps always start a line, with the date first and a year? Others don't start an entry. Their text and phrases go to the entry above, and the common kinds are pointed out. A time after a dash, or with a zone or a fraction of a second, isn't read properly either.
+- Rule 1 can't always be decided. If a wrapped line looks like a stamp, and the line above doesn't lead into it, it starts an entry, and only some of those are pointed out. So may the second date of a list. Is there one stamp format that could be required instead?
+- Is there a list of staff? Without one, "AM" and "PM" aren't taken for initials, and "No Access -" or "Reported:" is taken for an author. Either can put real notes inside the entry above, with a check.
+- Do staff write 2:30 for the afternoon? It's read as the early morning, with no check.
+- Should "to be completed" count as "completed", or "Key no: access by gate" as "no access"? Both do, with no check. A longer phrase in the table overrides the first.
+- Do staff paste notes without their stamp or a `>`? Such a paste can't be told from new words, so it counts as new, with no check, despite rule 4. That includes any unstamped text at the top of a cell that's pasted whole.
+- Do staff paste in notes from other jobs, or write the same untimed note twice in a day? The first is taken for an entry, and the second for a copy, both with no check.
 - If a note is pasted at the bottom with new words beneath, and a later note is added at the top, the paste can read as the original. Those words then get the older date, and the true original is marked "shorter than its original". Does that happen often?
 - Do staff paste the start of an untimed note, and write beneath it, straight on top of that note's day? That reads as a second note of that day, and so does a paste at the start of a line that's edited within a line. Either can change who's waited on, despite rule 4.
 - Should the days before the first status phrase be the office's, and should weekends count? Both are assumed.
