@@ -1,4 +1,5 @@
 import ./event_table
+import ./phrases { Phrase, Phrases, Status }
 import ./samples { Scrap }
 import ./staff
 
@@ -99,4 +100,59 @@ test "days past the --as-of date are counted only with a warning" (seed: u64) {
   summary = checked_summary(job, samples.march(script.as_of))
   truth = staff.truth(script, written) else return
   expect summary.check.contains("--as-of") == (truth.ended > script.as_of)
+}
+
+const owners_table: List<(Text, Status)> = [
+  ("awaiting tenant", :tenant),
+  ("no access", :tenant),
+  ("quote received", :office),
+  ("awaiting parts", :contractor),
+  ("awaiting quote", :contractor),
+  ("quote approved", :contractor),
+  ("booked", :contractor),
+  ("job complete", :closed),
+  ("completed", :closed),
+]
+
+// Who a job waits on, the days of the tenant, the office and the contractor, and any checks.
+fn outcome(lines: [Str], more_phrases: [Phrase] = []) -> Text {
+  var table = Phrases()
+  for (text, status) in owners_table { table.add(Phrase { text, status }) }
+  for phrase in more_phrases { table.add(phrase) }
+  job = samples.job(lines)
+  story = history.of(job, history.Settings { ..samples.settings(), phrases: table })
+  summary = row(job, story, doubts.about(job.notes, story, :day_first))
+  state = if summary.closed is some(date) { "closed {date}" } else { summary.waiting_on }
+  days = [summary.tenant_days, summary.office_days, summary.contractor_days]
+  "{state} {days.filter_map(count => count).map(count => "{count}").join(",")} {summary.check}".trim()
+}
+
+const parts = "02/03/2026 JS: Awaiting parts"
+
+test "planned work doesn't close a job" {
+  plan = each(
+    "Work to be completed next week",
+    "Will invoice once job complete",
+    "Pay when fully completed",
+    "Hold the invoice unless completed",
+  )
+  expect outcome([parts, "09/03/2026 AB: {plan}"]) == "contractor 0,1,29"
+}
+
+test "the phrase before a plan counts" {
+  note =
+    each("Quote received. Plumber to be booked", "Quote received, on hold until quote approved")
+  expect outcome(["02/03/2026 JS: Awaiting quote", "09/03/2026 AB: {note}"]) == "office 0,23,7"
+  expect outcome(["02/03/2026 JS: Plumber booked. If no access ring the office"])
+    == "contractor 0,1,29"
+}
+
+test "what has happened still counts, and so does a plan that's in the table" {
+  table = [Phrase { text: "to be booked", status: :office }]
+  expect outcome([parts, "09/03/2026 AB: Knocked once{each(", no", "\nNo")} access"], table)
+    == "tenant 22,1,7"
+  expect outcome([parts, "09/03/2026 AB: Parts here. Plumber to be booked"], table)
+    == "office 0,23,7"
+  expect outcome([parts, "09/03/2026 AB: Work has been completed"], table)
+    == "closed 2026-03-09 0,1,7"
 }
