@@ -138,8 +138,12 @@ test "a paste may stop short inside a sentence" {
 
 test "a paste that stops short doesn't take the start of a new phrase" {
   paste = "10/03/2026 JS: Boiler dead"
-  (went_on, new) =
-    each(("Awaiting quote", "Awaiting parts"), ("Not yet seen", "Not yet been awaiting parts"))
+  (went_on, new) = each(
+    ("Awaiting quote", "Awaiting parts"),
+    ("Not yet seen", "Not yet been awaiting parts"),
+    ("Not be seen", "Not be awaiting parts"),
+    ("Once seen", "Once job done"),
+  )
   expect unpacked(["{paste}. {went_on}", "{second} {paste}. {new}"]).last_items(2)
     == ["2: {second} + . {new}", "2 copies 1: {paste}"]
 }

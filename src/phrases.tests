@@ -83,7 +83,8 @@ test "a phrase that's denied has no say" (
   }
 
   rest = (fillers.map(filler => filler.name) + said.map(term => term.name)).join(" ")
-  expect phrases.last_in("no access. It {verb.affirmed} {rest}")?.status == :office
+  affirmed: Status = if fillers.has(:be) { :tenant } else { :office }
+  expect phrases.last_in("no access. It {verb.affirmed} {rest}")?.status == affirmed
   for denial in ["{verb.affirmed} not", "{verb.shortened}", "cannot", "is no longer", "never"] {
     expect phrases.last_in("no access. It {denial} {rest}")?.status == :tenant
   }
@@ -111,3 +112,45 @@ test "a capital on a new line starts afresh, unless it follows a not" (space: Sp
 }
 
 expect status_of(each("not (yet) completed", "not-completed", "not \"completed\"")) is none
+
+const words_of_plans = ["be", "once", "when", "if", "until", "unless"]
+
+test "a phrase that's only planned has no say, unless the table has the plan" (
+  fillers: Fillers,
+  said: Terms,
+  others: List<Terms>,
+  space: Space,
+) {
+  var phrases = Phrases()
+  phrases.add(Phrase { text: "no access", status: :tenant })
+  for terms in others + [said] {
+    phrases.add(Phrase { text: terms.map(term => term.name).join(" "), status: :closed })
+  }
+
+  rest = (fillers.map(filler => filler.name) + said.map(term => term.name)).join(" ")
+  for word in words_of_plans {
+    note = "no access. Pay {word}{space.text}{rest}"
+    expect phrases.last_in(note)?.status == :tenant
+    expect phrases.last_in(note.upper_ascii())?.status == :tenant
+    expect phrases.last_in("pay {word} {rest} but no access")?.status == :tenant
+
+    var with_plan = copy phrases
+    with_plan.add(Phrase { text: "{word} {rest}", status: :office })
+    expect with_plan.last_in(note)?.status == :office
+  }
+}
+
+test "a plan reaches over wrapping, and not over punctuation or to a fresh line" (space: Space) {
+  for word in words_of_plans {
+    for filler in ["", "fully "] {
+      for mark in [".", ",", ";", "!", "?", ":", " -", "–", "—", "(", ")", "[", "]", "|"] {
+        expect status_of("{word}{mark}{space.text}{filler}completed") == :closed
+      }
+
+      expect status_of("{word}{space.text}{filler}completed") is none
+      expect (status_of("{word} {filler}{space.text}Completed") is none) != space.text.has('\n')
+    }
+  }
+}
+
+expect status_of(each("can't be\nCompleted", "not to be completed", "if not completed")) is none

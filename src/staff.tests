@@ -31,6 +31,15 @@ table Mention | before: Str                 | after: Str {
   reference   | "is as in the letter dated" | "JS: café flooded"
 }
 
+table Plan | words: Str {
+  will_be  | "it will be"
+  once     | "pay once fully"
+  when     | "ring when"
+  in_case  | "ring if"
+  until    | "hold until"
+  unless   | "hold unless"
+}
+
 data Step {
   days_later: Gap,
   style: Style,
@@ -38,6 +47,7 @@ data Step {
   mentioned_day: Day,
   wrap: u8,
   status: Status?,
+  plan: (Plan, Status)?,  // what hasn't happened yet, which comes after the status
   says_status_first: Bool,
   paste: Paste,
   source: u8,
@@ -75,6 +85,8 @@ pub fn even_script(seed: u64) -> Script {
       mentioned_day: 1 + rng.below(31),
       wrap: u8(rng.below(256)),
       status: Status.all.get(rng.below(Status.all.size + 1)),
+      plan: Status.all.get(rng.below(2 * Status.all.size))
+        .map(status => (one_of(edit rng, Plan.all), status)),
       says_status_first: rng.below(2) == 0,
       paste: one_of(edit rng, Paste.all),
       source: u8(rng.below(256)),
@@ -128,6 +140,12 @@ fn sentence(step: Step, index: Size) -> Text {
   spaces = indexes(text.size).filter(at => text[at] == ' ' and at > "visit".size)
   at = if step.wrap % 2 == 0 { before.size } else { spaces[step.wrap / 2 % spaces.size] }
   "{text[..at]}\n{text[at + 1..]}"
+}
+
+fn news(step: Step) -> Text {
+  fact = if step.status is some(status) { samples.phrase_for(status) } else { "chased" }
+  (plan, planned) = step.plan else return fact
+  "{fact}, {plan.words} {samples.phrase_for(planned)}"
 }
 
 const punctuation = ascii_set(" .-")
@@ -261,7 +279,7 @@ pub fn write(script: Script) -> (Job, List<Note>) {
   for index, step in steps {
     date = samples.march(days[index])
     clock = if script.has_times { " {10 + index}:00" } else { "" }
-    said = if step.status is some(status) { samples.phrase_for(status) } else { "chased" }
+    said = news(step)
     paste = if written.is_empty() {
       ""
     } else {
