@@ -7,7 +7,7 @@ SPEC.md has no sample export, so try a real one and read its `check` column.
 - Rule 1 can't always be decided. If a wrapped line looks like a stamp, and the line above doesn't lead into it, it starts an entry, and only some of those are pointed out. So may the second date of a list. Is there one stamp format that could be required instead?
 - Is there a list of staff? Without one, "AM" and "PM" aren't taken for initials, and "No Access -" or "Reported:" is taken for an author. Either can put real notes inside the entry above, with a check.
 - Do staff write 2:30 for the afternoon? It's read as the early morning, with no check.
-- Should "to be completed" count as "completed", or "Key no: access by gate" as "no access"? Both do, with no check. A longer phrase in the table overrides the first.
+- Should "Key no: access by gate" count as "no access"? It does, with no check.
 - Do staff paste notes without their stamp or a `>`? Such a paste can't be told from new words, so it counts as new, with no check, despite rule 4. That includes any unstamped text at the top of a cell that's pasted whole.
 - Do staff paste in notes from other jobs, or write the same untimed note twice in a day? The first is taken for an entry, and the second for a copy, both with no check.
 - If a note is pasted at the bottom with new words beneath, and a later note is added at the top, the paste can read as the original. Those words then get the older date, and the true original is marked "shorter than its original". Does that happen often?
@@ -21,6 +21,7 @@ SPEC.md has no sample export, so try a real one and read its `check` column.
 4. Pasting an old note back in never changes who a job is waiting on.
 5. Each day is charged to whoever the notes last said the job was waiting on, whether they were added at the top or the bottom.
 6. My export and my phrase table are never overwritten.
+7. A phrase straight after "be", "once", "when", "if", "until" or "unless" never closes a job or changes who it waits on.
 
 ## Other rules
 - A date isn't a stamp if the line above ends in a word such as "for", "on" or "until". If that line is quoted, or ends in a colon, a comma or a word such as "due", the date needs a clear author or brackets.
@@ -34,6 +35,7 @@ SPEC.md has no sample export, so try a real one and read its `check` column.
 - On one day, entries go by time, and then outward from the cell's oldest note, those below it first. If nothing shows which way the cell grew, the lower one is later.
 - Phrases match whole words in any case. Of two that end at the same word, the longer counts. One straight after "no", "not", "no longer", "can't be" or the like is ignored, with any shorter one inside it. So is any in entry 0.
 - A "no" or the like doesn't reach a phrase across punctuation. Only "not" reaches one that starts the next line with a capital, as "Awaiting parts" does.
+- The words of rule 7 reach a phrase as "no" does, through "fully", "yet" and the like, but never across punctuation or to a capitalized phrase that starts the next line. An earlier phrase in the note then counts. A phrase that includes such a word, like "to be booked", counts.
 - The opening day counts and the closing day doesn't. A day goes wholly to the party of its last phrase.
 - Entries from before the opening or after the end add no days. The earlier ones still say who the job starts out waiting on.
 - With no opening date, a job opens at its first entry. With no closing date, it closes at a `closed` phrase, unless a later phrase has it waiting again. Days that it's still open after such a phrase are the office's.

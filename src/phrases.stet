@@ -41,7 +41,10 @@ const negations = [
   "doesnt", "dont", "didnt", "cant", "couldnt", "wont", "wouldnt", "shouldnt",
 ]
 
-const negation_fillers = ["longer", "yet", "be", "been", "being", "fully"]
+const plan_words = ["be", "once", "when", "if", "until", "unless"]
+
+// A negation or a plan reaches through these.
+const fillers = ["longer", "yet", "be", "been", "being", "fully"]
 
 // Whether a negation is about what came before it, as in "asked, she said no (awaiting parts)".
 fn is_an_answer(key: Str, gap_after: Gap) -> Bool {
@@ -54,10 +57,27 @@ fn negation_of(note: [Word], start: Size) -> Size? {
     gap = note[index + 1].gap
     if gap == :clause or (index + 1 == start and is_an_answer(note[index].key, gap)) { return none }
     if negations.has(note[index].key) { return index }
-    if not negation_fillers.has(note[index].key) { return none }
+    if not fillers.has(note[index].key) { return none }
   }
 
   none
+}
+
+// Finds the "be", "once" or the like that makes a plan of the words from `start` on.
+fn plan_of(note: [Word], start: Size) -> Size? {
+  if note[start].gap == :fresh_line { return none }
+  for index in reverse 0..start {
+    if note[index + 1].gap is :clause | :pause { return none }
+    if plan_words.has(note[index].key) { return index }
+    if not fillers.has(note[index].key) { return none }
+  }
+
+  none
+}
+
+// Finds the word that keeps a phrase at `start` from being a fact.
+fn hedge_of(note: [Word], start: Size) -> Size? {
+  negation_of(note, start) else plan_of(note, start)
 }
 
 // Returns the longest phrase that these words end with, and the position of its first word.
@@ -72,23 +92,23 @@ fn Phrases.at_end_of(self, note: [Word]) -> (Phrase, Size)? {
 // that end at the same word, the longest counts.
 pub fn Phrases.last_in(self, text: Str) -> Phrase? {
   note = words.split(text)
-  var negated_from = note.size
+  var ignored_from = note.size
   for index in reverse 0..note.size {
     (phrase, start) = @at_end_of(note[..index + 1]) else continue
-    if start >= negated_from { continue }  // It's inside a longer phrase that was negated.
-    if negation_of(note, start) is none { return phrase }
-    negated_from = start
+    if start >= ignored_from { continue }  // It's inside a longer phrase that was ignored.
+    if hedge_of(note, start) is none { return phrase }
+    ignored_from = start
   }
 
   none
 }
 
-// Moves a cut between two words back, if it would split a phrase or part one from its "not".
+// Moves a cut between two words back, if it would split a phrase or part one from its hedge.
 pub fn Phrases.cut_before(self, note: [Word], cut: Size) -> Size {
   var earliest = cut
-  for index in cut..min(cut + negation_fillers.size + @most_words, note.size) {
+  for index in cut..min(cut + fillers.size + @most_words, note.size) {
     (_, start) = @at_end_of(note[..index + 1]) else continue
-    earliest = min(earliest, negation_of(note, start) else start)
+    earliest = min(earliest, hedge_of(note, start) else start)
   }
 
   earliest
