@@ -141,3 +141,16 @@ test "an old Windows export is read with warnings, and a stamp keeps its seconds
       == "R1,2,entry,1,2026-03-02,09:05:07,JS,office,29,,,1..35,quoted £40,,,,,"
   })
 }
+
+test "a signed note beneath a word such as on is an entry, with a check" with scenarios {
+  with_tool(() => {
+    cell = "02/03/2026 09:00 JS: Awaiting parts. Message passed on\n09/03/2026 10:00 AB: No access"
+    write_file("export.csv", "job,opened,closed,notes\nR1,01/03/2026,,\"{cell}\"\n")
+    expect run_command("{usual} --date-order day-first").stdout.lines()[1..] == [
+      "R1,2,opened,,2026-03-01,,,office,1,,,,,,,,,",
+      "R1,2,entry,1,2026-03-02,09:00,JS,contractor,7,awaiting parts,,1..55,Awaiting parts. Message passed on,,,,,",
+      "R1,2,entry,2,2026-03-09,10:00,AB,tenant,22,no access,,56..85,No access,may be part of the sentence above,,,,",
+      "R1,2,still open,,2026-03-31,,,,,,,,,,30,22,1,7",
+    ]
+  })
+}

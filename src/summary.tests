@@ -156,3 +156,32 @@ test "what has happened still counts, and so does a plan that's in the table" {
   expect outcome([parts, "09/03/2026 AB: Work has been completed"], table)
     == "closed 2026-03-09 0,1,7"
 }
+
+const may_be_mention = "may be part of the sentence above"
+const may_be_stamp = "a date in this text may be a stamp"
+
+test "a signed note doesn't disappear into one that ends in a word such as on" {
+  lines = each(
+    ["09/03/2026 AB: No access. Nobody to speak to", parts],
+    ["02/03/2026 - JS: Awaiting parts. Heating left on", "09/03/2026 - AB: No access"],
+  )
+  expect outcome(lines) == "tenant 22,1,7 {may_be_mention}"
+}
+
+test "a booking isn't a signed note" {
+  booking = each("NB", "AM", "10:00 Acme Plumbing")
+  expect outcome(["02/03/2026 JS: Plumber booked for", "14/03/2026 {booking}: bring a ladder"])
+    == "contractor 0,1,29 {may_be_stamp}"
+}
+
+test "a paste beneath a word such as see is a copy, and the words after it are new" {
+  (access, chased) = ("05/03/2026 AB: No access", "09/03/2026 CD: Chased, see")
+  expect outcome([parts, access, chased, parts]) == "tenant 26,1,3"
+  expect outcome([chased, parts, access, parts]) == "tenant 26,1,3"
+  expect outcome([
+    "{parts}.",
+    "05/03/2026 AB: Quote received.",
+    "08/03/2026 CD: As noted on",
+    "{parts}. Now here but no access",
+  ]) == "tenant 23,4,3"
+}
