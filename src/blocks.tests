@@ -23,7 +23,7 @@ test "a date never starts a block, wherever its sentence is wrapped" {
     "booked. 14/03/2026 Bob will attend",
     "booked. 14/03/2026 is the earliest slot",
     "parts in approx. 14/03/2026 - maybe later",
-    "as in the note dated 10/03/2026 09:00 AB: rang her",
+    "as in the note dated 10/03/2026 09:00 Al Bell: rang her",
     "she is free: 14/03/2026 - morning, 15/03/2026 - afternoon",
   )
   line_break = each("\n", "\r\n")
@@ -111,4 +111,48 @@ test "whatever word comes last, a signed note and a quotation don't run into eac
 test "a quoted sentence holds on to its date, even if the date's line has lost its mark" {
   cell = "15/03/2026 - chased\n> booked for\n{each("> ", "")}19/03/2026 - morning"
   expect split(cell, :day_first).count(block => block.stamp is not none) == 1
+}
+
+test "initials and a colon start a block, whatever word is above them" {
+  stamp = each(
+    "13/03/2026 AB:",
+    "13/03/2026 09:30 ABC:",
+    "13 Mar 2026 - ÉB :",
+    "[13/03/2026 AB]:",
+    "13/03/2026 (AB):",
+    "  13/03/2026 A.B.:",
+  )
+  above = each("Reported", "12/03/2026 JS: rang", "12/03/2026 - rang")
+  for last in lead_in_words[..] + possible_lead_ins + ["her", "her.", "her:", "her,", "Friday"] {
+    blocks = split("{above} {last}\n{stamp} no access", :day_first)
+    expect blocks.size == 2 and blocks[1].stamp is not none
+    expect blocks[1].may_be_mention or not lead_in_words.has(last)
+  }
+}
+
+test "nothing else does beneath a word that leads in" {
+  rest = each(
+    "AM:",
+    "PM:",
+    "ETA:",
+    "TBC:",
+    "TBD:",
+    "NB:",
+    "N.B.:",
+    "SAT:",
+    "- NB:",
+    "14:00 PM:",
+    "Jo:",
+    "Jo Smith:",
+    "10:00 Acme Plumbing:",
+    "10:00 jsmith:",
+    "AB -",
+    "- AB -",
+    "AB",
+    "-",
+    ":",
+  )
+  for last in lead_in_words {
+    expect texts("12/03/2026 JS: booked {last}\n14/03/2026 {rest} bring a ladder").size == 1
+  }
 }

@@ -25,7 +25,7 @@ test "a stamp that wasn't taken as one is pointed out" {
     "\nAB 12/03/2026: rang",
     "\n12/03/2026 rang",
     " 12/03/2026 AB: rang",
-    " for\n12/03/2026 AB: rang",
+    " for\n12/03/2026 Al Bell: rang",
   )
   expect doubts_in([parts + missed]) == [:possible_stamp]
 }

@@ -262,3 +262,98 @@ test "however unedited notes are pasted, they add no entry and no phrase" (
     history.of(job, samples.settings()).events.filter(event => event.part.kind is not :pasted(_))
   expect entries.map(event => "{event.phrase?.text else "-"}").join(", ") == "{said.join(", ")}, -"
 }
+
+type LastWord = on | see | to | be | until | booked | her | today
+
+test "whatever word comes before it, a paste adds no entry and no phrase" (
+  before: LastWord,
+  endings: [LastWord; 3],
+  source: Source,
+  layout: Layout,
+  grows_upward: Bool,
+) {
+  said = ["awaiting parts", "no access", "quote received"]
+  originals = List.filled_by(3, index => {
+    Original { when: "1{index}/03/2026", author: "JS", words: "{said[index]}, {endings[index]}" }
+  })
+
+  // The note that pastes may be pasted in its turn, with words of its own after the first paste.
+  host = "20/03/2026 CD: chased {before}{laid_out(layout, [originals[source]])}"
+  is_in_sentence = layout == :own_lines and before is :on | :see | :to | :be | :until
+  new_words = if is_in_sentence { ". Now job done" } else { "\nNow job done" }
+  again = each("\n", " ") + host + if is_in_sentence { new_words } else { "" }
+  lines = originals.map(note => note.line()) + [host + new_words, "25/03/2026 EF: paid, see{again}"]
+  job = samples.job(if grows_upward { lines.reversed() } else { lines })
+  entries =
+    history.of(job, samples.settings()).events.filter(event => event.part.kind is not :pasted(_))
+  expect entries.map(event => "{event.phrase?.text else "-"}").join(", ")
+    == "{said.join(", ")}, job done, -"
+}
+
+test "a note beneath a word such as on is the original of its later pastes" {
+  (middle, paste) = ("{second}, passed on", "{first}\nThey came")
+  expect unpacked([third, paste, middle, first])
+    == ["1: {first}", "2: {middle}", "3: {third} + They came", "3 copies 1: {first}"]
+}
+
+test "a paste with new words after it isn't taken for the note that the cell grew from" {
+  expect unpacked([third, first, "{second}, see", "{first}. They came"])
+    == ["1: {first}", "2: {second}, see + . They came", "2 copies 1: {first}", "3: {third}"]
+}
+
+test "a second note of one day isn't taken for a paste because it begins like the first" {
+  (one, other) = ("10/03/2026 JS: rang her at home, passed on", "10/03/2026 JS: rang her at work")
+  expect unpacked([one, other]) == ["1: {one}", "2: {other}"]
+  expect unpacked(["{second}, passed on", other, one])
+    == ["1: {one}", "2: {other}", "3: {second}, passed on"]
+  expect unpacked(["{first}. Passed on", "{first}. Rang"])
+    == ["1: {first}. Passed on", "2: {first}. Rang"]
+}
+
+test "a paste that stops short beneath a word such as see is a copy, even where a note could be" {
+  (paste, rest) = each((first, " so will chase"), ("10/03/2026 JS: awaiting parts from", ". Rang"))
+  expect unpacked(["{second}, see", paste + rest, "{first} from Acme"]).last_items(2)
+    == ["2: {second}, see + {rest.trim()}", "2 copies 1: {paste}"]
+}
+
+test "a paste isn't cut where it's wrapped at a signed date of its own" {
+  letter = "{each("01", "25")}/03/2026 AB: no access"
+  (original, paste) = ("{first}, letter dated {letter}", "{first}, letter dated\n{letter}")
+  expected = ["1: {original}", "2: {second}", "2 copies 1: {paste}"]
+  expect unpacked([original, second, paste]) == expected
+  expect unpacked([second, paste, original]) == expected
+}
+
+test "a quotation is cut beneath a word such as see only where its original was" {
+  (own, quoted) = ("{second}, see\n{first}. They came", "> {second}, see\n> {first}. They came")
+  expect unpacked([first, own, third, quoted]).last_items(2)
+    == ["3: {third}", "3 copies 2: {quoted}"]
+  expect unpacked(["{first} to", second, third, "> {first} to", "> {second}"]).last_items(2)
+    == ["3 copies 1: > {first} to", "3 copies 2: > {second}"]
+}
+
+// Lines from so few words are often pastes of one another: whole, cut short, edited or run
+// together.
+table Piece | text: Str {
+  older     | "\n10/03/2026 JS: rang"
+  newer     | "\n15/03/2026 AB: rang"
+  timed     | "\n15/03/2026 09:00 AB:"
+  mid_line  | " 15/03/2026 AB: rang"
+  on        | " on"
+  phrase    | " no access"
+  stop      | "."
+  beneath   | "\nnot"
+}
+
+test "a line with a date, initials and a colon begins an entry or a copy" (pieces: List<Piece>) {
+  cell = pieces.map(piece => piece.text).join("")
+  parts = unpack(cell, :day_first, samples.settings().phrases)
+  for at in 1..cell.size {
+    if not cell[at - 1..].starts_with("\n1") { continue }
+    expect parts.any(part => match part.kind {
+      :stamped(_, start) => start == at
+      :pasted(_) => part.spans.any(span => span.start <= at < span.end)
+      :undated => false
+    })
+  }
+}

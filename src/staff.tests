@@ -28,7 +28,7 @@ table Mention | before: Str                 | after: Str {
   afternoon   | "so plumber will attend"    | "PM - tenant aware"
   new_clause  | "is booked."                | "is the earliest slot"
   choice      | "suits her, she is free:"   | "- morning"
-  reference   | "is as in the letter dated" | "JS: café flooded"
+  reference   | "is as in the letter dated" | "Jo Smith: café flooded"
 }
 
 table Plan | words: Str {
@@ -63,6 +63,7 @@ type Steps = List<Step> where it.size <= 8
 pub data Script {
   steps: Steps,
   has_times: Bool,
+  trails_off: Bool,  // Everyone signs with initials, and ends with a word that could lead in.
   line_break: LineBreak,
   opened: Day?,
   closed: Day?,
@@ -100,6 +101,7 @@ pub fn even_script(seed: u64) -> Script {
   Script {
     steps,
     has_times: rng.below(2) == 0,
+    trails_off: rng.below(3) == 0,
     line_break: one_of(edit rng, LineBreak.all),
     opened: Day.of(rng.below(8)),
     closed: Day.of(rng.below(93)),
@@ -124,9 +126,15 @@ fn stamp_text(style: Style, date: Date, clock: Str) -> Text {
 
 // The staff of one job all sign their notes, or none do. In an unsigned cell, a wrapped date looks
 // just like a stamp, so its sentence leads into it.
-fn in_one_manner(steps: [Step]) -> List<Step> {
-  is_unsigned = steps.first()?.style == :unsigned
-  steps.map(step => {
+fn in_one_manner(script: Script) -> List<Step> {
+  is_unsigned = script.steps.first()?.style == :unsigned
+  script.steps.map(step => {
+    if script.trails_off {
+      // An untimed note that starts with the same phrase as another would read as a paste of it.
+      says_status_first = step.says_status_first and script.has_times
+      return Step { ..step, style: :initials, says_status_first }
+    }
+
     if is_unsigned { return Step { ..step, style: :unsigned, mention: :booking } }
     if step.style == :unsigned { Step { ..step, style: :initials } } else { step }
   })
@@ -247,14 +255,20 @@ fn layout(steps: [Step]) -> (List<Mark>, Size) {
 }
 
 // Undoes only what would make the cell read just as well with other words in its entries.
-fn without_ambiguity(steps: [Step], days: [Int], has_times: Bool) -> List<Step> {
+fn without_ambiguity(steps: [Step], days: [Int], script: Script) -> List<Step> {
+  has_times = script.has_times
   (marks, first) = layout(steps)
   var clear = copy steps
   times = if has_times { List.filled_by(steps.size, index => Int(index)) } else { copy days }
   for rival in readings.rivals(marks, first, times) {
     for index, edit step in clear {
       if readings.moves_words(rival, index, marks) { step.writes_beneath_paste = false }
-      if readings.shortens_note(rival, index, marks) { step.stops_in_mid_line = true }
+      if readings.shortens_note(rival, index, marks) {
+        step.stops_in_mid_line = true
+
+        // Beneath a word that leads in, the original would still read as a paste and new words.
+        if script.trails_off { step.kept_words = none }
+      }
     }
   }
 
@@ -275,7 +289,7 @@ fn date_cell(day: Day?) -> Text {
 pub fn write(script: Script) -> (Job, List<Note>) {
   var cell = "", written = List<Written>()
   days = days_written(script.steps, script.has_times)
-  steps = without_ambiguity(in_one_manner(script.steps), days, script.has_times)
+  steps = without_ambiguity(in_one_manner(script), days, script)
   for index, step in steps {
     date = samples.march(days[index])
     clock = if script.has_times { " {10 + index}:00" } else { "" }
@@ -291,6 +305,12 @@ pub fn write(script: Script) -> (Job, List<Note>) {
       beneath = after_paste(step, steps[..index + 1]) + said
     } else {
       own = if step.says_status_first { "{said}. {own}" } else { "{own}\n{said}" }
+    }
+
+    if script.trails_off {
+      // Otherwise a paste of these words, above the note that they pasted, would read as one paste.
+      if step.paste != :in_sentence { own += ", passed on" }
+      if not beneath.is_empty() { beneath += ", nobody to speak to" }
     }
 
     stamp = stamp_text(step.style, date, clock)
