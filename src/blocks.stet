@@ -11,6 +11,7 @@ pub data Block {
   stamp: Stamp?,
   is_quoted: Bool,
   may_be_mention: Bool,  // Its stamp could instead be the rest of the sentence above.
+  is_led_into: Bool,     // The line above ends in a word such as "on" or "see".
 }
 
 // How the text above a line ends.
@@ -19,7 +20,7 @@ type Ending =
   | sentence     // with a full stop
   | unclear      // with no punctuation, as many notes do
   | may_lead_in  // with a colon, a comma or a word that a date often follows
-  | leads_in     // with a word that can't end a sentence
+  | leads_in     // with a word that seldom ends a sentence
 
 const lead_in_words = [
   "on", "for", "by", "from", "to", "until", "till", "since", "of", "the", "at", "and", "or",
@@ -69,14 +70,15 @@ table across_margin(above: Ending, was_quoted: Bool, is_quoted: Bool) -> Ending 
 
 // `habit` is the weakest form of stamp that the cell has used so far. Where everyone has signed
 // their notes, an unsigned date is likelier to be part of one.
-fn starts_block(form: Form, above: Ending, habit: Form?) -> Bool {
+fn starts_block(stamp: Stamp, above: Ending, habit: Form?) -> Bool {
+  form = stamp.form
   is_habitual = form.strength >= (habit else form).strength
   match above {
     :paragraph => is_habitual or form != :bare
     :sentence => is_habitual or form is not :bare | :loose
     :unclear => form is :named | :signed or form.strength >= (habit else :separated).strength
     :may_lead_in => form == :signed
-    :leads_in => false
+    :leads_in => stamp.has_initials_and_colon()
   }
 }
 
@@ -85,7 +87,8 @@ fn resembles_booking(stamp: Stamp, above: Ending, habit: Form?) -> Bool {
   match above {
     :may_lead_in => not stamp.author.is_empty() and not stamps.is_initials(stamp.author)
     :unclear => stamp.form == :named and habit == :signed
-    :paragraph | :sentence | :leads_in => false
+    :leads_in => true
+    :paragraph | :sentence => false
   }
 }
 
@@ -152,6 +155,7 @@ pub fn split(cell: Str, order: DateOrder) -> List<Block> {
     above = across_margin(above, was_quoted, is_quoted)
     stamp = stamp_below(above, line, habit, order)
     may_be_mention = stamp is some(found) and resembles_booking(found, above, habit)
+    is_led_into = above == :leads_in
     if not is_quoted and stamp is some(found) { habit = habit_after(found, habit, cell, order) }
 
     above = if stamps.skip_margin(line).is_empty() {
@@ -164,7 +168,7 @@ pub fn split(cell: Str, order: DateOrder) -> List<Block> {
     if stamp is none and blocks.last()?.is_quoted == is_quoted {
       blocks[blocks.size - 1].end = end
     } else {
-      blocks.push(Block { start, end, stamp, is_quoted, may_be_mention })
+      blocks.push(Block { start, end, stamp, is_quoted, may_be_mention, is_led_into })
     }
   }
 
@@ -173,5 +177,23 @@ pub fn split(cell: Str, order: DateOrder) -> List<Block> {
 
 fn stamp_below(above: Ending, line: Str, habit: Form?, order: DateOrder) -> Stamp? {
   stamp = try stamps.read(line.trim_end(), order)
-  if starts_block(stamp.form, above, habit) { stamp } else { none }
+  if starts_block(stamp, above, habit) { stamp } else { none }
+}
+
+// Joins some blocks, given by their positions, to the ones above them.
+pub fn rejoin(cut: [Block], positions: Set<Size>) -> List<Block> {
+  claim every block in result { begins_as_one_of(block, cut) }
+
+  var joined = List<Block>()
+  for index, block in cut {
+    if positions.has(index) { joined[joined.size - 1].end = block.end } else { joined.push(block) }
+  }
+
+  joined
+}
+
+pub spec fn begins_as_one_of(block: Block, cut: [Block]) -> Bool {
+  any other in cut {
+    other.start == block.start and other.stamp == block.stamp and other.is_quoted == block.is_quoted
+  }
 }

@@ -24,7 +24,11 @@ type Original {
 
 // Lines that begin as a note does and then differ are a paste that stops short, with new lines
 // beneath it, unless they're where a second note with that stamp could be.
-pub type Place = own_lines | where_a_note_could_be | in_sentence
+pub type Place =
+  | own_lines
+  | where_a_note_could_be
+  | in_sentence
+  | in_sentence_or_a_note  // where a note could be, beneath a word that leads into it
 
 pub type Finder {
   cell: Str,
@@ -99,8 +103,16 @@ fn Finder.pasted_word_count(
 ) -> Size {
   text = @words[passage.first..][..passage.count]
   count = @phrases.cut_before(text, shared)
-  if place != :in_sentence {
+  if place is :own_lines | :where_a_note_could_be {
     return if count == shared { count } else { 0 }
+  }
+
+  // Two notes may begin alike, so a paste there has to stop at a break or bring a phrase with it.
+  if place == :in_sentence_or_a_note
+      and count > 0
+      and @cell[text[count - 1].end..text[count].start] == " "
+      and @phrases.last_in(@cell[text[0].start..text[count].start]) is none {
+    return 0
   }
 
   // In a sentence, one word after a date is likely to be chance, but a phrase mustn't count twice.
@@ -130,7 +142,7 @@ fn Finder.compare(self, original: Original, passage: Passage, place: Place) -> M
   last = passage.first + count - 1
   line_end = @line_after(last)
   if line_end is none
-      and place != :in_sentence
+      and place is :own_lines | :where_a_note_could_be
       and @paste_at(@words[last + 1].start, passage.end, none) is none {
     return none
   }
@@ -171,4 +183,14 @@ pub fn Finder.find_in_sentence(self, span: Span, written: When?) -> (Size, Match
   }
 
   none
+}
+
+// Whether a note that's pasted anywhere in this text runs past the offset `to`, to a line's end.
+pub fn Finder.has_paste_past(self, span: Span, to: Size) -> Bool {
+  passage = @passage(span)
+  @words[passage.first..][..passage.count].any(word => {
+    @paste_at(word.start, @cell.size, none) is some(found)
+      and found.end > to
+      and (found.end == @cell.size or blocks.line_breaks.has(@cell[found.end - 1]))
+  })
 }

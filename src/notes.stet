@@ -74,6 +74,7 @@ type Continuation { entry: Size, stamp_block: Size, depth: Size, span: Span }
 type Unpacker {
   blocks: List<Block>,
   finder: Finder,
+  likely_copies: Set<Size> = Set(),  // the offsets of blocks that a sentence leads into
   entry_by_block: Map<Size, Size> = Map(),
   leading_copies: List<Match?> = [],  // the copy that each block starts with
   parts: List<Part>,  // first the entries, each at its own number, and then the copies
@@ -92,9 +93,29 @@ fn Unpacker.new(cell: Str, order: DateOrder, phrases: Phrases) -> Unpacker {
   }
 }
 
+// While an order is only being tried, a loose match mustn't hide a note that it puts out of place.
+table place_of(may_be_in_sentence: Bool, could_be_note: Bool, is_trial: Bool) -> Place {
+  false | false | _     => :own_lines
+  false | true  | _     => :where_a_note_could_be
+  true  | false | false => :in_sentence
+  true  | _     | _     => :in_sentence_or_a_note
+}
+
+// A note doesn't lead into a paste of itself.
+fn Unpacker.may_be_in_sentence(self, candidate: Candidate) -> Bool {
+  @blocks[candidate.block].is_led_into
+    and @finder.find(candidate.stamp.when, candidate.text, :in_sentence)?.original
+      != candidate.block - 1
+}
+
 // Goes through the candidates in one order, and returns those that aren't copies of earlier ones.
 // The finder is left knowing just those.
-fn Unpacker.originals_in(edit self, order: [Size], candidates: [Candidate]) -> List<Size> {
+fn Unpacker.originals_in(
+  edit self,
+  order: [Size],
+  candidates: [Candidate],
+  is_trial: Bool,
+) -> List<Size> {
   is_below_newer = sequence.follow_newer(candidates.map(candidate => candidate.stamp.when))
   is_after_newer = sequence.follow_newer(order.map(index => candidates[index].stamp.when))
   @finder.forget_all()
@@ -104,12 +125,8 @@ fn Unpacker.originals_in(edit self, order: [Size], candidates: [Candidate]) -> L
 
     // One person may begin two notes alike in a day, but seldom in one minute.
     is_out_of_place = is_after_newer[turn] or candidate.stamp.when.time is not none
-    place: Place = if is_below_newer[index] and is_out_of_place {
-      :own_lines
-    } else {
-      :where_a_note_could_be
-    }
-
+    could_be_note = not (is_below_newer[index] and is_out_of_place)
+    place = place_of(@may_be_in_sentence(candidate), could_be_note, is_trial)
     if @finder.find(candidate.stamp.when, candidate.text, place) is none {
       @finder.remember(candidate.block, candidate.stamp, candidate.text)
       originals.push(index)
@@ -119,14 +136,94 @@ fn Unpacker.originals_in(edit self, order: [Size], candidates: [Candidate]) -> L
   originals
 }
 
+// Returns the originals in the order in which they were most likely written.
+fn Unpacker.originals_among(edit self, candidates: [Candidate]) -> List<Size> {
+  var likely_copies = Set<Size>()
+  for index, candidate in candidates {
+    if @likely_copies.has(@blocks[candidate.block].start) { likely_copies.add(index) }
+  }
+
+  whens = candidates.map(candidate => candidate.stamp.when)
+  order = sequence.writing_order(
+    whens,
+    likely_copies,
+    tried => @originals_in(tried, candidates, is_trial: true),
+  )
+  @originals_in(order, candidates, is_trial: false)
+}
+
+fn positions(size: Size) -> List<Size> { List.filled_by(size, index => index) }
+
+// Returns the blocks of the candidates that are copies.
+fn Unpacker.copies_among(edit self, candidates: [Candidate]) -> List<Size> {
+  originals = Set.of(@originals_among(candidates))
+  positions(candidates.size)
+    .filter(index => not originals.has(index))
+    .map(index => candidates[index].block)
+}
+
+// Whether a block's stamp and first word are the middle of a paste that begins in the block above.
+fn Unpacker.is_inside_paste(self, index: Size, is_below_copy: Bool) -> Bool {
+  (above, block) = (@blocks[index - 1], @blocks[index])
+  stamp = block.stamp else return false
+  var text = Span { start: above.start, end: above.end }
+  if not is_below_copy and above.stamp is some(own) { text = after_when(above, own) }
+  @finder.has_paste_past(text, block.start + stamp.size)
+}
+
+// A note that's only the start of another may be its original, with words added beneath the paste.
+fn Unpacker.is_likely_copy(self, candidate: Candidate) -> Bool {
+  found =
+    @finder.find(candidate.stamp.when, candidate.text, :in_sentence_or_a_note) else return false
+  found.end < candidate.text.end or not found.is_cut_short
+}
+
+// A quotation can't change an entry, so it waits until the originals have all of their text.
+fn Unpacker.quotations_inside_pastes(self) -> List<Size> {
+  positions(@blocks.size).filter(index => {
+    @blocks[index].is_quoted and @blocks[index].is_led_into and @is_inside_paste(index, true)
+  })
+}
+
+// Words after a paste that a sentence leads into are the rest of that sentence. So their block goes
+// back into the one above, where the paste is found as any other in a sentence is. So does a block
+// that's only the middle of a paste.
+fn Unpacker.rejoin_pastes(edit self) {
+  proved require every part in @parts { part.kind is :undated }
+
+  if not @blocks.any(block => block.is_led_into) { return }
+
+  // The other stamps are read first, so that a paste can't mislead about how the cell grew.
+  all = candidates_among(@blocks)
+  copied = Set.of(@copies_among(all.filter(candidate => not @blocks[candidate.block].is_led_into)))
+  var pasted = List<Size>()
+  for candidate in all {
+    block = @blocks[candidate.block]
+    if not block.is_led_into { continue }
+    if @is_likely_copy(candidate) {
+      @likely_copies.add(block.start)
+    } else if @is_inside_paste(candidate.block, copied.has(candidate.block - 1)) {
+      pasted.push(candidate.block)
+    }
+  }
+
+  loop {
+    @blocks = blocks.rejoin(@blocks, Set.of(pasted))
+    pasted = @copies_among(candidates_among(@blocks)).filter(
+      index => @blocks[index].is_led_into and @leading_copy(index)?.end != @blocks[index].end
+    )
+    if pasted.is_empty() { break }
+  }
+
+  @blocks = blocks.rejoin(@blocks, Set.of(@quotations_inside_pastes()))
+}
+
 fn Unpacker.find_entries(edit self) {
   proved require every part in @parts { part.kind is :undated }
 
   candidates = candidates_among(@blocks)
-  whens = candidates.map(candidate => candidate.stamp.when)
-  order = sequence.writing_order(whens, tried => @originals_in(tried, candidates))
-  originals = @originals_in(order, candidates)
-  original_whens = originals.map(original => whens[original])
+  originals = @originals_among(candidates)
+  original_whens = originals.map(original => candidates[original].stamp.when)
   by_time = sequence.time_order(original_whens)
   for turn, index in by_time {
     // No entry so far is from a later day than any that's still to be numbered.
@@ -262,6 +359,7 @@ fn plan(cell: Str, order: DateOrder, phrases: Phrases) -> (List<Part>, List<Cut>
   claim numbered_by_date(result.0)
 
   var unpacker = Unpacker(cell, order, phrases)
+  unpacker.rejoin_pastes()
   unpacker.find_entries()
   unpacker.find_leading_copies()
 

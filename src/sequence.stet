@@ -79,8 +79,18 @@ fn oddities(originals: [Size], whens: [When]) -> Int {
 // Takes a cell's stamps from top to bottom, and returns their positions in the order in which they
 // were most likely written. An original comes before its copies. Two notes may have one stamp, so
 // `originals_in` says which positions would be originals, if they were written in a given order.
-pub fn writing_order(whens: [When], originals_in: fn([Size]) -> List<Size>) -> List<Size> {
-  firsts = possible_firsts(whens)
+// The cell is taken to have grown from one of the `likely_copies` only if that reads better.
+pub fn writing_order(
+  whens: [When],
+  likely_copies: Set<Size>,
+  originals_in: fn([Size]) -> List<Size>,
+) -> List<Size> {
+  var firsts = possible_firsts(whens)
+  if not likely_copies.is_empty() {
+    others = List.filled_by(whens.size, at => at).filter(at => not likely_copies.has(at))
+    firsts = possible_firsts(others.map(at => whens[at])).map(first => others[first]) + firsts
+  }
+
   if firsts is [only] { return outward_from(only, whens) }
   var best = List<Size>(), fewest = Int.max_value()
   for first in firsts {

@@ -21,6 +21,7 @@ pub data Stamp {
   form: Form,
   // Its author may be the note's first word, as in "14/03/2026 - Update: rang".
   may_be_heading: Bool,
+  has_colon: Bool,  // after its author's name
   when_size: Size,  // bytes up to the end of the date and time
   size: Size,       // bytes up to the note's own words
 }
@@ -47,6 +48,12 @@ fn describes_appointment(name: Str) -> Bool {
 
 pub fn is_initials(word: Str) -> Bool {
   2 <= word.char_count() <= 3 and word.char_list().all(c => unicode.is_upper(c))
+}
+
+// Whether it's signed as in "14/03/2026 JS:", which the rest of a sentence seldom is.
+pub fn Stamp.has_initials_and_colon(self) -> Bool {
+  letters = @author.replace(".", "")
+  @has_colon and is_initials(letters) and letters != "NB" and not describes_appointment(letters)
 }
 
 fn split_name_word(text: Str) -> (Str, Str) {
@@ -84,7 +91,13 @@ fn skip_separator(text: Str) -> Str? {
   if unicode.trim(marks).is_empty() { none } else { rest }
 }
 
-data Signature { author: Str, form: Form, rest: Str, may_be_heading: Bool = false }
+data Signature {
+  author: Str,
+  form: Form,
+  rest: Str,
+  may_be_heading: Bool = false,
+  has_colon: Bool = false,
+}
 
 // Reads what comes between a stamp's date or time and the note's own words.
 fn read_signature(text: Str, has_time: Bool) -> Signature? {
@@ -100,7 +113,8 @@ fn read_signature(text: Str, has_time: Bool) -> Signature? {
       and not skip_spaces(after_name).starts_with(":")
     form: Form = if not is_author { :separated } else if may_be_booking { :named } else { :signed }
     may_be_heading = after_separator is not none and not is_initials(name) and not name.has(' ')
-    return Signature { author: name, form, rest, may_be_heading }
+    has_colon = skip_spaces(after_name.trim_prefix("]")).starts_with(":")
+    return Signature { author: name, form, rest, may_be_heading, has_colon }
   }
 
   // A system's own stamp has a time, and may have a login for a name or a line to itself.
@@ -180,6 +194,7 @@ pub fn read(line: Str, order: DateOrder) -> Stamp? {
     author: signature.author,
     form: if framed is none { signature.form } else { :signed },
     may_be_heading: framed is none and signature.may_be_heading,
+    has_colon: signature.has_colon,
     when_size: line.size - after_when.size,
     size: line.size - signature.rest.size,
   }
