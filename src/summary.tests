@@ -185,3 +185,24 @@ test "a paste beneath a word such as see is a copy, and the words after it are n
     "{parts}. Now here but no access",
   ]) == "tenant 23,4,3"
 }
+
+const offer = [
+  "02/03/2026 - Jo - Acme offered Friday or else",
+  "14/03/2026 - but she is on holiday and gets home",
+  "20/03/2026 - so awaiting tenant.",
+]
+
+test "dates in a sentence don't start entries because a name could be a heading" {
+  expect outcome(offer) == "tenant 29,1,0 {may_be_stamp}"
+}
+
+test "an earlier date or a capital interrupts a note with a heading, and is pointed out" {
+  expect outcome([
+    "09/03/2026 - Update: chased",
+    "04/03/2026 - no access",
+    "02/03/2026 - awaiting parts",
+  ]) == "tenant 27,1,2 {may_be_mention}"
+  (leak, access) = ("02/03/2026 - Leak - kitchen sink", "09/03/2026 - no access")
+  expect outcome([leak, "04/03/2026 - Awaiting parts", access]) == "tenant 22,3,5 {may_be_mention}"
+  expect outcome(["{leak}.", "04/03/2026 - awaiting parts", access]) == "tenant 22,3,5"
+}
