@@ -156,3 +156,39 @@ test "nothing else does beneath a word that leads in" {
     expect texts("12/03/2026 JS: booked {last}\n14/03/2026 {rest} bring a ladder").size == 1
   }
 }
+
+type Day = Int where 10 <= it <= 13
+
+table Words | text: Str   | is_small: Bool {
+  small     | "but away"  | true
+  accented  | "élan rang" | true
+  capital   | "Rang her"  | false
+  number    | "2 taps"    | false
+}
+
+data Line { day: Day, words: Words, has_time: Bool }
+type Lines = List<Line> where it.size <= 6
+
+test "a date stays in a note with a name or a heading, if it's later and its words are small" (
+  above: Day?,
+  written: Day,
+  drawn: Lines,
+) {
+  name = each("Jo - ", "Update: ")
+  headed =
+    [above, written].filter_map(day => day).map(day => "{day}/03/2026 09:00 - {name}she can do")
+
+  // The headings count as such only where more lines have none.
+  lines = drawn + List.filled(3, Line { day: 13, words: :small, has_time: false })
+  dated = List.filled_by(lines.size, index => {
+    clock = if lines[index].has_time { " 10:00" } else { "" }
+    "{lines[index].day}/03/2026{clock} - {lines[index].words.text} {index} times"
+  })
+
+  kept = lines.find_where(line => line.day <= written or not line.words.is_small) else lines.size
+  note = (headed.last_items(1) + dated[..kept]).join("\n")
+  cell = (headed + dated).join("\n")
+  expect texts(cell).join("|") == (headed[..headed.size - 1] + [note] + dated[kept..]).join("|")
+  expect split(cell, :day_first).filter(block => block.may_be_mention).map(block => block.start)
+    == dated[kept..].first_items(1).filter_map(line => cell.find_bytes(line))
+}

@@ -206,3 +206,24 @@ test "an earlier date or a capital interrupts a note with a heading, and is poin
   expect outcome([leak, "04/03/2026 - Awaiting parts", access]) == "tenant 22,3,5 {may_be_mention}"
   expect outcome(["{leak}.", "04/03/2026 - awaiting parts", access]) == "tenant 22,3,5"
 }
+
+test "a paste of a note that holds on to its dates adds no entry" {
+  (note, lead) = (offer.join("\n"), each("\n", " ", ", see\n", "\n> "))
+  paste = lead + if lead == "\n> " { note.replace("\n", lead) } else { note }
+  (older, newer) = each(("", ""), ("Jo - ", "Jo - "), ("Jo - ", ""))
+  (quote, chased) = ("10/03/2026 - {older}Quote received.", "25/03/2026 - {newer}Chased")
+  rang = ["26/03/2026 - Rang.", "27/03/2026 - Rang."]
+  expected = "office 8,22,0 {may_be_stamp}"
+  expect outcome([note, quote, chased + paste, rang[0], rang[1]]) == expected
+  if newer.is_empty() { return }
+  expect outcome([chased + paste, quote, note, "01/03/2026 - Rang.", "01/03/2026 - Wrote."])
+    == expected
+}
+
+test "a paste with a heading doesn't swallow a note that's later than it" {
+  leak = "02/03/2026 - Leak - awaiting parts"
+  lines = ["05/03/2026 - no access", "04/03/2026 - rang", "03/03/2026 - rang", leak]
+  for top in ["09/03/2026 - Update: chased", "09/03/2026 - Update: chased\n{leak}"] {
+    expect outcome([top] + lines) == "tenant 26,1,3 {may_be_mention}"
+  }
+}
