@@ -2,6 +2,8 @@
 // wrapped sentence has left at the start of a line.
 import unicode
 import ./dates { DateOrder }
+import ./headings { Headed }
+import ./spans { Span }
 import ./stamps { Form, Stamp }
 
 // A run of whole lines, from one byte offset in the cell to another.
@@ -10,8 +12,9 @@ pub data Block {
   end: Size,
   stamp: Stamp?,
   is_quoted: Bool,
-  may_be_mention: Bool,  // Its stamp could instead be the rest of the sentence above.
-  is_led_into: Bool,     // The line above ends in a word such as "on" or "see".
+  may_be_mention: Bool,   // Its stamp could instead be the rest of the sentence above.
+  is_led_into: Bool,      // The line above ends in a word such as "on" or "see".
+  may_be_in_paste: Bool,  // Its line could be pasted from a note in which it started no block.
 }
 
 // How the text above a line ends.
@@ -116,12 +119,8 @@ fn is_mostly_unsigned(cell: Str, order: DateOrder) -> Bool {
   unsigned.size > headed.size
 }
 
-fn habit_after(stamp: Stamp, habit: Form?, cell: Str, order: DateOrder) -> Form {
-  if habit is some(so_far) {
-    return if so_far.strength < stamp.form.strength { so_far } else { stamp.form }
-  }
-
-  if stamp.may_be_heading and is_mostly_unsigned(cell, order) { :separated } else { stamp.form }
+fn habit_after(stamp: Stamp, habit: Form?) -> Form {
+  if habit is some(so_far) and so_far.strength < stamp.form.strength { so_far } else { stamp.form }
 }
 
 pub spec fn starts_line(cell: Str, at: Int) -> Bool {
@@ -146,6 +145,7 @@ pub fn split(cell: Str, order: DateOrder) -> List<Block> {
   claim every block in result { starts_line(cell, block.start) }
 
   var blocks = List<Block>(), above = Ending.paragraph, habit: Form? = none, end: Size = 0
+  var headed: Headed? = none
   while end < cell.size {
     start = end
     end = end_of_line(cell, start)
@@ -153,10 +153,34 @@ pub fn split(cell: Str, order: DateOrder) -> List<Block> {
     is_quoted = dates.skip_spaces(line).starts_with(">")
     was_quoted = blocks.last()?.is_quoted == true
     above = across_margin(above, was_quoted, is_quoted)
-    stamp = stamp_below(above, line, habit, order)
-    may_be_mention = stamp is some(found) and resembles_booking(found, above, habit)
+    var stamp = stamps.read(line.trim_end(), order)
+
+    // An unsigned date interrupts a sentence only if the authors so far are really headings.
+    may_interrupt = headed is not none and above == :unclear and stamp?.form == :separated
+    is_in_doubt = may_interrupt and habit == :signed
+    if stamp is some(found) {
+      is_mention = if is_in_doubt and headed is some(notes) {
+        not is_quoted and notes.holds(blocks[blocks.size - 1].start, Span { start, end }, found)
+      } else {
+        not starts_block(found, above, habit)
+      }
+
+      if is_mention { stamp = none }
+    }
+
+    may_be_mention =
+      stamp is some(found) and (is_in_doubt or resembles_booking(found, above, habit))
     is_led_into = above == :leads_in
-    if not is_quoted and stamp is some(found) { habit = habit_after(found, habit, cell, order) }
+    may_be_in_paste = is_led_into or may_interrupt
+    if not is_quoted and stamp is some(found) {
+      if edit headed is some(notes) {
+        notes.add(found.when.date)
+      } else if habit is none and found.may_be_heading and is_mostly_unsigned(cell, order) {
+        headed = Headed(cell, order, found.when.date)
+      }
+
+      habit = habit_after(found, habit)
+    }
 
     above = if stamps.skip_margin(line).is_empty() {
       after_blank_line(above)
@@ -168,16 +192,19 @@ pub fn split(cell: Str, order: DateOrder) -> List<Block> {
     if stamp is none and blocks.last()?.is_quoted == is_quoted {
       blocks[blocks.size - 1].end = end
     } else {
-      blocks.push(Block { start, end, stamp, is_quoted, may_be_mention, is_led_into })
+      blocks.push(Block {
+        start,
+        end,
+        stamp,
+        is_quoted,
+        may_be_mention,
+        is_led_into,
+        may_be_in_paste,
+      })
     }
   }
 
   blocks
-}
-
-fn stamp_below(above: Ending, line: Str, habit: Form?, order: DateOrder) -> Stamp? {
-  stamp = try stamps.read(line.trim_end(), order)
-  if starts_block(stamp, above, habit) { stamp } else { none }
 }
 
 // Joins some blocks, given by their positions, to the ones above them.

@@ -185,12 +185,11 @@ pub fn Finder.find_in_sentence(self, span: Span, written: When?) -> (Size, Match
   none
 }
 
-// Whether a note that's pasted anywhere in this text runs past the offset `to`, to a line's end.
-pub fn Finder.has_paste_past(self, span: Span, to: Size) -> Bool {
+// The furthest end of a line that's reached by a paste that begins in this text.
+pub fn Finder.end_of_pastes(self, span: Span) -> Size? {
   passage = @passage(span)
-  @words[passage.first..][..passage.count].any(word => {
-    @paste_at(word.start, @cell.size, none) is some(found)
-      and found.end > to
-      and (found.end == @cell.size or blocks.line_breaks.has(@cell[found.end - 1]))
-  })
+  @words[passage.first..][..passage.count]
+    .filter_map(word => @paste_at(word.start, @cell.size, none)?.end)
+    .filter(end => end == @cell.size or blocks.line_breaks.has(@cell[end - 1]))
+    .max()
 }

@@ -152,23 +152,33 @@ fn Unpacker.originals_among(edit self, candidates: [Candidate]) -> List<Size> {
   @originals_in(order, candidates, is_trial: false)
 }
 
-fn positions(size: Size) -> List<Size> { List.filled_by(size, index => index) }
-
 // Returns the blocks of the candidates that are copies.
 fn Unpacker.copies_among(edit self, candidates: [Candidate]) -> List<Size> {
   originals = Set.of(@originals_among(candidates))
-  positions(candidates.size)
+  List
+    .filled_by(candidates.size, index => index)
     .filter(index => not originals.has(index))
     .map(index => candidates[index].block)
 }
 
-// Whether a block's stamp and first word are the middle of a paste that begins in the block above.
-fn Unpacker.is_inside_paste(self, index: Size, is_below_copy: Bool) -> Bool {
-  (above, block) = (@blocks[index - 1], @blocks[index])
-  stamp = block.stamp else return false
-  var text = Span { start: above.start, end: above.end }
-  if not is_below_copy and above.stamp is some(own) { text = after_when(above, own) }
-  @finder.has_paste_past(text, block.start + stamp.size)
+// Returns the blocks whose stamp and first word are the middle of a paste that begins above them.
+fn Unpacker.blocks_inside_pastes(self, is_quoted: Bool, copied: Set<Size>) -> List<Size> {
+  var inside = List<Size>(), paste_end: Size = 0
+  for index, block in @blocks {
+    if not block.may_be_in_paste or block.is_quoted != is_quoted { continue }
+    stamp = block.stamp else continue
+    above = @blocks[index - 1]
+    text = if above.stamp is some(own) and not is_quoted and not copied.has(index - 1) {
+      after_when(above, own)
+    } else {
+      Span { start: above.start, end: above.end }
+    }
+
+    if @finder.end_of_pastes(text) is some(end) { paste_end = max(paste_end, end) }
+    if paste_end > block.start + stamp.size { inside.push(index) }
+  }
+
+  inside
 }
 
 // A note that's only the start of another may be its original, with words added beneath the paste.
@@ -178,35 +188,23 @@ fn Unpacker.is_likely_copy(self, candidate: Candidate) -> Bool {
   found.end < candidate.text.end or not found.is_cut_short
 }
 
-// A quotation can't change an entry, so it waits until the originals have all of their text.
-fn Unpacker.quotations_inside_pastes(self) -> List<Size> {
-  positions(@blocks.size).filter(index => {
-    @blocks[index].is_quoted and @blocks[index].is_led_into and @is_inside_paste(index, true)
-  })
-}
-
 // Words after a paste that a sentence leads into are the rest of that sentence. So their block goes
 // back into the one above, where the paste is found as any other in a sentence is. So does a block
 // that's only the middle of a paste.
 fn Unpacker.rejoin_pastes(edit self) {
   proved require every part in @parts { part.kind is :undated }
 
-  if not @blocks.any(block => block.is_led_into) { return }
+  if not @blocks.any(block => block.may_be_in_paste) { return }
 
   // The other stamps are read first, so that a paste can't mislead about how the cell grew.
   all = candidates_among(@blocks)
   copied = Set.of(@copies_among(all.filter(candidate => not @blocks[candidate.block].is_led_into)))
-  var pasted = List<Size>()
   for candidate in all {
     block = @blocks[candidate.block]
-    if not block.is_led_into { continue }
-    if @is_likely_copy(candidate) {
-      @likely_copies.add(block.start)
-    } else if @is_inside_paste(candidate.block, copied.has(candidate.block - 1)) {
-      pasted.push(candidate.block)
-    }
+    if block.is_led_into and @is_likely_copy(candidate) { @likely_copies.add(block.start) }
   }
 
+  var pasted = @blocks_inside_pastes(is_quoted: false, copied)
   loop {
     @blocks = blocks.rejoin(@blocks, Set.of(pasted))
     pasted = @copies_among(candidates_among(@blocks)).filter(
@@ -215,7 +213,8 @@ fn Unpacker.rejoin_pastes(edit self) {
     if pasted.is_empty() { break }
   }
 
-  @blocks = blocks.rejoin(@blocks, Set.of(@quotations_inside_pastes()))
+  // A quotation can't change an entry, so it waits until the originals have all of their text.
+  @blocks = blocks.rejoin(@blocks, Set.of(@blocks_inside_pastes(is_quoted: true, copied: Set())))
 }
 
 fn Unpacker.find_entries(edit self) {
