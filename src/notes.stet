@@ -193,6 +193,7 @@ fn Unpacker.is_likely_copy(self, candidate: Candidate) -> Bool {
 // that's only the middle of a paste.
 fn Unpacker.rejoin_pastes(edit self) {
   proved require every part in @parts { part.kind is :undated }
+  claim every block in @blocks { blocks.begins_as_one_of(block, old @blocks) }
 
   if not @blocks.any(block => block.may_be_in_paste) { return }
 
@@ -206,6 +207,8 @@ fn Unpacker.rejoin_pastes(edit self) {
 
   var pasted = @blocks_inside_pastes(is_quoted: false, copied)
   loop {
+    invariant every block in @blocks { blocks.begins_as_one_of(block, old @blocks) }
+
     @blocks = blocks.rejoin(@blocks, Set.of(pasted))
     pasted = @copies_among(candidates_among(@blocks)).filter(
       index => @blocks[index].is_led_into and @leading_copy(index)?.end != @blocks[index].end
