@@ -181,11 +181,11 @@ fn Unpacker.blocks_inside_pastes(self, is_quoted: Bool, copied: Set<Size>) -> Li
   inside
 }
 
-// A note that's only the start of another may be its original, with words added beneath the paste.
+// New words after a paste show which of two is the original. Without any, only their places can.
 fn Unpacker.is_likely_copy(self, candidate: Candidate) -> Bool {
   found =
     @finder.find(candidate.stamp.when, candidate.text, :in_sentence_or_a_note) else return false
-  found.end < candidate.text.end or not found.is_cut_short
+  found.end < candidate.text.end
 }
 
 // Words after a paste that a sentence leads into are the rest of that sentence. So their block goes

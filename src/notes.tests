@@ -294,6 +294,11 @@ test "a note beneath a word such as on is the original of its later pastes" {
   (middle, paste) = ("{second}, passed on", "{first}\nThey came")
   expect unpacked([third, paste, middle, first])
     == ["1: {first}", "2: {middle}", "3: {third} + They came", "3 copies 1: {first}"]
+
+  // With the paste for an original, the cell would have grown downward, and these two would swap.
+  later = "15/03/2026 CD: no access"
+  expect unpacked([third, first, later, middle, first])
+    == ["1: {first}", "2: {middle}", "3: {later}", "4: {third}", "4 copies 1: {first}"]
 }
 
 test "a paste with new words after it isn't taken for the note that the cell grew from" {
