@@ -39,8 +39,12 @@ pub fn Headed.holds(self, note_start: Size, line: Span, stamp: Stamp) -> Bool {
   }
 
   date = stamp.when.date
-  if date > @newest or @came_with_paste(note_start, line, date) { return true }
+  if date > @newest { return true }
 
   // A note beneath a newer one is a paste, if it's there again further down.
-  date > @last and not @cell[line.end..].contains(@cell[note_start..line.start].trim())
+  if date > @last and not @cell[line.end..].contains(@cell[note_start..line.start].trim()) {
+    return true
+  }
+
+  @came_with_paste(note_start, line, date)
 }

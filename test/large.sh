@@ -14,6 +14,12 @@ awk 'BEGIN {
 "$PROGRAM" many.csv phrases.csv --summary > summary.csv
 test "$(grep -c ',30,10,3,17,$' summary.csv)" = 50000
 
+expect_long_history() {
+  test "$(grep -c '^1,2,entry,' events.csv)" = 40321
+  test "$(grep -c '^1,2,copy,' events.csv)" = 40320
+  tail -n 1 events.csv | grep -q ',30,28,1,1$'
+}
+
 # A note for each minute of 28 days, newest first, each with a paste of the oldest.
 awk 'BEGIN {
   printf "job,opened,closed,notes\n1,01/03/2026,31/03/2026,\""
@@ -24,6 +30,9 @@ awk 'BEGIN {
   print "02/03/2026 JS: awaiting parts\""
 }' > long.csv
 "$PROGRAM" long.csv phrases.csv > events.csv
-test "$(grep -c '^1,2,entry,' events.csv)" = 40321
-test "$(grep -c '^1,2,copy,' events.csv)" = 40320
-tail -n 1 events.csv | grep -q ',30,28,1,1$'
+expect_long_history
+
+# The same, where every line leads into the next, and each paste has new words after it.
+sed -e '/AB: no access$/s/$/, see/' -e '/parts$/s/$/. No access, passed on/' long.csv > led.csv
+"$PROGRAM" led.csv phrases.csv > events.csv
+expect_long_history
