@@ -1,33 +1,24 @@
 # Notes
 
 ## Open questions
-SPEC.md has no sample export, so try a real one and read its `check` column.
-- Do stamps always start a line, with the date first and a year? Others don't start an entry. Their text and phrases go to the entry above, and the common kinds are pointed out. A time after a dash, or with a zone or a fraction of a second, isn't read properly either.
-- Rule 1 can't always be decided. If a wrapped line looks like a stamp, and the line above doesn't lead into it, it starts an entry, and only some of those are pointed out. So may the second date of a list. Is there one stamp format that could be required instead?
-- Is there a list of staff? Without one, "AM" and "PM" aren't taken for initials, and "No Access -" or "Reported:" is taken for an author. Either can put real notes inside the entry above, with a check.
-- Do staff write 2:30 for the afternoon? It's read as the early morning, with no check.
-- Should "Key no: access by gate" count as "no access"? It does, with no check.
-- Do staff paste notes without their stamp or a `>`? Such a paste can't be told from new words, so it counts as new, with no check, despite rule 4. That includes any unstamped text at the top of a cell that's pasted whole.
-- Do staff paste in notes from other jobs, or write the same untimed note twice in a day? The first is taken for an entry, and the second for a copy, both with no check.
-- If a note is pasted at the bottom with new words beneath, and a later note is added at the top, the paste can read as the original. Those words then get the older date, and the true original is marked "shorter than its original". Does that happen often?
-- Do staff paste the start of an untimed note, and write beneath it, straight on top of that note's day? That reads as a second note of that day, and so does a paste at the start of a line that's edited within a line. Either can change who's waited on, despite rule 4.
-- Should the days before the first status phrase be the office's, and should weekends count? Both are assumed.
+None. README.md has the limits, including the cells that have two readings.
 
 ## Rules that must always hold
 1. A date mentioned inside a sentence never starts a new entry.
 2. Every character of a notes cell is accounted for in an entry or a marked copy.
 3. A job's waiting periods add up to its whole time open.
-4. Pasting a stamped note back in never changes who a job waits on, whatever word comes before it. Nor does pasting words after a `>`.
+4. Pasting a stamped note back in never changes who a job waits on, whatever word comes before it. Nor does a paste that keeps a `>`. Words with neither are new words.
 5. Each day is charged to whoever the notes last said the job was waiting on, whether they were added at the top or the bottom.
 6. My export and my phrase table are never overwritten.
 7. A phrase straight after "be", "once", "when", "if", "until" or "unless" never closes a job or changes who it waits on.
 8. A line that starts with a date, a person's initials and a colon always begins an entry or is in a marked copy. Such a date isn't a mention, so rule 1 doesn't cover it.
 
 ## Other rules
-- A date isn't a stamp if the line above ends in a word such as "for", "on" or "until", unless it has initials and a colon. It then starts an entry, with the check "may be part of the sentence above". If that line is quoted, or ends in a colon, a comma or a word such as "due", the date needs a clear author or brackets.
-- For that, initials are two or three capitals, with or without full stops, other than AM, PM, ETA, TBC, TBD, NB and a weekday such as SAT.
+- A date isn't a stamp if the line above ends in a word such as "for", "on" or "until", unless it has initials and a colon. It then starts an entry, with the check "may be part of the sentence above". If the line above is quoted, or ends in a colon, a comma or a word such as "due", the date needs a clear author or brackets.
+- Beneath a word such as "for", initials are two or three capitals, with or without full stops, other than AM, PM, ETA, TBC, TBD, NB and a weekday such as SAT.
 - A paste beneath such a word is read as one in a sentence, so the words after it are those of the note that pasted it. But it's another entry if it only begins like the note straight above it. So is an untimed one where a second note of its day could be, if it shares no phrase with the first, and stops matching with no punctuation or line break.
 - Where the stamps above it all have authors, a date with none doesn't interrupt an unfinished sentence. One word after a dash, as in "14/03/2026 - Update: rang", doesn't count as an author for this, if most of the cell's notes have none. The date still stays in the sentence if it's later than that note's date and its words begin with a small letter. Otherwise it starts an entry, with the check "may be part of the sentence above", and the cell is read as unsigned from there on.
+- That note is the one that the date is written in: a pasted note for the dates that came with it, and otherwise the newer note that pasted it.
 - A two-digit year is from 1969 to 2068, and so is any year after a month's name. So "5 Mar 0930" has none, but "5 Mar 2015" does.
 - A copy has its original's date, time and words, whatever its case, punctuation and wrapping, and may stop short. A paste that starts a line and was edited within a line is another entry, at the old date, but it may run straight into another paste.
 - A paste in a sentence ends where its words stop matching, but leaves a new phrase whole. The rest counts as new words, even if it's an edited paste going on. With no author or brackets, its date has to be no later than the entry's. If it has no time either, and new words follow its first one, that word has to be a phrase.
