@@ -115,6 +115,7 @@ spec fn charges_as_said(open: TimeOpen, events: [Event]) -> Bool {
     and open.account.totals.contractor == days_said(:contractor, from, to, events)
 }
 
+// Turns and events that agree about each day agree about the totals, by induction on the days.
 proof fn same_days(from: Int, to: Int, turns: [Turn], events: [Event]) {
   decreases max(to - from, 0)
   require every day: Int { waiting.charged_on(day, turns) == last_said(day, events) }

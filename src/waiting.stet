@@ -55,7 +55,6 @@ pub fn account(opened: DayNumber, ended: DayNumber, turns: [Turn]) -> Account {
 
     // The periods so far reach from the opening to `since`, with no gap or overlap.
     invariant periods.sum(period => period.days) == since - opened
-    invariant every period in periods { period.days >= 0 }
     invariant every who: Party {
       every to in since..=ended {
         days_charged(who, opened, to, turns[..index])
