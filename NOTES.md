@@ -1,17 +1,20 @@
 # Notes
 
 ## Open questions
-None. README.md has the limits, including the cells that have two readings.
+- With `--stamp`, a paste that ends in a word such as "on" keeps an unsigned note beneath it in its sentence, as any line does. That can change who the job waits on, against rule 4. The note has a check. Should it start an entry instead?
+
+README.md has the limits, including the cells that have two readings.
 
 ## Rules that must always hold
-1. A date mentioned inside a sentence never starts a new entry.
+1. A date mentioned inside a sentence never starts a new entry. With `--stamp`, a line that matches a pattern isn't a mention, unless it's unsigned and beneath a word such as "on".
 2. Every character of a notes cell is accounted for in an entry or a marked copy.
 3. A job's waiting periods add up to its whole time open.
-4. Pasting a stamped note back in never changes who a job waits on, whatever word comes before it. Nor does a paste that keeps a `>`. Words with neither are new words.
+4. Pasting a stamped note back in never changes who a job waits on, whatever word comes before it, and whatever its pattern. Nor does a paste that keeps a `>`. Words with neither are new words.
 5. Each day is charged to whoever the notes last said the job was waiting on, whether they were added at the top or the bottom.
 6. My export and my phrase table are never overwritten.
 7. A phrase straight after "be", "once", "when", "if", "until" or "unless" never closes a job or changes who it waits on.
-8. A line that starts with a date, a person's initials and a colon always begins an entry or is in a marked copy. Such a date isn't a mention, so rule 1 doesn't cover it.
+8. Without `--stamp`, a line that starts with a date, a person's initials and a colon always begins an entry or is in a marked copy. Such a date isn't a mention, so rule 1 doesn't cover it.
+9. With `--stamp`, an entry starts only where a line matches one of my patterns.
 
 ## Other rules
 - A date isn't a stamp if the line above ends in a word such as "for", "on" or "until", unless it has initials and a colon. It then starts an entry, with the check "may be part of the sentence above". If the line above is quoted, or ends in a colon, a comma or a word such as "due", the date needs a clear author or brackets.
@@ -36,3 +39,16 @@ None. README.md has the limits, including the cells that have two readings.
 - Each row is its own job, even if its reference is repeated. Blank rows are skipped, and a row with the wrong number of cells stops the run.
 - Cells may be separated by commas, semicolons, tabs or bars. A file that isn't UTF-8 is read as Windows-1252, with a warning, but UTF-16 is refused.
 - Text that a spreadsheet would run as a formula is written with a `'` before it.
+
+## Other rules, with `--stamp`
+These replace the rules above on which dates are stamps.
+- A match starts an entry whatever is above it. But straight beneath a word such as "on" or "for", an unsigned one stays in the sentence, and a signed one has the check "may be part of the sentence above". A quoted line doesn't lead in like that, and nor does an ending such as "back on".
+- `{time}` is only the time, so an "at" or a comma before it belongs in the pattern. A zone is "Z", "+01", "+0100" or "+01:00", or the same with a minus.
+- `{shortdate}` never matches the start of a date that has a year.
+- No word of an `{author}` is one such as "on" or "for", in any case. A full stop ends a word of a name only after three letters or fewer. A weekday before the date is the date's.
+- Spaces at the start of a pattern are ignored, and one at its end also matches the end of the line.
+- A copy has its original's date, time, author and words, whichever pattern it matches. Its stamp may be wrapped, or be the date, time and author in that order, as in "On 02/03/2026, JS wrote:".
+- Beneath a newer note, "Told JS 02/03/2026: ..." is a word and then a paste, if all of JS's note follows. It isn't a note by "Told JS".
+- A short date takes the earliest year that puts it no more than 30 days before the opening date. Its year is a guess if that day comes round again by the last day counted. For 29 February, both mean leap years.
+- A line that starts with a full date and matches no pattern has the check "a date in this text may be a stamp" only if, with the cell read without `--stamp`, it has an author or starts an entry.
+- A pattern gets no warning if it matches any line, even one that's quoted or that another pattern wins.
