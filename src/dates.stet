@@ -119,6 +119,84 @@ pub fn read_date(text: Str, order: DateOrder) -> (Date, Str)? {
     else read_name_then_day(rest)
 }
 
+// A date without its year.
+pub data ShortDate { month: Int, day: Int }
+
+const some_leap_year = 2024
+const most_years_between_leap_years = 8
+
+// A short date may be this long before its job opened.
+const days_of_grace = 30
+
+fn short_date(month: Int, day: Int) -> ShortDate? {
+  Date.of(some_leap_year, month, day).map(_ => ShortDate { month, day })
+}
+
+// 14/03, but not the start of 14/03/2026
+fn read_short_numbers(text: Str, order: DateOrder) -> (ShortDate, Str)? {
+  (first, after_first) = try read_number(text, [1, 2])
+  separator = try leading_separator(after_first)
+  (second, rest) = try read_number(after_first[1..], [1, 2])
+  if rest.strip_prefix(separator) is some(more)
+      and more.get(0) is some('0'..='9')
+      and read_time(more) is none {
+    return none
+  }
+
+  match order {
+    :day_first => (try short_date(second, first), rest)
+    :month_first => (try short_date(first, second), rest)
+  }
+}
+
+// 14th March or Mar 14
+fn read_short_name(text: Str) -> (ShortDate, Str)? {
+  if read_month_name(text) is some((month, after_month)) {
+    (day, rest) = try read_day(skip_gap(after_month))
+    return (try short_date(month, day), rest)
+  }
+
+  (day, after_day) = try read_day(text)
+  (month, rest) = try read_month_name(skip_gap(after_day))
+  (try short_date(month, day), rest)
+}
+
+// Reads a date that has no year, and the name of a weekday if one comes before it.
+pub fn read_short_date(text: Str, order: DateOrder) -> (ShortDate, Str)? {
+  start = skip_weekday(text)
+  if read_short_numbers(start, order) is some(found) { return found }
+  (short, rest) = try read_short_name(start)
+  if read_year_after_name(skip_gap(rest)) is none { (short, rest) } else { none }
+}
+
+// The first time that this day comes round, on or after a day number.
+fn ShortDate.first_from(self, earliest: Int, first_year: Int) -> Date? {
+  claim if result is some(date) {
+    date.month == @month and date.day == @day and date.day_number() >= earliest
+  }
+
+  for year in first_year..first_year + most_years_between_leap_years + 2 {
+    if Date.of(year, @month, @day) is some(date) and date.day_number() >= earliest { return date }
+  }
+
+  none
+}
+
+pub fn ShortDate.in_job(self, opened: Date) -> Date? {
+  // It keeps its day and month, and is never more than 30 days before the job opened.
+  claim if result is some(date) {
+    date.month == @month and date.day == @day and time.days_between(date, opened) <= 30
+  }
+
+  @first_from(opened.day_number() - days_of_grace, opened.year - 1)
+}
+
+// Whether a date's day and month come round again, no later than `last`.
+pub fn recurs_by(date: Date, last: Date) -> Bool {
+  short = ShortDate { month: date.month, day: date.day }
+  short.first_from(date.day_number() + 1, date.year) is some(next) and next <= last
+}
+
 // Skips what looks like a date, even one that has no year or isn't in the calendar.
 pub fn skip_rough_date(text: Str) -> Str? {
   if (read_date(text, :day_first) else read_date(text, :month_first)) is some((_, rest)) {
@@ -162,6 +240,55 @@ pub fn read_time(text: Str) -> (TimeOfDay, Str)? {
 
   if after_minute.size == after_hour.size { return none }
   (try TimeOfDay.of(hour, minute, second), rest)
+}
+
+// Skips the ".123" of 14:30:05.123.
+fn skip_fraction(text: Str) -> Str? {
+  start = try (text.strip_prefix(".") else text.strip_prefix(","))
+  width = start.bytes.skip(0, digits)
+  if width > 0 { start[width..] } else { none }
+}
+
+// Skips "Z", "+01", "+0100" or "+01:00".
+fn skip_zone(text: Str) -> Str? {
+  (word, after_word) = split_letters(text)
+  if word is "Z" | "z" { return after_word }
+  start = text.trim_prefix(" ")
+  offset = try (start.strip_prefix("+") else start.strip_prefix("-"))
+  (_, rest) = try read_number(offset, [2, 4])
+  if rest.starts_with(":") { read_sixtieths(rest)?.1 else rest } else { rest }
+}
+
+// Every way to read the time in a stamp, with the fullest first. A fraction of a second and a zone
+// are skipped. Only what comes next can tell whether the "PM" of "2:30 PM" is somebody's initials.
+pub fn time_readings(text: Str) -> List<(TimeOfDay, Str)> {
+  (hour, after_hour) = read_number(text, [1, 2]) else return []
+  (minute, after_minute) = read_sixtieths(after_hour) else (0, after_hour)
+  (second, after_second) = read_sixtieths(after_minute) else (0, after_minute)
+  after_fraction = if after_second.size < after_minute.size {
+    skip_fraction(after_second)
+  } else {
+    none
+  }
+
+  rest = after_fraction else after_second
+
+  var hours = List<(Int, Str)>()
+  if 1 <= hour <= 12 and read_half_day(skip_spaces(rest)) is some((first_hour, after_half)) {
+    hours.push((first_hour + hour % 12, after_half))
+  }
+
+  if after_minute.size < after_hour.size { hours.push((hour, rest)) }
+  if after_fraction is not none { hours.push((hour, after_second)) }
+
+  var readings = List<(TimeOfDay, Str)>()
+  for (full_hour, after) in hours {
+    clock = TimeOfDay.of(full_hour, minute, second) else continue
+    if skip_zone(after) is some(after_zone) { readings.push((clock, after_zone)) }
+    readings.push((clock, after))
+  }
+
+  readings
 }
 
 // Reads a cell that holds a date. Days are counted whole, so any time and zone after it are unused.

@@ -95,3 +95,61 @@ test "no time passes for a year" (hour: Hour, minute: Minute) {
     }
   }
 }
+
+test "each way of writing a date without its year" {
+  written = each("14/03", "14-3", "14.03", "14 Mar", "14th March", "Mar 14", "Sat 14/03")
+  rest = each("", ": rang", " 10:15", "-10:15", " 11am", " - 20 tiles")
+  expect read_short_date(written + rest, :day_first) == (ShortDate { month: 3, day: 14 }, rest)
+}
+
+expect read_short_date("03/14", :month_first)?.0 == ShortDate { month: 3, day: 14 }
+
+test "the start of a full date isn't a short one" {
+  written = each("14/03/2026", "14-3-26", "14/03/202", "14 Mar 2026", "Mar 14, 26", "29 Feb 2026")
+  expect read_short_date(written, :day_first) is none
+}
+
+expect read_short_date(each("", "14", "30/02", "03/14", "14/033", "14 Marble"), :day_first) is none
+
+fn has_day_of(one: Date, other: Date) -> Bool { one.month == other.month and one.day == other.day }
+
+test "a short date is the first such day from 30 days before the opening" (
+  day: Date,
+  opened: Date,
+) {
+  for written in [day, Date { year: 2024, month: 2, day: 29 }] {
+    days = List.filled_by(3000, offset => opened.plus_days(offset - 30)).filter_map(date => date)
+    expect ShortDate { month: written.month, day: written.day }.in_job(opened)
+      == days.first_where(date => has_day_of(date, written))
+  }
+}
+
+test "a day comes round again a year later, or in the next leap year" {
+  (first, next) = each(
+    (Date { year: 2025, month: 3, day: 10 }, Date { year: 2026, month: 3, day: 10 }),
+    (Date { year: 2023, month: 3, day: 1 }, Date { year: 2024, month: 3, day: 1 }),
+    (Date { year: 2024, month: 2, day: 29 }, Date { year: 2028, month: 2, day: 29 }),
+  )
+  expect recurs_by(first, next)
+  expect not recurs_by(first, Date.from_day_number(next.day_number() - 1))
+}
+
+test "a stamp's time is any that's read elsewhere, and may have a zone" (
+  hour: Hour,
+  minute: Minute,
+) {
+  for text in clock_texts(hour, minute) {
+    for zone in ["", "+01:00", " +0100", "-05"] {
+      (clock, rest) = time_readings("{text}{zone}: rang")[0]
+      expect (some(clock), rest) == (TimeOfDay.of(hour, minute, 0), ": rang")
+    }
+  }
+}
+
+test "a fraction of a second is skipped" {
+  (clock, rest) = time_readings(each("14:30:05.123Z JS", "14:30:05,1 JS", "2:30:05.123 PM JS"))[0]
+  expect (some(clock), rest) == (TimeOfDay.of(14, 30, 5), " JS")
+}
+
+expect time_readings("2:30 PM:").map(((clock, rest)) => "{clock.hour}{rest}") == ["14:", "2 PM:"]
+expect time_readings(each("2 taps", "25:00", "9:5", "at 2pm", "")).is_empty()
