@@ -30,6 +30,10 @@ const lead_in_words = [
   "between", "dated", "is", "was", "be", "see", "per", "re",
 ]
 
+pub fn is_lead_in(word: Str) -> Bool {
+  lead_in_words.any(known => word.equals_no_case_ascii(known))
+}
+
 // The pairs are how repair notes do end with a lead-in word, as in "heating back on".
 const possible_lead_ins = [
   "before", "after", "due", "booked", "expected", "eta", "w/c", "around", "approx", "approx.",

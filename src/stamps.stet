@@ -22,11 +22,13 @@ pub data Stamp {
   // Its author may be the note's first word, as in "14/03/2026 - Update: rang".
   may_be_heading: Bool,
   has_colon: Bool,  // after its author's name
-  when_size: Size,  // bytes up to the end of the date and time
-  size: Size,       // bytes up to the note's own words
+  lacks_year: Bool = false,
+  date_start: Size,  // bytes before the date
+  when_size: Size,   // bytes up to the end of the date and time, or of all that a pattern matched
+  size: Size,        // bytes up to the note's own words
 }
 
-const max_name_words = 3
+pub const max_name_words = 3
 const ornaments = ascii_set("*-=#~_")
 const margin = ascii_set("> \t")
 
@@ -56,7 +58,7 @@ pub fn Stamp.has_initials_and_colon(self) -> Bool {
   @has_colon and is_initials(letters) and letters != "NB" and not describes_appointment(letters)
 }
 
-fn split_name_word(text: Str) -> (Str, Str) {
+pub fn split_name_word(text: Str) -> (Str, Str) {
   (run, _) = unicode.split_prefix_where(text, c => {
     unicode.is_letter(c) or c.is_digit() or c is '.' | '-' | '_' | '@' | '\'' | '’'
   })
@@ -65,7 +67,7 @@ fn split_name_word(text: Str) -> (Str, Str) {
   (word, text[word.size..])
 }
 
-fn starts_with_capital(text: Str) -> Bool {
+pub fn starts_with_capital(text: Str) -> Bool {
   text.bytes.decode_char(0) is some((c, _)) and unicode.is_upper(c)
 }
 
@@ -195,6 +197,7 @@ pub fn read(line: Str, order: DateOrder) -> Stamp? {
     form: if framed is none { signature.form } else { :signed },
     may_be_heading: framed is none and signature.may_be_heading,
     has_colon: signature.has_colon,
+    date_start: line.size - (framed else start).size,
     when_size: line.size - after_when.size,
     size: line.size - signature.rest.size,
   }

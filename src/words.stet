@@ -20,6 +20,13 @@ fn is_word_char(c: Char) -> Bool { unicode.is_letter(c) or unicode.is_digit(c) }
 
 fn is_apostrophe(c: Char) -> Bool { c is '\'' | '’' }
 
+// Whether a cut at this byte offset would split a word.
+pub fn is_mid_word(text: Str, at: Size) -> Bool {
+  (_, before) = unicode.split_suffix_where(text[..at].last_bytes(4), c => is_word_char(c))
+  next = text[at..].trim_prefix("'").trim_prefix("’")
+  not before.is_empty() and next.bytes.decode_char(0) is some((c, _)) and is_word_char(c)
+}
+
 fn key_of(word: Str) -> Text {
   if word.bytes.is_ascii() and not word.has('\'') { return word.lower_ascii() }
   unicode.fold_full(word.replace("'", "").replace("’", ""))
