@@ -2,6 +2,7 @@
 // wrapped sentence has left at the start of a line.
 import unicode
 import ./dates { DateOrder }
+import ./dialects { Dialect }
 import ./headings { Headed }
 import ./spans { Span }
 import ./stamps { Form, Stamp }
@@ -144,7 +145,7 @@ fn end_of_line(cell: Str, start: Size) -> Size {
 }
 
 // Blank lines between two blocks are in neither.
-pub fn split(cell: Str, order: DateOrder) -> List<Block> {
+pub fn split(cell: Str, dialect: Dialect) -> List<Block> {
   // Nothing in the middle of a line starts a block, however like a stamp it looks.
   claim every block in result { starts_line(cell, block.start) }
 
@@ -157,7 +158,7 @@ pub fn split(cell: Str, order: DateOrder) -> List<Block> {
     is_quoted = dates.skip_spaces(line).starts_with(">")
     was_quoted = blocks.last()?.is_quoted == true
     above = across_margin(above, was_quoted, is_quoted)
-    var stamp = stamps.read(line.trim_end(), order)
+    var stamp = stamps.read(line.trim_end(), dialect.order)
 
     // An unsigned date interrupts a sentence only if the authors so far are really headings.
     may_interrupt = headed is not none and above == :unclear and stamp?.form == :separated
@@ -179,8 +180,8 @@ pub fn split(cell: Str, order: DateOrder) -> List<Block> {
     if not is_quoted and stamp is some(found) {
       if edit headed is some(notes) {
         notes.add(found.when.date)
-      } else if habit is none and found.may_be_heading and is_mostly_unsigned(cell, order) {
-        headed = Headed(cell, order, found.when.date)
+      } else if habit is none and found.may_be_heading and is_mostly_unsigned(cell, dialect.order) {
+        headed = Headed(cell, dialect.order, found.when.date)
       }
 
       habit = habit_after(found, habit)

@@ -1,5 +1,7 @@
+import ./samples
+
 fn texts(cell: Str) -> List<Str> {
-  split(cell, :day_first).map(block => unicode.trim(cell[block.start..block.end]))
+  split(cell, samples.usual()).map(block => unicode.trim(cell[block.start..block.end]))
 }
 
 test "stamped notes are cut apart, with or without full stops" {
@@ -104,13 +106,13 @@ test "whatever word comes last, a signed note and a quotation don't run into eac
     lines = [own[..], quoted[..], "16/03/2026 JS: no access"]
     cell = lines.join(line_break)
     expect texts(cell) == lines
-    expect split(cell, :day_first).all(block => block.stamp is not none)
+    expect split(cell, samples.usual()).all(block => block.stamp is not none)
   }
 }
 
 test "a quoted sentence holds on to its date, even if the date's line has lost its mark" {
   cell = "15/03/2026 - chased\n> booked for\n{each("> ", "")}19/03/2026 - morning"
-  expect split(cell, :day_first).count(block => block.stamp is not none) == 1
+  expect split(cell, samples.usual()).count(block => block.stamp is not none) == 1
 }
 
 test "initials and a colon start a block, whatever word is above them" {
@@ -124,7 +126,7 @@ test "initials and a colon start a block, whatever word is above them" {
   )
   above = each("Reported", "12/03/2026 JS: rang", "12/03/2026 - rang")
   for last in lead_in_words[..] + possible_lead_ins + ["her", "her.", "her:", "her,", "Friday"] {
-    blocks = split("{above} {last}\n{stamp} no access", :day_first)
+    blocks = split("{above} {last}\n{stamp} no access", samples.usual())
     expect blocks.size == 2 and blocks[1].stamp is not none
     expect blocks[1].may_be_mention or not lead_in_words.has(last)
   }
@@ -189,6 +191,8 @@ test "a date stays in a note with a name or a heading, if it's later and its wor
   note = (headed.last_items(1) + dated[..kept]).join("\n")
   cell = (headed + dated).join("\n")
   expect texts(cell).join("|") == (headed[..headed.size - 1] + [note] + dated[kept..]).join("|")
-  expect split(cell, :day_first).filter(block => block.may_be_mention).map(block => block.start)
+  expect split(cell, samples.usual())
+      .filter(block => block.may_be_mention)
+      .map(block => block.start)
     == dated[kept..].first_items(1).filter_map(line => cell.find_bytes(line))
 }

@@ -1,6 +1,6 @@
 // Recognizes a note that has been pasted back into its cell: it has the original's date and time,
 // and the same words after them.
-import ./dates { DateOrder }
+import ./dialects { Dialect }
 import ./phrases { Phrases }
 import ./sequence
 import ./spans { Span }
@@ -32,16 +32,16 @@ pub type Place =
 
 pub type Finder {
   cell: Str,
-  order: DateOrder,
+  dialect: Dialect,
   phrases: read Phrases,
   words: List<Word>,
   by_when: Map<When, List<Original>> = Map(),
 }
 
-pub fn Finder.new(cell: Str, order: DateOrder, phrases: Phrases) -> Finder {
+pub fn Finder.new(cell: Str, dialect: Dialect, phrases: Phrases) -> Finder {
   // Without its last word, "On 10/03/2026 JS wrote:" has the stamp of the note that it introduces.
   compared = words.split(cell).filter(word => not cell[word.start..].starts_with("wrote:"))
-  Finder { cell, order, phrases, words: compared }
+  Finder { cell, dialect, phrases, words: compared }
 }
 
 fn Finder.passage(self, span: Span) -> Passage {
@@ -86,7 +86,7 @@ fn Finder.shared_word_count(self, one: Passage, other: Passage) -> Size {
 // Reads the stamp at `start`, if some note has its date and time. A bare date is only a mention,
 // unless that's all the stamp that the note has.
 fn Finder.known_stamp(self, start: Size, end: Size) -> Stamp? {
-  stamp = try stamps.read(@cell[start..end], @order)
+  stamp = try stamps.read(@cell[start..end], @dialect.order)
   originals = try @by_when.get(stamp.when)
   is_bare = stamp.form == :bare and stamp.when.time is none
   if is_bare and not originals.any(original => original.is_bare) { none } else { stamp }

@@ -3,6 +3,7 @@
 import unicode
 import ./blocks
 import ./dates { DateOrder }
+import ./dialects { Dialect }
 import ./history { Job }
 import ./stamps
 
@@ -24,7 +25,7 @@ fn Evidence.weigh_stamps(edit self, cell: Str) {
   for line in cell.split_in(blocks.line_breaks) { at_most.weigh(stamps.skip_to_date(line)) }
   if at_most == self { return }
 
-  for block in DateOrder.all.flat_map(order => blocks.split(cell, order)) {
+  for block in DateOrder.all.flat_map(order => blocks.split(cell, Dialect { order })) {
     if block.stamp is not none and not block.is_quoted {
       @weigh(stamps.skip_to_date(cell[block.start..block.end]))
     }

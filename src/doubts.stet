@@ -1,7 +1,7 @@
 // The places where unpacking had to guess, or the notes disagree with the job's dates.
 import ./blocks
 import ./dates { DateOrder }
-import ./history { Event, History }
+import ./history { Event, History, Job, Settings }
 import ./phrases
 import ./sequence
 import ./stamps
@@ -55,14 +55,15 @@ fn about_text(cell: Str, event: Event, order: DateOrder) -> List<Doubt> {
 }
 
 // Returns the doubts about each of a history's events.
-pub fn about(cell: Str, job: History, order: DateOrder) -> List<List<Doubt>> {
-  var all = job.events.map(event => about_text(cell, event, order))
+pub fn about(job: Job, story: History, settings: Settings) -> List<List<Doubt>> {
+  (cell, dialect) = (job.notes[..], settings.dialect())
+  var all = story.events.map(event => about_text(cell, event, dialect.order))
   var seen = Set<(stamps.When, Text, Text)>(), last_status: (stamps.When, phrases.Status)? = none
-  is_order_clear = has_one_direction(job.events)
+  is_order_clear = has_one_direction(story.events)
   mentions = Set.of(
-    blocks.split(cell, order).filter(block => block.may_be_mention).map(block => block.start)
+    blocks.split(cell, dialect).filter(block => block.may_be_mention).map(block => block.start)
   )
-  for index, event in job.events {
+  for index, event in story.events {
     :stamped(stamp, start) = event.part.kind else continue
     edit doubts = all[index]
     if mentions.has(start) { doubts.push(:possible_mention) }
@@ -78,7 +79,7 @@ pub fn about(cell: Str, job: History, order: DateOrder) -> List<List<Doubt>> {
       last_status = (stamp.when, phrase.status)
     }
 
-    :counted(open) = job.days else continue
+    :counted(open) = story.days else continue
     if stamp.when.date < open.opened { doubts.push(:before_opening) }
     if stamp.when.date > open.ended { doubts.push(:after_end) }
   }

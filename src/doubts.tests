@@ -2,7 +2,7 @@ import ./samples
 
 fn doubts_in(lines: [Str]) -> List<Doubt> {
   job = samples.job(lines)
-  about(job.notes, history.of(job, samples.settings()), :day_first).flat_map(doubts => doubts)
+  about(job, history.of(job, samples.settings()), samples.settings()).flat_map(doubts => doubts)
 }
 
 const parts = "10/03/2026 JS: awaiting parts"

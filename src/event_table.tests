@@ -3,7 +3,7 @@ import ./samples { Scrap }
 test "the table accounts for every character and every day" (scraps: List<Scrap>, noise: Text) {
   job = samples.job([scraps.map(scrap => scrap.text).join("") + noise])
   story = history.of(job, samples.settings())
-  table = rows(job, story, doubts.about(job.notes, story, :day_first))
+  table = rows(job, story, doubts.about(job, story, samples.settings()))
 
   var positions = List<Int>()
   for row in table {

@@ -2,6 +2,7 @@
 import time { Date }
 import unicode
 import ./dates { DateOrder }
+import ./dialects { Dialect }
 import ./notes { Part }
 import ./phrases { Phrase, Phrases, Status }
 import ./stamps { Stamp }
@@ -12,6 +13,8 @@ pub data Job { row: Size, id: Text, opened: Text, closed: Text, notes: Text }
 
 // A job that's still open is counted up to `as_of`.
 pub data Settings { phrases: Phrases, order: DateOrder, as_of: Date }
+
+pub fn Settings.dialect(self) -> Dialect { Dialect { order: @order } }
 
 // `note` is the part's text on one line, without an entry's stamp.
 pub data Event { part: Part, note: Text, phrase: Phrase? }
@@ -216,7 +219,7 @@ fn time_open(job: Job, events: [Event], settings: Settings) -> TimeOpen {
 pub fn of(job: Job, settings: Settings) -> History {
   // The events are the cell's entries and copies, and only a stamped entry has a phrase.
   claim result.events.map(event => event.part)
-    == notes.unpack(job.notes, settings.order, settings.phrases)
+    == notes.unpack(job.notes, settings.dialect(), settings.phrases)
   claim every event in result.events {
     if event.phrase is not none { event.part.kind is :stamped(_, _) }
   }
@@ -233,7 +236,7 @@ pub fn of(job: Job, settings: Settings) -> History {
       and totals.tenant + totals.office + totals.contractor == days_open
   }
 
-  parts = notes.unpack(job.notes, settings.order, settings.phrases)
+  parts = notes.unpack(job.notes, settings.dialect(), settings.phrases)
   events = parts.map(part => event_for(job.notes, part, settings.phrases))
   days = Days.counted(time_open(job, events, settings)) catch problem { Days.not_counted(problem) }
   History { events, days }

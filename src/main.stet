@@ -103,7 +103,7 @@ fn tabulate<Row: csv.Csv>(
   writer.write_header<Row>()
   for job in jobs {
     story = history.of(job, settings)
-    for row in rows_for(job, story, doubts.about(job.notes, story, settings.order)) {
+    for row in rows_for(job, story, doubts.about(job, story, settings)) {
       writer.write_record(row) catch _ { panic("a row has only plain cells") }
     }
 

@@ -1,7 +1,7 @@
 // Unpacks a notes cell into its entries, oldest first, and the copies that were pasted into them.
 import ./blocks { Block }
 import ./copies { Finder, Match, Place }
-import ./dates { DateOrder }
+import ./dialects { Dialect }
 import ./phrases { Phrases }
 import ./sequence
 import ./spans { Cut, Span, times_covered }
@@ -85,10 +85,10 @@ type Unpacker {
   claim every part in @parts { starts_block(part, @blocks) }
   claim numbered_by_date(@parts)
 
-fn Unpacker.new(cell: Str, order: DateOrder, phrases: Phrases) -> Unpacker {
+fn Unpacker.new(cell: Str, dialect: Dialect, phrases: Phrases) -> Unpacker {
   Unpacker {
-    blocks: blocks.split(cell, order),
-    finder: Finder(cell, order, phrases),
+    blocks: blocks.split(cell, dialect),
+    finder: Finder(cell, dialect, phrases),
     parts: [Part { entry: undated_entry, kind: :undated }],
   }
 }
@@ -356,11 +356,11 @@ fn Unpacker.mark_block(edit self, host: Size, index: Size) {
 }
 
 // Returns the parts, with no spans yet, and the cuts between them from top to bottom.
-fn plan(cell: Str, order: DateOrder, phrases: Phrases) -> (List<Part>, List<Cut>) {
-  claim every part in result.0 { starts_block(part, blocks.split(cell, order)) }
+fn plan(cell: Str, dialect: Dialect, phrases: Phrases) -> (List<Part>, List<Cut>) {
+  claim every part in result.0 { starts_block(part, blocks.split(cell, dialect)) }
   claim numbered_by_date(result.0)
 
-  var unpacker = Unpacker(cell, order, phrases)
+  var unpacker = Unpacker(cell, dialect, phrases)
   unpacker.rejoin_pastes()
   unpacker.find_entries()
   unpacker.find_leading_copies()
@@ -373,12 +373,12 @@ fn plan(cell: Str, order: DateOrder, phrases: Phrases) -> (List<Part>, List<Cut>
 
 // Returns each entry in order, followed by the copies in it. The phrases only help to tell where a
 // paste that stops short ends.
-pub fn unpack(cell: Str, order: DateOrder, phrases: Phrases) -> List<Part> {
+pub fn unpack(cell: Str, dialect: Dialect, phrases: Phrases) -> List<Part> {
   // Every byte of the cell is in exactly one entry or marked copy.
   claim every at in 0..cell.size { result.sum(part => times_covered(part.spans, at)) == 1 }
 
   // An entry starts only where the cell was cut at a stamp, so never in the middle of a line.
-  claim every part in result { starts_block(part, blocks.split(cell, order)) }
+  claim every part in result { starts_block(part, blocks.split(cell, dialect)) }
   claim every part in result {
     if part.kind is :stamped(_, start) { blocks.starts_line(cell, start) }
   }
@@ -388,7 +388,7 @@ pub fn unpack(cell: Str, order: DateOrder, phrases: Phrases) -> List<Part> {
     every earlier in 0..later { in_date_order(result[earlier], result[later]) }
   }
 
-  (planned, cuts) = plan(cell, order, phrases)
+  (planned, cuts) = plan(cell, dialect, phrases)
   shares = spans.share_out(cell.size, cuts, planned.size)
   var parts = List<Part>()
   for index, share in shares {

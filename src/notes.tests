@@ -14,7 +14,7 @@ fn described(cell: Str, part: Part) -> Text {
 
 fn unpacked(lines: [Str]) -> List<Text> {
   cell = lines.join("\n")
-  unpack(cell, :day_first, samples.settings().phrases).map(part => described(cell, part))
+  unpack(cell, samples.usual(), samples.settings().phrases).map(part => described(cell, part))
 }
 
 const first = "10/03/2026 JS: awaiting parts"
@@ -200,7 +200,7 @@ test "a note whose stamp is a bare date can be pasted into a sentence" {
 
 test "an entry's text begins with its stamp" (scraps: List<Scrap>) {
   cell = scraps.map(scrap => scrap.text).join("")
-  for part in unpack(cell, :day_first, samples.settings().phrases) {
+  for part in unpack(cell, samples.usual(), samples.settings().phrases) {
     :stamped(stamp, start) = part.kind else continue
     first_span = part.spans[0]
     expect first_span.start == start
@@ -352,7 +352,7 @@ table Piece | text: Str {
 
 test "a line with a date, initials and a colon begins an entry or a copy" (pieces: List<Piece>) {
   cell = pieces.map(piece => piece.text).join("")
-  parts = unpack(cell, :day_first, samples.settings().phrases)
+  parts = unpack(cell, samples.usual(), samples.settings().phrases)
   for at in 1..cell.size {
     if not cell[at - 1..].starts_with("\n1") { continue }
     expect parts.any(part => match part.kind {

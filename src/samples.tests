@@ -1,5 +1,6 @@
 // Helpers that the tests of several modules share.
 import time { Date }
+import ./dialects { Dialect }
 import ./history { Job, Settings }
 import ./phrases { Phrase, Phrases, Status }
 
@@ -9,6 +10,8 @@ pub table phrase_for(status: Status) -> Str {
   :contractor => "awaiting parts"
   :closed     => "job done"
 }
+
+pub fn usual() -> Dialect { Dialect { order: :day_first } }
 
 pub fn march(day: Int) -> Date { Date.of(2026, 3, day) else panic("March has that day") }
 

@@ -5,7 +5,7 @@ import ./staff
 
 fn summarized(job: Job) -> Row {
   story = history.of(job, samples.settings())
-  row(job, story, doubts.about(job.notes, story, :day_first))
+  row(job, story, doubts.about(job, story, samples.settings()))
 }
 
 test "notes from after the --as-of date don't say who a job is waiting on" {
@@ -57,8 +57,9 @@ fn days_waiting_on(party: Str, table: [event_table.Row]) -> Int {
 }
 
 fn checked_summary(job: Job, as_of: Date) -> Row {
-  story = history.of(job, history.Settings { ..samples.settings(), as_of })
-  found = doubts.about(job.notes, story, :day_first)
+  settings = history.Settings { ..samples.settings(), as_of }
+  story = history.of(job, settings)
+  found = doubts.about(job, story, settings)
   summary = row(job, story, found)
   expect summary == read_off(event_table.rows(job, story, found))
   summary
@@ -120,8 +121,9 @@ fn outcome(lines: [Str], more_phrases: [Phrase] = []) -> Text {
   for (text, status) in owners_table { table.add(Phrase { text, status }) }
   for phrase in more_phrases { table.add(phrase) }
   job = samples.job(lines)
-  story = history.of(job, history.Settings { ..samples.settings(), phrases: table })
-  summary = row(job, story, doubts.about(job.notes, story, :day_first))
+  settings = history.Settings { ..samples.settings(), phrases: table }
+  story = history.of(job, settings)
+  summary = row(job, story, doubts.about(job, story, settings))
   state = if summary.closed is some(date) { "closed {date}" } else { summary.waiting_on }
   days = [summary.tenant_days, summary.office_days, summary.contractor_days]
   "{state} {days.filter_map(count => count).map(count => "{count}").join(",")} {summary.check}".trim()
