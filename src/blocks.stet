@@ -158,13 +158,15 @@ pub fn split(cell: Str, dialect: Dialect) -> List<Block> {
     is_quoted = dates.skip_spaces(line).starts_with(">")
     was_quoted = blocks.last()?.is_quoted == true
     above = across_margin(above, was_quoted, is_quoted)
-    var stamp = stamps.read(line.trim_end(), dialect.order)
+    var stamp = dialect.read(cell, Span { start, end })
 
     // An unsigned date interrupts a sentence only if the authors so far are really headings.
     may_interrupt = headed is not none and above == :unclear and stamp?.form == :separated
     is_in_doubt = may_interrupt and habit == :signed
     if stamp is some(found) {
-      is_mention = if is_in_doubt and headed is some(notes) {
+      is_mention = if dialect.has_patterns() {
+        above == :leads_in and found.form != :signed
+      } else if is_in_doubt and headed is some(notes) {
         not is_quoted and notes.holds(blocks[blocks.size - 1].start, Span { start, end }, found)
       } else {
         not starts_block(found, above, habit)
@@ -173,9 +175,14 @@ pub fn split(cell: Str, dialect: Dialect) -> List<Block> {
       if is_mention { stamp = none }
     }
 
-    may_be_mention =
-      stamp is some(found) and (is_in_doubt or resembles_booking(found, above, habit))
     is_led_into = above == :leads_in
+    may_be_mention = stamp is some(found)
+      and if dialect.has_patterns() {
+        is_led_into
+      } else {
+        is_in_doubt or resembles_booking(found, above, habit)
+      }
+
     may_be_in_paste = is_led_into or may_interrupt
     if not is_quoted and stamp is some(found) {
       if edit headed is some(notes) {

@@ -1,4 +1,36 @@
-// How one job's stamps are written.
+// How one job's stamps are written: as the user's patterns say, or else in any of the usual ways.
+import time { Date }
+import ./blocks
 import ./dates { DateOrder }
+import ./patterns { Pattern, Subject }
+import ./spans { Span }
+import ./stamps { Stamp }
 
-pub data Dialect { order: DateOrder }
+// `opened` is the job's opening date in the export, if it has one that can be read.
+pub data Dialect { order: DateOrder, patterns: [Pattern] = [], opened: Date? = none }
+
+pub fn Dialect.has_patterns(self) -> Bool { not @patterns.is_empty() }
+
+fn Dialect.subject(self, text: Str) -> Subject { Subject { text, order: @order, opened: @opened } }
+
+// Reads the stamp that one pattern finds at the start of a line, after any indent or > marks.
+pub fn Dialect.read_by(self, pattern: Pattern, cell: Str, line: Span) -> Stamp? {
+  text = cell[line.start..line.end].trim_end_chars(blocks.line_breaks)
+  start = text.size - stamps.skip_margin(text).size
+  below = if text[..start].has('>') {
+    stamps.skip_margin(cell[line.end..])
+  } else {
+    cell[line.end..]
+  }
+
+  pattern.read(@subject(text), start, below)
+}
+
+// Reads the stamp that a line starts with.
+pub fn Dialect.read(self, cell: Str, line: Span) -> Stamp? {
+  if not @has_patterns() {
+    return stamps.read(cell[line.start..line.end].trim_end(), @order)
+  }
+
+  patterns.longest(@patterns.filter_map(pattern => @read_by(pattern, cell, line)))
+}

@@ -56,7 +56,7 @@ fn about_text(cell: Str, event: Event, order: DateOrder) -> List<Doubt> {
 
 // Returns the doubts about each of a history's events.
 pub fn about(job: Job, story: History, settings: Settings) -> List<List<Doubt>> {
-  (cell, dialect) = (job.notes[..], settings.dialect())
+  (cell, dialect) = (job.notes[..], settings.dialect(job))
   var all = story.events.map(event => about_text(cell, event, dialect.order))
   var seen = Set<(stamps.When, Text, Text)>(), last_status: (stamps.When, phrases.Status)? = none
   is_order_clear = has_one_direction(story.events)

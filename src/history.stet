@@ -4,6 +4,7 @@ import unicode
 import ./dates { DateOrder }
 import ./dialects { Dialect }
 import ./notes { Part }
+import ./patterns { Pattern }
 import ./phrases { Phrase, Phrases, Status }
 import ./stamps { Stamp }
 import ./waiting { Account, Party, Turn }
@@ -12,9 +13,12 @@ import ./waiting { Account, Party, Turn }
 pub data Job { row: Size, id: Text, opened: Text, closed: Text, notes: Text }
 
 // A job that's still open is counted up to `as_of`.
-pub data Settings { phrases: Phrases, order: DateOrder, as_of: Date }
+pub data Settings { phrases: Phrases, order: DateOrder, as_of: Date, patterns: List<Pattern> = [] }
 
-pub fn Settings.dialect(self) -> Dialect { Dialect { order: @order } }
+pub fn Settings.dialect(self, job: Job) -> Dialect {
+  opened = if @patterns.is_empty() { none } else { dates.parse_cell(job.opened, @order) }
+  Dialect { order: @order, patterns: @patterns, opened }
+}
 
 // `note` is the part's text on one line, without an entry's stamp.
 pub data Event { part: Part, note: Text, phrase: Phrase? }
@@ -63,8 +67,9 @@ fn event_for(cell: Str, part: Part, phrases: Phrases) -> Event {
   :stamped(stamp, start) = part.kind
     else return Event { part, note: on_one_line(pieces(cell, part)), phrase: none }
 
-  // The search takes in the author, since "14/03/2026 No Access - left card" seems to have one. The
-  // full stops keep a phrase from being made of words on either side of a copy.
+  // Unless a pattern matched it, the search takes in the author, since "14/03/2026 No Access - left
+  // card" seems to have one. The full stops keep a phrase from being made of words on either side
+  // of a copy.
   Event {
     part,
     note: on_one_line(pieces(cell, part, start + stamp.size)),
@@ -219,7 +224,7 @@ fn time_open(job: Job, events: [Event], settings: Settings) -> TimeOpen {
 pub fn of(job: Job, settings: Settings) -> History {
   // The events are the cell's entries and copies, and only a stamped entry has a phrase.
   claim result.events.map(event => event.part)
-    == notes.unpack(job.notes, settings.dialect(), settings.phrases)
+    == notes.unpack(job.notes, settings.dialect(job), settings.phrases)
   claim every event in result.events {
     if event.phrase is not none { event.part.kind is :stamped(_, _) }
   }
@@ -236,7 +241,7 @@ pub fn of(job: Job, settings: Settings) -> History {
       and totals.tenant + totals.office + totals.contractor == days_open
   }
 
-  parts = notes.unpack(job.notes, settings.dialect(), settings.phrases)
+  parts = notes.unpack(job.notes, settings.dialect(job), settings.phrases)
   events = parts.map(part => event_for(job.notes, part, settings.phrases))
   days = Days.counted(time_open(job, events, settings)) catch problem { Days.not_counted(problem) }
   History { events, days }

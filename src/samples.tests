@@ -2,6 +2,7 @@
 import time { Date }
 import ./dialects { Dialect }
 import ./history { Job, Settings }
+import ./patterns
 import ./phrases { Phrase, Phrases, Status }
 
 pub table phrase_for(status: Status) -> Str {
@@ -19,6 +20,10 @@ pub fn settings() -> Settings {
   var table = Phrases()
   for status in Status.all { table.add(Phrase { text: phrase_for(status), status }) }
   Settings { phrases: table, order: :day_first, as_of: march(31) }
+}
+
+pub fn stamped(texts: [Str]) -> Settings {
+  Settings { ..settings(), patterns: texts.map(text => patterns.parse(text)) }
 }
 
 pub fn job(lines: [Str], opened: Str = "01/03/2026", closed: Str = "") -> Job {
