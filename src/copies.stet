@@ -1,5 +1,7 @@
 // Recognizes a note that has been pasted back into its cell: it has the original's date and time,
-// and the same words after them.
+// and the same words after them. A stamp that a pattern matched is left out of those words, and
+// only its author has to be the same.
+import unicode
 import ./dialects { Dialect }
 import ./phrases { Phrases }
 import ./sequence
@@ -11,8 +13,12 @@ import ./blocks
 // `original` is the id that the note was remembered by, and `end` is where the copy stops.
 pub data Match { original: Size, end: Size, is_cut_short: Bool = false }
 
-// A run of the cell's words, by their positions in its list of words. `end` is a byte offset.
-type Passage { first: Size, count: Size, end: Size }
+// A run of the cell's words, by their positions in its list of words. `start` and `end` are byte
+// offsets.
+type Passage { first: Size, count: Size, start: Size, end: Size }
+
+// A stamp in a sentence, and the offset that its own are counted from.
+type Sighting { start: Size, stamp: Stamp }
 
 type Original {
   id: Size,
@@ -20,6 +26,8 @@ type Original {
   signature_words: Size = 0,
   is_date_alone: Bool = false,
   is_bare: Bool = false,
+  author: Text? = none,  // as a key, if a pattern matched its stamp
+  stamp_size: Size = 0,
 }
 
 // Lines that begin as a note does and then differ are a paste that stops short, with new lines
@@ -47,7 +55,11 @@ pub fn Finder.new(cell: Str, dialect: Dialect, phrases: Phrases) -> Finder {
 fn Finder.passage(self, span: Span) -> Passage {
   first = @words.partition_point(word => word.start < span.start)
   count = @words[first..].partition_point(word => word.start < span.end)
-  Passage { first, count, end: span.end }
+  Passage { first, count, start: span.start, end: span.end }
+}
+
+fn Finder.author_key(self, stamp: Stamp) -> Text? {
+  if @dialect.has_patterns() { words.keys(stamp.author).join("") } else { none }
 }
 
 // `span` is the note's text after its date and time, here and below.
@@ -55,8 +67,15 @@ pub fn Finder.remember(edit self, id: Size, stamp: Stamp, span: Span) {
   passage = @passage(span)
   signature_words = words.split(@cell[span.start..][..stamp.size - stamp.when_size]).size
   is_date_alone = stamp.form != :signed and stamp.when.time is none
-  @by_when.get_or_insert(stamp.when, [])
-    .push(Original { id, passage, signature_words, is_date_alone, is_bare: stamp.form == :bare })
+  @by_when.get_or_insert(stamp.when, []).push(Original {
+    id,
+    passage,
+    signature_words,
+    is_date_alone,
+    is_bare: stamp.form == :bare,
+    author: @author_key(stamp),
+    stamp_size: stamp.when_size,
+  })
 }
 
 pub fn Finder.forget_all(edit self) { @by_when.clear() }
@@ -92,6 +111,47 @@ fn Finder.known_stamp(self, start: Size, end: Size) -> Stamp? {
   if is_bare and not originals.any(original => original.is_bare) { none } else { stamp }
 }
 
+// Reads a date and time and then an original's author, as in "On 10/03/2026, JS wrote:", whatever
+// pattern the original has.
+fn Finder.restated_stamp(self, start: Size, end: Size) -> Stamp? {
+  stamp = try @known_stamp(start, end)
+  after = @passage(Span { start: start + stamp.when_size, end })
+  authors =
+    @by_when[stamp.when].filter_map(each => if each.passage.count > 0 { each.author } else { none })
+  var author = "", size = stamp.when_size
+  for word in @words[after.first..][..after.count] {
+    if not authors.any(known => known.starts_with(author + word.key)) { break }
+    author += word.key
+    size = word.end - start
+  }
+
+  if authors.has(author) { Stamp { ..stamp, author, when_size: size, size } } else { none }
+}
+
+// The stamps of notes that could be pasted at the word that begins at `start`. A pattern's opening
+// marks come before that word.
+fn Finder.sightings(self, start: Size, within: Span) -> List<Sighting> {
+  if not @dialect.has_patterns() {
+    return [Sighting { start, stamp: @known_stamp(start, within.end) else return [] }]
+  }
+
+  (before, _) =
+    unicode.split_suffix_where(@cell[within.start..start], c => not words.is_word_char(c))
+  var found = List<Sighting>()
+  for at in within.start + before.size..=start {
+    if not @cell.is_boundary(at) or @cell[at].is_space() { continue }
+    for stamp in @dialect.readings(@cell[at..within.end]) {
+      if @by_when.get(stamp.when) is some(originals)
+          and originals.any(original => original.author == @author_key(stamp)) {
+        found.push(Sighting { start: at, stamp })
+      }
+    }
+  }
+
+  if @restated_stamp(start, within.end) is some(stamp) { found.push(Sighting { start, stamp }) }
+  found
+}
+
 // How many of the words that a passage shares with an original were pasted, if the two then differ.
 // The new words may begin as the original went on, as "awaiting quote" does for "awaiting parts".
 fn Finder.pasted_word_count(
@@ -122,42 +182,70 @@ fn Finder.pasted_word_count(
   if may_be_chance { 0 } else { count }
 }
 
+// A stamp that a pattern matched may be all that's pasted. With words after it, it's a copy only if
+// it's all that the original has, or if its own words would otherwise count as a phrase.
+fn Finder.compare_stamp_alone(self, original: Original, passage: Passage, place: Place) -> Match? {
+  is_signed = not (try original.author).is_empty()
+  is_whole = original.passage.count == 0
+  found = Match { original: original.id, end: passage.end, is_cut_short: not is_whole }
+  if passage.count == 0 and (is_whole or is_signed) { return found }
+
+  stamp = @cell[..original.passage.start].last_bytes(original.stamp_size)
+  line_end = @line_after(passage.first - 1)
+  is_copy = match place {
+    :own_lines => is_whole and line_end is not none
+    :in_sentence => is_whole or @phrases.last_in(stamp) is not none
+    :where_a_note_could_be | :in_sentence_or_a_note => false
+  }
+
+  if not is_copy { return none }
+  Match { ..found, end: (line_end else passage.start).clamp(passage.start, passage.end) }
+}
+
 // A paste may stop short of its original, or have someone's new words after it. One that starts a
 // line has to end one, or run into another paste, since "JS: rang tenant again" isn't a copy of
 // that day's "JS: rang tenant".
 fn Finder.compare(self, original: Original, passage: Passage, place: Place) -> Match? {
   shared = @shared_word_count(original.passage, passage)
-  if shared == 0 { return none }
+  if shared == 0 { return @compare_stamp_alone(original, passage, place) }
 
   // A whole copy has the original's own words, but may leave out what was pasted after those.
   is_whole = shared == original.passage.count
-    or @known_stamp(@words[original.passage.first + shared].start, @cell.size) is not none
+    or not @sightings(@words[original.passage.first + shared].start, Span {
+      start: original.passage.start,
+      end: @cell.size,
+    }).is_empty()
+
   if shared == passage.count {
     return Match { original: original.id, end: passage.end, is_cut_short: not is_whole }
   }
 
   if not is_whole and place == :where_a_note_could_be { return none }
   count = if is_whole { shared } else { @pasted_word_count(original, passage, shared, place) }
-  if count <= original.signature_words { return none }
+  if count <= original.signature_words { return @compare_stamp_alone(original, passage, place) }
   last = passage.first + count - 1
   line_end = @line_after(last)
   if line_end is none
       and place is :own_lines | :where_a_note_could_be
-      and @paste_at(@words[last + 1].start, passage.end, none) is none {
+      and @paste_at(@words[last + 1].start, Span { start: passage.start, end: passage.end }, none)
+        is none {
     return none
   }
 
   Match { original: original.id, end: line_end else @words[last].end, is_cut_short: not is_whole }
 }
 
-fn Finder.longest_match(self, originals: [Original], span: Span, place: Place) -> Match? {
-  passage = @passage(span)
-  originals.filter_map(original => @compare(original, passage, place)).max_by(found => found.end)
-}
-
 // Finds the note that this text is a copy of, or begins with a copy of.
-pub fn Finder.find(self, when: When, span: Span, place: Place) -> Match? {
-  @longest_match(try @by_when.get(when), span, place)
+pub fn Finder.find(self, stamp: Stamp, span: Span, place: Place) -> Match? {
+  originals = try @by_when.get(stamp.when)
+  (passage, author) = (@passage(span), @author_key(stamp))
+  originals
+    .filter_map(original => if original.author == author {
+      @compare(original, passage, place)
+    } else {
+      none
+    })
+    .max_by(found => found.end)
 }
 
 // Whether this text is a copy of another in the cell, or begins with one.
@@ -165,21 +253,26 @@ pub fn Finder.compare_spans(self, id: Size, original: Span, span: Span) -> Match
   @compare(Original { id, passage: @passage(original) }, @passage(span), :where_a_note_could_be)
 }
 
-// Finds the note that's pasted at `start`, in a sentence. `written` is when the sentence was, since
-// an unsigned date from after that is a booking.
-fn Finder.paste_at(self, start: Size, end: Size, written: When?) -> Match? {
-  stamp = try @known_stamp(start, end)
-  is_later = written is some(when) and sequence.is_earlier(when, stamp.when)
-  if is_later and stamp.form != :signed { return none }
-  @find(stamp.when, Span { start: start + stamp.when_size, end }, :in_sentence)
+// Finds the note that's pasted at the word that begins at `start`, in a sentence. `written` is when
+// the sentence was, since an unsigned date from after that is a booking.
+fn Finder.paste_at(self, start: Size, within: Span, written: When?) -> (Sighting, Match)? {
+  @sightings(start, within)
+    .filter_map(seen => {
+      is_later = written is some(when) and sequence.is_earlier(when, seen.stamp.when)
+      if is_later and seen.stamp.form != :signed { return none }
+      text = Span { start: seen.start + seen.stamp.when_size, end: within.end }
+      (seen, try @find(seen.stamp, text, :in_sentence))
+    })
+    .max_by(((seen, found)) => (found.end, -seen.start))
 }
 
 // Finds the first note that's pasted into a sentence with its stamp, and where it starts.
 pub fn Finder.find_in_sentence(self, span: Span, written: When?) -> (Size, Match)? {
   passage = @passage(span)
   for word in @words[passage.first..][..passage.count] {
-    found = @paste_at(word.start, span.end, written) else continue
-    return (span.start + stamps.trim_frame(@cell[span.start..word.start]).size, found)
+    (seen, found) = @paste_at(word.start, span, written) else continue
+    if @dialect.has_patterns() { return (seen.start, found) }
+    return (span.start + stamps.trim_frame(@cell[span.start..seen.start]).size, found)
   }
 
   none
@@ -189,7 +282,7 @@ pub fn Finder.find_in_sentence(self, span: Span, written: When?) -> (Size, Match
 pub fn Finder.end_of_pastes(self, span: Span) -> Size? {
   passage = @passage(span)
   @words[passage.first..][..passage.count]
-    .filter_map(word => @paste_at(word.start, @cell.size, none)?.end)
+    .filter_map(word => @paste_at(word.start, Span { ..span, end: @cell.size }, none)?.1.end)
     .filter(end => end == @cell.size or blocks.line_breaks.has(@cell[end - 1]))
     .max()
 }

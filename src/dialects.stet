@@ -26,6 +26,11 @@ pub fn Dialect.read_by(self, pattern: Pattern, cell: Str, line: Span) -> Stamp? 
   pattern.read(@subject(text), start, below)
 }
 
+// Each way in which a pattern can read the start of a text, which may be in mid-line.
+pub fn Dialect.readings(self, text: Str) -> List<Stamp> {
+  @patterns.flat_map(pattern => pattern.readings(@subject(text), 0))
+}
+
 // Reads the stamp that a line starts with.
 pub fn Dialect.read(self, cell: Str, line: Span) -> Stamp? {
   if not @has_patterns() {

@@ -104,8 +104,7 @@ table place_of(may_be_in_sentence: Bool, could_be_note: Bool, is_trial: Bool) ->
 // A note doesn't lead into a paste of itself.
 fn Unpacker.may_be_in_sentence(self, candidate: Candidate) -> Bool {
   @blocks[candidate.block].is_led_into
-    and @finder.find(candidate.stamp.when, candidate.text, :in_sentence)?.original
-      != candidate.block - 1
+    and @finder.find(candidate.stamp, candidate.text, :in_sentence)?.original != candidate.block - 1
 }
 
 // Goes through the candidates in one order, and returns those that aren't copies of earlier ones.
@@ -127,7 +126,7 @@ fn Unpacker.originals_in(
     is_out_of_place = is_after_newer[turn] or candidate.stamp.when.time is not none
     could_be_note = not (is_below_newer[index] and is_out_of_place)
     place = place_of(@may_be_in_sentence(candidate), could_be_note, is_trial)
-    if @finder.find(candidate.stamp.when, candidate.text, place) is none {
+    if @finder.find(candidate.stamp, candidate.text, place) is none {
       @finder.remember(candidate.block, candidate.stamp, candidate.text)
       originals.push(index)
     }
@@ -183,8 +182,7 @@ fn Unpacker.blocks_inside_pastes(self, is_quoted: Bool, copied: Set<Size>) -> Li
 
 // New words after a paste show which of two is the original. Without any, only their places can.
 fn Unpacker.is_likely_copy(self, candidate: Candidate) -> Bool {
-  found =
-    @finder.find(candidate.stamp.when, candidate.text, :in_sentence_or_a_note) else return false
+  found = @finder.find(candidate.stamp, candidate.text, :in_sentence_or_a_note) else return false
   found.end < candidate.text.end
 }
 
@@ -252,7 +250,7 @@ fn Unpacker.find_entries(edit self) {
 fn Unpacker.leading_copy(self, index: Size) -> Match? {
   if @entry_by_block.has(index) { return none }
   stamp = try @blocks[index].stamp
-  @finder.find(stamp.when, after_when(@blocks[index], stamp), :own_lines)
+  @finder.find(stamp, after_when(@blocks[index], stamp), :own_lines)
 }
 
 fn Unpacker.find_leading_copies(edit self) {
