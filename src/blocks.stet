@@ -183,7 +183,13 @@ pub fn split(cell: Str, dialect: Dialect) -> List<Block> {
         is_in_doubt or resembles_booking(found, above, habit)
       }
 
-    may_be_in_paste = is_led_into or may_interrupt
+    // A match starts a block whatever is above it, so a paste that's wrapped again can make one.
+    may_be_in_paste = if dialect.has_patterns() {
+      blocks.last()?.is_quoted == is_quoted
+    } else {
+      is_led_into or may_interrupt
+    }
+
     if not is_quoted and stamp is some(found) {
       if edit headed is some(notes) {
         notes.add(found.when.date)

@@ -278,11 +278,37 @@ pub fn Finder.find_in_sentence(self, span: Span, written: When?) -> (Size, Match
   none
 }
 
-// The furthest end of a line that's reached by a paste that begins in this text.
-pub fn Finder.end_of_pastes(self, span: Span) -> Size? {
+fn Finder.ends_line(self, end: Size) -> Bool {
+  end == @cell.size or blocks.line_breaks.has(@cell[end - 1])
+}
+
+// The furthest end of a line that's reached by a paste that begins in this text. A paste may end
+// anywhere if the text stops in the middle of its stamp, unless that's only the `next` line's stamp
+// with a word such as "Friday" before it.
+pub fn Finder.end_of_pastes(self, span: Span, next: Stamp) -> Size? {
   passage = @passage(span)
   @words[passage.first..][..passage.count]
-    .filter_map(word => @paste_at(word.start, Span { ..span, end: @cell.size }, none)?.1.end)
-    .filter(end => end == @cell.size or blocks.line_breaks.has(@cell[end - 1]))
+    .filter_map(word => {
+      (seen, found) = try @paste_at(word.start, Span { ..span, end: @cell.size }, none)
+      is_split = @dialect.has_patterns() and seen.start + seen.stamp.size > span.end
+      if is_split and seen.stamp.when == next.when and seen.stamp.author == next.author {
+        return none
+      }
+
+      if is_split or @ends_line(found.end) { found.end } else { none }
+    })
     .max()
+}
+
+// Whether a block's stamp is really someone else's in a paste, as in "Told JS 02/03/2026: rang",
+// which a pattern takes for a note by "Told JS".
+pub fn Finder.hides_paste(self, stamp: Stamp, block: Span) -> Bool {
+  if not @dialect.has_patterns() or not @by_when.has(stamp.when) { return false }
+  passage = @passage(Span { ..block, end: block.start + stamp.date_start + 1 })
+  @words[passage.first..][..passage.count].any(word => {
+    (seen, found) = @paste_at(word.start, block, none) else return false
+    not seen.stamp.author.is_empty()
+      and @author_key(seen.stamp) != @author_key(stamp)
+      and (not found.is_cut_short or @ends_line(found.end))
+  })
 }

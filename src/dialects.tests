@@ -115,3 +115,45 @@ test "a quotation is matched to its original" {
   expect events([pattern], [stamp, "No access", "> {stamp}", "> No access"]).last()
     == "copy of 1: > {stamp} > No access"
 }
+
+test "the words before a paste aren't taken for its author" {
+  (first, newer) = ("JS 02/03/2026: awaiting parts", "AB 09/03/2026: rang")
+  (before, after) = (each("Told", "Told Ann"), each("", " today", "\ntoday"))
+  expected = [
+    "2 JS: awaiting parts (awaiting parts)",
+    "9 AB: rang {before}{after.replace("\n", " ")}",
+    "copy of 1: {first}",
+  ]
+  expect events([signed], [first, newer, "{before} {first}{after}"]) == expected
+  expect events([signed], [newer, "{before} {first}{after}", first]) == expected
+}
+
+test "two people whose names end alike may write the same on one day" {
+  expect events([signed], ["Lee 02/03/2026: rang", "Ann Lee 02/03/2026: rang"])
+    == ["2 Lee: rang", "2 Ann Lee: rang"]
+}
+
+test "a paste is a copy wherever it's wrapped, even in its stamp or at a match of its own" {
+  patterns = [`{author} ({date} {time}):`, unsigned]
+  original = "Mary Jo Smith (2 Mar 2026 14:30): Acme said 14/03/2026 - awaiting parts"
+  (newer, before) = ("AB (09/03/2026 10:00): rang", each("\n", " about ", ", see\n"))
+  for at in 0..original.size {
+    if original[at] != ' ' { continue }
+    host = "{newer}{before}{original[..at]}\n{original[at + 1..]}\nno access"
+    for lines in [[original, host], [host, original]] {
+      found = events(patterns, lines)
+      expect found.size == 3 and found[2] == "copy of 1: {original}"
+      expect found[1].ends_with(" no access (no access)")
+    }
+  }
+}
+
+test "new words may follow a paste that's wrapped in its stamp" {
+  lines = [
+    "Jo Smith 02/03/2026: rang",
+    "AB 09/03/2026: told her Jo",
+    "Smith 02/03/2026: rang. No access",
+  ]
+  expect events([signed], lines)[1..]
+    == ["9 AB: told her . No access (no access)", "copy of 1: Jo Smith 02/03/2026: rang"]
+}

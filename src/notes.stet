@@ -74,6 +74,7 @@ type Continuation { entry: Size, stamp_block: Size, depth: Size, span: Span }
 type Unpacker {
   blocks: List<Block>,
   finder: Finder,
+  has_patterns: Bool,
   likely_copies: Set<Size> = Set(),  // the offsets of blocks that a sentence leads into
   entry_by_block: Map<Size, Size> = Map(),
   leading_copies: List<Match?> = [],  // the copy that each block starts with
@@ -89,6 +90,7 @@ fn Unpacker.new(cell: Str, dialect: Dialect, phrases: Phrases) -> Unpacker {
   Unpacker {
     blocks: blocks.split(cell, dialect),
     finder: Finder(cell, dialect, phrases),
+    has_patterns: dialect.has_patterns(),
     parts: [Part { entry: undated_entry, kind: :undated }],
   }
 }
@@ -126,6 +128,8 @@ fn Unpacker.originals_in(
     is_out_of_place = is_after_newer[turn] or candidate.stamp.when.time is not none
     could_be_note = not (is_below_newer[index] and is_out_of_place)
     place = place_of(@may_be_in_sentence(candidate), could_be_note, is_trial)
+    block = Span { ..candidate.text, start: @blocks[candidate.block].start }
+    if is_below_newer[index] and @finder.hides_paste(candidate.stamp, block) { continue }
     if @finder.find(candidate.stamp, candidate.text, place) is none {
       @finder.remember(candidate.block, candidate.stamp, candidate.text)
       originals.push(index)
@@ -173,11 +177,22 @@ fn Unpacker.blocks_inside_pastes(self, is_quoted: Bool, copied: Set<Size>) -> Li
       Span { start: above.start, end: above.end }
     }
 
-    if @finder.end_of_pastes(text) is some(end) { paste_end = max(paste_end, end) }
+    if @finder.end_of_pastes(text, stamp) is some(end) { paste_end = max(paste_end, end) }
     if paste_end > block.start + stamp.size { inside.push(index) }
   }
 
   inside
+}
+
+// Returns the blocks that would be the middle of a paste, if any other block could be its original.
+fn Unpacker.blocks_inside_repeats(edit self, candidates: [Candidate]) -> List<Size> {
+  for candidate in candidates {
+    if @finder.find(candidate.stamp, candidate.text, :own_lines)?.end != candidate.text.end {
+      @finder.remember(candidate.block, candidate.stamp, candidate.text)
+    }
+  }
+
+  @blocks_inside_pastes(is_quoted: false, Set.of(candidates.map(candidate => candidate.block)))
 }
 
 // New words after a paste show which of two is the original. Without any, only their places can.
@@ -197,12 +212,17 @@ fn Unpacker.rejoin_pastes(edit self) {
 
   // The other stamps are read first, so that a paste can't mislead about how the cell grew.
   all = candidates_among(@blocks)
-  copied = Set.of(@copies_among(all.filter(candidate => not @blocks[candidate.block].is_led_into)))
+  repeats = Set.of(if @has_patterns { @blocks_inside_repeats(all) } else { [] })
+  others = all.filter(candidate => not repeats.has(candidate.block))
+  var copied =
+    Set.of(@copies_among(others.filter(candidate => not @blocks[candidate.block].is_led_into)))
   for candidate in all {
     block = @blocks[candidate.block]
     if block.is_led_into and @is_likely_copy(candidate) { @likely_copies.add(block.start) }
   }
 
+  // A paste that's wrapped again may be beneath a word that leads in, and so may its original.
+  if not repeats.is_empty() { copied = Set.of(@copies_among(others)) }
   var pasted = @blocks_inside_pastes(is_quoted: false, copied)
   loop {
     invariant every block in @blocks { blocks.begins_as_one_of(block, old @blocks) }
