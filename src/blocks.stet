@@ -144,6 +144,18 @@ fn end_of_line(cell: Str, start: Size) -> Size {
   cell.size
 }
 
+// The lines of part of a cell, each with its line break.
+pub fn lines(cell: Str, within: Span) -> List<Span> {
+  var found = List<Span>(), start = within.start
+  while start < within.end {
+    end = end_of_line(cell[..within.end], start)
+    found.push(Span { start, end })
+    start = end
+  }
+
+  found
+}
+
 // Blank lines between two blocks are in neither.
 pub fn split(cell: Str, dialect: Dialect) -> List<Block> {
   // Nothing in the middle of a line starts a block, however like a stamp it looks.

@@ -5,6 +5,7 @@ import ./dates { DateOrder }
 import ./patterns { Pattern, Subject }
 import ./spans { Span }
 import ./stamps { Stamp }
+import ./words
 
 // `opened` is the job's opening date in the export, if it has one that can be read.
 pub data Dialect { order: DateOrder, patterns: [Pattern] = [], opened: Date? = none }
@@ -29,6 +30,21 @@ pub fn Dialect.read_by(self, pattern: Pattern, cell: Str, line: Span) -> Stamp? 
 // Each way in which a pattern can read the start of a text, which may be in mid-line.
 pub fn Dialect.readings(self, text: Str) -> List<Stamp> {
   @patterns.flat_map(pattern => pattern.readings(@subject(text), 0))
+}
+
+// Whether a signed pattern matches anywhere in a line.
+pub fn Dialect.has_signed_match(self, line: Str) -> Bool {
+  text = line.trim_end_chars(blocks.line_breaks)
+  for at in 0..text.size {
+    if not text.is_boundary(at) or words.is_mid_word(text, at) { continue }
+    if @patterns.any(
+      pattern => pattern.is_signed() and pattern.read(@subject(text), at, "") is not none
+    ) {
+      return true
+    }
+  }
+
+  false
 }
 
 // Reads the stamp that a line starts with.

@@ -1,9 +1,12 @@
 // The places where unpacking had to guess, or the notes disagree with the job's dates.
 import ./blocks
-import ./dates { DateOrder }
+import ./dates
+import ./dialects { Dialect }
 import ./history { Event, History, Job, Settings }
-import ./phrases
+import ./notes
+import ./phrases { Phrases }
 import ./sequence
+import ./spans { Span }
 import ./stamps
 import ./words
 
@@ -15,22 +18,61 @@ pub table Doubt    | message: Str {
   cut_short        | "shorter than its original"
   repeated_stamp   | "may be an edited copy"
   guessed_order    | "its order within the day is a guess"
+  guessed_year     | "its year is a guess"
   before_opening   | "dated before the job opened"
   after_end        | "dated after the last day counted"
 }
 
-fn has_possible_stamp(cell: Str, event: Event, order: DateOrder) -> Bool {
+// Returns the byte offsets of the dates that start lines, but match no pattern and wouldn't pass
+// for stamps without any. Those are only wrapped, so they raise no doubt.
+fn wrapped_dates(cell: Str, dialect: Dialect, table: Phrases) -> Set<Size> {
+  if not dialect.has_patterns() { return Set() }
+  usual = Dialect { order: dialect.order }
+  dated = blocks.lines(cell, Span { start: 0, end: cell.size }).filter_map(line => {
+    (_, rest) = try dates.read_date(stamps.skip_to_date(cell[line.start..line.end]), dialect.order)
+    has_author = usual.read(cell, line) is some(stamp) and not stamp.author.is_empty()
+    if has_author or dialect.read(cell, line) is not none { return none }
+    Span { ..line, end: line.end - rest.size }
+  })
+
+  var offsets = Set<Size>()
+  if dated.is_empty() { return offsets }
+  entries = Set.of(notes.unpack(cell, usual, table).filter_map(part => part.start()))
+  for date in dated.filter(each => not entries.has(each.start)) {
+    for at in date.start..date.end { offsets.add(at) }
+  }
+
+  offsets
+}
+
+// Whether a pattern matches in an entry's own text: at the start of a line, or anywhere if it's
+// signed.
+fn has_match(cell: Str, line: Span, dialect: Dialect) -> Bool {
+  if not dialect.has_patterns() { return false }
+  is_whole_line = line.start == 0 or blocks.line_breaks.has(cell[line.start - 1])
+  (is_whole_line and dialect.read(cell, line) is not none)
+    or dialect.has_signed_match(cell[line.start..line.end])
+}
+
+fn has_possible_stamp(cell: Str, event: Event, dialect: Dialect, wrapped: Set<Size>) -> Bool {
   from = if event.part.kind is :stamped(stamp, start) { start + stamp.size } else { 0 }
-  history.pieces(cell, event.part, from).any(text => {
-    text.split_in(blocks.line_breaks).any(line => stamps.resembles_stamp(line))
-      or words.split(text).any(word => stamps.read(text[word.start..], order)?.form == :signed)
+  history.spans_from(event.part, from).any(span => {
+    text = cell[span.start..span.end]
+    blocks.lines(cell, span).any(line => {
+      own = cell[line.start..line.end].trim_end_chars(blocks.line_breaks)
+      (stamps.resembles_stamp(own) and not wrapped.has(line.start))
+        or has_match(cell, line, dialect)
+    })
+      or words.split(text).any(word => {
+        stamps.read(text[word.start..], dialect.order)?.form == :signed
+          and not wrapped.has(span.start + word.start)
+      })
   })
 }
 
 // Whether the entries run one way through the cell, over enough days to show which way.
 fn has_one_direction(events: [Event]) -> Bool {
-  starts =
-    events.filter_map(event => if event.part.kind is :stamped(_, start) { start } else { none })
+  starts = events.filter_map(event => event.part.start())
   days = events.filter_map(event => event.stamp()?.when.date)
   days.first() != days.last() and (starts.is_sorted() or starts.reversed().is_sorted())
 }
@@ -41,14 +83,14 @@ fn fingerprint(stamp: stamps.Stamp, note: Str) -> (stamps.When, Text, Text) {
   (stamp.when, stamp.author, opening)
 }
 
-fn about_text(cell: Str, event: Event, order: DateOrder) -> List<Doubt> {
+fn about_text(cell: Str, event: Event, dialect: Dialect, wrapped: Set<Size>) -> List<Doubt> {
   var doubts = List<Doubt>()
   if event.part.kind is :pasted(original) {
     if original is none { doubts.push(:no_original) }
     if event.part.is_cut_short { doubts.push(:cut_short) }
   } else {
     if event.part.kind is :undated and not event.note.is_empty() { doubts.push(:no_stamp) }
-    if has_possible_stamp(cell, event, order) { doubts.push(:possible_stamp) }
+    if has_possible_stamp(cell, event, dialect, wrapped) { doubts.push(:possible_stamp) }
   }
 
   doubts
@@ -57,7 +99,8 @@ fn about_text(cell: Str, event: Event, order: DateOrder) -> List<Doubt> {
 // Returns the doubts about each of a history's events.
 pub fn about(job: Job, story: History, settings: Settings) -> List<List<Doubt>> {
   (cell, dialect) = (job.notes[..], settings.dialect(job))
-  var all = story.events.map(event => about_text(cell, event, dialect.order))
+  wrapped = wrapped_dates(cell, dialect, settings.phrases)
+  var all = story.events.map(event => about_text(cell, event, dialect, wrapped))
   var seen = Set<(stamps.When, Text, Text)>(), last_status: (stamps.When, phrases.Status)? = none
   is_order_clear = has_one_direction(story.events)
   mentions = Set.of(
@@ -80,6 +123,10 @@ pub fn about(job: Job, story: History, settings: Settings) -> List<List<Doubt>> 
     }
 
     :counted(open) = story.days else continue
+    if stamp.lacks_year and dates.recurs_by(stamp.when.date, open.ended) {
+      doubts.push(:guessed_year)
+    }
+
     if stamp.when.date < open.opened { doubts.push(:before_opening) }
     if stamp.when.date > open.ended { doubts.push(:after_end) }
   }

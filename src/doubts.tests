@@ -91,3 +91,63 @@ test "a note isn't doubted for following one with no full stop" {
   expect doubts_in(["10/03/2026 JS: plumber booked", "12/03/2026 AB: rang"]).is_empty()
   expect doubts_in(["10/03/2026 Jo Smith - rang", "12/03/2026 Al Bell - rang"]).is_empty()
 }
+
+fn doubts_with(patterns: [Str], job: Job) -> List<Doubt> {
+  settings = samples.stamped(patterns)
+  about(job, history.of(job, settings), settings).flat_map(doubts => doubts)
+}
+
+// The doubts about a note that goes on with this text.
+fn doubts_after(text: Str) -> List<Doubt> {
+  doubts_with([`{initials} {date}:`, `{date} /`], samples.job(["JS 10/03/2026: rang{text}"]))
+}
+
+test "with patterns, only a signed match beneath a word such as for may be part of a sentence" {
+  expect doubts_after(" for\nAB 12/03/2026: wrote") == [:possible_mention]
+  above = each("", ":", ",", ", due", ", back on", " for\n")
+  expect doubts_after("{above}\n{each("AB 12/03/2026:", "12/03/2026 /")} wrote").is_empty()
+}
+
+test "with patterns, a wrapped date raises no doubt" {
+  text = each(
+    ", she said\n14/03/2026 would suit",
+    ", booked for\n14/03/2026 in the morning.",
+    ", booked for\n  Sat 14 Mar 2026 - she knows",
+    ", booked for\n[14/03/2026] morning",
+    ", booked for\n14/03/2026\nAcme: ring first",
+    ", away\n14/03/2026 - 16/03/2026",
+    ", booked 14/03/2026 / morning",
+  )
+  expect doubts_after(text).is_empty()
+}
+
+test "with patterns, what may have been meant as a stamp is pointed out" {
+  text = each(
+    ", booked for\n14/03/2026 Acme Plumbing - tenant aware",  // It has an author.
+    ".\n14/03/2026 - wrote",  // It would start an entry.
+    ", booked for\n14/03/2026 / morning",  // It matches, and stays in the sentence.
+    ". AB 12/03/2026: wrote",  // It's a signed match in mid-line.
+    ", booked for\n14/03/2026 in the morning. 12/03/2026 AB: wrote",
+    "\n31/02/2026 is fine",
+    "\n12/03 AB: wrote",
+    "\nAl Bell 12/03/2026 - wrote",
+  )
+  expect doubts_after(text) == [:possible_stamp]
+}
+
+test "with patterns, a paste isn't taken for a missed stamp" {
+  (first, before) = (each("JS 02/03/2026: rang", "02/03/2026 / rang"), each(" ", ", see\n", "\n"))
+  job = samples.job([first, "AB 09/03/2026: chased{before}{first}"])
+  expect doubts_with([`{initials} {date}:`, `{date} /`], job).is_empty()
+}
+
+test "a short date's year is a guess if the job was open on that day a year later" {
+  patterns = [`{initials} {shortdate}:`, `{initials} {date}:`]
+  (opened, guess) = ("01/03/2025", [Doubt.guessed_year])
+  expect doubts_with(patterns, samples.job(["JS 31/03: rang"], opened)) == guess
+  expect doubts_with(patterns, samples.job(["JS 01/04: rang"], opened)).is_empty()
+  expect doubts_with(patterns, samples.job(["JS 10/03/2025: rang"], opened)).is_empty()
+  expect doubts_with(patterns, samples.job(["JS 10/03: rang"], opened, "10/03/2026")) == guess
+  expect doubts_with(patterns, samples.job(["JS 10/03: rang"], opened, "09/03/2026")).is_empty()
+  expect doubts_with(patterns, samples.job(["JS 10/03: job done"], opened)).is_empty()
+}

@@ -6,6 +6,7 @@ import ./dialects { Dialect }
 import ./notes { Part }
 import ./patterns { Pattern }
 import ./phrases { Phrase, Phrases, Status }
+import ./spans { Span }
 import ./stamps { Stamp }
 import ./waiting { Account, Party, Turn }
 
@@ -53,9 +54,15 @@ pub fn Days.check(self) -> Str? {
 
 pub fn Event.stamp(self) -> Stamp? { @part.stamp() }
 
-// The text of each of a part's spans, leaving out whatever is before the offset `from`.
-pub fn pieces(cell: Str, part: Part, from: Size = 0) -> List<Str> {
-  part.spans.filter(span => span.end > from).map(span => cell[max(span.start, from)..span.end])
+// A part's spans, leaving out whatever is before the offset `from`.
+pub fn spans_from(part: Part, from: Size) -> List<Span> {
+  part.spans
+    .filter(span => span.end > from)
+    .map(span => Span { ..span, start: max(span.start, from) })
+}
+
+fn pieces(cell: Str, part: Part, from: Size = 0) -> List<Str> {
+  spans_from(part, from).map(span => cell[span.start..span.end])
 }
 
 fn on_one_line(texts: [Str]) -> Text { texts.flat_map(text => unicode.words(text)).join(" ") }

@@ -22,6 +22,10 @@ pub fn Part.stamp(self) -> Stamp? {
   if @kind is :stamped(stamp, _) { stamp } else { none }
 }
 
+pub fn Part.start(self) -> Size? {
+  if @kind is :stamped(_, start) { start } else { none }
+}
+
 // A stamped entry starts where one of the cell's blocks does, has its stamp, and isn't quoted.
 spec fn starts_block(part: Part, cut: [Block]) -> Bool {
   :stamped(stamp, start) = part.kind else return true
