@@ -5,12 +5,13 @@ import ./blocks
 import ./dates { DateOrder }
 import ./dialects { Dialect }
 import ./history { Job }
+import ./patterns { Pattern }
 import ./stamps
 
 type Evidence { day_first: Bool = false, month_first: Bool = false, order_matters: Bool = false }
 
-fn Evidence.weigh(edit self, text: Str) {
-  match (dates.read_date(text, :day_first)?.0, dates.read_date(text, :month_first)?.0) {
+fn Evidence.weigh_readings<T: Equal>(edit self, day_first: T?, month_first: T?) {
+  match (day_first, month_first) {
     (some(one), some(other)) => if one != other { @order_matters = true }
     (some(_), none) => @day_first = true
     (none, some(_)) => @month_first = true
@@ -18,16 +19,36 @@ fn Evidence.weigh(edit self, text: Str) {
   }
 }
 
-// Only stamps count, since a note may hold a part number or somebody else's date.
-fn Evidence.weigh_stamps(edit self, cell: Str) {
-  // Finding them is slow, and after the first few jobs a cell seldom has anything new to show.
-  var at_most = copy self
-  for line in cell.split_in(blocks.line_breaks) { at_most.weigh(stamps.skip_to_date(line)) }
-  if at_most == self { return }
+fn Evidence.weigh(edit self, text: Str) {
+  @weigh_readings(dates.read_date(text, :day_first)?.0, dates.read_date(text, :month_first)?.0)
+}
 
-  for block in DateOrder.all.flat_map(order => blocks.split(cell, Dialect { order })) {
-    if block.stamp is not none and not block.is_quoted {
-      @weigh(stamps.skip_to_date(cell[block.start..block.end]))
+fn Evidence.weigh_short(edit self, text: Str) {
+  @weigh_readings(
+    dates.read_short_date(text, :day_first)?.0,
+    dates.read_short_date(text, :month_first)?.0,
+  )
+}
+
+// Only stamps count, since a note may hold a part number or somebody else's date.
+fn Evidence.weigh_stamps(edit self, job: Job, patterns: [Pattern]) {
+  cell = job.notes
+
+  // Finding them is slow, and after the first few jobs a cell seldom has anything new to show.
+  if patterns.is_empty() {
+    var at_most = copy self
+    for line in cell.split_in(blocks.line_breaks) { at_most.weigh(stamps.skip_to_date(line)) }
+    if at_most == self { return }
+  }
+
+  // A short date has to show its order even where the opening date has the other one.
+  opened = dates.parse_cell(job.opened, :day_first) else dates.parse_cell(job.opened, :month_first)
+  for order in DateOrder.all {
+    for block in blocks.split(cell, Dialect { order, patterns, opened }) {
+      if block.stamp is some(stamp) and not block.is_quoted {
+        date = cell[block.start + stamp.date_start..block.end]
+        if stamp.lacks_year { @weigh_short(date) } else { @weigh(date) }
+      }
     }
   }
 }
@@ -37,12 +58,12 @@ pub table Unclear | message: Str {
   both            | "some of its dates are day-first and some are month-first"
 }
 
-pub fn infer(jobs: [Job]) -> DateOrder {
+pub fn infer(jobs: [Job], patterns: [Pattern] = []) -> DateOrder {
   var evidence = Evidence {}
   for job in jobs {
     evidence.weigh(unicode.trim(job.opened))
     evidence.weigh(unicode.trim(job.closed))
-    evidence.weigh_stamps(job.notes)
+    evidence.weigh_stamps(job, patterns)
   }
 
   if evidence.day_first and evidence.month_first { fail Unclear.both }

@@ -47,3 +47,23 @@ test "the order is the one that the stamps show, whatever the notes say" (notes:
     else => expect infer(jobs) == :day_first
   }
 }
+
+fn order_shown(line: Str, opened: Str = "2026-03-01") -> DateOrder {
+  patterns = samples.stamped([`{author} ({date}):`, `{initials} {shortdate}:`, `{date} /`]).patterns
+  infer([job([line], opened)], patterns)
+}
+
+test "the stamps that patterns match show the order, with or without a year" {
+  expect order_shown(each("Jo (03/14/2026): rang", "JS 03/14: rang")) == :month_first
+  expect order_shown(each("Jo (03/02/2026): rang", "JS 03/02: rang")) fails :either
+  expect order_shown("JS 03/02: rang\nJS 14/03: rang") == :day_first
+  expect order_shown("JS 03/14: rang\nJo (15/03/2026): rang") fails :both
+  expect order_shown("JS 03/14: rang", opened: "13/03/2026") fails :both
+}
+
+test "with patterns, no other date shows it" {
+  other =
+    each("\n03/14/2026 JS: rang", " for\n03/14/2026 / am", " JS 03/14: rang", "\n> JS 03/14: rang")
+  expect order_shown("JS 03/02: rang{other}") fails :either
+  expect order_shown("Jo (03/02/2026): rang\nJS 03/14: rang", opened: "") fails :either
+}
