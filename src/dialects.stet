@@ -15,7 +15,7 @@ pub fn Dialect.has_patterns(self) -> Bool { not @patterns.is_empty() }
 fn Dialect.subject(self, text: Str) -> Subject { Subject { text, order: @order, opened: @opened } }
 
 // Reads the stamp that one pattern finds at the start of a line, after any indent or > marks.
-pub fn Dialect.read_by(self, pattern: Pattern, cell: Str, line: Span) -> Stamp? {
+fn Dialect.read_by(self, pattern: Pattern, cell: Str, line: Span) -> Stamp? {
   text = cell[line.start..line.end].trim_end_chars(blocks.line_breaks)
   start = text.size - stamps.skip_margin(text).size
   below = if text[..start].has('>') {
@@ -25,6 +25,11 @@ pub fn Dialect.read_by(self, pattern: Pattern, cell: Str, line: Span) -> Stamp? 
   }
 
   pattern.read(@subject(text), start, below)
+}
+
+pub fn Dialect.matches_a_line(self, pattern: Pattern, cell: Str) -> Bool {
+  blocks.lines(cell, Span { start: 0, end: cell.size })
+    .any(line => @read_by(pattern, cell, line) is not none)
 }
 
 // Each way in which a pattern can read the start of a text, which may be in mid-line.

@@ -11,6 +11,7 @@ import ./doubts { Doubt }
 import ./event_table
 import ./history { History, Job, Settings }
 import ./inputs
+import ./patterns { Pattern }
 import ./phrases { Phrases }
 import ./summary
 
@@ -23,6 +24,7 @@ data Options {
   summary: Bool,                 // write one row for each job, instead of its events
   as_of: Date?,                  // count open jobs up to this day, and not up to today
   date_order: DateOrder?,        // how to read 03/04/2026, if the export doesn't show
+  stamp: List<cli.AnyText>,      // what a stamp looks like, as in "{author} ({date} {time}):"
   job_column: Text = "job",      // the column of job references
   notes_column: Text = "notes",  // the column of notes
   opened_column: Text?,          // the column of opening dates, if it isn't "opened"
@@ -35,6 +37,7 @@ Options is cli.Cli {
   out as "-o --out FILE",
   as_of as "--as-of YYYY-MM-DD",
   date_order as "--date-order",
+  stamp as "--stamp PATTERN",
   job_column as "--job-column NAME",
   notes_column as "--notes-column NAME",
   opened_column as "--opened-column NAME",
@@ -59,6 +62,12 @@ type Failure = bad_input(Text) | write_failed(Text)
 const byte_order_mark = "\u{feff}"
 
 fn tell(message: Str) { Log.line("repair-notes: {system.unquoted_line(message)}") }
+
+fn read_pattern(text: Str) -> Pattern {
+  patterns.parse(text) catch fault {
+    fail Failure.bad_input("--stamp \"{text}\": {fault.message()}")
+  }
+}
 
 fn read_phrases(path: Path, name: Str) -> Phrases {
   var warnings = List<Text>()
@@ -132,6 +141,7 @@ fn write(text: Str, options: Options) {
 }
 
 fn run(options: Options) -> u8 {
+  given = options.stamp.map(each => read_pattern(each.text()))
   phrases = read_phrases(options.phrases.path(), options.phrases.text())
   jobs = read_jobs(options.export.path(), options.export.text(), inputs.Columns {
     job: options.job_column,
@@ -140,11 +150,17 @@ fn run(options: Options) -> u8 {
     closed: options.closed_column,
   })
 
-  order = (options.date_order else date_order.infer(jobs)) catch unclear {
+  order = (options.date_order else date_order.infer(jobs, given)) catch unclear {
     fail Failure.bad_input("{options.export.text()}: {unclear.message}, so give --date-order")
   }
 
-  settings = Settings { phrases, order, as_of: options.as_of else today() }
+  settings = Settings { phrases, order, as_of: options.as_of else today(), patterns: given }
+  for pattern in settings.patterns {
+    if not jobs.any(job => settings.dialect(job).matches_a_line(pattern, job.notes)) {
+      tell("--stamp \"{pattern.text}\" matches no line in {options.export.text()}")
+    }
+  }
+
   table = if options.summary {
     tabulate<summary.Row>(jobs, settings, (job, story, found) => [summary.row(job, story, found)])
   } else {

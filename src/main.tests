@@ -154,3 +154,217 @@ test "a signed note beneath a word such as on is an entry, with a check" with sc
     ]
   })
 }
+
+const owners_phrases = """
+  phrase,waiting_on
+  awaiting tenant,tenant
+  no access,tenant
+  awaiting approval,office
+  awaiting parts,contractor
+  booked,contractor
+  rebooked,contractor
+  job complete,closed
+  """
+
+fn run_on(rows: Str, options: Str) -> CommandResult {
+  write_file("export.csv", "job,opened,closed,notes\n{rows}\n")
+  write_file("phrases.csv", owners_phrases)
+  run_command("{usual} {options}")
+}
+
+test "patterns give each entry its date, time and author" with scenarios {
+  with_tool(() => {
+    rows = """
+      R1,01/03/2026,,"Ann Lee-Brown (12/03/2026 08:15): Chased.
+      Jo Smith (02/03/2026 14:30): Awaiting parts.
+      j.smith2 (09/03/2026 2:05pm): No access.
+      Jo Smith (02/03/2026 14:30): Awaiting parts."
+      R2,01/03/2026,,"BOOKED IN BY Jo Smith on 3 Mar 2026 at 09:00
+      Tap is dripping
+      2026-03-10T14:30:05.123+01:00 abrown: Awaiting tenant"
+      """
+    expected = """
+      R1,2,opened,,2026-03-01,,,office,1,,,,,,,,,
+      R1,2,entry,1,2026-03-02,14:30,Jo Smith,contractor,7,awaiting parts,,129..172,Awaiting parts.,,,,,
+      R1,2,entry,2,2026-03-09,14:05,j.smith2,tenant,3,no access,,88..128,No access.,,,,,
+      R1,2,entry,3,2026-03-12,08:15,Ann Lee-Brown,tenant,19,,,1..42,Chased.,,,,,
+      R1,2,copy,3,,,,,,,1,43..87,Jo Smith (02/03/2026 14:30): Awaiting parts.,,,,,
+      R1,2,still open,,2026-03-31,,,,,,,,,,30,22,1,7
+      R2,3,opened,,2026-03-01,,,office,2,,,,,,,,,
+      R2,3,entry,1,2026-03-03,09:00,Jo Smith,office,7,,,1..61,Tap is dripping,,,,,
+      R2,3,entry,2,2026-03-10,14:30:05,abrown,tenant,21,awaiting tenant,,62..114,Awaiting tenant,,,,,
+      R2,3,still open,,2026-03-31,,,,,,,,,,30,21,9,0
+      """
+    outcome = run_on(
+      rows,
+      `--date-order day-first --stamp '{author} ({date} {time}):' --stamp 'Booked in by {author} on {date} at {time}' --stamp '{date}T{time} {author}:'`,
+    )
+    expect outcome.stdout.cut('\n').1 == "{expected}\n"
+    expect (outcome.exit_code, outcome.stderr.trim()) == (0, "")
+  })
+}
+
+test "with a pattern, pastes are copies and another author's note isn't" with scenarios {
+  with_tool(() => {
+    rows = """
+      R1,01/03/2026,,"JS 02/03/2026: Awaiting parts.
+      AB 09/03/2026: No access.
+      CD 12/03/2026: Told her what JS 02/03/2026: Awaiting parts. Will chase."
+      R2,01/03/2026,,"JS 02/03/2026: Awaiting parts.
+      AB 09/03/2026: No access.
+      CD 12/03/2026: Chased.
+      > JS 02/03/2026: Awaiting parts."
+      R3,01/03/2026,,"JS 02/03/2026: Awaiting parts.
+      AB 09/03/2026: No access.
+      CD 12/03/2026: Chased, see
+      JS 02/03/2026: Awaiting parts.
+      Will ring again."
+      R4,01/03/2026,,"JS 02/03/2026: Awaiting parts.
+      JS 09/03/2026: No access.
+      AB 09/03/2026: Rebooked.
+      CD 09/03/2026: No access.
+      JS 12/03/2026: Chased."
+      """
+    expected = """
+      R1,2,2026-03-01,,tenant,30,22,1,7,
+      R2,3,2026-03-01,,tenant,30,22,1,7,
+      R3,4,2026-03-01,,tenant,30,22,1,7,
+      R4,5,2026-03-01,,tenant,30,22,1,7,
+      """
+    outcome = run_on(rows, `--date-order day-first --stamp '{author} {date}:' --summary`)
+    expect outcome.stdout.cut('\n').1 == "{expected}\n"
+    expect (outcome.exit_code, outcome.stderr.trim()) == (0, "")
+  })
+}
+
+test "with a pattern, only matches start entries, and doubts are pointed out" with scenarios {
+  with_tool(() => {
+    rows = """
+      R1,01/03/2026,,"02/03/2026 09:00 JS: Awaiting parts. Message passed on
+      09/03/2026 10:00 AM: No access"
+      R2,01/03/2026,,"02/03/2026 09:00 JS: Awaiting parts.
+      05/03/2026 11:00 JS: The last certificate expired
+      12/02/2026 EICR - awaiting approval"
+      R3,01/03/2026,,"02/03/2026 09:00 JS: Plumber booked for
+      14/03/2026 in the morning."
+      R4,01/03/2026,,02/03/2026 09:00 JS: Awaiting parts. 09/03/2026 10:00 AB: No access.
+      R5,01/03/2026,,"02/03/2026 09:00 JS: Awaiting parts.
+      09/03/2026 AB: No access."
+      R6,01/03/2026,,"02/03/2026 09:00 JS: Awaiting parts. Tenant says:
+        09/03/2026   10:00 A.B.: No access."
+      """
+    expected = """
+      R1,2,2026-03-01,,tenant,30,22,1,7,may be part of the sentence above
+      R2,3,2026-03-01,,office,30,0,27,3,a date in this text may be a stamp
+      R3,4,2026-03-01,,contractor,30,0,1,29,
+      R4,5,2026-03-01,,tenant,30,29,1,0,a date in this text may be a stamp
+      R5,6,2026-03-01,,tenant,30,29,1,0,a date in this text may be a stamp
+      R6,7,2026-03-01,,tenant,30,22,1,7,
+      """
+    outcome = run_on(rows, `--date-order day-first --stamp '{date} {time} {initials}:' --summary`)
+    expect outcome.stdout.cut('\n').1 == "{expected}\n"
+    expect (outcome.exit_code, outcome.stderr.trim()) == (0, "")
+  })
+}
+
+test "a date alone is a stamp before a capital, unless a sentence leads into it" with scenarios {
+  with_tool(() => {
+    rows = """
+      R1,01/03/2026,,"02/03/2026 Plumber booked
+      09/03/2026 09:00 - No Access
+      12/03/2026 Rebooked. She said
+      14/03/2026 would suit
+      15/03/2026 Job complete"
+      R2,01/03/2026,,"02/03/2026 Plumber booked for
+      09/03/2026 Monday"
+      """
+    expected = """
+      R1,2,opened,,2026-03-01,,,office,1,,,,,,,,,
+      R1,2,entry,1,2026-03-02,,,contractor,7,booked,,1..26,Plumber booked,,,,,
+      R1,2,entry,2,2026-03-09,09:00,,tenant,3,no access,,27..55,No Access,,,,,
+      R1,2,entry,3,2026-03-12,,,contractor,3,rebooked,,56..107,Rebooked. She said 14/03/2026 would suit,,,,,
+      R1,2,entry,4,2026-03-15,,,office,0,job complete,,108..130,Job complete,,,,,
+      R1,2,closed,,2026-03-15,,,,,,,,,,14,3,1,10
+      R2,3,opened,,2026-03-01,,,office,1,,,,,,,,,
+      R2,3,entry,1,2026-03-02,,,contractor,29,booked,,1..47,Plumber booked for 09/03/2026 Monday,a date in this text may be a stamp,,,,
+      R2,3,still open,,2026-03-31,,,,,,,,,,30,0,1,29
+      """
+    outcome = run_on(rows, `--date-order day-first --stamp '{date}' --stamp '{date} {time} -'`)
+    expect outcome.stdout.cut('\n').1 == "{expected}\n"
+    expect (outcome.exit_code, outcome.stderr.trim()) == (0, "")
+  })
+}
+
+test "a short date takes its year from the job's opening" with scenarios {
+  with_tool(() => {
+    rows = """
+      R1,20/12/2025,,"JS 20/12: Awaiting parts
+      AB 5 Jan: No access
+      JS 02/02: Job complete"
+      R2,01/03/2025,,"JS 10/03: Awaiting parts
+      AB 01/06: No access"
+      R3,01/03/2026,,JS 30/01: Awaiting parts
+      R4,01/03/2026,,JS 29/01: Awaiting parts
+      R5,,,JS 02/03: Awaiting parts
+      """
+    expected = """
+      R1,2,2025-12-20,2026-02-02,,44,28,0,16,
+      R2,3,2025-03-01,,tenant,395,303,9,83,its year is a guess
+      R3,4,2026-03-01,,contractor,30,0,0,30,dated before the job opened
+      R4,5,2026-03-01,,office,30,0,30,0,dated after the last day counted
+      "R5","6","","","","","","","","it has no opening date, and no stamped entry; no stamp covers this text; a date in this text may be a stamp"
+      """
+    outcome = run_on(rows, `--date-order day-first --stamp '{initials} {shortdate}:' --summary`)
+    expect outcome.stdout.cut('\n').1 == "{expected}\n"
+    expect (outcome.exit_code, outcome.stderr.trim())
+      == (
+        1,
+        `repair-notes: row 6: job R5 wasn't counted: it has no opening date, and no stamped entry`,
+      )
+  })
+}
+
+test "short dates show the date order, and an unused pattern gets a warning" with scenarios {
+  with_tool(() => {
+    rows = """
+      R1,2026-03-01,,"JS 03/02: Awaiting parts
+      AB 03/14: No access"
+      """
+    expected = """
+      R1,2,2026-03-01,,tenant,30,17,1,12,
+      """
+    outcome = run_on(
+      rows,
+      `--stamp '{initials} {shortdate}:' --stamp 'Logged {date} by {initials}' --summary`,
+    )
+    expect outcome.stdout.cut('\n').1 == "{expected}\n"
+    expect (outcome.exit_code, outcome.stderr.trim())
+      == (0, `repair-notes: --stamp "Logged {date} by {initials}" matches no line in export.csv`)
+  })
+}
+
+test "a pattern with a mistake is named with its fault, and no table is written" with scenarios {
+  (pattern, fault) = each(
+    (`{time} {author}:`, `it has no date, and needs a {date} or a {shortdate}`),
+    (`{date} {shortdate}`, "it has more than one date"),
+    (`{date} {time} {time}`, "it has more than one time"),
+    (`{date} {author} {initials}`, "it has more than one author or initials field"),
+    (
+      `{date} {surname}:`,
+      `{surname} is an unknown field; the fields are date, shortdate, time, initials, author`,
+    ),
+    (`-- {date`, "it has an unpaired brace"),
+  )
+  with_tool(() => {
+    options = "--stamp '\{date} \{initials}:' --stamp '{pattern}'{each("", " -o events.csv")}"
+    expect run_command("{usual} {options}") == refusal("--stamp \"{pattern}\": {fault}")
+    expect read_file("events.csv") is none
+  })
+}
+
+test "a pattern that matches a line gets no warning, even if another wins" with scenarios {
+  with_tool(() => {
+    options = `--stamp '{date} {initials}:' --stamp '{date}'`
+    expect run_on("R1,2026-03-01,,2026-03-02 JS: rang", options).stderr.is_empty()
+  })
+}
