@@ -282,20 +282,21 @@ fn Finder.ends_line(self, end: Size) -> Bool {
   end == @cell.size or blocks.line_breaks.has(@cell[end - 1])
 }
 
-// The furthest end of a line that's reached by a paste that begins in this text. A paste may end
-// anywhere if the text stops in the middle of its stamp, unless that's only the `next` line's stamp
-// with a word such as "Friday" before it.
-pub fn Finder.end_of_pastes(self, span: Span, next: Stamp) -> Size? {
+// The furthest end of a line that's reached by a paste that begins in this text, of an original
+// that `may_run_on`. Any paste counts if the text stops in the middle of its stamp, unless that's
+// only the `next` line's stamp with a word such as "Friday" before it.
+pub fn Finder.end_of_pastes(self, span: Span, next: Stamp, may_run_on: fn(Size) -> Bool) -> Size? {
   passage = @passage(span)
   @words[passage.first..][..passage.count]
     .filter_map(word => {
       (seen, found) = try @paste_at(word.start, Span { ..span, end: @cell.size }, none)
-      is_split = @dialect.has_patterns() and seen.start + seen.stamp.size > span.end
-      if is_split and seen.stamp.when == next.when and seen.stamp.author == next.author {
-        return none
+      counts = if @dialect.has_patterns() and seen.start + seen.stamp.size > span.end {
+        seen.stamp.when != next.when or seen.stamp.author != next.author
+      } else {
+        @ends_line(found.end) and (found.end <= span.end or may_run_on(found.original))
       }
 
-      if is_split or @ends_line(found.end) { found.end } else { none }
+      if counts { found.end } else { none }
     })
     .max()
 }

@@ -157,3 +157,25 @@ test "new words may follow a paste that's wrapped in its stamp" {
   expect events([signed], lines)[1..]
     == ["9 AB: told her . No access (no access)", "copy of 1: Jo Smith 02/03/2026: rang"]
 }
+
+test "a note isn't taken for the rest of a short paste above it, whose original pasted that note" {
+  (first, second) = ("JS 02/03/2026: no access", "AB 05/03/2026: rang her")
+  expect events([signed], ["CD 09/03/2026: wrote", second, first, "{second} {first}"]) == [
+    "2 JS: no access (no access)",
+    "5 AB: rang her",
+    "copy of 1: {first}",
+    "9 CD: wrote",
+    "copy of 2: {second}",
+  ]
+}
+
+test "but an older match is part of a paste, where the cell can't have grown from it" {
+  (head, letter) = ("AB 05/03/2026: her letter says", "JS 02/03/2026: no access")
+  lines = ["{head} {letter}", "CD 07/03/2026: rang", "CD 09/03/2026: wrote\n{head}\n{letter}"]
+  expect events([signed], each(lines, lines.reversed())) == [
+    "5 AB: her letter says {letter} (no access)",
+    "7 CD: rang",
+    "9 CD: wrote",
+    "copy of 1: {head} {letter}",
+  ]
+}

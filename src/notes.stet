@@ -168,6 +168,14 @@ fn Unpacker.copies_among(edit self, candidates: [Candidate]) -> List<Size> {
     .map(index => candidates[index].block)
 }
 
+// Whether a block could be a note that was there first, and was pasted into a later one below it.
+fn Unpacker.could_precede(self, index: Size, later: Size) -> Bool {
+  newest = @blocks[later].stamp?.when else return false
+  index < later and not @blocks[index..later].any(block => {
+    block.stamp is some(stamp) and sequence.is_earlier(newest, stamp.when)
+  })
+}
+
 // Returns the blocks whose stamp and first word are the middle of a paste that begins above them.
 fn Unpacker.blocks_inside_pastes(self, is_quoted: Bool, copied: Set<Size>) -> List<Size> {
   var inside = List<Size>(), paste_end: Size = 0
@@ -181,7 +189,13 @@ fn Unpacker.blocks_inside_pastes(self, is_quoted: Bool, copied: Set<Size>) -> Li
       Span { start: above.start, end: above.end }
     }
 
-    if @finder.end_of_pastes(text, stamp) is some(end) { paste_end = max(paste_end, end) }
+    is_free = @has_patterns and not is_quoted and not block.is_led_into
+    end = @finder.end_of_pastes(
+      text,
+      stamp,
+      original => not (is_free and @could_precede(index, original)),
+    )
+    paste_end = max(paste_end, end else 0)
     if paste_end > block.start + stamp.size { inside.push(index) }
   }
 
