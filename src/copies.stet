@@ -102,6 +102,17 @@ fn Finder.shared_word_count(self, one: Passage, other: Passage) -> Size {
   shortest
 }
 
+// An original may go on with a paste, whose stamp has words before its date. New words that only
+// begin like those weren't pasted, so this leaves them out of the `shared` ones.
+fn Finder.before_next_stamp(self, original: Passage, shared: Size) -> Size {
+  if not @dialect.has_patterns() or shared == original.count { return shared }
+  (text, differs_at) = (@words[original.first..][..shared], @words[original.first + shared].start)
+  text.find_where(word => {
+    @sightings(word.start, Span { start: original.start, end: original.end })
+      .any(seen => seen.start + seen.stamp.date_start >= differs_at)
+  }) else shared
+}
+
 // Reads the stamp at `start`, if some note has its date and time. A bare date is only a mention,
 // unless that's all the stamp that the note has.
 fn Finder.known_stamp(self, start: Size, end: Size) -> Stamp? {
@@ -206,7 +217,7 @@ fn Finder.compare_stamp_alone(self, original: Original, passage: Passage, place:
 // line has to end one, or run into another paste, since "JS: rang tenant again" isn't a copy of
 // that day's "JS: rang tenant".
 fn Finder.compare(self, original: Original, passage: Passage, place: Place) -> Match? {
-  shared = @shared_word_count(original.passage, passage)
+  shared = @before_next_stamp(original.passage, @shared_word_count(original.passage, passage))
   if shared == 0 { return @compare_stamp_alone(original, passage, place) }
 
   // A whole copy has the original's own words, but may leave out what was pasted after those.
@@ -283,15 +294,14 @@ fn Finder.ends_line(self, end: Size) -> Bool {
 }
 
 // The furthest end of a line that's reached by a paste that begins in this text, of an original
-// that `may_run_on`. Any paste counts if the text stops in the middle of its stamp, unless that's
-// only the `next` line's stamp with a word such as "Friday" before it.
+// that `may_run_on`. So does any whose author begins here, and runs into the `next` line's stamp.
 pub fn Finder.end_of_pastes(self, span: Span, next: Stamp, may_run_on: fn(Size) -> Bool) -> Size? {
   passage = @passage(span)
   @words[passage.first..][..passage.count]
     .filter_map(word => {
       (seen, found) = try @paste_at(word.start, Span { ..span, end: @cell.size }, none)
       counts = if @dialect.has_patterns() and seen.start + seen.stamp.size > span.end {
-        seen.stamp.when != next.when or seen.stamp.author != next.author
+        seen.start + seen.stamp.date_start >= span.end and seen.stamp.author != next.author
       } else {
         @ends_line(found.end) and (found.end <= span.end or may_run_on(found.original))
       }

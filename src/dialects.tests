@@ -179,3 +179,30 @@ test "but an older match is part of a paste, where the cell can't have grown fro
     "copy of 1: {head} {letter}",
   ]
 }
+
+test "new words beneath a paste may begin like a stamp that its original had pasted" {
+  patterns = [`Job done by {author} on {date}`, signed]
+  (first, second) = ("Job done by Jo on 02/03/2026 Tap drips", "AB 05/03/2026: rang her")
+  lines = [
+    first,
+    "{second} {first}",
+    "CD 09/03/2026: wrote",
+    second,
+    "Job done{each("", ", paid")}",
+  ]
+  expect events(patterns, lines)[3..]
+    == ["9 CD: wrote {lines[4]} (job done)", "copy of 2: {second}"]
+}
+
+test "a weekday above a note doesn't make it part of a paste" {
+  lines = [
+    "03/03/2026 JS\nAcme can do Friday",
+    "04/03/2026 Ann Lee\nRang",
+    "05/03/2026 JS\nWrote, see\n04/03/2026 Ann\nLee\nRang\nNo access",
+  ]
+  expect events([`{date} {author}`], lines)[1..] == [
+    "4 Ann Lee: Rang",
+    "5 JS: Wrote, see No access (no access)",
+    "copy of 2: 04/03/2026 Ann Lee Rang",
+  ]
+}
