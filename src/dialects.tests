@@ -206,3 +206,15 @@ test "a weekday above a note doesn't make it part of a paste" {
     "copy of 2: 04/03/2026 Ann Lee Rang",
   ]
 }
+
+test "a note beneath a short paste stays an entry when the whole cell is pasted above it" {
+  (first, second) = ("JS 02/03/2026: no access", "AB 05/03/2026: rang her")
+  cell = "CD 09/03/2026: wrote {second}\n{first}\n{second} {first}"
+  found = events([signed], ["EF 12/03/2026: history", cell, "Job done", cell])
+  expect found.filter(event => not event.starts_with("copy")) == [
+    "2 JS: no access (no access)",
+    "5 AB: rang her",
+    "9 CD: wrote",
+    "12 EF: history Job done (job done)",
+  ]
+}

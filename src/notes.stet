@@ -169,11 +169,16 @@ fn Unpacker.copies_among(edit self, candidates: [Candidate]) -> List<Size> {
 }
 
 // Whether a block could be a note that was there first, and was pasted into a later one below it.
+// That one has the stamp of the block `later`, which may itself be a copy.
 fn Unpacker.could_precede(self, index: Size, later: Size) -> Bool {
-  newest = @blocks[later].stamp?.when else return false
-  index < later and not @blocks[index..later].any(block => {
-    block.stamp is some(stamp) and sequence.is_earlier(newest, stamp.when)
-  })
+  wanted = @blocks[later].stamp else return false
+  for offset, block in @blocks[index..] {
+    stamp = block.stamp else continue
+    if sequence.is_earlier(wanted.when, stamp.when) { return false }
+    if offset > 0 and stamp.when == wanted.when and stamp.author == wanted.author { return true }
+  }
+
+  false
 }
 
 // Returns the blocks whose stamp and first word are the middle of a paste that begins above them.
