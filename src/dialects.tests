@@ -128,9 +128,17 @@ test "the words before a paste aren't taken for its author" {
   expect events([signed], [newer, "{before} {first}{after}", first]) == expected
 }
 
-test "two people whose names end alike may write the same on one day" {
-  expect events([signed], ["Lee 02/03/2026: rang", "Ann Lee 02/03/2026: rang"])
-    == ["2 Lee: rang", "2 Ann Lee: rang"]
+test "nor are they on the day of its original" {
+  first = "JS 02/03/2026: awaiting parts"
+  expect events([signed], [first, "AB 02/03/2026: no access", "Told {first}"])[1..]
+    == ["2 AB: no access Told (no access)", "copy of 1: {first}"]
+}
+
+test "two people whose names end alike may write on one day" {
+  expect events([signed], ["Lee 02/03/2026: rang her", "Ann Lee 02/03/2026: rang Acme"])
+    == ["2 Lee: rang her", "2 Ann Lee: rang Acme"]
+  expect events([signed], ["Ann Lee 02/03/2026: rang", "Lee 02/03/2026: rang"])
+    == ["2 Ann Lee: rang", "2 Lee: rang"]
 }
 
 test "a paste is a copy wherever it's wrapped, even in its stamp or at a match of its own" {

@@ -133,7 +133,7 @@ fn Unpacker.originals_in(
     could_be_note = not (is_below_newer[index] and is_out_of_place)
     place = place_of(@may_be_in_sentence(candidate), could_be_note, is_trial)
     block = Span { ..candidate.text, start: @blocks[candidate.block].start }
-    if is_below_newer[index] and @finder.hides_paste(candidate.stamp, block) { continue }
+    if index > 0 and @finder.hides_paste(candidate.stamp, block) { continue }
     if @finder.find(candidate.stamp, candidate.text, place) is none {
       @finder.remember(candidate.block, candidate.stamp, candidate.text)
       originals.push(index)
