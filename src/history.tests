@@ -52,9 +52,10 @@ test "nor does one that stops after a phrase of one word, with no author" {
     == [some(Status.contractor), none, none]
 }
 
-fn expect_true_history(script: staff.Script) {
-  (sample, written) = staff.write(script)
-  history = of(sample, Settings { ..samples.settings(), as_of: samples.march(script.as_of) })
+fn expect_true_history(script: staff.Script, is_patterned: Bool = false) {
+  (sample, written) = staff.write(script, is_patterned)
+  settings = samples.stamped(if is_patterned { staff.patterns_for(script) } else { [] })
+  history = of(sample, Settings { ..settings, as_of: samples.march(script.as_of) })
   entries = history.events.filter(event => event.part.kind is not :pasted(_))
   expect entries.map(event => (event.stamp()?.when.date, event.note, event.phrase?.status))
     == written.map(note => (some(note.date), note.words, note.status))
@@ -80,6 +81,11 @@ test "pastes and the end that's written at change nothing" (script: staff.Script
 }
 
 test "nor do they in long, busy cells" (seed: u64) { expect_true_history(staff.even_script(seed)) }
+
+test "nor do they where patterns say what a stamp is" (script: staff.Script, seed: u64) {
+  expect_true_history(script, is_patterned: true)
+  expect_true_history(staff.even_script(seed), is_patterned: true)
+}
 
 test "a pasted note neither closes a job nor opens it again" {
   paste = each("\n", "\n> ", " see ")

@@ -124,6 +124,31 @@ fn stamp_text(style: Style, date: Date, clock: Str) -> Text {
   }
 }
 
+// The stamps of a system that needs --stamp. Without an opening date, it has to write the year.
+fn patterned_stamp(style: Style, date: Date, clock: Str, has_opening: Bool) -> Text {
+  match style {
+    :initials => "JS {date.day}/{date.month}{if has_opening { "" } else { "/2026" }}{clock}: "
+    :dashed => "Jo Smith ({date}{clock}): "
+    :framed => "[Job done by j.smith2 on {date.day} Mar 2026{clock}] "
+    :own_line => "*** {date}{clock} Al Bell\n"
+    :unsigned => stamp_text(style, date, clock)
+  }
+}
+
+pub fn patterns_for(script: Script) -> List<Text> {
+  is_unsigned = script.steps.first()?.style == :unsigned and not script.trails_off
+  signed: List<Text> = [
+    `{initials} {shortdate}@:`,
+    `{initials} {date}@:`,
+    `{author} ({date}@):`,
+    `[job done by {author} on {date}@]`,
+    `*** {date}@ {author}`,
+  ]
+
+  chosen: List<Text> = if is_unsigned { [`{date}@ -`] } else { signed }
+  chosen.map(pattern => pattern.replace("@", if script.has_times { ` {time}` } else { "" }))
+}
+
 // The staff of one job all sign their notes, or none do. In an unsigned cell, a wrapped date looks
 // just like a stamp, so its sentence leads into it.
 fn in_one_manner(script: Script) -> List<Step> {
@@ -286,7 +311,7 @@ fn date_cell(day: Day?) -> Text {
 }
 
 // Returns the job as the export has it, and its notes in the order in which they were written.
-pub fn write(script: Script) -> (Job, List<Note>) {
+pub fn write(script: Script, is_patterned: Bool = false) -> (Job, List<Note>) {
   var cell = "", written = List<Written>()
   days = days_written(script.steps, script.has_times)
   steps = without_ambiguity(in_one_manner(script), days, script)
@@ -313,7 +338,12 @@ pub fn write(script: Script) -> (Job, List<Note>) {
       if not beneath.is_empty() { beneath += ", nobody to speak to" }
     }
 
-    stamp = stamp_text(step.style, date, clock)
+    stamp = if is_patterned {
+      patterned_stamp(step.style, date, clock, script.opened is not none)
+    } else {
+      stamp_text(step.style, date, clock)
+    }
+
     addition = stamp + own + paste + beneath
     cell = if step.at_top { "{addition}\n{cell}" } else { "{cell}\n{addition}" }
     note = Note { date, status: step.status, words: (own + beneath).replace("\n", " ") }
