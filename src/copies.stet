@@ -1,7 +1,6 @@
 // Recognizes a note that has been pasted back into its cell: it has the original's date and time,
 // and the same words after them. A stamp that a pattern matched is left out of those words, and
 // only its author has to be the same.
-import unicode
 import ./dialects { Dialect }
 import ./phrases { Phrases }
 import ./sequence
@@ -16,6 +15,8 @@ pub data Match { original: Size, end: Size, is_cut_short: Bool = false }
 // A run of the cell's words, by their positions in its list of words. `start` and `end` are byte
 // offsets.
 type Passage { first: Size, count: Size, start: Size, end: Size }
+
+fn Passage.span(self) -> Span { Span { start: @start, end: @end } }
 
 // A stamp in a sentence, and the offset that its own are counted from.
 type Sighting { start: Size, stamp: Stamp }
@@ -43,13 +44,34 @@ pub type Finder {
   dialect: Dialect,
   phrases: read Phrases,
   words: List<Word>,
+  match_starts: Map<Size, List<Size>>,
   by_when: Map<When, List<Original>> = Map(),
+}
+
+// The offsets at which a pattern matches, by the start of the next word. A pattern's opening marks
+// come before that word.
+fn find_match_starts(cell: Str, dialect: Dialect, all: [Word]) -> Map<Size, List<Size>> {
+  var starts = Map<Size, List<Size>>(), gap_start: Size = 0
+  if not dialect.has_patterns() { return starts }
+  for word in all {
+    for at in gap_start..=word.start {
+      if not cell.is_boundary(at) or cell[at].is_space() { continue }
+      if not dialect.readings(cell[at..]).is_empty() {
+        starts.get_or_insert(word.start, []).push(at)
+      }
+    }
+
+    gap_start = word.end
+  }
+
+  starts
 }
 
 pub fn Finder.new(cell: Str, dialect: Dialect, phrases: Phrases) -> Finder {
   // Without its last word, "On 10/03/2026 JS wrote:" has the stamp of the note that it introduces.
   compared = words.split(cell).filter(word => not cell[word.start..].starts_with("wrote:"))
-  Finder { cell, dialect, phrases, words: compared }
+  match_starts = find_match_starts(cell, dialect, compared)
+  Finder { cell, dialect, phrases, words: compared, match_starts }
 }
 
 fn Finder.passage(self, span: Span) -> Passage {
@@ -108,8 +130,9 @@ fn Finder.before_next_stamp(self, original: Passage, shared: Size) -> Size {
   if not @dialect.has_patterns() or shared == original.count { return shared }
   (text, differs_at) = (@words[original.first..][..shared], @words[original.first + shared].start)
   text.find_where(word => {
-    @sightings(word.start, Span { start: original.start, end: original.end })
-      .any(seen => seen.start + seen.stamp.date_start >= differs_at)
+    @match_starts.has(word.start)
+      and @sightings(word.start, original.span())
+        .any(seen => seen.start + seen.stamp.date_start >= differs_at)
   }) else shared
 }
 
@@ -139,22 +162,23 @@ fn Finder.restated_stamp(self, start: Size, end: Size) -> Stamp? {
   if authors.has(author) { Stamp { ..stamp, author, when_size: size, size } } else { none }
 }
 
-// The stamps of notes that could be pasted at the word that begins at `start`. A pattern's opening
-// marks come before that word.
+fn Finder.is_known(self, stamp: Stamp) -> Bool {
+  originals = @by_when.get(stamp.when) else return false
+  author = @author_key(stamp)
+  originals.any(original => original.author == author)
+}
+
+// The stamps of notes that could be pasted at the word that begins at `start`.
 fn Finder.sightings(self, start: Size, within: Span) -> List<Sighting> {
   if not @dialect.has_patterns() {
     return [Sighting { start, stamp: @known_stamp(start, within.end) else return [] }]
   }
 
-  (before, _) =
-    unicode.split_suffix_where(@cell[within.start..start], c => not words.is_word_char(c))
   var found = List<Sighting>()
-  for at in within.start + before.size..=start {
-    if not @cell.is_boundary(at) or @cell[at].is_space() { continue }
-    for stamp in @dialect.readings(@cell[at..within.end]) {
-      if @by_when.get(stamp.when) is some(originals)
-          and originals.any(original => original.author == @author_key(stamp)) {
-        found.push(Sighting { start: at, stamp })
+  if @match_starts.get(start) is some(offsets) {
+    for at in offsets.filter(offset => offset >= within.start) {
+      for stamp in @dialect.readings(@cell[at..within.end]) {
+        if @is_known(stamp) { found.push(Sighting { start: at, stamp }) }
       }
     }
   }
@@ -223,7 +247,7 @@ fn Finder.compare(self, original: Original, passage: Passage, place: Place) -> M
   // A whole copy has the original's own words, but may leave out what was pasted after those.
   is_whole = shared == original.passage.count
     or not @sightings(@words[original.passage.first + shared].start, Span {
-      start: original.passage.start,
+      start: 0,
       end: @cell.size,
     }).is_empty()
 
@@ -238,8 +262,7 @@ fn Finder.compare(self, original: Original, passage: Passage, place: Place) -> M
   line_end = @line_after(last)
   if line_end is none
       and place is :own_lines | :where_a_note_could_be
-      and @paste_at(@words[last + 1].start, Span { start: passage.start, end: passage.end }, none)
-        is none {
+      and @paste_at(@words[last + 1].start, passage.span(), none) is none {
     return none
   }
 
@@ -294,7 +317,7 @@ fn Finder.ends_line(self, end: Size) -> Bool {
 }
 
 // The furthest end of a line that's reached by a paste that begins in this text, of an original
-// that `may_run_on`. So does any whose author begins here, and runs into the `next` line's stamp.
+// that `may_run_on`. A paste whose author is wrapped into the `next` line's stamp may end anywhere.
 pub fn Finder.end_of_pastes(self, span: Span, next: Stamp, may_run_on: fn(Size) -> Bool) -> Size? {
   passage = @passage(span)
   @words[passage.first..][..passage.count]

@@ -16,7 +16,7 @@ pub data Word {
   gap: Gap,
 }
 
-pub fn is_word_char(c: Char) -> Bool { unicode.is_letter(c) or unicode.is_digit(c) }
+fn is_word_char(c: Char) -> Bool { unicode.is_letter(c) or unicode.is_digit(c) }
 
 fn is_apostrophe(c: Char) -> Bool { c is '\'' | '’' }
 

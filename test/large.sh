@@ -36,3 +36,18 @@ expect_long_history
 sed -e '/AB: no access$/s/$/, see/' -e '/parts$/s/$/. No access, passed on/' long.csv > led.csv
 "$PROGRAM" led.csv phrases.csv > events.csv
 expect_long_history
+
+# All three again, with the author first.
+with_patterns() {
+  sed -E 's|([0-9]+/03)/2026( [0-9:]+)? ([A-Z]{2}):|\3 \1\2:|' "$1" > patterned.csv
+  shift
+  "$PROGRAM" patterned.csv phrases.csv --stamp '{author} {shortdate}:' \
+    --stamp '{author} {shortdate} {time}:' "$@"
+}
+
+with_patterns many.csv --summary > summary.csv
+test "$(grep -c ',30,10,3,17,$' summary.csv)" = 50000
+for export in long.csv led.csv; do
+  with_patterns "$export" > events.csv
+  expect_long_history
+done
