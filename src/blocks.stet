@@ -144,6 +144,11 @@ fn end_of_line(cell: Str, start: Size) -> Size {
   cell.size
 }
 
+// Whether one of the patterns finds this stamp in the line that begins at `start`.
+pub spec fn is_match(cell: Str, start: Size, stamp: Stamp, dialect: Dialect) -> Bool {
+  dialect.is_match(cell, Span { start, end: end_of_line(cell, start) }, stamp)
+}
+
 // The lines of part of a cell, each with its line break.
 pub fn lines(cell: Str, within: Span) -> List<Span> {
   var found = List<Span>(), start = within.start
@@ -160,6 +165,11 @@ pub fn lines(cell: Str, within: Span) -> List<Span> {
 pub fn split(cell: Str, dialect: Dialect) -> List<Block> {
   // Nothing in the middle of a line starts a block, however like a stamp it looks.
   claim every block in result { starts_line(cell, block.start) }
+  claim every block in result {
+    if dialect.has_patterns() and block.stamp is some(stamp) {
+      is_match(cell, block.start, stamp, dialect)
+    }
+  }
 
   var blocks = List<Block>(), above = Ending.paragraph, habit: Form? = none, end: Size = 0
   var headed: Headed? = none

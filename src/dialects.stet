@@ -52,8 +52,20 @@ pub fn Dialect.has_signed_match(self, line: Str) -> Bool {
   false
 }
 
+pub spec fn Dialect.is_match(self, cell: Str, line: Span, stamp: Stamp) -> Bool {
+  any pattern in @patterns { @read_by(pattern, cell, line) == stamp }
+}
+
 // Reads the stamp that a line starts with.
 pub fn Dialect.read(self, cell: Str, line: Span) -> Stamp? {
+  // With patterns, nothing else is a stamp. No match is missed, and none is longer than the result.
+  claim if @has_patterns() and result is some(stamp) { @is_match(cell, line, stamp) }
+  claim every pattern in @patterns {
+    if @read_by(pattern, cell, line) is some(other) {
+      result is some(stamp) and stamp.size >= other.size
+    }
+  }
+
   if not @has_patterns() {
     return stamps.read(cell[line.start..line.end].trim_end(), @order)
   }

@@ -1,5 +1,6 @@
+import ./doubts
 import ./history
-import ./samples
+import ./samples { Scrap }
 
 // Each entry or copy, with an entry's day, author and phrase.
 fn events(patterns: [Str], lines: [Str]) -> List<Text> {
@@ -225,4 +226,20 @@ test "a note beneath a short paste stays an entry when the whole cell is pasted 
     "9 CD: wrote",
     "12 EF: history Job done (job done)",
   ]
+}
+
+test "whatever the cell holds, an entry keeps the whole of its stamp" (scraps: List<Scrap>) {
+  patterns = each(
+    [`{date} {author}:`, `[{date} {time}]`],
+    [`{author} {date}`, `{date}`],
+    [`{date} {author}`, `£{date}`],
+  )
+  job = samples.job([scraps.map(scrap => scrap.text).join("")])
+  settings = samples.stamped(patterns)
+  story = history.of(job, settings)
+  expect doubts.about(job, story, settings).size == story.events.size
+  for event in story.events {
+    :stamped(stamp, start) = event.part.kind else continue
+    expect event.part.spans[0].start <= start and start + stamp.size <= event.part.spans[0].end
+  }
 }

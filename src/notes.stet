@@ -424,6 +424,13 @@ pub fn unpack(cell: Str, dialect: Dialect, phrases: Phrases) -> List<Part> {
     if part.kind is :stamped(_, start) { blocks.starts_line(cell, start) }
   }
 
+  // With patterns, it starts only where one of them matches a line, and has the stamp found there.
+  claim every part in result {
+    if dialect.has_patterns() and part.kind is :stamped(stamp, start) {
+      blocks.is_match(cell, start, stamp, dialect)
+    }
+  }
+
   // The entries are in date order, wherever they were in the cell.
   claim every later in 0..result.size {
     every earlier in 0..later { in_date_order(result[earlier], result[later]) }

@@ -199,7 +199,9 @@ fn Pattern.stamp(self, text: Str, found: Progress) -> Stamp {
 // The longest of some stamps, and then the first.
 pub fn longest(found: [Stamp]) -> Stamp? {
   claim (result is none) == found.is_empty()
-  claim if result is some(stamp) { found.has(stamp) }
+  claim if result is some(stamp) {
+    found.has(stamp) and found.all(other => other.size <= stamp.size)
+  }
 
   found.min_by(stamp => -stamp.size)
 }
