@@ -49,6 +49,8 @@ These replace the rules above on which dates are stamps.
 - Spaces at the start of a pattern are ignored, and one at its end also matches the end of the line.
 - A copy has its original's date, time, author and words, whichever pattern it matches. Its stamp may be wrapped, or be the date, time and author in that order, as in "On 02/03/2026, JS wrote:".
 - Beneath another note, "Told JS 02/03/2026: ..." is a word and then a paste, if all of JS's note follows, or whole lines of its words. It isn't a note by "Told JS".
+- A stamp with no words after it is a copy of a signed note with that stamp, or of any that has no words. In a sentence, so is one whose own words hold a phrase.
+- A line that's only the middle of a wrapped paste starts no entry, unless it could be an older note that the paste's original, further down, had pasted.
 - A short date takes the earliest year that puts it no more than 30 days before the opening date. Its year is a guess if that day comes round again by the last day counted. For 29 February, both mean leap years.
 - A line that starts with a full date and matches no pattern has the check "a date in this text may be a stamp" only if, with the cell read without `--stamp`, it has an author or starts an entry.
 - A pattern gets no warning if it matches any line, even one that's quoted or that another pattern wins.
