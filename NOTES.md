@@ -1,12 +1,12 @@
 # Notes
 
 ## Open questions
-- With `--stamp`, a paste that ends in a word such as "on" keeps an unsigned note beneath it in its sentence, as any line does. That can change who the job waits on, against rule 4. The note has a check. Should it start an entry instead?
+- With `--stamp`, a paste that's shorter than its original and stops at a word such as "on" still keeps an unsigned note beneath it in its sentence. That can change who the job waits on, against rule 4. It has a check. Should it start an entry, as one beneath a whole copy does?
 
 README.md has the limits, including the cells that have two readings.
 
 ## Rules that must always hold
-1. A date mentioned inside a sentence never starts a new entry. With `--stamp`, a line that matches a pattern isn't a mention, unless it's unsigned and beneath a word such as "on".
+1. A date mentioned inside a sentence never starts a new entry. With `--stamp`, a line that matches a pattern isn't a mention, unless it's unsigned and beneath a word such as "on" that doesn't end a whole copy.
 2. Every character of a notes cell is accounted for in an entry or a marked copy.
 3. A job's waiting periods add up to its whole time open.
 4. Pasting a stamped note back in never changes who a job waits on, whatever word comes before it, and whatever its pattern. Nor does a paste that keeps a `>`. Words with neither are new words.
@@ -15,6 +15,7 @@ README.md has the limits, including the cells that have two readings.
 7. A phrase straight after "be", "once", "when", "if", "until" or "unless" never closes a job or changes who it waits on.
 8. Without `--stamp`, a line that starts with a date, a person's initials and a colon always begins an entry or is in a marked copy. Such a date isn't a mention, so rule 1 doesn't cover it.
 9. With `--stamp`, an entry starts only where a line matches one of my patterns.
+10. A job has the same notes, dates and days whether its line breaks are real or written as my `--line-break` TEXT.
 
 ## Other rules
 - A date isn't a stamp if the line above ends in a word such as "for", "on" or "until", unless it has initials and a colon. It then starts an entry, with the check "may be part of the sentence above". If the line above is quoted, or ends in a colon, a comma or a word such as "due", the date needs a clear author or brackets.
@@ -43,6 +44,7 @@ README.md has the limits, including the cells that have two readings.
 ## Other rules, with `--stamp`
 These replace the rules above on which dates are stamps.
 - A match starts an entry whatever is above it. But straight beneath a word such as "on" or "for", an unsigned one stays in the sentence, and a signed one has the check "may be part of the sentence above". A quoted line doesn't lead in like that, and nor does an ending such as "back on".
+- If that word ends a whole copy, an unsigned match starts an entry too, with the same check. A copy is whole unless it has the check "shorter than its original".
 - `{time}` is only the time, so an "at" or a comma before it belongs in the pattern. A zone is "Z", "+01", "+0100" or "+01:00", or the same with a minus.
 - `{shortdate}` never matches the start of a date that has a year.
 - No word of an `{author}` is one such as "on" or "for", in any case. A full stop ends a word of a name only after three letters or fewer. A weekday before the date is the date's.
@@ -54,3 +56,9 @@ These replace the rules above on which dates are stamps.
 - A short date takes the earliest year that puts it no more than 30 days before the opening date. Its year is a guess if that day comes round again by the last day counted. For 29 February, both mean leap years.
 - A line that starts with a full date and matches no pattern has the check "a date in this text may be a stamp" only if, with the cell read without `--stamp`, it has an author or starts an entry.
 - A pattern gets no warning if it matches any line, even one that's quoted or that another pattern wins.
+
+## Other rules, with `--line-break`
+- Each TEXT is a line break in the notes, and nowhere else. It matches exactly, from left to right, and the longest at one place wins.
+- A match straight before a real line break makes one break with it. One straight after a real break, or after another match, makes a blank line.
+- `characters` counts in the cell as it was exported, so `<br>` is four.
+- An empty TEXT is refused. One that's in no notes cell gets a warning, but not one that only loses to a longer TEXT.
