@@ -3,6 +3,7 @@ import csv
 import time { Date, TimeOfDay }
 import ./doubts { Doubt }
 import ./history { Days, Event, History, Job }
+import ./markers
 import ./waiting { Period }
 
 pub data Row {
@@ -28,12 +29,13 @@ pub data Row {
 
 pub Row is csv.Csv
 
-// Maps the byte offset of each end of a span to the number of characters before it.
-fn character_counts(cell: Str, events: [Event]) -> Map<Size, Int> {
-  var counts = Map<Size, Int>()
+// Maps the byte offset of each end of a span to the number of characters before it in the export.
+fn character_counts(job: Job, events: [Event]) -> Map<Size, Int> {
+  var counts = Map<Size, Int>(), count = 0
   counts[0] = 0
   for span in events.flat_map(event => event.part.spans).sorted_by(each => each.start) {
-    counts[span.end] = counts[span.start] + cell[span.start..span.end].char_count()
+    count += job.notes[span.start..span.end].char_count()
+    counts[span.end] = count + markers.shift_at(job.shifts, span.end)
   }
 
   counts
@@ -86,7 +88,7 @@ pub fn rows(job: Job, story: History, doubts: [List<Doubt>]) -> List<Row> {
     table.push(opening)
   }
 
-  counts = character_counts(job.notes, story.events)
+  counts = character_counts(job, story.events)
   for index, event in story.events {
     var row = Row {
       ..blank,

@@ -3,6 +3,7 @@ import time { Date }
 import unicode
 import ./dates { DateOrder }
 import ./dialects { Dialect }
+import ./markers { Shift }
 import ./notes { Part }
 import ./patterns { Pattern }
 import ./phrases { Phrase, Phrases, Status }
@@ -10,8 +11,16 @@ import ./spans { Span }
 import ./stamps { Stamp }
 import ./waiting { Account, Party, Turn }
 
-// A row of the export, with its cells as they were written.
-pub data Job { row: Size, id: Text, opened: Text, closed: Text, notes: Text }
+// A row of the export, with its cells as they were written, except that the notes have line breaks
+// in place of any markers.
+pub data Job {
+  row: Size,
+  id: Text,
+  opened: Text,
+  closed: Text,
+  notes: Text,
+  shifts: List<Shift> = [],
+}
 
 // A job that's still open is counted up to `as_of`.
 pub data Settings { phrases: Phrases, order: DateOrder, as_of: Date, patterns: List<Pattern> = [] }

@@ -2,6 +2,7 @@
 import csv
 import unicode
 import ./history { Job }
+import ./markers { Marker }
 import ./phrases { Phrase, Phrases, Status }
 import ./words
 
@@ -85,6 +86,10 @@ fn Sheet.date_column(self, given: Text?, usual: Str, edit warnings: List<Text>) 
 
 fn Sheet.cell(self, column: Size?) -> Str { @reader.row[column else return ""] }
 
+fn Sheet.is_blank_beside(self, column: Size) -> Bool {
+  every index, cell in @reader.row { index == column or cell.is_blank() }
+}
+
 pub data Columns {
   job: Text = "job",
   notes: Text = "notes",
@@ -92,20 +97,35 @@ pub data Columns {
   closed: Text? = none,
 }
 
-pub fn read_jobs(text: Str, columns: Columns, edit warnings: List<Text>) -> List<Job> {
-  var sheet = Sheet(text), jobs = List<Job>()
+pub fn read_jobs(
+  text: Str,
+  columns: Columns,
+  edit warnings: List<Text>,
+  line_breaks: [Marker] = [],
+) -> List<Job> {
+  var sheet = Sheet(text), jobs = List<Job>(), unused = copy line_breaks
   id = sheet.column(columns.job)
   notes = sheet.column(columns.notes)
   opened = sheet.date_column(columns.opened, "opened", edit warnings)
   closed = sheet.date_column(columns.closed, "closed", edit warnings)
   while sheet.next() {
+    unused.retain(marker => not sheet.cell(notes).contains(marker))
+    reading = markers.read(sheet.cell(notes), line_breaks)
+
+    // A row with nothing but markers is as blank as one with nothing but real breaks.
+    if reading.text.is_blank() and sheet.is_blank_beside(notes) { continue }
     jobs.push(Job {
       row: sheet.reader.row_number,
       id: sheet.cell(id),
       opened: sheet.cell(opened),
       closed: sheet.cell(closed),
-      notes: sheet.cell(notes),
+      notes: reading.text,
+      shifts: reading.shifts,
     })
+  }
+
+  for marker in unused {
+    warnings.push("--line-break \"{marker}\" is in no notes cell")
   }
 
   jobs

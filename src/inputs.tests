@@ -21,6 +21,14 @@ test "a notes cell is read exactly as it was written" {
     == ["no column is called \"closed\", so that date comes from the notes; see --closed-column"]
 }
 
+test "a row with only markers is blank, and a marker that loses to a longer one isn't unused" {
+  text = "job,opened,closed,notes,address\n,,,<br><br>,\n,,,<br>,Flat 2\n"
+  var warnings = List<Text>()
+  jobs = read_jobs(text, Columns {}, edit warnings, ["<br>", "<br"])
+  expect jobs.map(job => (job.row, job.notes)) == [(3, "\n")]
+  expect warnings.is_empty()
+}
+
 test "an export that can't be trusted is refused" {
   expect export_refusal("") == "it's empty"
   expect export_refusal("ref,notes\n") == "no column is called \"job\"; the columns are ref, notes"

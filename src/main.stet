@@ -11,6 +11,7 @@ import ./doubts { Doubt }
 import ./event_table
 import ./history { History, Job, Settings }
 import ./inputs
+import ./markers { Marker }
 import ./patterns { Pattern }
 import ./phrases { Phrases }
 import ./summary
@@ -18,17 +19,18 @@ import ./summary
 // Breaks the notes in a maintenance export into dated events, and counts the days that each job
 // waited on the tenant, the office or the contractor.
 data Options {
-  export: cli.File,              // a CSV file with a row for each job
-  phrases: cli.File,             // a CSV file with the columns phrase and waiting_on
-  out: cli.File?,                // save the table instead of printing it
-  summary: Bool,                 // write one row for each job, instead of its events
-  as_of: Date?,                  // count open jobs up to this day, and not up to today
-  date_order: DateOrder?,        // how to read 03/04/2026, if the export doesn't show
-  stamp: List<cli.AnyText>,      // what a stamp looks like, as in "{author} ({date} {time}):"
-  job_column: Text = "job",      // the column of job references
-  notes_column: Text = "notes",  // the column of notes
-  opened_column: Text?,          // the column of opening dates, if it isn't "opened"
-  closed_column: Text?,          // the column of closing dates, if it isn't "closed"
+  export: cli.File,               // a CSV file with a row for each job
+  phrases: cli.File,              // a CSV file with the columns phrase and waiting_on
+  out: cli.File?,                 // save the table instead of printing it
+  summary: Bool,                  // write one row for each job, instead of its events
+  as_of: Date?,                   // count open jobs up to this day, and not up to today
+  date_order: DateOrder?,         // how to read 03/04/2026, if the export doesn't show
+  stamp: List<cli.AnyText>,       // what a stamp looks like, as in "{author} ({date} {time}):"
+  line_break: List<cli.AnyText>,  // what the notes have in place of a line break, as in "<br>"
+  job_column: Text = "job",       // the column of job references
+  notes_column: Text = "notes",   // the column of notes
+  opened_column: Text?,           // the column of opening dates, if it isn't "opened"
+  closed_column: Text?,           // the column of closing dates, if it isn't "closed"
 }
 
 Options is cli.Cli {
@@ -38,6 +40,7 @@ Options is cli.Cli {
   as_of as "--as-of YYYY-MM-DD",
   date_order as "--date-order",
   stamp as "--stamp PATTERN",
+  line_break as "--line-break TEXT",
   job_column as "--job-column NAME",
   notes_column as "--notes-column NAME",
   opened_column as "--opened-column NAME",
@@ -69,6 +72,10 @@ fn read_pattern(text: Str) -> Pattern {
   }
 }
 
+fn read_marker(text: Str) -> Marker {
+  Marker.of(text) else fail Failure.bad_input("--line-break can't be empty")
+}
+
 fn read_phrases(path: Path, name: Str) -> Phrases {
   var warnings = List<Text>()
   bytes = io.read(path) catch e { fail Failure.bad_input("{e.unquoted()}") }
@@ -80,12 +87,12 @@ fn read_phrases(path: Path, name: Str) -> Phrases {
   phrases
 }
 
-fn read_jobs(path: Path, name: Str, columns: inputs.Columns) -> List<Job> {
+fn read_jobs(path: Path, name: Str, columns: inputs.Columns, line_breaks: [Marker]) -> List<Job> {
   var warnings = List<Text>()
   bytes = io.read(path) catch e { fail Failure.bad_input("{e.unquoted()}") }
   jobs = {
     text = inputs.decode(bytes, edit warnings)
-    inputs.read_jobs(text, columns, edit warnings)
+    inputs.read_jobs(text, columns, edit warnings, line_breaks)
   } catch e {
     fail Failure.bad_input("{name}: {e.message}")
   }
@@ -142,14 +149,16 @@ fn write(text: Str, options: Options) {
 
 fn run(options: Options) -> u8 {
   given = options.stamp.map(each => read_pattern(each.text()))
+  line_breaks = options.line_break.map(each => read_marker(each.text()))
   phrases = read_phrases(options.phrases.path(), options.phrases.text())
-  jobs = read_jobs(options.export.path(), options.export.text(), inputs.Columns {
+  columns = inputs.Columns {
     job: options.job_column,
     notes: options.notes_column,
     opened: options.opened_column,
     closed: options.closed_column,
-  })
+  }
 
+  jobs = read_jobs(options.export.path(), options.export.text(), columns, line_breaks)
   order = (options.date_order else date_order.infer(jobs, given)) catch unclear {
     fail Failure.bad_input("{options.export.text()}: {unclear.message}, so give --date-order")
   }

@@ -368,3 +368,98 @@ test "a pattern that matches a line gets no warning, even if another wins" with 
     expect run_on("R1,2026-03-01,,2026-03-02 JS: rang", options).stderr.is_empty()
   })
 }
+
+// The table without its header, from a run that has nothing to report.
+fn rows_of(outcome: CommandResult) -> List<Text> {
+  expect (outcome.exit_code, outcome.stderr.trim()) == (0, "")
+  outcome.stdout.lines()[1..].map(line => "{line}")
+}
+
+test "each --line-break is a line break, and so is a real one" with scenarios {
+  with_tool(() => {
+    rows = """
+      R1,01/03/2026,,"02/03/2026 JS: Awaiting parts.<br>09/03/2026 AB: No access.<br/>16/03/2026 JS: Booked.
+      20/03/2026 AB: Job complete."
+      R2,01/03/2026,,12/03/2026 AB: No access.<br>03/03/2026 JS: Valve ordered. Awaiting<br>parts.<br>03/03/2026 JS: Valve ordered. Awaiting<br>parts.
+      """
+    options = "--date-order day-first --summary --line-break '<br>' --line-break '<br/>'"
+    expect rows_of(run_on(rows, options))
+      == ["R1,2,2026-03-01,2026-03-20,,19,7,1,11,", "R2,3,2026-03-01,,tenant,30,19,2,9,"]
+  })
+}
+
+test "a --line-break is a space in a note, and is left alone in other columns" with scenarios {
+  with_tool(() => {
+    rows = "R¶1,01/03/2026,,02/03/2026 JS: Valve ordered.¶Awaiting parts.¶09/03/2026 AB: No access."
+    expect rows_of(run_on(rows, "--date-order day-first --line-break ¶")) == [
+      "R¶1,2,opened,,2026-03-01,,,office,1,,,,,,,,,",
+      "R¶1,2,entry,1,2026-03-02,,JS,contractor,7,awaiting parts,,1..46,Valve ordered. Awaiting parts.,,,,,",
+      "R¶1,2,entry,2,2026-03-09,,AB,tenant,22,no access,,47..71,No access.,,,,,",
+      "R¶1,2,still open,,2026-03-31,,,,,,,,,,30,22,1,7",
+    ]
+  })
+}
+
+test "characters are counted in the cell as it was exported" with scenarios {
+  with_tool(() => {
+    cell = "--2026-03-02 JS: a--£--\r\n2026-03-09 AB: b\r\n2026-03-02 JS: a £--"
+    table = rows_of(run_on("R1,2026-03-01,,\"{cell}\"", "--line-break --"))
+    expect table.map(row => "{row.split(',').list()[11]}") == ["", "1..25", "26..43", "44..63", ""]
+  })
+}
+
+test "--line-break works with --stamp" with scenarios {
+  with_tool(() => {
+    rows = `R1,01/03/2026,,02/03/2026 14:30 Jo Smith\nAwaiting parts\n\n10/03/2026 09:00 Ann Lee\nNo access`
+    options = `--date-order day-first --summary --stamp '{date} {time} {author}' --line-break '\n'`
+    expect rows_of(run_on(rows, options)) == ["R1,2,2026-03-01,,tenant,30,21,1,8,"]
+  })
+}
+
+test "the longest --line-break wins, and makes one break with a real one" with scenarios {
+  with_tool(() => {
+    rows = """
+      R1,01/03/2026,,"02/03/2026 JS: No access, message passed on\\r\\n09/03/2026 AB: Booked."
+      R2,01/03/2026,,"02/03/2026 JS: No access, message passed on\\r
+      09/03/2026 AB: Booked."
+      R3,01/03/2026,,"02/03/2026 JS: No access, message passed on\\n\\n09/03/2026 AB: Booked."
+      """
+    options = `--line-break '\r' --line-break '\n' --line-break '\r\n'`
+    expect rows_of(run_on(rows, "--date-order day-first --summary {options}")) == [
+      "R1,2,2026-03-01,,contractor,30,7,1,22,may be part of the sentence above",
+      "R2,3,2026-03-01,,contractor,30,7,1,22,may be part of the sentence above",
+      "R3,4,2026-03-01,,contractor,30,7,1,22,",
+    ]
+  })
+}
+
+test "a stamp after a --line-break shows the date order" with scenarios {
+  with_tool(() => {
+    rows = "R1,2026-03-01,,03/04/2026 JS: Awaiting parts.<br>03/16/2026 AB: No access."
+    expect rows_of(run_on(rows, "--summary --line-break '<br>'"))
+      == ["R1,2,2026-03-01,,tenant,30,15,3,12,"]
+  })
+}
+
+test "a --line-break that's in no notes cell gets a warning" with scenarios {
+  with_tool(() => {
+    rows = """
+      R1,01/03/2026,,"02/03/2026 JS: Valve ordered.<br>Awaiting parts.
+      09/03/2026 AB: No access."
+      """
+    unused = each("<BR>", "R1", `\n`)
+    options = "--date-order day-first --summary --line-break '<br>' --line-break '{unused}'"
+    outcome = run_on(rows, options)
+    expect outcome.stdout.lines()[1..] == ["R1,2,2026-03-01,,tenant,30,22,1,7,"]
+    expect (outcome.exit_code, outcome.stderr.trim())
+      == (0, "repair-notes: export.csv: --line-break \"{unused}\" is in no notes cell")
+  })
+}
+
+test "an empty --line-break is refused, and no table is written" with scenarios {
+  with_tool(() => {
+    expect run_command("{usual} --line-break ''{each("", " -o events.csv")}")
+      == refusal("--line-break can't be empty")
+    expect read_file("events.csv") is none
+  })
+}
