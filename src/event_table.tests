@@ -1,9 +1,21 @@
+import random
 import ./samples { Scrap }
+import ./staff
+
+fn table_for(
+  exported: Job,
+  settings: history.Settings,
+  line_breaks: [markers.Marker],
+) -> List<Row> {
+  reading = markers.read(exported.notes, line_breaks)
+  job = Job { ..exported, notes: reading.text, shifts: reading.shifts }
+  story = history.of(job, settings)
+  rows(job, story, doubts.about(job, story, settings))
+}
 
 test "the table accounts for every character and every day" (scraps: List<Scrap>, noise: Text) {
-  job = samples.job([scraps.map(scrap => scrap.text).join("") + noise])
-  story = history.of(job, samples.settings())
-  table = rows(job, story, doubts.about(job, story, samples.settings()))
+  cell = scraps.map(scrap => scrap.text).join("") + noise
+  table = table_for(samples.job([cell]), samples.settings(), each([], ["£🔧", " - ", " for"]))
 
   var positions = List<Int>()
   for row in table {
@@ -14,7 +26,7 @@ test "the table accounts for every character and every day" (scraps: List<Scrap>
     }
   }
 
-  expect positions.sorted() == List.filled_by(job.notes.char_count(), index => index + 1)
+  expect positions.sorted() == List.filled_by(cell.char_count(), index => index + 1)
 
   ending = table[table.size - 1]
   if ending.kind == "not counted" {
@@ -31,4 +43,41 @@ test "the table accounts for every character and every day" (scraps: List<Scrap>
 
 fn days_waiting_on(party: Str, table: [Row]) -> Int {
   table.filter(row => row.waiting_on == party).filter_map(row => row.days).sum()
+}
+
+// Writes some of a cell's breaks as a marker, or as a marker and the break. A real break straight
+// after a marker would be part of it.
+fn with_markers(cell: Str, real: Str, seed: u64) -> Text {
+  var rng = random.new(seed), text = ""
+  for index, line in cell.split_text(real) {
+    ways = ["¶", "<br>", "<br>{real}", "{real}"]
+    is_after_marker = text.ends_with("¶") or text.ends_with("<br>")
+    if index > 0 {
+      text.add(ways[rng.below(if is_after_marker { 3 } else { 4 })])
+    }
+
+    text.add(line)
+  }
+
+  text
+}
+
+fn expect_same_with_markers(job: Job, real: Str, settings: history.Settings, seed: u64) {
+  marked = Job { ..job, notes: with_markers(job.notes, real, seed) }
+  expect table_for(marked, settings, ["¶", "<br>"]).map(row => Row { ..row, characters: "" })
+    == table_for(job, settings, []).map(row => Row { ..row, characters: "" })
+}
+
+test "what the staff wrote reads the same with markers as with real breaks" (seed: u64) {
+  (script, is_patterned) = (staff.even_script(seed), each(false, true))
+  settings = samples.stamped(if is_patterned { staff.patterns_for(script) } else { [] })
+  job = staff.write(script, is_patterned).0
+  expect_same_with_markers(job, script.line_break.text, settings, seed)
+}
+
+test "so does any cell" (scraps: List<Scrap>, seed: u64) {
+  real = each("\n", "\r\n", "\r", "\u{b}")
+  cell = scraps.map(scrap => scrap.text).join("").replace("\r", "\n").replace("\n", real)
+  settings = samples.stamped(each([], [`{date} {author}:`, `{date}`]))
+  expect_same_with_markers(samples.job([cell]), real, settings, seed)
 }

@@ -12,11 +12,11 @@ type Style = initials | dashed | framed | own_line | unsigned
 type Gap = Int where 0 <= it <= 3
 type Day = Int where 1 <= it <= 31
 
-table LineBreak | text: Str {
-  unix          | "\n"
-  windows       | "\r\n"
-  old_mac       | "\r"
-  vertical_tab  | "\u{b}"
+pub table LineBreak | text: Str {
+  unix              | "\n"
+  windows           | "\r\n"
+  old_mac           | "\r"
+  vertical_tab      | "\u{b}"
 }
 
 // What's said on each side of a date that's only mentioned.
