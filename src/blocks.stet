@@ -13,9 +13,10 @@ pub data Block {
   end: Size,
   stamp: Stamp?,
   is_quoted: Bool,
-  may_be_mention: Bool,   // Its stamp could instead be the rest of the sentence above.
-  is_led_into: Bool,      // The line above ends in a word such as "on" or "see".
-  may_be_in_paste: Bool,  // Its line could be pasted from a note in which it started no block.
+  may_be_mention: Bool,    // Its stamp could instead be the rest of the sentence above.
+  is_led_into: Bool,       // The line above ends in a word such as "on" or "see".
+  may_be_in_paste: Bool,   // Its line could be pasted from a note in which it started no block.
+  needs_copy_above: Bool,  // It's the rest of the sentence above, unless that's in a whole copy.
 }
 
 // How the text above a line ends.
@@ -187,7 +188,7 @@ pub fn split(cell: Str, dialect: Dialect) -> List<Block> {
     is_in_doubt = may_interrupt and habit == :signed
     if stamp is some(found) {
       is_mention = if dialect.has_patterns() {
-        above == :leads_in and found.form != :signed
+        above == :leads_in and found.form != :signed and is_quoted
       } else if is_in_doubt and headed is some(notes) {
         not is_quoted and notes.holds(blocks[blocks.size - 1].start, Span { start, end }, found)
       } else {
@@ -240,6 +241,7 @@ pub fn split(cell: Str, dialect: Dialect) -> List<Block> {
         may_be_mention,
         is_led_into,
         may_be_in_paste,
+        needs_copy_above: dialect.has_patterns() and is_led_into and stamp?.form != :signed,
       })
     }
   }

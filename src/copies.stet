@@ -41,7 +41,7 @@ pub type Place =
 
 pub type Finder {
   cell: Str,
-  dialect: Dialect,
+  pub readonly dialect: Dialect,
   phrases: read Phrases,
   words: List<Word>,
   match_starts: Map<Size, List<Size>>,
@@ -345,4 +345,35 @@ pub fn Finder.hides_paste(self, stamp: Stamp, block: Span) -> Bool {
       and @author_key(seen.stamp) != @author_key(stamp)
       and (not found.is_cut_short or @ends_line(found.end))
   })
+}
+
+// Cuts the cell's words wherever a pattern matches. Returns each run's first word, and its keys.
+fn Finder.runs(self) -> List<(Size, Text)> {
+  var runs = List<(Size, Text)>()
+  for index, word in @words {
+    if index == 0 or @match_starts.has(word.start) { runs.push((index, "")) }
+    runs[runs.size - 1].1.add("{word.key} ")
+  }
+
+  runs
+}
+
+// Guesses which lines start a note that has been pasted, and is itself beneath a paste. Two runs
+// that are repeated together are likelier to be one note with a date in it.
+pub fn Finder.likely_originals_beneath_pastes(self) -> Set<Size> {
+  runs = @runs()
+  var alone = Map<Text, Int>(), together = Map<(Text, Text), Int>(), starts = Set<Size>()
+  for index, (_, run) in runs {
+    alone.increment(run)
+    if index > 0 { together.increment((runs[index - 1].1, run)) }
+  }
+
+  for index in 1..runs.size {
+    ((_, above), (first, run)) = (runs[index - 1], runs[index])
+    if run == above or (alone[above] > 1 and alone[run] > 1 and together[(above, run)] == 1) {
+      starts.add(@line_after(first - 1) else continue)
+    }
+  }
+
+  starts
 }

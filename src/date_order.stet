@@ -45,7 +45,7 @@ fn Evidence.weigh_stamps(edit self, job: Job, patterns: [Pattern]) {
   opened = dates.parse_cell(job.opened, :day_first) else dates.parse_cell(job.opened, :month_first)
   for order in DateOrder.all {
     for block in blocks.split(cell, Dialect { order, patterns, opened }) {
-      if block.stamp is some(stamp) and not block.is_quoted {
+      if block.stamp is some(stamp) and not block.is_quoted and not block.needs_copy_above {
         date = cell[block.start + stamp.date_start..block.end]
         if stamp.lacks_year { @weigh_short(date) } else { @weigh(date) }
       }

@@ -243,3 +243,60 @@ test "whatever the cell holds, an entry keeps the whole of its stamp" (scraps: L
     expect event.part.spans[0].start <= start and start + stamp.size <= event.part.spans[0].end
   }
 }
+
+const passed_on = "02/03/2026 - awaiting parts, passed on"
+const passed_on_entry = "2 : awaiting parts, passed on (awaiting parts)"
+
+fn unsigned_entries(lines: [Str]) -> List<Text> {
+  events([unsigned], lines).filter(event => not event.starts_with("copy"))
+}
+
+test "beneath a whole copy that ends in a word such as on, an unsigned match starts an entry" {
+  paste = each(passed_on, "2 Mar 2026 - Awaiting parts,\n  passed\non")
+  (before, own) = each(("\n", ""), (" about ", " about"), (", see\n", ", see"))
+  (host, beneath) = ("05/03/2026 - rang{before}{paste}", "09/03/2026 - no access")
+  expect unsigned_entries([passed_on, "", host, beneath])
+    == [passed_on_entry, "5 : rang{own}", "9 : no access (no access)"]
+  expect unsigned_entries([host, "04/03/2026 - no access", passed_on])
+    == [passed_on_entry, "4 : no access (no access)", "5 : rang{own}"]
+}
+
+test "that match may be the copy's own original" {
+  expect events([unsigned], ["09/03/2026 - rang{each("\n", " ")}{passed_on}", passed_on])
+    == [passed_on_entry, "9 : rang", "copy of 1: {passed_on}"]
+}
+
+test "or the original of another copy, with another match beneath that" {
+  (second, again) = ("05/03/2026 - no access, wrote to", "5 Mar 2026 - no access, wrote to")
+  lines = [passed_on, "", "03/03/2026 - rang", passed_on, second, "", "07/03/2026 - rang", again]
+  expect unsigned_entries(lines + ["09/03/2026 - job done"])[2..]
+    == ["5 : no access, wrote to (no access)", "7 : rang", "9 : job done (job done)"]
+}
+
+test "it stays in the sentence beneath the original, and beneath new words after the copy" {
+  mention = "14/03/2026 - no access"
+  note = "{passed_on}\n{mention}"
+  entry = "2 : awaiting parts, passed on {mention} (no access)"
+  expect unsigned_entries([note, "09/03/2026 - rang", each(note, passed_on)]) == [entry, "9 : rang"]
+  expect unsigned_entries(["09/03/2026 - rang", note, note]) == [entry, "9 : rang"]
+  expect unsigned_entries(["09/03/2026 - rang", passed_on, "due on", mention, passed_on])
+    == [passed_on_entry, "9 : rang due on {mention} (no access)"]
+}
+
+test "and beneath a paste that's shorter than its original" {
+  lines = ["{passed_on} again", "05/03/2026 - rang", passed_on, "09/03/2026 - no access"]
+  expect unsigned_entries(lines)[1..] == ["5 : rang 09/03/2026 - no access (no access)"]
+}
+
+test "the copy stays a copy, even if the entry beneath it is out of date order" {
+  lines = ["05/03/2026 - rang", passed_on, "09/03/2026 - no access", passed_on]
+  expect events([unsigned], lines)
+    == [passed_on_entry, "5 : rang", "copy of 1: {passed_on}", "9 : no access (no access)"]
+}
+
+test "a paste beneath such a copy is still a copy" {
+  second = "05/03/2026 - no access"
+  lines = [passed_on, "", second, "09/03/2026 - rang", passed_on, second]
+  expect events([unsigned], lines)[2..]
+    == ["9 : rang", "copy of 1: {passed_on}", "copy of 2: {second}"]
+}

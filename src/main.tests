@@ -463,3 +463,20 @@ test "an empty --line-break is refused, and no table is written" with scenarios 
     expect read_file("events.csv") is none
   })
 }
+
+test "an unsigned note is an entry beneath a whole copy, even one that ends in on" with scenarios {
+  with_tool(() => {
+    rows = """
+      R1,01/03/2026,,"09/03/2026 - Chased.
+      02/03/2026 - Awaiting parts, message passed on
+      05/03/2026 - No access.
+      02/03/2026 - Awaiting parts, message passed on"
+      R2,01/03/2026,,"02/03/2026 - Awaiting parts, due on
+      05/03/2026 - Acme say."
+      """
+    expect rows_of(run_on(rows, `--date-order day-first --summary --stamp '{date} -'`)) == [
+      "R1,2,2026-03-01,,tenant,30,26,1,3,may be part of the sentence above",
+      "R2,3,2026-03-01,,contractor,30,0,1,29,a date in this text may be a stamp",
+    ]
+  })
+}

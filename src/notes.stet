@@ -80,6 +80,7 @@ type Unpacker {
   finder: Finder,
   has_patterns: Bool,
   likely_copies: Set<Size> = Set(),  // the offsets of blocks that a sentence leads into
+  sure_copies: Set<Size>,            // and of those that are originals only if nothing else can be
   entry_by_block: Map<Size, Size> = Map(),
   leading_copies: List<Match?> = [],  // the copy that each block starts with
   parts: List<Part>,  // first the entries, each at its own number, and then the copies
@@ -90,11 +91,16 @@ type Unpacker {
   claim every part in @parts { starts_block(part, @blocks) }
   claim numbered_by_date(@parts)
 
-fn Unpacker.new(cell: Str, dialect: Dialect, phrases: Phrases) -> Unpacker {
+fn Unpacker.new(
+  take cut: List<Block>,
+  take finder: Finder,
+  take sure_copies: Set<Size> = Set(),
+) -> Unpacker {
   Unpacker {
-    blocks: blocks.split(cell, dialect),
-    finder: Finder(cell, dialect, phrases),
-    has_patterns: dialect.has_patterns(),
+    blocks: cut,
+    has_patterns: finder.dialect.has_patterns(),
+    finder,
+    sure_copies,
     parts: [Part { entry: undated_entry, kind: :undated }],
   }
 }
@@ -156,7 +162,11 @@ fn Unpacker.originals_among(edit self, candidates: [Candidate]) -> List<Size> {
     likely_copies,
     tried => @originals_in(tried, candidates, is_trial: true),
   )
-  @originals_in(order, candidates, is_trial: false)
+  @originals_in(
+    order.sorted_by(index => @sure_copies.has(@blocks[candidates[index].block].start)),
+    candidates,
+    is_trial: false,
+  )
 }
 
 // Returns the blocks of the candidates that are copies.
@@ -397,19 +407,64 @@ fn Unpacker.mark_block(edit self, host: Size, index: Size) {
 }
 
 // Returns the parts, with no spans yet, and the cuts between them from top to bottom.
+fn Unpacker.plan(take self) -> (List<Part>, List<Cut>) {
+  proved require every part in @parts { part.kind is :undated }
+  claim every part in result.0 { starts_block(part, old @blocks) }
+  claim numbered_by_date(result.0)
+
+  @rejoin_pastes()
+  @find_entries()
+  @find_leading_copies()
+
+  // Older entries go first, so that their continuations are known before the copies of those.
+  for (host, index) in @hosted_blocks().sorted() { @mark_block(host, index) }
+  if @blocks.is_empty() { @cuts.push(Cut { start: 0, owner: undated_entry }) }
+  cuts = @cuts.sorted_by(cut => cut.start)
+  (take @parts, cuts)
+}
+
+// The offsets at which whole copies end.
+fn ends_of_whole_copies(parts: [Part], cuts: [Cut]) -> Set<Size> {
+  var ends = Set<Size>()
+  for index in 1..cuts.size {
+    above = parts[cuts[index - 1].owner]
+    if above.kind is :pasted(some(_)) and not above.is_cut_short { ends.add(cuts[index].start) }
+  }
+
+  ends
+}
+
+// An unsigned match beneath a word such as "on" keeps its block only beneath a whole copy. But
+// what's a copy depends on the blocks, and that match may even be the original. So this starts with
+// a guess, and reads the cell again until the two agree.
 fn plan(cell: Str, dialect: Dialect, phrases: Phrases) -> (List<Part>, List<Cut>) {
   claim every part in result.0 { starts_block(part, blocks.split(cell, dialect)) }
   claim numbered_by_date(result.0)
 
-  var unpacker = Unpacker(cell, dialect, phrases)
-  unpacker.rejoin_pastes()
-  unpacker.find_entries()
-  unpacker.find_leading_copies()
+  (cut, finder) = (blocks.split(cell, dialect), Finder(cell, dialect, phrases))
+  in_doubt =
+    List.filled_by(cut.size, index => Size(index)).filter(index => cut[index].needs_copy_above)
+  if in_doubt.is_empty() { return Unpacker(cut, finder).plan() }
 
-  // Older entries go first, so that their continuations are known before the copies of those.
-  for (host, index) in unpacker.hosted_blocks().sorted() { unpacker.mark_block(host, index) }
-  if unpacker.blocks.is_empty() { unpacker.cuts.push(Cut { start: 0, owner: undated_entry }) }
-  (take unpacker.parts, unpacker.cuts.sorted_by(cut => cut.start))
+  likely = finder.likely_originals_beneath_pastes()
+  var kept = Set.of(in_doubt.filter(index => likely.has(cut[index].start)))
+  var tried = Set<Size>(), retried = Set<Size>()
+  loop {
+    // A new block can change how the cell seems to have grown, and so turn the copy above it into
+    // an original. The second try doesn't let it, and there's no third.
+    sure_copies = Set.of(retried.intersection(kept).map(index => cut[index - 1].start))
+    rejoined = blocks.rejoin(cut, Set.of(in_doubt).difference(kept))
+    (parts, cuts) = Unpacker(rejoined, copy finder, sure_copies).plan()
+    ends = ends_of_whole_copies(parts, cuts)
+    beneath_copies = Set.of(in_doubt.filter(index => ends.has(cut[index].start)))
+
+    // Blocks are added before any is dropped, since an original that's missing hides its copies.
+    missing = beneath_copies.difference(kept).difference(retried)
+    if missing.is_empty() and beneath_copies.has_all(kept) { return (parts, cuts) }
+    kept = if missing.is_empty() { kept.intersection(beneath_copies) } else { kept.union(missing) }
+    retried.add_all(missing.intersection(tried))
+    tried.add_all(missing)
+  }
 }
 
 // Returns each entry in order, followed by the copies in it. The phrases only help to tell where a
