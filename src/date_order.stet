@@ -1,11 +1,13 @@
 // Works out whether an export puts the day or the month first. A wrong guess would move most dates
 // without any sign, so there's no default.
 import unicode
-import ./blocks
+import ./blocks { Block }
 import ./dates { DateOrder }
 import ./dialects { Dialect }
 import ./history { Job }
+import ./notes
 import ./patterns { Pattern }
+import ./phrases { Phrases }
 import ./stamps
 
 type Evidence { day_first: Bool = false, month_first: Bool = false, order_matters: Bool = false }
@@ -30,8 +32,15 @@ fn Evidence.weigh_short(edit self, text: Str) {
   )
 }
 
+fn Evidence.weigh_block(edit self, cell: Str, block: Block) {
+  if block.stamp is some(stamp) and not block.is_quoted {
+    date = cell[block.start + stamp.date_start..block.end]
+    if stamp.lacks_year { @weigh_short(date) } else { @weigh(date) }
+  }
+}
+
 // Only stamps count, since a note may hold a part number or somebody else's date.
-fn Evidence.weigh_stamps(edit self, job: Job, patterns: [Pattern]) {
+fn Evidence.weigh_stamps(edit self, job: Job, patterns: [Pattern], phrases: Phrases) {
   cell = job.notes
 
   // Finding them is slow, and after the first few jobs a cell seldom has anything new to show.
@@ -44,11 +53,20 @@ fn Evidence.weigh_stamps(edit self, job: Job, patterns: [Pattern]) {
   // A short date has to show its order even where the opening date has the other one.
   opened = dates.parse_cell(job.opened, :day_first) else dates.parse_cell(job.opened, :month_first)
   for order in DateOrder.all {
-    for block in blocks.split(cell, Dialect { order, patterns, opened }) {
-      if block.stamp is some(stamp) and not block.is_quoted and not block.needs_copy_above {
-        date = cell[block.start + stamp.date_start..block.end]
-        if stamp.lacks_year { @weigh_short(date) } else { @weigh(date) }
-      }
+    dialect = Dialect { order, patterns, opened }
+    cut = blocks.split(cell, dialect)
+    for block in cut {
+      if not block.needs_copy_above { @weigh_block(cell, block) }
+    }
+
+    // The others count only if they start entries, which is slower still to find out.
+    in_doubt = cut.filter(block => block.needs_copy_above)
+    var at_most = copy self
+    for block in in_doubt { at_most.weigh_block(cell, block) }
+    if at_most == self { continue }
+    entries = Set.of(notes.unpack(cell, dialect, phrases).filter_map(part => part.start()))
+    for block in in_doubt {
+      if entries.has(block.start) { @weigh_block(cell, block) }
     }
   }
 }
@@ -58,12 +76,12 @@ pub table Unclear | message: Str {
   both            | "some of its dates are day-first and some are month-first"
 }
 
-pub fn infer(jobs: [Job], patterns: [Pattern] = []) -> DateOrder {
+pub fn infer(jobs: [Job], patterns: [Pattern] = [], phrases: Phrases = Phrases()) -> DateOrder {
   var evidence = Evidence {}
   for job in jobs {
     evidence.weigh(unicode.trim(job.opened))
     evidence.weigh(unicode.trim(job.closed))
-    evidence.weigh_stamps(job, patterns)
+    evidence.weigh_stamps(job, patterns, phrases)
   }
 
   if evidence.day_first and evidence.month_first { fail Unclear.both }

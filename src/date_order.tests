@@ -67,3 +67,10 @@ test "with patterns, no other date shows it" {
   expect order_shown("JS 03/02: rang{other}") fails :either
   expect order_shown("Jo (03/02/2026): rang\nJS 03/14: rang", opened: "") fails :either
 }
+
+test "an unsigned entry beneath a whole copy shows it, as any stamp does" {
+  note = "2026-03-02 / rang, passed on"
+  above = "{note}\n\n2026-03-03 / wrote\n{note}"
+  expect order_shown("{above}\n03/14/2026 / no access") == :month_first
+  expect order_shown("{above}\n03/04/2026 / no access") fails :either
+}

@@ -159,7 +159,7 @@ fn run(options: Options) -> u8 {
   }
 
   jobs = read_jobs(options.export.path(), options.export.text(), columns, line_breaks)
-  order = (options.date_order else date_order.infer(jobs, given)) catch unclear {
+  order = (options.date_order else date_order.infer(jobs, given, phrases)) catch unclear {
     fail Failure.bad_input("{options.export.text()}: {unclear.message}, so give --date-order")
   }
 
