@@ -152,3 +152,45 @@ test "a paste that's introduced as in an email, with a comma, is a copy" {
   ]
   expect outcome(job(cell)) == "1-31 open: 26 2 2"
 }
+
+// An unsigned note that may paste an earlier one's own words, or all that it added.
+data Unsigned {
+  status: Status,
+  ends_in_on: Bool,
+  has_date: Bool,
+  source: u8?,
+  pastes_all: Bool,
+  in_sentence: Bool,
+}
+
+type UnsignedNotes = List<Unsigned> where it.size <= 7
+
+// Staff leave a blank line beneath their own "on", but can't be expected to beneath a paste's.
+fn unsigned_cell(written: [Unsigned], grows_upward: Bool) -> List<Text> {
+  var own = List<Text>(), additions = List<Text>(), lines = List<Text>()
+  for index, note in written {
+    mention = if note.has_date { ", due on\n2{index}/04/2026 - Acme say" } else { "" }
+    ending = if note.ends_in_on { ", passed on" } else { "." }
+    own.push("{index + 2}/03/2026 - {samples.phrase_for(note.status)}{mention}{ending}")
+    if index > 0 and note.source is some(source) {
+      paste = if note.pastes_all { additions[source % index] } else { own[source % index] }
+      additions.push("{own[index]}{if note.in_sentence { " " } else { "\n" }}{paste}")
+      lines.push(additions[index])
+    } else {
+      additions.push(own[index])
+      lines.push("{own[index]}\n")
+    }
+  }
+
+  if grows_upward { lines.reversed() } else { lines }
+}
+
+test "with a pattern, a whole paste neither hides an unsigned note nor adds one" (
+  written: UnsignedNotes,
+  grows_upward: Bool,
+) {
+  story = of(job(unsigned_cell(written, grows_upward)), samples.stamped([`{date} -`]))
+  entries = story.events.filter(event => event.part.kind is not :pasted(_))
+  expect entries.map(event => event.phrase?.status) == written.map(note => some(note.status))
+  for index, entry in entries { expect entry.stamp()?.when.date == samples.march(index + 2) }
+}

@@ -51,3 +51,31 @@ for export in long.csv led.csv; do
   with_patterns "$export" > events.csv
   expect_long_history
 done
+
+# The first two again, with each cell on one line.
+on_one_line() {
+  awk '{ printf "%s%s", $0, (NR == 1 || /"$/) ? "\n" : "<br>" }' "$1" > marked.csv
+  shift
+  "$PROGRAM" marked.csv phrases.csv --line-break '<br>' "$@"
+}
+
+on_one_line many.csv --summary > summary.csv
+test "$(grep -c ',30,10,3,17,$' summary.csv)" = 50000
+on_one_line long.csv > events.csv
+expect_long_history
+
+# Unsigned notes, oldest first. Each pastes the one before, and every line leads into the next.
+awk 'function note(minute) {
+  printf "%d/03/2026 %d:%02d: no access. Passed on\n", 3 + minute / 1440, minute / 60 % 24, minute % 60
+}
+BEGIN {
+  first = "02/03/2026 9:00: awaiting parts. Passed on"
+  printf "job,opened,closed,notes\n1,01/03/2026,31/03/2026,\"%s\n\n", first
+  for (minute = 0; minute < 28 * 1440; minute++) {
+    note(minute)
+    if (minute == 0) print first; else note(minute - 1)
+  }
+  print "\""
+}' > chain.csv
+"$PROGRAM" chain.csv phrases.csv --stamp '{date} {time}:' > events.csv
+expect_long_history
