@@ -45,6 +45,7 @@ pub type Finder {
   phrases: read Phrases,
   words: List<Word>,
   match_starts: Map<Size, List<Size>>,
+  lines_in_doubt: Set<Size>,  // the offsets of those that start an entry only beneath a whole copy
   by_when: Map<When, List<Original>> = Map(),
 }
 
@@ -67,11 +68,16 @@ fn find_match_starts(cell: Str, dialect: Dialect, all: [Word]) -> Map<Size, List
   starts
 }
 
-pub fn Finder.new(cell: Str, dialect: Dialect, phrases: Phrases) -> Finder {
+pub fn Finder.new(
+  cell: Str,
+  dialect: Dialect,
+  phrases: Phrases,
+  take lines_in_doubt: Set<Size>,
+) -> Finder {
   // Without its last word, "On 10/03/2026 JS wrote:" has the stamp of the note that it introduces.
   compared = words.split(cell).filter(word => not cell[word.start..].starts_with("wrote:"))
   match_starts = find_match_starts(cell, dialect, compared)
-  Finder { cell, dialect, phrases, words: compared, match_starts }
+  Finder { cell, dialect, phrases, words: compared, match_starts, lines_in_doubt }
 }
 
 fn Finder.passage(self, span: Span) -> Passage {
@@ -134,6 +140,22 @@ fn Finder.before_next_stamp(self, original: Passage, shared: Size) -> Size {
       and @sightings(word.start, original.span())
         .any(seen => seen.start + seen.stamp.date_start >= differs_at)
   }) else shared
+}
+
+// Nor was a line in doubt, if only its stamp is like that paste's, as "2026-03-09" is like
+// "2026-03-02". The copy above that line is whole.
+fn Finder.before_line_in_doubt(self, original: Passage, passage: Passage, shared: Size) -> Size {
+  if @lines_in_doubt.is_empty() or shared == min(original.count, passage.count) { return shared }
+  for index in reverse 1..shared {
+    if @line_after(passage.first + index - 1) is some(line) and @lines_in_doubt.has(line) {
+      last_shared = @words[original.first + shared - 1]
+      is_in_stamp = @sightings(@words[original.first + index].start, original.span())
+        .any(seen => last_shared.start < seen.start + seen.stamp.size)
+      return if is_in_stamp { index } else { shared }
+    }
+  }
+
+  shared
 }
 
 // Reads the stamp at `start`, if some note has its date and time. A bare date is only a mention,
@@ -241,7 +263,8 @@ fn Finder.compare_stamp_alone(self, original: Original, passage: Passage, place:
 // line has to end one, or run into another paste, since "JS: rang tenant again" isn't a copy of
 // that day's "JS: rang tenant".
 fn Finder.compare(self, original: Original, passage: Passage, place: Place) -> Match? {
-  shared = @before_next_stamp(original.passage, @shared_word_count(original.passage, passage))
+  alike = @before_next_stamp(original.passage, @shared_word_count(original.passage, passage))
+  shared = @before_line_in_doubt(original.passage, passage, alike)
   if shared == 0 { return @compare_stamp_alone(original, passage, place) }
 
   // A whole copy has the original's own words, but may leave out what was pasted after those.

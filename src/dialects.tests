@@ -300,3 +300,11 @@ test "a paste beneath such a copy is still a copy" {
   expect events([unsigned], lines)[2..]
     == ["9 : rang", "copy of 1: {passed_on}", "copy of 2: {second}"]
 }
+
+test "a copy doesn't run into a stamp that begins like a paste in its original" {
+  (first, second) = ("2026-03-02 - awaiting parts.", "2026-03-05 - no access, passed on")
+  host = "2026-03-07 - rang{each("\n", " ")}{second}"
+  lines = [first, second, first, host, "2026-03-09 - job done"]
+  expect events([unsigned], lines).last_items(2)
+    == ["copy of 2: {second}", "9 : job done (job done)"]
+}

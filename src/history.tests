@@ -166,12 +166,13 @@ data Unsigned {
 type UnsignedNotes = List<Unsigned> where it.size <= 7
 
 // Staff leave a blank line beneath their own "on", but can't be expected to beneath a paste's.
-fn unsigned_cell(written: [Unsigned], grows_upward: Bool) -> List<Text> {
+fn unsigned_cell(written: [Unsigned], grows_upward: Bool, is_year_first: Bool) -> List<Text> {
   var own = List<Text>(), additions = List<Text>(), lines = List<Text>()
   for index, note in written {
     mention = if note.has_date { ", due on\n2{index}/04/2026 - Acme say" } else { "" }
     ending = if note.ends_in_on { ", passed on" } else { "." }
-    own.push("{index + 2}/03/2026 - {samples.phrase_for(note.status)}{mention}{ending}")
+    date = if is_year_first { "{samples.march(index + 2)}" } else { "{index + 2}/03/2026" }
+    own.push("{date} - {samples.phrase_for(note.status)}{mention}{ending}")
     if index > 0 and note.source is some(source) {
       paste = if note.pastes_all { additions[source % index] } else { own[source % index] }
       additions.push("{own[index]}{if note.in_sentence { " " } else { "\n" }}{paste}")
@@ -188,8 +189,10 @@ fn unsigned_cell(written: [Unsigned], grows_upward: Bool) -> List<Text> {
 test "with a pattern, a whole paste neither hides an unsigned note nor adds one" (
   written: UnsignedNotes,
   grows_upward: Bool,
+  is_year_first: Bool,
 ) {
-  story = of(job(unsigned_cell(written, grows_upward)), samples.stamped([`{date} -`]))
+  story =
+    of(job(unsigned_cell(written, grows_upward, is_year_first)), samples.stamped([`{date} -`]))
   entries = story.events.filter(event => event.part.kind is not :pasted(_))
   expect entries.map(event => event.phrase?.status) == written.map(note => some(note.status))
   for index, entry in entries { expect entry.stamp()?.when.date == samples.march(index + 2) }

@@ -441,9 +441,10 @@ fn plan(cell: Str, dialect: Dialect, phrases: Phrases) -> (List<Part>, List<Cut>
   claim every part in result.0 { starts_block(part, blocks.split(cell, dialect)) }
   claim numbered_by_date(result.0)
 
-  (cut, finder) = (blocks.split(cell, dialect), Finder(cell, dialect, phrases))
+  cut = blocks.split(cell, dialect)
   in_doubt =
     List.filled_by(cut.size, index => Size(index)).filter(index => cut[index].needs_copy_above)
+  finder = Finder(cell, dialect, phrases, Set.of(in_doubt.map(index => cut[index].start)))
   if in_doubt.is_empty() { return Unpacker(cut, finder).plan() }
 
   likely = finder.likely_originals_beneath_pastes()
