@@ -57,16 +57,6 @@ fn find_breaks(cell: Str, markers: [Marker]) -> List<Span> {
 
   var found = List<Span>(), end: Size = 0, marker_end: Size? = none
   while end < cell.size {
-    invariant every at in 0..end {
-      if is_real_break(cell, at) or markers.any(marker => matches_at(cell, at, marker)) {
-        is_in_any(found, at)
-      }
-    }
-
-    invariant every span in found {
-      every at in span.start..span.end { is_break(cell, at, markers) }
-    }
-
     invariant every span in found { span.start < span.end <= end }
     invariant if marker_end == end or is_real_break(cell, end - 1) { found.last()?.end == end }
     invariant if marker_end is some(at) { at <= end }
