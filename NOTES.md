@@ -44,7 +44,7 @@ README.md has the limits, including the cells that have two readings.
 ## Other rules, with `--stamp`
 These replace the rules above on which dates are stamps.
 - A match starts an entry whatever is above it. But straight beneath a word such as "on" or "for", an unsigned one stays in the sentence, and a signed one has the check "may be part of the sentence above". A quoted line doesn't lead in like that, and nor does an ending such as "back on".
-- If that word ends a whole copy, an unsigned match starts an entry too, with the same check. A copy is whole unless it has the check "shorter than its original".
+- If that word ends a whole copy, an unsigned match starts an entry too, with the same check. A copy is whole unless it has the check "shorter than its original". That entry shows the date order as others do, and the match may be the copy's own original.
 - `{time}` is only the time, so an "at" or a comma before it belongs in the pattern. A zone is "Z", "+01", "+0100" or "+01:00", or the same with a minus.
 - `{shortdate}` never matches the start of a date that has a year.
 - No word of an `{author}` is one such as "on" or "for", in any case. A full stop ends a word of a name only after three letters or fewer. A weekday before the date is the date's.
@@ -61,4 +61,5 @@ These replace the rules above on which dates are stamps.
 - Each TEXT is a line break in the notes, and nowhere else. It matches exactly, from left to right, and the longest at one place wins.
 - A match straight before a real line break makes one break with it. One straight after a real break, or after another match, makes a blank line.
 - `characters` counts in the cell as it was exported, so `<br>` is four.
+- A row with nothing in it but TEXTs in its notes is blank.
 - An empty TEXT is refused. One that's in no notes cell gets a warning, but not one that only loses to a longer TEXT.
