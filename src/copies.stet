@@ -45,7 +45,7 @@ pub type Finder {
   phrases: read Phrases,
   words: List<Word>,
   match_starts: Map<Size, List<Size>>,
-  lines_in_doubt: Set<Size>,  // the offsets of those that start an entry only beneath a whole copy
+  lines_in_doubt: Map<Size, When>,  // those that start an entry only beneath a whole copy
   by_when: Map<When, List<Original>> = Map(),
 }
 
@@ -72,7 +72,7 @@ pub fn Finder.new(
   cell: Str,
   dialect: Dialect,
   phrases: Phrases,
-  take lines_in_doubt: Set<Size>,
+  take lines_in_doubt: Map<Size, When>,
 ) -> Finder {
   // Without its last word, "On 10/03/2026 JS wrote:" has the stamp of the note that it introduces.
   compared = words.split(cell).filter(word => not cell[word.start..].starts_with("wrote:"))
@@ -142,17 +142,27 @@ fn Finder.before_next_stamp(self, original: Passage, shared: Size) -> Size {
   }) else shared
 }
 
-// Nor was a line in doubt, if only its stamp is like that paste's, as "2026-03-09" is like
-// "2026-03-02". The copy above that line is whole.
+// The date and time of the line in doubt that comes straight after a word.
+fn Finder.doubt_after(self, index: Size) -> When? {
+  if @lines_in_doubt.is_empty() { none } else { @lines_in_doubt.get(try @line_after(index)) }
+}
+
+// Whether an original goes on with a paste after its first words, which a passage shares. A line in
+// doubt that has that paste's stamp came with those words, and mustn't make itself an entry by
+// passing for its original.
+fn Finder.leaves_out_paste(self, original: Passage, passage: Passage, shared: Size) -> Bool {
+  beneath = @doubt_after(passage.first + shared - 1)
+  @sightings(@words[original.first + shared].start, Span { start: 0, end: @cell.size })
+    .any(seen => beneath != seen.stamp.when)
+}
+
+// Leaves a line in doubt out of the `shared` words, if it only begins like a paste that the
+// original goes on with, as "2026-03-09" does like "2026-03-02".
 fn Finder.before_line_in_doubt(self, original: Passage, passage: Passage, shared: Size) -> Size {
   if @lines_in_doubt.is_empty() or shared == min(original.count, passage.count) { return shared }
-  for index in reverse 1..shared {
-    if @line_after(passage.first + index - 1) is some(line) and @lines_in_doubt.has(line) {
-      last_shared = @words[original.first + shared - 1]
-      is_in_stamp = @sightings(@words[original.first + index].start, original.span())
-        .any(seen => last_shared.start < seen.start + seen.stamp.size)
-      return if is_in_stamp { index } else { shared }
-    }
+  for count in reverse 1..shared {
+    if @doubt_after(passage.first + count - 1) is none { continue }
+    return if @leaves_out_paste(original, passage, count) { count } else { shared }
   }
 
   shared
@@ -268,12 +278,8 @@ fn Finder.compare(self, original: Original, passage: Passage, place: Place) -> M
   if shared == 0 { return @compare_stamp_alone(original, passage, place) }
 
   // A whole copy has the original's own words, but may leave out what was pasted after those.
-  is_whole = shared == original.passage.count
-    or not @sightings(@words[original.passage.first + shared].start, Span {
-      start: 0,
-      end: @cell.size,
-    }).is_empty()
-
+  is_whole =
+    shared == original.passage.count or @leaves_out_paste(original.passage, passage, shared)
   if shared == passage.count {
     return Match { original: original.id, end: passage.end, is_cut_short: not is_whole }
   }

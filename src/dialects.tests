@@ -308,3 +308,14 @@ test "a copy doesn't run into a stamp that begins like a paste in its original" 
   expect events([unsigned], lines).last_items(2)
     == ["copy of 2: {second}", "9 : job done (job done)"]
 }
+
+test "a date that's pasted with its sentence doesn't make a whole copy of the words above it" {
+  (head, mention) = ("02/03/2026 - awaiting parts, booked for", "01/03/2026 - she knows")
+  paste = "{head}\n01/03/2026 - she"
+  lines = [head, mention, "05/03/2026 - rang, due on", "{mention} {paste} now chased"]
+  expect events([unsigned], lines) == [
+    "2 : awaiting parts, booked for {mention} (awaiting parts)",
+    "5 : rang, due on {mention} now chased",
+    "copy of 1: {head} 01/03/2026 - she",
+  ]
+}

@@ -444,7 +444,11 @@ fn plan(cell: Str, dialect: Dialect, phrases: Phrases) -> (List<Part>, List<Cut>
   cut = blocks.split(cell, dialect)
   in_doubt =
     List.filled_by(cut.size, index => Size(index)).filter(index => cut[index].needs_copy_above)
-  finder = Finder(cell, dialect, phrases, Set.of(in_doubt.map(index => cut[index].start)))
+  lines_in_doubt = Map.of(in_doubt, index => {
+    (cut[index].start, cut[index].stamp?.when else panic("a match has a stamp"))
+  })
+
+  finder = Finder(cell, dialect, phrases, lines_in_doubt)
   if in_doubt.is_empty() { return Unpacker(cut, finder).plan() }
 
   likely = finder.likely_originals_beneath_pastes()
