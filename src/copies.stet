@@ -142,6 +142,23 @@ fn Finder.before_next_stamp(self, original: Passage, shared: Size) -> Size {
   }) else shared
 }
 
+// Both may go on with pastes, of two notes that have one stamp. The start of the passage's is then
+// left out of the `shared` words, or the rest of that paste would be new words.
+fn Finder.before_other_paste(self, original: Passage, passage: Passage, shared: Size) -> Size {
+  if shared == min(original.count, passage.count) { return shared }
+  text = @words[passage.first..][..passage.count]
+
+  // Reading stamps is slow, and none can start after the last number.
+  last_number = text[..shared].find_last_where(word => word.key[0].is_digit()) else return shared
+  for count in reverse 1..=last_number {
+    if @sightings(text[count].start, passage.span()).is_empty() { continue }
+    (_, found) = @paste_at(text[count].start, passage.span(), none) else return shared
+    return if not found.is_cut_short and found.end > text[shared].start { count } else { shared }
+  }
+
+  shared
+}
+
 // The date and time of the line in doubt that comes straight after a word.
 fn Finder.doubt_after(self, index: Size) -> When? {
   if @lines_in_doubt.is_empty() { none } else { @lines_in_doubt.get(try @line_after(index)) }
@@ -273,8 +290,10 @@ fn Finder.compare_stamp_alone(self, original: Original, passage: Passage, place:
 // line has to end one, or run into another paste, since "JS: rang tenant again" isn't a copy of
 // that day's "JS: rang tenant".
 fn Finder.compare(self, original: Original, passage: Passage, place: Place) -> Match? {
-  alike = @before_next_stamp(original.passage, @shared_word_count(original.passage, passage))
-  shared = @before_line_in_doubt(original.passage, passage, alike)
+  var shared = @shared_word_count(original.passage, passage)
+  shared = @before_next_stamp(original.passage, shared)
+  shared = @before_other_paste(original.passage, passage, shared)
+  shared = @before_line_in_doubt(original.passage, passage, shared)
   if shared == 0 { return @compare_stamp_alone(original, passage, place) }
 
   // A whole copy has the original's own words, but may leave out what was pasted after those.

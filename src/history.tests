@@ -197,3 +197,17 @@ test "with a pattern, a whole paste neither hides an unsigned note nor adds one"
   expect entries.map(event => event.phrase?.status) == written.map(note => some(note.status))
   for index, entry in entries { expect entry.stamp()?.when.date == samples.march(index + 2) }
 }
+
+test "a paste isn't cut by the one before it, whose original pasted another note with its stamp" {
+  (pattern, stamp) = each(("", "02/03/2026 JS:"), (`{initials} {date}:`, "JS 02/03/2026:"))
+  (first, second) = ("{stamp} tenant rang, passed on", "{stamp} tenant told, awaiting parts, see")
+  lines = [
+    "{first}.",
+    "{second} {first}",
+    "{stamp.replace("02", "05")} no access.",
+    "{stamp.replace("02", "09")} chased {second} {second}",
+  ]
+  story = of(job(lines), samples.stamped(if pattern.is_empty() { [] } else { [pattern] }))
+  expect story.events.filter_map(event => event.phrase?.status)
+    == [Status.contractor, Status.tenant]
+}
