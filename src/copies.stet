@@ -142,18 +142,28 @@ fn Finder.before_next_stamp(self, original: Passage, shared: Size) -> Size {
   }) else shared
 }
 
+// Whether a passage repeats some note, from a stamp at one of its words through a later word.
+fn Finder.repeats_note(self, passage: Passage, from: Size, through: Size) -> Bool {
+  @sightings(@words[passage.first + from].start, passage.span()).any(seen => {
+    text = @passage(Span { start: seen.start + seen.stamp.when_size, end: passage.end })
+    text.first <= passage.first + through and @by_when[seen.stamp.when].any(note => {
+      text.first + @shared_word_count(note.passage, text) > passage.first + through
+    })
+  })
+}
+
 // Both may go on with pastes, of two notes that have one stamp. The start of the passage's is then
 // left out of the `shared` words, or the rest of that paste would be new words.
-fn Finder.before_other_paste(self, original: Passage, passage: Passage, shared: Size) -> Size {
-  if shared == min(original.count, passage.count) { return shared }
-  text = @words[passage.first..][..passage.count]
+fn Finder.before_other_paste(self, original: Original, passage: Passage, shared: Size) -> Size {
+  if shared == min(original.passage.count, passage.count) { return shared }
 
   // Reading stamps is slow, and none can start after the last number.
-  last_number = text[..shared].find_last_where(word => word.key[0].is_digit()) else return shared
-  for count in reverse 1..=last_number {
-    if @sightings(text[count].start, passage.span()).is_empty() { continue }
-    (_, found) = @paste_at(text[count].start, passage.span(), none) else return shared
-    return if not found.is_cut_short and found.end > text[shared].start { count } else { shared }
+  text = @words[passage.first..][..shared]
+  last_number = text.find_last_where(word => word.key[0].is_digit()) else return shared
+  for count in reverse original.signature_words + 1..=last_number {
+    if @repeats_note(passage, count, shared) and @repeats_note(original.passage, count, shared) {
+      return count
+    }
   }
 
   shared
@@ -292,7 +302,7 @@ fn Finder.compare_stamp_alone(self, original: Original, passage: Passage, place:
 fn Finder.compare(self, original: Original, passage: Passage, place: Place) -> Match? {
   var shared = @shared_word_count(original.passage, passage)
   shared = @before_next_stamp(original.passage, shared)
-  shared = @before_other_paste(original.passage, passage, shared)
+  shared = @before_other_paste(original, passage, shared)
   shared = @before_line_in_doubt(original.passage, passage, shared)
   if shared == 0 { return @compare_stamp_alone(original, passage, place) }
 

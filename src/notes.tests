@@ -362,3 +362,15 @@ test "a line with a date, initials and a colon begins an entry or a copy" (piece
     })
   }
 }
+
+test "a paste of a stamp that has only pastes after it is still a copy" {
+  (rang, timed) = ("15/03/2026 AB: rang", "15/03/2026 09:00 AB:")
+  lines = ["{rang} on", "{timed} {rang} on", rang, "{timed} {rang} {rang}", "10/03/2026 JS: rang"]
+  expect unpacked(lines).last() == "4 copies 2: {timed} {rang}"
+}
+
+test "beneath a word such as on, the first day's notes can all read as pastes of a shorter copy" {
+  (day, paste) = ("10/03/2026 JS: rang", "10/03/2026 JS: rang.")
+  lines = ["{third} on", "{day} Acme on", "{day} her on", "{second} on", paste]
+  expect unpacked(lines)[0] == "1: {paste}"
+}

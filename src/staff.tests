@@ -112,7 +112,8 @@ pub fn even_script(seed: u64) -> Script {
 pub data Note { date: Date, status: Status?, words: Text }
 
 // `own` is a note's words as far as its paste, and `addition` is all that it added to the cell.
-data Written { note: Note, stamp: Text, own: Text, addition: Text }
+// With `needs_number`, a paste of it has to go as far as its number.
+data Written { note: Note, stamp: Text, own: Text, addition: Text, needs_number: Bool }
 
 fn stamp_text(style: Style, date: Date, clock: Str) -> Text {
   match style {
@@ -185,7 +186,8 @@ const punctuation = ascii_set(" .-")
 
 // Stops after any word. Unless new words follow, it adds a full stop, since a last "for" would lead
 // into the next note's stamp.
-fn cut_short(text: Str, kept_words: u8, step: Step, has_times: Bool) -> Text {
+fn cut_short(source: Written, kept_words: u8, step: Step, has_times: Bool) -> Text {
+  text = source.own
   ends = indexes(text.size - 1).filter(
     at => (text[at].is_letter() or text[at].is_digit())
       and text[at + 1] is ' ' | '\n' | '.'
@@ -196,12 +198,13 @@ fn cut_short(text: Str, kept_words: u8, step: Step, has_times: Bool) -> Text {
 
   // In a sentence, an unsigned date and one word are taken for a mention. notes.tests has that
   // case.
-  fewest = if goes_on and step.style == :unsigned and not has_times { 1 } else { 0 }
+  is_mention = goes_on and step.style == :unsigned and not has_times
+  fewest = if is_mention or source.needs_number { 1 } else { 0 }
   text[..ends[max(kept_words % ends.size, fewest)] + 1] + if goes_on { "" } else { "." }
 }
 
 fn paste_text(step: Step, source: Written, cell: Str, has_times: Bool) -> Text {
-  short = step.kept_words.map(kept => source.stamp + cut_short(source.own, kept, step, has_times))
+  short = step.kept_words.map(kept => source.stamp + cut_short(source, kept, step, has_times))
   head = short else source.stamp + source.own
   match step.paste {
     :nothing => ""
@@ -347,7 +350,17 @@ pub fn write(script: Script, is_patterned: Bool = false) -> (Job, List<Note>) {
     addition = stamp + own + paste + beneath
     cell = if step.at_top { "{addition}\n{cell}" } else { "{cell}\n{addition}" }
     note = Note { date, status: step.status, words: (own + beneath).replace("\n", " ") }
-    written.push(Written { note, stamp, own, addition })
+
+    // Beneath words that lead in, all of the first day's notes could be pastes of a lone "visit".
+    // notes.tests has that case.
+    is_alike = not script.has_times and days[index] == days[0] and days.get(1) == days[0]
+    written.push(Written {
+      note,
+      stamp,
+      own,
+      addition,
+      needs_number: script.trails_off and is_alike,
+    })
   }
 
   exported = cell.replace("\n", script.line_break.text)
