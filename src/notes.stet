@@ -81,6 +81,7 @@ type Unpacker {
   has_patterns: Bool,
   likely_copies: Set<Size> = Set(),  // the offsets of blocks that a sentence leads into
   sure_copies: Set<Size>,            // and of those that are originals only if nothing else can be
+  never_rejoined: Set<Size>,         // and of those that proved not to be in a paste
   entry_by_block: Map<Size, Size> = Map(),
   leading_copies: List<Match?> = [],  // the copy that each block starts with
   parts: List<Part>,  // first the entries, each at its own number, and then the copies
@@ -95,12 +96,14 @@ fn Unpacker.new(
   take cut: List<Block>,
   take finder: Finder,
   take sure_copies: Set<Size> = Set(),
+  take never_rejoined: Set<Size> = Set(),
 ) -> Unpacker {
   Unpacker {
     blocks: cut,
     has_patterns: finder.dialect.has_patterns(),
     finder,
     sure_copies,
+    never_rejoined,
     parts: [Part { entry: undated_entry, kind: :undated }],
   }
 }
@@ -234,6 +237,8 @@ fn Unpacker.is_likely_copy(self, candidate: Candidate) -> Bool {
   found.end < candidate.text.end
 }
 
+fn Unpacker.may_rejoin(self, index: Size) -> Bool { not @never_rejoined.has(@blocks[index].start) }
+
 // Words after a paste that a sentence leads into are the rest of that sentence. So their block goes
 // back into the one above, where the paste is found as any other in a sentence is. So does a block
 // that's only the middle of a paste.
@@ -256,13 +261,15 @@ fn Unpacker.rejoin_pastes(edit self) {
 
   // A paste that's wrapped again may be beneath a word that leads in, and so may its original.
   if not repeats.is_empty() { copied = Set.of(@copies_among(others)) }
-  var pasted = @blocks_inside_pastes(is_quoted: false, copied)
+  var pasted = @blocks_inside_pastes(is_quoted: false, copied).filter(index => @may_rejoin(index))
   loop {
     invariant every block in @blocks { blocks.begins_as_one_of(block, old @blocks) }
 
     @blocks = blocks.rejoin(@blocks, Set.of(pasted))
     pasted = @copies_among(candidates_among(@blocks)).filter(
-      index => @blocks[index].is_led_into and @leading_copy(index)?.end != @blocks[index].end
+      index => @blocks[index].is_led_into
+        and @may_rejoin(index)
+        and @leading_copy(index)?.end != @blocks[index].end
     )
     if pasted.is_empty() { break }
   }
@@ -423,6 +430,31 @@ fn Unpacker.plan(take self) -> (List<Part>, List<Cut>) {
   (take @parts, cuts)
 }
 
+// Whether a block with initials and a colon neither starts an entry nor is in a copy.
+fn is_lost(block: Block, parts: [Part], cuts: [Cut]) -> Bool {
+  stamp = block.stamp else return false
+  if not block.may_be_in_paste or not stamp.has_initials_and_colon() { return false }
+  last = cuts[cuts.partition_point(cut => cut.start <= block.start + stamp.date_start) - 1]
+  parts[last.owner].kind is not :pasted(_) and parts[last.owner].start() != block.start
+}
+
+// Rejoining a paste can change how the cell seems to have grown, so that it has no original after
+// all. The cell is then read again, with that block left alone.
+fn plan_without_patterns(cell: Str, dialect: Dialect, phrases: Phrases) -> (List<Part>, List<Cut>) {
+  claim every part in result.0 { starts_block(part, blocks.split(cell, dialect)) }
+  claim numbered_by_date(result.0)
+
+  cut = blocks.split(cell, dialect)
+  var lost = Set<Size>()
+  loop {
+    finder = Finder(cell, dialect, phrases, Map())
+    (parts, cuts) = Unpacker(copy cut, finder, never_rejoined: copy lost).plan()
+    more = cut.filter(block => not lost.has(block.start) and is_lost(block, parts, cuts))
+    if more.is_empty() { return (parts, cuts) }
+    for block in more { lost.add(block.start) }
+  }
+}
+
 // The offsets at which whole copies end.
 fn ends_of_whole_copies(parts: [Part], cuts: [Cut]) -> Set<Size> {
   var ends = Set<Size>()
@@ -441,6 +473,7 @@ fn plan(cell: Str, dialect: Dialect, phrases: Phrases) -> (List<Part>, List<Cut>
   claim every part in result.0 { starts_block(part, blocks.split(cell, dialect)) }
   claim numbered_by_date(result.0)
 
+  if not dialect.has_patterns() { return plan_without_patterns(cell, dialect, phrases) }
   cut = blocks.split(cell, dialect)
   in_doubt =
     List.filled_by(cut.size, index => Size(index)).filter(index => cut[index].needs_copy_above)

@@ -350,7 +350,7 @@ table Piece | text: Str {
   beneath   | "\nnot"
 }
 
-test "a line with a date, initials and a colon begins an entry or a copy" (pieces: List<Piece>) {
+fn expect_no_lost_line(pieces: [Piece]) {
   cell = pieces.map(piece => piece.text).join("")
   parts = unpack(cell, samples.usual(), samples.settings().phrases)
   for at in 1..cell.size {
@@ -361,6 +361,38 @@ test "a line with a date, initials and a colon begins an entry or a copy" (piece
       :undated => false
     })
   }
+}
+
+test "a line with a date, initials and a colon begins an entry or a copy" (pieces: List<Piece>) {
+  expect_no_lost_line(pieces)
+}
+
+test "it does even if it seemed to be a paste, of a note that's really a copy" {
+  expect_no_lost_line([
+    :older,
+    :on,
+    :timed,
+    :on,
+    :timed,
+    :beneath,
+    :phrase,
+    :timed,
+    :beneath,
+    :beneath,
+    :timed,
+    :on,
+    :on,
+    :newer,
+    :older,
+    :phrase,
+    :newer,
+    :newer,
+    :timed,
+    :on,
+    :mid_line,
+    :timed,
+    :beneath,
+  ])
 }
 
 test "a paste of a stamp that has only pastes after it is still a copy" {
