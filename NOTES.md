@@ -24,7 +24,7 @@ README.md has the limits, including the cells that have two readings.
 - Where the stamps above it all have authors, a date with none doesn't interrupt an unfinished sentence. One word after a dash, as in "14/03/2026 - Update: rang", doesn't count as an author for this, if most of the cell's notes have none. The date still stays in the sentence if it's later than that note's date and its words begin with a small letter. Otherwise it starts an entry, with the check "may be part of the sentence above", and the cell is read as unsigned from there on.
 - That note is the one that the date is written in: a pasted note for the dates that came with it, and otherwise the newer note that pasted it.
 - A two-digit year is from 1969 to 2068, and so is any year after a month's name. So "5 Mar 0930" has none, but "5 Mar 2015" does.
-- A copy has its original's date, time and words, whatever its case, punctuation and wrapping, and may stop short. A paste that starts a line and was edited within a line is another entry, at the old date, but it may run straight into another paste.
+- A copy has its original's date, time and words, whatever its case, punctuation and wrapping, and may stop short. A paste that starts a line and was edited within a line is another entry, at the old date, but it may run straight into another paste. If its original runs into a paste of another note with that stamp, it still ends where the next paste starts.
 - A paste in a sentence ends where its words stop matching, but leaves a new phrase whole. The rest counts as new words, even if it's an edited paste going on. With no author or brackets, its date has to be no later than the entry's. If it has no time either, and new words follow its first one, that word has to be a phrase.
 - In a sentence, a date that runs straight into lower-case words is a paste only if the original was written that way.
 - Lines that match the start of a note, with other lines beneath them, are a copy if a newer note is above them, and they have a time or are out of date order. Otherwise they're another entry.
