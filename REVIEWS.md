@@ -86,3 +86,80 @@ With a check or a warning, but the wrong days:
 - Beneath a short paste that stops at "on", an unsigned note goes to the entry above. That's the open question in NOTES.md.
 - "09:30 PM:", by someone whose initials are PM, is 21:30, and "2:30"† is before "11:00". Either can change which note is the day's last.
 - One byte that isn't UTF-8 has the whole file read as Windows-1252, and then "hasn’t been" with a curly apostrophe no longer negates a phrase.
+
+## 8 January 2027, a second review, at 1625ac5
+
+The code is the same as above, so I looked elsewhere. I tried about 150 cells and 20 files by hand: short unsigned notes, pastes straight after a stamp, initials that are words, notes that were logged late, other phrase tables, odd date columns, headers and separators, pipes, and time zones. I also tried these:
+- 60,000 cells of random non-ASCII text, in jobs that opened in the years 0, 2026 and 9999, or had no opening date. None panicked.
+- Whole cells pasted into themselves 12 times over, threads 60 deep, and 32 KB runs of base64, spaces or dashes. All took under a second.
+
+Inputs and days are given as in the review above.
+
+### Bugs, worst first
+
+**1. "Not yet" and "hasn't been" cancel a phrase across punctuation, or on the next line.**
+
+    02/03/2026 JS: No access.
+    09/03/2026 AB: Fixed? Not yet – awaiting parts.
+
+NOTES.md says that a "no" or the like doesn't reach a phrase across punctuation. So the days are 7/1/22, as they are with "-" for "–". The program gives 29/1/0, with no check. It does the same for "Not yet (awaiting parts)", "Not yet: awaiting parts", "Plumber hasn't been – rebooked" and "Plumber hasn't been⏎Rebooked for Friday".
+
+**2. A note that begins with a paste is lost, if its stamp is only a date, or a date and a time.**
+
+    02/03/2026 09:00 Awaiting parts.
+    05/03/2026 10:00 No access.
+    20/03/2026 11:00 02/03/2026 09:00 Awaiting parts. Now rebooked.
+
+By rule 4 the days are 15/1/14, as they are without the paste. The program has no entry on the 20th, dates "Now rebooked" to the 5th, and gives 0/1/29, with the check "a date in this text may be a stamp". With `--stamp "{date} {time}"` it gives the same days and no check. README.md says that such a pattern needs a capital next, but rule 4 holds "whatever its pattern".
+
+With dotted dates, the paste is missed instead. `02.03.26 Awaiting parts.⏎05.03.26 No access.⏎09.03.26 02.03.26 Awaiting parts. Chased.` should give 26/1/3. The program times the last note at 02:03:26, marks no copy, and gives 4/1/25, with no check.
+
+**3. A paste that keeps its `>` counts as new words, if it's on the stamp's line.**
+
+    02/03/2026 JS: Awaiting parts.
+    05/03/2026 AB: No access.
+    09/03/2026 CD: > Awaiting parts.
+    Chased.
+
+By rule 4, a paste that keeps a `>` never changes who the job waits on. So the days are 26/1/3, as they are with a line break after "CD:". The program marks no copy, and gives 4/1/25 with no check, with or without `--stamp`.
+
+**4. An author's initials make a phrase, or cancel one.**
+
+    02/03/2026 JS: Booked.
+    09/03/2026 NO: Access arranged with neighbour.
+
+That note has no phrase, so the days are 0/1/29, as they are for "AB:" or with `--stamp "{date} {initials}:"`. The program shows NO as the author, yet finds "no access", and gives 22/1/7, with no check. Likewise `02/03/2026 JS No access.⏎09/03/2026 BE Booked plumber.` gives 29/1/0, and not 7/1/22 as it does for AB.
+
+**5. A short unsigned note is taken for its own author, and the notes beneath it are lost.**
+
+    02/03/2026 09:00 - Booked Acme
+    09/03/2026 14:30 - No access
+    20/03/2026 10:00 - Job complete
+
+Those are three notes with one kind of stamp, so the job closes on the 20th with 11/1/7, as it does for "Booked plumber". The program finds one entry, by "Booked Acme", and closes the job on the 2nd with 0/1/0. It has the check "a date in this text may be a stamp". README.md warns of this only for words with a dash or a colon after them. A full stop after "Acme" keeps the next note, but "Booked Acme." is still the `author`, with an empty `note` and no check.
+
+### For the owner to decide
+These follow README.md or NOTES.md, or could fairly be meant, but could hurt a user. I saw each one.
+
+With no check:
+- **One unsigned note lets wrapped dates start entries in the signed notes beneath it,** against SPEC.md. `02/03/2026 - Reported by phone.⏎03/03/2026 JS: Offered her a visit as late as⏎14/03/2026 - awaiting tenant.` gives 17/13/0. With the first note signed, it gives 28/2/0.
+- **So does the full stop of "Tues." or "a.m.",** even where every note is signed. `02/03/2026 JS: Offered a visit on Tues.⏎17/03/2026 - awaiting tenant.` gives 14/16/0. With "Tues", it gives 29/1/0.
+- "Not currently booked" and "Isn´t booked", with an accent for the apostrophe, count as booked. If "complete" is a `closed` phrase, "Not 100% complete" closes the job.
+- Signs in a phrase are ignored, so the phrase "quote > £500" matches "Quote < £500".
+- With `--stamp "{shortdate}"`, a wrapped "3/4 BSP valve" starts an entry on 3 April, and "10.05 No access" starts one on 10 May.
+- With both `{date} {initials}` and `{date}`, "09/03/2026 NO ACCESS" is a note by NO, and has no phrase.
+- A stamp whose date has invisible left-to-right marks (U+200E) in it goes to the entry above.
+- A job with dates such as "26-03-01", year first, is read as open from 2001 to 2020.
+
+With a check, but the wrong days:
+- **An unsigned note is lost beneath one that ends in "booked" or a weekday.** `02/03/2026 - Plumber booked⏎20/03/2026 - Job complete` closes the job on the 2nd, with 0/1/0 and not 0/1/18. "Booked for Friday" hides the next note too.
+- **So is one that begins with a time or a later date.** `02/03/2026 09:00 - Booked plumber.⏎09/03/2026 14:30 - 2pm visit, no access.` gives 29/1/0, not 22/1/7. Likewise "09/03/2026 - 16/03/2026 booked with Acme."
+- A first line with no stamp and no full stop can hide every note. `Boiler not working⏎02/03/2026 JS Awaiting parts⏎09/03/2026 AB No access` gives 0/30/0, not 22/1/7.
+- Notes signed "JS/AB:" or "Al Brown (Acme):", or "jsmith:" with no time, go to the entry above.
+- One last note with the oldest date, because it was logged late or has last year's date, makes the cell read backwards. Untimed notes of one day swap places, and new words beneath a paste get the old date.
+- A closing date of 31/12/9999, which some systems use for "still open", charges 2,912,383 days.
+
+Refused, with exit code 2:
+- An export with the columns "Job" and "Job #", even with `--job-column "Job #"`. The message is that more than one column is called "Job #".
+- A UTF-8 export with a byte-order mark and one stray byte, as its first column becomes "ï»¿job". Without the mark, it's read with a warning.
+- A tab-separated export with an unquoted `3" pipe`, a file whose rows end in CR alone, and one that ends in Ctrl-Z.
