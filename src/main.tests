@@ -164,6 +164,7 @@ const owners_phrases = """
   booked,contractor
   rebooked,contractor
   job complete,closed
+  any news?,contractor
   """
 
 fn run_on(rows: Str, options: Str) -> CommandResult {
@@ -478,5 +479,35 @@ test "an unsigned note is an entry beneath a whole copy, even one that ends in o
       "R1,2,2026-03-01,,tenant,30,26,1,3,may be part of the sentence above",
       "R2,3,2026-03-01,,contractor,30,0,1,29,a date in this text may be a stamp",
     ]
+  })
+}
+
+// For the job with each cell: who it waits on or when it closed, the days of the tenant, the office
+// and the contractor, and any checks.
+fn outcomes(cells: [Text], options: Str = "") -> List<Text> {
+  rows = cells.map(cell => "R,01/03/2026,,\"{cell.replace("\"", "\"\"")}\"").join("\n")
+  rows_of(run_on(rows, "--date-order day-first --summary {options}")).map(line => {
+    row = line.split(',').list()
+    "{row[3]}{row[4]} {row[6..9].join("/")} {row[9]}".trim()
+  })
+}
+
+// The outcomes of jobs that have one note on the 2nd, and each of some others on the 9th.
+fn outcomes_after(first: Str, notes: [Str]) -> List<Text> {
+  outcomes(notes.map(note => "02/03/2026 JS: {first}\n09/03/2026 AB: {note}"))
+}
+
+test "a question doesn't close a job, or change who it waits on" with scenarios {
+  with_tool(() => {
+    questions = ["Is the job complete?", "Job complete? Asked Acme.", "Is the job complete yet?"]
+    expect outcomes_after("Booked.", questions) == List.filled(3, "contractor 0/1/29")
+    others = [
+      "No access. Has it been rebooked?",
+      "Job complete. Invoice?",
+      "No access can we try Friday?",
+    ]
+    expect outcomes_after("Booked.", others)
+      == ["tenant 22/1/7", "2026-03-09 0/1/7", "tenant 22/1/7"]
+    expect outcomes_after("No access.", ["Asked Acme, any news?"]) == ["contractor 7/1/22"]
   })
 }
