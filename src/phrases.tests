@@ -154,3 +154,49 @@ test "a plan reaches over wrapping, and not over punctuation or to a fresh line"
 }
 
 expect status_of(each("can't be\nCompleted", "not to be completed", "if not completed")) is none
+
+table Ending | text: Str | asks: Bool {
+  mark       | "?"       | true
+  marks      | "?!"      | true
+  quoted     | "”?"      | true
+  yet        | "yet?"    | true
+  spaced_yet | "YET ?"   | true
+  nothing    | ""        | false
+  stop       | ". Paid?" | false
+  more_words | "today?"  | false
+  yet_stop   | "yet."    | false
+  own_clause | ", yet?"  | false
+  aside      | "(Acme?)" | false
+}
+
+test "a phrase that's asked about has no say, unless the table has the question" (
+  said: Terms,
+  others: List<Terms>,
+  status: Status,
+  ending: Ending,
+  space: Space?,
+) {
+  var phrases = Phrases()
+  phrases.add(Phrase { text: "no access", status: :tenant })
+  for terms in others + [said] {
+    phrases.add(Phrase { text: terms.map(term => term.name).join(" "), status })
+  }
+
+  rest = said.map(term => term.name).join(" ")
+  gap = space?.text else if ending.text[..].get(0) is some(b) and b.is_letter() { " " } else { "" }
+  question = "Is it {rest}{gap}{ending.text}"
+  expect (phrases.last_in("{question} Yes") is none) == ending.asks
+  expect phrases.last_in("No access. {question}")?.text
+    == if ending.asks { "no access" } else { rest[..] }
+  expect phrases.last_in("{question} No access")?.text == "no access"
+
+  // The table's question may be the whole phrase, or the end of it.
+  for terms in [said[..], said.last_items(1)] {
+    var with_question = copy phrases
+    text = terms.map(term => term.name).join(" ") + "?"
+    with_question.add(Phrase { text, status })
+    expect with_question.last_in("No access. {question}")?.text
+      == if ending.asks { text[..] } else { rest[..] }
+    expect with_question.last_in("Is it not {rest}{gap}{ending.text}") is none
+  }
+}

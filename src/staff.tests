@@ -31,13 +31,16 @@ table Mention | before: Str                 | after: Str {
   reference   | "is as in the letter dated" | "Jo Smith: café flooded"
 }
 
-table Plan | words: Str {
-  will_be  | "it will be"
-  once     | "pay once fully"
-  when     | "ring when"
-  in_case  | "ring if"
-  until    | "hold until"
-  unless   | "hold unless"
+// What's said on each side of a phrase that's only planned or asked about.
+table Plan  | before: Str       | after: Str {
+  will_be   | "it will be "     | ""
+  once      | "pay once fully " | ""
+  when      | "ring when "      | ""
+  in_case   | "ring if "        | ""
+  until     | "hold until "     | ""
+  unless    | "hold unless "    | ""
+  asked     | "is it "          | "? will ask"
+  asked_yet | "is it "          | " yet? will ask"
 }
 
 data Step {
@@ -179,7 +182,7 @@ fn sentence(step: Step, index: Size) -> Text {
 fn news(step: Step) -> Text {
   fact = if step.status is some(status) { samples.phrase_for(status) } else { "chased" }
   (plan, planned) = step.plan else return fact
-  "{fact}, {plan.words} {samples.phrase_for(planned)}"
+  "{fact}, {plan.before}{samples.phrase_for(planned)}{plan.after}"
 }
 
 const punctuation = ascii_set(" .-")
