@@ -16,6 +16,7 @@ README.md has the limits, including the cells that have two readings.
 8. Without `--stamp`, a line that starts with a date, a person's initials and a colon always begins an entry or is in a marked copy. Such a date isn't a mention, so rule 1 doesn't cover it.
 9. With `--stamp`, an entry starts only where a line matches one of my patterns.
 10. A job has the same notes, dates and days whether its line breaks are real or written as my `--line-break` TEXT.
+11. A phrase straight before a question mark never closes a job or changes who it waits on, unless my table gives it with that mark.
 
 ## Other rules
 - A date isn't a stamp if the line above ends in a word such as "for", "on" or "until", unless it has initials and a colon. It then starts an entry, with the check "may be part of the sentence above". If the line above is quoted, or ends in a colon, a comma or a word such as "due", the date needs a clear author or brackets.
@@ -33,6 +34,7 @@ README.md has the limits, including the cells that have two readings.
 - Phrases match whole words in any case. Of two that end at the same word, the longer counts. One straight after "no", "not", "no longer", "can't be" or the like is ignored, with any shorter one inside it. So is any in entry 0.
 - A "no" or the like doesn't reach a phrase across punctuation. Only "not" reaches one that starts the next line with a capital, as "Awaiting parts" does.
 - The words of rule 7 reach a phrase as "no" does, through "fully", "yet" and the like, but never across punctuation or to a capitalized phrase that starts the next line. An earlier phrase in the note then counts. A phrase that includes such a word, like "to be booked", counts.
+- A phrase straight before "?" or "yet?" is ignored as one after "not" is. Spaces, line breaks and closing quotation marks may come between. A phrase that the table ends with "?" counts with or without the mark, even as the end of a longer one that's asked about.
 - The opening day counts and the closing day doesn't. A day goes wholly to the party of its last phrase.
 - Entries from before the opening or after the end add no days. The earlier ones still say who the job starts out waiting on.
 - With no opening date, a job opens at its first entry. With no closing date, it closes at a `closed` phrase, unless a later phrase has it waiting again. Days that it's still open after such a phrase are the office's.

@@ -1,9 +1,12 @@
 // The table of status phrases, and which of them a note says.
+import unicode
 import ./words { Gap, Word }
 
 pub type Status = tenant | office | contractor | closed
 pub data Phrase { text: Text, status: Status }
 pub type Refusal = no_words | contradicts(Phrase)
+
+fn Phrase.is_question(self) -> Bool { @text.ends_with("?") }
 
 type Pattern { keys: List<Text>, starts_clause: List<Bool>, phrase: Phrase }
 pub type Phrases { by_last_word: Map<Text, List<Pattern>>, most_words: Size = 0 }
@@ -67,7 +70,7 @@ fn negation_of(note: [Word], start: Size) -> Size? {
 fn plan_of(note: [Word], start: Size) -> Size? {
   if note[start].gap == :fresh_line { return none }
   for index in reverse 0..start {
-    if note[index + 1].gap is :clause | :pause { return none }
+    if note[index + 1].gap.is_punctuation() { return none }
     if plan_words.has(note[index].key) { return index }
     if not fillers.has(note[index].key) { return none }
   }
@@ -80,10 +83,26 @@ fn hedge_of(note: [Word], start: Size) -> Size? {
   negation_of(note, start) else plan_of(note, start)
 }
 
+fn starts_with_question_mark(text: Str) -> Bool {
+  (_, rest) = unicode.split_prefix_where(text, c => c.is_space() or c is '"' | '”' | '\'' | '’')
+  rest.starts_with("?")
+}
+
+// Whether one of a text's words is straight before "?" or "yet?".
+fn is_asked(text: Str, note: [Word], index: Size) -> Bool {
+  if starts_with_question_mark(text[note[index].end..]) { return true }
+  next = note.get(index + 1) else return false
+  next.key == "yet"
+    and not next.gap.is_punctuation()
+    and starts_with_question_mark(text[next.end..])
+}
+
 // Returns the longest phrase that these words end with, and the position of its first word.
-fn Phrases.at_end_of(self, note: [Word]) -> (Phrase, Size)? {
+fn Phrases.at_end_of(self, note: [Word], only_questions: Bool = false) -> (Phrase, Size)? {
   patterns = try @by_last_word.get((try note.last()).key)
-  matches = patterns.filter(pattern => pattern.ends(note))
+  matches = patterns.filter(
+    pattern => pattern.ends(note) and (pattern.phrase.is_question() or not only_questions)
+  )
   longest = try matches.max_by(pattern => pattern.keys.size)
   (longest.phrase, note.size - longest.keys.size)
 }
@@ -96,8 +115,11 @@ pub fn Phrases.last_in(self, text: Str) -> Phrase? {
   for index in reverse 0..note.size {
     (phrase, start) = @at_end_of(note[..index + 1]) else continue
     if start >= ignored_from { continue }  // It's inside a longer phrase that was ignored.
-    if hedge_of(note, start) is none { return phrase }
     ignored_from = start
+    if hedge_of(note, start) is not none { continue }
+    if not is_asked(text, note, index) { return phrase }
+    (question, from) = @at_end_of(note[..index + 1], only_questions: true) else continue
+    if hedge_of(note, from) is none { return question }
   }
 
   none

@@ -9,6 +9,8 @@ pub type Gap =
   | pause       // a colon, a bracket or a dash
   | clause      // a full stop, a comma or the like
 
+pub fn Gap.is_punctuation(self) -> Bool { self is not :space | :fresh_line }
+
 pub data Word {
   key: Text,    // without case or apostrophes
   start: Size,  // its byte offset
