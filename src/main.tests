@@ -511,3 +511,24 @@ test "a question doesn't close a job, or change who it waits on" with scenarios 
     expect outcomes_after("No access.", ["Asked Acme, any news?"]) == ["contractor 7/1/22"]
   })
 }
+
+test "a phrase isn't lost after punctuation" with scenarios {
+  with_tool(() => {
+    contractors = [
+      "Fixed? Not yet – awaiting parts.",
+      "Not yet (awaiting parts)",
+      "Not yet: awaiting parts",
+      "Plumber hasn't been – rebooked",
+      "Plumber hasn't been\nRebooked",
+    ]
+    expect outcomes_after("No access.", contractors) == List.filled(5, "contractor 7/1/22")
+    tenants = [
+      "Knocked once… no access",
+      "Knocked once / no access",
+      "Asked for key, told no… awaiting tenant",
+    ]
+    expect outcomes_after("Booked.", tenants) == List.filled(3, "tenant 22/1/7")
+    hedged = ["Not yet\nbooked", "PLUMBER TO BE\nBOOKED", "Not \"booked\""]
+    expect outcomes_after("No access.", hedged) == List.filled(3, "tenant 29/1/0")
+  })
+}
