@@ -200,3 +200,75 @@ test "a phrase that's asked about has no say, unless the table has the question"
     expect with_question.last_in("Is it not {rest}{gap}{ending.text}") is none
   }
 }
+
+const punctuation = [
+  ".",
+  ",",
+  ";",
+  "!",
+  "?",
+  ":",
+  "…",
+  "/",
+  "\\",
+  "|",
+  "•",
+  " - ",
+  "--",
+  "‒",
+  "–",
+  "—",
+  "―",
+  "(",
+  ")",
+  "[",
+  "]",
+  "\{",
+  "}",
+]
+
+test "no negation or plan reaches across punctuation, wherever that is" (
+  verb: Verb,
+  above: Fillers,
+  below: Fillers,
+  before: Space?,
+  after: Space?,
+) {
+  // A "be" after the mark would be a plan of its own.
+  rest = below.filter(filler => filler != :be).map(filler => "{filler.name} ").join("")
+  for hedge in ["no", "not", "no longer", "never", verb.shortened][..] + words_of_plans {
+    head = hedge + above.map(filler => " {filler.name}").join("")
+    expect status_of("{head} {rest}completed") is none
+    for mark in punctuation {
+      gap = "{before?.text else ""}{mark}{after?.text else ""}"
+      expect status_of("{head}{gap}{rest}completed") == :closed
+    }
+  }
+}
+
+test "a capital on a new line starts afresh after a negation of several words" (
+  verb: Verb,
+  fillers: Fillers,
+) {
+  last = each("yet", "been", "longer", "fully")
+  for negation in ["no", "not", "{verb.affirmed} not", verb.shortened] {
+    head = "It {negation}{fillers.map(filler => " {filler.name}").join("")} {last}"
+    expect status_of("{head}\nAwaiting parts") == :contractor
+    expect status_of("{head}{each("\nawaiting parts", "\nAWAITING PARTS", " Awaiting parts")}")
+      is none
+  }
+}
+
+test "a negation reaches past emphasis, and past its own words in brackets" {
+  note = each(
+    "not *completed*",
+    "not “completed”",
+    "hasn't [yet] been completed",
+    "not yet (fully) completed",
+  )
+  expect status_of(note) is none
+  expect status_of(each("not (yet) – completed", "not (yet)\nCompleted", "(not yet) completed"))
+    == :closed
+}
+
+expect status_of(each("awaiting… parts", "awaiting / parts")) == :contractor
