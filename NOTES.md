@@ -32,7 +32,8 @@ README.md has the limits, including the cells that have two readings.
 - Lines that start with `>` are always a copy. Other lines beneath a copy belong to the entry that pasted it.
 - On one day, entries go by time, and then outward from the cell's oldest note, those below it first. If nothing shows which way the cell grew, the lower one is later.
 - Phrases match whole words in any case. Of two that end at the same word, the longer counts. One straight after "no", "not", "no longer", "can't be" or the like is ignored, with any shorter one inside it. So is any in entry 0.
-- A "no" or the like doesn't reach a phrase across punctuation. Only "not" reaches one that starts the next line with a capital, as "Awaiting parts" does.
+- A "no", "not yet" or the like doesn't reach a phrase across punctuation, other than a pair of brackets, as in "not (yet) booked". "…", "/" and "•" are punctuation. Quotation marks, a hyphen in a word, and signs such as "*" and "&" aren't.
+- It reaches a phrase that starts the next line with a capital, as "Awaiting parts" does, only if it ends in "not" or "be", or has capitals itself, as "Hasn't Been" does. A word that's all capitals doesn't count as having one.
 - The words of rule 7 reach a phrase as "no" does, through "fully", "yet" and the like, but never across punctuation or to a capitalized phrase that starts the next line. An earlier phrase in the note then counts. A phrase that includes such a word, like "to be booked", counts.
 - A phrase straight before "?" or "yet?" is ignored as one after "not" is. Spaces, line breaks and closing quotation marks may come between. A phrase that the table ends with "?" counts with or without the mark, even as the end of a longer one that's asked about.
 - The opening day counts and the closing day doesn't. A day goes wholly to the party of its last phrase.

@@ -1,6 +1,6 @@
 // The table of status phrases, and which of them a note says.
 import unicode
-import ./words { Gap, Word }
+import ./words { Word }
 
 pub type Status = tenant | office | contractor | closed
 pub data Phrase { text: Text, status: Status }
@@ -49,17 +49,29 @@ const plan_words = ["be", "once", "when", "if", "until", "unless"]
 // A negation or a plan reaches through these.
 const fillers = ["longer", "yet", "be", "been", "being", "fully"]
 
-// Whether a negation is about what came before it, as in "asked, she said no (awaiting parts)".
-fn is_an_answer(key: Str, gap_after: Gap) -> Bool {
-  negations.has(key) and (gap_after == :pause or (gap_after == :fresh_line and key != "not"))
+// Whether a negation that ends in this word goes on to a capital on the next line. A sentence
+// seldom ends in "not" or "be", and after "Hasn't Been", one more capital shows nothing.
+fn runs_on(word: Word) -> Bool {
+  word.key is "not" | "be" or (word.is_capitalized and fillers.has(word.key))
 }
 
 // Finds the "not", "no longer", "hasn't been" or the like that the words from `start` on follow.
+// The only punctuation that it crosses is a pair of brackets, as in "not (yet) booked".
 fn negation_of(note: [Word], start: Size) -> Size? {
+  var is_in_brackets = false
   for index in reverse 0..start {
-    gap = note[index + 1].gap
-    if gap == :clause or (index + 1 == start and is_an_answer(note[index].key, gap)) { return none }
-    if negations.has(note[index].key) { return index }
+    match note[index + 1].gap {
+      :space => {}
+      :fresh_line => if index + 1 == start and not runs_on(note[index]) { return none }
+      :closing if not is_in_brackets => is_in_brackets = true
+      :opening if is_in_brackets => is_in_brackets = false
+      :opening | :closing | :pause | :clause => return none
+    }
+
+    if negations.has(note[index].key) {
+      return if is_in_brackets { none } else { index }
+    }
+
     if not fillers.has(note[index].key) { return none }
   }
 

@@ -6,7 +6,9 @@ import ./blocks
 pub type Gap =
   | space       // or anything else that a sentence reads straight through
   | fresh_line  // a line break, and then a word with a capital, such as "Awaiting"
-  | pause       // a colon, a bracket or a dash
+  | opening     // just an opening bracket
+  | closing     // just a closing bracket
+  | pause       // a colon, a dash, a slash or the like
   | clause      // a full stop, a comma or the like
 
 pub fn Gap.is_punctuation(self) -> Bool { self is not :space | :fresh_line }
@@ -16,6 +18,7 @@ pub data Word {
   start: Size,  // its byte offset
   end: Size,    // the byte offset just past it
   gap: Gap,
+  is_capitalized: Bool,  // as "Awaiting" is, and "AWAITING" isn't
 }
 
 fn is_word_char(c: Char) -> Bool { unicode.is_letter(c) or unicode.is_digit(c) }
@@ -38,17 +41,20 @@ fn is_capitalized(word: Str) -> Bool {
   word.get(0) is some('A'..='Z') and word.get(1) is some('a'..='z')
 }
 
+fn is_pause(c: Char) -> Bool {
+  c is '(' | ')' | '[' | ']' | '{' | '}' | '-' | '‒' | '–' | '—' | '―'
+    or c is ':' | '…' | '/' | '\\' | '|' | '•'
+}
+
 fn gap_before(word: Str, gap: Str) -> Gap {
   if gap is " " | "-" { return :space }
   if gap.bytes.any(b => b is '.' | ',' | ';' | '!' | '?') or gap.contains(" - ") { return :clause }
-  if gap.char_list().any(c => c is ':' | '(' | ')' | '[' | ']' | '|' | '-' | '–' | '—') {
-    return :pause
-  }
-
-  if gap.find_in(blocks.line_breaks) is not none and is_capitalized(word) {
-    :fresh_line
-  } else {
-    :space
+  is_fresh_line = gap.find_in(blocks.line_breaks) is not none and is_capitalized(word)
+  match gap.char_list().filter(c => is_pause(c)) {
+    [] => if is_fresh_line { :fresh_line } else { :space }
+    ['(' | '[' | '{'] if not is_fresh_line => :opening
+    [')' | ']' | '}'] if not is_fresh_line => :closing
+    else => :pause
   }
 }
 
@@ -63,6 +69,7 @@ pub fn split(text: Str) -> List<Word> {
       start: text.size - from_word.size,
       end: text.size - after.size,
       gap: gap_before(word, gap),
+      is_capitalized: is_capitalized(word),
     })
 
     rest = after
