@@ -532,3 +532,11 @@ test "a phrase isn't lost after punctuation" with scenarios {
     expect outcomes_after("No access.", hedged) == List.filled(3, "tenant 29/1/0")
   })
 }
+
+test "a visit that's still to be re-booked isn't booked" with scenarios {
+  with_tool(() => {
+    notes = ["Needs to be re-booked.", "Not re-booked yet", "Hasn't been re-booked"]
+    expect outcomes_after("No access.", notes) == List.filled(3, "tenant 29/1/0")
+    expect outcomes_after("No access.", ["Re-booked for Friday"]) == ["contractor 7/1/22"]
+  })
+}
