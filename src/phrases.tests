@@ -272,3 +272,40 @@ test "a negation reaches past emphasis, and past its own words in brackets" {
 }
 
 expect status_of(each("awaiting… parts", "awaiting / parts")) == :contractor
+
+table Lead  | text: Str {
+  no        | "no"
+  denied    | "not"
+  shortened | "hasn't"
+  been      | "been"
+  titled    | "Been"
+  yet       | "yet"
+  be        | "be"
+  once      | "once"
+  plumber   | "plumber"
+}
+
+table Join | text: Str {
+  space    | " "
+  line     | "\n"
+  comma    | ", "
+  dash     | " – "
+  opening  | " ("
+  closing  | ") "
+}
+
+test "a phrase with re- counts just where it would with no hyphen" (before: List<(Lead, Join)>) {
+  var phrases = Phrases()
+  for text in ["booked", "rebooked"] { phrases.add(Phrase { text, status: :contractor }) }
+  head = before.last_items(4).map(((lead, join)) => lead.text + join.text).join("")
+  for (prefix, word) in [("re", "booked"), ("Re", "booked"), ("RE", "BOOKED")] {
+    for hyphen in ["-", "‑", "-\n"] {
+      for ending in ["", "?"] {
+        expect phrases.last_in("{head}{prefix}{hyphen}{word}{ending}")?.status
+          == phrases.last_in("{head}{prefix}{word}{ending}")?.status
+      }
+    }
+  }
+}
+
+expect status_of("not {each("re ", "re: ", "re - ", "pre-")}completed") == :closed
