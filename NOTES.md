@@ -35,6 +35,7 @@ README.md has the limits, including the cells that have two readings.
 - A "no", "not yet" or the like doesn't reach a phrase across punctuation, other than a pair of brackets, as in "not (yet) booked". "…", "/" and "•" are punctuation. Quotation marks, a hyphen in a word, and signs such as "*" and "&" aren't.
 - It reaches a phrase that starts the next line with a capital, as "Awaiting parts" does, only if it ends in "not" or "be", or has capitals itself, as "Hasn't Been" does. A word that's all capitals doesn't count as having one.
 - The words of rule 7 reach a phrase as "no" does, through "fully", "yet" and the like, but never across punctuation or to a capitalized phrase that starts the next line. An earlier phrase in the note then counts. A phrase that includes such a word, like "to be booked", counts.
+- A negation or a plan reaches through "re-", even if the line is wrapped after it, but not through "re" or "re:".
 - A phrase straight before "?" or "yet?" is ignored as one after "not" is. Spaces, line breaks and closing quotation marks may come between. A phrase that the table ends with "?" counts with or without the mark, even as the end of a longer one that's asked about.
 - The opening day counts and the closing day doesn't. A day goes wholly to the party of its last phrase.
 - Entries from before the opening or after the end add no days. The earlier ones still say who the job starts out waiting on.

@@ -90,9 +90,10 @@ fn plan_of(note: [Word], start: Size) -> Size? {
   none
 }
 
-// Finds the word that keeps a phrase at `start` from being a fact.
+// Finds the word that keeps a phrase at `start` from being a fact, with or without a "re-".
 fn hedge_of(note: [Word], start: Size) -> Size? {
-  negation_of(note, start) else plan_of(note, start)
+  first = if start > 0 and note[start].has_prefix { start - 1 } else { start }
+  negation_of(note, first) else plan_of(note, first)
 }
 
 fn starts_with_question_mark(text: Str) -> Bool {

@@ -19,6 +19,7 @@ pub data Word {
   end: Size,    // the byte offset just past it
   gap: Gap,
   is_capitalized: Bool,  // as "Awaiting" is, and "AWAITING" isn't
+  has_prefix: Bool,      // It's the second half of a word such as "re-booked".
 }
 
 fn is_word_char(c: Char) -> Bool { unicode.is_letter(c) or unicode.is_digit(c) }
@@ -58,6 +59,11 @@ fn gap_before(word: Str, gap: Str) -> Gap {
   }
 }
 
+// A word may be wrapped after its hyphen.
+fn is_hyphen(gap: Str) -> Bool {
+  unicode.split_suffix_where(gap, c => c.is_space()).0 is "-" | "\u{2010}" | "\u{2011}"
+}
+
 pub fn split(text: Str) -> List<Word> {
   var words = List<Word>(), rest = text
   loop {
@@ -70,6 +76,7 @@ pub fn split(text: Str) -> List<Word> {
       end: text.size - after.size,
       gap: gap_before(word, gap),
       is_capitalized: is_capitalized(word),
+      has_prefix: words.last()?.key == "re" and is_hyphen(gap),
     })
 
     rest = after
