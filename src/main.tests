@@ -540,3 +540,18 @@ test "a visit that's still to be re-booked isn't booked" with scenarios {
     expect outcomes_after("No access.", ["Re-booked for Friday"]) == ["contractor 7/1/22"]
   })
 }
+
+test "the full stop of Tues. or a.m. doesn't let a wrapped date start an entry" with scenarios {
+  with_tool(() => {
+    cells: List<Text> = [
+      "02/03/2026 JS: Offered a visit on Tues.\n17/03/2026 - awaiting tenant.",
+      "02/03/2026 JS: Offered a visit at 9 a.m.\n17/03/2026 - awaiting tenant.",
+    ]
+    expect outcomes(cells) == List.filled(2, "tenant 29/1/0 a date in this text may be a stamp")
+    notes: List<Text> = [
+      "02/03/2026 JS: Booked for Tues.\n09/03/2026 AB: No access.",
+      "02/03/2026 - Booked for Tues.\n09/03/2026 - No access.",
+    ]
+    expect outcomes(notes) == List.filled(2, "tenant 22/1/7")
+  })
+}
