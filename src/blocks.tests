@@ -196,3 +196,64 @@ test "a date stays in a note with a name or a heading, if it's later and its wor
       .map(block => block.start)
     == dated[kept..].first_items(1).filter_map(line => cell.find_bytes(line))
 }
+
+table Signing | text: Str                   | has_author: Bool {
+  initials    | "12/03/2026 JS: "           | true
+  name        | "12/03/2026 Jo Smith - "    | true
+  login       | "12/03/2026 09:00 jsmith: " | true
+  loose       | "12/03/2026 JS "            | true
+  dash        | "12/03/2026 - "             | false
+  frame       | "[12/03/2026] "             | false
+  afternoon   | "12/03/2026 PM - "          | false
+}
+
+// Each block's stamp and doubt, beneath notes whose last line ends in these words.
+fn cut_beneath(
+  above: [Signing],
+  ending: Str,
+  next: Str,
+  dialect: Dialect = samples.usual(),
+) -> List<(Stamp?, Bool)> {
+  cell = above.map(signing => "{signing.text}Offered a visit").join("\n\n") + " {ending}\n{next}"
+  split(cell, dialect).map(block => (block.stamp, block.may_be_mention))
+}
+
+test "a shortened day or time ends a sentence only beneath a stamp with no author" (
+  first: Signing?,
+  next: Signing,
+) {
+  above = [first].filter_map(signing => signing)
+  lines = ["{next.text}rang", "\n{next.text}rang", "17/03/2026 Rang", "17/03/2026 rang"]
+  days = [
+    "Mon", "Tue", "Tues", "wed", "Weds", "Thu", "Thur", "THURS", "Fri", "Sat", "Sun", "Mon-Fri",
+  ]
+  endings = days.map(day => "on {day}.") + ["at 9 a.m.", "at 2.30P.M.", "(Tues.)", "\"9 a.m.\""]
+  for line in lines {
+    as_sentence = cut_beneath(above, "today.", line)
+    for ending in endings {
+      without_stops = cut_beneath(above, ending.replace(".", ""), line)
+      expect cut_beneath(above, ending, line)
+        == if first?.has_author == true { without_stops } else { as_sentence }
+    }
+
+    for ending in ["on Tuesday.", "at 9am.", "on Tues...", "at the demon.", "at the spa.m."] {
+      expect cut_beneath(above, ending, line) == as_sentence
+    }
+  }
+}
+
+test "one stamp with no author is enough for that, and so is a heading" {
+  wrapped = "17/03/2026 - awaiting tenant"
+  above = each([Signing.dash, :initials], [Signing.frame, :initials], [Signing.initials, :frame])
+  expect cut_beneath(above, "on Tues.", wrapped).size == 3
+  expect texts("12/03/2026 - Update: booked for Tues.\n{wrapped}.\n18/03/2026 - rang").size == 3
+}
+
+test "with patterns, such a full stop makes no difference" {
+  dialect = Dialect {
+    order: :day_first,
+    patterns: samples.stamped([`{date} {initials}:`, `{date} -`]).patterns,
+  }
+
+  expect cut_beneath([:initials], "on Tues.", "17/03/2026 - rang", dialect).size == 2
+}
