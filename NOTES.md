@@ -24,6 +24,7 @@ README.md has the limits, including the cells that have two readings.
 - A paste beneath such a word is read as one in a sentence, so the words after it are those of the note that pasted it. But it's another entry if it only begins like the note straight above it. So is an untimed one where a second note of its day could be, if it shares no phrase with the first, and stops matching with no punctuation or line break.
 - Where the stamps above it all have authors, a date with none doesn't interrupt an unfinished sentence. One word after a dash, as in "14/03/2026 - Update: rang", doesn't count as an author for this, if most of the cell's notes have none. The date still stays in the sentence if it's later than that note's date and its words begin with a small letter. Otherwise it starts an entry, with the check "may be part of the sentence above", and the cell is read as unsigned from there on.
 - That note is the one that the date is written in: a pasted note for the dates that came with it, and otherwise the newer note that pasted it.
+- Where there are stamps above and they all have authors, a line that ends in a shortened weekday, "a.m." or "p.m." reads as it does without the full stops. Brackets alone aren't an author for this, and nor is a heading such as "Update:".
 - A two-digit year is from 1969 to 2068, and so is any year after a month's name. So "5 Mar 0930" has none, but "5 Mar 2015" does.
 - A copy has its original's date, time and words, whatever its case, punctuation and wrapping, and may stop short. A paste that starts a line and was edited within a line is another entry, at the old date, but it may run straight into another paste. If its original runs into a paste of another note with that stamp, it still ends where the next paste starts.
 - A paste in a sentence ends where its words stop matching, but leaves a new phrase whole. The rest counts as new words, even if it's an edited paste going on. With no author or brackets, its date has to be no later than the entry's. If it has no time either, and new words follow its first one, that word has to be a phrase.

@@ -48,16 +48,33 @@ const possible_lead_ins = [
 // Some old databases export a line break as a vertical tab.
 pub const line_breaks = ascii_set("\n\r\u{b}")
 
-fn ending_of(line: Str) -> Ending {
+const closing_marks = ascii_set("\"')")
+
+// Drops the full stop that ends "tues.", "mon-fri." or "(9a.m.)". The word is in small letters.
+fn without_shortening_stop(word: Str) -> Text {
+  body = word.trim_end_chars(closing_marks)
+  stem = body.strip_suffix(".") else return word
+  (_, letters) = unicode.split_suffix_where(stem, c => unicode.is_letter(c) or c == '.')
+  is_short_day = dates.is_weekday(letters) and not letters.ends_with("day")
+  if is_short_day or letters.trim_prefix(".") is "weds" | "a.m" | "p.m" {
+    stem + word[body.size..]
+  } else {
+    word
+  }
+}
+
+// Where notes have authors, the next one can do without the full stop of "Tues." to set it off.
+fn ending_of(line: Str, has_authors: Bool) -> Ending {
   (before, last_word) = unicode.split_suffix_where(unicode.trim(line), c => not c.is_space())
   (_, previous) = unicode.split_suffix_where(unicode.trim(before), c => not c.is_space())
-  last = last_word.trim_prefix("(").lower_ascii()
+  var last = last_word.trim_prefix("(").lower_ascii()
+  if has_authors { last = without_shortening_stop(last) }
   last_two = "{previous.lower_ascii()} {last}"
   if possible_lead_ins.has(last) or possible_lead_ins.has(last_two) { return :may_lead_in }
   if dates.is_weekday(last) { return :may_lead_in }
   if lead_in_words.has(last) { return :leads_in }
   if last.size >= 3 and last.bytes.all(b => b is '-' | '=' | '_' | '*') { return :paragraph }
-  match last.bytes.last_where(b => b is not '"' | '\'' | ')') {
+  match last.bytes.last_where(b => not closing_marks.has(b)) {
     some('.' | '!' | '?') => :sentence
     some(':' | ',') => :may_lead_in
     else => :unclear
@@ -173,7 +190,7 @@ pub fn split(cell: Str, dialect: Dialect) -> List<Block> {
   }
 
   var blocks = List<Block>(), above = Ending.paragraph, habit: Form? = none, end: Size = 0
-  var headed: Headed? = none
+  var headed: Headed? = none, all_have_authors = true
   while end < cell.size {
     start = end
     end = end_of_line(cell, start)
@@ -221,12 +238,13 @@ pub fn split(cell: Str, dialect: Dialect) -> List<Block> {
       }
 
       habit = habit_after(found, habit)
+      if not found.has_author() or headed is not none { all_have_authors = false }
     }
 
     above = if stamps.skip_margin(line).is_empty() {
       after_blank_line(above)
     } else {
-      ending_of(line)
+      ending_of(line, has_authors: habit is not none and all_have_authors)
     }
 
     if unicode.trim(line).is_empty() { continue }

@@ -227,7 +227,8 @@ test "a shortened day or time ends a sentence only beneath a stamp with no autho
   days = [
     "Mon", "Tue", "Tues", "wed", "Weds", "Thu", "Thur", "THURS", "Fri", "Sat", "Sun", "Mon-Fri",
   ]
-  endings = days.map(day => "on {day}.") + ["at 9 a.m.", "at 2.30P.M.", "(Tues.)", "\"9 a.m.\""]
+  endings = days.map(day => "on {day}.")
+    + ["at 9 a.m.", "at 2.30P.M.", "at 9.a.m.", "(Tues.)", "\"9 a.m.\""]
   for line in lines {
     as_sentence = cut_beneath(above, "today.", line)
     for ending in endings {

@@ -52,6 +52,9 @@ pub fn is_initials(word: Str) -> Bool {
   2 <= word.char_count() <= 3 and word.char_list().all(c => unicode.is_upper(c))
 }
 
+// The "PM" of "14/03/2026 PM - tenant home" is only where an author would be.
+pub fn Stamp.has_author(self) -> Bool { not @author.is_empty() and @form != :separated }
+
 // Whether it's signed as in "14/03/2026 JS:", which the rest of a sentence seldom is.
 pub fn Stamp.has_initials_and_colon(self) -> Bool {
   letters = @author.replace(".", "")
