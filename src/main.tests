@@ -555,3 +555,15 @@ test "the full stop of Tues. or a.m. doesn't let a wrapped date start an entry" 
     expect outcomes(notes) == List.filled(2, "tenant 22/1/7")
   })
 }
+
+test "a note may begin with a paste" with scenarios {
+  with_tool(() => {
+    cells = ["Now rebooked.", "Chased."].map(words => """
+      02/03/2026 09:00 Awaiting parts.
+      05/03/2026 10:00 No access.
+      20/03/2026 11:00 02/03/2026 09:00 Awaiting parts. {words}
+      """)
+    expect outcomes(cells, each("", `--stamp '{date} {time}'`))
+      == ["contractor 15/1/14", "tenant 26/1/3"]
+  })
+}
