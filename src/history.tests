@@ -1,3 +1,4 @@
+import ./doubts
 import ./samples { job }
 import ./staff
 
@@ -210,4 +211,88 @@ test "a paste isn't cut by the one before it, whose original pasted another note
   story = of(job(lines), samples.stamped(if pattern.is_empty() { [] } else { [pattern] }))
   expect story.events.filter_map(event => event.phrase?.status)
     == [Status.contractor, Status.tenant]
+}
+
+table Dating  | text: Str {
+  slashed     | "@/03/2026"
+  dotted      | "@.03.26"
+  dotted_long | "@.03.2026"
+  year_first  | "2026-03-@"
+  named       | "@ Mar 2026"
+}
+
+fn bare_stamp(dating: Dating, day: Int, has_time: Bool) -> Text {
+  dating.text.replace("@", day.zero_pad(2)) + if has_time { " 09:{day.zero_pad(2)}" } else { "" }
+}
+
+fn bare_patterns(has_times: Bool) -> List<Text> {
+  each([], [if has_times { `{date} {time}` } else { `{date}` }], [`{date}`, `{date} {time}`])
+}
+
+// The day and the phrase of each entry, and then any checks.
+fn reading(lines: [Text], patterns: [Text]) -> (List<(Int?, Status?)>, List<doubts.Doubt>) {
+  (sample, settings) = (job(lines), samples.stamped(patterns))
+  story = of(sample, settings)
+  entries = story.events.filter(event => event.part.kind is not :pasted(_))
+  (
+    entries.map(
+      event => (event.stamp().map(stamp => Int(stamp.when.date.day)), event.phrase?.status)
+    ),
+    doubts.about(sample, story, settings).flat_map(found => found),
+  )
+}
+
+// A note whose stamp has no author or punctuation. It may begin with a paste of an earlier one.
+data Bare { status: Status?, source: u8?, is_quoted: Bool, writes_beneath: Bool }
+type BareNotes = List<Bare> where it.size <= 6
+
+test "a paste straight after a stamp changes no entry, however bare the stamp is" (
+  written: BareNotes,
+  dating: Dating,
+  has_times: Bool,
+  grows_upward: Bool,
+) {
+  var lines = List<Text>()
+  for index, note in written {
+    said = "Visit {index}, {note.status.map(status => samples.phrase_for(status)) else "chased"}."
+    paste = if index > 0 and note.source is some(source) {
+      pasted = lines[source % index]
+      "{if note.is_quoted { "> " } else { "" }}{pasted}{if note.writes_beneath { "\n" } else { " " }}"
+    } else {
+      ""
+    }
+
+    lines.push("{bare_stamp(dating, index + 2, has_times)} {paste}{said}")
+  }
+
+  expected = List.filled_by(written.size, index => (some(index + 2), written[index].status))
+  expect reading(if grows_upward { lines.reversed() } else { lines }, bare_patterns(has_times))
+    == (expected, [])
+}
+
+test "with a pattern, the paste may be on the line beneath its stamp" {
+  (pattern, first, stamp) = each(
+    (`{date} {time}`, "02/03/2026 09:00\nAwaiting parts.", "20/03/2026 11:00"),
+    (`{shortdate}`, "02/03 Awaiting parts.", "20/03"),
+  )
+  paste = each(first, "> {first.replace("\n", "\n> ")}", "> Awaiting parts.")
+  expect reading([first, stamp, paste, "No access."], [pattern]).0
+    == [(some(2), some(Status.contractor)), (some(20), some(Status.tenant))]
+}
+
+test "a date that runs into another is a stamp only if that one starts a paste" {
+  rest = each(
+    "02/03/2026 09:00 Awaiting quote received.",
+    "02/03/2026 09:00 Quote received.",
+    "02/03/2026 09:30 Awaiting parts. Quote received.",
+    "21/03/2026 09:00 Quote received.",
+    "> Awaiting parts. Quote received.",
+  )
+  lines: List<Text> = ["02/03/2026 09:00 Awaiting parts.", "20/03/2026 11:00 {rest}"]
+  expect reading(lines, bare_patterns(true)).0.size == 1
+}
+
+test "a time with full stops is still a time, where it starts no paste" {
+  story = of(job(["09.03.26 02.03.26 No access."]), samples.settings())
+  expect story.events[0].stamp()?.when.time == time.TimeOfDay.of(2, 3, 26)
 }
