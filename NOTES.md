@@ -25,6 +25,7 @@ README.md has the limits, including the cells that have two readings.
 - Where the stamps above it all have authors, a date with none doesn't interrupt an unfinished sentence. One word after a dash, as in "14/03/2026 - Update: rang", doesn't count as an author for this, if most of the cell's notes have none. The date still stays in the sentence if it's later than that note's date and its words begin with a small letter. Otherwise it starts an entry, with the check "may be part of the sentence above", and the cell is read as unsigned from there on.
 - That note is the one that the date is written in: a pasted note for the dates that came with it, and otherwise the newer note that pasted it.
 - Where there are stamps above and they all have authors, a line that ends in a shortened weekday, "a.m." or "p.m." reads as it does without the full stops. Brackets alone aren't an author for this, and nor is a heading such as "Update:".
+- A stamp that's only a date, and perhaps a time, may have a paste straight after it in place of its first word. A pasted "02.03.26" isn't its time. If what follows isn't a copy, the line reads as any other.
 - A two-digit year is from 1969 to 2068, and so is any year after a month's name. So "5 Mar 0930" has none, but "5 Mar 2015" does.
 - A copy has its original's date, time and words, whatever its case, punctuation and wrapping, and may stop short. A paste that starts a line and was edited within a line is another entry, at the old date, but it may run straight into another paste. If its original runs into a paste of another note with that stamp, it still ends where the next paste starts.
 - A paste in a sentence ends where its words stop matching, but leaves a new phrase whole. The rest counts as new words, even if it's an edited paste going on. With no author or brackets, its date has to be no later than the entry's. If it has no time either, and new words follow its first one, that word has to be a phrase.
@@ -50,6 +51,7 @@ README.md has the limits, including the cells that have two readings.
 These replace the rules above on which dates are stamps.
 - A match starts an entry whatever is above it. But straight beneath a word such as "on" or "for", an unsigned one stays in the sentence, and a signed one has the check "may be part of the sentence above". A quoted line doesn't lead in like that, and nor does an ending such as "back on".
 - If that word ends a whole copy, an unsigned match starts an entry too, with the same check. A copy is whole unless it has the check "shorter than its original". That entry shows the date order as others do, and the match may be the copy's own original.
+- After a pattern that's only a date and time, a paste will do in place of the capital letter. So will a quotation on the next line.
 - `{time}` is only the time, so an "at" or a comma before it belongs in the pattern. A zone is "Z", "+01", "+0100" or "+01:00", or the same with a minus.
 - `{shortdate}` never matches the start of a date that has a year.
 - No word of an `{author}` is one such as "on" or "for", in any case. A full stop ends a word of a name only after three letters or fewer. A weekday before the date is the date's.

@@ -1,6 +1,7 @@
 // Recognizes a note that has been pasted back into its cell: it has the original's date and time,
 // and the same words after them. A stamp that a pattern matched is left out of those words, and
 // only its author has to be the same.
+import ./dates
 import ./dialects { Dialect }
 import ./phrases { Phrases }
 import ./sequence
@@ -195,13 +196,20 @@ fn Finder.before_line_in_doubt(self, original: Passage, passage: Passage, shared
   shared
 }
 
-// Reads the stamp at `start`, if some note has its date and time. A bare date is only a mention,
-// unless that's all the stamp that the note has.
-fn Finder.known_stamp(self, start: Size, end: Size) -> Stamp? {
-  stamp = try stamps.read(@cell[start..end], @dialect.order)
+// Returns a stamp if some note has its date and time. A bare date is only a mention, unless that's
+// all the stamp that the note has.
+fn Finder.if_known(self, found: Stamp?) -> Stamp? {
+  stamp = try found
   originals = try @by_when.get(stamp.when)
   is_bare = stamp.form == :bare and stamp.when.time is none
   if is_bare and not originals.any(original => original.is_bare) { none } else { stamp }
+}
+
+// Reads a known stamp at the word that begins at `start`. Its note may itself begin with a paste.
+fn Finder.known_stamp(self, start: Size, end: Size) -> Stamp? {
+  (text, order) = (@cell[start..end], @dialect.order)
+  if dates.read_date(text, order) is none { return none }
+  @if_known(stamps.read(text, order)) else @if_known(stamps.read_before_date(text, order))
 }
 
 // Reads a date and time and then an original's author, as in "On 10/03/2026, JS wrote:", whatever

@@ -53,7 +53,7 @@ fn Evidence.weigh_stamps(edit self, job: Job, patterns: [Pattern], phrases: Phra
   // A short date has to show its order even where the opening date has the other one.
   opened = dates.parse_cell(job.opened, :day_first) else dates.parse_cell(job.opened, :month_first)
   for order in DateOrder.all {
-    dialect = Dialect { order, patterns, opened }
+    dialect = notes.fit(Dialect { order, patterns, opened }, cell, phrases)
     cut = blocks.split(cell, dialect)
     for block in cut {
       if not block.needs_copy_above { @weigh_block(cell, block) }

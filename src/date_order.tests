@@ -74,3 +74,9 @@ test "an unsigned entry beneath a whole copy shows it, as any stamp does" {
   expect order_shown("{above}\n03/14/2026 / no access") == :month_first
   expect order_shown("{above}\n03/04/2026 / no access") fails :either
 }
+
+test "a note that begins with a paste shows the order" {
+  cell = ["03/02/2026 Awaiting parts.", "03/20/2026 03/02/2026 Awaiting parts. Chased."]
+  expect infer([job(cell, opened: "")], samples.stamped(each([], [`{date}`])).patterns)
+    == :month_first
+}

@@ -37,7 +37,9 @@ fn wrapped_dates(cell: Str, dialect: Dialect, table: Phrases) -> Set<Size> {
 
   var offsets = Set<Size>()
   if dated.is_empty() { return offsets }
-  entries = Set.of(notes.unpack(cell, usual, table).filter_map(part => part.start()))
+  entries = Set.of(
+    notes.unpack(cell, notes.fit(usual, cell, table), table).filter_map(part => part.start())
+  )
   for date in dated.filter(each => not entries.has(each.start)) {
     for at in date.start..date.end { offsets.add(at) }
   }

@@ -27,7 +27,7 @@ pub data Settings { phrases: Phrases, order: DateOrder, as_of: Date, patterns: L
 
 pub fn Settings.dialect(self, job: Job) -> Dialect {
   opened = if @patterns.is_empty() { none } else { dates.parse_cell(job.opened, @order) }
-  Dialect { order: @order, patterns: @patterns, opened }
+  notes.fit(Dialect { order: @order, patterns: @patterns, opened }, job.notes, @phrases)
 }
 
 // `note` is the part's text on one line, without an entry's stamp.

@@ -229,7 +229,7 @@ fn bare_patterns(has_times: Bool) -> List<Text> {
   each([], [if has_times { `{date} {time}` } else { `{date}` }], [`{date}`, `{date} {time}`])
 }
 
-// The day and the phrase of each entry, and then any checks.
+// The day and the phrase of each entry, and then any checks on how they were read.
 fn reading(lines: [Text], patterns: [Text]) -> (List<(Int?, Status?)>, List<doubts.Doubt>) {
   (sample, settings) = (job(lines), samples.stamped(patterns))
   story = of(sample, settings)
@@ -238,7 +238,9 @@ fn reading(lines: [Text], patterns: [Text]) -> (List<(Int?, Status?)>, List<doub
     entries.map(
       event => (event.stamp().map(stamp => Int(stamp.when.date.day)), event.phrase?.status)
     ),
-    doubts.about(sample, story, settings).flat_map(found => found),
+    doubts.about(sample, story, settings)
+      .flat_map(found => found)
+      .filter(doubt => doubt != :after_end),
   )
 }
 
@@ -282,17 +284,27 @@ test "with a pattern, the paste may be on the line beneath its stamp" {
 
 test "a date that runs into another is a stamp only if that one starts a paste" {
   rest = each(
-    "02/03/2026 09:00 Awaiting quote received.",
     "02/03/2026 09:00 Quote received.",
-    "02/03/2026 09:30 Awaiting parts. Quote received.",
-    "21/03/2026 09:00 Quote received.",
-    "> Awaiting parts. Quote received.",
+    "02/03/2026 09:00 No access.",
+    "02/03/2026 09:30 Quote sent. No access.",
+    "21/03/2026 09:00 No access.",
+    "> Quote sent. No access.",
   )
-  lines: List<Text> = ["02/03/2026 09:00 Awaiting parts.", "20/03/2026 11:00 {rest}"]
+  lines: List<Text> = ["02/03/2026 09:00 Quote sent.", "20/03/2026 11:00 {rest}"]
   expect reading(lines, bare_patterns(true)).0.size == 1
 }
 
 test "a time with full stops is still a time, where it starts no paste" {
   story = of(job(["09.03.26 02.03.26 No access."]), samples.settings())
   expect story.events[0].stamp()?.when.time == time.TimeOfDay.of(2, 3, 26)
+}
+
+test "a date with full stops isn't a time, where it starts a paste of a paste" {
+  lines: List<Text> = [
+    "02.03.26 Rang.",
+    "05.03.26 02.03.26 Rang. No access.",
+    "09.03.26 05.03.26 02.03.26 Rang. No access. Chased.",
+  ]
+  expect reading(lines, bare_patterns(false))
+    == ([(some(2), none), (some(5), some(Status.tenant)), (some(9), none)], [])
 }

@@ -430,12 +430,16 @@ fn Unpacker.plan(take self) -> (List<Part>, List<Cut>) {
   (take @parts, cuts)
 }
 
+fn part_at(at: Size, parts: [Part], cuts: [Cut]) -> read Part {
+  parts[cuts[max(cuts.partition_point(cut => cut.start <= at) - 1, 0)].owner]
+}
+
 // Whether a block with initials and a colon neither starts an entry nor is in a copy.
 fn is_lost(block: Block, parts: [Part], cuts: [Cut]) -> Bool {
   stamp = block.stamp else return false
   if not block.may_be_in_paste or not stamp.has_initials_and_colon() { return false }
-  last = cuts[cuts.partition_point(cut => cut.start <= block.start + stamp.date_start) - 1]
-  parts[last.owner].kind is not :pasted(_) and parts[last.owner].start() != block.start
+  part = part_at(block.start + stamp.date_start, parts, cuts)
+  part.kind is not :pasted(_) and part.start() != block.start
 }
 
 // Rejoining a paste can change how the cell seems to have grown, so that it has no original after
@@ -503,6 +507,32 @@ fn plan(cell: Str, dialect: Dialect, phrases: Phrases) -> (List<Part>, List<Cut>
     retried.add_all(missing.intersection(tried))
     tried.add_all(missing)
   }
+}
+
+// Whether the stamp at the start of a span leads straight into a copy at its end, or is in one.
+fn ends_at_copy(stamp: Span, parts: [Part], cuts: [Cut]) -> Bool {
+  (own, next) = (part_at(stamp.start, parts, cuts), part_at(stamp.end, parts, cuts))
+  :pasted(original) = next.kind else return false
+  own.entry == next.entry and (original is not none or own.kind is not :pasted(_))
+}
+
+// Fits a dialect to a cell, in which a paste may follow a stamp that's only a date and time. What's
+// a paste depends on the stamps, so this tries all that could be such, and drops those that aren't.
+pub fn fit(take dialect: Dialect, cell: Str, phrases: Phrases) -> Dialect {
+  var tried = blocks.lines(cell, Span { start: 0, end: cell.size }).filter_map(line => {
+    stamp = try dialect.read_if_before_paste(cell, line)
+    Span { ..line, end: cell.size - stamps.skip_marks(cell[line.start + stamp.size..]).size }
+  })
+
+  while not tried.is_empty() {
+    fitted = Dialect { ..dialect, before_pastes: Set.of(tried.map(stamp => stamp.start)) }
+    (parts, cuts) = plan(cell, fitted, phrases)
+    kept = tried.filter(stamp => ends_at_copy(stamp, parts, cuts))
+    if kept.size == tried.size { return fitted }
+    tried = kept
+  }
+
+  dialect
 }
 
 // Returns each entry in order, followed by the copies in it. The phrases only help to tell where a

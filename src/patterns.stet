@@ -71,7 +71,7 @@ fn Pattern.ends_with_author(self) -> Bool {
   @pieces.last_where(piece => piece is not :space) is some(:field(:author))
 }
 
-fn Pattern.is_only_when(self) -> Bool {
+pub fn Pattern.is_only_when(self) -> Bool {
   @pieces.all(piece => piece is :space | :field(:date | :shortdate | :time))
 }
 
@@ -206,9 +206,8 @@ pub fn longest(found: [Stamp]) -> Stamp? {
   found.min_by(stamp => -stamp.size)
 }
 
-// Each way to read a stamp at `start`, wherever it's wrapped and whatever follows an author.
-// `below` is any text that comes after the subject's.
-pub fn Pattern.readings(self, subject: Subject, start: Size, below: Str = "") -> List<Stamp> {
+// Each way to match at `start`, whatever follows.
+pub fn Pattern.matches(self, subject: Subject, start: Size) -> List<Stamp> {
   var ways = subject.advance(@pieces[0], Progress { end: start })
   for piece in @pieces[1..] {
     if ways.is_empty() { return [] }
@@ -216,12 +215,18 @@ pub fn Pattern.readings(self, subject: Subject, start: Size, below: Str = "") ->
   }
 
   text = subject.text
-  found = ways.filter(way => not words.is_mid_word(text, way.end)).map(way => @stamp(text, way))
+  ways.filter(way => not words.is_mid_word(text, way.end)).map(way => @stamp(text, way))
+}
+
+// Each way to read a stamp at `start`, wherever it's wrapped and whatever follows an author.
+// `below` is any text that comes after the subject's.
+pub fn Pattern.readings(self, subject: Subject, start: Size, below: Str = "") -> List<Stamp> {
+  found = @matches(subject, start)
   if not @is_only_when() { return found }
 
   // The "AM" of "14/03/2026 10:00 AM suits her" isn't the capital that a note starts with.
   stamp = longest(found) else return []
-  rest = skip_spaces(text[stamp.size..])
+  rest = skip_spaces(subject.text[stamp.size..])
   if starts_with_capital(if rest.is_empty() { skip_spaces(below) } else { rest }) {
     [stamp]
   } else {

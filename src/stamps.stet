@@ -212,7 +212,39 @@ pub fn skip_to_date(line: Str) -> Str {
   skip_frame(start) else start
 }
 
-fn skip_marks(text: Str) -> Str {
+pub fn starts_with_date(text: Str, order: DateOrder) -> Bool {
+  dates.read_date(skip_to_date(text), order) is not none
+}
+
+// Reads a date, and perhaps a time, that run straight into another date. That's a stamp if the
+// other date starts a paste, which isn't a time even if it's written as "02.03.26".
+pub fn read_before_date(line: Str, order: DateOrder) -> Stamp? {
+  start = skip_margin(line)
+  (date, after_date) = try dates.read_date(start, order)
+  (when, rest) = if starts_with_date(after_date, order) {
+    (When { date, time: none }, after_date)
+  } else {
+    try read_when(start, order)
+  }
+
+  if not starts_with_date(rest, order) { return none }
+
+  // It has to pass for a stamp in a cell where those have a line to themselves, as the paste's
+  // does.
+  is_separated = when.time is not none and read(rest, order)?.form == :separated
+  Stamp {
+    when,
+    author: "",
+    form: if is_separated { :separated } else { :loose },
+    may_be_heading: false,
+    has_colon: false,
+    date_start: line.size - start.size,
+    when_size: line.size - rest.size,
+    size: line.size - rest.size,
+  }
+}
+
+pub fn skip_marks(text: Str) -> Str {
   unicode.split_prefix_where(text, c => not unicode.is_letter(c) and not c.is_digit()).1
 }
 
