@@ -567,3 +567,22 @@ test "a note may begin with a paste" with scenarios {
       == ["contractor 15/1/14", "tenant 26/1/3"]
   })
 }
+
+test "a note that holds a paste doesn't count again when it's pasted into a sentence"
+    with scenarios {
+  with_tool(() => {
+    cell = """
+      02/03/2026 JS: Boiler dead.
+      04/03/2026 AB: Rang Acme.
+      02/03/2026 JS: Boiler dead.
+      Awaiting parts.
+      09/03/2026 CD: No access.
+      12/03/2026 JS: Chased. Please see 04/03/2026 AB: Rang Acme.
+      02/03/2026 JS: Boiler dead.
+      Awaiting parts.
+      """
+    options = each("", `--stamp '{date} {initials}:'`)
+    expect outcomes([cell, "{cell}\nNow awaiting approval."], options)
+      == ["tenant 22/3/5", "office 3/22/5"]
+  })
+}
