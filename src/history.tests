@@ -308,3 +308,71 @@ test "a date with full stops isn't a time, where it starts a paste of a paste" {
   expect reading(lines, bare_patterns(false))
     == ([(some(2), none), (some(5), some(Status.tenant)), (some(9), none)], [])
 }
+
+// How a paste is set into a note, after the note's first words unless it says otherwise.
+type Setting = own_lines | quoted | after_stamp | in_sentence | beneath_see | on_one_line
+
+table Manner | stamp: Str             | pattern: Str {
+  initials   | "@/03/2026 JS: "       | `{date} {initials}:`
+  name       | "@/03/2026 Jo Smith: " | `{date} {author}:`
+  dash       | "@/03/2026 - "         | `{date} -`
+  bare       | "@/03/2026 09:00 "     | `{date} {time}`
+  own_line   | "@/03/2026 09:00\n"    | `{date} {time}`
+}
+
+// A note that may paste all of an earlier one, with whatever that had pasted.
+data Nested {
+  status: Status?,
+  paste: (u8, Setting)?,
+  says_status_first: Bool,
+  goes_on_in_line: Bool,
+}
+
+type NestedNotes = List<Nested> where it.size <= 6
+
+fn nested_cell(written: [Nested], manner: Manner, grows_upward: Bool) -> List<Text> {
+  var notes = List<Text>()
+  for index, note in written {
+    stamp = manner.stamp.replace("@", (index + 2).zero_pad(2))
+    said = "Visit {index}, {note.status.map(status => samples.phrase_for(status)) else "chased"}."
+    some((source, setting)) = (if index > 0 { note.paste } else { none }) else {
+      notes.push(stamp + said)
+      continue
+    }
+
+    pasted = notes[source % index]
+    first = if note.says_status_first { said[..] } else { "Rang {index} times." }
+    head = match setting {
+      :own_lines => "{first}\n{pasted}"
+      :quoted => "{first}\n> {pasted.replace("\n", "\n> ")}"
+      :after_stamp => pasted
+      :in_sentence => "{first} Please see {pasted}"
+      :beneath_see => "{first} Please see\n{pasted}"
+      :on_one_line => "{first} Please see {pasted.replace("\n", " ")}"
+    }
+
+    // New words on the line of a paste that has its own lines make it an edited one.
+    has_own_lines = setting is :own_lines | :quoted
+      or (setting == :after_stamp and manner == :own_line)
+      or (setting != :on_one_line and pasted.lines()[pasted.lines().size - 1].starts_with(">"))
+
+    // The cell could have grown from the first note's line with more words on it. notes.tests has
+    // that case.
+    could_be_first = grows_upward and setting != :on_one_line and pasted.ends_with("\n{notes[0]}")
+    gap = if note.goes_on_in_line and not has_own_lines and not could_be_first { " " } else { "\n" }
+    is_said = note.says_status_first and setting != :after_stamp
+    notes.push(stamp + head + if is_said { "" } else { gap + said })
+  }
+
+  if grows_upward { notes.reversed() } else { notes }
+}
+
+test "a whole paste changes no entry, whatever it holds and wherever it's put" (
+  written: NestedNotes,
+  manner: Manner,
+  grows_upward: Bool,
+) {
+  expected = List.filled_by(written.size, index => (some(index + 2), written[index].status))
+  patterns: List<Text> = each([], [manner.pattern])
+  expect reading(nested_cell(written, manner, grows_upward), patterns).0 == expected
+}
