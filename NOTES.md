@@ -17,6 +17,7 @@ README.md has the limits, including the cells that have two readings.
 9. With `--stamp`, an entry starts only where a line matches one of my patterns.
 10. A job has the same notes, dates and days whether its line breaks are real or written as my `--line-break` TEXT.
 11. A phrase straight before a question mark never closes a job or changes who it waits on, unless my table gives it with that mark.
+12. A stamped note that's pasted whole, straight after a stamp or into a sentence, doesn't change the days, even if it holds a paste itself.
 
 ## Other rules
 - A date isn't a stamp if the line above ends in a word such as "for", "on" or "until", unless it has initials and a colon. It then starts an entry, with the check "may be part of the sentence above". If the line above is quoted, or ends in a colon, a comma or a word such as "due", the date needs a clear author or brackets.
@@ -29,6 +30,7 @@ README.md has the limits, including the cells that have two readings.
 - A two-digit year is from 1969 to 2068, and so is any year after a month's name. So "5 Mar 0930" has none, but "5 Mar 2015" does.
 - A copy has its original's date, time and words, whatever its case, punctuation and wrapping, and may stop short. A paste that starts a line and was edited within a line is another entry, at the old date, but it may run straight into another paste. If its original runs into a paste of another note with that stamp, it still ends where the next paste starts.
 - A paste in a sentence ends where its words stop matching, but leaves a new phrase whole. The rest counts as new words, even if it's an edited paste going on. With no author or brackets, its date has to be no later than the entry's. If it has no time either, and new words follow its first one, that word has to be a phrase.
+- A note may be pasted with the copies in it, and its own words beneath those. They're all copies, as far as the words keep matching. Where they stop short in a sentence, the last piece is a copy only if it holds a phrase. If it's pasted whole into a sentence, the sentence may go on in its last line.
 - In a sentence, a date that runs straight into lower-case words is a paste only if the original was written that way.
 - Lines that match the start of a note, with other lines beneath them, are a copy if a newer note is above them, and they have a time or are out of date order. Otherwise they're another entry.
 - Lines that start with `>` are always a copy. Other lines beneath a copy belong to the entry that pasted it.

@@ -10,8 +10,19 @@ import ./stamps { Stamp, When }
 import ./words { Word }
 import ./blocks
 
-// `original` is the id that the note was remembered by, and `end` is where the copy stops.
-pub data Match { original: Size, end: Size, is_cut_short: Bool = false }
+// `original` is the id that the note was remembered by, and `end` is where the copy stops. That's
+// no later than a paste that the original holds on lines of its own, but the `reach` goes on from
+// there.
+pub data Match {
+  original: Size,
+  end: Size,
+  is_cut_short: Bool = false,
+  reach: Reach? = none,
+  rests_on_reach: Bool = false,  // The copy itself is no more than a stamp.
+}
+
+// How far a paste repeats its original, with all the copies in that and the words beneath them.
+pub data Reach { original: Size, end: Size, is_cut_short: Bool }
 
 // A run of the cell's words, by their positions in its list of words. `start` and `end` are byte
 // offsets.
@@ -25,6 +36,7 @@ type Sighting { start: Size, stamp: Stamp }
 type Original {
   id: Size,
   passage: Passage,
+  with_copies: Passage? = none,  // as far as the next entry
   signature_words: Size = 0,
   is_date_alone: Bool = false,
   is_bare: Bool = false,
@@ -58,7 +70,7 @@ fn find_match_starts(cell: Str, dialect: Dialect, all: [Word]) -> Map<Size, List
   for word in all {
     for at in gap_start..=word.start {
       if not cell.is_boundary(at) or cell[at].is_space() { continue }
-      if not dialect.readings(cell[at..]).is_empty() {
+      if not dialect.readings(cell[at..], cell.size - at).is_empty() {
         starts.get_or_insert(word.start, []).push(at)
       }
     }
@@ -91,14 +103,16 @@ fn Finder.author_key(self, stamp: Stamp) -> Text? {
   if @dialect.has_patterns() { words.keys(stamp.author).join("") } else { none }
 }
 
-// `span` is the note's text after its date and time, here and below.
-pub fn Finder.remember(edit self, id: Size, stamp: Stamp, span: Span) {
+// `span` is the note's text after its date and time, here and below. `entry_end` is where it ends
+// with any copies beneath it, once that's known.
+pub fn Finder.remember(edit self, id: Size, stamp: Stamp, span: Span, entry_end: Size? = none) {
   passage = @passage(span)
   signature_words = words.split(@cell[span.start..][..stamp.size - stamp.when_size]).size
   is_date_alone = stamp.form != :signed and stamp.when.time is none
   @by_when.get_or_insert(stamp.when, []).push(Original {
     id,
     passage,
+    with_copies: entry_end.map(end => @passage(Span { ..span, end })),
     signature_words,
     is_date_alone,
     is_bare: stamp.form == :bare,
@@ -244,7 +258,7 @@ fn Finder.sightings(self, start: Size, within: Span) -> List<Sighting> {
   var found = List<Sighting>()
   if @match_starts.get(start) is some(offsets) {
     for at in offsets.filter(offset => offset >= within.start) {
-      for stamp in @dialect.readings(@cell[at..within.end]) {
+      for stamp in @dialect.readings(@cell[at..], within.end - at) {
         if @is_known(stamp) { found.push(Sighting { start: at, stamp }) }
       }
     }
@@ -335,17 +349,51 @@ fn Finder.compare(self, original: Original, passage: Passage, place: Place) -> M
   Match { original: original.id, end: line_end else @words[last].end, is_cut_short: not is_whole }
 }
 
+// Follows a paste past its original's first block, and past the passage if need be.
+fn Finder.reach(self, original: Original, passage: Passage, place: Place) -> Reach? {
+  all = try original.with_copies
+  onward = Passage { ..passage, count: @words.size - passage.first, end: @cell.size }
+  own = original.passage.count
+  if all.count == own or @shared_word_count(all, onward) <= own { return none }
+  found = try @compare(
+    Original { ..original, passage: all },
+    onward,
+    if place == :in_sentence { place } else { :where_a_note_could_be },
+  )
+  Reach { original: original.id, end: found.end, is_cut_short: found.is_cut_short }
+}
+
+// If a note has only its stamp above a paste, it takes all the rest to show that it was pasted too.
+fn Finder.compare_entry(self, original: Original, passage: Passage, place: Place) -> Match? {
+  reach = @reach(original, passage, place)
+  if @compare(original, passage, place) is some(found) { return Match { ..found, reach } }
+  if (try reach).is_cut_short { return none }
+  last = passage.first + original.passage.count - 1
+  end = (@line_after(last) else @words[last].end).clamp(passage.start, passage.end)
+  Match { original: original.id, end, reach, rests_on_reach: true }
+}
+
 // Finds the note that this text is a copy of, or begins with a copy of.
 pub fn Finder.find(self, stamp: Stamp, span: Span, place: Place) -> Match? {
   originals = try @by_when.get(stamp.when)
   (passage, author) = (@passage(span), @author_key(stamp))
   originals
     .filter_map(original => if original.author == author {
-      @compare(original, passage, place)
+      @compare_entry(original, passage, place)
     } else {
       none
     })
-    .max_by(found => found.end)
+    .max_by(found => (found.end, found.reach?.end else 0))
+}
+
+// The start of a text, as far as it came along with a paste. Where that stops short, words that
+// hold no phrase may well be new ones that begin alike.
+pub fn Finder.within_reach(self, reach: Reach, span: Span) -> Match? {
+  end = min(reach.end, span.end)
+  if end <= span.start or @passage(Span { ..span, end }).count == 0 { return none }
+  is_cut_short = reach.is_cut_short and end == reach.end
+  if is_cut_short and @phrases.last_in(@cell[span.start..end]) is none { return none }
+  Match { original: reach.original, end, is_cut_short }
 }
 
 // Whether this text is a copy of another in the cell, or begins with one.
@@ -376,6 +424,17 @@ pub fn Finder.find_in_sentence(self, span: Span, written: When?) -> (Size, Match
   }
 
   none
+}
+
+// Whether a note that's pasted whole into this text goes on past the offset `at`.
+pub fn Finder.reaches_past(self, span: Span, at: Size) -> Bool {
+  var rest = span
+  while @find_in_sentence(rest, none) is some((_, found)) {
+    if found.reach is some(reach) and not reach.is_cut_short and reach.end > at { return true }
+    rest.start = found.end
+  }
+
+  false
 }
 
 fn Finder.ends_line(self, end: Size) -> Bool {

@@ -69,11 +69,11 @@ pub fn Dialect.matches_a_line(self, pattern: Pattern, cell: Str) -> Bool {
     .any(line => @read_by(pattern, cell, line) is not none)
 }
 
-// Each way in which a pattern can read the start of a text, which may be in mid-line.
-pub fn Dialect.readings(self, text: Str) -> List<Stamp> {
-  found = @patterns.flat_map(pattern => pattern.readings(@subject(text), 0))
+// Each way in which a pattern can read the start of a text's first `size` bytes, even in mid-line.
+pub fn Dialect.readings(self, text: Str, size: Size) -> List<Stamp> {
+  found = @patterns.flat_map(pattern => pattern.readings(@subject(text[..size]), 0))
   if @before_pastes.is_empty() { return found }
-  found + @patterns.filter_map(pattern => @match_before_paste(pattern, text, text.size))
+  found + @patterns.filter_map(pattern => @match_before_paste(pattern, text, size))
 }
 
 // Whether a signed pattern matches anywhere in a line.

@@ -1,6 +1,6 @@
 // Unpacks a notes cell into its entries, oldest first, and the copies that were pasted into them.
 import ./blocks { Block }
-import ./copies { Finder, Match, Place }
+import ./copies { Finder, Match, Place, Reach }
 import ./dialects { Dialect }
 import ./phrases { Phrases }
 import ./sequence
@@ -86,6 +86,7 @@ type Unpacker {
   leading_copies: List<Match?> = [],  // the copy that each block starts with
   parts: List<Part>,  // first the entries, each at its own number, and then the copies
   cuts: List<Cut> = [],
+  reach_by_host: Map<Size, Reach> = Map(),  // of the paste in each entry that has gone furthest
   continuations_by_entry: Map<Size, List<Continuation>> = Map(),
   expected_by_block: Map<Size, List<Continuation>> = Map(),  // those of pasted entries
 }
@@ -278,11 +279,56 @@ fn Unpacker.rejoin_pastes(edit self) {
   @blocks = blocks.rejoin(@blocks, Set.of(@blocks_inside_pastes(is_quoted: true, copied: Set())))
 }
 
+// Whether a candidate is a line of a note that's pasted whole into a sentence above it. `starts`
+// are the entries' blocks, from top to bottom.
+fn Unpacker.is_in_sentence_paste(self, candidate: Candidate, starts: [Size]) -> Bool {
+  host = starts[..starts.partition_point(start => start < candidate.block)].last() else 0
+  words_start = @blocks[candidate.block].start + candidate.stamp.size
+  @blocks[host..candidate.block].any(block => {
+    text = if block.stamp is some(stamp) and not block.is_led_into {
+      after_when(block, stamp)
+    } else {
+      Span { start: block.start, end: block.end }
+    }
+
+    not block.is_quoted and @finder.reaches_past(text, words_start)
+  })
+}
+
+// Returns the originals that start entries, and leaves the finder knowing each as far as the next.
+// That can show others to be copies after all. One may repeat all of an entry that has only a stamp
+// above its paste. Another may end a paste in a sentence, with the rest of the sentence on its
+// line.
+fn Unpacker.entries_among(edit self, candidates: [Candidate]) -> List<Size> {
+  var originals = @originals_among(candidates)
+  if originals.size == @blocks.size { return originals }
+  loop {
+    starts = originals.map(index => candidates[index].block).sorted()
+    var kept = List<Size>()
+    @finder.forget_all()
+    for index in originals {
+      candidate = candidates[index]
+      if @never_rejoined.is_empty()
+          and @finder.find(candidate.stamp, candidate.text, :in_sentence) is some(found)
+          and (found.rests_on_reach or @is_in_sentence_paste(candidate, starts)) {
+        continue
+      }
+
+      next = starts.get(starts.partition_point(start => start <= candidate.block)) else @blocks.size
+      @finder.remember(candidate.block, candidate.stamp, candidate.text, @blocks[next - 1].end)
+      kept.push(index)
+    }
+
+    if kept.size == originals.size { return kept }
+    originals = kept
+  }
+}
+
 fn Unpacker.find_entries(edit self) {
   proved require every part in @parts { part.kind is :undated }
 
   candidates = candidates_among(@blocks)
-  originals = @originals_among(candidates)
+  originals = @entries_among(candidates)
   original_whens = originals.map(original => candidates[original].stamp.when)
   by_time = sequence.time_order(original_whens)
   for turn, index in by_time {
@@ -345,16 +391,33 @@ fn Unpacker.mark_copy(edit self, host: Size, start: Size, found: Match?) {
   })
 }
 
+fn Unpacker.follow_paste(edit self, host: Size, found: Match?) {
+  reach = found?.reach else return
+  if reach.end > (@reach_by_host.get(host)?.end else 0) { @reach_by_host[host] = reach }
+}
+
+// Gives the text between two copies to their entry, unless it came along with a paste around them.
+fn Unpacker.mark_between_copies(edit self, host: Size, span: Span) {
+  var start = span.start
+  if @reach_by_host.get(host) is some(reach) and @finder.within_reach(reach, span) is some(found) {
+    @mark_copy(host, start, found)
+    start = found.end
+  }
+
+  if start < span.end { @cuts.push(Cut { start, owner: host }) }
+}
+
 // Gives text to its entry, apart from any notes that are pasted into its sentences.
 fn Unpacker.mark_own_text(edit self, host: Size, span: Span) {
   var rest = span
   while @finder.find_in_sentence(rest, @parts[host].stamp()?.when) is some((start, found)) {
-    @cuts.push(Cut { start: rest.start, owner: host })
+    @mark_between_copies(host, Span { ..rest, end: start })
     @mark_copy(host, start, found)
+    @follow_paste(host, found)
     rest.start = found.end
   }
 
-  if rest.start < rest.end { @cuts.push(Cut { start: rest.start, owner: host }) }
+  @mark_between_copies(host, rest)
 }
 
 // Text beneath a copy is the host's, unless it came along with an entry that the host pasted.
@@ -408,6 +471,10 @@ fn Unpacker.mark_block(edit self, host: Size, index: Size) {
   if found is some(pasted) {
     @mark_copy(host, block.start, pasted)
     @expect_continuations(index, pasted.original)
+    @follow_paste(host, pasted)
+    if block.is_led_into and block.stamp is some(stamp) {
+      @follow_paste(host, @finder.find(stamp, after_when(block, stamp), :in_sentence))
+    }
   }
 
   @mark_continuation(host, index, found?.end else block.start)
@@ -437,13 +504,12 @@ fn part_at(at: Size, parts: [Part], cuts: [Cut]) -> read Part {
 // Whether a block with initials and a colon neither starts an entry nor is in a copy.
 fn is_lost(block: Block, parts: [Part], cuts: [Cut]) -> Bool {
   stamp = block.stamp else return false
-  if not block.may_be_in_paste or not stamp.has_initials_and_colon() { return false }
   part = part_at(block.start + stamp.date_start, parts, cuts)
-  part.kind is not :pasted(_) and part.start() != block.start
+  part.kind is not :pasted(_) and part.start() != block.start and stamp.has_initials_and_colon()
 }
 
 // Rejoining a paste can change how the cell seems to have grown, so that it has no original after
-// all. The cell is then read again, with that block left alone.
+// all. The cell is then read again, with that block left alone, and no original taken for a copy.
 fn plan_without_patterns(cell: Str, dialect: Dialect, phrases: Phrases) -> (List<Part>, List<Cut>) {
   claim every part in result.0 { starts_block(part, blocks.split(cell, dialect)) }
   claim numbered_by_date(result.0)

@@ -406,3 +406,50 @@ test "beneath a word such as on, the first day's notes can all read as pastes of
   lines = ["{third} on", "{day} Acme on", "{day} her on", "{second} on", paste]
   expect unpacked(lines)[0] == "1: {paste}"
 }
+
+test "in a sentence too, all that came with a pasted entry is a copy, and the words after it are new" {
+  nested = "{second}\n{first}\nThey came"
+  paste = each(nested, nested.replace("\n", " "))
+  expect unpacked([first, nested, "{third}, see {paste} today"])[3..] == [
+    "3: {third}, see + today",
+    "3 copies 2: {second}",
+    "3 copies 1: {first}",
+    "3 copies 2: They came",
+  ]
+}
+
+test "where it stops short, the words beneath its own paste are a copy only if they hold a phrase" {
+  host = "{third}, see {second}\n{first}"
+  nested = "{second}\n{first}\nThey had no access today"
+  expect unpacked([first, nested, host, "They had no access. Rang"]).last()
+    == "3 copies 2: They had no access"
+  expect unpacked([first, nested, host, "They had no key"])[3]
+    == "3: {third}, see + They had no key"
+}
+
+test "the sentence may go on in the line of a paste that came with it" {
+  nested = "{second}\n{first}"
+  expect unpacked([first, nested, "{third}, see {nested}. They came"])[3..]
+    == ["3: {third}, see + . They came", "3 copies 2: {second}", "3 copies 1: {first}"]
+}
+
+test "but that line reads as the original, if the whole cell could have grown from it" {
+  nested = "{second}\n{first}"
+  expect unpacked(["{third}, see {nested}. They came", nested, first])[0] == "1: {first}. They came"
+}
+
+test "a line isn't lost for seeming to repeat the entry that it would be in" {
+  expect_no_lost_line([:newer, :timed, :newer, :timed, :mid_line, :mid_line])
+  expect_no_lost_line([
+    :newer,
+    :timed,
+    :newer,
+    :newer,
+    :timed,
+    :mid_line,
+    :phrase,
+    :timed,
+    :mid_line,
+    :timed,
+  ])
+}
