@@ -376,3 +376,16 @@ test "a whole paste changes no entry, whatever it holds and wherever it's put" (
   patterns: List<Text> = each([], [manner.pattern])
   expect reading(nested_cell(written, manner, grows_upward), patterns).0 == expected
 }
+
+test "a paste isn't cut by the one before it, whose original pasted a note with a like stamp" {
+  (older, newer, last) = each(
+    ("02/03/2026 09:00", "02/03/2026 10:00", "09/03/2026 09:00"),
+    ("2026-03-02", "2026-03-03", "2026-03-09"),
+    ("Mar 2 2026", "Mar 3 2026", "Mar 9 2026"),
+  )
+  (first, second) = ("{older} JS: tenant rang", "{newer} JS: awaiting parts")
+  lines = ["{first}.", "{second} {first}", "{last} AB: no access, see {second} {second}"]
+  patterns: List<Text> = each([], [`{date} {initials}:`, `{date} {time} {initials}:`])
+  expect reading(lines, patterns).0.filter_map(entry => entry.1)
+    == [Status.contractor, Status.tenant]
+}
