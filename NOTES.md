@@ -28,7 +28,7 @@ README.md has the limits, including the cells that have two readings.
 - Where there are stamps above and they all have authors, a line that ends in a shortened weekday, "a.m." or "p.m." reads as it does without the full stops. Brackets alone aren't an author for this, and nor is a heading such as "Update:".
 - A stamp that's only a date, and perhaps a time, may have a paste straight after it in place of its first word. A pasted "02.03.26" isn't its time. If what follows isn't a copy, the line reads as any other.
 - A two-digit year is from 1969 to 2068, and so is any year after a month's name. So "5 Mar 0930" has none, but "5 Mar 2015" does.
-- A copy has its original's date, time and words, whatever its case, punctuation and wrapping, and may stop short. A paste that starts a line and was edited within a line is another entry, at the old date, but it may run straight into another paste. If its original runs into a paste of another note with that stamp, it still ends where the next paste starts.
+- A copy has its original's date, time and words, whatever its case, punctuation and wrapping, and may stop short. A paste that starts a line and was edited within a line is another entry, at the old date, but it may run straight into another paste. If its original runs into a paste of another note whose stamp begins alike, it still ends where the next paste starts.
 - A paste in a sentence ends where its words stop matching, but leaves a new phrase whole. The rest counts as new words, even if it's an edited paste going on. With no author or brackets, its date has to be no later than the entry's. If it has no time either, and new words follow its first one, that word has to be a phrase.
 - A note may be pasted with the copies in it, and its own words beneath those. They're all copies, as far as the words keep matching. Where they stop short in a sentence, the last piece is a copy only if it holds a phrase. If it's pasted whole into a sentence, the sentence may go on in its last line.
 - In a sentence, a date that runs straight into lower-case words is a paste only if the original was written that way.

@@ -161,21 +161,23 @@ fn Finder.before_next_stamp(self, original: Passage, shared: Size) -> Size {
 fn Finder.repeats_note(self, passage: Passage, from: Size, through: Size) -> Bool {
   @sightings(@words[passage.first + from].start, passage.span()).any(seen => {
     text = @passage(Span { start: seen.start + seen.stamp.when_size, end: passage.end })
-    text.first <= passage.first + through and @by_when[seen.stamp.when].any(note => {
-      text.first + @shared_word_count(note.passage, text) > passage.first + through
+    @by_when[seen.stamp.when].any(note => {
+      count = @shared_word_count(note.passage, text)
+      count > 0 and text.first + count > passage.first + through
     })
   })
 }
 
-// Both may go on with pastes, of two notes that have one stamp. The start of the passage's is then
+// Both may go on with pastes, of two notes that begin alike. The start of the passage's is then
 // left out of the `shared` words, or the rest of that paste would be new words.
 fn Finder.before_other_paste(self, original: Original, passage: Passage, shared: Size) -> Size {
   if shared == min(original.passage.count, passage.count) { return shared }
 
-  // Reading stamps is slow, and none can start after the last number.
-  text = @words[passage.first..][..shared]
+  // Reading stamps is slow, and none can start after the last number. That may be the first word to
+  // differ, as in "Mar 3", or the next, as in "Tue Mar 3".
+  text = @words[passage.first..][..min(shared + 2, passage.count)]
   last_number = text.find_last_where(word => word.key[0].is_digit()) else return shared
-  for count in reverse original.signature_words + 1..=last_number {
+  for count in reverse original.signature_words + 1..min(last_number + 1, shared) {
     if @repeats_note(passage, count, shared) and @repeats_note(original.passage, count, shared) {
       return count
     }
