@@ -319,3 +319,22 @@ test "a date that's pasted with its sentence doesn't make a whole copy of the wo
     "copy of 1: {head} 01/03/2026 - she",
   ]
 }
+
+// It's as the cell would be if the first two notes had the dates beneath them in their sentences.
+test "whole pastes can read as the originals of shorter ones, if the cell could have grown from them" {
+  (second, third) = ("03/03/2026 - rang, passed on", "04/03/2026 - wrote, passed on")
+  top = [
+    "07/03/2026 - rang",
+    second,
+    "06/03/2026 - paid.",
+    passed_on,
+    "05/03/2026 - no access.",
+    "",
+  ]
+  expect unsigned_entries(top + [third, second, passed_on, second, passed_on, passed_on]) == [
+    "2 : awaiting parts, passed on 05/03/2026 - no access. (no access)",
+    "3 : rang, passed on 06/03/2026 - paid.",
+    "4 : wrote, passed on",
+    "7 : rang",
+  ]
+}
