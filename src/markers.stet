@@ -1,4 +1,6 @@
 // Reads the text that some systems export in place of a line break, such as "<br>" or "¶".
+part proofs/markers
+
 import ./blocks
 import ./spans { Span }
 
@@ -28,6 +30,49 @@ spec fn is_in_any(found: [Span], at: Int) -> Bool {
   any span in found { span.start <= at < span.end }
 }
 
+spec fn are_in_order(breaks: [Span], size: Int) -> Bool {
+  (every span in breaks { span.start < span.end <= size }) and every later in 0..breaks.size {
+    every earlier in 0..later { breaks[earlier].end <= breaks[later].start }
+  }
+}
+
+// What the first `size` bytes of a cell should read as: each byte in its turn, except that a break
+// is one line feed.
+spec fn read_as(cell: [u8], breaks: [Span], size: Int) -> [u8] {
+  decreases max(size, 0)
+
+  if size <= 0 or size > cell.size { return [] }
+  (at, before) = (size - 1, read_as(cell, breaks, size - 1))
+  if not is_in_any(breaks, at) { return before + [cell[at]] }
+  if any span in breaks { span.start == at } { before + ['\n'] } else { before }
+}
+
+spec fn splits_any(breaks: [Span], at: Int) -> Bool {
+  any span in breaks { span.start < at < span.end }
+}
+
+// The shift that's in force at a byte offset in a reading.
+spec fn shift_by(shifts: [Shift], at: Int) -> Int {
+  last = shifts.last() else return 0
+  if last.end <= at { last.characters } else { shift_by(shifts[..shifts.size - 1], at) }
+}
+
+spec fn is_ascending(shifts: [Shift]) -> Bool {
+  every later in 0..shifts.size {
+    every earlier in 0..later { shifts[earlier].end <= shifts[later].end }
+  }
+}
+
+// Whether the place in a reading that stands for the offset `at` in the exported cell is counted as
+// having just as many characters before it.
+spec fn leads_back(reading: Reading, cell: [u8], breaks: [Span], at: Int) -> Bool {
+  place = read_as(cell, breaks, at).size
+  0 <= at <= cell.size
+    and place <= reading.text.size
+    and reading.text.bytes[..place].char_count() + shift_by(reading.shifts, place)
+      == cell[..at].char_count()
+}
+
 fn longest_at(cell: Str, at: Size, markers: [Marker]) -> Size? {
   claim if result is some(size) {
     any marker in markers { matches_at(cell, at, marker) and marker.size == size }
@@ -55,9 +100,12 @@ fn find_breaks(cell: Str, markers: [Marker]) -> List<Span> {
     every at in span.start..span.end { is_break(cell, at, markers) }
   }
 
+  claim are_in_order(result, cell.size)
+
   var found = List<Span>(), end: Size = 0, marker_end: Size? = none
   while end < cell.size {
-    invariant every span in found { span.start < span.end <= end }
+    invariant end <= cell.size
+    invariant are_in_order(found, end)
     invariant if marker_end == end or is_real_break(cell, end - 1) { found.last()?.end == end }
     invariant if marker_end is some(at) { at <= end }
 
@@ -86,9 +134,38 @@ pub fn read(cell: Str, markers: [Marker]) -> Reading {
     result.text == cell and result.shifts.is_empty()
   }
 
+  // Every other character is kept, in order, and each place leads back to its own in the export.
+  claim if markers.any(marker => cell.contains(marker)) {
+    breaks = find_breaks(cell, markers)
+    result.text.bytes == read_as(cell, breaks, cell.size) and every at in 0..=cell.size {
+      splits_any(breaks, at) or leads_back(result, cell, breaks, at)
+    }
+  }
+
+  claim is_ascending(result.shifts)
+
   if not markers.any(marker => cell.contains(marker)) { return Reading { text: cell } }
+  breaks = find_breaks(cell, markers)
+  reading = replace_breaks(cell, breaks)
+  proof all_lead_back(reading, cell, breaks)
+  reading
+}
+
+fn replace_breaks(cell: Str, breaks: [Span]) -> Reading {
+  proved require are_in_order(breaks, cell.size)
+  claim result.text.bytes == read_as(cell, breaks, cell.size)
+  claim are_shifts_of(result.shifts, cell, breaks) and result.shifts.size == breaks.size
+
   var text = "", shifts = List<Shift>(), done: Size = 0, characters = 0
-  for span in find_breaks(cell, markers) {
+  for index, span in breaks {
+    invariant done == end_before(breaks, index) and done <= cell.size
+    invariant text.bytes == read_as(cell, breaks, done)
+    invariant characters == excess(cell, breaks, done)
+    invariant shifts.size == index and are_shifts_of(shifts, cell, breaks)
+
+    proof keeps_gap(cell, breaks, index, span.start)
+    proof reads_break(cell, breaks, index, span.end)
+    proof counts_break(cell, breaks, index)
     text.add(cell[done..span.start])
     text.push('\n')
     characters += cell[span.start..span.end].char_count() - 1
@@ -96,11 +173,18 @@ pub fn read(cell: Str, markers: [Marker]) -> Reading {
     done = span.end
   }
 
+  proof keeps_gap(cell, breaks, breaks.size, cell.size)
   text.add(cell[done..])
   Reading { text, shifts }
 }
 
 // How many more characters the exported cell has before a byte offset in its reading.
 pub fn shift_at(shifts: [Shift], at: Size) -> Int {
+  claim if is_ascending(shifts) { result == shift_by(shifts, at) }
+
+  proof if is_ascending(shifts) {
+    shift_is_last(shifts, at, shifts.partition_point(shift => shift.end <= at))
+  }
+
   shifts[..shifts.partition_point(shift => shift.end <= at)].last()?.characters else 0
 }
