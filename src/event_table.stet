@@ -31,10 +31,21 @@ pub Row is csv.Csv
 
 // Maps the byte offset of each end of a span to the number of characters before it in the export.
 fn character_counts(job: Job, events: [Event]) -> Map<Size, Int> {
-  var counts = Map<Size, Int>(), count = 0
+  claim every at, count in result {
+    at == 0
+      or (at <= job.notes.size
+        and count == job.notes.bytes[..at].char_count() + markers.shift_at(job.shifts, at))
+  }
+
+  var counts = Map<Size, Int>(), count = 0, done: Size = 0
   counts[0] = 0
   for span in events.flat_map(event => event.part.spans).sorted_by(each => each.start) {
-    count += job.notes[span.start..span.end].char_count()
+    invariant done <= job.notes.size and count == job.notes.bytes[..done].char_count()
+
+    count += job.notes[done..span.end].char_count()
+    proof markers.counts_add_up(job.notes.bytes[..done], job.notes.bytes[done..span.end])
+    prove job.notes.bytes[..span.end] == job.notes.bytes[..done] + job.notes.bytes[done..span.end]
+    done = span.end
     counts[span.end] = count + markers.shift_at(job.shifts, span.end)
   }
 
