@@ -44,7 +44,6 @@ fn character_counts(job: Job, events: [Event]) -> Map<Size, Int> {
 
     count += job.notes[done..span.end].char_count()
     proof markers.counts_add_up(job.notes.bytes[..done], job.notes.bytes[done..span.end])
-    prove job.notes.bytes[..span.end] == job.notes.bytes[..done] + job.notes.bytes[done..span.end]
     done = span.end
     counts[span.end] = count + markers.shift_at(job.shifts, span.end)
   }

@@ -104,7 +104,6 @@ fn find_breaks(cell: Str, markers: [Marker]) -> List<Span> {
 
   var found = List<Span>(), end: Size = 0, marker_end: Size? = none
   while end < cell.size {
-    invariant end <= cell.size
     invariant are_in_order(found, end)
     invariant if marker_end == end or is_real_break(cell, end - 1) { found.last()?.end == end }
     invariant if marker_end is some(at) { at <= end }
@@ -158,10 +157,11 @@ fn replace_breaks(cell: Str, breaks: [Span]) -> Reading {
 
   var text = "", shifts = List<Shift>(), done: Size = 0, characters = 0
   for index, span in breaks {
+    // The text and the shifts are right as far as the end of the break before this one.
+    invariant shifts.size == index and are_shifts_of(shifts, cell, breaks)
     invariant done == end_before(breaks, index) and done <= cell.size
     invariant text.bytes == read_as(cell, breaks, done)
     invariant characters == excess(cell, breaks, done)
-    invariant shifts.size == index and are_shifts_of(shifts, cell, breaks)
 
     proof keeps_gap(cell, breaks, index, span.start)
     proof reads_break(cell, breaks, index, span.end)
@@ -181,10 +181,6 @@ fn replace_breaks(cell: Str, breaks: [Span]) -> Reading {
 // How many more characters the exported cell has before a byte offset in its reading.
 pub fn shift_at(shifts: [Shift], at: Size) -> Int {
   claim if is_ascending(shifts) { result == shift_by(shifts, at) }
-
-  proof if is_ascending(shifts) {
-    shift_is_last(shifts, at, shifts.partition_point(shift => shift.end <= at))
-  }
 
   shifts[..shifts.partition_point(shift => shift.end <= at)].last()?.characters else 0
 }

@@ -24,10 +24,7 @@ pub proof fn counts_add_up(first: [u8], second: [u8]) {
   decreases second.size
   claim (first + second).char_count() == first.char_count() + second.char_count()
 
-  if second.size > 0 {
-    counts_add_up(first, second[..second.size - 1])
-    prove (first + second)[..first.size + second.size - 1] == first + second[..second.size - 1]
-  }
+  if second.size > 0 { counts_add_up(first, second[..second.size - 1]) }
 }
 
 proof fn only_grows(cell: [u8], breaks: [Span], from: Int, to: Int) {
@@ -38,15 +35,6 @@ proof fn only_grows(cell: [u8], breaks: [Span], from: Int, to: Int) {
   if from < to { only_grows(cell, breaks, from, to - 1) }
 }
 
-proof fn keeps_bytes(cell: [u8], breaks: [Span], from: Int, to: Int) {
-  decreases to - from
-  require 0 <= from <= to <= cell.size
-  require every at in from..to { not is_in_any(breaks, at) }
-  claim read_as(cell, breaks, to) == read_as(cell, breaks, from) + cell[from..to]
-
-  if from < to { keeps_bytes(cell, breaks, from, to - 1) }
-}
-
 // The text between two breaks is kept, as far as `to`.
 proof fn keeps_gap(cell: [u8], breaks: [Span], index: Int, to: Int) {
   require are_in_order(breaks, cell.size), 0 <= index <= breaks.size
@@ -55,12 +43,6 @@ proof fn keeps_gap(cell: [u8], breaks: [Span], index: Int, to: Int) {
   claim read_as(cell, breaks, to)
     == read_as(cell, breaks, end_before(breaks, index)) + cell[end_before(breaks, index)..to]
   claim excess(cell, breaks, to) == excess(cell, breaks, end_before(breaks, index))
-
-  from = end_before(breaks, index)
-  keeps_bytes(cell, breaks, from, to)
-  counts_add_up(read_as(cell, breaks, from), cell[from..to])
-  counts_add_up(cell[..from], cell[from..to])
-  prove cell[..to] == cell[..from] + cell[from..to]
 }
 
 proof fn reads_break(cell: [u8], breaks: [Span], index: Int, to: Int) {
@@ -69,12 +51,7 @@ proof fn reads_break(cell: [u8], breaks: [Span], index: Int, to: Int) {
   require breaks[index].start < to <= breaks[index].end
   claim read_as(cell, breaks, to) == read_as(cell, breaks, breaks[index].start) + ['\n']
 
-  prove is_in_any(breaks, to - 1)
-
-  if to - 1 > breaks[index].start {
-    reads_break(cell, breaks, index, to - 1)
-    prove every other in 0..breaks.size { breaks[other].start != to - 1 }
-  }
+  if to - 1 > breaks[index].start { reads_break(cell, breaks, index, to - 1) }
 }
 
 proof fn counts_break(cell: [u8], breaks: [Span], index: Int) {
@@ -86,9 +63,7 @@ proof fn counts_break(cell: [u8], breaks: [Span], index: Int) {
 
   (start, end) = (breaks[index].start, breaks[index].end)
   reads_break(cell, breaks, index, end)
-  counts_add_up(read_as(cell, breaks, start), ['\n'])
   counts_add_up(cell[..start], cell[start..end])
-  prove cell[..end] == cell[..start] + cell[start..end]
 }
 
 // The first `count` shifts are those up to `at`.
@@ -122,7 +97,6 @@ proof fn one_leads_back(reading: Reading, cell: [u8], breaks: [Span], at: Int, i
 
     shift_is_last(reading.shifts, read_as(cell, breaks, at).size, index)
     only_grows(cell, breaks, at, cell.size)
-    prove reading.text.bytes[..read_as(cell, breaks, at).size] == read_as(cell, breaks, at)
   }
 }
 
