@@ -173,11 +173,17 @@ fn Finder.repeats_note(self, passage: Passage, from: Size, through: Size) -> Boo
 fn Finder.before_other_paste(self, original: Original, passage: Passage, shared: Size) -> Size {
   if shared == min(original.passage.count, passage.count) { return shared }
 
-  // Reading stamps is slow, and none can start after the last number. That may be the first word to
-  // differ, as in "Mar 3", or the next, as in "Tue Mar 3".
-  text = @words[passage.first..][..min(shared + 2, passage.count)]
-  last_number = text.find_last_where(word => word.key[0].is_digit()) else return shared
-  for count in reverse original.signature_words + 1..min(last_number + 1, shared) {
+  // Reading stamps is slow, and none can start after the last number, unless they differ at a day.
+  text = @words[passage.first..][..shared]
+  last_start = if @words[passage.first + shared].key[0].is_digit()
+      and text.last() is some(word)
+      and dates.is_month(word.key) {
+    shared - 1
+  } else {
+    text.find_last_where(word => word.key[0].is_digit()) else return shared
+  }
+
+  for count in reverse original.signature_words + 1..=last_start {
     if @repeats_note(passage, count, shared) and @repeats_note(original.passage, count, shared) {
       return count
     }

@@ -59,6 +59,8 @@ fn abbreviates(word: Str, name: Str) -> Bool {
 
 pub fn is_weekday(word: Str) -> Bool { weekdays.any(name => abbreviates(word, name)) }
 
+pub fn is_month(word: Str) -> Bool { time.month_names.any(name => abbreviates(word, name)) }
+
 fn read_month_name(text: Str) -> (Int, Str)? {
   (word, rest) = split_letters(text)
   (1 + try time.month_names.find_where(name => abbreviates(word, name)), rest)
