@@ -68,7 +68,7 @@ fn ending_of(line: Str, has_authors: Bool) -> Ending {
   (before, last_word) = unicode.split_suffix_where(unicode.trim(line), c => not c.is_space())
   (_, previous) = unicode.split_suffix_where(unicode.trim(before), c => not c.is_space())
   var last = last_word.trim_prefix("(").lower_ascii()
-  if has_authors { last = without_shortening_stop(last) }
+  if has_authors and last.has('.') { last = without_shortening_stop(last) }
   last_two = "{previous.lower_ascii()} {last}"
   if possible_lead_ins.has(last) or possible_lead_ins.has(last_two) { return :may_lead_in }
   if dates.is_weekday(last) { return :may_lead_in }

@@ -13,13 +13,7 @@ import ./blocks
 // `original` is the id that the note was remembered by, and `end` is where the copy stops. That's
 // no later than a paste that the original holds on lines of its own, but the `reach` goes on from
 // there.
-pub data Match {
-  original: Size,
-  end: Size,
-  is_cut_short: Bool = false,
-  reach: Reach? = none,
-  rests_on_reach: Bool = false,  // The copy itself is no more than a stamp.
-}
+pub data Match { original: Size, end: Size, is_cut_short: Bool = false, reach: Reach? = none }
 
 // How far a paste repeats its original, with all the copies in that and the words beneath them.
 pub data Reach { original: Size, end: Size, is_cut_short: Bool }
@@ -95,7 +89,8 @@ pub fn Finder.new(
 
 fn Finder.passage(self, span: Span) -> Passage {
   first = @words.partition_point(word => word.start < span.start)
-  count = @words[first..].partition_point(word => word.start < span.end)
+  nearby = @words[first..].first_items(max(span.end - span.start, 0))  // No word is under a byte.
+  count = nearby.partition_point(word => word.start < span.end)
   Passage { first, count, start: span.start, end: span.end }
 }
 
@@ -378,7 +373,7 @@ fn Finder.compare_entry(self, original: Original, passage: Passage, place: Place
   if (try reach).is_cut_short { return none }
   last = passage.first + original.passage.count - 1
   end = (@line_after(last) else @words[last].end).clamp(passage.start, passage.end)
-  Match { original: original.id, end, reach, rests_on_reach: true }
+  Match { original: original.id, end, reach }
 }
 
 // Finds the note that this text is a copy of, or begins with a copy of.
@@ -392,6 +387,19 @@ pub fn Finder.find(self, stamp: Stamp, span: Span, place: Place) -> Match? {
       none
     })
     .max_by(found => (found.end, found.reach?.end else 0))
+}
+
+pub fn Finder.knows(self, when: When) -> Bool { @by_when.has(when) }
+
+// Whether this text repeats all of an entry that has only a stamp above its paste.
+pub fn Finder.repeats_stamp_and_copies(self, stamp: Stamp, span: Span) -> Bool {
+  originals = @by_when.get(stamp.when) else return false
+  (passage, author) = (@passage(span), @author_key(stamp))
+  originals.any(original => {
+    original.passage.count <= original.signature_words
+      and original.author == author
+      and @reach(original, passage, :in_sentence)?.is_cut_short == false
+  })
 }
 
 // The start of a text, as far as it came along with a paste. Where that stops short, words that

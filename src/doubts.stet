@@ -100,7 +100,7 @@ fn about_text(cell: Str, event: Event, dialect: Dialect, wrapped: Set<Size>) -> 
 
 // Returns the doubts about each of a history's events.
 pub fn about(job: Job, story: History, settings: Settings) -> List<List<Doubt>> {
-  (cell, dialect) = (job.notes[..], settings.dialect(job))
+  (cell, dialect) = (job.notes[..], story.dialect)
   wrapped = wrapped_dates(cell, dialect, settings.phrases)
   var all = story.events.map(event => about_text(cell, event, dialect, wrapped))
   var seen = Set<(stamps.When, Text, Text)>(), last_status: (stamps.When, phrases.Status)? = none

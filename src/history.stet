@@ -51,7 +51,7 @@ pub table Problem       | message: Str {
 }
 
 pub type Days = counted(TimeOpen) | not_counted(Problem)
-pub data History { events: List<Event>, days: Days }
+pub data History { events: List<Event>, days: Days, dialect: Dialect }
 
 // What a person should look at in the job's own dates.
 pub fn Days.check(self) -> Str? {
@@ -257,8 +257,9 @@ pub fn of(job: Job, settings: Settings) -> History {
       and totals.tenant + totals.office + totals.contractor == days_open
   }
 
-  parts = notes.unpack(job.notes, settings.dialect(job), settings.phrases)
+  dialect = settings.dialect(job)
+  parts = notes.unpack(job.notes, dialect, settings.phrases)
   events = parts.map(part => event_for(job.notes, part, settings.phrases))
   days = Days.counted(time_open(job, events, settings)) catch problem { Days.not_counted(problem) }
-  History { events, days }
+  History { events, days, dialect }
 }

@@ -295,10 +295,16 @@ fn Unpacker.is_in_sentence_paste(self, candidate: Candidate, starts: [Size]) -> 
   })
 }
 
+// Whether an original is a copy after all. It may repeat an entry that has only a stamp above its
+// paste. Or it may end a paste in a sentence, and have the rest of that sentence on its line.
+fn Unpacker.is_nested_copy(self, candidate: Candidate, starts: [Size]) -> Bool {
+  if not @finder.knows(candidate.stamp.when) { return false }
+  if @finder.repeats_stamp_and_copies(candidate.stamp, candidate.text) { return true }
+  @is_in_sentence_paste(candidate, starts)
+    and @finder.find(candidate.stamp, candidate.text, :in_sentence) is not none
+}
+
 // Returns the originals that start entries, and leaves the finder knowing each as far as the next.
-// That can show others to be copies after all. One may repeat all of an entry that has only a stamp
-// above its paste. Another may end a paste in a sentence, with the rest of the sentence on its
-// line.
 fn Unpacker.entries_among(edit self, candidates: [Candidate]) -> List<Size> {
   var originals = @originals_among(candidates)
   if originals.size == @blocks.size { return originals }
@@ -308,12 +314,7 @@ fn Unpacker.entries_among(edit self, candidates: [Candidate]) -> List<Size> {
     @finder.forget_all()
     for index in originals {
       candidate = candidates[index]
-      if @never_rejoined.is_empty()
-          and @finder.find(candidate.stamp, candidate.text, :in_sentence) is some(found)
-          and (found.rests_on_reach or @is_in_sentence_paste(candidate, starts)) {
-        continue
-      }
-
+      if @never_rejoined.is_empty() and @is_nested_copy(candidate, starts) { continue }
       next = starts.get(starts.partition_point(start => start <= candidate.block)) else @blocks.size
       @finder.remember(candidate.block, candidate.stamp, candidate.text, @blocks[next - 1].end)
       kept.push(index)

@@ -224,10 +224,10 @@ pub fn read_before_date(line: Str, order: DateOrder) -> Stamp? {
   (when, rest) = if starts_with_date(after_date, order) {
     (When { date, time: none }, after_date)
   } else {
-    try read_when(start, order)
+    (clock, after_time) = try dates.read_time(after_date)
+    if not starts_with_date(after_time, order) { return none }
+    (When { date, time: clock }, after_time)
   }
-
-  if not starts_with_date(rest, order) { return none }
 
   // It has to pass for a stamp in a cell where those have a line to themselves, as the paste's
   // does.
