@@ -79,3 +79,18 @@ BEGIN {
 }' > chain.csv
 "$PROGRAM" chain.csv phrases.csv --stamp '{date} {time}:' > events.csv
 expect_long_history
+
+# Each note begins with a paste of one that holds a paste, and has words beneath that.
+awk 'BEGIN {
+  first = "02/03/2026 09:00 Boiler dead."
+  second = "02/03/2026 10:00 Rang.\n" first "\nAwaiting parts."
+  printf "job,opened,closed,notes\n1,01/03/2026,31/03/2026,\"%s\n%s\n", first, second
+  print "02/03/2026 11:00 No access."
+  for (minute = 0; minute < 28 * 1440; minute++) {
+    printf "%d/03/2026 %d:%02d %s Chased.\n", 3 + minute / 1440, minute / 60 % 24, minute % 60, second
+  }
+  print "\""
+}' > nested.csv
+"$PROGRAM" nested.csv phrases.csv > events.csv
+test "$(tr -d '"' < events.csv | grep -c '^1,2,entry,')" = 40323
+tail -n 1 events.csv | grep -q ',30,29,1,0$'
