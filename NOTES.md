@@ -1,7 +1,8 @@
 # Notes
 
 ## Open questions
-- With `--stamp`, a paste that's shorter than its original and stops at a word such as "on" still keeps an unsigned note beneath it in its sentence. That can change who the job waits on, against rule 4. It has a check. Should it start an entry, as one beneath a whole copy does?
+- Rule 12 has no exceptions, but two findings in REVIEWS.md that are to stay break it, with no check: a paste with no space before it, and one whose unsigned stamp has a line to itself above words such as "£340". Should they be mended?
+- As "Tues." now reads like "Tues", a real note such as "09/03/2026 Al Bell - No access" beneath "booked for Tues." goes to the entry above. It has a check. Should a name and a dash start an entry there?
 
 README.md has the limits, including the cells that have two readings.
 
