@@ -1,24 +1,16 @@
 # Notes
 
-## Open questions
-- Rule 12 has no exceptions, but two findings in REVIEWS.md that are to stay break it, with no check: a paste with no space before it, and one whose unsigned stamp has a line to itself above words such as "£340". Should they be mended?
-- As "Tues." now reads like "Tues", a real note such as "09/03/2026 Al Bell - No access" beneath "booked for Tues." goes to the entry above. It has a check. Should a name and a dash start an entry there?
-
-README.md has the limits, including the cells that have two readings.
-
 ## Rules that must always hold
-1. A date mentioned inside a sentence never starts a new entry. With `--stamp`, a line that matches a pattern isn't a mention, unless it's unsigned and beneath a word such as "on" that doesn't end a whole copy.
+1. A date mentioned inside a sentence never starts a new entry.
+   - Without `--stamp`, a line that starts with a date, a person's initials and a colon isn't a mention. It always begins an entry or is in a marked copy.
+   - With `--stamp`, an entry starts only where a line matches one of my patterns. Such a line isn't a mention, unless it's unsigned and beneath a word such as "on" that doesn't end a whole copy.
 2. Every character of a notes cell is accounted for in an entry or a marked copy.
 3. A job's waiting periods add up to its whole time open.
-4. Pasting a stamped note back in never changes who a job waits on, whatever word comes before it, and whatever its pattern. Nor does a paste that keeps a `>`. Words with neither are new words.
+4. Pasting a stamped note back in never changes who a job waits on, whatever word comes before it, and whatever its pattern. Nor does a paste that keeps a `>`. Words with neither are new words. A note that's pasted whole, straight after a stamp or into a sentence, doesn't change the days even if it holds a paste itself. The accepted exceptions are the [limits on pastes](README.md#limits).
 5. Each day is charged to whoever the notes last said the job was waiting on, whether they were added at the top or the bottom.
 6. My export and my phrase table are never overwritten.
-7. A phrase straight after "be", "once", "when", "if", "until" or "unless" never closes a job or changes who it waits on.
-8. Without `--stamp`, a line that starts with a date, a person's initials and a colon always begins an entry or is in a marked copy. Such a date isn't a mention, so rule 1 doesn't cover it.
-9. With `--stamp`, an entry starts only where a line matches one of my patterns.
-10. A job has the same notes, dates and days whether its line breaks are real or written as my `--line-break` TEXT.
-11. A phrase straight before a question mark never closes a job or changes who it waits on, unless my table gives it with that mark.
-12. A stamped note that's pasted whole, straight after a stamp or into a sentence, doesn't change the days, even if it holds a paste itself.
+7. A plan or a question never closes a job or changes who it waits on. A plan is a phrase straight after "be", "once", "when", "if", "until" or "unless". A question is a phrase straight before a question mark, unless my table gives it with that mark.
+8. A job has the same notes, dates and days whether its line breaks are real or written as my `--line-break` TEXT.
 
 ## Other rules
 - A date isn't a stamp if the line above ends in a word such as "for", "on" or "until", unless it has initials and a colon. It then starts an entry, with the check "may be part of the sentence above". If the line above is quoted, or ends in a colon, a comma or a word such as "due", the date needs a clear author or brackets.
@@ -39,7 +31,7 @@ README.md has the limits, including the cells that have two readings.
 - Phrases match whole words in any case. Of two that end at the same word, the longer counts. One straight after "no", "not", "no longer", "can't be" or the like is ignored, with any shorter one inside it. So is any in entry 0.
 - A "no", "not yet" or the like doesn't reach a phrase across punctuation, other than a pair of brackets, as in "not (yet) booked". "…", "/" and "•" are punctuation. Quotation marks, a hyphen in a word, and signs such as "*" and "&" aren't.
 - It reaches a phrase that starts the next line with a capital, as "Awaiting parts" does, only if it ends in "not" or "be", or has capitals itself, as "Hasn't Been" does. A word that's all capitals doesn't count as having one.
-- The words of rule 7 reach a phrase as "no" does, through "fully", "yet" and the like, but never across punctuation or to a capitalized phrase that starts the next line. An earlier phrase in the note then counts. A phrase that includes such a word, like "to be booked", counts.
+- The words that make a plan reach a phrase as "no" does, through "fully", "yet" and the like, but never across punctuation or to a capitalized phrase that starts the next line. An earlier phrase in the note then counts. A phrase that includes such a word, like "to be booked", counts.
 - A negation or a plan reaches through "re-", even if the line is wrapped after it, but not through "re" or "re:".
 - A phrase straight before "?" or "yet?" is ignored as one after "not" is. Spaces, line breaks and closing quotation marks may come between. A phrase that the table ends with "?" counts with or without the mark, even as the end of a longer one that's asked about.
 - The opening day counts and the closing day doesn't. A day goes wholly to the party of its last phrase.
@@ -63,13 +55,11 @@ These replace the rules above on which dates are stamps.
 - Beneath another note, "Told JS 02/03/2026: ..." is a word and then a paste, if all of JS's note follows, or whole lines of its words. It isn't a note by "Told JS".
 - A stamp with no words after it is a copy of a signed note with that stamp, or of any that has no words. In a sentence, so is one whose own words hold a phrase.
 - A line that's only the middle of a wrapped paste starts no entry, unless it could be an older note that the paste's original, further down, had pasted.
-- A short date takes the earliest year that puts it no more than 30 days before the opening date. Its year is a guess if that day comes round again by the last day counted. For 29 February, both mean leap years.
+- For a short date of 29 February, only leap years count, both in choosing its year and in calling that a guess.
 - A line that starts with a full date and matches no pattern has the check "a date in this text may be a stamp" only if, with the cell read without `--stamp`, it has an author or starts an entry.
 - A pattern gets no warning if it matches any line, even one that's quoted or that another pattern wins.
 
 ## Other rules, with `--line-break`
-- Each TEXT is a line break in the notes, and nowhere else. It matches exactly, from left to right, and the longest at one place wins.
-- A match straight before a real line break makes one break with it. One straight after a real break, or after another match, makes a blank line.
-- `characters` counts in the cell as it was exported, so `<br>` is four.
+- A TEXT straight after a real line break, or after another TEXT, makes a blank line.
 - A row with nothing in it but TEXTs in its notes is blank.
-- An empty TEXT is refused. One that's in no notes cell gets a warning, but not one that only loses to a longer TEXT.
+- A TEXT that only loses to a longer one gets no warning.
