@@ -586,3 +586,128 @@ test "a note that holds a paste doesn't count again when it's pasted into a sent
       == ["tenant 22/3/5", "office 3/22/5"]
   })
 }
+
+// Runs with the example's phrases, on an export that has the usual columns.
+fn run_with_example_phrases(rows: Str, options: Str) -> CommandResult {
+  write_file("export.csv", "job,opened,closed,notes\n{rows}\n")
+  run_command("{usual} {options}")
+}
+
+test "an export may have semicolons, its own column names and the month first" with scenarios {
+  with_tool(() => {
+    write_file(
+      "export.csv",
+      """
+        Ref;Raised;Done;Comments
+        A1;03/01/2026;03/20/2026;"03/04/2026 JS: Awaiting parts.
+        03/14/2026 AB: No access."
+        """,
+    )
+    columns = "--job-column Ref --notes-column Comments --opened-column Raised --closed-column Done"
+    expect rows_of(run_command("{usual} --summary {columns}"))
+      == ["A1,2,2026-03-01,2026-03-20,,19,6,3,10,"]
+  })
+}
+
+test "unstamped text and a short copy have rows of their own, with checks" with scenarios {
+  with_tool(() => {
+    rows = """
+      R1,01/03/2026,,"Tap drips.
+      02/03/2026 JS: Awaiting parts from Acme.
+      09/03/2026 AB: No access.
+      12/03/2026 CD: @Jo please chase.
+      02/03/2026 JS: Awaiting parts"
+      """
+    expect rows_of(run_with_example_phrases(rows, "--date-order day-first")) == [
+      "R1,2,opened,,2026-03-01,,,office,1,,,,,,,,,",
+      "R1,2,entry,0,,,,,,,,1..11,Tap drips.,no stamp covers this text,,,,",
+      "R1,2,entry,1,2026-03-02,,JS,contractor,7,awaiting parts,,12..52,Awaiting parts from Acme.,,,,,",
+      "R1,2,entry,2,2026-03-09,,AB,tenant,3,no access,,53..78,No access.,,,,,",
+      `"R1","2","entry","3","2026-03-12","","CD","tenant","19","","","79..111","'@Jo please chase.","","","","",""`,
+      "R1,2,copy,3,,,,,,,1,112..140,02/03/2026 JS: Awaiting parts,shorter than its original,,,,",
+      "R1,2,still open,,2026-03-31,,,,,,,,,,30,22,1,7",
+    ]
+  })
+}
+
+test "the summary points out quotations, guessed orders and edited copies" with scenarios {
+  with_tool(() => {
+    rows = """
+      R1,01/03/2026,,"02/03/2026 JS: Booked.
+      > Job complete at another flat"
+      R2,01/03/2026,,"02/03/2026 JS: Booked.
+      02/03/2026 AB: No access."
+      R3,01/03/2026,,"02/03/2026 09:00 JS: Awaiting parts.
+      09/03/2026 10:00 AB: No access.
+      02/03/2026 09:00 JS: Awaiting quote."
+      R4,01/03/2026,,"02/03/2026 JS: Awaiting parts.
+      09/03/2026 AB: No access.
+      12/03/2026 CD: Chased.
+      On 02/03/2026, JS wrote:
+      Awaiting parts."
+      """
+    expect rows_of(run_with_example_phrases(rows, "--date-order day-first --summary")) == [
+      "R1,2,2026-03-01,,contractor,30,0,1,29,not matched to an entry",
+      "R2,3,2026-03-01,,tenant,30,29,1,0,its order within the day is a guess",
+      "R3,4,2026-03-01,,tenant,30,22,1,7,may be an edited copy",
+      "R4,5,2026-03-01,,tenant,30,22,1,7,",
+    ]
+  })
+}
+
+test "a job's dates come from its columns, or else from its notes" with scenarios {
+  with_tool(() => {
+    rows = """
+      R1,,,"03/03/2026 JS: Awaiting parts.
+      10/03/2026 AB: Job complete."
+      R2,01/03/2026,,"03/03/2026 JS: Awaiting parts.
+      10/03/2026 AB: Job complete.
+      12/03/2026 JS: Leaking again. No access."
+      R3,01/03/2026,15/03/2026,"03/03/2026 JS: Awaiting parts.
+      10/03/2026 AB: Job complete."
+      R4,01/03/2026,05/04/2026,03/03/2026 JS: Awaiting parts.
+      """
+    expect rows_of(run_with_example_phrases(rows, "--date-order day-first --summary")) == [
+      "R1,2,2026-03-03,2026-03-10,,7,0,0,7,",
+      "R2,3,2026-03-01,,tenant,30,19,4,7,",
+      "R3,4,2026-03-01,2026-03-15,,14,0,7,7,",
+      `"R4","5","2026-03-01","2026-04-05","","35","0","2","33","it closed after the --as-of date"`,
+    ]
+  })
+}
+
+test "a job that ends before it opens isn't counted, and says why" with scenarios {
+  with_tool(() => {
+    rows = """
+      R1,10/03/2026,05/03/2026,02/03/2026 JS: Booked.
+      R2,01/04/2026,,
+      R3,01/03/2026,,
+      """
+    outcome = run_with_example_phrases(rows, "--date-order day-first")
+    expect outcome.stdout.lines()[1..] == [
+      "R1,2,entry,1,2026-03-02,,JS,,,booked,,1..22,Booked.,,,,,",
+      "R1,2,not counted,,,,,,,,,,,it closed before it opened,,,,",
+      `"R2","3","not counted","","","","","","","","","","","it opened after the --as-of date","","","",""`,
+      "R3,4,opened,,2026-03-01,,,office,30,,,,,,,,,",
+      "R3,4,still open,,2026-03-31,,,,,,,,,,30,0,30,0",
+    ]
+    expect outcome.exit_code == 1
+    expect outcome.stderr.lines() == [
+      "repair-notes: row 2: job R1 wasn't counted: it closed before it opened",
+      "repair-notes: row 3: job R2 wasn't counted: it opened after the --as-of date",
+    ]
+  })
+}
+
+test "a refused run writes no table, however sound its jobs are" with scenarios {
+  with_tool(() => {
+    rows = "R1,01/03/2026,,02/03/2026 JS: Booked."
+    expect run_with_example_phrases(rows, "")
+      == refusal("export.csv: its dates could be day-first or month-first, so give --date-order")
+    expect run_with_example_phrases(rows, "--date-order day-first -o export.csv")
+      == refusal("--out is one of the inputs")
+    write_file("phrases.csv", "phrase,waiting_on\nbooked,contractor\nBooked,tenant\n")
+    expect run_with_example_phrases(rows, "--date-order day-first")
+      == refusal("phrases.csv: row 3: \"booked\" already means contractor")
+  })
+}
