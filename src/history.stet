@@ -3,8 +3,9 @@ import time { Date }
 import unicode
 import ./dates { DateOrder }
 import ./dialects { Dialect }
+import ./divisions { Part }
 import ./markers { Shift }
-import ./notes { Part }
+import ./notes
 import ./patterns { Pattern }
 import ./phrases { Phrase, Phrases, Status }
 import ./spans { Span }
@@ -103,7 +104,7 @@ table party_for(status: Status) -> Party {
 spec fn in_date_order(events: [Event]) -> Bool {
   every later in 0..events.size {
     every earlier in 0..later {
-      notes.in_date_order(events[earlier].part, events[later].part)
+      divisions.in_date_order(events[earlier].part, events[later].part)
     }
   }
 }

@@ -1,52 +1,14 @@
 // Unpacks a notes cell into its entries, oldest first, and the copies that were pasted into them.
 import ./blocks { Block }
-import ./copies { Finder, Match, Place, Reach }
+import ./pastes/copies { Finder, Match, Place, Reach }
 import ./dialects { Dialect }
+import ./divisions {
+  Division, Part, in_date_order, numbered_by_date, starts_at_a_block, undated_entry,
+}
 import ./phrases { Phrases }
 import ./sequence
 import ./spans { Cut, Span, times_covered }
 import ./stamps { Stamp }
-
-// Stamped entries are numbered from 1. All the text that no stamp covers makes up this one.
-pub const undated_entry: Size = 0
-
-pub type Kind =
-  | stamped(stamp: Stamp, start: Size)  // `start` is the offset of the stamp's line.
-  | undated
-  | pasted(original: Size?)  // The original of a quotation may not be in the cell.
-
-// An entry's own text, or one copy that's in that entry.
-pub data Part { entry: Size, kind: Kind, spans: List<Span> = [], is_cut_short: Bool = false }
-
-pub fn Part.stamp(self) -> Stamp? {
-  if @kind is :stamped(stamp, _) { stamp } else { none }
-}
-
-pub fn Part.start(self) -> Size? {
-  if @kind is :stamped(_, start) { start } else { none }
-}
-
-// A stamped entry starts where one of the cell's blocks does, has its stamp, and isn't quoted.
-spec fn starts_block(part: Part, cut: [Block]) -> Bool {
-  :stamped(stamp, start) = part.kind else return true
-  any block in cut {
-    block.start == start and block.stamp == stamp and not block.is_quoted
-  }
-}
-
-// If both are stamped entries, the first isn't from a later day.
-pub spec fn in_date_order(first: Part, second: Part) -> Bool {
-  (:stamped(earlier, _), :stamped(later, _)) = (first.kind, second.kind) else return true
-  earlier.when.date.day_number() <= later.when.date.day_number()
-}
-
-spec fn numbered_by_date(parts: [Part]) -> Bool {
-  every first in parts {
-    every second in parts {
-      if first.entry <= second.entry { in_date_order(first, second) }
-    }
-  }
-}
 
 // A block that starts with a stamp and isn't quoted. `text` is what follows its date and time.
 type Candidate { block: Size, stamp: Stamp, text: Span }
@@ -90,7 +52,7 @@ type Unpacker {
   continuations_by_entry: Map<Size, List<Continuation>> = Map(),
   expected_by_block: Map<Size, List<Continuation>> = Map(),  // those of pasted entries
 }
-  claim every part in @parts { starts_block(part, @blocks) }
+  claim every part in @parts { starts_at_a_block(part, @blocks) }
   claim numbered_by_date(@parts)
 
 fn Unpacker.new(
@@ -481,11 +443,10 @@ fn Unpacker.mark_block(edit self, host: Size, index: Size) {
   @mark_continuation(host, index, found?.end else block.start)
 }
 
-// Returns the parts, with no spans yet, and the cuts between them from top to bottom.
-fn Unpacker.plan(take self) -> (List<Part>, List<Cut>) {
+fn Unpacker.plan(take self) -> Division {
   proved require every part in @parts { part.kind is :undated }
-  claim every part in result.0 { starts_block(part, old @blocks) }
-  claim numbered_by_date(result.0)
+  claim every part in result.parts { starts_at_a_block(part, old @blocks) }
+  claim numbered_by_date(result.parts)
 
   @rejoin_pastes()
   @find_entries()
@@ -495,39 +456,36 @@ fn Unpacker.plan(take self) -> (List<Part>, List<Cut>) {
   for (host, index) in @hosted_blocks().sorted() { @mark_block(host, index) }
   if @blocks.is_empty() { @cuts.push(Cut { start: 0, owner: undated_entry }) }
   cuts = @cuts.sorted_by(cut => cut.start)
-  (take @parts, cuts)
-}
-
-fn part_at(at: Size, parts: [Part], cuts: [Cut]) -> read Part {
-  parts[cuts[max(cuts.partition_point(cut => cut.start <= at) - 1, 0)].owner]
+  Division { parts: take @parts, cuts }
 }
 
 // Whether a block with initials and a colon neither starts an entry nor is in a copy.
-fn is_lost(block: Block, parts: [Part], cuts: [Cut]) -> Bool {
+fn is_lost(block: Block, division: Division) -> Bool {
   stamp = block.stamp else return false
-  part = part_at(block.start + stamp.date_start, parts, cuts)
+  part = division.part_at(block.start + stamp.date_start)
   part.kind is not :pasted(_) and part.start() != block.start and stamp.has_initials_and_colon()
 }
 
 // Rejoining a paste can change how the cell seems to have grown, so that it has no original after
 // all. The cell is then read again, with that block left alone, and no original taken for a copy.
-fn plan_without_patterns(cell: Str, dialect: Dialect, phrases: Phrases) -> (List<Part>, List<Cut>) {
-  claim every part in result.0 { starts_block(part, blocks.split(cell, dialect)) }
-  claim numbered_by_date(result.0)
+fn plan_without_patterns(cell: Str, dialect: Dialect, phrases: Phrases) -> Division {
+  claim every part in result.parts { starts_at_a_block(part, blocks.split(cell, dialect)) }
+  claim numbered_by_date(result.parts)
 
   cut = blocks.split(cell, dialect)
   var lost = Set<Size>()
   loop {
     finder = Finder(cell, dialect, phrases, Map())
-    (parts, cuts) = Unpacker(copy cut, finder, never_rejoined: copy lost).plan()
-    more = cut.filter(block => not lost.has(block.start) and is_lost(block, parts, cuts))
-    if more.is_empty() { return (parts, cuts) }
+    division = Unpacker(copy cut, finder, never_rejoined: copy lost).plan()
+    more = cut.filter(block => not lost.has(block.start) and is_lost(block, division))
+    if more.is_empty() { return division }
     for block in more { lost.add(block.start) }
   }
 }
 
 // The offsets at which whole copies end.
-fn ends_of_whole_copies(parts: [Part], cuts: [Cut]) -> Set<Size> {
+fn ends_of_whole_copies(division: Division) -> Set<Size> {
+  (parts, cuts) = (division.parts, division.cuts)
   var ends = Set<Size>()
   for index in 1..cuts.size {
     above = parts[cuts[index - 1].owner]
@@ -540,9 +498,9 @@ fn ends_of_whole_copies(parts: [Part], cuts: [Cut]) -> Set<Size> {
 // An unsigned match beneath a word such as "on" keeps its block only beneath a whole copy. But
 // what's a copy depends on the blocks, and that match may even be the original. So this starts with
 // a guess, and reads the cell again until the two agree.
-fn plan(cell: Str, dialect: Dialect, phrases: Phrases) -> (List<Part>, List<Cut>) {
-  claim every part in result.0 { starts_block(part, blocks.split(cell, dialect)) }
-  claim numbered_by_date(result.0)
+fn plan(cell: Str, dialect: Dialect, phrases: Phrases) -> Division {
+  claim every part in result.parts { starts_at_a_block(part, blocks.split(cell, dialect)) }
+  claim numbered_by_date(result.parts)
 
   if not dialect.has_patterns() { return plan_without_patterns(cell, dialect, phrases) }
   cut = blocks.split(cell, dialect)
@@ -563,13 +521,13 @@ fn plan(cell: Str, dialect: Dialect, phrases: Phrases) -> (List<Part>, List<Cut>
     // an original. The second try doesn't let it, and there's no third.
     sure_copies = Set.of(retried.intersection(kept).map(index => cut[index - 1].start))
     rejoined = blocks.rejoin(cut, Set.of(in_doubt).difference(kept))
-    (parts, cuts) = Unpacker(rejoined, copy finder, sure_copies).plan()
-    ends = ends_of_whole_copies(parts, cuts)
+    division = Unpacker(rejoined, copy finder, sure_copies).plan()
+    ends = ends_of_whole_copies(division)
     beneath_copies = Set.of(in_doubt.filter(index => ends.has(cut[index].start)))
 
     // Blocks are added before any is dropped, since an original that's missing hides its copies.
     missing = beneath_copies.difference(kept).difference(retried)
-    if missing.is_empty() and beneath_copies.has_all(kept) { return (parts, cuts) }
+    if missing.is_empty() and beneath_copies.has_all(kept) { return division }
     kept = if missing.is_empty() { kept.intersection(beneath_copies) } else { kept.union(missing) }
     retried.add_all(missing.intersection(tried))
     tried.add_all(missing)
@@ -577,8 +535,8 @@ fn plan(cell: Str, dialect: Dialect, phrases: Phrases) -> (List<Part>, List<Cut>
 }
 
 // Whether the stamp at the start of a span leads straight into a copy at its end, or is in one.
-fn ends_at_copy(stamp: Span, parts: [Part], cuts: [Cut]) -> Bool {
-  (own, next) = (part_at(stamp.start, parts, cuts), part_at(stamp.end, parts, cuts))
+fn ends_at_copy(stamp: Span, division: Division) -> Bool {
+  (own, next) = (division.part_at(stamp.start), division.part_at(stamp.end))
   :pasted(original) = next.kind else return false
   own.entry == next.entry and (original is not none or own.kind is not :pasted(_))
 }
@@ -593,8 +551,8 @@ pub fn fit(take dialect: Dialect, cell: Str, phrases: Phrases) -> Dialect {
 
   while not tried.is_empty() {
     fitted = Dialect { ..dialect, before_pastes: Set.of(tried.map(stamp => stamp.start)) }
-    (parts, cuts) = plan(cell, fitted, phrases)
-    kept = tried.filter(stamp => ends_at_copy(stamp, parts, cuts))
+    division = plan(cell, fitted, phrases)
+    kept = tried.filter(stamp => ends_at_copy(stamp, division))
     if kept.size == tried.size { return fitted }
     tried = kept
   }
@@ -609,7 +567,7 @@ pub fn unpack(cell: Str, dialect: Dialect, phrases: Phrases) -> List<Part> {
   claim every at in 0..cell.size { result.sum(part => times_covered(part.spans, at)) == 1 }
 
   // An entry starts only where the cell was cut at a stamp, so never in the middle of a line.
-  claim every part in result { starts_block(part, blocks.split(cell, dialect)) }
+  claim every part in result { starts_at_a_block(part, blocks.split(cell, dialect)) }
   claim every part in result {
     if part.kind is :stamped(_, start) { blocks.starts_line(cell, start) }
   }
@@ -626,8 +584,8 @@ pub fn unpack(cell: Str, dialect: Dialect, phrases: Phrases) -> List<Part> {
     every earlier in 0..later { in_date_order(result[earlier], result[later]) }
   }
 
-  (planned, cuts) = plan(cell, dialect, phrases)
-  shares = spans.share_out(cell.size, cuts, planned.size)
+  division = plan(cell, dialect, phrases)
+  shares = spans.share_out(cell.size, division.cuts, division.parts.size)
   var parts = List<Part>()
   for index, share in shares {
     invariant every at in 0..cell.size {
@@ -636,10 +594,10 @@ pub fn unpack(cell: Str, dialect: Dialect, phrases: Phrases) -> List<Part> {
     }
 
     invariant every part in parts {
-      any source in planned { source.entry == part.entry and source.kind == part.kind }
+      any source in division.parts { source.entry == part.entry and source.kind == part.kind }
     }
 
-    if not share.is_empty() { parts.push(Part { ..planned[index], spans: share }) }
+    if not share.is_empty() { parts.push(Part { ..division.parts[index], spans: share }) }
   }
 
   parts.sort_by(part => part.entry)

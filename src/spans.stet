@@ -1,9 +1,12 @@
 // Shares out the bytes of a cell among their owners, so that none is lost or given twice.
 
-pub data Span { start: Size, end: Size }
+// A place in a cell, as the number of bytes before it.
+pub type Offset = Size
+
+pub data Span { start: Offset, end: Offset }
 
 // Where an owner's text starts. It runs to the next cut.
-pub data Cut { start: Size, owner: Size }
+pub data Cut { start: Offset, owner: Size }
 
 pub spec fn times_covered(spans: [Span], at: Int) -> Int {
   spans.count(span => span.start <= at < span.end)

@@ -1,14 +1,14 @@
 // Recognizes a note that has been pasted back into its cell: it has the original's date and time,
 // and the same words after them. A stamp that a pattern matched is left out of those words, and
 // only its author has to be the same.
-import ./dates
-import ./dialects { Dialect }
-import ./phrases { Phrases }
-import ./sequence
-import ./spans { Span }
-import ./stamps { Stamp, When }
-import ./words { Word }
-import ./blocks
+import ../dates
+import ../dialects { Dialect }
+import ../phrases { Phrases }
+import ../sequence
+import ../spans { Span }
+import ../stamps { Stamp, When }
+import ../words { Word }
+import ../blocks
 
 // `original` is the id that the note was remembered by, and `end` is where the copy stops. That's
 // no later than a paste that the original holds on lines of its own, but the `reach` goes on from
