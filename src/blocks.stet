@@ -4,19 +4,30 @@ import unicode
 import ./dates { DateOrder }
 import ./dialects { Dialect }
 import ./headings { Headed }
-import ./spans { Span }
+import ./spans { Offset, Span }
 import ./stamps { Form, Stamp }
 
-// A run of whole lines, from one byte offset in the cell to another.
+// A run of whole lines.
 pub data Block {
-  start: Size,
-  end: Size,
+  start: Offset,
+  end: Offset,
   stamp: Stamp?,
   is_quoted: Bool,
   may_be_mention: Bool,    // Its stamp could instead be the rest of the sentence above.
   is_led_into: Bool,       // The line above ends in a word such as "on" or "see".
   may_be_in_paste: Bool,   // Its line could be pasted from a note in which it started no block.
   needs_copy_above: Bool,  // It's the rest of the sentence above, unless that's in a whole copy.
+}
+
+// A block's position in a list of them. Rejoining changes that, so a set of blocks always holds the
+// offsets at which they start.
+pub type BlockIndex = Size
+
+pub fn Block.span(self) -> Span { Span { start: @start, end: @end } }
+
+// The text that follows the date and time of the block's stamp.
+pub fn Block.after_when(self, stamp: Stamp) -> Span {
+  Span { start: @start + stamp.when_size, end: @end }
 }
 
 // How the text above a line ends.
@@ -267,13 +278,17 @@ pub fn split(cell: Str, dialect: Dialect) -> List<Block> {
   blocks
 }
 
-// Joins some blocks, given by their positions, to the ones above them.
-pub fn rejoin(cut: [Block], positions: Set<Size>) -> List<Block> {
+// Joins the blocks that start at some offsets to the ones above them.
+pub fn rejoin(cut: [Block], starts: Set<Offset>) -> List<Block> {
   claim every block in result { begins_as_one_of(block, cut) }
 
   var joined = List<Block>()
-  for index, block in cut {
-    if positions.has(index) { joined[joined.size - 1].end = block.end } else { joined.push(block) }
+  for block in cut {
+    if starts.has(block.start) {
+      joined[joined.size - 1].end = block.end
+    } else {
+      joined.push(block)
+    }
   }
 
   joined

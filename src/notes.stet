@@ -1,38 +1,16 @@
 // Unpacks a notes cell into its entries, oldest first, and the copies that were pasted into them.
 import ./blocks { Block }
-import ./pastes/copies { Finder, Match, Place, Reach }
+import ./pastes/copies { Finder, Match, Reach }
 import ./dialects { Dialect }
 import ./divisions {
   Division, Part, in_date_order, numbered_by_date, starts_at_a_block, undated_entry,
 }
 import ./phrases { Phrases }
 import ./sequence
-import ./spans { Cut, Span, times_covered }
+import ./pastes/originals { Candidate, Chooser }
+import ./pastes/rejoining
+import ./spans { Cut, Offset, Span, times_covered }
 import ./stamps { Stamp }
-
-// A block that starts with a stamp and isn't quoted. `text` is what follows its date and time.
-type Candidate { block: Size, stamp: Stamp, text: Span }
-
-fn after_when(block: Block, stamp: Stamp) -> Span {
-  Span { start: block.start + stamp.when_size, end: block.end }
-}
-
-spec fn is_block_of(candidate: Candidate, cut: [Block]) -> Bool {
-  cut.get(candidate.block) is some(block) and block.stamp == candidate.stamp and not block.is_quoted
-}
-
-fn candidates_among(cut: [Block]) -> List<Candidate> {
-  claim every candidate in result { is_block_of(candidate, cut) }
-
-  var candidates = List<Candidate>()
-  for index, block in cut {
-    if not block.is_quoted and block.stamp is some(stamp) {
-      candidates.push(Candidate { block: index, stamp, text: after_when(block, stamp) })
-    }
-  }
-
-  candidates
-}
 
 // The unstamped text with which an entry goes on beneath a copy, `depth` blocks below its stamp.
 type Continuation { entry: Size, stamp_block: Size, depth: Size, span: Span }
@@ -40,10 +18,6 @@ type Continuation { entry: Size, stamp_block: Size, depth: Size, span: Span }
 type Unpacker {
   blocks: List<Block>,
   finder: Finder,
-  has_patterns: Bool,
-  likely_copies: Set<Size> = Set(),  // the offsets of blocks that a sentence leads into
-  sure_copies: Set<Size>,            // and of those that are originals only if nothing else can be
-  never_rejoined: Set<Size>,         // and of those that proved not to be in a paste
   entry_by_block: Map<Size, Size> = Map(),
   leading_copies: List<Match?> = [],  // the copy that each block starts with
   parts: List<Part>,  // first the entries, each at its own number, and then the copies
@@ -55,244 +29,15 @@ type Unpacker {
   claim every part in @parts { starts_at_a_block(part, @blocks) }
   claim numbered_by_date(@parts)
 
-fn Unpacker.new(
-  take cut: List<Block>,
-  take finder: Finder,
-  take sure_copies: Set<Size> = Set(),
-  take never_rejoined: Set<Size> = Set(),
-) -> Unpacker {
-  Unpacker {
-    blocks: cut,
-    has_patterns: finder.dialect.has_patterns(),
-    finder,
-    sure_copies,
-    never_rejoined,
-    parts: [Part { entry: undated_entry, kind: :undated }],
-  }
+fn Unpacker.new(take cut: List<Block>, take finder: Finder) -> Unpacker {
+  Unpacker { blocks: cut, finder, parts: [Part { entry: undated_entry, kind: :undated }] }
 }
 
-// While an order is only being tried, a loose match mustn't hide a note that it puts out of place.
-table place_of(may_be_in_sentence: Bool, could_be_note: Bool, is_trial: Bool) -> Place {
-  false | false | _     => :own_lines
-  false | true  | _     => :where_a_note_could_be
-  true  | false | false => :in_sentence
-  true  | _     | _     => :in_sentence_or_a_note
-}
-
-// A note doesn't lead into a paste of itself.
-fn Unpacker.may_be_in_sentence(self, candidate: Candidate) -> Bool {
-  @blocks[candidate.block].is_led_into
-    and @finder.find(candidate.stamp, candidate.text, :in_sentence)?.original != candidate.block - 1
-}
-
-// Goes through the candidates in one order, and returns those that aren't copies of earlier ones.
-// The finder is left knowing just those.
-fn Unpacker.originals_in(
-  edit self,
-  order: [Size],
-  candidates: [Candidate],
-  is_trial: Bool,
-) -> List<Size> {
-  is_below_newer = sequence.follow_newer(candidates.map(candidate => candidate.stamp.when))
-  is_after_newer = sequence.follow_newer(order.map(index => candidates[index].stamp.when))
-  @finder.forget_all()
-  var originals = List<Size>()
-  for turn, index in order {
-    candidate = candidates[index]
-
-    // One person may begin two notes alike in a day, but seldom in one minute.
-    is_out_of_place = is_after_newer[turn] or candidate.stamp.when.time is not none
-    could_be_note = not (is_below_newer[index] and is_out_of_place)
-    place = place_of(@may_be_in_sentence(candidate), could_be_note, is_trial)
-    block = Span { ..candidate.text, start: @blocks[candidate.block].start }
-    if index > 0 and @finder.hides_paste(candidate.stamp, block) { continue }
-    if @finder.find(candidate.stamp, candidate.text, place) is none {
-      @finder.remember(candidate.block, candidate.stamp, candidate.text)
-      originals.push(index)
-    }
-  }
-
-  originals
-}
-
-// Returns the originals in the order in which they were most likely written.
-fn Unpacker.originals_among(edit self, candidates: [Candidate]) -> List<Size> {
-  var likely_copies = Set<Size>()
-  for index, candidate in candidates {
-    if @likely_copies.has(@blocks[candidate.block].start) { likely_copies.add(index) }
-  }
-
-  whens = candidates.map(candidate => candidate.stamp.when)
-  order = sequence.writing_order(
-    whens,
-    likely_copies,
-    tried => @originals_in(tried, candidates, is_trial: true),
-  )
-  @originals_in(
-    order.sorted_by(index => @sure_copies.has(@blocks[candidates[index].block].start)),
-    candidates,
-    is_trial: false,
-  )
-}
-
-// Returns the blocks of the candidates that are copies.
-fn Unpacker.copies_among(edit self, candidates: [Candidate]) -> List<Size> {
-  originals = Set.of(@originals_among(candidates))
-  List
-    .filled_by(candidates.size, index => index)
-    .filter(index => not originals.has(index))
-    .map(index => candidates[index].block)
-}
-
-// Whether a block could be a note that was there first, and was pasted into a later one below it.
-// That one has the stamp of the block `later`, which may itself be a copy.
-fn Unpacker.could_precede(self, index: Size, later: Size) -> Bool {
-  wanted = @blocks[later].stamp else return false
-  for offset, block in @blocks[index..] {
-    stamp = block.stamp else continue
-    if sequence.is_earlier(wanted.when, stamp.when) { return false }
-    if offset > 0 and stamp.when == wanted.when and stamp.author == wanted.author { return true }
-  }
-
-  false
-}
-
-// Returns the blocks whose stamp and first word are the middle of a paste that begins above them.
-fn Unpacker.blocks_inside_pastes(self, is_quoted: Bool, copied: Set<Size>) -> List<Size> {
-  var inside = List<Size>(), paste_end: Size = 0
-  for index, block in @blocks {
-    if not block.may_be_in_paste or block.is_quoted != is_quoted { continue }
-    stamp = block.stamp else continue
-    above = @blocks[index - 1]
-    text = if above.stamp is some(own) and not is_quoted and not copied.has(index - 1) {
-      after_when(above, own)
-    } else {
-      Span { start: above.start, end: above.end }
-    }
-
-    is_free = @has_patterns and not is_quoted and not block.is_led_into
-    end = @finder.end_of_pastes(
-      text,
-      stamp,
-      original => not (is_free and @could_precede(index, original)),
-    )
-    paste_end = max(paste_end, end else 0)
-    if paste_end > block.start + stamp.size { inside.push(index) }
-  }
-
-  inside
-}
-
-// Returns the blocks that would be the middle of a paste, if any other block could be its original.
-fn Unpacker.blocks_inside_repeats(edit self, candidates: [Candidate]) -> List<Size> {
-  for candidate in candidates {
-    if @finder.find(candidate.stamp, candidate.text, :own_lines)?.end != candidate.text.end {
-      @finder.remember(candidate.block, candidate.stamp, candidate.text)
-    }
-  }
-
-  @blocks_inside_pastes(is_quoted: false, Set.of(candidates.map(candidate => candidate.block)))
-}
-
-// New words after a paste show which of two is the original. Without any, only their places can.
-fn Unpacker.is_likely_copy(self, candidate: Candidate) -> Bool {
-  found = @finder.find(candidate.stamp, candidate.text, :in_sentence_or_a_note) else return false
-  found.end < candidate.text.end
-}
-
-fn Unpacker.may_rejoin(self, index: Size) -> Bool { not @never_rejoined.has(@blocks[index].start) }
-
-// Words after a paste that a sentence leads into are the rest of that sentence. So their block goes
-// back into the one above, where the paste is found as any other in a sentence is. So does a block
-// that's only the middle of a paste.
-fn Unpacker.rejoin_pastes(edit self) {
-  proved require every part in @parts { part.kind is :undated }
-  claim every block in @blocks { blocks.begins_as_one_of(block, old @blocks) }
-
-  if not @blocks.any(block => block.may_be_in_paste) { return }
-
-  // The other stamps are read first, so that a paste can't mislead about how the cell grew.
-  all = candidates_among(@blocks)
-  repeats = Set.of(if @has_patterns { @blocks_inside_repeats(all) } else { [] })
-  others = all.filter(candidate => not repeats.has(candidate.block))
-  var copied =
-    Set.of(@copies_among(others.filter(candidate => not @blocks[candidate.block].is_led_into)))
-  for candidate in all {
-    block = @blocks[candidate.block]
-    if block.is_led_into and @is_likely_copy(candidate) { @likely_copies.add(block.start) }
-  }
-
-  // A paste that's wrapped again may be beneath a word that leads in, and so may its original.
-  if not repeats.is_empty() { copied = Set.of(@copies_among(others)) }
-  var pasted = @blocks_inside_pastes(is_quoted: false, copied).filter(index => @may_rejoin(index))
-  loop {
-    invariant every block in @blocks { blocks.begins_as_one_of(block, old @blocks) }
-
-    @blocks = blocks.rejoin(@blocks, Set.of(pasted))
-    pasted = @copies_among(candidates_among(@blocks)).filter(
-      index => @blocks[index].is_led_into
-        and @may_rejoin(index)
-        and @leading_copy(index)?.end != @blocks[index].end
-    )
-    if pasted.is_empty() { break }
-  }
-
-  // A quotation can't change an entry, so it waits until the originals have all of their text.
-  @blocks = blocks.rejoin(@blocks, Set.of(@blocks_inside_pastes(is_quoted: true, copied: Set())))
-}
-
-// Whether a candidate is a line of a note that's pasted whole into a sentence above it. `starts`
-// are the entries' blocks, from top to bottom.
-fn Unpacker.is_in_sentence_paste(self, candidate: Candidate, starts: [Size]) -> Bool {
-  host = starts[..starts.partition_point(start => start < candidate.block)].last() else 0
-  words_start = @blocks[candidate.block].start + candidate.stamp.size
-  @blocks[host..candidate.block].any(block => {
-    text = if block.stamp is some(stamp) and not block.is_led_into {
-      after_when(block, stamp)
-    } else {
-      Span { start: block.start, end: block.end }
-    }
-
-    not block.is_quoted and @finder.reaches_past(text, words_start)
-  })
-}
-
-// Whether an original is a copy after all. It may repeat an entry that has only a stamp above its
-// paste. Or it may end a paste in a sentence, and have the rest of that sentence on its line.
-fn Unpacker.is_nested_copy(self, candidate: Candidate, starts: [Size]) -> Bool {
-  if not @finder.knows(candidate.stamp.when) { return false }
-  if @finder.repeats_stamp_and_copies(candidate.stamp, candidate.text) { return true }
-  @is_in_sentence_paste(candidate, starts)
-    and @finder.find(candidate.stamp, candidate.text, :in_sentence) is not none
-}
-
-// Returns the originals that start entries, and leaves the finder knowing each as far as the next.
-fn Unpacker.entries_among(edit self, candidates: [Candidate]) -> List<Size> {
-  var originals = @originals_among(candidates)
-  if originals.size == @blocks.size { return originals }
-  loop {
-    starts = originals.map(index => candidates[index].block).sorted()
-    var kept = List<Size>()
-    @finder.forget_all()
-    for index in originals {
-      candidate = candidates[index]
-      if @never_rejoined.is_empty() and @is_nested_copy(candidate, starts) { continue }
-      next = starts.get(starts.partition_point(start => start <= candidate.block)) else @blocks.size
-      @finder.remember(candidate.block, candidate.stamp, candidate.text, @blocks[next - 1].end)
-      kept.push(index)
-    }
-
-    if kept.size == originals.size { return kept }
-    originals = kept
-  }
-}
-
-fn Unpacker.find_entries(edit self) {
+fn Unpacker.number_entries(edit self, entries: [Candidate]) {
+  proved require every entry in entries { originals.is_block_of(entry, @blocks) }
   proved require every part in @parts { part.kind is :undated }
 
-  candidates = candidates_among(@blocks)
-  originals = @entries_among(candidates)
-  original_whens = originals.map(original => candidates[original].stamp.when)
+  original_whens = entries.map(entry => entry.stamp.when)
   by_time = sequence.time_order(original_whens)
   for turn, index in by_time {
     // No entry so far is from a later day than any that's still to be numbered.
@@ -304,12 +49,9 @@ fn Unpacker.find_entries(edit self) {
       }
     }
 
-    original = candidates[originals[index]]
+    original = entries[index]
     @entry_by_block[original.block] = @parts.size
-    @parts.push(Part {
-      entry: @parts.size,
-      kind: :stamped(original.stamp, @blocks[original.block].start),
-    })
+    @parts.push(Part { entry: @parts.size, kind: :stamped(original.stamp, original.start) })
   }
 
   // Entries had no numbers until now, so the finder knew them by their blocks.
@@ -318,8 +60,7 @@ fn Unpacker.find_entries(edit self) {
 
 fn Unpacker.leading_copy(self, index: Size) -> Match? {
   if @entry_by_block.has(index) { return none }
-  stamp = try @blocks[index].stamp
-  @finder.find(stamp, after_when(@blocks[index], stamp), :own_lines)
+  @finder.find_at_head(@blocks[index], :own_lines)
 }
 
 fn Unpacker.find_leading_copies(edit self) {
@@ -428,28 +169,28 @@ fn Unpacker.mark_block(edit self, host: Size, index: Size) {
   if block.is_quoted { return @mark_copy(host, block.start, found) }
   if @entry_by_block.has(index) and block.stamp is some(stamp) {
     @cuts.push(Cut { start: block.start, owner: host })
-    return @mark_own_text(host, after_when(block, stamp))
+    return @mark_own_text(host, block.after_when(stamp))
   }
 
   if found is some(pasted) {
     @mark_copy(host, block.start, pasted)
     @expect_continuations(index, pasted.original)
     @follow_paste(host, pasted)
-    if block.is_led_into and block.stamp is some(stamp) {
-      @follow_paste(host, @finder.find(stamp, after_when(block, stamp), :in_sentence))
+    if block.is_led_into {
+      @follow_paste(host, @finder.find_at_head(block, :in_sentence))
     }
   }
 
   @mark_continuation(host, index, found?.end else block.start)
 }
 
-fn Unpacker.plan(take self) -> Division {
+fn Unpacker.divide(take self, entries: [Candidate]) -> Division {
+  proved require every entry in entries { originals.is_block_of(entry, @blocks) }
   proved require every part in @parts { part.kind is :undated }
   claim every part in result.parts { starts_at_a_block(part, old @blocks) }
   claim numbered_by_date(result.parts)
 
-  @rejoin_pastes()
-  @find_entries()
+  @number_entries(entries)
   @find_leading_copies()
 
   // Older entries go first, so that their continuations are known before the copies of those.
@@ -457,6 +198,23 @@ fn Unpacker.plan(take self) -> Division {
   if @blocks.is_empty() { @cuts.push(Cut { start: 0, owner: undated_entry }) }
   cuts = @cuts.sorted_by(cut => cut.start)
   Division { parts: take @parts, cuts }
+}
+
+// What earlier passes over a cell have shown. The first pass has the defaults.
+data Hindsight {
+  sure_copies: Set<Offset> = Set(),  // blocks that are originals only if nothing else can be
+  left_alone: Set<Offset> = Set(),   // blocks that proved not to be in a paste
+  drops_nested_copies: Bool = true,  // An original may turn out to be part of a paste after all.
+}
+
+fn one_pass(take cut: List<Block>, take finder: Finder, hindsight: Hindsight) -> Division {
+  claim every part in result.parts { starts_at_a_block(part, cut) }
+  claim numbered_by_date(result.parts)
+
+  var chooser = Chooser { blocks: cut, finder, sure_copies: hindsight.sure_copies }
+  rejoining.rejoin_pastes(edit chooser, hindsight.left_alone)
+  entries = chooser.choose_entries(hindsight.drops_nested_copies)
+  Unpacker(take chooser.blocks, take chooser.finder).divide(entries)
 }
 
 // Whether a block with initials and a colon neither starts an entry nor is in a copy.
@@ -473,26 +231,30 @@ fn plan_without_patterns(cell: Str, dialect: Dialect, phrases: Phrases) -> Divis
   claim numbered_by_date(result.parts)
 
   cut = blocks.split(cell, dialect)
-  var lost = Set<Size>()
+  var hindsight = Hindsight {}
   loop {
-    finder = Finder(cell, dialect, phrases, Map())
-    division = Unpacker(copy cut, finder, never_rejoined: copy lost).plan()
-    more = cut.filter(block => not lost.has(block.start) and is_lost(block, division))
-    if more.is_empty() { return division }
-    for block in more { lost.add(block.start) }
+    division = one_pass(cut, Finder(cell, dialect, phrases, Map()), hindsight)
+    lost =
+      cut.filter(block => not hindsight.left_alone.has(block.start) and is_lost(block, division))
+    if lost.is_empty() { return division }
+    hindsight.left_alone.extend(lost.map(block => block.start))
+    hindsight.drops_nested_copies = false
   }
 }
 
-// The offsets at which whole copies end.
-fn ends_of_whole_copies(division: Division) -> Set<Size> {
+fn ends_of_whole_copies(division: Division) -> Set<Offset> {
   (parts, cuts) = (division.parts, division.cuts)
-  var ends = Set<Size>()
+  var ends = Set<Offset>()
   for index in 1..cuts.size {
     above = parts[cuts[index - 1].owner]
     if above.kind is :pasted(some(_)) and not above.is_cut_short { ends.add(cuts[index].start) }
   }
 
   ends
+}
+
+fn blocks_above(starts: Set<Offset>, cut: [Block]) -> Set<Offset> {
+  Set.of(starts.map(start => cut[cut.partition_point(block => block.start < start) - 1].start))
 }
 
 // An unsigned match beneath a word such as "on" keeps its block only beneath a whole copy. But
@@ -504,26 +266,22 @@ fn plan(cell: Str, dialect: Dialect, phrases: Phrases) -> Division {
 
   if not dialect.has_patterns() { return plan_without_patterns(cell, dialect, phrases) }
   cut = blocks.split(cell, dialect)
-  in_doubt =
-    List.filled_by(cut.size, index => Size(index)).filter(index => cut[index].needs_copy_above)
-  lines_in_doubt = Map.of(in_doubt, index => {
-    (cut[index].start, cut[index].stamp?.when else panic("a match has a stamp"))
+  lines_in_doubt = Map.of(cut.filter(block => block.needs_copy_above), block => {
+    (block.start, block.stamp?.when else panic("a match has a stamp"))
   })
 
   finder = Finder(cell, dialect, phrases, lines_in_doubt)
-  if in_doubt.is_empty() { return Unpacker(cut, finder).plan() }
+  if lines_in_doubt.is_empty() { return one_pass(cut, finder, Hindsight {}) }
 
-  likely = finder.likely_originals_beneath_pastes()
-  var kept = Set.of(in_doubt.filter(index => likely.has(cut[index].start)))
-  var tried = Set<Size>(), retried = Set<Size>()
+  in_doubt = Set.of(lines_in_doubt.keys())
+  var kept = in_doubt.intersection(finder.likely_originals_beneath_pastes())
+  var tried = Set<Offset>(), retried = Set<Offset>()
   loop {
     // A new block can change how the cell seems to have grown, and so turn the copy above it into
     // an original. The second try doesn't let it, and there's no third.
-    sure_copies = Set.of(retried.intersection(kept).map(index => cut[index - 1].start))
-    rejoined = blocks.rejoin(cut, Set.of(in_doubt).difference(kept))
-    division = Unpacker(rejoined, copy finder, sure_copies).plan()
-    ends = ends_of_whole_copies(division)
-    beneath_copies = Set.of(in_doubt.filter(index => ends.has(cut[index].start)))
+    hindsight = Hindsight { sure_copies: blocks_above(retried.intersection(kept), cut) }
+    division = one_pass(blocks.rejoin(cut, in_doubt.difference(kept)), finder, hindsight)
+    beneath_copies = in_doubt.intersection(ends_of_whole_copies(division))
 
     // Blocks are added before any is dropped, since an original that's missing hides its copies.
     missing = beneath_copies.difference(kept).difference(retried)

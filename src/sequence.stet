@@ -79,15 +79,15 @@ fn oddities(originals: [Size], whens: [When]) -> Int {
 // Takes a cell's stamps from top to bottom, and returns their positions in the order in which they
 // were most likely written. An original comes before its copies. Two notes may have one stamp, so
 // `originals_in` says which positions would be originals, if they were written in a given order.
-// The cell is taken to have grown from one of the `likely_copies` only if that reads better.
+// The cell is taken to have grown from a likely copy only if that reads better.
 pub fn writing_order(
   whens: [When],
-  likely_copies: Set<Size>,
+  is_likely_copy: [Bool],
   originals_in: fn([Size]) -> List<Size>,
 ) -> List<Size> {
   var firsts = possible_firsts(whens)
-  if not likely_copies.is_empty() {
-    others = List.filled_by(whens.size, at => at).filter(at => not likely_copies.has(at))
+  if is_likely_copy.has(true) {
+    others = List.filled_by(whens.size, at => at).filter(at => not is_likely_copy[at])
     firsts = possible_firsts(others.map(at => whens[at])).map(first => others[first]) + firsts
   }
 

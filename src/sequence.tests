@@ -9,7 +9,7 @@ fn on(day: Int, hour: Int? = none) -> When {
 
 // Takes every repeat of a stamp for a copy.
 fn order_by_stamps(whens: [When]) -> List<Size> {
-  writing_order(whens, Set(), order => {
+  writing_order(whens, whens.map(_ => false), order => {
     var seen = Set<When>()
     order.filter(index => seen.add(whens[index]))
   })

@@ -8,7 +8,7 @@ import ../sequence
 import ../spans { Span }
 import ../stamps { Stamp, When }
 import ../words { Word }
-import ../blocks
+import ../blocks { Block }
 
 // `original` is the id that the note was remembered by, and `end` is where the copy stops. That's
 // no later than a paste that the original holds on lines of its own, but the `reach` goes on from
@@ -387,6 +387,12 @@ pub fn Finder.find(self, stamp: Stamp, span: Span, place: Place) -> Match? {
       none
     })
     .max_by(found => (found.end, found.reach?.end else 0))
+}
+
+// Finds the note that a block starts with a copy of.
+pub fn Finder.find_at_head(self, block: Block, place: Place) -> Match? {
+  stamp = try block.stamp
+  @find(stamp, block.after_when(stamp), place)
 }
 
 pub fn Finder.knows(self, when: When) -> Bool { @by_when.has(when) }
