@@ -1,204 +1,14 @@
 // Unpacks a notes cell into its entries, oldest first, and the copies that were pasted into them.
 import ./blocks { Block }
-import ./pastes/copies { Finder, Match, Reach }
+import ./pastes/copies { Finder }
 import ./dialects { Dialect }
-import ./divisions {
-  Division, Part, in_date_order, numbered_by_date, starts_at_a_block, undated_entry,
-}
+import ./divisions { Division, Part, in_date_order, numbered_by_date, starts_at_a_block }
 import ./phrases { Phrases }
-import ./sequence
-import ./pastes/originals { Candidate, Chooser }
+import ./pastes/marking
+import ./pastes/originals { Chooser }
 import ./pastes/rejoining
-import ./spans { Cut, Offset, Span, times_covered }
-import ./stamps { Stamp }
-
-// The unstamped text with which an entry goes on beneath a copy, `depth` blocks below its stamp.
-type Continuation { entry: Size, stamp_block: Size, depth: Size, span: Span }
-
-type Unpacker {
-  blocks: List<Block>,
-  finder: Finder,
-  entry_by_block: Map<Size, Size> = Map(),
-  leading_copies: List<Match?> = [],  // the copy that each block starts with
-  parts: List<Part>,  // first the entries, each at its own number, and then the copies
-  cuts: List<Cut> = [],
-  reach_by_host: Map<Size, Reach> = Map(),  // of the paste in each entry that has gone furthest
-  continuations_by_entry: Map<Size, List<Continuation>> = Map(),
-  expected_by_block: Map<Size, List<Continuation>> = Map(),  // those of pasted entries
-}
-  claim every part in @parts { starts_at_a_block(part, @blocks) }
-  claim numbered_by_date(@parts)
-
-fn Unpacker.new(take cut: List<Block>, take finder: Finder) -> Unpacker {
-  Unpacker { blocks: cut, finder, parts: [Part { entry: undated_entry, kind: :undated }] }
-}
-
-fn Unpacker.number_entries(edit self, entries: [Candidate]) {
-  proved require every entry in entries { originals.is_block_of(entry, @blocks) }
-  proved require every part in @parts { part.kind is :undated }
-
-  original_whens = entries.map(entry => entry.stamp.when)
-  by_time = sequence.time_order(original_whens)
-  for turn, index in by_time {
-    // No entry so far is from a later day than any that's still to be numbered.
-    invariant every part in @parts {
-      if part.kind is :stamped(stamp, _) {
-        part.entry < @parts.size and every later in turn..by_time.size {
-          stamp.when.date.day_number() <= original_whens[by_time[later]].date.day_number()
-        }
-      }
-    }
-
-    original = entries[index]
-    @entry_by_block[original.block] = @parts.size
-    @parts.push(Part { entry: @parts.size, kind: :stamped(original.stamp, original.start) })
-  }
-
-  // Entries had no numbers until now, so the finder knew them by their blocks.
-  @finder.renumber(@entry_by_block)
-}
-
-fn Unpacker.leading_copy(self, index: Size) -> Match? {
-  if @entry_by_block.has(index) { return none }
-  @finder.find_at_head(@blocks[index], :own_lines)
-}
-
-fn Unpacker.find_leading_copies(edit self) {
-  @leading_copies = List.filled_by(@blocks.size, index => @leading_copy(index))
-}
-
-// Pairs each block with the entry that it's in, which is the nearest one above it. Nobody can have
-// pasted in a note from their own future, so such a copy is in no stamped entry.
-fn Unpacker.hosted_blocks(self) -> List<(Size, Size)> {
-  var hosted = List<(Size, Size)>(), host = undated_entry
-  for index, block in @blocks {
-    host = @entry_by_block.get(index) else host
-    if block.stamp is some(stamp)
-        and @parts[host].kind is :stamped(host_stamp, _)
-        and sequence.is_earlier(host_stamp.when, stamp.when)
-        and @leading_copies[index] is not none {
-      host = undated_entry
-    }
-
-    hosted.push((host, index))
-  }
-
-  hosted
-}
-
-fn Unpacker.mark_copy(edit self, host: Size, start: Size, found: Match?) {
-  @cuts.push(Cut { start, owner: @parts.size })
-  @parts.push(Part {
-    entry: host,
-    kind: :pasted(found?.original),
-    is_cut_short: found?.is_cut_short == true,
-  })
-}
-
-fn Unpacker.follow_paste(edit self, host: Size, found: Match?) {
-  reach = found?.reach else return
-  if reach.end > (@reach_by_host.get(host)?.end else 0) { @reach_by_host[host] = reach }
-}
-
-// Gives the text between two copies to their entry, unless it came along with a paste around them.
-fn Unpacker.mark_between_copies(edit self, host: Size, span: Span) {
-  var start = span.start
-  if @reach_by_host.get(host) is some(reach) and @finder.within_reach(reach, span) is some(found) {
-    @mark_copy(host, start, found)
-    start = found.end
-  }
-
-  if start < span.end { @cuts.push(Cut { start, owner: host }) }
-}
-
-// Gives text to its entry, apart from any notes that are pasted into its sentences.
-fn Unpacker.mark_own_text(edit self, host: Size, span: Span) {
-  var rest = span
-  while @finder.find_in_sentence(rest, @parts[host].stamp()?.when) is some((start, found)) {
-    @mark_between_copies(host, Span { ..rest, end: start })
-    @mark_copy(host, start, found)
-    @follow_paste(host, found)
-    rest.start = found.end
-  }
-
-  @mark_between_copies(host, rest)
-}
-
-// Text beneath a copy is the host's, unless it came along with an entry that the host pasted.
-fn Unpacker.mark_continuation(edit self, host: Size, index: Size, start: Size) {
-  var rest = Span { start, end: @blocks[index].end }
-  for expected in (@expected_by_block.swap_remove(index) else []).reversed() {
-    found = @finder.compare_spans(expected.entry, expected.span, rest) else continue
-    @mark_copy(host, rest.start, found)
-    rest.start = found.end
-  }
-
-  if rest.start == rest.end { return }
-  @mark_own_text(host, rest)
-  :stamped(_, stamp_start) = @parts[host].kind else return
-  stamp_block = @blocks.partition_point(block => block.start < stamp_start)
-  @continuations_by_entry.get_or_insert(host, [])
-    .push(Continuation { entry: host, stamp_block, depth: index - stamp_block, span: rest })
-}
-
-// A pasted entry's continuation is expected if the same copies lead up to it as in the original.
-fn Unpacker.expect_continuations(edit self, index: Size, pasted_entry: Size) {
-  continuations = @continuations_by_entry.get(pasted_entry) else return
-  for continuation in continuations {
-    if @copies_below(index, continuation.depth)
-        == @copies_below(continuation.stamp_block, continuation.depth) {
-      @expected_by_block.get_or_insert(index + continuation.depth, []).push(continuation)
-    }
-  }
-}
-
-// The originals of the next blocks, as far as the next entry.
-fn Unpacker.copies_below(self, index: Size, count: Size) -> List<Size?> {
-  var originals = List<Size?>()
-  for below in index + 1..min(index + 1 + count, @blocks.size) {
-    if @entry_by_block.has(below) { break }
-    originals.push(@leading_copies[below]?.original)
-  }
-
-  originals
-}
-
-fn Unpacker.mark_block(edit self, host: Size, index: Size) {
-  block = @blocks[index]
-  found = @leading_copies[index]
-  if block.is_quoted { return @mark_copy(host, block.start, found) }
-  if @entry_by_block.has(index) and block.stamp is some(stamp) {
-    @cuts.push(Cut { start: block.start, owner: host })
-    return @mark_own_text(host, block.after_when(stamp))
-  }
-
-  if found is some(pasted) {
-    @mark_copy(host, block.start, pasted)
-    @expect_continuations(index, pasted.original)
-    @follow_paste(host, pasted)
-    if block.is_led_into {
-      @follow_paste(host, @finder.find_at_head(block, :in_sentence))
-    }
-  }
-
-  @mark_continuation(host, index, found?.end else block.start)
-}
-
-fn Unpacker.divide(take self, entries: [Candidate]) -> Division {
-  proved require every entry in entries { originals.is_block_of(entry, @blocks) }
-  proved require every part in @parts { part.kind is :undated }
-  claim every part in result.parts { starts_at_a_block(part, old @blocks) }
-  claim numbered_by_date(result.parts)
-
-  @number_entries(entries)
-  @find_leading_copies()
-
-  // Older entries go first, so that their continuations are known before the copies of those.
-  for (host, index) in @hosted_blocks().sorted() { @mark_block(host, index) }
-  if @blocks.is_empty() { @cuts.push(Cut { start: 0, owner: undated_entry }) }
-  cuts = @cuts.sorted_by(cut => cut.start)
-  Division { parts: take @parts, cuts }
-}
+import ./spans { Offset, Span, times_covered }
+import ./stamps
 
 // What earlier passes over a cell have shown. The first pass has the defaults.
 data Hindsight {
@@ -214,7 +24,7 @@ fn one_pass(take cut: List<Block>, take finder: Finder, hindsight: Hindsight) ->
   var chooser = Chooser { blocks: cut, finder, sure_copies: hindsight.sure_copies }
   rejoining.rejoin_pastes(edit chooser, hindsight.left_alone)
   entries = chooser.choose_entries(hindsight.drops_nested_copies)
-  Unpacker(take chooser.blocks, take chooser.finder).divide(entries)
+  marking.divide(chooser.blocks, entries, chooser.finder)
 }
 
 // Whether a block with initials and a colon neither starts an entry nor is in a copy.

@@ -8,15 +8,15 @@ import ../sequence
 import ../spans { Span }
 import ../stamps { Stamp, When }
 import ../words { Word }
-import ../blocks { Block }
+import ../blocks { Block, BlockIndex }
 
-// `original` is the id that the note was remembered by, and `end` is where the copy stops. That's
+// `original` is the block of the note that's copied, and `end` is where the copy stops. That's
 // no later than a paste that the original holds on lines of its own, but the `reach` goes on from
 // there.
-pub data Match { original: Size, end: Size, is_cut_short: Bool = false, reach: Reach? = none }
+pub data Match { original: BlockIndex, end: Size, is_cut_short: Bool = false, reach: Reach? = none }
 
 // How far a paste repeats its original, with all the copies in that and the words beneath them.
-pub data Reach { original: Size, end: Size, is_cut_short: Bool }
+pub data Reach { original: BlockIndex, end: Size, is_cut_short: Bool }
 
 // A run of the cell's words, by their positions in its list of words. `start` and `end` are byte
 // offsets.
@@ -28,14 +28,14 @@ fn Passage.span(self) -> Span { Span { start: @start, end: @end } }
 type Sighting { start: Size, stamp: Stamp }
 
 type Original {
-  id: Size,
+  block: BlockIndex,
   passage: Passage,
   with_copies: Passage? = none,  // as far as the next entry
   signature_words: Size = 0,
   is_date_alone: Bool = false,
   is_bare: Bool = false,
   author: Text? = none,  // as a key, if a pattern matched its stamp
-  stamp_size: Size = 0,
+  when_size: Size = 0,   // as in its stamp
 }
 
 // Lines that begin as a note does and then differ are a paste that stops short, with new lines
@@ -100,29 +100,29 @@ fn Finder.author_key(self, stamp: Stamp) -> Text? {
 
 // `span` is the note's text after its date and time, here and below. `entry_end` is where it ends
 // with any copies beneath it, once that's known.
-pub fn Finder.remember(edit self, id: Size, stamp: Stamp, span: Span, entry_end: Size? = none) {
+pub fn Finder.remember(
+  edit self,
+  block: BlockIndex,
+  stamp: Stamp,
+  span: Span,
+  entry_end: Size? = none,
+) {
   passage = @passage(span)
   signature_words = words.split(@cell[span.start..][..stamp.size - stamp.when_size]).size
   is_date_alone = stamp.form != :signed and stamp.when.time is none
   @by_when.get_or_insert(stamp.when, []).push(Original {
-    id,
+    block,
     passage,
     with_copies: entry_end.map(end => @passage(Span { ..span, end })),
     signature_words,
     is_date_alone,
     is_bare: stamp.form == :bare,
     author: @author_key(stamp),
-    stamp_size: stamp.when_size,
+    when_size: stamp.when_size,
   })
 }
 
 pub fn Finder.forget_all(edit self) { @by_when.clear() }
-
-pub fn Finder.renumber(edit self, new_ids: Map<Size, Size>) {
-  for _, edit originals in @by_when {
-    for edit original in originals { original.id = new_ids[original.id] }
-  }
-}
 
 // Returns the start of the next line, if this word is the last on its own line.
 fn Finder.line_after(self, index: Size) -> Size? {
@@ -306,10 +306,10 @@ fn Finder.pasted_word_count(
 fn Finder.compare_stamp_alone(self, original: Original, passage: Passage, place: Place) -> Match? {
   is_signed = not (try original.author).is_empty()
   is_whole = original.passage.count == 0
-  found = Match { original: original.id, end: passage.end, is_cut_short: not is_whole }
+  found = Match { original: original.block, end: passage.end, is_cut_short: not is_whole }
   if passage.count == 0 and (is_whole or is_signed) { return found }
 
-  stamp = @cell[..original.passage.start].last_bytes(original.stamp_size)
+  stamp = @cell[..original.passage.start].last_bytes(original.when_size)
   line_end = @line_after(passage.first - 1)
   is_copy = match place {
     :own_lines => is_whole and line_end is not none
@@ -335,7 +335,7 @@ fn Finder.compare(self, original: Original, passage: Passage, place: Place) -> M
   is_whole =
     shared == original.passage.count or @leaves_out_paste(original.passage, passage, shared)
   if shared == passage.count {
-    return Match { original: original.id, end: passage.end, is_cut_short: not is_whole }
+    return Match { original: original.block, end: passage.end, is_cut_short: not is_whole }
   }
 
   if not is_whole and place == :where_a_note_could_be { return none }
@@ -349,7 +349,11 @@ fn Finder.compare(self, original: Original, passage: Passage, place: Place) -> M
     return none
   }
 
-  Match { original: original.id, end: line_end else @words[last].end, is_cut_short: not is_whole }
+  Match {
+    original: original.block,
+    end: line_end else @words[last].end,
+    is_cut_short: not is_whole,
+  }
 }
 
 // Follows a paste past its original's first block, and past the passage if need be.
@@ -363,7 +367,7 @@ fn Finder.reach(self, original: Original, passage: Passage, place: Place) -> Rea
     onward,
     if place == :in_sentence { place } else { :where_a_note_could_be },
   )
-  Reach { original: original.id, end: found.end, is_cut_short: found.is_cut_short }
+  Reach { original: original.block, end: found.end, is_cut_short: found.is_cut_short }
 }
 
 // If a note has only its stamp above a paste, it takes all the rest to show that it was pasted too.
@@ -373,7 +377,7 @@ fn Finder.compare_entry(self, original: Original, passage: Passage, place: Place
   if (try reach).is_cut_short { return none }
   last = passage.first + original.passage.count - 1
   end = (@line_after(last) else @words[last].end).clamp(passage.start, passage.end)
-  Match { original: original.id, end, reach }
+  Match { original: original.block, end, reach }
 }
 
 // Finds the note that this text is a copy of, or begins with a copy of.
@@ -419,8 +423,8 @@ pub fn Finder.within_reach(self, reach: Reach, span: Span) -> Match? {
 }
 
 // Whether this text is a copy of another in the cell, or begins with one.
-pub fn Finder.compare_spans(self, id: Size, original: Span, span: Span) -> Match? {
-  @compare(Original { id, passage: @passage(original) }, @passage(span), :where_a_note_could_be)
+pub fn Finder.compare_spans(self, block: BlockIndex, original: Span, span: Span) -> Match? {
+  @compare(Original { block, passage: @passage(original) }, @passage(span), :where_a_note_could_be)
 }
 
 // Finds the note that's pasted at the word that begins at `start`, in a sentence. `written` is when
@@ -465,7 +469,12 @@ fn Finder.ends_line(self, end: Size) -> Bool {
 
 // The furthest end of a line that's reached by a paste that begins in this text, of an original
 // that `may_run_on`. A paste whose author is wrapped into the `next` line's stamp may end anywhere.
-pub fn Finder.end_of_pastes(self, span: Span, next: Stamp, may_run_on: fn(Size) -> Bool) -> Size? {
+pub fn Finder.end_of_pastes(
+  self,
+  span: Span,
+  next: Stamp,
+  may_run_on: fn(BlockIndex) -> Bool,
+) -> Size? {
   passage = @passage(span)
   @words[passage.first..][..passage.count]
     .filter_map(word => {
