@@ -6,6 +6,7 @@ import ./dates { DateOrder }
 import ./dialects { Dialect }
 import ./history { Job }
 import ./notes
+import ./pastes/passes
 import ./patterns { Pattern }
 import ./phrases { Phrases }
 import ./stamps
@@ -53,7 +54,7 @@ fn Evidence.weigh_stamps(edit self, job: Job, patterns: [Pattern], phrases: Phra
   // A short date has to show its order even where the opening date has the other one.
   opened = dates.parse_cell(job.opened, :day_first) else dates.parse_cell(job.opened, :month_first)
   for order in DateOrder.all {
-    dialect = notes.fit(Dialect { order, patterns, opened }, cell, phrases)
+    dialect = passes.fit_dialect(Dialect { order, patterns, opened }, cell, phrases)
     cut = blocks.split(cell, dialect)
     for block in cut {
       if not block.needs_copy_above { @weigh_block(cell, block) }

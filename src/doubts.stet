@@ -4,6 +4,7 @@ import ./dates
 import ./dialects { Dialect }
 import ./history { Event, History, Job, Settings }
 import ./notes
+import ./pastes/passes
 import ./phrases { Phrases }
 import ./sequence
 import ./spans { Span }
@@ -38,7 +39,8 @@ fn wrapped_dates(cell: Str, dialect: Dialect, table: Phrases) -> Set<Size> {
   var offsets = Set<Size>()
   if dated.is_empty() { return offsets }
   entries = Set.of(
-    notes.unpack(cell, notes.fit(usual, cell, table), table).filter_map(part => part.start())
+    notes.unpack(cell, passes.fit_dialect(usual, cell, table), table)
+      .filter_map(part => part.start())
   )
   for date in dated.filter(each => not entries.has(each.start)) {
     for at in date.start..date.end { offsets.add(at) }

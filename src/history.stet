@@ -6,6 +6,7 @@ import ./dialects { Dialect }
 import ./divisions { Part }
 import ./markers { Shift }
 import ./notes
+import ./pastes/passes
 import ./patterns { Pattern }
 import ./phrases { Phrase, Phrases, Status }
 import ./spans { Span }
@@ -28,7 +29,7 @@ pub data Settings { phrases: Phrases, order: DateOrder, as_of: Date, patterns: L
 
 pub fn Settings.dialect(self, job: Job) -> Dialect {
   opened = if @patterns.is_empty() { none } else { dates.parse_cell(job.opened, @order) }
-  notes.fit(Dialect { order: @order, patterns: @patterns, opened }, job.notes, @phrases)
+  passes.fit_dialect(Dialect { order: @order, patterns: @patterns, opened }, job.notes, @phrases)
 }
 
 // `note` is the part's text on one line, without an entry's stamp.

@@ -1,6 +1,7 @@
 import unicode
 import ./history
 import ./samples { Scrap }
+import ./stamps
 
 fn described(cell: Str, part: Part) -> Text {
   label = match part.kind {
