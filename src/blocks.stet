@@ -4,6 +4,7 @@ import unicode
 import ./dates { DateOrder }
 import ./dialects { Dialect }
 import ./headings { Headed }
+import ./lines
 import ./spans { Offset, Span }
 import ./stamps { Form, Stamp }
 
@@ -55,9 +56,6 @@ const possible_lead_ins = [
   "e.g.", "i.e.", "back on", "turned on", "switched on", "now on", "coming on", "is on",
   "spoken to", "attended to", "sent for", "paid for", "looked at", "stopped by", "popped by",
 ]
-
-// Some old databases export a line break as a vertical tab.
-pub const line_breaks = ascii_set("\n\r\u{b}")
 
 const closing_marks = ascii_set("\"')")
 
@@ -133,7 +131,7 @@ fn resembles_booking(stamp: Stamp, above: Ending, habit: Form?) -> Bool {
 // pasted counts once, and a list of dates beneath a colon doesn't count.
 fn is_mostly_unsigned(cell: Str, order: DateOrder) -> Bool {
   var headed = Set<Text>(), unsigned = Set<Text>(), is_in_list = false
-  for each_line in cell.split_in(line_breaks) {
+  for each_line in cell.split_in(lines.breaks) {
     line = unicode.trim(each_line)
     if line.starts_with(">") { continue }
     if stamps.read(line, order) is some(stamp) {
@@ -157,43 +155,15 @@ fn habit_after(stamp: Stamp, habit: Form?) -> Form {
   if habit is some(so_far) and so_far.strength < stamp.form.strength { so_far } else { stamp.form }
 }
 
-pub spec fn starts_line(cell: Str, at: Int) -> Bool {
-  at == 0 or cell.get(at - 1) is some('\n' | '\r' | '\u{b}')
-}
-
-// Returns the offset just past the line that begins at `start`, and its line break.
-fn end_of_line(cell: Str, start: Size) -> Size {
-  claim result == cell.size or starts_line(cell, result)
-
-  for at in start..cell.size {
-    is_half_of_crlf = cell[at] == '\r' and cell.get(at + 1) == '\n'
-    if line_breaks.has(cell[at]) and not is_half_of_crlf { return at + 1 }
-  }
-
-  cell.size
-}
-
 // Whether one of the patterns finds this stamp in the line that begins at `start`.
 pub spec fn is_match(cell: Str, start: Size, stamp: Stamp, dialect: Dialect) -> Bool {
-  dialect.is_match(cell, Span { start, end: end_of_line(cell, start) }, stamp)
-}
-
-// The lines of part of a cell, each with its line break.
-pub fn lines(cell: Str, within: Span) -> List<Span> {
-  var found = List<Span>(), start = within.start
-  while start < within.end {
-    end = end_of_line(cell[..within.end], start)
-    found.push(Span { start, end })
-    start = end
-  }
-
-  found
+  dialect.is_match(cell, Span { start, end: lines.end_of(cell, start) }, stamp)
 }
 
 // Blank lines between two blocks are in neither.
 pub fn split(cell: Str, dialect: Dialect) -> List<Block> {
   // Nothing in the middle of a line starts a block, however like a stamp it looks.
-  claim every block in result { starts_line(cell, block.start) }
+  claim every block in result { lines.starts_line(cell, block.start) }
   claim every block in result {
     if dialect.has_patterns() and block.stamp is some(stamp) {
       is_match(cell, block.start, stamp, dialect)
@@ -204,7 +174,7 @@ pub fn split(cell: Str, dialect: Dialect) -> List<Block> {
   var headed: Headed? = none, all_have_authors = true
   while end < cell.size {
     start = end
-    end = end_of_line(cell, start)
+    end = lines.end_of(cell, start)
     line = cell[start..end]
     is_quoted = dates.skip_spaces(line).starts_with(">")
     was_quoted = blocks.last()?.is_quoted == true

@@ -5,6 +5,7 @@ import ./blocks { Block }
 import ./dates { DateOrder }
 import ./dialects { Dialect }
 import ./history { Job }
+import ./lines
 import ./notes
 import ./pastes/passes
 import ./patterns { Pattern }
@@ -47,7 +48,7 @@ fn Evidence.weigh_stamps(edit self, job: Job, patterns: [Pattern], phrases: Phra
   // Finding them is slow, and after the first few jobs a cell seldom has anything new to show.
   if patterns.is_empty() {
     var at_most = copy self
-    for line in cell.split_in(blocks.line_breaks) { at_most.weigh(stamps.skip_to_date(line)) }
+    for line in cell.split_in(lines.breaks) { at_most.weigh(stamps.skip_to_date(line)) }
     if at_most == self { return }
   }
 

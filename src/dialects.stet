@@ -1,7 +1,7 @@
 // How one job's stamps are written: as the user's patterns say, or else in any of the usual ways.
 import time { Date }
-import ./blocks
 import ./dates { DateOrder }
+import ./lines
 import ./patterns { Pattern, Subject }
 import ./spans { Span }
 import ./stamps { Stamp }
@@ -49,7 +49,7 @@ fn Dialect.match_before_paste(self, pattern: Pattern, text: Str, size: Size) -> 
 
 // Reads the stamp that one pattern finds at the start of a line, after any indent or > marks.
 fn Dialect.read_by(self, pattern: Pattern, cell: Str, line: Span) -> Stamp? {
-  text = cell[line.start..line.end].trim_end_chars(blocks.line_breaks)
+  text = cell[line.start..line.end].trim_end_chars(lines.breaks)
   if @before_pastes.has(line.start) {
     return @match_before_paste(pattern, cell[line.start..], text.size)
   }
@@ -65,8 +65,7 @@ fn Dialect.read_by(self, pattern: Pattern, cell: Str, line: Span) -> Stamp? {
 }
 
 pub fn Dialect.matches_a_line(self, pattern: Pattern, cell: Str) -> Bool {
-  blocks.lines(cell, Span { start: 0, end: cell.size })
-    .any(line => @read_by(pattern, cell, line) is not none)
+  lines.of(cell).any(line => @read_by(pattern, cell, line) is not none)
 }
 
 // Each way in which a pattern can read the start of a text's first `size` bytes, even in mid-line.
@@ -78,7 +77,7 @@ pub fn Dialect.readings(self, text: Str, size: Size) -> List<Stamp> {
 
 // Whether a signed pattern matches anywhere in a line.
 pub fn Dialect.has_signed_match(self, line: Str) -> Bool {
-  text = line.trim_end_chars(blocks.line_breaks)
+  text = line.trim_end_chars(lines.breaks)
   for at in 0..text.size {
     if not text.is_boundary(at) or words.is_mid_word(text, at) { continue }
     if @patterns.any(
@@ -117,7 +116,7 @@ pub fn Dialect.read(self, cell: Str, line: Span) -> Stamp? {
 // Reads the stamp that a line would have if a paste followed, unless it has that date and time
 // anyway.
 pub fn Dialect.read_if_before_paste(self, cell: Str, line: Span) -> Stamp? {
-  text = cell[line.start..line.end].trim_end_chars(blocks.line_breaks)
+  text = cell[line.start..line.end].trim_end_chars(lines.breaks)
   stamp = try if @has_patterns() {
     patterns.longest(
       @patterns.filter_map(pattern => @match_before_paste(pattern, cell[line.start..], text.size))

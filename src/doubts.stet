@@ -3,6 +3,7 @@ import ./blocks
 import ./dates
 import ./dialects { Dialect }
 import ./history { Event, History, Job, Settings }
+import ./lines
 import ./notes
 import ./pastes/passes
 import ./phrases { Phrases }
@@ -29,7 +30,7 @@ pub table Doubt    | message: Str {
 fn wrapped_dates(cell: Str, dialect: Dialect, table: Phrases) -> Set<Size> {
   if not dialect.has_patterns() { return Set() }
   usual = Dialect { order: dialect.order }
-  dated = blocks.lines(cell, Span { start: 0, end: cell.size }).filter_map(line => {
+  dated = lines.of(cell).filter_map(line => {
     (_, rest) = try dates.read_date(stamps.skip_to_date(cell[line.start..line.end]), dialect.order)
     has_author = usual.read(cell, line) is some(stamp) and not stamp.author.is_empty()
     if has_author or dialect.read(cell, line) is not none { return none }
@@ -53,8 +54,7 @@ fn wrapped_dates(cell: Str, dialect: Dialect, table: Phrases) -> Set<Size> {
 // signed.
 fn has_match(cell: Str, line: Span, dialect: Dialect) -> Bool {
   if not dialect.has_patterns() { return false }
-  is_whole_line = line.start == 0 or blocks.line_breaks.has(cell[line.start - 1])
-  (is_whole_line and dialect.read(cell, line) is not none)
+  (lines.is_boundary(cell, line.start) and dialect.read(cell, line) is not none)
     or dialect.has_signed_match(cell[line.start..line.end])
 }
 
@@ -62,8 +62,8 @@ fn has_possible_stamp(cell: Str, event: Event, dialect: Dialect, wrapped: Set<Si
   from = if event.part.kind is :stamped(stamp, start) { start + stamp.size } else { 0 }
   history.spans_from(event.part, from).any(span => {
     text = cell[span.start..span.end]
-    blocks.lines(cell, span).any(line => {
-      own = cell[line.start..line.end].trim_end_chars(blocks.line_breaks)
+    lines.in_span(cell, span).any(line => {
+      own = cell[line.start..line.end].trim_end_chars(lines.breaks)
       (stamps.resembles_stamp(own) and not wrapped.has(line.start))
         or has_match(cell, line, dialect)
     })

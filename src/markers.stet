@@ -1,7 +1,7 @@
 // Reads the text that some systems export in place of a line break, such as "<br>" or "¶".
 part proofs/markers
 
-import ./blocks
+import ./lines
 import ./spans { Span }
 
 pub type Marker = Text where it.size > 0
@@ -111,7 +111,7 @@ fn find_breaks(cell: Str, markers: [Marker]) -> List<Span> {
     start = end
     matched = longest_at(cell, start, markers)
     end += matched else 1
-    if matched is none and not blocks.line_breaks.has(cell[start]) { continue }
+    if matched is none and not lines.breaks.has(cell[start]) { continue }
 
     is_half_of_crlf = cell[start] == '\n' and cell.get(start - 1) == '\r'
     if is_half_of_crlf or (matched is none and marker_end == start) {

@@ -2,6 +2,7 @@
 import ./blocks
 import ./dialects { Dialect }
 import ./divisions { Part, in_date_order, starts_at_a_block }
+import ./lines
 import ./pastes/passes
 import ./phrases { Phrases }
 import ./spans { times_covered }
@@ -15,7 +16,7 @@ pub fn unpack(cell: Str, dialect: Dialect, phrases: Phrases) -> List<Part> {
   // An entry starts only where the cell was cut at a stamp, so never in the middle of a line.
   claim every part in result { starts_at_a_block(part, blocks.split(cell, dialect)) }
   claim every part in result {
-    if part.kind is :stamped(_, start) { blocks.starts_line(cell, start) }
+    if part.kind is :stamped(_, start) { lines.starts_line(cell, start) }
   }
 
   // With patterns, it starts only where one of them matches a line, and has the stamp found there.

@@ -207,7 +207,7 @@ test "an entry's text begins with its stamp" (scraps: List<Scrap>) {
     expect first_span.start == start
       or (first_span.start == 0 and unicode.trim(cell[..start]).is_empty())
     expect first_span.end >= start + stamp.when_size
-    line = cell[start..].split_in(blocks.line_breaks).first() else ""
+    line = cell[start..].split_in(lines.breaks).first() else ""
     expect stamps.read(line.trim_end(), :day_first) == stamp
   }
 }

@@ -1,6 +1,6 @@
 // Text as a list of words, so that case, punctuation and wrapping make no difference to a match.
 import unicode
-import ./blocks
+import ./lines
 
 // What parts a word from the one before it.
 pub type Gap =
@@ -50,7 +50,7 @@ fn is_pause(c: Char) -> Bool {
 fn gap_before(word: Str, gap: Str) -> Gap {
   if gap is " " | "-" { return :space }
   if gap.bytes.any(b => b is '.' | ',' | ';' | '!' | '?') or gap.contains(" - ") { return :clause }
-  is_fresh_line = gap.find_in(blocks.line_breaks) is not none and is_capitalized(word)
+  is_fresh_line = gap.find_in(lines.breaks) is not none and is_capitalized(word)
   match gap.char_list().filter(c => is_pause(c)) {
     [] => if is_fresh_line { :fresh_line } else { :space }
     ['(' | '[' | '{'] if not is_fresh_line => :opening

@@ -1,14 +1,15 @@
 // Recognizes a note that has been pasted back into its cell: it has the original's date and time,
 // and the same words after them. A stamp that a pattern matched is left out of those words, and
 // only its author has to be the same.
+import ../blocks { Block, BlockIndex }
 import ../dates
 import ../dialects { Dialect }
+import ../lines
 import ../phrases { Phrases }
 import ../sequence
 import ../spans { Span }
 import ../stamps { Stamp, When }
 import ../words { Word }
-import ../blocks { Block, BlockIndex }
 
 // `original` is the block of the note that's copied, and `end` is where the copy stops. That's
 // no later than a paste that the original holds on lines of its own, but the `reach` goes on from
@@ -128,7 +129,7 @@ pub fn Finder.forget_all(edit self) { @by_when.clear() }
 fn Finder.line_after(self, index: Size) -> Size? {
   end = @words[index].end
   next = @words.get(index + 1) else return @cell.size
-  end + 1 + try @cell[end..next.start].bytes.find_last_where(b => blocks.line_breaks.has(b))
+  end + 1 + try @cell[end..next.start].bytes.find_last_where(b => lines.breaks.has(b))
 }
 
 fn Finder.shared_word_count(self, one: Passage, other: Passage) -> Size {
@@ -463,10 +464,6 @@ pub fn Finder.reaches_past(self, span: Span, at: Size) -> Bool {
   false
 }
 
-fn Finder.ends_line(self, end: Size) -> Bool {
-  end == @cell.size or blocks.line_breaks.has(@cell[end - 1])
-}
-
 // The furthest end of a line that's reached by a paste that begins in this text, of an original
 // that `may_run_on`. A paste whose author is wrapped into the `next` line's stamp may end anywhere.
 pub fn Finder.end_of_pastes(
@@ -482,7 +479,8 @@ pub fn Finder.end_of_pastes(
       counts = if @dialect.has_patterns() and seen.start + seen.stamp.size > span.end {
         seen.start + seen.stamp.date_start >= span.end and seen.stamp.author != next.author
       } else {
-        @ends_line(found.end) and (found.end <= span.end or may_run_on(found.original))
+        lines.is_boundary(@cell, found.end)
+          and (found.end <= span.end or may_run_on(found.original))
       }
 
       if counts { found.end } else { none }
@@ -499,7 +497,7 @@ pub fn Finder.hides_paste(self, stamp: Stamp, block: Span) -> Bool {
     (seen, found) = @paste_at(word.start, block, none) else return false
     not seen.stamp.author.is_empty()
       and @author_key(seen.stamp) != @author_key(stamp)
-      and (not found.is_cut_short or @ends_line(found.end))
+      and (not found.is_cut_short or lines.is_boundary(@cell, found.end))
   })
 }
 

@@ -4,6 +4,7 @@
 import ../blocks { Block }
 import ../dialects { Dialect }
 import ../divisions { Division, numbered_by_date, starts_at_a_block }
+import ../lines
 import ../phrases { Phrases }
 import ../spans { Offset, Span }
 import ../stamps
@@ -124,7 +125,7 @@ fn ends_at_copy(stamp: Span, division: Division) -> Bool {
 // Fits a dialect to a cell, in which a paste may follow a stamp that's only a date and time. What's
 // a paste depends on the stamps, so this tries all that could be such, and drops those that aren't.
 pub fn fit_dialect(take dialect: Dialect, cell: Str, phrases: Phrases) -> Dialect {
-  var tried = blocks.lines(cell, Span { start: 0, end: cell.size }).filter_map(line => {
+  var tried = lines.of(cell).filter_map(line => {
     stamp = try dialect.read_if_before_paste(cell, line)
     Span { ..line, end: cell.size - stamps.skip_marks(cell[line.start + stamp.size..]).size }
   })
