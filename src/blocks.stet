@@ -3,6 +3,7 @@
 import unicode
 import ./dates { DateOrder }
 import ./dialects { Dialect }
+import ./endings { Ending, Line }
 import ./headings { Headed }
 import ./lines
 import ./spans { Offset, Span }
@@ -29,78 +30,6 @@ pub fn Block.span(self) -> Span { Span { start: @start, end: @end } }
 // The text that follows the date and time of the block's stamp.
 pub fn Block.after_when(self, stamp: Stamp) -> Span {
   Span { start: @start + stamp.when_size, end: @end }
-}
-
-// How the text above a line ends.
-type Ending =
-  | paragraph    // with a blank line, or there's nothing above
-  | sentence     // with a full stop
-  | unclear      // with no punctuation, as many notes do
-  | may_lead_in  // with a colon, a comma or a word that a date often follows
-  | leads_in     // with a word that seldom ends a sentence
-
-const lead_in_words = [
-  "on", "for", "by", "from", "to", "until", "till", "since", "of", "the", "at", "and", "or",
-  "between", "dated", "is", "was", "be", "see", "per", "re",
-]
-
-pub fn is_lead_in(word: Str) -> Bool {
-  lead_in_words.any(known => word.equals_no_case_ascii(known))
-}
-
-// The pairs are how repair notes do end with a lead-in word, as in "heating back on".
-const possible_lead_ins = [
-  "before", "after", "due", "booked", "expected", "eta", "w/c", "around", "approx", "approx.",
-  "attend", "attending", "come", "coming", "return", "returning", "arrive", "arrives", "arriving",
-  "visit", "visiting", "scheduled", "rebooked", "appointment", "appt", "starts", "ends", "expires",
-  "e.g.", "i.e.", "back on", "turned on", "switched on", "now on", "coming on", "is on",
-  "spoken to", "attended to", "sent for", "paid for", "looked at", "stopped by", "popped by",
-]
-
-const closing_marks = ascii_set("\"')")
-
-// Drops the full stop that ends "tues.", "mon-fri." or "(9a.m.)". The word is in small letters.
-fn without_shortening_stop(word: Str) -> Text {
-  body = word.trim_end_chars(closing_marks)
-  stem = body.strip_suffix(".") else return word
-  (_, letters) = unicode.split_suffix_where(stem, c => unicode.is_letter(c) or c == '.')
-  is_short_day = dates.is_weekday(letters) and not letters.ends_with("day")
-  if is_short_day or letters.trim_prefix(".") is "weds" | "a.m" | "p.m" {
-    stem + word[body.size..]
-  } else {
-    word
-  }
-}
-
-// Where notes have authors, the next one can do without the full stop of "Tues." to set it off.
-fn ending_of(line: Str, has_authors: Bool) -> Ending {
-  (before, last_word) = unicode.split_suffix_where(unicode.trim(line), c => not c.is_space())
-  (_, previous) = unicode.split_suffix_where(unicode.trim(before), c => not c.is_space())
-  var last = last_word.trim_prefix("(").lower_ascii()
-  if has_authors and last.has('.') { last = without_shortening_stop(last) }
-  last_two = "{previous.lower_ascii()} {last}"
-  if possible_lead_ins.has(last) or possible_lead_ins.has(last_two) { return :may_lead_in }
-  if dates.is_weekday(last) { return :may_lead_in }
-  if lead_in_words.has(last) { return :leads_in }
-  if last.size >= 3 and last.bytes.all(b => b is '-' | '=' | '_' | '*') { return :paragraph }
-  match last.bytes.last_where(b => not closing_marks.has(b)) {
-    some('.' | '!' | '?') => :sentence
-    some(':' | ',') => :may_lead_in
-    else => :unclear
-  }
-}
-
-// A blank line isn't enough to end a lead-in, since pasted text is often double spaced.
-table after_blank_line(above: Ending) -> Ending {
-  :leads_in or :may_lead_in           => :may_lead_in
-  :paragraph or :sentence or :unclear => :paragraph
-}
-
-// A quotation starts afresh. Its sentence can run on beneath it, but only by losing its mark.
-table across_margin(above: Ending, was_quoted: Bool, is_quoted: Bool) -> Ending {
-  _         | false | true  => :paragraph
-  :leads_in | true  | false => :may_lead_in
-  _         | _     | _     => above
 }
 
 // `habit` is the weakest form of stamp that the cell has used so far. Where everyone has signed
@@ -173,12 +102,10 @@ pub fn split(cell: Str, dialect: Dialect) -> List<Block> {
   var blocks = List<Block>(), above = Ending.paragraph, habit: Form? = none, end: Size = 0
   var headed: Headed? = none, all_have_authors = true
   while end < cell.size {
-    start = end
-    end = lines.end_of(cell, start)
-    line = cell[start..end]
-    is_quoted = dates.skip_spaces(line).starts_with(">")
-    was_quoted = blocks.last()?.is_quoted == true
-    above = across_margin(above, was_quoted, is_quoted)
+    line = Line(cell, end, above, was_quoted: blocks.last()?.is_quoted == true)
+    (start, is_quoted) = (end, line.is_quoted)
+    end = line.span.end
+    above = line.above
     var stamp = dialect.read(cell, Span { start, end })
 
     // An unsigned date interrupts a sentence only if the authors so far are really headings.
@@ -222,13 +149,8 @@ pub fn split(cell: Str, dialect: Dialect) -> List<Block> {
       if not found.has_author() or headed is not none { all_have_authors = false }
     }
 
-    above = if stamps.skip_margin(line).is_empty() {
-      after_blank_line(above)
-    } else {
-      ending_of(line, has_authors: habit is not none and all_have_authors)
-    }
-
-    if unicode.trim(line).is_empty() { continue }
+    above = line.ending(has_authors: habit is not none and all_have_authors)
+    if unicode.trim(line.text).is_empty() { continue }
     if stamp is none and blocks.last()?.is_quoted == is_quoted {
       blocks[blocks.size - 1].end = end
     } else {

@@ -1,3 +1,4 @@
+import ./endings { lead_in_words, possible_lead_ins }
 import ./samples
 
 fn texts(cell: Str) -> List<Str> {
@@ -168,20 +169,20 @@ table Words | text: Str   | is_small: Bool {
   number    | "2 taps"    | false
 }
 
-data Line { day: Day, words: Words, has_time: Bool }
-type Lines = List<Line> where it.size <= 6
+data Dated { day: Day, words: Words, has_time: Bool }
+type DatedLines = List<Dated> where it.size <= 6
 
 test "a date stays in a note with a name or a heading, if it's later and its words are small" (
   above: Day?,
   written: Day,
-  drawn: Lines,
+  drawn: DatedLines,
 ) {
   name = each("Jo - ", "Update: ")
   headed =
     [above, written].filter_map(day => day).map(day => "{day}/03/2026 09:00 - {name}she can do")
 
   // The headings count as such only where more lines have none.
-  lines = drawn + List.filled(3, Line { day: 13, words: :small, has_time: false })
+  lines = drawn + List.filled(3, Dated { day: 13, words: :small, has_time: false })
   dated = List.filled_by(lines.size, index => {
     clock = if lines[index].has_time { " 10:00" } else { "" }
     "{lines[index].day}/03/2026{clock} - {lines[index].words.text} {index} times"

@@ -1,8 +1,8 @@
 // The user's own description of a stamp, such as "{author} ({date} {time}):".
 import time { Date, TimeOfDay }
 import unicode
-import ./blocks
 import ./dates { DateOrder, skip_spaces }
+import ./endings
 import ./stamps { Stamp, When, starts_with_capital }
 import ./words
 
@@ -105,7 +105,7 @@ fn initials_sizes(text: Str) -> List<Size> {
 
 // A full stop may end "J." or "Mrs.", but after a longer word it ends a sentence.
 fn is_name_word(word: Str) -> Bool {
-  if blocks.is_lead_in(word) { return false }
+  if endings.is_lead_in(word) { return false }
   stem = word.strip_suffix(".") else return word.get(word.size - 1) is not some('-' | '_' | '@')
   1 <= unicode.split_suffix_where(stem, c => c != '.').1.char_count() <= 3
 }
