@@ -3,9 +3,34 @@
 import time { Date }
 import unicode
 import ./dates { DateOrder }
+import ./lines
 import ./spans { Span }
 import ./stamps { Stamp }
 import ./words
+
+// Whether a cell's only authors may be headings, and more of its notes have none. A line that's
+// pasted counts once, and a list of dates beneath a colon doesn't count.
+pub fn is_mostly_unsigned(cell: Str, order: DateOrder) -> Bool {
+  var headed = Set<Text>(), unsigned = Set<Text>(), is_in_list = false
+  for each_line in cell.split_in(lines.breaks) {
+    line = unicode.trim(each_line)
+    if line.starts_with(">") { continue }
+    if stamps.read(line, order) is some(stamp) {
+      if stamp.may_be_heading {
+        headed.add(line)
+        is_in_list = false
+      } else if stamp.form is :named | :signed {
+        return false
+      } else if stamp.form == :separated and not is_in_list {
+        unsigned.add(line)
+      }
+    }
+
+    if line.ends_with(":") { is_in_list = true }
+  }
+
+  unsigned.size > headed.size
+}
 
 // `last` and `newest` are dates of the notes so far.
 pub type Headed { cell: Str, order: DateOrder, last: Date, newest: Date }
