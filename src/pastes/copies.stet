@@ -3,13 +3,13 @@
 // only its author has to be the same.
 import ../blocks { Block, BlockIndex }
 import ../dates
-import ../dialects { Dialect }
 import ../lines
 import ../phrases { Phrases }
 import ../sequence
 import ../spans { Span }
 import ../stamps { Stamp, When }
-import ../words { Word }
+import ../words
+import ./wording { Passage, Wording }
 
 // `original` is the block of the note that's copied, and `end` is where the copy stops. That's
 // no later than a paste that the original holds on lines of its own, but the `reach` goes on from
@@ -18,12 +18,6 @@ pub data Match { original: BlockIndex, end: Size, is_cut_short: Bool = false, re
 
 // How far a paste repeats its original, with all the copies in that and the words beneath them.
 pub data Reach { original: BlockIndex, end: Size, is_cut_short: Bool }
-
-// A run of the cell's words, by their positions in its list of words. `start` and `end` are byte
-// offsets.
-type Passage { first: Size, count: Size, start: Size, end: Size }
-
-fn Passage.span(self) -> Span { Span { start: @start, end: @end } }
 
 // A stamp in a sentence, and the offset that its own are counted from.
 type Sighting { start: Size, stamp: Stamp }
@@ -48,55 +42,15 @@ pub type Place =
   | in_sentence_or_a_note  // where a note could be, beneath a word that leads into it
 
 pub type Finder {
-  cell: Str,
-  pub readonly dialect: Dialect,
+  pub readonly wording: read Wording,
   phrases: read Phrases,
-  words: List<Word>,
-  match_starts: Map<Size, List<Size>>,
-  lines_in_doubt: Map<Size, When>,  // those that start an entry only beneath a whole copy
   by_when: Map<When, List<Original>> = Map(),
 }
 
-// The offsets at which a pattern matches, by the start of the next word. A pattern's opening marks
-// come before that word.
-fn find_match_starts(cell: Str, dialect: Dialect, all: [Word]) -> Map<Size, List<Size>> {
-  var starts = Map<Size, List<Size>>(), gap_start: Size = 0
-  if not dialect.has_patterns() { return starts }
-  for word in all {
-    for at in gap_start..=word.start {
-      if not cell.is_boundary(at) or cell[at].is_space() { continue }
-      if not dialect.readings(cell[at..], cell.size - at).is_empty() {
-        starts.get_or_insert(word.start, []).push(at)
-      }
-    }
-
-    gap_start = word.end
-  }
-
-  starts
-}
-
-pub fn Finder.new(
-  cell: Str,
-  dialect: Dialect,
-  phrases: Phrases,
-  take lines_in_doubt: Map<Size, When>,
-) -> Finder {
-  // Without its last word, "On 10/03/2026 JS wrote:" has the stamp of the note that it introduces.
-  compared = words.split(cell).filter(word => not cell[word.start..].starts_with("wrote:"))
-  match_starts = find_match_starts(cell, dialect, compared)
-  Finder { cell, dialect, phrases, words: compared, match_starts, lines_in_doubt }
-}
-
-fn Finder.passage(self, span: Span) -> Passage {
-  first = @words.partition_point(word => word.start < span.start)
-  nearby = @words[first..].first_items(max(span.end - span.start, 0))  // No word is under a byte.
-  count = nearby.partition_point(word => word.start < span.end)
-  Passage { first, count, start: span.start, end: span.end }
-}
+pub fn Finder.new(wording: Wording, phrases: Phrases) -> Finder { Finder { wording, phrases } }
 
 fn Finder.author_key(self, stamp: Stamp) -> Text? {
-  if @dialect.has_patterns() { words.keys(stamp.author).join("") } else { none }
+  if @wording.dialect.has_patterns() { words.keys(stamp.author).join("") } else { none }
 }
 
 // `span` is the note's text after its date and time, here and below. `entry_end` is where it ends
@@ -108,13 +62,13 @@ pub fn Finder.remember(
   span: Span,
   entry_end: Size? = none,
 ) {
-  passage = @passage(span)
-  signature_words = words.split(@cell[span.start..][..stamp.size - stamp.when_size]).size
+  passage = @wording.passage(span)
+  signature_words = words.split(@wording.cell[span.start..][..stamp.size - stamp.when_size]).size
   is_date_alone = stamp.form != :signed and stamp.when.time is none
   @by_when.get_or_insert(stamp.when, []).push(Original {
     block,
     passage,
-    with_copies: entry_end.map(end => @passage(Span { ..span, end })),
+    with_copies: entry_end.map(end => @wording.passage(Span { ..span, end })),
     signature_words,
     is_date_alone,
     is_bare: stamp.form == :bare,
@@ -125,29 +79,14 @@ pub fn Finder.remember(
 
 pub fn Finder.forget_all(edit self) { @by_when.clear() }
 
-// Returns the start of the next line, if this word is the last on its own line.
-fn Finder.line_after(self, index: Size) -> Size? {
-  end = @words[index].end
-  next = @words.get(index + 1) else return @cell.size
-  end + 1 + try @cell[end..next.start].bytes.find_last_where(b => lines.breaks.has(b))
-}
-
-fn Finder.shared_word_count(self, one: Passage, other: Passage) -> Size {
-  shortest = min(one.count, other.count)
-  for index in 0..shortest {
-    if @words[one.first + index].key != @words[other.first + index].key { return index }
-  }
-
-  shortest
-}
-
 // An original may go on with a paste, whose stamp has words before its date. New words that only
 // begin like those weren't pasted, so this leaves them out of the `shared` ones.
 fn Finder.before_next_stamp(self, original: Passage, shared: Size) -> Size {
-  if not @dialect.has_patterns() or shared == original.count { return shared }
-  (text, differs_at) = (@words[original.first..][..shared], @words[original.first + shared].start)
+  if not @wording.dialect.has_patterns() or shared == original.count { return shared }
+  (text, differs_at) =
+    (@wording.words[original.first..][..shared], @wording.words[original.first + shared].start)
   text.find_where(word => {
-    @match_starts.has(word.start)
+    @wording.match_starts.has(word.start)
       and @sightings(word.start, original.span())
         .any(seen => seen.start + seen.stamp.date_start >= differs_at)
   }) else shared
@@ -155,10 +94,10 @@ fn Finder.before_next_stamp(self, original: Passage, shared: Size) -> Size {
 
 // Whether a passage repeats some note, from a stamp at one of its words through a later word.
 fn Finder.repeats_note(self, passage: Passage, from: Size, through: Size) -> Bool {
-  @sightings(@words[passage.first + from].start, passage.span()).any(seen => {
-    text = @passage(Span { start: seen.start + seen.stamp.when_size, end: passage.end })
+  @sightings(@wording.words[passage.first + from].start, passage.span()).any(seen => {
+    text = @wording.passage(Span { start: seen.start + seen.stamp.when_size, end: passage.end })
     @by_when[seen.stamp.when].any(note => {
-      count = @shared_word_count(note.passage, text)
+      count = @wording.shared_word_count(note.passage, text)
       count > 0 and text.first + count > passage.first + through
     })
   })
@@ -170,8 +109,8 @@ fn Finder.before_other_paste(self, original: Original, passage: Passage, shared:
   if shared == min(original.passage.count, passage.count) { return shared }
 
   // Reading stamps is slow, and none can start after the last number, unless they differ at a day.
-  text = @words[passage.first..][..shared]
-  last_start = if @words[passage.first + shared].key[0].is_digit()
+  text = @wording.words[passage.first..][..shared]
+  last_start = if @wording.words[passage.first + shared].key[0].is_digit()
       and text.last() is some(word)
       and dates.is_month(word.key) {
     shared - 1
@@ -188,26 +127,26 @@ fn Finder.before_other_paste(self, original: Original, passage: Passage, shared:
   shared
 }
 
-// The date and time of the line in doubt that comes straight after a word.
-fn Finder.doubt_after(self, index: Size) -> When? {
-  if @lines_in_doubt.is_empty() { none } else { @lines_in_doubt.get(try @line_after(index)) }
-}
-
 // Whether an original goes on with a paste after its first words, which a passage shares. A line in
 // doubt that has that paste's stamp came with those words, and mustn't make itself an entry by
 // passing for its original.
 fn Finder.leaves_out_paste(self, original: Passage, passage: Passage, shared: Size) -> Bool {
-  beneath = @doubt_after(passage.first + shared - 1)
-  @sightings(@words[original.first + shared].start, Span { start: 0, end: @cell.size })
-    .any(seen => beneath != seen.stamp.when)
+  beneath = @wording.doubt_after(passage.first + shared - 1)
+  @sightings(@wording.words[original.first + shared].start, Span {
+    start: 0,
+    end: @wording.cell.size,
+  }).any(seen => beneath != seen.stamp.when)
 }
 
 // Leaves a line in doubt out of the `shared` words, if it only begins like a paste that the
 // original goes on with, as "2026-03-09" does like "2026-03-02".
 fn Finder.before_line_in_doubt(self, original: Passage, passage: Passage, shared: Size) -> Size {
-  if @lines_in_doubt.is_empty() or shared == min(original.count, passage.count) { return shared }
+  if @wording.lines_in_doubt.is_empty() or shared == min(original.count, passage.count) {
+    return shared
+  }
+
   for count in reverse 1..shared {
-    if @doubt_after(passage.first + count - 1) is none { continue }
+    if @wording.doubt_after(passage.first + count - 1) is none { continue }
     return if @leaves_out_paste(original, passage, count) { count } else { shared }
   }
 
@@ -225,7 +164,7 @@ fn Finder.if_known(self, found: Stamp?) -> Stamp? {
 
 // Reads a known stamp at the word that begins at `start`. Its note may itself begin with a paste.
 fn Finder.known_stamp(self, start: Size, end: Size) -> Stamp? {
-  (text, order) = (@cell[start..end], @dialect.order)
+  (text, order) = (@wording.cell[start..end], @wording.dialect.order)
   if dates.read_date(text, order) is none { return none }
   @if_known(stamps.read(text, order)) else @if_known(stamps.read_before_date(text, order))
 }
@@ -234,11 +173,11 @@ fn Finder.known_stamp(self, start: Size, end: Size) -> Stamp? {
 // pattern the original has.
 fn Finder.restated_stamp(self, start: Size, end: Size) -> Stamp? {
   stamp = try @known_stamp(start, end)
-  after = @passage(Span { start: start + stamp.when_size, end })
+  after = @wording.passage(Span { start: start + stamp.when_size, end })
   authors =
     @by_when[stamp.when].filter_map(each => if each.passage.count > 0 { each.author } else { none })
   var author = "", size = stamp.when_size
-  for word in @words[after.first..][..after.count] {
+  for word in @wording.words_in(after) {
     if not authors.any(known => known.starts_with(author + word.key)) { break }
     author += word.key
     size = word.end - start
@@ -255,14 +194,14 @@ fn Finder.is_known(self, stamp: Stamp) -> Bool {
 
 // The stamps of notes that could be pasted at the word that begins at `start`.
 fn Finder.sightings(self, start: Size, within: Span) -> List<Sighting> {
-  if not @dialect.has_patterns() {
+  if not @wording.dialect.has_patterns() {
     return [Sighting { start, stamp: @known_stamp(start, within.end) else return [] }]
   }
 
   var found = List<Sighting>()
-  if @match_starts.get(start) is some(offsets) {
+  if @wording.match_starts.get(start) is some(offsets) {
     for at in offsets.filter(offset => offset >= within.start) {
-      for stamp in @dialect.readings(@cell[at..], within.end - at) {
+      for stamp in @wording.dialect.readings(@wording.cell[at..], within.end - at) {
         if @is_known(stamp) { found.push(Sighting { start: at, stamp }) }
       }
     }
@@ -281,7 +220,7 @@ fn Finder.pasted_word_count(
   shared: Size,
   place: Place,
 ) -> Size {
-  text = @words[passage.first..][..passage.count]
+  text = @wording.words_in(passage)
   count = @phrases.cut_before(text, shared)
   if place is :own_lines | :where_a_note_could_be {
     return if count == shared { count } else { 0 }
@@ -290,8 +229,8 @@ fn Finder.pasted_word_count(
   // Two notes may begin alike, so a paste there has to stop at a break or bring a phrase with it.
   if place == :in_sentence_or_a_note
       and count > 0
-      and @cell[text[count - 1].end..text[count].start] == " "
-      and @phrases.last_in(@cell[text[0].start..text[count].start]) is none {
+      and @wording.cell[text[count - 1].end..text[count].start] == " "
+      and @phrases.last_in(@wording.cell[text[0].start..text[count].start]) is none {
     return 0
   }
 
@@ -310,8 +249,8 @@ fn Finder.compare_stamp_alone(self, original: Original, passage: Passage, place:
   found = Match { original: original.block, end: passage.end, is_cut_short: not is_whole }
   if passage.count == 0 and (is_whole or is_signed) { return found }
 
-  stamp = @cell[..original.passage.start].last_bytes(original.when_size)
-  line_end = @line_after(passage.first - 1)
+  stamp = @wording.cell[..original.passage.start].last_bytes(original.when_size)
+  line_end = @wording.line_after(passage.first - 1)
   is_copy = match place {
     :own_lines => is_whole and line_end is not none
     :in_sentence => is_whole or @phrases.last_in(stamp) is not none
@@ -326,7 +265,7 @@ fn Finder.compare_stamp_alone(self, original: Original, passage: Passage, place:
 // line has to end one, or run into another paste, since "JS: rang tenant again" isn't a copy of
 // that day's "JS: rang tenant".
 fn Finder.compare(self, original: Original, passage: Passage, place: Place) -> Match? {
-  var shared = @shared_word_count(original.passage, passage)
+  var shared = @wording.shared_word_count(original.passage, passage)
   shared = @before_next_stamp(original.passage, shared)
   shared = @before_other_paste(original, passage, shared)
   shared = @before_line_in_doubt(original.passage, passage, shared)
@@ -343,16 +282,16 @@ fn Finder.compare(self, original: Original, passage: Passage, place: Place) -> M
   count = if is_whole { shared } else { @pasted_word_count(original, passage, shared, place) }
   if count <= original.signature_words { return @compare_stamp_alone(original, passage, place) }
   last = passage.first + count - 1
-  line_end = @line_after(last)
+  line_end = @wording.line_after(last)
   if line_end is none
       and place is :own_lines | :where_a_note_could_be
-      and @paste_at(@words[last + 1].start, passage.span(), none) is none {
+      and @paste_at(@wording.words[last + 1].start, passage.span(), none) is none {
     return none
   }
 
   Match {
     original: original.block,
-    end: line_end else @words[last].end,
+    end: line_end else @wording.words[last].end,
     is_cut_short: not is_whole,
   }
 }
@@ -360,9 +299,14 @@ fn Finder.compare(self, original: Original, passage: Passage, place: Place) -> M
 // Follows a paste past its original's first block, and past the passage if need be.
 fn Finder.reach(self, original: Original, passage: Passage, place: Place) -> Reach? {
   all = try original.with_copies
-  onward = Passage { ..passage, count: @words.size - passage.first, end: @cell.size }
+  onward = Passage {
+    ..passage,
+    count: @wording.words.size - passage.first,
+    end: @wording.cell.size,
+  }
+
   own = original.passage.count
-  if all.count == own or @shared_word_count(all, onward) <= own { return none }
+  if all.count == own or @wording.shared_word_count(all, onward) <= own { return none }
   found = try @compare(
     Original { ..original, passage: all },
     onward,
@@ -377,14 +321,14 @@ fn Finder.compare_entry(self, original: Original, passage: Passage, place: Place
   if @compare(original, passage, place) is some(found) { return Match { ..found, reach } }
   if (try reach).is_cut_short { return none }
   last = passage.first + original.passage.count - 1
-  end = (@line_after(last) else @words[last].end).clamp(passage.start, passage.end)
+  end = (@wording.line_after(last) else @wording.words[last].end).clamp(passage.start, passage.end)
   Match { original: original.block, end, reach }
 }
 
 // Finds the note that this text is a copy of, or begins with a copy of.
 pub fn Finder.find(self, stamp: Stamp, span: Span, place: Place) -> Match? {
   originals = try @by_when.get(stamp.when)
-  (passage, author) = (@passage(span), @author_key(stamp))
+  (passage, author) = (@wording.passage(span), @author_key(stamp))
   originals
     .filter_map(original => if original.author == author {
       @compare_entry(original, passage, place)
@@ -405,7 +349,7 @@ pub fn Finder.knows(self, when: When) -> Bool { @by_when.has(when) }
 // Whether this text repeats all of an entry that has only a stamp above its paste.
 pub fn Finder.repeats_stamp_and_copies(self, stamp: Stamp, span: Span) -> Bool {
   originals = @by_when.get(stamp.when) else return false
-  (passage, author) = (@passage(span), @author_key(stamp))
+  (passage, author) = (@wording.passage(span), @author_key(stamp))
   originals.any(original => {
     original.passage.count <= original.signature_words
       and original.author == author
@@ -417,15 +361,19 @@ pub fn Finder.repeats_stamp_and_copies(self, stamp: Stamp, span: Span) -> Bool {
 // hold no phrase may well be new ones that begin alike.
 pub fn Finder.within_reach(self, reach: Reach, span: Span) -> Match? {
   end = min(reach.end, span.end)
-  if end <= span.start or @passage(Span { ..span, end }).count == 0 { return none }
+  if end <= span.start or @wording.passage(Span { ..span, end }).count == 0 { return none }
   is_cut_short = reach.is_cut_short and end == reach.end
-  if is_cut_short and @phrases.last_in(@cell[span.start..end]) is none { return none }
+  if is_cut_short and @phrases.last_in(@wording.cell[span.start..end]) is none { return none }
   Match { original: reach.original, end, is_cut_short }
 }
 
 // Whether this text is a copy of another in the cell, or begins with one.
 pub fn Finder.compare_spans(self, block: BlockIndex, original: Span, span: Span) -> Match? {
-  @compare(Original { block, passage: @passage(original) }, @passage(span), :where_a_note_could_be)
+  @compare(
+    Original { block, passage: @wording.passage(original) },
+    @wording.passage(span),
+    :where_a_note_could_be,
+  )
 }
 
 // Finds the note that's pasted at the word that begins at `start`, in a sentence. `written` is when
@@ -443,11 +391,11 @@ fn Finder.paste_at(self, start: Size, within: Span, written: When?) -> (Sighting
 
 // Finds the first note that's pasted into a sentence with its stamp, and where it starts.
 pub fn Finder.find_in_sentence(self, span: Span, written: When?) -> (Size, Match)? {
-  passage = @passage(span)
-  for word in @words[passage.first..][..passage.count] {
+  passage = @wording.passage(span)
+  for word in @wording.words_in(passage) {
     (seen, found) = @paste_at(word.start, span, written) else continue
-    if @dialect.has_patterns() { return (seen.start, found) }
-    return (span.start + stamps.trim_frame(@cell[span.start..seen.start]).size, found)
+    if @wording.dialect.has_patterns() { return (seen.start, found) }
+    return (span.start + stamps.trim_frame(@wording.cell[span.start..seen.start]).size, found)
   }
 
   none
@@ -472,14 +420,14 @@ pub fn Finder.end_of_pastes(
   next: Stamp,
   may_run_on: fn(BlockIndex) -> Bool,
 ) -> Size? {
-  passage = @passage(span)
-  @words[passage.first..][..passage.count]
+  passage = @wording.passage(span)
+  @wording.words_in(passage)
     .filter_map(word => {
-      (seen, found) = try @paste_at(word.start, Span { ..span, end: @cell.size }, none)
-      counts = if @dialect.has_patterns() and seen.start + seen.stamp.size > span.end {
+      (seen, found) = try @paste_at(word.start, Span { ..span, end: @wording.cell.size }, none)
+      counts = if @wording.dialect.has_patterns() and seen.start + seen.stamp.size > span.end {
         seen.start + seen.stamp.date_start >= span.end and seen.stamp.author != next.author
       } else {
-        lines.is_boundary(@cell, found.end)
+        lines.is_boundary(@wording.cell, found.end)
           and (found.end <= span.end or may_run_on(found.original))
       }
 
@@ -491,43 +439,12 @@ pub fn Finder.end_of_pastes(
 // Whether a block's stamp is really someone else's in a paste, as in "Told JS 02/03/2026: rang",
 // which a pattern takes for a note by "Told JS".
 pub fn Finder.hides_paste(self, stamp: Stamp, block: Span) -> Bool {
-  if not @dialect.has_patterns() or not @by_when.has(stamp.when) { return false }
-  passage = @passage(Span { ..block, end: block.start + stamp.date_start + 1 })
-  @words[passage.first..][..passage.count].any(word => {
+  if not @wording.dialect.has_patterns() or not @by_when.has(stamp.when) { return false }
+  passage = @wording.passage(Span { ..block, end: block.start + stamp.date_start + 1 })
+  @wording.words_in(passage).any(word => {
     (seen, found) = @paste_at(word.start, block, none) else return false
     not seen.stamp.author.is_empty()
       and @author_key(seen.stamp) != @author_key(stamp)
-      and (not found.is_cut_short or lines.is_boundary(@cell, found.end))
+      and (not found.is_cut_short or lines.is_boundary(@wording.cell, found.end))
   })
-}
-
-// Cuts the cell's words wherever a pattern matches. Returns each run's first word, and its keys.
-fn Finder.runs(self) -> List<(Size, Text)> {
-  var runs = List<(Size, Text)>()
-  for index, word in @words {
-    if index == 0 or @match_starts.has(word.start) { runs.push((index, "")) }
-    runs[runs.size - 1].1.add("{word.key} ")
-  }
-
-  runs
-}
-
-// Guesses which lines start a note that has been pasted, and is itself beneath a paste. Two runs
-// that are repeated together are likelier to be one note with a date in it.
-pub fn Finder.likely_originals_beneath_pastes(self) -> Set<Size> {
-  runs = @runs()
-  var alone = Map<Text, Int>(), together = Map<(Text, Text), Int>(), starts = Set<Size>()
-  for index, (_, run) in runs {
-    alone.increment(run)
-    if index > 0 { together.increment((runs[index - 1].1, run)) }
-  }
-
-  for index in 1..runs.size {
-    ((_, above), (first, run)) = (runs[index - 1], runs[index])
-    if run == above or (alone[above] > 1 and alone[run] > 1 and together[(above, run)] == 1) {
-      starts.add(@line_after(first - 1) else continue)
-    }
-  }
-
-  starts
 }

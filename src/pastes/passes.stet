@@ -12,6 +12,8 @@ import ./copies { Finder }
 import ./marking
 import ./originals { Chooser }
 import ./rejoining
+import ./repeats
+import ./wording { Wording }
 
 // What earlier passes over a cell have shown. The first pass has the defaults.
 data Hindsight {
@@ -44,9 +46,10 @@ fn divide_without_patterns(cell: Str, dialect: Dialect, phrases: Phrases) -> Div
   claim numbered_by_date(result.parts)
 
   cut = blocks.split(cell, dialect)
+  text = Wording(cell, dialect, cut)
   var hindsight = Hindsight {}
   loop {
-    division = one_pass(cut, Finder(cell, dialect, phrases, Map()), hindsight)
+    division = one_pass(cut, Finder(text, phrases), hindsight)
     lost =
       cut.filter(block => not hindsight.left_alone.has(block.start) and is_lost(block, division))
     if lost.is_empty() { return division }
@@ -78,21 +81,18 @@ fn divide_with_patterns(cell: Str, dialect: Dialect, phrases: Phrases) -> Divisi
   claim numbered_by_date(result.parts)
 
   cut = blocks.split(cell, dialect)
-  lines_in_doubt = Map.of(cut.filter(block => block.needs_copy_above), block => {
-    (block.start, block.stamp?.when else panic("a match has a stamp"))
-  })
+  text = Wording(cell, dialect, cut)
+  if text.lines_in_doubt.is_empty() { return one_pass(cut, Finder(text, phrases), Hindsight {}) }
 
-  finder = Finder(cell, dialect, phrases, lines_in_doubt)
-  if lines_in_doubt.is_empty() { return one_pass(cut, finder, Hindsight {}) }
-
-  in_doubt = Set.of(lines_in_doubt.keys())
-  var kept = in_doubt.intersection(finder.likely_originals_beneath_pastes())
+  in_doubt = Set.of(text.lines_in_doubt.keys())
+  var kept = in_doubt.intersection(repeats.likely_originals_beneath_pastes(text))
   var tried = Set<Offset>(), retried = Set<Offset>()
   loop {
     // A new block can change how the cell seems to have grown, and so turn the copy above it into
     // an original. The second try doesn't let it, and there's no third.
     hindsight = Hindsight { sure_copies: blocks_above(retried.intersection(kept), cut) }
-    division = one_pass(blocks.rejoin(cut, in_doubt.difference(kept)), finder, hindsight)
+    rejoined = blocks.rejoin(cut, in_doubt.difference(kept))
+    division = one_pass(rejoined, Finder(text, phrases), hindsight)
     beneath_copies = in_doubt.intersection(ends_of_whole_copies(division))
 
     // Blocks are added before any is dropped, since an original that's missing hides its copies.

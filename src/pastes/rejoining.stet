@@ -34,7 +34,7 @@ fn inside_pastes(chooser: Chooser, is_quoted: Bool, copied: Set<Offset>) -> Set<
       above.span()
     }
 
-    may_be_note = finder.dialect.has_patterns() and not is_quoted and not block.is_led_into
+    may_be_note = finder.wording.dialect.has_patterns() and not is_quoted and not block.is_led_into
     end = finder.end_of_pastes(
       text,
       stamp,
@@ -69,7 +69,7 @@ fn is_likely_copy(block: Block, finder: Finder) -> Bool {
 fn first_look(edit chooser: Chooser) -> Set<Offset> {
   // The other stamps are read first, so that a paste can't mislead about how the cell grew.
   all = candidates_among(chooser.blocks)
-  repeats = if chooser.finder.dialect.has_patterns() {
+  repeats = if chooser.finder.wording.dialect.has_patterns() {
     inside_repeats(edit chooser, all)
   } else {
     Set<Offset>()
