@@ -8,7 +8,7 @@ import ../phrases { Phrases }
 import ../sequence
 import ../spans { Span }
 import ../stamps { Stamp, When }
-import ../words
+import ./catalog { Catalog, Original, Sighting }
 import ./wording { Passage, Wording }
 
 // `original` is the block of the note that's copied, and `end` is where the copy stops. That's
@@ -19,20 +19,6 @@ pub data Match { original: BlockIndex, end: Size, is_cut_short: Bool = false, re
 // How far a paste repeats its original, with all the copies in that and the words beneath them.
 pub data Reach { original: BlockIndex, end: Size, is_cut_short: Bool }
 
-// A stamp in a sentence, and the offset that its own are counted from.
-type Sighting { start: Size, stamp: Stamp }
-
-type Original {
-  block: BlockIndex,
-  passage: Passage,
-  with_copies: Passage? = none,  // as far as the next entry
-  signature_words: Size = 0,
-  is_date_alone: Bool = false,
-  is_bare: Bool = false,
-  author: Text? = none,  // as a key, if a pattern matched its stamp
-  when_size: Size = 0,   // as in its stamp
-}
-
 // Lines that begin as a note does and then differ are a paste that stops short, with new lines
 // beneath it, unless they're where a second note with that stamp could be.
 pub type Place =
@@ -41,43 +27,12 @@ pub type Place =
   | in_sentence
   | in_sentence_or_a_note  // where a note could be, beneath a word that leads into it
 
-pub type Finder {
-  pub readonly wording: read Wording,
-  phrases: read Phrases,
-  by_when: Map<When, List<Original>> = Map(),
+// A span here is a note's text after its date and time, unless it's searched for stamps.
+pub data Finder { wording: read Wording, phrases: read Phrases, catalog: Catalog }
+
+pub fn Finder.new(wording: Wording, phrases: Phrases) -> Finder {
+  Finder { wording, phrases, catalog: Catalog(wording) }
 }
-
-pub fn Finder.new(wording: Wording, phrases: Phrases) -> Finder { Finder { wording, phrases } }
-
-fn Finder.author_key(self, stamp: Stamp) -> Text? {
-  if @wording.dialect.has_patterns() { words.keys(stamp.author).join("") } else { none }
-}
-
-// `span` is the note's text after its date and time, here and below. `entry_end` is where it ends
-// with any copies beneath it, once that's known.
-pub fn Finder.remember(
-  edit self,
-  block: BlockIndex,
-  stamp: Stamp,
-  span: Span,
-  entry_end: Size? = none,
-) {
-  passage = @wording.passage(span)
-  signature_words = words.split(@wording.cell[span.start..][..stamp.size - stamp.when_size]).size
-  is_date_alone = stamp.form != :signed and stamp.when.time is none
-  @by_when.get_or_insert(stamp.when, []).push(Original {
-    block,
-    passage,
-    with_copies: entry_end.map(end => @wording.passage(Span { ..span, end })),
-    signature_words,
-    is_date_alone,
-    is_bare: stamp.form == :bare,
-    author: @author_key(stamp),
-    when_size: stamp.when_size,
-  })
-}
-
-pub fn Finder.forget_all(edit self) { @by_when.clear() }
 
 // An original may go on with a paste, whose stamp has words before its date. New words that only
 // begin like those weren't pasted, so this leaves them out of the `shared` ones.
@@ -87,16 +42,16 @@ fn Finder.before_next_stamp(self, original: Passage, shared: Size) -> Size {
     (@wording.words[original.first..][..shared], @wording.words[original.first + shared].start)
   text.find_where(word => {
     @wording.match_starts.has(word.start)
-      and @sightings(word.start, original.span())
+      and @catalog.sightings(word.start, original.span())
         .any(seen => seen.start + seen.stamp.date_start >= differs_at)
   }) else shared
 }
 
 // Whether a passage repeats some note, from a stamp at one of its words through a later word.
 fn Finder.repeats_note(self, passage: Passage, from: Size, through: Size) -> Bool {
-  @sightings(@wording.words[passage.first + from].start, passage.span()).any(seen => {
+  @catalog.sightings(@wording.words[passage.first + from].start, passage.span()).any(seen => {
     text = @wording.passage(Span { start: seen.start + seen.stamp.when_size, end: passage.end })
-    @by_when[seen.stamp.when].any(note => {
+    @catalog.written_at(seen.stamp.when).any(note => {
       count = @wording.shared_word_count(note.passage, text)
       count > 0 and text.first + count > passage.first + through
     })
@@ -132,7 +87,7 @@ fn Finder.before_other_paste(self, original: Original, passage: Passage, shared:
 // passing for its original.
 fn Finder.leaves_out_paste(self, original: Passage, passage: Passage, shared: Size) -> Bool {
   beneath = @wording.doubt_after(passage.first + shared - 1)
-  @sightings(@wording.words[original.first + shared].start, Span {
+  @catalog.sightings(@wording.words[original.first + shared].start, Span {
     start: 0,
     end: @wording.cell.size,
   }).any(seen => beneath != seen.stamp.when)
@@ -151,64 +106,6 @@ fn Finder.before_line_in_doubt(self, original: Passage, passage: Passage, shared
   }
 
   shared
-}
-
-// Returns a stamp if some note has its date and time. A bare date is only a mention, unless that's
-// all the stamp that the note has.
-fn Finder.if_known(self, found: Stamp?) -> Stamp? {
-  stamp = try found
-  originals = try @by_when.get(stamp.when)
-  is_bare = stamp.form == :bare and stamp.when.time is none
-  if is_bare and not originals.any(original => original.is_bare) { none } else { stamp }
-}
-
-// Reads a known stamp at the word that begins at `start`. Its note may itself begin with a paste.
-fn Finder.known_stamp(self, start: Size, end: Size) -> Stamp? {
-  (text, order) = (@wording.cell[start..end], @wording.dialect.order)
-  if dates.read_date(text, order) is none { return none }
-  @if_known(stamps.read(text, order)) else @if_known(stamps.read_before_date(text, order))
-}
-
-// Reads a date and time and then an original's author, as in "On 10/03/2026, JS wrote:", whatever
-// pattern the original has.
-fn Finder.restated_stamp(self, start: Size, end: Size) -> Stamp? {
-  stamp = try @known_stamp(start, end)
-  after = @wording.passage(Span { start: start + stamp.when_size, end })
-  authors =
-    @by_when[stamp.when].filter_map(each => if each.passage.count > 0 { each.author } else { none })
-  var author = "", size = stamp.when_size
-  for word in @wording.words_in(after) {
-    if not authors.any(known => known.starts_with(author + word.key)) { break }
-    author += word.key
-    size = word.end - start
-  }
-
-  if authors.has(author) { Stamp { ..stamp, author, when_size: size, size } } else { none }
-}
-
-fn Finder.is_known(self, stamp: Stamp) -> Bool {
-  originals = @by_when.get(stamp.when) else return false
-  author = @author_key(stamp)
-  originals.any(original => original.author == author)
-}
-
-// The stamps of notes that could be pasted at the word that begins at `start`.
-fn Finder.sightings(self, start: Size, within: Span) -> List<Sighting> {
-  if not @wording.dialect.has_patterns() {
-    return [Sighting { start, stamp: @known_stamp(start, within.end) else return [] }]
-  }
-
-  var found = List<Sighting>()
-  if @wording.match_starts.get(start) is some(offsets) {
-    for at in offsets.filter(offset => offset >= within.start) {
-      for stamp in @wording.dialect.readings(@wording.cell[at..], within.end - at) {
-        if @is_known(stamp) { found.push(Sighting { start: at, stamp }) }
-      }
-    }
-  }
-
-  if @restated_stamp(start, within.end) is some(stamp) { found.push(Sighting { start, stamp }) }
-  found
 }
 
 // How many of the words that a passage shares with an original were pasted, if the two then differ.
@@ -327,8 +224,9 @@ fn Finder.compare_entry(self, original: Original, passage: Passage, place: Place
 
 // Finds the note that this text is a copy of, or begins with a copy of.
 pub fn Finder.find(self, stamp: Stamp, span: Span, place: Place) -> Match? {
-  originals = try @by_when.get(stamp.when)
-  (passage, author) = (@wording.passage(span), @author_key(stamp))
+  originals = @catalog.written_at(stamp.when)
+  if originals.is_empty() { return none }
+  (passage, author) = (@wording.passage(span), @catalog.author_key(stamp))
   originals
     .filter_map(original => if original.author == author {
       @compare_entry(original, passage, place)
@@ -344,13 +242,10 @@ pub fn Finder.find_at_head(self, block: Block, place: Place) -> Match? {
   @find(stamp, block.after_when(stamp), place)
 }
 
-pub fn Finder.knows(self, when: When) -> Bool { @by_when.has(when) }
-
 // Whether this text repeats all of an entry that has only a stamp above its paste.
 pub fn Finder.repeats_stamp_and_copies(self, stamp: Stamp, span: Span) -> Bool {
-  originals = @by_when.get(stamp.when) else return false
-  (passage, author) = (@wording.passage(span), @author_key(stamp))
-  originals.any(original => {
+  (passage, author) = (@wording.passage(span), @catalog.author_key(stamp))
+  @catalog.written_at(stamp.when).any(original => {
     original.passage.count <= original.signature_words
       and original.author == author
       and @reach(original, passage, :in_sentence)?.is_cut_short == false
@@ -379,7 +274,7 @@ pub fn Finder.compare_spans(self, block: BlockIndex, original: Span, span: Span)
 // Finds the note that's pasted at the word that begins at `start`, in a sentence. `written` is when
 // the sentence was, since an unsigned date from after that is a booking.
 fn Finder.paste_at(self, start: Size, within: Span, written: When?) -> (Sighting, Match)? {
-  @sightings(start, within)
+  @catalog.sightings(start, within)
     .filter_map(seen => {
       is_later = written is some(when) and sequence.is_earlier(when, seen.stamp.when)
       if is_later and seen.stamp.form != :signed { return none }
@@ -439,12 +334,12 @@ pub fn Finder.end_of_pastes(
 // Whether a block's stamp is really someone else's in a paste, as in "Told JS 02/03/2026: rang",
 // which a pattern takes for a note by "Told JS".
 pub fn Finder.hides_paste(self, stamp: Stamp, block: Span) -> Bool {
-  if not @wording.dialect.has_patterns() or not @by_when.has(stamp.when) { return false }
+  if not @wording.dialect.has_patterns() or not @catalog.knows(stamp.when) { return false }
   passage = @wording.passage(Span { ..block, end: block.start + stamp.date_start + 1 })
   @wording.words_in(passage).any(word => {
     (seen, found) = @paste_at(word.start, block, none) else return false
     not seen.stamp.author.is_empty()
-      and @author_key(seen.stamp) != @author_key(stamp)
+      and @catalog.author_key(seen.stamp) != @catalog.author_key(stamp)
       and (not found.is_cut_short or lines.is_boundary(@wording.cell, found.end))
   })
 }

@@ -63,7 +63,7 @@ fn Chooser.originals_in(
 ) -> List<CandidateIndex> {
   is_below_newer = sequence.follow_newer(candidates.map(candidate => candidate.stamp.when))
   is_after_newer = sequence.follow_newer(order.map(index => candidates[index].stamp.when))
-  @finder.forget_all()
+  @finder.catalog.forget_all()
   var originals = List<CandidateIndex>()
   for turn, index in order {
     candidate = candidates[index]
@@ -75,7 +75,7 @@ fn Chooser.originals_in(
     block = Span { ..candidate.text, start: candidate.start }
     if index > 0 and @finder.hides_paste(candidate.stamp, block) { continue }
     if @finder.find(candidate.stamp, candidate.text, place) is none {
-      @finder.remember(candidate.block, candidate.stamp, candidate.text)
+      @finder.catalog.remember(candidate.block, candidate.stamp, candidate.text)
       originals.push(index)
     }
   }
@@ -123,7 +123,7 @@ fn Chooser.is_in_sentence_paste(self, candidate: Candidate, entries: [BlockIndex
 // Whether an original is a copy after all. It may repeat an entry that has only a stamp above its
 // paste. Or it may end a paste in a sentence, and have the rest of that sentence on its line.
 fn Chooser.is_nested_copy(self, candidate: Candidate, entries: [BlockIndex]) -> Bool {
-  if not @finder.knows(candidate.stamp.when) { return false }
+  if not @finder.catalog.knows(candidate.stamp.when) { return false }
   if @finder.repeats_stamp_and_copies(candidate.stamp, candidate.text) { return true }
   @is_in_sentence_paste(candidate, entries)
     and @finder.find(candidate.stamp, candidate.text, :in_sentence) is not none
@@ -140,13 +140,13 @@ fn Chooser.with_copies_beneath(
   loop {
     entries = originals.map(index => candidates[index].block).sorted()
     var kept = List<CandidateIndex>()
-    @finder.forget_all()
+    @finder.catalog.forget_all()
     for index in originals {
       candidate = candidates[index]
       if drops_nested_copies and @is_nested_copy(candidate, entries) { continue }
       next = entries.get(entries.partition_point(entry => entry <= candidate.block))
       end = @blocks[(next else @blocks.size) - 1].end
-      @finder.remember(candidate.block, candidate.stamp, candidate.text, end)
+      @finder.catalog.remember(candidate.block, candidate.stamp, candidate.text, end)
       kept.push(index)
     }
 

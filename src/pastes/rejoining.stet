@@ -52,7 +52,7 @@ fn inside_repeats(edit chooser: Chooser, candidates: [Candidate]) -> Set<Offset>
   edit finder = chooser.finder
   for candidate in candidates {
     if finder.find(candidate.stamp, candidate.text, :own_lines)?.end != candidate.text.end {
-      finder.remember(candidate.block, candidate.stamp, candidate.text)
+      finder.catalog.remember(candidate.block, candidate.stamp, candidate.text)
     }
   }
 
