@@ -2,13 +2,13 @@
 // and the same words after them. A stamp that a pattern matched is left out of those words, and
 // only its author has to be the same.
 import ../blocks { Block, BlockIndex }
-import ../dates
 import ../lines
 import ../phrases { Phrases }
 import ../sequence
 import ../spans { Span }
 import ../stamps { Stamp, When }
 import ./catalog { Catalog, Original, Sighting }
+import ./overlaps
 import ./wording { Passage, Wording }
 
 // `original` is the block of the note that's copied, and `end` is where the copy stops. That's
@@ -32,80 +32,6 @@ pub data Finder { wording: read Wording, phrases: read Phrases, catalog: Catalog
 
 pub fn Finder.new(wording: Wording, phrases: Phrases) -> Finder {
   Finder { wording, phrases, catalog: Catalog(wording) }
-}
-
-// An original may go on with a paste, whose stamp has words before its date. New words that only
-// begin like those weren't pasted, so this leaves them out of the `shared` ones.
-fn Finder.before_next_stamp(self, original: Passage, shared: Size) -> Size {
-  if not @wording.dialect.has_patterns() or shared == original.count { return shared }
-  (text, differs_at) =
-    (@wording.words[original.first..][..shared], @wording.words[original.first + shared].start)
-  text.find_where(word => {
-    @wording.match_starts.has(word.start)
-      and @catalog.sightings(word.start, original.span())
-        .any(seen => seen.start + seen.stamp.date_start >= differs_at)
-  }) else shared
-}
-
-// Whether a passage repeats some note, from a stamp at one of its words through a later word.
-fn Finder.repeats_note(self, passage: Passage, from: Size, through: Size) -> Bool {
-  @catalog.sightings(@wording.words[passage.first + from].start, passage.span()).any(seen => {
-    text = @wording.passage(Span { start: seen.start + seen.stamp.when_size, end: passage.end })
-    @catalog.written_at(seen.stamp.when).any(note => {
-      count = @wording.shared_word_count(note.passage, text)
-      count > 0 and text.first + count > passage.first + through
-    })
-  })
-}
-
-// Both may go on with pastes, of two notes that begin alike. The start of the passage's is then
-// left out of the `shared` words, or the rest of that paste would be new words.
-fn Finder.before_other_paste(self, original: Original, passage: Passage, shared: Size) -> Size {
-  if shared == min(original.passage.count, passage.count) { return shared }
-
-  // Reading stamps is slow, and none can start after the last number, unless they differ at a day.
-  text = @wording.words[passage.first..][..shared]
-  last_start = if @wording.words[passage.first + shared].key[0].is_digit()
-      and text.last() is some(word)
-      and dates.is_month(word.key) {
-    shared - 1
-  } else {
-    text.find_last_where(word => word.key[0].is_digit()) else return shared
-  }
-
-  for count in reverse original.signature_words + 1..=last_start {
-    if @repeats_note(passage, count, shared) and @repeats_note(original.passage, count, shared) {
-      return count
-    }
-  }
-
-  shared
-}
-
-// Whether an original goes on with a paste after its first words, which a passage shares. A line in
-// doubt that has that paste's stamp came with those words, and mustn't make itself an entry by
-// passing for its original.
-fn Finder.leaves_out_paste(self, original: Passage, passage: Passage, shared: Size) -> Bool {
-  beneath = @wording.doubt_after(passage.first + shared - 1)
-  @catalog.sightings(@wording.words[original.first + shared].start, Span {
-    start: 0,
-    end: @wording.cell.size,
-  }).any(seen => beneath != seen.stamp.when)
-}
-
-// Leaves a line in doubt out of the `shared` words, if it only begins like a paste that the
-// original goes on with, as "2026-03-09" does like "2026-03-02".
-fn Finder.before_line_in_doubt(self, original: Passage, passage: Passage, shared: Size) -> Size {
-  if @wording.lines_in_doubt.is_empty() or shared == min(original.count, passage.count) {
-    return shared
-  }
-
-  for count in reverse 1..shared {
-    if @wording.doubt_after(passage.first + count - 1) is none { continue }
-    return if @leaves_out_paste(original, passage, count) { count } else { shared }
-  }
-
-  shared
 }
 
 // How many of the words that a passage shares with an original were pasted, if the two then differ.
@@ -162,15 +88,9 @@ fn Finder.compare_stamp_alone(self, original: Original, passage: Passage, place:
 // line has to end one, or run into another paste, since "JS: rang tenant again" isn't a copy of
 // that day's "JS: rang tenant".
 fn Finder.compare(self, original: Original, passage: Passage, place: Place) -> Match? {
-  var shared = @wording.shared_word_count(original.passage, passage)
-  shared = @before_next_stamp(original.passage, shared)
-  shared = @before_other_paste(original, passage, shared)
-  shared = @before_line_in_doubt(original.passage, passage, shared)
+  shared = overlaps.shared_before_next_stamp(original, passage, @catalog)
   if shared == 0 { return @compare_stamp_alone(original, passage, place) }
-
-  // A whole copy has the original's own words, but may leave out what was pasted after those.
-  is_whole =
-    shared == original.passage.count or @leaves_out_paste(original.passage, passage, shared)
+  is_whole = overlaps.is_whole(shared, original.passage, passage, @catalog)
   if shared == passage.count {
     return Match { original: original.block, end: passage.end, is_cut_short: not is_whole }
   }
