@@ -2,22 +2,20 @@
 // and the same words after them. A stamp that a pattern matched is left out of those words, and
 // only its author has to be the same.
 import ../blocks { Block, BlockIndex }
-import ../lines
 import ../phrases { Phrases }
 import ../sequence
-import ../spans { Span }
+import ../spans { Offset, Span }
 import ../stamps { Stamp, When }
 import ./catalog { Catalog, Original, Sighting }
 import ./overlaps
 import ./wording { Passage, Wording }
 
-// `original` is the block of the note that's copied, and `end` is where the copy stops. That's
-// no later than a paste that the original holds on lines of its own, but the `reach` goes on from
-// there.
-pub data Match { original: BlockIndex, end: Size, is_cut_short: Bool = false, reach: Reach? = none }
+// Text that repeats the note in the block `original`, up to the offset `end`.
+pub data Match { original: BlockIndex, end: Offset, is_cut_short: Bool }
 
-// How far a paste repeats its original, with all the copies in that and the words beneath them.
-pub data Reach { original: BlockIndex, end: Size, is_cut_short: Bool }
+// A pasted note's `head` stops at any paste that its original holds on lines of its own. Its
+// `reach` goes on from there, through the copies in the original and the words beneath them.
+pub data Paste { head: Match, reach: Match? }
 
 // Lines that begin as a note does and then differ are a paste that stops short, with new lines
 // beneath it, unless they're where a second note with that stamp could be.
@@ -114,7 +112,7 @@ fn Finder.compare(self, original: Original, passage: Passage, place: Place) -> M
 }
 
 // Follows a paste past its original's first block, and past the passage if need be.
-fn Finder.reach(self, original: Original, passage: Passage, place: Place) -> Reach? {
+fn Finder.reach(self, original: Original, passage: Passage, place: Place) -> Match? {
   all = try original.with_copies
   onward = Passage {
     ..passage,
@@ -124,26 +122,25 @@ fn Finder.reach(self, original: Original, passage: Passage, place: Place) -> Rea
 
   own = original.passage.count
   if all.count == own or @wording.shared_word_count(all, onward) <= own { return none }
-  found = try @compare(
+  @compare(
     Original { ..original, passage: all },
     onward,
     if place == :in_sentence { place } else { :where_a_note_could_be },
   )
-  Reach { original: original.block, end: found.end, is_cut_short: found.is_cut_short }
 }
 
 // If a note has only its stamp above a paste, it takes all the rest to show that it was pasted too.
-fn Finder.compare_entry(self, original: Original, passage: Passage, place: Place) -> Match? {
+fn Finder.compare_entry(self, original: Original, passage: Passage, place: Place) -> Paste? {
   reach = @reach(original, passage, place)
-  if @compare(original, passage, place) is some(found) { return Match { ..found, reach } }
+  if @compare(original, passage, place) is some(head) { return Paste { head, reach } }
   if (try reach).is_cut_short { return none }
   last = passage.first + original.passage.count - 1
   end = (@wording.line_after(last) else @wording.words[last].end).clamp(passage.start, passage.end)
-  Match { original: original.block, end, reach }
+  Paste { head: Match { original: original.block, end, is_cut_short: false }, reach }
 }
 
 // Finds the note that this text is a copy of, or begins with a copy of.
-pub fn Finder.find(self, stamp: Stamp, span: Span, place: Place) -> Match? {
+pub fn Finder.find(self, stamp: Stamp, span: Span, place: Place) -> Paste? {
   originals = @catalog.written_at(stamp.when)
   if originals.is_empty() { return none }
   (passage, author) = (@wording.passage(span), @catalog.author_key(stamp))
@@ -153,11 +150,11 @@ pub fn Finder.find(self, stamp: Stamp, span: Span, place: Place) -> Match? {
     } else {
       none
     })
-    .max_by(found => (found.end, found.reach?.end else 0))
+    .max_by(found => (found.head.end, found.reach?.end else 0))
 }
 
 // Finds the note that a block starts with a copy of.
-pub fn Finder.find_at_head(self, block: Block, place: Place) -> Match? {
+pub fn Finder.find_in_block(self, block: Block, place: Place) -> Paste? {
   stamp = try block.stamp
   @find(stamp, block.after_when(stamp), place)
 }
@@ -172,16 +169,6 @@ pub fn Finder.repeats_stamp_and_copies(self, stamp: Stamp, span: Span) -> Bool {
   })
 }
 
-// The start of a text, as far as it came along with a paste. Where that stops short, words that
-// hold no phrase may well be new ones that begin alike.
-pub fn Finder.within_reach(self, reach: Reach, span: Span) -> Match? {
-  end = min(reach.end, span.end)
-  if end <= span.start or @wording.passage(Span { ..span, end }).count == 0 { return none }
-  is_cut_short = reach.is_cut_short and end == reach.end
-  if is_cut_short and @phrases.last_in(@wording.cell[span.start..end]) is none { return none }
-  Match { original: reach.original, end, is_cut_short }
-}
-
 // Whether this text is a copy of another in the cell, or begins with one.
 pub fn Finder.compare_spans(self, block: BlockIndex, original: Span, span: Span) -> Match? {
   @compare(
@@ -193,7 +180,7 @@ pub fn Finder.compare_spans(self, block: BlockIndex, original: Span, span: Span)
 
 // Finds the note that's pasted at the word that begins at `start`, in a sentence. `written` is when
 // the sentence was, since an unsigned date from after that is a booking.
-fn Finder.paste_at(self, start: Size, within: Span, written: When?) -> (Sighting, Match)? {
+pub fn Finder.paste_at(self, start: Offset, within: Span, written: When?) -> (Sighting, Paste)? {
   @catalog.sightings(start, within)
     .filter_map(seen => {
       is_later = written is some(when) and sequence.is_earlier(when, seen.stamp.when)
@@ -201,65 +188,16 @@ fn Finder.paste_at(self, start: Size, within: Span, written: When?) -> (Sighting
       text = Span { start: seen.start + seen.stamp.when_size, end: within.end }
       (seen, try @find(seen.stamp, text, :in_sentence))
     })
-    .max_by(((seen, found)) => (found.end, -seen.start))
+    .max_by(((seen, found)) => (found.head.end, -seen.start))
 }
 
 // Finds the first note that's pasted into a sentence with its stamp, and where it starts.
-pub fn Finder.find_in_sentence(self, span: Span, written: When?) -> (Size, Match)? {
-  passage = @wording.passage(span)
-  for word in @wording.words_in(passage) {
+pub fn Finder.find_in_sentence(self, span: Span, written: When?) -> (Offset, Paste)? {
+  for word in @wording.words_in(@wording.passage(span)) {
     (seen, found) = @paste_at(word.start, span, written) else continue
     if @wording.dialect.has_patterns() { return (seen.start, found) }
     return (span.start + stamps.trim_frame(@wording.cell[span.start..seen.start]).size, found)
   }
 
   none
-}
-
-// Whether a note that's pasted whole into this text goes on past the offset `at`.
-pub fn Finder.reaches_past(self, span: Span, at: Size) -> Bool {
-  var rest = span
-  while @find_in_sentence(rest, none) is some((_, found)) {
-    if found.reach is some(reach) and not reach.is_cut_short and reach.end > at { return true }
-    rest.start = found.end
-  }
-
-  false
-}
-
-// The furthest end of a line that's reached by a paste that begins in this text, of an original
-// that `may_run_on`. A paste whose author is wrapped into the `next` line's stamp may end anywhere.
-pub fn Finder.end_of_pastes(
-  self,
-  span: Span,
-  next: Stamp,
-  may_run_on: fn(BlockIndex) -> Bool,
-) -> Size? {
-  passage = @wording.passage(span)
-  @wording.words_in(passage)
-    .filter_map(word => {
-      (seen, found) = try @paste_at(word.start, Span { ..span, end: @wording.cell.size }, none)
-      counts = if @wording.dialect.has_patterns() and seen.start + seen.stamp.size > span.end {
-        seen.start + seen.stamp.date_start >= span.end and seen.stamp.author != next.author
-      } else {
-        lines.is_boundary(@wording.cell, found.end)
-          and (found.end <= span.end or may_run_on(found.original))
-      }
-
-      if counts { found.end } else { none }
-    })
-    .max()
-}
-
-// Whether a block's stamp is really someone else's in a paste, as in "Told JS 02/03/2026: rang",
-// which a pattern takes for a note by "Told JS".
-pub fn Finder.hides_paste(self, stamp: Stamp, block: Span) -> Bool {
-  if not @wording.dialect.has_patterns() or not @catalog.knows(stamp.when) { return false }
-  passage = @wording.passage(Span { ..block, end: block.start + stamp.date_start + 1 })
-  @wording.words_in(passage).any(word => {
-    (seen, found) = @paste_at(word.start, block, none) else return false
-    not seen.stamp.author.is_empty()
-      and @catalog.author_key(seen.stamp) != @catalog.author_key(stamp)
-      and (not found.is_cut_short or lines.is_boundary(@wording.cell, found.end))
-  })
 }

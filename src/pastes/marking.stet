@@ -6,7 +6,7 @@ import ../divisions {
 }
 import ../sequence
 import ../spans { Cut, Offset, Span }
-import ./copies { Finder, Match, Reach }
+import ./copies { Finder, Match, Paste }
 import ./originals { Candidate }
 
 // The unstamped text with which an entry goes on beneath a copy, `depth` blocks below its stamp.
@@ -17,10 +17,10 @@ type Marking {
   blocks: [Block],
   finder: read Finder,
   entry_by_block: Map<BlockIndex, EntryNumber>,
-  leading_copies: List<Match?>,  // the copy that each block starts with
+  leading_copies: List<Paste?>,  // the copy that each block starts with
   parts: List<Part>,
   cuts: List<Cut> = [],
-  reach_by_host: Map<EntryNumber, Reach> = Map(),  // of the paste that has gone furthest
+  reach_by_host: Map<EntryNumber, Match> = Map(),  // of the paste that has gone furthest
   continuations_by_entry: Map<EntryNumber, List<Continuation>> = Map(),
   expected_by_block: Map<BlockIndex, List<Continuation>> = Map(),  // those of pasted entries
 }
@@ -54,7 +54,7 @@ fn Marking.new(cut: [Block], entries: [Candidate], finder: Finder) -> Marking {
   }
 
   leading_copies = List.filled_by(cut.size, index => {
-    if entry_by_block.has(index) { none } else { finder.find_at_head(cut[index], :own_lines) }
+    if entry_by_block.has(index) { none } else { finder.find_in_block(cut[index], :own_lines) }
   })
 
   Marking { blocks: cut, finder, entry_by_block, leading_copies, parts }
@@ -88,15 +88,26 @@ fn Marking.mark_copy(edit self, host: EntryNumber, start: Offset, found: Match?)
   })
 }
 
-fn Marking.follow_paste(edit self, host: EntryNumber, found: Match?) {
+fn Marking.follow_paste(edit self, host: EntryNumber, found: Paste?) {
   reach = found?.reach else return
   if reach.end > (@reach_by_host.get(host)?.end else 0) { @reach_by_host[host] = reach }
+}
+
+// The start of a text, as far as it came along with a paste around it. Where that stops short,
+// words that hold no phrase may well be new ones that begin alike.
+fn Marking.within_reach(self, host: EntryNumber, span: Span) -> Match? {
+  (reach, wording) = (try @reach_by_host.get(host), @finder.wording)
+  end = min(reach.end, span.end)
+  if end <= span.start or wording.passage(Span { ..span, end }).count == 0 { return none }
+  is_cut_short = reach.is_cut_short and end == reach.end
+  if is_cut_short and @finder.phrases.last_in(wording.cell[span.start..end]) is none { return none }
+  Match { original: reach.original, end, is_cut_short }
 }
 
 // Gives the text between two copies to their entry, unless it came along with a paste around them.
 fn Marking.mark_between_copies(edit self, host: EntryNumber, span: Span) {
   var start = span.start
-  if @reach_by_host.get(host) is some(reach) and @finder.within_reach(reach, span) is some(found) {
+  if @within_reach(host, span) is some(found) {
     @mark_copy(host, start, found)
     start = found.end
   }
@@ -109,9 +120,9 @@ fn Marking.mark_own_text(edit self, host: EntryNumber, span: Span) {
   var rest = span
   while @finder.find_in_sentence(rest, @parts[host].stamp()?.when) is some((start, found)) {
     @mark_between_copies(host, Span { ..rest, end: start })
-    @mark_copy(host, start, found)
+    @mark_copy(host, start, found.head)
     @follow_paste(host, found)
-    rest.start = found.end
+    rest.start = found.head.end
   }
 
   @mark_between_copies(host, rest)
@@ -150,7 +161,7 @@ fn Marking.copies_below(self, index: BlockIndex, count: Size) -> List<BlockIndex
   var found = List<BlockIndex?>()
   for below in index + 1..min(index + 1 + count, @blocks.size) {
     if @entry_by_block.has(below) { break }
-    found.push(@leading_copies[below]?.original)
+    found.push(@leading_copies[below]?.head.original)
   }
 
   found
@@ -159,22 +170,22 @@ fn Marking.copies_below(self, index: BlockIndex, count: Size) -> List<BlockIndex
 fn Marking.mark_block(edit self, host: EntryNumber, index: BlockIndex) {
   block = @blocks[index]
   found = @leading_copies[index]
-  if block.is_quoted { return @mark_copy(host, block.start, found) }
+  if block.is_quoted { return @mark_copy(host, block.start, found?.head) }
   if @entry_by_block.has(index) and block.stamp is some(stamp) {
     @cuts.push(Cut { start: block.start, owner: host })
     return @mark_own_text(host, block.after_when(stamp))
   }
 
   if found is some(pasted) {
-    @mark_copy(host, block.start, pasted)
-    @expect_continuations(index, pasted.original)
+    @mark_copy(host, block.start, pasted.head)
+    @expect_continuations(index, pasted.head.original)
     @follow_paste(host, pasted)
     if block.is_led_into {
-      @follow_paste(host, @finder.find_at_head(block, :in_sentence))
+      @follow_paste(host, @finder.find_in_block(block, :in_sentence))
     }
   }
 
-  @mark_continuation(host, index, found?.end else block.start)
+  @mark_continuation(host, index, found?.head.end else block.start)
 }
 
 // The finder has to know just these entries.

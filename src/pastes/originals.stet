@@ -1,5 +1,6 @@
 // Chooses which of a cell's stamped blocks are original notes, and which are copies of those.
 import ../blocks { Block, BlockIndex }
+import ../lines
 import ../sequence
 import ../spans { Offset, Span }
 import ../stamps { Stamp }
@@ -51,7 +52,23 @@ table place_of(may_be_in_sentence: Bool, could_be_note: Bool, is_trial: Bool) ->
 // A note doesn't lead into a paste of itself.
 fn Chooser.may_be_in_sentence(self, candidate: Candidate) -> Bool {
   @blocks[candidate.block].is_led_into
-    and @finder.find(candidate.stamp, candidate.text, :in_sentence)?.original != candidate.block - 1
+    and @finder.find(candidate.stamp, candidate.text, :in_sentence)?.head.original
+      != candidate.block - 1
+}
+
+// Whether a candidate's stamp is really someone else's in a paste, as in "Told JS 02/03/2026:
+// rang", which a pattern takes for a note by "Told JS".
+fn hides_paste(candidate: Candidate, finder: Finder) -> Bool {
+  (stamp, wording, known) = (candidate.stamp, finder.wording, finder.catalog)
+  if not wording.dialect.has_patterns() or not known.knows(stamp.when) { return false }
+  block = Span { ..candidate.text, start: candidate.start }
+  as_far_as_date = wording.passage(Span { ..block, end: block.start + stamp.date_start + 1 })
+  wording.words_in(as_far_as_date).any(word => {
+    (seen, found) = finder.paste_at(word.start, block, none) else return false
+    not seen.stamp.author.is_empty()
+      and known.author_key(seen.stamp) != known.author_key(stamp)
+      and (not found.head.is_cut_short or lines.is_boundary(wording.cell, found.head.end))
+  })
 }
 
 // Goes through the candidates in one order, and returns those that aren't copies of earlier ones.
@@ -72,8 +89,7 @@ fn Chooser.originals_in(
     is_out_of_place = is_after_newer[turn] or candidate.stamp.when.time is not none
     could_be_note = not (is_below_newer[index] and is_out_of_place)
     place = place_of(@may_be_in_sentence(candidate), could_be_note, is_trial)
-    block = Span { ..candidate.text, start: candidate.start }
-    if index > 0 and @finder.hides_paste(candidate.stamp, block) { continue }
+    if index > 0 and hides_paste(candidate, @finder) { continue }
     if @finder.find(candidate.stamp, candidate.text, place) is none {
       @finder.catalog.remember(candidate.block, candidate.stamp, candidate.text)
       originals.push(index)
@@ -105,6 +121,17 @@ pub fn Chooser.copies_among(edit self, candidates: [Candidate]) -> Set<Offset> {
   starts
 }
 
+// Whether a note that's pasted whole into a text goes on past the offset `at`.
+fn reaches_past(text: Span, at: Offset, finder: Finder) -> Bool {
+  var rest = text
+  while finder.find_in_sentence(rest, none) is some((_, found)) {
+    if found.reach is some(reach) and not reach.is_cut_short and reach.end > at { return true }
+    rest.start = found.head.end
+  }
+
+  false
+}
+
 // Whether a candidate is a line of a note that's pasted whole into a sentence above it. `entries`
 // go from top to bottom.
 fn Chooser.is_in_sentence_paste(self, candidate: Candidate, entries: [BlockIndex]) -> Bool {
@@ -116,7 +143,7 @@ fn Chooser.is_in_sentence_paste(self, candidate: Candidate, entries: [BlockIndex
       block.span()
     }
 
-    not block.is_quoted and @finder.reaches_past(text, candidate.start + candidate.stamp.size)
+    not block.is_quoted and reaches_past(text, candidate.start + candidate.stamp.size, @finder)
   })
 }
 

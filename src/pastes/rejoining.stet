@@ -1,8 +1,10 @@
 // A cell is cut into blocks before anything is known of its pastes. This mends the cuts that turn
 // out to be in a paste, or in the sentence around one.
 import ../blocks { Block, BlockIndex }
+import ../lines
 import ../sequence
-import ../spans { Offset }
+import ../spans { Offset, Span }
+import ../stamps { Stamp }
 import ./copies { Finder }
 import ./originals { Candidate, Chooser, candidates_among }
 
@@ -17,6 +19,31 @@ fn could_precede(index: BlockIndex, later: BlockIndex, cut: [Block]) -> Bool {
   }
 
   false
+}
+
+// The furthest end of a line that's reached by a paste that begins in a text, of an original that
+// `may_run_on`. A paste whose author is wrapped into the `next` line's stamp may end anywhere.
+fn end_of_pastes(
+  text: Span,
+  next: Stamp,
+  finder: Finder,
+  may_run_on: fn(BlockIndex) -> Bool,
+) -> Offset? {
+  wording = finder.wording
+  wording.words_in(wording.passage(text))
+    .filter_map(word => {
+      (seen, paste) = try finder.paste_at(word.start, Span { ..text, end: wording.cell.size }, none)
+      found = paste.head
+      counts = if wording.dialect.has_patterns() and seen.start + seen.stamp.size > text.end {
+        seen.start + seen.stamp.date_start >= text.end and seen.stamp.author != next.author
+      } else {
+        lines.is_boundary(wording.cell, found.end)
+          and (found.end <= text.end or may_run_on(found.original))
+      }
+
+      if counts { found.end } else { none }
+    })
+    .max()
 }
 
 // Returns the blocks whose stamp and first word are the middle of a paste that begins above them.
@@ -35,9 +62,10 @@ fn inside_pastes(chooser: Chooser, is_quoted: Bool, copied: Set<Offset>) -> Set<
     }
 
     may_be_note = finder.wording.dialect.has_patterns() and not is_quoted and not block.is_led_into
-    end = finder.end_of_pastes(
+    end = end_of_pastes(
       text,
       stamp,
+      finder,
       original => not (may_be_note and could_precede(index, original, cut)),
     )
     paste_end = max(paste_end, end else 0)
@@ -51,7 +79,7 @@ fn inside_pastes(chooser: Chooser, is_quoted: Bool, copied: Set<Offset>) -> Set<
 fn inside_repeats(edit chooser: Chooser, candidates: [Candidate]) -> Set<Offset> {
   edit finder = chooser.finder
   for candidate in candidates {
-    if finder.find(candidate.stamp, candidate.text, :own_lines)?.end != candidate.text.end {
+    if finder.find(candidate.stamp, candidate.text, :own_lines)?.head.end != candidate.text.end {
       finder.catalog.remember(candidate.block, candidate.stamp, candidate.text)
     }
   }
@@ -61,8 +89,8 @@ fn inside_repeats(edit chooser: Chooser, candidates: [Candidate]) -> Set<Offset>
 
 // New words after a paste show which of two is the original. Without any, only their places can.
 fn is_likely_copy(block: Block, finder: Finder) -> Bool {
-  found = finder.find_at_head(block, :in_sentence_or_a_note) else return false
-  found.end < block.end
+  found = finder.find_in_block(block, :in_sentence_or_a_note) else return false
+  found.head.end < block.end
 }
 
 // Returns the blocks that begin with a paste, and tells the chooser of the likely copies.
@@ -95,7 +123,7 @@ fn inside_sentences(edit chooser: Chooser) -> Set<Offset> {
   Set.of(chooser.blocks.filter_map(block => {
     is_inside = block.is_led_into
       and copied.has(block.start)
-      and chooser.finder.find_at_head(block, :own_lines)?.end != block.end
+      and chooser.finder.find_in_block(block, :own_lines)?.head.end != block.end
     if is_inside { block.start } else { none }
   }))
 }
