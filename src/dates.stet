@@ -66,6 +66,38 @@ fn read_month_name(text: Str) -> (Int, Str)? {
   (1 + try time.month_names.find_where(name => abbreviates(word, name)), rest)
 }
 
+fn leading_separator(text: Str) -> Str? {
+  if date_separators.has(try text.get(0)) { text[..1] } else { none }
+}
+
+// A date without its year. It isn't known to be in the calendar until it has been given one.
+pub data ShortDate { month: Int, day: Int }
+
+fn ShortDate.in_year(self, year: Int) -> Date? { Date.of(year, @month, @day) }
+
+// Reads the "14/03" or "3-14" that a date starts with, and returns its separator too.
+fn read_numbered_day(text: Str, order: DateOrder) -> (ShortDate, Str, Str)? {
+  (first, after_first) = try read_number(text, [1, 2])
+  separator = try leading_separator(after_first)
+  (second, rest) = try read_number(after_first[1..], [1, 2])
+  match order {
+    :day_first => (ShortDate { month: second, day: first }, separator, rest)
+    :month_first => (ShortDate { month: first, day: second }, separator, rest)
+  }
+}
+
+// Reads the "14th March" or "Mar 14" that a date starts with.
+fn read_named_day(text: Str) -> (ShortDate, Str)? {
+  if read_day(text) is some((day, after_day)) {
+    (month, rest) = try read_month_name(skip_gap(after_day))
+    return (ShortDate { month, day }, rest)
+  }
+
+  (month, after_month) = try read_month_name(text)
+  (day, rest) = try read_day(skip_gap(after_month))
+  (ShortDate { month, day }, rest)
+}
+
 // 2026-03-14
 fn read_year_first(text: Str) -> (Date, Str)? {
   (year, after_year) = try read_number(text, [4])
@@ -77,34 +109,16 @@ fn read_year_first(text: Str) -> (Date, Str)? {
 
 // 14/03/2026 or 3-14-26
 fn read_year_last(text: Str, order: DateOrder) -> (Date, Str)? {
-  (first, after_first) = try read_number(text, [1, 2])
-  separator = try leading_separator(after_first)
-  (second, after_second) = try read_number(after_first[1..], [1, 2])
-  (year, rest) = try read_year(try after_second.strip_prefix(separator))
-  match order {
-    :day_first => (try Date.of(year, second, first), rest)
-    :month_first => (try Date.of(year, first, second), rest)
-  }
+  (short, separator, after_short) = try read_numbered_day(text, order)
+  (year, rest) = try read_year(try after_short.strip_prefix(separator))
+  (try short.in_year(year), rest)
 }
 
-fn leading_separator(text: Str) -> Str? {
-  if date_separators.has(try text.get(0)) { text[..1] } else { none }
-}
-
-// 14th March 2026 or 14-Mar-26
-fn read_day_then_name(text: Str) -> (Date, Str)? {
-  (day, after_day) = try read_day(text)
-  (month, after_month) = try read_month_name(skip_gap(after_day))
-  (year, rest) = try read_year_after_name(skip_gap(after_month))
-  (try Date.of(year, month, day), rest)
-}
-
-// Mar 14, 2026
-fn read_name_then_day(text: Str) -> (Date, Str)? {
-  (month, after_month) = try read_month_name(text)
-  (day, after_day) = try read_day(skip_gap(after_month))
-  (year, rest) = try read_year_after_name(skip_gap(after_day))
-  (try Date.of(year, month, day), rest)
+// 14th March 2026, 14-Mar-26 or Mar 14, 2026
+fn read_named_date(text: Str) -> (Date, Str)? {
+  (short, after_short) = try read_named_day(text)
+  (year, rest) = try read_year_after_name(skip_gap(after_short))
+  (try short.in_year(year), rest)
 }
 
 fn skip_weekday(text: Str) -> Str {
@@ -115,14 +129,8 @@ fn skip_weekday(text: Str) -> Str {
 // Reads a date, and the name of a weekday if one comes before it.
 pub fn read_date(text: Str, order: DateOrder) -> (Date, Str)? {
   rest = skip_weekday(text)
-  read_year_last(rest, order)
-    else read_year_first(rest)
-    else read_day_then_name(rest)
-    else read_name_then_day(rest)
+  read_year_last(rest, order) else read_year_first(rest) else read_named_date(rest)
 }
-
-// A date without its year.
-pub data ShortDate { month: Int, day: Int }
 
 const some_leap_year = 2024
 const most_years_between_leap_years = 8
@@ -130,45 +138,26 @@ const most_years_between_leap_years = 8
 // A short date may be this long before its job opened.
 const days_of_grace = 30
 
-fn short_date(month: Int, day: Int) -> ShortDate? {
-  Date.of(some_leap_year, month, day).map(_ => ShortDate { month, day })
-}
-
 // 14/03, but not the start of 14/03/2026
 fn read_short_numbers(text: Str, order: DateOrder) -> (ShortDate, Str)? {
-  (first, after_first) = try read_number(text, [1, 2])
-  separator = try leading_separator(after_first)
-  (second, rest) = try read_number(after_first[1..], [1, 2])
-  if rest.strip_prefix(separator) is some(more)
-      and more.get(0) is some('0'..='9')
-      and read_time(more) is none {
-    return none
-  }
-
-  match order {
-    :day_first => (try short_date(second, first), rest)
-    :month_first => (try short_date(first, second), rest)
-  }
+  (short, separator, rest) = try read_numbered_day(text, order)
+  has_year = rest.strip_prefix(separator) is some(more)
+    and more.get(0) is some('0'..='9')
+    and read_time(more) is none
+  if has_year { none } else { (short, rest) }
 }
 
-// 14th March or Mar 14
+// 14th March or Mar 14, but not the start of 14 Mar 2026
 fn read_short_name(text: Str) -> (ShortDate, Str)? {
-  if read_month_name(text) is some((month, after_month)) {
-    (day, rest) = try read_day(skip_gap(after_month))
-    return (try short_date(month, day), rest)
-  }
-
-  (day, after_day) = try read_day(text)
-  (month, rest) = try read_month_name(skip_gap(after_day))
-  (try short_date(month, day), rest)
+  (short, rest) = try read_named_day(text)
+  if read_year_after_name(skip_gap(rest)) is none { (short, rest) } else { none }
 }
 
 // Reads a date that has no year, and the name of a weekday if one comes before it.
 pub fn read_short_date(text: Str, order: DateOrder) -> (ShortDate, Str)? {
   start = skip_weekday(text)
-  if read_short_numbers(start, order) is some(found) { return found }
-  (short, rest) = try read_short_name(start)
-  if read_year_after_name(skip_gap(rest)) is none { (short, rest) } else { none }
+  (short, rest) = try (read_short_numbers(start, order) else read_short_name(start))
+  if short.in_year(some_leap_year) is none { none } else { (short, rest) }
 }
 
 // The first time that this day comes round, on or after a day number.
@@ -230,18 +219,36 @@ fn read_half_day(text: Str) -> (Int, Str)? {
   }
 }
 
+// The numbers of a time, before any "am" or "pm" is known.
+data ClockFace { hour: Int, minute: Int?, second: Int? }
+
+// Reads "14", "14:05" or "14:05:30".
+fn read_clock_face(text: Str) -> (ClockFace, Str)? {
+  (hour, after_hour) = try read_number(text, [1, 2])
+  (minute, after_minute) = read_sixtieths(after_hour)
+    else return (ClockFace { hour, minute: none, second: none }, after_hour)
+  (second, rest) = read_sixtieths(after_minute)
+    else return (ClockFace { hour, minute, second: none }, after_minute)
+  (ClockFace { hour, minute, second }, rest)
+}
+
+// The time that it shows if `rest` starts with "am" or "pm".
+fn ClockFace.in_twelve_hours(self, rest: Str) -> (TimeOfDay, Str)? {
+  if not 1 <= @hour <= 12 { return none }
+  (first_hour, after_half) = try read_half_day(skip_spaces(rest))
+  (try TimeOfDay.of(first_hour + @hour % 12, @minute else 0, @second else 0), after_half)
+}
+
+// The time that it shows by itself. Without minutes, it's only a number.
+fn ClockFace.in_twenty_four_hours(self, rest: Str) -> (TimeOfDay, Str)? {
+  (try TimeOfDay.of(@hour, try @minute, @second else 0), rest)
+}
+
 // Reads the time that follows a date, as in " 14:05", "T14:05:30" or ", at 2pm".
 pub fn read_time(text: Str) -> (TimeOfDay, Str)? {
   start = skip_spaces(text.trim_prefix(",").trim_prefix("T")).trim_prefix("at ")
-  (hour, after_hour) = try read_number(start, [1, 2])
-  (minute, after_minute) = read_sixtieths(after_hour) else (0, after_hour)
-  (second, rest) = read_sixtieths(after_minute) else (0, after_minute)
-  if 1 <= hour <= 12 and read_half_day(skip_spaces(rest)) is some((first_hour, after_half)) {
-    return (try TimeOfDay.of(first_hour + hour % 12, minute, second), after_half)
-  }
-
-  if after_minute.size == after_hour.size { return none }
-  (try TimeOfDay.of(hour, minute, second), rest)
+  (face, rest) = try read_clock_face(start)
+  face.in_twelve_hours(rest) else face.in_twenty_four_hours(rest)
 }
 
 // Skips the ".123" of 14:30:05.123.
@@ -264,28 +271,18 @@ fn skip_zone(text: Str) -> Str? {
 // Every way to read the time in a stamp, with the fullest first. A fraction of a second and a zone
 // are skipped. Only what comes next can tell whether the "PM" of "2:30 PM" is somebody's initials.
 pub fn time_readings(text: Str) -> List<(TimeOfDay, Str)> {
-  (hour, after_hour) = read_number(text, [1, 2]) else return []
-  (minute, after_minute) = read_sixtieths(after_hour) else (0, after_hour)
-  (second, after_second) = read_sixtieths(after_minute) else (0, after_minute)
-  after_fraction = if after_second.size < after_minute.size {
-    skip_fraction(after_second)
-  } else {
-    none
-  }
-
-  rest = after_fraction else after_second
-
-  var hours = List<(Int, Str)>()
-  if 1 <= hour <= 12 and read_half_day(skip_spaces(rest)) is some((first_hour, after_half)) {
-    hours.push((first_hour + hour % 12, after_half))
-  }
-
-  if after_minute.size < after_hour.size { hours.push((hour, rest)) }
-  if after_fraction is not none { hours.push((hour, after_second)) }
+  (face, after_face) = read_clock_face(text) else return []
+  after_fraction = if face.second is none { none } else { skip_fraction(after_face) }
+  rest = after_fraction else after_face
+  ways = [
+    face.in_twelve_hours(rest),
+    face.in_twenty_four_hours(rest),
+    if after_fraction is none { none } else { face.in_twenty_four_hours(after_face) },
+  ]
 
   var readings = List<(TimeOfDay, Str)>()
-  for (full_hour, after) in hours {
-    clock = TimeOfDay.of(full_hour, minute, second) else continue
+  for way in ways {
+    (clock, after) = way else continue
     if skip_zone(after) is some(after_zone) { readings.push((clock, after_zone)) }
     readings.push((clock, after))
   }
