@@ -13,7 +13,6 @@ import ./history { History, Job, Settings }
 import ./inputs
 import ./markers { Marker }
 import ./patterns { Pattern }
-import ./phrases { Phrases }
 import ./summary
 
 // Breaks the notes in a maintenance export into dated events, and counts the days that each job
@@ -76,29 +75,22 @@ fn read_marker(text: Str) -> Marker {
   Marker.of(text) else fail Failure.bad_input("--line-break can't be empty")
 }
 
-fn read_phrases(path: Path, name: Str) -> Phrases {
+// Reads and decodes a file, and has `parse` make sense of it. Every message names the file.
+fn read_input<T: Owned>(
+  file: cli.File,
+  parse: fn(Str, edit List<Text>) -> T fails inputs.Unusable,
+) -> T {
   var warnings = List<Text>()
-  bytes = io.read(path) catch e { fail Failure.bad_input("{e.unquoted()}") }
-  phrases = inputs.read_phrases(inputs.decode(bytes, edit warnings)) catch e {
-    fail Failure.bad_input("{name}: {e.message}")
-  }
-
-  for warning in warnings { tell("{name}: {warning}") }
-  phrases
-}
-
-fn read_jobs(path: Path, name: Str, columns: inputs.Columns, line_breaks: [Marker]) -> List<Job> {
-  var warnings = List<Text>()
-  bytes = io.read(path) catch e { fail Failure.bad_input("{e.unquoted()}") }
-  jobs = {
+  bytes = io.read(file.path()) catch e { fail Failure.bad_input("{e.unquoted()}") }
+  parsed = {
     text = inputs.decode(bytes, edit warnings)
-    inputs.read_jobs(text, columns, edit warnings, line_breaks)
+    parse(text, edit warnings)
   } catch e {
-    fail Failure.bad_input("{name}: {e.message}")
+    fail Failure.bad_input("{file.text()}: {e.message}")
   }
 
-  for warning in warnings { tell("{name}: {warning}") }
-  jobs
+  for warning in warnings { tell("{file.text()}: {warning}") }
+  parsed
 }
 
 fn today() -> Date {
@@ -150,7 +142,7 @@ fn write(text: Str, options: Options) {
 fn run(options: Options) -> u8 {
   given = options.stamp.map(each => read_pattern(each.text()))
   line_breaks = options.line_break.map(each => read_marker(each.text()))
-  phrases = read_phrases(options.phrases.path(), options.phrases.text())
+  phrases = read_input(options.phrases, (text, edit _warnings) => inputs.read_phrases(text))
   columns = inputs.Columns {
     job: options.job_column,
     notes: options.notes_column,
@@ -158,7 +150,10 @@ fn run(options: Options) -> u8 {
     closed: options.closed_column,
   }
 
-  jobs = read_jobs(options.export.path(), options.export.text(), columns, line_breaks)
+  jobs = read_input(options.export, (text, edit warnings) => {
+    inputs.read_jobs(text, columns, edit warnings, line_breaks)
+  })
+
   order = (options.date_order else date_order.infer(jobs, given, phrases)) catch unclear {
     fail Failure.bad_input("{options.export.text()}: {unclear.message}, so give --date-order")
   }
