@@ -8,28 +8,29 @@ pub type Refusal = no_words | contradicts(Phrase)
 
 fn Phrase.is_question(self) -> Bool { @text.ends_with("?") }
 
-type Pattern { keys: List<Text>, starts_clause: List<Bool>, phrase: Phrase }
-pub type Phrases { by_last_word: Map<Text, List<Pattern>>, most_words: Size = 0 }
+// A phrase of the table, with the keys of its words.
+type KeyedPhrase { keys: List<Text>, starts_clause: List<Bool>, phrase: Phrase }
+pub type Phrases { by_last_word: Map<Text, List<KeyedPhrase>>, most_words: Size = 0 }
 
 pub fn Phrases.new() -> Phrases { Phrases { by_last_word: Map() } }
 
 pub fn Phrases.add(edit self, phrase: Phrase) {
   keys = words.keys(phrase.text)
   last = keys.last() else fail Refusal.no_words
-  edit patterns = @by_last_word.get_or_insert(last, [])
-  for known in patterns {
+  edit ending_alike = @by_last_word.get_or_insert(last, [])
+  for known in ending_alike {
     if known.keys == keys and known.phrase.status != phrase.status {
       fail Refusal.contradicts(known.phrase)
     }
   }
 
   starts_clause = words.split(phrase.text).map(word => word.gap == :clause)
-  patterns.push(Pattern { keys, starts_clause, phrase })
+  ending_alike.push(KeyedPhrase { keys, starts_clause, phrase })
   @most_words = max(@most_words, keys.size)
 }
 
 // A phrase runs across a full stop or a comma only where it has one itself.
-fn Pattern.ends(self, note: [Word]) -> Bool {
+fn KeyedPhrase.ends(self, note: [Word]) -> Bool {
   if @keys.size > note.size { return false }
   for index, word in note.last_items(@keys.size) {
     if word.key != @keys[index] { return false }
@@ -112,11 +113,11 @@ fn is_asked(text: Str, note: [Word], index: Size) -> Bool {
 
 // Returns the longest phrase that these words end with, and the position of its first word.
 fn Phrases.at_end_of(self, note: [Word], only_questions: Bool = false) -> (Phrase, Size)? {
-  patterns = try @by_last_word.get((try note.last()).key)
-  matches = patterns.filter(
-    pattern => pattern.ends(note) and (pattern.phrase.is_question() or not only_questions)
+  ending_alike = try @by_last_word.get((try note.last()).key)
+  matches = ending_alike.filter(
+    known => known.ends(note) and (known.phrase.is_question() or not only_questions)
   )
-  longest = try matches.max_by(pattern => pattern.keys.size)
+  longest = try matches.max_by(known => known.keys.size)
   (longest.phrase, note.size - longest.keys.size)
 }
 
@@ -140,8 +141,11 @@ pub fn Phrases.last_in(self, text: Str) -> Phrase? {
 
 // Moves a cut between two words back, if it would split a phrase or part one from its hedge.
 pub fn Phrases.cut_before(self, note: [Word], cut: Size) -> Size {
+  // A hedge before the cut reaches its phrase through fillers, as in "not yet been fully booked".
+  // Nobody uses one twice in a run, so this allows for each of them and then the longest phrase.
+  most_words_ahead = fillers.size + @most_words
   var earliest = cut
-  for index in cut..min(cut + fillers.size + @most_words, note.size) {
+  for index in cut..min(cut + most_words_ahead, note.size) {
     (_, start) = @at_end_of(note[..index + 1]) else continue
     earliest = min(earliest, hedge_of(note, start) else start)
   }
