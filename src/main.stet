@@ -75,21 +75,22 @@ fn read_marker(text: Str) -> Marker {
   Marker.of(text) else fail Failure.bad_input("--line-break can't be empty")
 }
 
-// Reads and decodes a file, and has `parse` make sense of it. Every message names the file.
+// Reads and decodes a file, and has `parse` make sense of it. Every message has its `name`.
 fn read_input<T: Owned>(
-  file: cli.File,
+  path: Path,
+  name: Str,
   parse: fn(Str, edit List<Text>) -> T fails inputs.Unusable,
 ) -> T {
   var warnings = List<Text>()
-  bytes = io.read(file.path()) catch e { fail Failure.bad_input("{e.unquoted()}") }
+  bytes = io.read(path) catch e { fail Failure.bad_input("{e.unquoted()}") }
   parsed = {
     text = inputs.decode(bytes, edit warnings)
     parse(text, edit warnings)
   } catch e {
-    fail Failure.bad_input("{file.text()}: {e.message}")
+    fail Failure.bad_input("{name}: {e.message}")
   }
 
-  for warning in warnings { tell("{file.text()}: {warning}") }
+  for warning in warnings { tell("{name}: {warning}") }
   parsed
 }
 
@@ -142,7 +143,10 @@ fn write(text: Str, options: Options) {
 fn run(options: Options) -> u8 {
   given = options.stamp.map(each => read_pattern(each.text()))
   line_breaks = options.line_break.map(each => read_marker(each.text()))
-  phrases = read_input(options.phrases, (text, edit _warnings) => inputs.read_phrases(text))
+  phrases = read_input(options.phrases.path(), options.phrases.text(), (text, edit _warnings) => {
+    inputs.read_phrases(text)
+  })
+
   columns = inputs.Columns {
     job: options.job_column,
     notes: options.notes_column,
@@ -150,7 +154,7 @@ fn run(options: Options) -> u8 {
     closed: options.closed_column,
   }
 
-  jobs = read_input(options.export, (text, edit warnings) => {
+  jobs = read_input(options.export.path(), options.export.text(), (text, edit warnings) => {
     inputs.read_jobs(text, columns, edit warnings, line_breaks)
   })
 
