@@ -53,8 +53,11 @@ fn read_day(text: Str) -> (Int, Str)? {
   (day, if suffix.lower_ascii() is "st" | "nd" | "rd" | "th" { after_suffix } else { rest })
 }
 
+// This is asked of most words in a cell, and the first letter is the quickest way to rule one out.
 fn abbreviates(word: Str, name: Str) -> Bool {
-  word.size >= 3 and name.first_bytes(word.size).equals_no_case_ascii(word)
+  word.size >= 3
+    and word[0].lower_ascii() == name[0].lower_ascii()
+    and name.first_bytes(word.size).equals_no_case_ascii(word)
 }
 
 pub fn is_weekday(word: Str) -> Bool { weekdays.any(name => abbreviates(word, name)) }

@@ -44,7 +44,8 @@ fn find_match_starts(cell: Str, dialect: Dialect, all: [Word]) -> Map<Offset, Li
 
 pub fn Wording.new(cell: Str, dialect: Dialect, cut: [Block]) -> Wording {
   // Without its last word, "On 10/03/2026 JS wrote:" has the stamp of the note that it introduces.
-  compared = words.split(cell).filter(word => not cell[word.start..].starts_with("wrote:"))
+  var compared = words.split(cell)
+  compared.retain(word => not cell[word.start..].starts_with("wrote:"))
   match_starts = find_match_starts(cell, dialect, compared)
   lines_in_doubt = Map.of(cut.filter(block => block.needs_copy_above), block => {
     (block.start, block.stamp?.when else panic("a match has a stamp"))
