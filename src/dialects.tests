@@ -1,5 +1,5 @@
-import ./doubts
 import ./history
+import ./outcomes
 import ./samples { Scrap }
 
 // Each entry or copy, with an entry's day, author and phrase.
@@ -235,9 +235,8 @@ test "whatever the cell holds, an entry keeps the whole of its stamp" (scraps: L
     [`{date} {author}`, `£{date}`],
   )
   job = samples.job([scraps.map(scrap => scrap.text).join("")])
-  settings = samples.stamped(patterns)
-  story = history.of(job, settings)
-  expect doubts.about(job, story, settings).size == story.events.size
+  (story, found) = outcomes.examined(job, samples.stamped(patterns))
+  expect found.size == story.events.size
   for event in story.events {
     :stamped(stamp, start) = event.part.kind else continue
     expect event.part.spans[0].start <= start and start + stamp.size <= event.part.spans[0].end

@@ -1,9 +1,7 @@
+import ./outcomes { doubts_about }
 import ./samples
 
-fn doubts_in(lines: [Str]) -> List<Doubt> {
-  job = samples.job(lines)
-  about(job, history.of(job, samples.settings()), samples.settings()).flat_map(doubts => doubts)
-}
+fn doubts_in(lines: [Str]) -> List<Doubt> { doubts_about(samples.job(lines)) }
 
 const parts = "10/03/2026 JS: awaiting parts"
 const access = "10/03/2026 AB: no access"
@@ -93,8 +91,7 @@ test "a note isn't doubted for following one with no full stop" {
 }
 
 fn doubts_with(patterns: [Str], job: Job) -> List<Doubt> {
-  settings = samples.stamped(patterns)
-  about(job, history.of(job, settings), settings).flat_map(doubts => doubts)
+  doubts_about(job, samples.stamped(patterns))
 }
 
 // The doubts about a note that goes on with this text.

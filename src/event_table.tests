@@ -1,4 +1,5 @@
 import random
+import ./outcomes { days_waiting_on }
 import ./samples { Scrap }
 import ./staff
 
@@ -9,8 +10,8 @@ fn table_for(
 ) -> List<Row> {
   reading = markers.read(exported.notes, line_breaks)
   job = Job { ..exported, notes: reading.text, shifts: reading.shifts }
-  story = history.of(job, settings)
-  rows(job, story, doubts.about(job, story, settings))
+  (story, found) = outcomes.examined(job, settings)
+  rows(job, story, found)
 }
 
 test "the table accounts for every character and every day" (scraps: List<Scrap>, noise: Text) {
@@ -39,10 +40,6 @@ test "the table accounts for every character and every day" (scraps: List<Scrap>
   expect ending.tenant_days == days_waiting_on("tenant", table)
   expect ending.office_days == days_waiting_on("office", table)
   expect ending.contractor_days == days_waiting_on("contractor", table)
-}
-
-fn days_waiting_on(party: Str, table: [Row]) -> Int {
-  table.filter(row => row.waiting_on == party).filter_map(row => row.days).sum()
 }
 
 // Writes some of a cell's breaks as a marker, or as a marker and the break. A real break straight

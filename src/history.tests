@@ -1,39 +1,31 @@
 import ./doubts
+import ./outcomes { after_end, cut_short, entries_of, may_be_mention, may_be_stamp, outcome }
 import ./samples { job }
 import ./staff
-
-fn outcome(sample: Job) -> Text {
-  match of(sample, samples.settings()).days {
-    :not_counted(problem) => problem.name
-    :counted(open) => {
-      totals = open.account.totals
-      state = if open.is_closed { "closed" } else { "open" }
-      "{open.opened.day}-{open.ended.day} {state}: {totals.tenant} {totals.office} {totals.contractor}"
-    }
-  }
-}
 
 const parts = "03/03/2026 JS: awaiting parts"
 const done = "10/03/2026 JS: job done"
 
-expect outcome(job([])) == "1-31 open: 0 30 0"
-expect outcome(job(["awaiting parts"])) == "1-31 open: 0 30 0"
-expect outcome(job([parts, "10/03/2026 JS: chased"])) == "1-31 open: 0 2 28"
-expect outcome(job([parts, "10/03/2026 No Access - left card"])) == "1-31 open: 21 2 7"
+expect outcome(job([])) == "office 0/30/0"
+expect outcome(job(["awaiting parts"])) == "office 0/30/0 no stamp covers this text"
+expect outcome(job([parts, "10/03/2026 JS: chased"])) == "contractor 0/2/28"
+expect outcome(job([parts, "10/03/2026 No Access - left card"])) == "tenant 21/2/7 {may_be_mention}"
 
 test "the notes stand in for dates that the export leaves blank" {
   expect outcome(job([parts, done, "12/03/2026 AB: job done, paid"], opened: ""))
-    == "3-10 closed: 0 0 7"
-  expect outcome(job([parts, done], closed: "15/03/2026")) == "1-15 closed: 0 7 7"
-  expect outcome(job([parts, done, "12/03/2026 AB: leaks again, no access"])) == "1-31 open: 19 4 7"
+    == "closed 2026-03-10 0/0/7 {after_end}"
+  expect outcome(job([parts, done], closed: "15/03/2026")) == "closed 2026-03-15 0/7/7"
+  expect outcome(job([parts, done, "12/03/2026 AB: leaks again, no access"])) == "tenant 19/4/7"
 }
 
 test "a job whose dates make no sense isn't counted" {
-  expect outcome(job([parts], opened: "soon")) == "unreadable_opening"
-  expect outcome(job([parts], closed: "31/02/2026")) == "unreadable_closing"
-  expect outcome(job([], opened: " ")) == "no_opening"
-  expect outcome(job([], closed: "28/02/2026")) == "closed_before_opening"
-  expect outcome(job([], opened: "01/04/2026")) == "opened_after_as_of"
+  expect outcome(job([parts], opened: "soon")) == "not counted: its opening date can't be read"
+  expect outcome(job([parts], closed: "31/02/2026"))
+    == "not counted: its closing date can't be read"
+  expect outcome(job([], opened: " "))
+    == "not counted: it has no opening date, and no stamped entry"
+  expect outcome(job([], closed: "28/02/2026")) == "not counted: it closed before it opened"
+  expect outcome(job([], opened: "01/04/2026")) == "not counted: it opened after the --as-of date"
 }
 
 test "a paste that stops short inside a sentence doesn't bring its phrase back" {
@@ -42,7 +34,7 @@ test "a paste that stops short inside a sentence doesn't bring its phrase back" 
     "05/03/2026 AB: no access",
     "08/03/2026 CD: as noted 02/03/2026 JS: Boiler dead. Awaiting parts. Will chase",
   ]
-  expect outcome(job(cell)) == "1-31 open: 26 1 3"
+  expect outcome(job(cell)) == "tenant 26/1/3 {cut_short}"
 }
 
 test "nor does one that stops after a phrase of one word, with no author" {
@@ -91,8 +83,9 @@ test "nor do they where patterns say what a stamp is" (script: staff.Script, see
 test "a pasted note neither closes a job nor opens it again" {
   paste = each("\n", "\n> ", " see ")
   reopened = "12/03/2026 AB: no access"
-  expect outcome(job([parts, done, "15/03/2026 CD: paid{paste}{parts}"])) == "1-10 closed: 0 2 7"
-  expect outcome(job([done, reopened, "15/03/2026 CD: rang{paste}{done}"])) == "1-31 open: 19 11 0"
+  expect outcome(job([parts, done, "15/03/2026 CD: paid{paste}{parts}"]))
+    == "closed 2026-03-10 0/2/7 {after_end}"
+  expect outcome(job([done, reopened, "15/03/2026 CD: rang{paste}{done}"])) == "tenant 19/11/0"
 }
 
 test "a note that says the job couldn't be done doesn't close it" {
@@ -109,22 +102,22 @@ test "a no that answers something else doesn't cancel the next phrase" {
     "asked, she said no -\nawaiting parts",
     "urgent or not: awaiting parts",
   )
-  expect outcome(job(["03/03/2026 JS: {note}"])) == "1-31 open: 0 2 28"
+  expect outcome(job(["03/03/2026 JS: {note}"])) == "contractor 0/2/28"
 }
 
 test "a note at 2:30 p.m. comes after one at 9:30 a.m." {
   cell = ["05/03/2026 9:30 a.m. AB: no access", "05/03/2026 2:30 p.m. AB: awaiting parts"]
-  expect outcome(job(cell)) == "1-31 open: 0 4 26"
+  expect outcome(job(cell)) == "contractor 0/4/26"
 }
 
 test "a time isn't taken for the year that a date lacks" {
   yearless = each("5 Mar 0930 AB: chased", "5 Mar 11AM AB: chased")
-  expect outcome(job([parts, yearless], opened: "")) == "3-31 open: 0 0 28"
+  expect outcome(job([parts, yearless], opened: "")) == "contractor 0/0/28 {may_be_stamp}"
 }
 
 test "a note that begins with a heading doesn't swallow the unsigned ones beneath it" {
   cell = ["06/03/2026 - Update: chased", "05/03/2026 - no access", "02/03/2026 - awaiting parts"]
-  expect outcome(job(cell)) == "1-31 open: 26 1 3"
+  expect outcome(job(cell)) == "tenant 26/1/3 {may_be_mention}"
 }
 
 test "a quotation that stops at a word such as from doesn't swallow the next note" {
@@ -134,13 +127,13 @@ test "a quotation that stops at a word such as from doesn't swallow the next not
     "> {parts} from",
     "12/03/2026 JS: no access",
   ]
-  expect outcome(job(cell)) == "1-31 open: 19 2 9"
+  expect outcome(job(cell)) == "tenant 19/2/9 {cut_short}"
 }
 
 test "pastes that are run together on one line are all copies" {
   access = "03/03/2026 AB: no access"
   expect outcome(job([parts, access, "09/03/2026 CD: history", "{parts} {access}"]))
-    == "1-31 open: 28 2 0"
+    == "tenant 28/2/0"
 }
 
 test "a paste that's introduced as in an email, with a comma, is a copy" {
@@ -151,7 +144,7 @@ test "a paste that's introduced as in an email, with a comma, is a copy" {
     "On 03/03/2026, JS wrote:",
     "awaiting parts",
   ]
-  expect outcome(job(cell)) == "1-31 open: 26 2 2"
+  expect outcome(job(cell)) == "tenant 26/2/2"
 }
 
 // An unsigned note that may paste an earlier one's own words, or all that it added.
@@ -192,9 +185,8 @@ test "with a pattern, a whole paste neither hides an unsigned note nor adds one"
   grows_upward: Bool,
   is_year_first: Bool,
 ) {
-  story =
-    of(job(unsigned_cell(written, grows_upward, is_year_first)), samples.stamped([`{date} -`]))
-  entries = story.events.filter(event => event.part.kind is not :pasted(_))
+  cell = unsigned_cell(written, grows_upward, is_year_first)
+  entries = entries_of(job(cell), samples.stamped([`{date} -`]))
   expect entries.map(event => event.phrase?.status) == written.map(note => some(note.status))
   for index, entry in entries { expect entry.stamp()?.when.date == samples.march(index + 2) }
 }
@@ -231,16 +223,13 @@ fn bare_patterns(has_times: Bool) -> List<Text> {
 
 // The day and the phrase of each entry, and then any checks on how they were read.
 fn reading(lines: [Text], patterns: [Text]) -> (List<(Int?, Status?)>, List<doubts.Doubt>) {
-  (sample, settings) = (job(lines), samples.stamped(patterns))
-  story = of(sample, settings)
+  (story, found) = outcomes.examined(job(lines), samples.stamped(patterns))
   entries = story.events.filter(event => event.part.kind is not :pasted(_))
   (
     entries.map(
       event => (event.stamp().map(stamp => Int(stamp.when.date.day)), event.phrase?.status)
     ),
-    doubts.about(sample, story, settings)
-      .flat_map(found => found)
-      .filter(doubt => doubt != :after_end),
+    found.flat_map(each => each).filter(doubt => doubt != :after_end),
   )
 }
 

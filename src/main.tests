@@ -2,6 +2,7 @@
 import server/scenarios {
   CommandResult, check_all_or_nothing, check_concurrent, read_file, run_command, write_file,
 }
+import ./outcomes { outcome_in }
 
 const export: [u8] = embed "../examples/export.csv"
 const phrase_table: [u8] = embed "../examples/phrases.csv"
@@ -171,6 +172,17 @@ fn run_on(rows: Str, options: Str) -> CommandResult {
   write_file("export.csv", "job,opened,closed,notes\n{rows}\n")
   write_file("phrases.csv", owners_phrases)
   run_command("{usual} {options}")
+}
+
+// The table from a run that has nothing to report.
+fn printed(outcome: CommandResult) -> Text {
+  expect (outcome.exit_code, outcome.stderr.trim()) == (0, "")
+  outcome.stdout
+}
+
+// That table's lines, without its header.
+fn rows_of(outcome: CommandResult) -> List<Text> {
+  printed(outcome).lines()[1..].map(line => "{line}")
 }
 
 test "patterns give each entry its date, time and author" with scenarios {
@@ -370,12 +382,6 @@ test "a pattern that matches a line gets no warning, even if another wins" with 
   })
 }
 
-// The table without its header, from a run that has nothing to report.
-fn rows_of(outcome: CommandResult) -> List<Text> {
-  expect (outcome.exit_code, outcome.stderr.trim()) == (0, "")
-  outcome.stdout.lines()[1..].map(line => "{line}")
-}
-
 test "each --line-break is a line break, and so is a real one" with scenarios {
   with_tool(() => {
     rows = """
@@ -482,19 +488,16 @@ test "an unsigned note is an entry beneath a whole copy, even one that ends in o
   })
 }
 
-// For the job with each cell: who it waits on or when it closed, the days of the tenant, the office
-// and the contractor, and any checks.
-fn outcomes(cells: [Text], options: Str = "") -> List<Text> {
+// The outcome of a job with each cell.
+fn outcomes_of(cells: [Text], options: Str = "") -> List<Text> {
   rows = cells.map(cell => "R,01/03/2026,,\"{cell.replace("\"", "\"\"")}\"").join("\n")
-  rows_of(run_on(rows, "--date-order day-first --summary {options}")).map(line => {
-    row = line.split(',').list()
-    "{row[3]}{row[4]} {row[6..9].join("/")} {row[9]}".trim()
-  })
+  table = printed(run_on(rows, "--date-order day-first --summary {options}"))
+  csv.decode<summary.Row>(table, ',').map(row => outcome_in(row))
 }
 
 // The outcomes of jobs that have one note on the 2nd, and each of some others on the 9th.
 fn outcomes_after(first: Str, notes: [Str]) -> List<Text> {
-  outcomes(notes.map(note => "02/03/2026 JS: {first}\n09/03/2026 AB: {note}"))
+  outcomes_of(notes.map(note => "02/03/2026 JS: {first}\n09/03/2026 AB: {note}"))
 }
 
 test "a question doesn't close a job, or change who it waits on" with scenarios {
@@ -507,7 +510,7 @@ test "a question doesn't close a job, or change who it waits on" with scenarios 
       "No access can we try Friday?",
     ]
     expect outcomes_after("Booked.", others)
-      == ["tenant 22/1/7", "2026-03-09 0/1/7", "tenant 22/1/7"]
+      == ["tenant 22/1/7", "closed 2026-03-09 0/1/7", "tenant 22/1/7"]
     expect outcomes_after("No access.", ["Asked Acme, any news?"]) == ["contractor 7/1/22"]
   })
 }
@@ -547,12 +550,12 @@ test "the full stop of Tues. or a.m. doesn't let a wrapped date start an entry" 
       "02/03/2026 JS: Offered a visit on Tues.\n17/03/2026 - awaiting tenant.",
       "02/03/2026 JS: Offered a visit at 9 a.m.\n17/03/2026 - awaiting tenant.",
     ]
-    expect outcomes(cells) == List.filled(2, "tenant 29/1/0 a date in this text may be a stamp")
+    expect outcomes_of(cells) == List.filled(2, "tenant 29/1/0 a date in this text may be a stamp")
     notes: List<Text> = [
       "02/03/2026 JS: Booked for Tues.\n09/03/2026 AB: No access.",
       "02/03/2026 - Booked for Tues.\n09/03/2026 - No access.",
     ]
-    expect outcomes(notes) == List.filled(2, "tenant 22/1/7")
+    expect outcomes_of(notes) == List.filled(2, "tenant 22/1/7")
   })
 }
 
@@ -563,7 +566,7 @@ test "a note may begin with a paste" with scenarios {
       05/03/2026 10:00 No access.
       20/03/2026 11:00 02/03/2026 09:00 Awaiting parts. {words}
       """)
-    expect outcomes(cells, each("", `--stamp '{date} {time}'`))
+    expect outcomes_of(cells, each("", `--stamp '{date} {time}'`))
       == ["contractor 15/1/14", "tenant 26/1/3"]
   })
 }
@@ -582,7 +585,7 @@ test "a note that holds a paste doesn't count again when it's pasted into a sent
       Awaiting parts.
       """
     options = each("", `--stamp '{date} {initials}:'`)
-    expect outcomes([cell, "{cell}\nNow awaiting approval."], options)
+    expect outcomes_of([cell, "{cell}\nNow awaiting approval."], options)
       == ["tenant 22/3/5", "office 3/22/5"]
   })
 }

@@ -1,5 +1,5 @@
 import unicode
-import ./history
+import ./outcomes { entries_of }
 import ./samples { Scrap }
 import ./stamps
 
@@ -259,9 +259,8 @@ test "however unedited notes are pasted, they add no entry and no phrase" (
   paste = laid_out(layout, sources.map(source => originals[source]))
   lines = originals.map(note => note.line()) + ["20/03/2026 CD: chased{paste}"]
   job = samples.job(if grows_upward { lines.reversed() } else { lines })
-  entries =
-    history.of(job, samples.settings()).events.filter(event => event.part.kind is not :pasted(_))
-  expect entries.map(event => "{event.phrase?.text else "-"}").join(", ") == "{said.join(", ")}, -"
+  expect entries_of(job).map(event => "{event.phrase?.text else "-"}").join(", ")
+    == "{said.join(", ")}, -"
 }
 
 type LastWord = on | see | to | be | until | booked | her | today
@@ -285,9 +284,7 @@ test "whatever word comes before it, a paste adds no entry and no phrase" (
   again = each("\n", " ") + host + if is_in_sentence { new_words } else { "" }
   lines = originals.map(note => note.line()) + [host + new_words, "25/03/2026 EF: paid, see{again}"]
   job = samples.job(if grows_upward { lines.reversed() } else { lines })
-  entries =
-    history.of(job, samples.settings()).events.filter(event => event.part.kind is not :pasted(_))
-  expect entries.map(event => "{event.phrase?.text else "-"}").join(", ")
+  expect entries_of(job).map(event => "{event.phrase?.text else "-"}").join(", ")
     == "{said.join(", ")}, job done, -"
 }
 

@@ -22,6 +22,25 @@ pub fn settings() -> Settings {
   Settings { phrases: table, order: :day_first, as_of: march(31) }
 }
 
+const owners_table: List<(Text, Status)> = [
+  ("awaiting tenant", :tenant),
+  ("no access", :tenant),
+  ("quote received", :office),
+  ("awaiting parts", :contractor),
+  ("awaiting quote", :contractor),
+  ("quote approved", :contractor),
+  ("booked", :contractor),
+  ("job complete", :closed),
+  ("completed", :closed),
+]
+
+pub fn owners_settings(more_phrases: [Phrase] = []) -> Settings {
+  var table = Phrases()
+  for (text, status) in owners_table { table.add(Phrase { text, status }) }
+  for phrase in more_phrases { table.add(phrase) }
+  Settings { ..settings(), phrases: table }
+}
+
 pub fn stamped(texts: [Str]) -> Settings {
   Settings { ..settings(), patterns: texts.map(text => patterns.parse(text)) }
 }

@@ -1,12 +1,8 @@
 import ./event_table
-import ./phrases { Phrase, Phrases, Status }
+import ./outcomes { days_waiting_on, may_be_mention, may_be_stamp, owners_outcome, summarized }
+import ./phrases { Phrase }
 import ./samples { Scrap }
 import ./staff
-
-fn summarized(job: Job) -> Row {
-  story = history.of(job, samples.settings())
-  row(job, story, doubts.about(job, story, samples.settings()))
-}
 
 test "notes from after the --as-of date don't say who a job is waiting on" {
   summary = summarized(samples.job([
@@ -52,14 +48,8 @@ fn read_off(table: [event_table.Row]) -> Row {
   }
 }
 
-fn days_waiting_on(party: Str, table: [event_table.Row]) -> Int {
-  table.filter(each => each.waiting_on == party).filter_map(each => each.days).sum()
-}
-
 fn checked_summary(job: Job, as_of: Date) -> Row {
-  settings = history.Settings { ..samples.settings(), as_of }
-  story = history.of(job, settings)
-  found = doubts.about(job, story, settings)
+  (story, found) = outcomes.examined(job, history.Settings { ..samples.settings(), as_of })
   summary = row(job, story, found)
   expect summary == read_off(event_table.rows(job, story, found))
   summary
@@ -103,32 +93,6 @@ test "days past the --as-of date are counted only with a warning" (seed: u64) {
   expect summary.check.contains("--as-of") == (truth.ended > script.as_of)
 }
 
-const owners_table: List<(Text, Status)> = [
-  ("awaiting tenant", :tenant),
-  ("no access", :tenant),
-  ("quote received", :office),
-  ("awaiting parts", :contractor),
-  ("awaiting quote", :contractor),
-  ("quote approved", :contractor),
-  ("booked", :contractor),
-  ("job complete", :closed),
-  ("completed", :closed),
-]
-
-// Who a job waits on, the days of the tenant, the office and the contractor, and any checks.
-fn outcome(lines: [Str], more_phrases: [Phrase] = []) -> Text {
-  var table = Phrases()
-  for (text, status) in owners_table { table.add(Phrase { text, status }) }
-  for phrase in more_phrases { table.add(phrase) }
-  job = samples.job(lines)
-  settings = history.Settings { ..samples.settings(), phrases: table }
-  story = history.of(job, settings)
-  summary = row(job, story, doubts.about(job, story, settings))
-  state = if summary.closed is some(date) { "closed {date}" } else { summary.waiting_on }
-  days = [summary.tenant_days, summary.office_days, summary.contractor_days]
-  "{state} {days.filter_map(count => count).map(count => "{count}").join(",")} {summary.check}".trim()
-}
-
 const parts = "02/03/2026 JS: Awaiting parts"
 
 test "planned work doesn't close a job" {
@@ -138,54 +102,54 @@ test "planned work doesn't close a job" {
     "Pay when fully completed",
     "Hold the invoice unless completed",
   )
-  expect outcome([parts, "09/03/2026 AB: {plan}"]) == "contractor 0,1,29"
+  expect owners_outcome([parts, "09/03/2026 AB: {plan}"]) == "contractor 0/1/29"
 }
 
 test "the phrase before a plan counts" {
   note =
     each("Quote received. Plumber to be booked", "Quote received, on hold until quote approved")
-  expect outcome(["02/03/2026 JS: Awaiting quote", "09/03/2026 AB: {note}"]) == "office 0,23,7"
-  expect outcome(["02/03/2026 JS: Plumber booked. If no access ring the office"])
-    == "contractor 0,1,29"
+  expect owners_outcome(["02/03/2026 JS: Awaiting quote", "09/03/2026 AB: {note}"])
+    == "office 0/23/7"
+  expect owners_outcome(["02/03/2026 JS: Plumber booked. If no access ring the office"])
+    == "contractor 0/1/29"
 }
 
 test "what has happened still counts, and so does a plan that's in the table" {
   table = [Phrase { text: "to be booked", status: :office }]
-  expect outcome([parts, "09/03/2026 AB: Knocked once{each(", no", "\nNo")} access"], table)
-    == "tenant 22,1,7"
-  expect outcome([parts, "09/03/2026 AB: Parts here. Plumber to be booked"], table)
-    == "office 0,23,7"
-  expect outcome([parts, "09/03/2026 AB: Work has been completed"], table)
-    == "closed 2026-03-09 0,1,7"
+  expect owners_outcome([parts, "09/03/2026 AB: Knocked once{each(", no", "\nNo")} access"], table)
+    == "tenant 22/1/7"
+  expect owners_outcome([parts, "09/03/2026 AB: Parts here. Plumber to be booked"], table)
+    == "office 0/23/7"
+  expect owners_outcome([parts, "09/03/2026 AB: Work has been completed"], table)
+    == "closed 2026-03-09 0/1/7"
 }
-
-const may_be_mention = "may be part of the sentence above"
-const may_be_stamp = "a date in this text may be a stamp"
 
 test "a signed note doesn't disappear into one that ends in a word such as on" {
   lines = each(
     ["09/03/2026 AB: No access. Nobody to speak to", parts],
     ["02/03/2026 - JS: Awaiting parts. Heating left on", "09/03/2026 - AB: No access"],
   )
-  expect outcome(lines) == "tenant 22,1,7 {may_be_mention}"
+  expect owners_outcome(lines) == "tenant 22/1/7 {may_be_mention}"
 }
 
 test "a booking isn't a signed note" {
   booking = each("NB", "AM", "10:00 Acme Plumbing")
-  expect outcome(["02/03/2026 JS: Plumber booked for", "14/03/2026 {booking}: bring a ladder"])
-    == "contractor 0,1,29 {may_be_stamp}"
+  expect owners_outcome([
+    "02/03/2026 JS: Plumber booked for",
+    "14/03/2026 {booking}: bring a ladder",
+  ]) == "contractor 0/1/29 {may_be_stamp}"
 }
 
 test "a paste beneath a word such as see is a copy, and the words after it are new" {
   (access, chased) = ("05/03/2026 AB: No access", "09/03/2026 CD: Chased, see")
-  expect outcome([parts, access, chased, parts]) == "tenant 26,1,3"
-  expect outcome([chased, parts, access, parts]) == "tenant 26,1,3"
-  expect outcome([
+  expect owners_outcome([parts, access, chased, parts]) == "tenant 26/1/3"
+  expect owners_outcome([chased, parts, access, parts]) == "tenant 26/1/3"
+  expect owners_outcome([
     "{parts}.",
     "05/03/2026 AB: Quote received.",
     "08/03/2026 CD: As noted on",
     "{parts}. Now here but no access",
-  ]) == "tenant 23,4,3"
+  ]) == "tenant 23/4/3"
 }
 
 const offer = [
@@ -195,18 +159,19 @@ const offer = [
 ]
 
 test "dates in a sentence don't start entries because a name could be a heading" {
-  expect outcome(offer) == "tenant 29,1,0 {may_be_stamp}"
+  expect owners_outcome(offer) == "tenant 29/1/0 {may_be_stamp}"
 }
 
 test "an earlier date or a capital interrupts a note with a heading, and is pointed out" {
-  expect outcome([
+  expect owners_outcome([
     "09/03/2026 - Update: chased",
     "04/03/2026 - no access",
     "02/03/2026 - awaiting parts",
-  ]) == "tenant 27,1,2 {may_be_mention}"
+  ]) == "tenant 27/1/2 {may_be_mention}"
   (leak, access) = ("02/03/2026 - Leak - kitchen sink", "09/03/2026 - no access")
-  expect outcome([leak, "04/03/2026 - Awaiting parts", access]) == "tenant 22,3,5 {may_be_mention}"
-  expect outcome(["{leak}.", "04/03/2026 - awaiting parts", access]) == "tenant 22,3,5"
+  expect owners_outcome([leak, "04/03/2026 - Awaiting parts", access])
+    == "tenant 22/3/5 {may_be_mention}"
+  expect owners_outcome(["{leak}.", "04/03/2026 - awaiting parts", access]) == "tenant 22/3/5"
 }
 
 test "a paste of a note that holds on to its dates adds no entry" {
@@ -215,10 +180,10 @@ test "a paste of a note that holds on to its dates adds no entry" {
   (older, newer) = each(("", ""), ("Jo - ", "Jo - "), ("Jo - ", ""))
   (quote, chased) = ("10/03/2026 - {older}Quote received.", "25/03/2026 - {newer}Chased")
   rang = ["26/03/2026 - Rang.", "27/03/2026 - Rang."]
-  expected = "office 8,22,0 {may_be_stamp}"
-  expect outcome([note, quote, chased + paste, rang[0], rang[1]]) == expected
+  expected = "office 8/22/0 {may_be_stamp}"
+  expect owners_outcome([note, quote, chased + paste, rang[0], rang[1]]) == expected
   if newer.is_empty() { return }
-  expect outcome([chased + paste, quote, note, "01/03/2026 - Rang.", "01/03/2026 - Wrote."])
+  expect owners_outcome([chased + paste, quote, note, "01/03/2026 - Rang.", "01/03/2026 - Wrote."])
     == expected
 }
 
@@ -226,6 +191,6 @@ test "a paste with a heading doesn't swallow a note that's later than it" {
   leak = "02/03/2026 - Leak - awaiting parts"
   lines = ["05/03/2026 - no access", "04/03/2026 - rang", "03/03/2026 - rang", leak]
   for top in ["09/03/2026 - Update: chased", "09/03/2026 - Update: chased\n{leak}"] {
-    expect outcome([top] + lines) == "tenant 26,1,3 {may_be_mention}"
+    expect owners_outcome([top] + lines) == "tenant 26/1/3 {may_be_mention}"
   }
 }

@@ -1,0 +1,58 @@
+// What the program makes of a job, in the forms that the tests of several modules compare.
+import time
+import ./doubts { Doubt }
+import ./event_table
+import ./history { Event, History, Job, Settings }
+import ./phrases { Phrase }
+import ./samples
+import ./summary
+
+// A job's history, and the doubts about each of its events.
+pub fn examined(job: Job, settings: Settings) -> (History, List<List<Doubt>>) {
+  story = history.of(job, settings)
+  found = doubts.about(job, story, settings)
+  (story, found)
+}
+
+pub fn doubts_about(job: Job, settings: Settings = samples.settings()) -> List<Doubt> {
+  examined(job, settings).1.flat_map(found => found)
+}
+
+pub fn summarized(job: Job, settings: Settings = samples.settings()) -> summary.Row {
+  (story, found) = examined(job, settings)
+  summary.row(job, story, found)
+}
+
+// A job's events without its copies.
+pub fn entries_of(job: Job, settings: Settings = samples.settings()) -> List<Event> {
+  history.of(job, settings).events.filter(event => event.part.kind is not :pasted(_))
+}
+
+pub fn days_waiting_on(party: Str, table: [event_table.Row]) -> Int {
+  table.filter(row => row.waiting_on == party).filter_map(row => row.days).sum()
+}
+
+// Who a job waits on or when it closed, the days of the tenant, the office and the contractor, and
+// any checks, as in "tenant 22/1/7". The days have to reach back to its opening, from its closing
+// or from 31 March, so they also fix the day on which it opened.
+pub fn outcome_in(row: summary.Row) -> Text {
+  opened = row.opened else return "not counted: {row.check}"
+  days = [row.tenant_days, row.office_days, row.contractor_days].filter_map(count => count)
+  expect days.sum() == time.days_between(opened, row.closed else samples.march(31))
+  state = row.closed.map(date => "closed {date}") else ""
+  "{state}{row.waiting_on} {days.map(count => "{count}").join("/")} {row.check}".trim()
+}
+
+pub fn outcome(job: Job, settings: Settings = samples.settings()) -> Text {
+  outcome_in(summarized(job, settings))
+}
+
+// The same, for a job with these notes and the phrases of a real office.
+pub fn owners_outcome(lines: [Str], more_phrases: [Phrase] = []) -> Text {
+  outcome(samples.job(lines), samples.owners_settings(more_phrases))
+}
+
+pub const may_be_mention = "may be part of the sentence above"
+pub const may_be_stamp = "a date in this text may be a stamp"
+pub const cut_short = "shorter than its original"
+pub const after_end = "dated after the last day counted"
