@@ -133,7 +133,7 @@ test "initials and a colon start a block, whatever word is above them" {
   }
 }
 
-test "nothing else does beneath a word that leads in" {
+test "only initials and a colon start a block beneath a word that leads in" {
   rest = each(
     "AM:",
     "PM:",
@@ -244,14 +244,14 @@ test "a shortened day or time ends a sentence only beneath a stamp with no autho
   }
 }
 
-test "one stamp with no author is enough for that, and so is a heading" {
+test "a shortened day ends a sentence beneath just one stamp with no author, or beneath a heading" {
   wrapped = "17/03/2026 - awaiting tenant"
   above = each([Signing.dash, :initials], [Signing.frame, :initials], [Signing.initials, :frame])
   expect cut_beneath(above, "on Tues.", wrapped).size == 3
   expect texts("12/03/2026 - Update: booked for Tues.\n{wrapped}.\n18/03/2026 - rang").size == 3
 }
 
-test "with patterns, such a full stop makes no difference" {
+test "with patterns, the full stop of a shortened day makes no difference" {
   dialect = Dialect {
     order: :day_first,
     patterns: samples.stamped([`{date} {initials}:`, `{date} -`]).patterns,

@@ -61,14 +61,14 @@ test "the stamps that patterns match show the order, with or without a year" {
   expect order_shown("JS 03/14: rang", opened: "13/03/2026") fails :both
 }
 
-test "with patterns, no other date shows it" {
+test "with patterns, only the stamps that they match show the order" {
   other =
     each("\n03/14/2026 JS: rang", " for\n03/14/2026 / am", " JS 03/14: rang", "\n> JS 03/14: rang")
   expect order_shown("JS 03/02: rang{other}") fails :either
   expect order_shown("Jo (03/02/2026): rang\nJS 03/14: rang", opened: "") fails :either
 }
 
-test "an unsigned entry beneath a whole copy shows it, as any stamp does" {
+test "an unsigned entry beneath a whole copy shows the order, as any stamp does" {
   note = "2026-03-02 / rang, passed on"
   above = "{note}\n\n2026-03-03 / wrote\n{note}"
   expect order_shown("{above}\n03/14/2026 / no access") == :month_first

@@ -1,4 +1,4 @@
-test "each way of writing a date" {
+test "a date is read however it's written" {
   written = each(
     "14/03/2026",
     "14-3-26",
@@ -44,7 +44,7 @@ test "any date reads back in either order" (date: Date) {
   expect parse_cell("{date}", each(DateOrder.all)) == date
 }
 
-test "times" {
+test "a time may be on either clock, and a plain number isn't one" {
   expect read_time(each(" 14:05", "T14:05:00", ", at 2.05 PM", " 2:05pm"))?.0
     == TimeOfDay.of(14, 5, 0)
   expect read_time(" 12am")?.0 == TimeOfDay.of(0, 0, 0)
@@ -96,7 +96,7 @@ test "no time passes for a year" (hour: Hour, minute: Minute) {
   }
 }
 
-test "each way of writing a date without its year" {
+test "a date without its year is read however it's written" {
   written = each("14/03", "14-3", "14.03", "14 Mar", "14th March", "Mar 14", "Sat 14/03")
   rest = each("", ": rang", " 10:15", "-10:15", " 11am", " - 20 tiles")
   expect read_short_date(written + rest, :day_first) == (ShortDate { month: 3, day: 14 }, rest)

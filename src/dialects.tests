@@ -27,7 +27,7 @@ test "a match starts an entry, whatever is above it" {
     == ["2 JS: {above.trim()}", "9 {author}: no access (no access)"]
 }
 
-test "beneath a word such as for, only a signed match starts one" {
+test "beneath a word such as for, only a signed match starts an entry" {
   first = "JS 02/03/2026: booked {each("for", "on", "until")}"
   expect events([signed, unsigned], [first, "Acme Ltd 09/03/2026: rang"]).size == 2
   expect events([signed, unsigned], [first, "09/03/2026 - rang"]).size == 1
@@ -129,7 +129,7 @@ test "the words before a paste aren't taken for its author" {
   expect events([signed], [newer, "{before} {first}{after}", first]) == expected
 }
 
-test "nor are they on the day of its original" {
+test "the words before a paste aren't taken for its author on the day of its original" {
   first = "JS 02/03/2026: awaiting parts"
   expect events([signed], [first, "AB 02/03/2026: no access", "Told {first}"])[1..]
     == ["2 AB: no access Told (no access)", "copy of 1: {first}"]
@@ -178,7 +178,7 @@ test "a note isn't taken for the rest of a short paste above it, whose original 
   ]
 }
 
-test "but an older match is part of a paste, where the cell can't have grown from it" {
+test "an older match is part of a paste, where the cell can't have grown from it" {
   (head, letter) = ("AB 05/03/2026: her letter says", "JS 02/03/2026: no access")
   lines = ["{head} {letter}", "CD 07/03/2026: rang", "CD 09/03/2026: wrote\n{head}\n{letter}"]
   expect events([signed], each(lines, lines.reversed())) == [
@@ -260,19 +260,19 @@ test "beneath a whole copy that ends in a word such as on, an unsigned match sta
     == [passed_on_entry, "4 : no access (no access)", "5 : rang{own}"]
 }
 
-test "that match may be the copy's own original" {
+test "an unsigned match beneath a whole copy may be that copy's own original" {
   expect events([unsigned], ["09/03/2026 - rang{each("\n", " ")}{passed_on}", passed_on])
     == [passed_on_entry, "9 : rang", "copy of 1: {passed_on}"]
 }
 
-test "or the original of another copy, with another match beneath that" {
+test "an unsigned match beneath a whole copy may be the original of a copy above another match" {
   (second, again) = ("05/03/2026 - no access, wrote to", "5 Mar 2026 - no access, wrote to")
   lines = [passed_on, "", "03/03/2026 - rang", passed_on, second, "", "07/03/2026 - rang", again]
   expect unsigned_entries(lines + ["09/03/2026 - job done"])[2..]
     == ["5 : no access, wrote to (no access)", "7 : rang", "9 : job done (job done)"]
 }
 
-test "it stays in the sentence beneath the original, and beneath new words after the copy" {
+test "an unsigned match stays in the sentence beneath an original, or beneath new words after a copy" {
   mention = "14/03/2026 - no access"
   note = "{passed_on}\n{mention}"
   entry = "2 : awaiting parts, passed on {mention} (no access)"
@@ -282,18 +282,18 @@ test "it stays in the sentence beneath the original, and beneath new words after
     == [passed_on_entry, "9 : rang due on {mention} (no access)"]
 }
 
-test "and beneath a paste that's shorter than its original" {
+test "an unsigned match stays in the sentence beneath a paste that's shorter than its original" {
   lines = ["{passed_on} again", "05/03/2026 - rang", passed_on, "09/03/2026 - no access"]
   expect unsigned_entries(lines)[1..] == ["5 : rang 09/03/2026 - no access (no access)"]
 }
 
-test "the copy stays a copy, even if the entry beneath it is out of date order" {
+test "a whole copy stays a copy, even if the unsigned entry beneath it is out of date order" {
   lines = ["05/03/2026 - rang", passed_on, "09/03/2026 - no access", passed_on]
   expect events([unsigned], lines)
     == [passed_on_entry, "5 : rang", "copy of 1: {passed_on}", "9 : no access (no access)"]
 }
 
-test "a paste beneath such a copy is still a copy" {
+test "a paste is still a copy beneath a whole copy that ends in a word such as on" {
   second = "05/03/2026 - no access"
   lines = [passed_on, "", second, "09/03/2026 - rang", passed_on, second]
   expect events([unsigned], lines)[2..]

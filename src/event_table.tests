@@ -72,7 +72,7 @@ test "what the staff wrote reads the same with markers as with real breaks" (see
   expect_same_with_markers(job, script.line_break.text, settings, seed)
 }
 
-test "so does any cell" (scraps: List<Scrap>, seed: u64) {
+test "any cell reads the same with markers as with real breaks" (scraps: List<Scrap>, seed: u64) {
   real = each("\n", "\r\n", "\r", "\u{b}")
   cell = scraps.map(scrap => scrap.text).join("").replace("\r", "\n").replace("\n", real)
   settings = samples.stamped(each([], [`{date} {author}:`, `{date}`]))

@@ -37,7 +37,7 @@ test "a paste that stops short inside a sentence doesn't bring its phrase back" 
   expect outcome(job(cell)) == "tenant 26/1/3 {cut_short}"
 }
 
-test "nor does one that stops after a phrase of one word, with no author" {
+test "an unsigned paste that stops after a phrase of one word doesn't bring that phrase back" {
   var settings = samples.settings()
   settings.phrases.add(Phrase { text: "booked", status: :contractor })
   cell = ["02/03/2026 - booked for Friday.", "08/03/2026 - re 02/03/2026 - booked so will chase"]
@@ -68,14 +68,21 @@ fn expect_true_history(script: staff.Script, is_patterned: Bool = false) {
   }
 }
 
-test "pastes and the end that's written at change nothing" (script: staff.Script) {
+test "a job's history is what the staff wrote, whatever they paste and whichever end they write at" (
+  script: staff.Script,
+) {
   expect_true_history(script)
   expect_true_history(staff.Script { ..script, opened: 1, closed: none, as_of: 31 })
 }
 
-test "nor do they in long, busy cells" (seed: u64) { expect_true_history(staff.even_script(seed)) }
+test "a job's history is what the staff wrote, in long and busy cells" (seed: u64) {
+  expect_true_history(staff.even_script(seed))
+}
 
-test "nor do they where patterns say what a stamp is" (script: staff.Script, seed: u64) {
+test "a job's history is what the staff wrote, where patterns say what a stamp is" (
+  script: staff.Script,
+  seed: u64,
+) {
   expect_true_history(script, is_patterned: true)
   expect_true_history(staff.even_script(seed), is_patterned: true)
 }
@@ -180,6 +187,10 @@ fn unsigned_cell(written: [Unsigned], grows_upward: Bool, is_year_first: Bool) -
   if grows_upward { lines.reversed() } else { lines }
 }
 
+// A long run, such as `stet test --for 5m`, can fail this on a known cell that has two readings: a
+// newest-first one in which whole pastes pass for the originals of shorter ones. The test "whole
+// pastes can read as the originals of shorter ones" has that cell, and fixes how it's read. Any
+// other failure is a bug. A failing input is saved and tried first, until you run with `--fresh`.
 test "with a pattern, a whole paste neither hides an unsigned note nor adds one" (
   written: UnsignedNotes,
   grows_upward: Bool,

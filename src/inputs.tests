@@ -39,7 +39,7 @@ test "an export that can't be trusted is refused" {
   expect export_refusal("job,notes\n1,\"a\n") == "a quote isn't closed, on line 2"
 }
 
-test "the phrase table" {
+test "a phrase table is refused for an unknown party, a phrase with no words or a contradiction" {
   expect table_refusal("no access, Tenant \n") == "accepted"
   expect table_refusal("quote,landlord\n")
     == "row 2: \"landlord\" isn't tenant, office, contractor or closed"

@@ -168,21 +168,27 @@ const owners_phrases = """
   any news?,contractor
   """
 
-fn run_on(rows: Str, options: Str) -> CommandResult {
+// Runs with the example's phrases, on an export that has the usual columns.
+fn run_with_example_phrases(rows: Str, options: Str) -> CommandResult {
   write_file("export.csv", "job,opened,closed,notes\n{rows}\n")
-  write_file("phrases.csv", owners_phrases)
   run_command("{usual} {options}")
 }
 
-// The table from a run that has nothing to report.
-fn printed(outcome: CommandResult) -> Text {
-  expect (outcome.exit_code, outcome.stderr.trim()) == (0, "")
+fn run_on(rows: Str, options: Str) -> CommandResult {
+  write_file("phrases.csv", owners_phrases)
+  run_with_example_phrases(rows, options)
+}
+
+// The table from a run, which has to end with this exit code and report nothing else.
+fn printed(outcome: CommandResult, exit_code: u8 = 0, message: Str = "") -> Text {
+  expect (outcome.exit_code, outcome.stderr.trim()) == (exit_code, message)
+  expect outcome.stdout.ends_with("\n") and not outcome.stdout.contains("\r")
   outcome.stdout
 }
 
 // That table's lines, without its header.
-fn rows_of(outcome: CommandResult) -> List<Text> {
-  printed(outcome).lines()[1..].map(line => "{line}")
+fn rows_of(outcome: CommandResult, exit_code: u8 = 0, message: Str = "") -> List<Text> {
+  printed(outcome, exit_code, message).lines()[1..].map(line => "{line}")
 }
 
 test "patterns give each entry its date, time and author" with scenarios {
@@ -212,8 +218,7 @@ test "patterns give each entry its date, time and author" with scenarios {
       rows,
       `--date-order day-first --stamp '{author} ({date} {time}):' --stamp 'Booked in by {author} on {date} at {time}' --stamp '{date}T{time} {author}:'`,
     )
-    expect outcome.stdout.cut('\n').1 == "{expected}\n"
-    expect (outcome.exit_code, outcome.stderr.trim()) == (0, "")
+    expect rows_of(outcome).join("\n") == expected
   })
 }
 
@@ -245,8 +250,7 @@ test "with a pattern, pastes are copies and another author's note isn't" with sc
       R4,5,2026-03-01,,tenant,30,22,1,7,
       """
     outcome = run_on(rows, `--date-order day-first --stamp '{author} {date}:' --summary`)
-    expect outcome.stdout.cut('\n').1 == "{expected}\n"
-    expect (outcome.exit_code, outcome.stderr.trim()) == (0, "")
+    expect rows_of(outcome).join("\n") == expected
   })
 }
 
@@ -275,8 +279,7 @@ test "with a pattern, only matches start entries, and doubts are pointed out" wi
       R6,7,2026-03-01,,tenant,30,22,1,7,
       """
     outcome = run_on(rows, `--date-order day-first --stamp '{date} {time} {initials}:' --summary`)
-    expect outcome.stdout.cut('\n').1 == "{expected}\n"
-    expect (outcome.exit_code, outcome.stderr.trim()) == (0, "")
+    expect rows_of(outcome).join("\n") == expected
   })
 }
 
@@ -303,8 +306,7 @@ test "a date alone is a stamp before a capital, unless a sentence leads into it"
       R2,3,still open,,2026-03-31,,,,,,,,,,30,0,1,29
       """
     outcome = run_on(rows, `--date-order day-first --stamp '{date}' --stamp '{date} {time} -'`)
-    expect outcome.stdout.cut('\n').1 == "{expected}\n"
-    expect (outcome.exit_code, outcome.stderr.trim()) == (0, "")
+    expect rows_of(outcome).join("\n") == expected
   })
 }
 
@@ -328,12 +330,9 @@ test "a short date takes its year from the job's opening" with scenarios {
       "R5","6","","","","","","","","it has no opening date, and no stamped entry; no stamp covers this text; a date in this text may be a stamp"
       """
     outcome = run_on(rows, `--date-order day-first --stamp '{initials} {shortdate}:' --summary`)
-    expect outcome.stdout.cut('\n').1 == "{expected}\n"
-    expect (outcome.exit_code, outcome.stderr.trim())
-      == (
-        1,
-        `repair-notes: row 6: job R5 wasn't counted: it has no opening date, and no stamped entry`,
-      )
+    message =
+      `repair-notes: row 6: job R5 wasn't counted: it has no opening date, and no stamped entry`
+    expect rows_of(outcome, exit_code: 1, message: message).join("\n") == expected
   })
 }
 
@@ -350,9 +349,8 @@ test "short dates show the date order, and an unused pattern gets a warning" wit
       rows,
       `--stamp '{initials} {shortdate}:' --stamp 'Logged {date} by {initials}' --summary`,
     )
-    expect outcome.stdout.cut('\n').1 == "{expected}\n"
-    expect (outcome.exit_code, outcome.stderr.trim())
-      == (0, `repair-notes: --stamp "Logged {date} by {initials}" matches no line in export.csv`)
+    message = `repair-notes: --stamp "Logged {date} by {initials}" matches no line in export.csv`
+    expect rows_of(outcome, message: message).join("\n") == expected
   })
 }
 
@@ -456,10 +454,9 @@ test "a --line-break that's in no notes cell gets a warning" with scenarios {
       """
     unused = each("<BR>", "R1", `\n`)
     options = "--date-order day-first --summary --line-break '<br>' --line-break '{unused}'"
-    outcome = run_on(rows, options)
-    expect outcome.stdout.lines()[1..] == ["R1,2,2026-03-01,,tenant,30,22,1,7,"]
-    expect (outcome.exit_code, outcome.stderr.trim())
-      == (0, "repair-notes: export.csv: --line-break \"{unused}\" is in no notes cell")
+    message = "repair-notes: export.csv: --line-break \"{unused}\" is in no notes cell"
+    expect rows_of(run_on(rows, options), message: message)
+      == ["R1,2,2026-03-01,,tenant,30,22,1,7,"]
   })
 }
 
@@ -588,12 +585,6 @@ test "a note that holds a paste doesn't count again when it's pasted into a sent
     expect outcomes_of([cell, "{cell}\nNow awaiting approval."], options)
       == ["tenant 22/3/5", "office 3/22/5"]
   })
-}
-
-// Runs with the example's phrases, on an export that has the usual columns.
-fn run_with_example_phrases(rows: Str, options: Str) -> CommandResult {
-  write_file("export.csv", "job,opened,closed,notes\n{rows}\n")
-  run_command("{usual} {options}")
 }
 
 test "an export may have semicolons, its own column names and the month first" with scenarios {

@@ -365,7 +365,7 @@ test "a line with a date, initials and a colon begins an entry or a copy" (piece
   expect_no_lost_line(pieces)
 }
 
-test "it does even if it seemed to be a paste, of a note that's really a copy" {
+test "a signed line isn't lost for seeming to be a paste, of a note that's really a copy" {
   expect_no_lost_line([
     :older,
     :on,
@@ -405,7 +405,7 @@ test "beneath a word such as on, the first day's notes can all read as pastes of
   expect unpacked(lines)[0] == "1: {paste}"
 }
 
-test "in a sentence too, all that came with a pasted entry is a copy, and the words after it are new" {
+test "all that came with an entry that's pasted into a sentence is a copy, and the rest is new" {
   nested = "{second}\n{first}\nThey came"
   paste = each(nested, nested.replace("\n", " "))
   expect unpacked([first, nested, "{third}, see {paste} today"])[3..] == [
@@ -416,7 +416,7 @@ test "in a sentence too, all that came with a pasted entry is a copy, and the wo
   ]
 }
 
-test "where it stops short, the words beneath its own paste are a copy only if they hold a phrase" {
+test "where a nested paste stops short, its last words are a copy only if they hold a phrase" {
   host = "{third}, see {second}\n{first}"
   nested = "{second}\n{first}\nThey had no access today"
   expect unpacked([first, nested, host, "They had no access. Rang"]).last()
@@ -425,13 +425,13 @@ test "where it stops short, the words beneath its own paste are a copy only if t
     == "3: {third}, see + They had no key"
 }
 
-test "the sentence may go on in the line of a paste that came with it" {
+test "a sentence may go on in the last line of a nested paste" {
   nested = "{second}\n{first}"
   expect unpacked([first, nested, "{third}, see {nested}. They came"])[3..]
     == ["3: {third}, see + . They came", "3 copies 2: {second}", "3 copies 1: {first}"]
 }
 
-test "but that line reads as the original, if the whole cell could have grown from it" {
+test "a nested paste's last line reads as the original, if the whole cell could have grown from it" {
   nested = "{second}\n{first}"
   expect unpacked(["{third}, see {nested}. They came", nested, first])[0] == "1: {first}. They came"
 }

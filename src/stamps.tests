@@ -3,7 +3,7 @@ fn described(line: Str) -> Text {
   "{stamp.form.name}/{stamp.author}/{line[stamp.size..].trim()}"
 }
 
-test "signed stamps" {
+test "a signed stamp gives its author, whatever marks are around it" {
   line = each(
     "14/03/2026 JS: rang",
     "14/03/2026 09:30 JS - rang",
