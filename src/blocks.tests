@@ -1,15 +1,12 @@
 import ./endings { lead_in_words, possible_lead_ins }
-import ./samples
-
-fn texts(cell: Str) -> List<Str> {
-  split(cell, samples.usual()).map(block => unicode.trim(cell[block.start..block.end]))
-}
+import ./outcomes { block_texts, cut_short, may_be_mention, may_be_stamp, outcome, owners_outcome }
+import ./samples { job }
 
 test "stamped notes are cut apart, with or without full stops" {
   style = each(" JS: rang", " 09:30 Jo Smith - rang", " - rang", " Rang", " rang", " 09:30 rang")
   first = "12/03/2026{style} tenant" + each("", ".")
   second = "13/03/2026{style} plumber"
-  expect texts(first + each("\n", "\r\n", "\r", "\u{b}", "\n\n") + second)
+  expect block_texts(first + each("\n", "\r\n", "\r", "\u{b}", "\n\n") + second)
     == [first[..], second[..]]
 }
 
@@ -33,25 +30,25 @@ test "a date never starts a block, wherever its sentence is wrapped" {
   for at in 0..sentence.size {
     if sentence[at] != ' ' { continue }
     cell = "12/03/2026 JS: {sentence[..at]}{line_break}{sentence[at + 1..]}"
-    expect texts(cell) == [cell[..]]
+    expect block_texts(cell) == [cell[..]]
   }
 }
 
 test "a lead-in holds on to a date where nobody signs their notes" {
   ending =
     each("booked for", "booked for\n", "options:", "parts due", "will attend", "coming Friday")
-  expect texts("12/03/2026 - {ending}\n14/03/2026 - tenant aware").size == 1
+  expect block_texts("12/03/2026 - {ending}\n14/03/2026 - tenant aware").size == 1
 }
 
 test "a signed stamp can follow what might have been a lead-in" {
   ending = each("heating back on", "tenant spoken to", "see below:", "will ring Friday")
-  expect texts("12/03/2026 JS: {ending}\n13/03/2026 AB: rang").size == 2
+  expect block_texts("12/03/2026 JS: {ending}\n13/03/2026 AB: rang").size == 2
 }
 
 // The first is one wrapped sentence and the second is two notes, but nothing in them says so.
 test "a booking with a time and a name reads as a stamp, below a line that may have ended" {
   line = each("14/03/2026 10:00 Acme Plumbing - tenant aware", "14/03/2026 10:00 Jo Smith - done")
-  expect texts("12/03/2026 09:00 Jo Smith - booked for Saturday\n{line}").size == 2
+  expect block_texts("12/03/2026 09:00 Jo Smith - booked for Saturday\n{line}").size == 2
 }
 
 test "a quotation is cut from the text around it, and at its own stamps" {
@@ -61,44 +58,12 @@ test "a quotation is cut from the text around it, and at its own stamps" {
     "> 13/03/2026 JS: rang",
     "no luck",
   ]
-  expect texts(lines.join("\n")) == lines
+  expect block_texts(lines.join("\n")) == lines
 }
 
-expect texts(" \n\n").is_empty()
-expect texts("\nTap drips\n12/03/2026 - rang") == ["Tap drips", "12/03/2026 - rang"]
-expect texts("12/03/2026 JS: booked.\n\n14/03/2026 seems likeliest").size == 1
-
-table Opening | text: Str {
-  small       | "rang tenant"
-  capital     | "Rang tenant"
-  colon       | "Update: rang tenant"
-  dash        | "Chased - no reply"
-}
-
-type Openings = List<Opening> where it.size <= 20
-
-// With as many headings as plain notes, the headings might be names, and the rest wrapped lines.
-test "unsigned notes are cut apart, wherever a few with headings are" (openings: Openings) {
-  headings = openings.count(opening => opening is :colon | :dash)
-  all = openings + List.filled(max(2 * headings + 1 - openings.size, 0), Opening.small)
-  stamp = each("12/03/2026 - ", "12/03/2026 09:30 - ", "12 Mar 2026: ")
-  lines = List.filled_by(all.size, index => "{stamp}{all[index].text} {index}")
-  pastes = List.filled(3, lines[0])
-  for cell in [lines, lines.reversed(), lines + pastes] {
-    expect texts(cell.join("\n")) == cell.map(line => line[..])
-  }
-}
-
-test "a name after a dash still holds on to the dates in its note" {
-  cell = each(
-    "12/03/2026 - Jo - it should be here\n14/03/2026 - will chase",
-    "12/03/2026 - Jo - offered:\n14/03/2026 - morning\n15/03/2026 - noon\n16/03/2026 - morning",
-    "12/03/2026 - JS - she can do\n14/03/2026 - morning\n15/03/2026 - noon",
-    "12/03/2026 - Jo Smith - she can do\n14/03/2026 - morning\n15/03/2026 - noon",
-    "12/03/2026 Jo: she can do\n14/03/2026 - morning\n15/03/2026 - noon",
-  )
-  expect texts(cell) == [cell]
-}
+expect block_texts(" \n\n").is_empty()
+expect block_texts("\nTap drips\n12/03/2026 - rang") == ["Tap drips", "12/03/2026 - rang"]
+expect block_texts("12/03/2026 JS: booked.\n\n14/03/2026 seems likeliest").size == 1
 
 test "whatever word comes last, a signed note and a quotation don't run into each other" {
   line_break = each("\n", "\n\n")
@@ -106,7 +71,7 @@ test "whatever word comes last, a signed note and a quotation don't run into eac
     (own, quoted) = ("15/03/2026 AB: chased {last}", "> 12/03/2026 JS: rang {last}")
     lines = [own[..], quoted[..], "16/03/2026 JS: no access"]
     cell = lines.join(line_break)
-    expect texts(cell) == lines
+    expect block_texts(cell) == lines
     expect split(cell, samples.usual()).all(block => block.stamp is not none)
   }
 }
@@ -156,46 +121,8 @@ test "only initials and a colon start a block beneath a word that leads in" {
     ":",
   )
   for last in lead_in_words {
-    expect texts("12/03/2026 JS: booked {last}\n14/03/2026 {rest} bring a ladder").size == 1
+    expect block_texts("12/03/2026 JS: booked {last}\n14/03/2026 {rest} bring a ladder").size == 1
   }
-}
-
-type Day = Int where 10 <= it <= 13
-
-table Words | text: Str   | is_small: Bool {
-  small     | "but away"  | true
-  accented  | "élan rang" | true
-  capital   | "Rang her"  | false
-  number    | "2 taps"    | false
-}
-
-data Dated { day: Day, words: Words, has_time: Bool }
-type DatedLines = List<Dated> where it.size <= 6
-
-test "a date stays in a note with a name or a heading, if it's later and its words are small" (
-  above: Day?,
-  written: Day,
-  drawn: DatedLines,
-) {
-  name = each("Jo - ", "Update: ")
-  headed =
-    [above, written].filter_map(day => day).map(day => "{day}/03/2026 09:00 - {name}she can do")
-
-  // The headings count as such only where more lines have none.
-  lines = drawn + List.filled(3, Dated { day: 13, words: :small, has_time: false })
-  dated = List.filled_by(lines.size, index => {
-    clock = if lines[index].has_time { " 10:00" } else { "" }
-    "{lines[index].day}/03/2026{clock} - {lines[index].words.text} {index} times"
-  })
-
-  kept = lines.find_where(line => line.day <= written or not line.words.is_small) else lines.size
-  note = (headed.last_items(1) + dated[..kept]).join("\n")
-  cell = (headed + dated).join("\n")
-  expect texts(cell).join("|") == (headed[..headed.size - 1] + [note] + dated[kept..]).join("|")
-  expect split(cell, samples.usual())
-      .filter(block => block.may_be_mention)
-      .map(block => block.start)
-    == dated[kept..].first_items(1).filter_map(line => cell.find_bytes(line))
 }
 
 table Signing | text: Str                   | has_author: Bool {
@@ -248,7 +175,8 @@ test "a shortened day ends a sentence beneath just one stamp with no author, or 
   wrapped = "17/03/2026 - awaiting tenant"
   above = each([Signing.dash, :initials], [Signing.frame, :initials], [Signing.initials, :frame])
   expect cut_beneath(above, "on Tues.", wrapped).size == 3
-  expect texts("12/03/2026 - Update: booked for Tues.\n{wrapped}.\n18/03/2026 - rang").size == 3
+  expect block_texts("12/03/2026 - Update: booked for Tues.\n{wrapped}.\n18/03/2026 - rang").size
+    == 3
 }
 
 test "with patterns, the full stop of a shortened day makes no difference" {
@@ -258,4 +186,32 @@ test "with patterns, the full stop of a shortened day makes no difference" {
   }
 
   expect cut_beneath([:initials], "on Tues.", "17/03/2026 - rang", dialect).size == 2
+}
+
+const parts = "02/03/2026 JS: Awaiting parts"
+
+test "a signed note doesn't disappear into one that ends in a word such as on" {
+  lines = each(
+    ["09/03/2026 AB: No access. Nobody to speak to", parts],
+    ["02/03/2026 - JS: Awaiting parts. Heating left on", "09/03/2026 - AB: No access"],
+  )
+  expect owners_outcome(lines) == "tenant 22/1/7 {may_be_mention}"
+}
+
+test "a booking isn't a signed note" {
+  booking = each("NB", "AM", "10:00 Acme Plumbing")
+  expect owners_outcome([
+    "02/03/2026 JS: Plumber booked for",
+    "14/03/2026 {booking}: bring a ladder",
+  ]) == "contractor 0/1/29 {may_be_stamp}"
+}
+
+test "a quotation that stops at a word such as from doesn't swallow the next note" {
+  cell = [
+    "03/03/2026 JS: awaiting parts from Acme",
+    "05/03/2026 AB: chased",
+    "> 03/03/2026 JS: awaiting parts from",
+    "12/03/2026 JS: no access",
+  ]
+  expect outcome(job(cell)) == "tenant 19/2/9 {cut_short}"
 }

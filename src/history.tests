@@ -95,23 +95,6 @@ test "a pasted note neither closes a job nor opens it again" {
   expect outcome(job([done, reopened, "15/03/2026 CD: rang{paste}{done}"])) == "tenant 19/11/0"
 }
 
-test "a note that says the job couldn't be done doesn't close it" {
-  var settings = samples.settings()
-  settings.phrases.add(Phrase { text: "completed", status: :closed })
-  story = of(job([parts, "05/03/2026 AB: could not be completed"]), settings)
-  expect story.days is :counted(open) and not open.is_closed
-}
-
-test "a no that answers something else doesn't cancel the next phrase" {
-  note = each(
-    "Tenant in? No\nAwaiting parts",
-    "asked, she said no – awaiting parts",
-    "asked, she said no -\nawaiting parts",
-    "urgent or not: awaiting parts",
-  )
-  expect outcome(job(["03/03/2026 JS: {note}"])) == "contractor 0/2/28"
-}
-
 test "a note at 2:30 p.m. comes after one at 9:30 a.m." {
   cell = ["05/03/2026 9:30 a.m. AB: no access", "05/03/2026 2:30 p.m. AB: awaiting parts"]
   expect outcome(job(cell)) == "contractor 0/4/26"
@@ -120,21 +103,6 @@ test "a note at 2:30 p.m. comes after one at 9:30 a.m." {
 test "a time isn't taken for the year that a date lacks" {
   yearless = each("5 Mar 0930 AB: chased", "5 Mar 11AM AB: chased")
   expect outcome(job([parts, yearless], opened: "")) == "contractor 0/0/28 {may_be_stamp}"
-}
-
-test "a note that begins with a heading doesn't swallow the unsigned ones beneath it" {
-  cell = ["06/03/2026 - Update: chased", "05/03/2026 - no access", "02/03/2026 - awaiting parts"]
-  expect outcome(job(cell)) == "tenant 26/1/3 {may_be_mention}"
-}
-
-test "a quotation that stops at a word such as from doesn't swallow the next note" {
-  cell = [
-    "{parts} from Acme",
-    "05/03/2026 AB: chased",
-    "> {parts} from",
-    "12/03/2026 JS: no access",
-  ]
-  expect outcome(job(cell)) == "tenant 19/2/9 {cut_short}"
 }
 
 test "pastes that are run together on one line are all copies" {

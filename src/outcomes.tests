@@ -1,5 +1,7 @@
 // What the program makes of a job, in the forms that the tests of several modules compare.
 import time
+import unicode
+import ./blocks
 import ./doubts { Doubt }
 import ./event_table
 import ./history { Event, History, Job, Settings }
@@ -56,3 +58,7 @@ pub const may_be_mention = "may be part of the sentence above"
 pub const may_be_stamp = "a date in this text may be a stamp"
 pub const cut_short = "shorter than its original"
 pub const after_end = "dated after the last day counted"
+
+pub fn block_texts(cell: Str) -> List<Str> {
+  blocks.split(cell, samples.usual()).map(block => unicode.trim(cell[block.start..block.end]))
+}

@@ -1,3 +1,7 @@
+import ./history
+import ./outcomes { outcome, owners_outcome }
+import ./samples { job }
+
 fn sample() -> Phrases {
   var phrases = Phrases()
   phrases.add(Phrase { text: "awaiting parts", status: :contractor })
@@ -309,3 +313,54 @@ test "a phrase with re- counts just where it would with no hyphen" (before: List
 }
 
 expect status_of("not {each("re ", "re: ", "re - ", "pre-")}completed") == :closed
+
+const parts = "02/03/2026 JS: Awaiting parts"
+
+test "planned work doesn't close a job" {
+  plan = each(
+    "Work to be completed next week",
+    "Will invoice once job complete",
+    "Pay when fully completed",
+    "Hold the invoice unless completed",
+  )
+  expect owners_outcome([parts, "09/03/2026 AB: {plan}"]) == "contractor 0/1/29"
+}
+
+test "the phrase before a plan counts" {
+  note =
+    each("Quote received. Plumber to be booked", "Quote received, on hold until quote approved")
+  expect owners_outcome(["02/03/2026 JS: Awaiting quote", "09/03/2026 AB: {note}"])
+    == "office 0/23/7"
+  expect owners_outcome(["02/03/2026 JS: Plumber booked. If no access ring the office"])
+    == "contractor 0/1/29"
+}
+
+test "what has happened still counts, and so does a plan that's in the table" {
+  table = [Phrase { text: "to be booked", status: :office }]
+  expect owners_outcome([parts, "09/03/2026 AB: Knocked once{each(", no", "\nNo")} access"], table)
+    == "tenant 22/1/7"
+  expect owners_outcome([parts, "09/03/2026 AB: Parts here. Plumber to be booked"], table)
+    == "office 0/23/7"
+  expect owners_outcome([parts, "09/03/2026 AB: Work has been completed"], table)
+    == "closed 2026-03-09 0/1/7"
+}
+
+test "a note that says the job couldn't be done doesn't close it" {
+  var settings = samples.settings()
+  settings.phrases.add(Phrase { text: "completed", status: :closed })
+  story = history.of(
+    job(["03/03/2026 JS: awaiting parts", "05/03/2026 AB: could not be completed"]),
+    settings,
+  )
+  expect story.days is :counted(open) and not open.is_closed
+}
+
+test "a no that answers something else doesn't cancel the next phrase" {
+  note = each(
+    "Tenant in? No\nAwaiting parts",
+    "asked, she said no – awaiting parts",
+    "asked, she said no -\nawaiting parts",
+    "urgent or not: awaiting parts",
+  )
+  expect outcome(job(["03/03/2026 JS: {note}"])) == "contractor 0/2/28"
+}

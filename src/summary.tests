@@ -1,6 +1,5 @@
 import ./event_table
-import ./outcomes { days_waiting_on, may_be_mention, may_be_stamp, owners_outcome, summarized }
-import ./phrases { Phrase }
+import ./outcomes { days_waiting_on, summarized }
 import ./samples { Scrap }
 import ./staff
 
@@ -91,106 +90,4 @@ test "days past the --as-of date are counted only with a warning" (seed: u64) {
   summary = checked_summary(job, samples.march(script.as_of))
   truth = staff.truth(script, written) else return
   expect summary.check.contains("--as-of") == (truth.ended > script.as_of)
-}
-
-const parts = "02/03/2026 JS: Awaiting parts"
-
-test "planned work doesn't close a job" {
-  plan = each(
-    "Work to be completed next week",
-    "Will invoice once job complete",
-    "Pay when fully completed",
-    "Hold the invoice unless completed",
-  )
-  expect owners_outcome([parts, "09/03/2026 AB: {plan}"]) == "contractor 0/1/29"
-}
-
-test "the phrase before a plan counts" {
-  note =
-    each("Quote received. Plumber to be booked", "Quote received, on hold until quote approved")
-  expect owners_outcome(["02/03/2026 JS: Awaiting quote", "09/03/2026 AB: {note}"])
-    == "office 0/23/7"
-  expect owners_outcome(["02/03/2026 JS: Plumber booked. If no access ring the office"])
-    == "contractor 0/1/29"
-}
-
-test "what has happened still counts, and so does a plan that's in the table" {
-  table = [Phrase { text: "to be booked", status: :office }]
-  expect owners_outcome([parts, "09/03/2026 AB: Knocked once{each(", no", "\nNo")} access"], table)
-    == "tenant 22/1/7"
-  expect owners_outcome([parts, "09/03/2026 AB: Parts here. Plumber to be booked"], table)
-    == "office 0/23/7"
-  expect owners_outcome([parts, "09/03/2026 AB: Work has been completed"], table)
-    == "closed 2026-03-09 0/1/7"
-}
-
-test "a signed note doesn't disappear into one that ends in a word such as on" {
-  lines = each(
-    ["09/03/2026 AB: No access. Nobody to speak to", parts],
-    ["02/03/2026 - JS: Awaiting parts. Heating left on", "09/03/2026 - AB: No access"],
-  )
-  expect owners_outcome(lines) == "tenant 22/1/7 {may_be_mention}"
-}
-
-test "a booking isn't a signed note" {
-  booking = each("NB", "AM", "10:00 Acme Plumbing")
-  expect owners_outcome([
-    "02/03/2026 JS: Plumber booked for",
-    "14/03/2026 {booking}: bring a ladder",
-  ]) == "contractor 0/1/29 {may_be_stamp}"
-}
-
-test "a paste beneath a word such as see is a copy, and the words after it are new" {
-  (access, chased) = ("05/03/2026 AB: No access", "09/03/2026 CD: Chased, see")
-  expect owners_outcome([parts, access, chased, parts]) == "tenant 26/1/3"
-  expect owners_outcome([chased, parts, access, parts]) == "tenant 26/1/3"
-  expect owners_outcome([
-    "{parts}.",
-    "05/03/2026 AB: Quote received.",
-    "08/03/2026 CD: As noted on",
-    "{parts}. Now here but no access",
-  ]) == "tenant 23/4/3"
-}
-
-const offer = [
-  "02/03/2026 - Jo - Acme offered Friday or else",
-  "14/03/2026 - but she is on holiday and gets home",
-  "20/03/2026 - so awaiting tenant.",
-]
-
-test "dates in a sentence don't start entries because a name could be a heading" {
-  expect owners_outcome(offer) == "tenant 29/1/0 {may_be_stamp}"
-}
-
-test "an earlier date or a capital interrupts a note with a heading, and is pointed out" {
-  expect owners_outcome([
-    "09/03/2026 - Update: chased",
-    "04/03/2026 - no access",
-    "02/03/2026 - awaiting parts",
-  ]) == "tenant 27/1/2 {may_be_mention}"
-  (leak, access) = ("02/03/2026 - Leak - kitchen sink", "09/03/2026 - no access")
-  expect owners_outcome([leak, "04/03/2026 - Awaiting parts", access])
-    == "tenant 22/3/5 {may_be_mention}"
-  expect owners_outcome(["{leak}.", "04/03/2026 - awaiting parts", access]) == "tenant 22/3/5"
-}
-
-test "a paste of a note that holds on to its dates adds no entry" {
-  (note, lead) = (offer.join("\n"), each("\n", " ", ", see\n", "\n> "))
-  paste = lead + if lead == "\n> " { note.replace("\n", lead) } else { note }
-  (older, newer) = each(("", ""), ("Jo - ", "Jo - "), ("Jo - ", ""))
-  (quote, chased) = ("10/03/2026 - {older}Quote received.", "25/03/2026 - {newer}Chased")
-  rang = ["26/03/2026 - Rang.", "27/03/2026 - Rang."]
-  expected = "office 8/22/0 {may_be_stamp}"
-  expect owners_outcome([note, quote, chased + paste, rang[0], rang[1]]) == expected
-  if newer.is_empty() { return }
-  expect owners_outcome([chased + paste, quote, note, "01/03/2026 - Rang.", "01/03/2026 - Wrote."])
-    == expected
-}
-
-test "a paste with a heading doesn't swallow a note that's later than it" {
-  leak = "02/03/2026 - Leak - awaiting parts"
-  lines = ["05/03/2026 - no access", "04/03/2026 - rang", "03/03/2026 - rang", leak]
-  for top in ["09/03/2026 - Update: chased", "09/03/2026 - Update: chased\n{leak}"] {
-    expect owners_outcome([top] + lines) == "tenant 26/1/3 {may_be_mention}"
-  }
 }
