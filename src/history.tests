@@ -324,8 +324,8 @@ fn nested_cell(written: [Nested], manner: Manner, grows_upward: Bool) -> List<Te
       or (setting == :after_stamp and manner == :own_line)
       or (setting != :on_one_line and pasted.lines()[pasted.lines().size - 1].starts_with(">"))
 
-    // The cell could have grown from the first note's line with more words on it. notes.tests has
-    // that case.
+    // The cell could have grown from the first note's line with more words on it. originals.tests
+    // has that case.
     could_be_first = grows_upward and setting != :on_one_line and pasted.ends_with("\n{notes[0]}")
     gap = if note.goes_on_in_line and not has_own_lines and not could_be_first { " " } else { "\n" }
     is_said = note.says_status_first and setting != :after_stamp

@@ -2,9 +2,11 @@
 import time
 import unicode
 import ./blocks
+import ./divisions { Part }
 import ./doubts { Doubt }
 import ./event_table
 import ./history { Event, History, Job, Settings }
+import ./notes
 import ./phrases { Phrase }
 import ./samples
 import ./summary
@@ -61,4 +63,20 @@ pub const after_end = "dated after the last day counted"
 
 pub fn block_texts(cell: Str) -> List<Str> {
   blocks.split(cell, samples.usual()).map(block => unicode.trim(cell[block.start..block.end]))
+}
+
+fn described(cell: Str, part: Part) -> Text {
+  label = match part.kind {
+    :stamped(_, _) | :undated => "{part.entry}"
+    :pasted(some(original)) => "{part.entry} copies {original}"
+    :pasted(none) => "{part.entry} quotes"
+  }
+
+  "{label}: {part.spans.map(span => cell[span.start..span.end].trim()).join(" + ")}"
+}
+
+// Each entry or copy in a cell, by its number, with the text of its spans.
+pub fn unpacked(lines: [Str]) -> List<Text> {
+  cell = lines.join("\n")
+  notes.unpack(cell, samples.usual(), samples.settings().phrases).map(part => described(cell, part))
 }

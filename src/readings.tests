@@ -42,7 +42,7 @@ fn finish(reading: [Size], marks: [Mark], times: [Int]) -> List<Reading> {
 }
 
 // If the first note is pasted at the bottom and a later one is added at the top, the cell may read
-// just as if the paste were the original. These are such readings. notes.tests has one of them.
+// just as if the paste were the original. These are such readings. pastes/originals.tests has one.
 pub fn rivals(marks: [Mark], true_first: Size, times: [Int]) -> List<Reading> {
   List
     .filled_by(marks.size, at => at)
@@ -72,7 +72,8 @@ pub fn shortens_note(reading: [Size], note: Size, marks: [Mark]) -> Bool {
 }
 
 // With no times, a short paste and this note's words beneath it may be just where a second note of
-// the paste's day would be, with nothing newer between it and the first. notes.tests has that case.
+// the paste's day would be, with nothing newer between it and the first. pastes/originals.tests has
+// that case.
 pub fn could_be_second_note(note: Size, marks: [Mark], first: Size, days: [Int]) -> Bool {
   for words_at, words in marks {
     if words != :words_beneath(note) { continue }

@@ -68,3 +68,8 @@ pub table Scrap   | text: Str {
   line_feed       | "\n"
   carriage_return | "\r"
 }
+
+// Three notes, in date order.
+pub const first = "10/03/2026 JS: awaiting parts"
+pub const second = "15/03/2026 AB: chased"
+pub const third = "20/03/2026 CD: chased again"

@@ -199,8 +199,8 @@ fn cut_short(source: Written, kept_words: u8, step: Step, has_times: Bool) -> Te
   )
   goes_on = step.paste == :in_sentence and step.writes_beneath_paste
 
-  // In a sentence, an unsigned date and one word are taken for a mention. notes.tests has that
-  // case.
+  // In a sentence, an unsigned date and one word are taken for a mention. pastes/copies.tests has
+  // that case.
   is_mention = goes_on and step.style == :unsigned and not has_times
   fewest = if is_mention or source.needs_number { 1 } else { 0 }
   text[..ends[max(kept_words % ends.size, fewest)] + 1] + if goes_on { "" } else { "." }
@@ -355,7 +355,7 @@ pub fn write(script: Script, is_patterned: Bool = false) -> (Job, List<Note>) {
     note = Note { date, status: step.status, words: (own + beneath).replace("\n", " ") }
 
     // Beneath words that lead in, all of the first day's notes could be pastes of a lone "visit".
-    // notes.tests has that case.
+    // pastes/originals.tests has that case.
     is_alike = not script.has_times and days[index] == days[0] and days.get(1) == days[0]
     written.push(Written {
       note,
