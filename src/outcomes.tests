@@ -80,3 +80,13 @@ pub fn unpacked(lines: [Str]) -> List<Text> {
   cell = lines.join("\n")
   notes.unpack(cell, samples.usual(), samples.settings().phrases).map(part => described(cell, part))
 }
+
+// Each entry or copy, with an entry's day, author and phrase.
+pub fn events(patterns: [Str], lines: [Str]) -> List<Text> {
+  history.of(samples.job(lines), samples.stamped(patterns)).events.map(event => {
+    if event.part.kind is :pasted(original) { return "copy of {original else 0}: {event.note}" }
+    stamp = event.stamp() else return "undated: {event.note}"
+    phrase = event.phrase.map(found => " ({found.text})") else ""
+    "{stamp.when.date.day} {stamp.author}: {event.note}{phrase}"
+  })
+}

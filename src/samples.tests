@@ -73,3 +73,7 @@ pub table Scrap   | text: Str {
 pub const first = "10/03/2026 JS: awaiting parts"
 pub const second = "15/03/2026 AB: chased"
 pub const third = "20/03/2026 CD: chased again"
+
+// Two patterns for --stamp.
+pub const signed = `{author} {date}:`
+pub const unsigned = `{date} -`

@@ -1,5 +1,5 @@
-import ../outcomes { unpacked }
-import ../samples { first, second, third }
+import ../outcomes { events, unpacked }
+import ../samples { first, second, signed, third }
 
 test "a paste is a copy, even if it's wrapped again or cut short" {
   paste = each(first, "10 Mar 2026 JS - Awaiting\n  parts.", "10/03/2026 JS: awaiting")
@@ -105,4 +105,64 @@ test "a paste that stops short doesn't take the start of a new phrase" {
   )
   expect unpacked(["{paste}. {went_on}", "{second} {paste}. {new}"]).last_items(2)
     == ["2: {second} + . {new}", "2 copies 1: {paste}"]
+}
+
+test "a copy has its original's author" {
+  (oldest, again) =
+    ("JS 09/03/2026: no access", each("J.S. 9 Mar 2026: No access.", "CD 09/03/2026: no access"))
+  expect events([signed], [oldest, "AB 09/03/2026: rang", again]).last()
+    == if again.starts_with("CD") { "9 CD: no access (no access)" } else { "copy of 1: {again}" }
+  expect events([signed], [oldest, "AB 12/03/2026: rang, CD 09/03/2026: no access"]).size == 2
+}
+
+test "a copy in a sentence takes in its whole stamp, and no more" {
+  (pattern, stamp, newer) = each(
+    (signed, "JS 02/03/2026:", "JS 09/03/2026:"),
+    (`** [{initials} {shortdate}]`, "** [JS 02/03]", "** [JS 09/03]"),
+    (
+      `Job done by {author} on {date}`,
+      "Job done by JS on 2 Mar 2026",
+      "Job done by JS on 9 Mar 2026",
+    ),
+    (`{date} {author}`, "02/03/2026 JS", "09/03/2026 JS"),
+  )
+  lines = [
+    stamp,
+    "Awaiting parts",
+    newer,
+    "We told Ann {stamp}{each(" ", "\n")}Awaiting parts today",
+  ]
+  expect events([pattern], lines)[1..]
+    == ["9 JS: We told Ann today", "copy of 1: {stamp} Awaiting parts"]
+}
+
+test "a paste may have its author after its date, as in an email" {
+  paste =
+    each("02/03/2026, Jo Smith wrote:\nawaiting parts", "2 Mar 2026 JO SMITH - awaiting parts")
+  expect events(
+    [signed],
+    ["Jo Smith 02/03/2026: awaiting parts", "AB 09/03/2026: rang", "On {paste}"],
+  )[1..] == ["9 AB: rang On", "copy of 1: {paste.replace("\n", " ")}"]
+}
+
+test "a date that runs into small letters isn't a paste of a date alone" {
+  expect events([`{date}`], ["02/03/2026 No access", "09/03/2026 Since 02/03/2026 no access"])
+      .last()
+    == "9 : Since 02/03/2026 no access (no access)"
+}
+
+test "a stamp may be all that's pasted" {
+  patterns = [`Job done by {author} on {date}`, signed]
+  (stamp, newer) = ("Job done by Jo on 02/03/2026", "AB 09/03/2026: rang")
+  expected = ["9 AB: rang again", "copy of 1: {stamp}"]
+  expect events(patterns, [stamp, newer, stamp, "again"])[1..] == expected
+  expect events(patterns, [stamp + each("", "\nTap drips"), "{newer} {stamp} again"])[1..]
+    == expected
+  expect events(patterns, [stamp, "Tap drips", newer, stamp]).last() == expected[1]
+}
+
+test "a quotation is matched to its original" {
+  (pattern, stamp) = each((signed, "JS 02/03/2026:"), (`{date}`, "02/03/2026"))
+  expect events([pattern], [stamp, "No access", "> {stamp}", "> No access"]).last()
+    == "copy of 1: > {stamp} > No access"
 }

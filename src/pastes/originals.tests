@@ -1,5 +1,5 @@
-import ../outcomes { unpacked }
-import ../samples { first, second, third }
+import ../outcomes { events, unpacked }
+import ../samples { first, second, signed, third }
 
 test "a note on both sides of the oldest one was written below, and pasted above" {
   expect unpacked([second, first, second, "They came"])
@@ -68,4 +68,29 @@ test "beneath a word such as on, the first day's notes can all read as pastes of
 test "a nested paste's last line reads as the original, if the whole cell could have grown from it" {
   nested = "{second}\n{first}"
   expect unpacked(["{third}, see {nested}. They came", nested, first])[0] == "1: {first}. They came"
+}
+
+test "the words before a paste aren't taken for its author" {
+  (oldest, newer) = ("JS 02/03/2026: awaiting parts", "AB 09/03/2026: rang")
+  (before, after) = (each("Told", "Told Ann"), each("", " today", "\ntoday"))
+  expected = [
+    "2 JS: awaiting parts (awaiting parts)",
+    "9 AB: rang {before}{after.replace("\n", " ")}",
+    "copy of 1: {oldest}",
+  ]
+  expect events([signed], [oldest, newer, "{before} {oldest}{after}"]) == expected
+  expect events([signed], [newer, "{before} {oldest}{after}", oldest]) == expected
+}
+
+test "the words before a paste aren't taken for its author on the day of its original" {
+  oldest = "JS 02/03/2026: awaiting parts"
+  expect events([signed], [oldest, "AB 02/03/2026: no access", "Told {oldest}"])[1..]
+    == ["2 AB: no access Told (no access)", "copy of 1: {oldest}"]
+}
+
+test "two people whose names end alike may write on one day" {
+  expect events([signed], ["Lee 02/03/2026: rang her", "Ann Lee 02/03/2026: rang Acme"])
+    == ["2 Lee: rang her", "2 Ann Lee: rang Acme"]
+  expect events([signed], ["Ann Lee 02/03/2026: rang", "Lee 02/03/2026: rang"])
+    == ["2 Ann Lee: rang", "2 Lee: rang"]
 }

@@ -1,5 +1,5 @@
-import ../outcomes { owners_outcome, unpacked }
-import ../samples { first, second, third }
+import ../outcomes { events, owners_outcome, unpacked }
+import ../samples { first, second, signed, third, unsigned }
 
 const parts = "02/03/2026 JS: Awaiting parts"
 
@@ -35,4 +35,76 @@ test "a quotation is cut beneath a word such as see only where its original was"
     == ["3: {third}", "3 copies 2: {quoted}"]
   expect unpacked(["{first} to", second, third, "> {first} to", "> {second}"]).last_items(2)
     == ["3 copies 1: > {first} to", "3 copies 2: > {second}"]
+}
+
+test "a paste is a copy wherever it's wrapped, even in its stamp or at a match of its own" {
+  patterns = [`{author} ({date} {time}):`, unsigned]
+  original = "Mary Jo Smith (2 Mar 2026 14:30): Acme said 14/03/2026 - awaiting parts"
+  (newer, before) = ("AB (09/03/2026 10:00): rang", each("\n", " about ", ", see\n"))
+  for at in 0..original.size {
+    if original[at] != ' ' { continue }
+    host = "{newer}{before}{original[..at]}\n{original[at + 1..]}\nno access"
+    for lines in [[original, host], [host, original]] {
+      found = events(patterns, lines)
+      expect found.size == 3 and found[2] == "copy of 1: {original}"
+      expect found[1].ends_with(" no access (no access)")
+    }
+  }
+}
+
+test "new words may follow a paste that's wrapped in its stamp" {
+  lines = [
+    "Jo Smith 02/03/2026: rang",
+    "AB 09/03/2026: told her Jo",
+    "Smith 02/03/2026: rang. No access",
+  ]
+  expect events([signed], lines)[1..]
+    == ["9 AB: told her . No access (no access)", "copy of 1: Jo Smith 02/03/2026: rang"]
+}
+
+test "a note isn't taken for the rest of a short paste above it, whose original pasted that note" {
+  (oldest, middle) = ("JS 02/03/2026: no access", "AB 05/03/2026: rang her")
+  expect events([signed], ["CD 09/03/2026: wrote", middle, oldest, "{middle} {oldest}"]) == [
+    "2 JS: no access (no access)",
+    "5 AB: rang her",
+    "copy of 1: {oldest}",
+    "9 CD: wrote",
+    "copy of 2: {middle}",
+  ]
+}
+
+test "an older match is part of a paste, where the cell can't have grown from it" {
+  (head, letter) = ("AB 05/03/2026: her letter says", "JS 02/03/2026: no access")
+  lines = ["{head} {letter}", "CD 07/03/2026: rang", "CD 09/03/2026: wrote\n{head}\n{letter}"]
+  expect events([signed], each(lines, lines.reversed())) == [
+    "5 AB: her letter says {letter} (no access)",
+    "7 CD: rang",
+    "9 CD: wrote",
+    "copy of 1: {head} {letter}",
+  ]
+}
+
+test "a weekday above a note doesn't make it part of a paste" {
+  lines = [
+    "03/03/2026 JS\nAcme can do Friday",
+    "04/03/2026 Ann Lee\nRang",
+    "05/03/2026 JS\nWrote, see\n04/03/2026 Ann\nLee\nRang\nNo access",
+  ]
+  expect events([`{date} {author}`], lines)[1..] == [
+    "4 Ann Lee: Rang",
+    "5 JS: Wrote, see No access (no access)",
+    "copy of 2: 04/03/2026 Ann Lee Rang",
+  ]
+}
+
+test "a note beneath a short paste stays an entry when the whole cell is pasted above it" {
+  (oldest, middle) = ("JS 02/03/2026: no access", "AB 05/03/2026: rang her")
+  cell = "CD 09/03/2026: wrote {middle}\n{oldest}\n{middle} {oldest}"
+  found = events([signed], ["EF 12/03/2026: history", cell, "Job done", cell])
+  expect found.filter(event => not event.starts_with("copy")) == [
+    "2 JS: no access (no access)",
+    "5 AB: rang her",
+    "9 CD: wrote",
+    "12 EF: history Job done (job done)",
+  ]
 }
