@@ -7,7 +7,7 @@ import ./doubts { Doubt }
 import ./event_table
 import ./history { Event, History, Job, Settings }
 import ./notes
-import ./phrases { Phrase }
+import ./phrases { Phrase, Status }
 import ./samples
 import ./summary
 
@@ -89,4 +89,16 @@ pub fn events(patterns: [Str], lines: [Str]) -> List<Text> {
     phrase = event.phrase.map(found => " ({found.text})") else ""
     "{stamp.when.date.day} {stamp.author}: {event.note}{phrase}"
   })
+}
+
+// The day and the phrase of each entry, and then any checks on how they were read.
+pub fn reading(lines: [Text], patterns: [Text]) -> (List<(Int?, Status?)>, List<Doubt>) {
+  (story, found) = examined(samples.job(lines), samples.stamped(patterns))
+  entries = story.events.filter(event => event.part.kind is not :pasted(_))
+  (
+    entries.map(
+      event => (event.stamp().map(stamp => Int(stamp.when.date.day)), event.phrase?.status)
+    ),
+    found.flat_map(each => each).filter(doubt => doubt != :after_end),
+  )
 }

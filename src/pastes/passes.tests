@@ -1,6 +1,9 @@
+import time
+import ../history
 import ../notes
-import ../outcomes { events }
-import ../samples { unsigned }
+import ../outcomes { events, reading }
+import ../phrases { Status }
+import ../samples { job, unsigned }
 
 // Lines from so few words are often pastes of one another: whole, cut short, edited or run
 // together.
@@ -150,4 +153,85 @@ test "whole pastes can read as the originals of shorter ones, if the cell could 
     "4 : wrote, passed on",
     "7 : rang",
   ]
+}
+
+table Dating  | text: Str {
+  slashed     | "@/03/2026"
+  dotted      | "@.03.26"
+  dotted_long | "@.03.2026"
+  year_first  | "2026-03-@"
+  named       | "@ Mar 2026"
+}
+
+fn bare_stamp(dating: Dating, day: Int, has_time: Bool) -> Text {
+  dating.text.replace("@", day.zero_pad(2)) + if has_time { " 09:{day.zero_pad(2)}" } else { "" }
+}
+
+fn bare_patterns(has_times: Bool) -> List<Text> {
+  each([], [if has_times { `{date} {time}` } else { `{date}` }], [`{date}`, `{date} {time}`])
+}
+
+// A note whose stamp has no author or punctuation. It may begin with a paste of an earlier one.
+data Bare { status: Status?, source: u8?, is_quoted: Bool, writes_beneath: Bool }
+type BareNotes = List<Bare> where it.size <= 6
+
+test "a paste straight after a stamp changes no entry, however bare the stamp is" (
+  written: BareNotes,
+  dating: Dating,
+  has_times: Bool,
+  grows_upward: Bool,
+) {
+  var lines = List<Text>()
+  for index, note in written {
+    said = "Visit {index}, {note.status.map(status => samples.phrase_for(status)) else "chased"}."
+    paste = if index > 0 and note.source is some(source) {
+      pasted = lines[source % index]
+      "{if note.is_quoted { "> " } else { "" }}{pasted}{if note.writes_beneath { "\n" } else { " " }}"
+    } else {
+      ""
+    }
+
+    lines.push("{bare_stamp(dating, index + 2, has_times)} {paste}{said}")
+  }
+
+  expected = List.filled_by(written.size, index => (some(index + 2), written[index].status))
+  expect reading(if grows_upward { lines.reversed() } else { lines }, bare_patterns(has_times))
+    == (expected, [])
+}
+
+test "with a pattern, the paste may be on the line beneath its stamp" {
+  (pattern, first, stamp) = each(
+    (`{date} {time}`, "02/03/2026 09:00\nAwaiting parts.", "20/03/2026 11:00"),
+    (`{shortdate}`, "02/03 Awaiting parts.", "20/03"),
+  )
+  paste = each(first, "> {first.replace("\n", "\n> ")}", "> Awaiting parts.")
+  expect reading([first, stamp, paste, "No access."], [pattern]).0
+    == [(some(2), some(Status.contractor)), (some(20), some(Status.tenant))]
+}
+
+test "a date that runs into another is a stamp only if that one starts a paste" {
+  rest = each(
+    "02/03/2026 09:00 Quote received.",
+    "02/03/2026 09:00 No access.",
+    "02/03/2026 09:30 Quote sent. No access.",
+    "21/03/2026 09:00 No access.",
+    "> Quote sent. No access.",
+  )
+  lines: List<Text> = ["02/03/2026 09:00 Quote sent.", "20/03/2026 11:00 {rest}"]
+  expect reading(lines, bare_patterns(true)).0.size == 1
+}
+
+test "a time with full stops is still a time, where it starts no paste" {
+  story = history.of(job(["09.03.26 02.03.26 No access."]), samples.settings())
+  expect story.events[0].stamp()?.when.time == time.TimeOfDay.of(2, 3, 26)
+}
+
+test "a date with full stops isn't a time, where it starts a paste of a paste" {
+  lines: List<Text> = [
+    "02.03.26 Rang.",
+    "05.03.26 02.03.26 Rang. No access.",
+    "09.03.26 05.03.26 02.03.26 Rang. No access. Chased.",
+  ]
+  expect reading(lines, bare_patterns(false))
+    == ([(some(2), none), (some(5), some(Status.tenant)), (some(9), none)], [])
 }
