@@ -7,6 +7,8 @@ import ./outcomes { outcome_in }
 const export: [u8] = embed "../examples/export.csv"
 const phrase_table: [u8] = embed "../examples/phrases.csv"
 const events: [u8] = embed "../examples/events.csv"
+const own_stamps: [u8] = embed "../examples/own-stamps.csv"
+const marked_breaks: [u8] = embed "../examples/line-breaks.csv"
 const usual = "export.csv phrases.csv --as-of 2026-03-31"
 
 fn with_tool(scene: fn()) {
@@ -27,6 +29,19 @@ test "the example is printed, or saved for a spreadsheet" with scenarios {
     expect run_command(usual) == CommandResult { stdout: events.utf8_lossy() }
     expect run_command("{usual} -o events.csv") == CommandResult {}
     expect read_file("events.csv") == "\u{feff}{events.utf8_lossy()}"
+  })
+}
+
+test "the examples of --stamp and --line-break run as README.md shows" with scenarios {
+  with_tool(() => {
+    write_file("export.csv", own_stamps)
+    stamps = `--stamp "{author} ({date} {time}):" --stamp "{initials} {shortdate}:"`
+    expect rows_of(run_command("{usual} --summary --date-order day-first {stamps}"))
+      == ["R-103,2,2026-03-01,,tenant,30,22,1,7,"]
+
+    write_file("export.csv", marked_breaks)
+    expect rows_of(run_command("{usual} --summary --line-break '<br>' --line-break '<br/>'"))
+      == ["R-104,2,2026-03-01,,contractor,30,7,1,22,"]
   })
 }
 
