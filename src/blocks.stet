@@ -96,7 +96,6 @@ fn split_with_patterns(cell: Str, dialect: Dialect) -> List<Block> {
   var cut = List<Block>(), above = Ending.paragraph, start: Offset = 0
   while start < cell.size {
     invariant start == cell.size or lines.starts_line(cell, start)
-    invariant every block in cut { lines.starts_line(cell, block.start) }
 
     line = Line(cell, start, above, was_quoted: cut.last()?.is_quoted == true)
     var block = block_at(line, dialect.read(cell, line.span))

@@ -228,6 +228,8 @@ fn time_open(job: Job, events: [Event], settings: Settings) -> TimeOpen {
   }
 
   turns = turns_of(events)
+
+  // The account charges by the turns, and those agree with the events about each day.
   proof same_days(opened.day_number(), ended.day_number(), turns, events)
   account = waiting.account(opened.day_number(), ended.day_number(), turns)
   TimeOpen {

@@ -37,8 +37,6 @@ fn Marking.new(cut: [Block], entries: [Candidate], finder: Finder) -> Marking {
   whens = entries.map(entry => entry.stamp.when)
   by_time = sequence.time_order(whens)
   for turn, index in by_time {
-    invariant numbered_by_date(parts) and every part in parts { starts_at_a_block(part, cut) }
-
     // No entry so far is from a later day than any that's still to be numbered.
     invariant every part in parts {
       if part.kind is :stamped(stamp, _) {

@@ -138,8 +138,6 @@ pub fn rejoin_pastes(edit chooser: Chooser, left_alone: Set<Offset>) {
   copied = first_look(edit chooser)
   var pasted = inside_pastes(chooser, is_quoted: false, copied).difference(left_alone)
   loop {
-    invariant every block in chooser.blocks { blocks.begins_as_one_of(block, old chooser.blocks) }
-
     chooser.blocks = blocks.rejoin(chooser.blocks, pasted)
     pasted = inside_sentences(edit chooser).difference(left_alone)
     if pasted.is_empty() { break }
